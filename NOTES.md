@@ -1,0 +1,41 @@
+# Notes
+
+## Open questions
+- **May a judge who plays rule on a rival's claim?** The brief only bars them from their own team's, so they may, even where striking it hands the item to their team. Everyone in the hunt sees who ruled, and why.
+- **Can a ruling be taken back?** The brief doesn't say. A judge can reinstate a rejected or struck claim, and it keeps its first place in line for ties.
+- **Does a team overturn its own lead?** We say no. A lead is only marked when a rival's waiting claim would take the item.
+- **What breaks a tie in the totals?** Nothing does. The teams share the place.
+
+## Who may see and do what
+| Who | May |
+|-|-|
+| A visitor | Create an account, and sign in |
+| Anyone with an account | Host a hunt, or join one with its code |
+| Anyone in a hunt | See its board, teams, claims and code, pick or start a team, and leave |
+| Someone on a team | Enter claims for it, withdraw its waiting claims, and rename it |
+| A judge | Accept, reject, strike and reinstate other teams' claims |
+| The host | Write the list, run the clock, appoint judges, and move or remove people and teams. They start as a judge, and may play too |
+| The site's staff and admins | Manage accounts. That gives them nothing inside a hunt |
+
+## Rules that must always hold
+Scoring
+- Each item belongs to its best accepted claim.
+- A tie goes to the claim that was entered first, whenever it was judged.
+- Striking a claim returns the item to the next best, or to nobody.
+- A team's total is the points of the items that it holds now.
+- A lead is marked exactly when accepting one waiting claim would give the item to another team.
+
+Claims and judging
+- I can only enter a claim in my own name, for my own team, while the hunt is on.
+- Nobody can alter or remove a claim, or slip one in ahead of an earlier one.
+- Only a judge rules on a claim, and only its own team withdraws it.
+- A judge never rules on their own team's claim. Leaving the team first doesn't help, and nor does joining it afterward.
+
+Running a hunt
+- Only the host changes the hunt or its list, or appoints judges.
+- Once an item has a claim, it stays on the list, with the same unit, direction and points.
+- Results aren't final while a claim is waiting, and nothing that counts changes while they're final.
+
+Secrets
+- Nobody outside a hunt sees anything of it. Its code shows its name and its host, and lets them in.
+- Only the host sees the list before the hunt starts.
