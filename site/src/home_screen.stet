@@ -1,0 +1,43 @@
+// The first screen, with someone's hunts and the ways into a new one.
+import icons { Icon }
+import locale
+import ../../src/hunts { ListedHunt }
+import ./layout { Field, MemberLayout }
+
+view HomeScreen() at "/" in MemberLayout {
+  live my_hunts = await Server.hunts.mine()
+
+  <h1>"Your hunts"</h1>
+  if @my_hunts.is_empty() {
+    <p class="empty">"You aren't in a hunt yet. Join one with its code, or host your own."</p>
+  } else {
+    <ul class="hunts tiles">
+      for hunt in @my_hunts { <HuntTile hunt={hunt}/> }
+    </ul>
+  }
+  <div class="columns">
+    <HostForm/>
+  </div>
+}
+
+view HuntTile(hunt: ListedHunt) {
+  <li class="card stack">
+    <h3>{hunt.name}</h3>
+    <small class="muted">"Hosted by {hunt.host} · {locale.moment_date(hunt.created)}"</small>
+  </li>
+}
+
+view HostForm() {
+  <form
+    class="card"
+    on.submit={
+      _ = await Server.hunts.create(form)
+      form.reset()
+    }
+  >
+    <h2 class="row"><Icon name={icons.flag}/>"Host a hunt"</h2>
+    <p class="muted">"You write the list, pick the judges and start the clock."</p>
+    <Field label="Hunt name" name="name" placeholder="Saturday in the park" required/>
+    <footer><button>"Create the hunt"</button></footer>
+  </form>
+}

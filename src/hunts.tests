@@ -1,0 +1,34 @@
+import test_tabs { css, open_tab }
+import server/scenarios { anonymous, kill, start }
+import ./account { join_by_form, joined }
+import ./main { play }
+
+with scenarios
+
+test "someone signs up and hosts two hunts, which are listed newest first" with test_tabs {
+  play(() => {
+    tab = open_tab("/")
+    join_by_form(tab, "hana")
+    for name in ["Park", "Beach"] {
+      tab.type("Hunt name", name)
+      tab.click("Create the hunt")
+      tab.visit("/")
+    }
+
+    expect tab.texts(css(".hunts h3")) == ["Beach", "Park"]
+    expect joined("ann").send(Server.hunts.mine()).is_empty()
+    expect anonymous().send(Server.hunts.mine()) fails e and e.kind is :signed_out
+  })
+}
+
+test "a hunt is created once, even if it's sent again after the server is killed" {
+  play(() => {
+    hana = joined("hana")
+    same_call = hana.with_header("idempotency-key", "k1")
+    id = same_call.send(Server.hunts.create("Park"))
+    kill()
+    start([])
+    expect same_call.send(Server.hunts.create("Park")) == id
+    expect hana.send(Server.hunts.mine()).size == 1
+  })
+}

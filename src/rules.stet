@@ -1,0 +1,19 @@
+// What each rule in `State.rules` means. Each function compares the saved data before and after a
+// change, and returns whether its rule was kept.
+//
+// These share no code with access.stet, so that one slip can't get past both.
+import server/saved_state { Tx }
+import ./roles { Role }
+import ./state { State }
+
+pub fn names_are_own(before: State, after: State, tx: Tx) -> Bool {
+  tx.role >= Role.staff.rank()
+    or after.names.all_changes(before.names, (user_id, _, _) => user_id == tx.user_id)
+}
+
+// ## Running a hunt
+
+pub fn host_changes_hunt(before: State, after: State, tx: Tx) -> Bool {
+  after.hunts.all_old_rows(before.hunts, hunt => hunt.host_id == tx.user_id)
+    and after.hunts.all_new_values(before.hunts, hunt => hunt.host_id, id => id == tx.user_id)
+}

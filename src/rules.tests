@@ -1,0 +1,40 @@
+// These tests break each rule on purpose. The mutations never do, so nothing else would notice if
+// a rule were weakened or removed.
+import ./state { Hunt }
+
+// Hana hosts the hunt "park".
+fn park() -> State {
+  var db = State {}
+  db.hunts.insert("park", hosted_by("hana"))
+  db
+}
+
+fn hosted_by(host_id: Str) -> Hunt { Hunt { host_id, name: "Park", created: Moment.epoch() } }
+
+// Returns the name of the rule that stops `user_id` from making this edit, if any does.
+fn broken_by(user_id: Str, before: State = park(), make_edit: fn(edit State)) -> Text? {
+  var after = copy before, tx = saved_state.fake_tx(user_id, Moment.epoch())
+  make_edit(edit after)
+  saved_state.run_rules(before, after, edit tx)
+  tx.broken_rule.map(rule => "{rule.text()}")
+}
+
+test "only staff can set someone else's name" {
+  expect broken_by("ann", db => db.names.put("ann", "Ann")) is none
+  expect broken_by("bo", db => db.names.put("ann", "Ann"))
+    == "only staff can set someone else's name"
+}
+
+test "only its host changes a hunt" {
+  rule = "only its host changes a hunt"
+  expect broken_by("hana", db => {
+    _ = db.hunts.update("park", it => { it.name = "Wood" })
+  }) is none
+
+  expect broken_by("ann", db => {
+    _ = db.hunts.update("park", it => { it.name = "Wood" })
+  }) == rule
+
+  expect broken_by("ann", db => db.hunts.put("park", hosted_by("ann"))) == rule
+  expect broken_by("ann", db => db.hunts.put("beach", hosted_by("bo"))) == rule
+}
