@@ -28,6 +28,24 @@ h1, h2, h3 { overflow-wrap: anywhere }
 .covers { color: inherit; text-decoration: none }
 .covers::after { content: ""; position: absolute; inset: 0 }
 
+/* A main column, with a narrow one that goes under it on a small screen. */
+.with-aside { display: grid; grid-template-columns: minmax(0, 1fr); gap: 1.5rem; align-items: start }
+@media (min-width: 60rem) {
+  .with-aside { grid-template-columns: minmax(0, 1fr) 20rem }
+}
+
+.centered { align-items: center; justify-items: center; padding-block: 2.5rem; text-align: center }
+
+.join-code {
+  padding: 0.5rem;
+  border: 2px dashed var(--border);
+  border-radius: var(--radius);
+  font: 700 1.8rem ui-monospace, monospace;
+  letter-spacing: 0.08em;
+  text-align: center;
+  user-select: all;
+}
+
 .sign-in { width: 100%; max-width: 24rem; margin-inline: auto }
 .signed-out { visibility: hidden }
 .sign-in-again { width: 26rem; border: 0; background: none; box-shadow: none }

@@ -1,9 +1,39 @@
 // Who may see and do what. Queries and mutations get their rows from these functions, and don't
 // test the user themselves.
+import calls
 import server/backend { User }
-import ./state { Hunt, State }
+import ./join_codes
+import ./state { Hunt, Participant, State }
 
-// The user's hunts and their ids, newest first.
-pub fn own_hunts(db: State, user: User) -> List<(Text, Hunt)> {
-  db.hunts.all().reversed().to_list().filter(((_, hunt)) => hunt.host_id == user.id)
+// Someone who is in a hunt. Only `viewer` makes one, so an export can't skip that check.
+pub check Viewer { pub readonly id: Text, pub readonly hunt_id: Text, pub readonly hunt: Hunt }
+
+pub fn viewer(db: State, user: User, hunt_id: Str) -> Viewer {
+  // A stranger is told the same whether or not the hunt exists.
+  refusal = calls.not_found("You aren't in this hunt. To join it, ask its host for the code.")
+  hunt = db.hunts.get(hunt_id) else fail refusal
+  if not db.participants.has((hunt_id, user.id)) { fail refusal }
+  Viewer { id: user.id, hunt_id, hunt }
+}
+
+// Like `viewer`, for what only the host may do.
+pub fn host(db: State, user: User, hunt_id: Str) -> Viewer {
+  caller = viewer(db, user, hunt_id)
+  if not caller.is_host() { fail calls.forbidden("Only the host can do that.") }
+  caller
+}
+
+pub fn Viewer.is_host(self) -> Bool { @hunt.host_id == @id }
+
+// ## Hunts
+
+// The hunts that the user is in, newest first.
+pub fn own_hunts(db: State, user: User) -> List<Text> {
+  db.participants.all_with_key(it => it.user, user.id).reversed().map(row => copy row.key().0)
+}
+
+// Whoever has a hunt's code may see its name and its host, and join it.
+pub fn hunt_with_code(db: State, code: Str) -> (Text, Hunt) {
+  db.hunts.find(it => it.code, join_codes.read(code))
+    else fail calls.not_found("No hunt has that code. Check it with your host.")
 }

@@ -1,22 +1,54 @@
-// Hosting a hunt, and finding your own.
+// Hosting a hunt, finding your own, and what every screen of one shows.
+import calls { Edit }
 import server/backend { Tx, User }
 import ./access
 import ./account
-import ./state { Hunt, HuntName, State }
+import ./invitations
+import ./join_codes
+import ./state { Hunt, HuntName, Participant, State }
 
-pub data ListedHunt { key id: Text, name: Text, host: Text, created: Moment }
+pub data Overview {
+  key id: Text,
+  name: HuntName,
+  host: Text,
+  created: Moment,
+  code: Text,
+  is_host: Bool,
+}
 
-export query mine(user: User, db: State) -> List<ListedHunt> {
-  access.own_hunts(db, user).map(((id, hunt)) => ListedHunt {
-    id,
+export query overview(user: User, db: State, hunt_id: Text) -> Overview {
+  viewer = access.viewer(db, user, hunt_id)
+  hunt = viewer.hunt
+  Overview {
+    id: hunt_id,
     name: hunt.name,
     host: account.name_of(db, hunt.host_id),
     created: hunt.created,
-  })
+    code: join_codes.show(hunt.code),
+    is_host: viewer.is_host(),
+  }
+}
+
+export query mine(user: User, db: State) -> List<Overview> {
+  access.own_hunts(db, user).map(id => overview(user, db, id))
 }
 
 export mutation create(user: User, edit db: State, edit tx: Tx, name: HuntName) -> Text {
   id = tx.new_id()
-  db.hunts.insert(id, Hunt { host_id: user.id, name, created: tx.now })
+  code = invitations.unused_code(db)
+  db.hunts.insert(id, Hunt { host_id: user.id, name, code, created: tx.now })
+  db.participants.insert((id, user.id), Participant { is_judge: true })
   id
+}
+
+export mutation rename(
+  user: User,
+  edit db: State,
+  hunt_id: Text,
+  change: Edit<HuntName>,
+) -> HuntName {
+  host = access.host(db, user, hunt_id)
+  name = change.over(host.hunt.name)
+  db.hunts.put(hunt_id, Hunt { ..host.hunt, name })
+  name
 }

@@ -2,6 +2,7 @@ import test_tabs { css, open_tab }
 import server/scenarios { anonymous, kill, start }
 import ./account { join_by_form, joined }
 import ./main { play }
+import ./scenes { new_hunt }
 
 with scenarios
 
@@ -30,5 +31,22 @@ test "a hunt is created once, even if it's sent again after the server is killed
     start([])
     expect same_call.send(Server.hunts.create("Park")) == id
     expect hana.send(Server.hunts.mine()).size == 1
+  })
+}
+
+test "the host renames a hunt, but not to a blank, and nobody else can" with test_tabs {
+  play(() => {
+    hunt = new_hunt()
+    tab = hunt.host.open_tab("/hunts/{hunt.id}/host")
+    tab.type("Hunt name", " ")
+    tab.click("Rename")
+    expect tab.is_visible("Name the hunt, in up to 60 characters.")
+    tab.type("Hunt name", "Picnic")
+    tab.click("Rename")
+    expect tab.texts(css("h1")) == ["Picnic"]
+
+    renaming = Server.hunts.rename(hunt.id, Edit.of("Picnic", "Mine"))
+    expect hunt.add_person("ann").send(renaming) fails e
+      and e.message == "Only the host can do that."
   })
 }

@@ -4,6 +4,7 @@ import server/http
 import ./account
 import ./account_mail
 import ./hunts
+import ./invitations
 import ./people
 import ./reset
 import ./state { database }
@@ -11,7 +12,7 @@ import ./state { database }
 // To keep one user from filling the server, add `calls_per_tenant` (`stet doc OVERLOAD`).
 pub fn config() -> http.Config {
   http.Config {
-    logged_params: ["id"],  // The log shows each mutation's id, so it mustn't be a secret.
+    logged_params: ["id", "hunt_id"],  // The log shows these, so they mustn't be secrets.
   }
 }
 
@@ -19,6 +20,7 @@ pub fn config() -> http.Config {
 pub fn add(edit router: backend.Router) {
   account.add_routes(edit router)
   hunts.add_routes(edit router)
+  invitations.add_routes(edit router)
   people.add_routes(edit router)
   reset.add_routes(edit router)
   backend.add_sign_out(edit router, database)

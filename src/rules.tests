@@ -9,7 +9,9 @@ fn park() -> State {
   db
 }
 
-fn hosted_by(host_id: Str) -> Hunt { Hunt { host_id, name: "Park", created: Moment.epoch() } }
+fn hosted_by(host_id: Str) -> Hunt {
+  Hunt { host_id, name: "Park", code: host_id, created: Moment.epoch() }
+}
 
 // Returns the name of the rule that stops `user_id` from making this edit, if any does.
 fn broken_by(user_id: Str, before: State = park(), make_edit: fn(edit State)) -> Text? {

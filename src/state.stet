@@ -12,12 +12,31 @@ pub type UserName = Text
 pub type HuntName = Text
   where not it.is_blank() and it.char_count() <= 60, "Name the hunt, in up to 60 characters."
 
-pub data Hunt { host_id: Text, name: HuntName, created: Moment }
+pub data Hunt { host_id: Text, name: HuntName, code: Text, created: Moment }
+
+pub data HuntIndexes { code: store.Index<Text> }
+
+pub HuntIndexes is store.Indexes<Text, Hunt> {
+  fn add_keys(edit self, _id: Text, hunt: Hunt) { @code.add_unique(hunt.code) }
+}
+
+// Someone's part in one hunt.
+pub data Participant { is_judge: Bool = false }
+
+pub data ParticipantIndexes { user: store.Index<Text> }
+
+pub ParticipantIndexes is store.Indexes<(Text, Text), Participant> {
+  fn add_keys(edit self, key: (Text, Text), _participant: Participant) { @user.add(key.1) }
+}
 
 pub type State {
   // By user id. Show these to others, and not email addresses.
   pub names: store.Table<Text, UserName> = store.Table(),
-  pub hunts: store.Table<Text, Hunt> = store.Table(),  // by id
+  pub hunts: store.Table<Text, Hunt, store.InMemory, HuntIndexes> = store.Table(),  // by id
+
+  // By hunt and user.
+  pub participants: store.Table<(Text, Text), Participant, store.InMemory, ParticipantIndexes> =
+    store.Table(),
 }
 
 pub State is store.Tables
@@ -43,7 +62,7 @@ pub State is saved_state.Stored {
   // rule.
   fn rules(before: State, after: State, edit tx: saved_state.Tx) {
     // A new table won't compile until it's listed here, as a reminder to give it rules.
-    State { names: _, hunts: _ } = after
+    State { names: _, hunts: _, participants: _ } = after
 
     tx.guard_rule("only staff can set someone else's name", rules.names_are_own(before, after, tx))
 

@@ -3,7 +3,9 @@
 import calls { CallError }
 import site
 import ./account_screen
+import ./board_screen
 import ./home_screen
+import ./host_screen
 import ./layout { Layout }
 import ./people_screen
 import ./reset_screens

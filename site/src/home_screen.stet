@@ -1,7 +1,9 @@
 // The first screen, with someone's hunts and the ways into a new one.
 import icons { Icon }
 import locale
-import ../../src/hunts { ListedHunt }
+import router
+import ../../src/hunts { Overview }
+import ./invitation { CodeForm }
 import ./layout { Field, MemberLayout }
 
 view HomeScreen() at "/" in MemberLayout {
@@ -16,13 +18,14 @@ view HomeScreen() at "/" in MemberLayout {
     </ul>
   }
   <div class="columns">
+    <CodeForm/>
     <HostForm/>
   </div>
 }
 
-view HuntTile(hunt: ListedHunt) {
+view HuntTile(hunt: Overview) {
   <li class="card stack">
-    <h3>{hunt.name}</h3>
+    <h3><a class="covers" href="/hunts/{hunt.id}">{hunt.name}</a></h3>
     <small class="muted">"Hosted by {hunt.host} · {locale.moment_date(hunt.created)}"</small>
   </li>
 }
@@ -31,8 +34,8 @@ view HostForm() {
   <form
     class="card"
     on.submit={
-      _ = await Server.hunts.create(form)
-      form.reset()
+      hunt_id = await Server.hunts.create(form)
+      router.push("/hunts/{hunt_id}/host")
     }
   >
     <h2 class="row"><Icon name={icons.flag}/>"Host a hunt"</h2>

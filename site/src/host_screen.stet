@@ -1,0 +1,40 @@
+// Where the host sets up a hunt and runs it.
+import editing { Draft }
+import widgets/toasts
+import ../../src/hunts { Overview }
+import ./hunt_layout { HuntLayout }
+import ./invitation { InvitationCard }
+import ./layout { Field }
+
+view HostScreen(hunt_id: Text) at "/hunts/{hunt_id}/host" in HuntLayout {
+  live hunt = await Server.hunts.overview(hunt_id)
+
+  <title>"Host · {@hunt.name}"</title>
+  if @hunt.is_host {
+    <div class="with-aside">
+      <aside class="stack">
+        <InvitationCard hunt={@hunt}/>
+        <NameForm hunt={@hunt}/>
+      </aside>
+    </div>
+  } else {
+    <p class="empty">"This screen is for the host, {@hunt.host}."</p>
+  }
+}
+
+view NameForm(hunt: Overview) {
+  var draft = Draft.of(hunt.name)
+
+  <form
+    class="card"
+    edits={edit @draft}
+    key={hunt.id}
+    on.submit={
+      await Server.hunts.rename(hunt.id, form)
+      toasts.show("The hunt has its new name.", kind: :success)
+    }
+  >
+    <Field label="Hunt name" value={edit @draft} required/>
+    <footer><button>"Rename"</button></footer>
+  </form>
+}
