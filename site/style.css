@@ -36,6 +36,14 @@ h1, h2, h3 { overflow-wrap: anywhere }
 
 .centered { align-items: center; justify-items: center; padding-block: 2.5rem; text-align: center }
 
+/* The part of a row that takes the spare room: a title, with small print under it. */
+.grow { flex: 1; min-width: 0; overflow-wrap: anywhere }
+.grow > small { display: block; color: var(--muted-foreground) }
+
+.short-fields { --column-width: 7.5rem; --gap: 0.75rem }
+.ideas { --gap: 0.4rem }
+.ideas button { border-radius: 2rem }
+
 .join-code {
   padding: 0.5rem;
   border: 2px dashed var(--border);

@@ -2,18 +2,27 @@
 // test the user themselves.
 import calls
 import server/backend { User }
+import server/private_rows { Reader }
 import ./join_codes
-import ./state { Hunt, Participant, State }
+import ./state { Hunt, Item, Participant, State }
 
 // Someone who is in a hunt. Only `viewer` makes one, so an export can't skip that check.
-pub check Viewer { pub readonly id: Text, pub readonly hunt_id: Text, pub readonly hunt: Hunt }
+pub check Viewer {
+  pub readonly id: Text,
+  pub readonly hunt_id: Text,
+  pub readonly hunt: Hunt,
+  reader: Reader,
+}
 
 pub fn viewer(db: State, user: User, hunt_id: Str) -> Viewer {
+  // Only someone who is in a hunt can look inside its private rows.
+  claim if succeeds { db.participants.has((result.reader.owner, user.id)) }
+
   // A stranger is told the same whether or not the hunt exists.
   refusal = calls.not_found("You aren't in this hunt. To join it, ask its host for the code.")
   hunt = db.hunts.get(hunt_id) else fail refusal
   if not db.participants.has((hunt_id, user.id)) { fail refusal }
-  Viewer { id: user.id, hunt_id, hunt }
+  Viewer { id: user.id, hunt_id, hunt, reader: private_rows.read_as(hunt_id) }
 }
 
 // Like `viewer`, for what only the host may do.
@@ -36,4 +45,27 @@ pub fn own_hunts(db: State, user: User) -> List<Text> {
 pub fn hunt_with_code(db: State, code: Str) -> (Text, Hunt) {
   db.hunts.find(it => it.code, join_codes.read(code))
     else fail calls.not_found("No hunt has that code. Check it with your host.")
+}
+
+// ## Items
+
+// Seeing the list early would be a head start.
+fn Viewer.sees_list(self) -> Bool { @is_host() }
+
+// The items and their ids, in the host's order.
+pub fn Viewer.items(self, db: State) -> List<(Text, Item)> {
+  if not @sees_list() { return [] }
+  stored = db.items.all().under(@hunt_id).to_list()
+  items = stored.filter_map(((key, row)) => some((copy key.1, copy try row.read(@reader))))
+  items.sorted_by(((_, item)) => item.position)
+}
+
+pub fn Viewer.item(self, db: State, id: Str) -> Item {
+  if @sees_list()
+      and db.items.get((@hunt_id, id)) is some(row)
+      and row.read(@reader) is some(item) {
+    return copy item
+  }
+
+  fail calls.not_found("That item isn't on the list.")
 }

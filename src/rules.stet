@@ -17,3 +17,9 @@ pub fn host_changes_hunt(before: State, after: State, tx: Tx) -> Bool {
   after.hunts.all_old_rows(before.hunts, hunt => hunt.host_id == tx.user_id)
     and after.hunts.all_new_values(before.hunts, hunt => hunt.host_id, id => id == tx.user_id)
 }
+
+pub fn host_changes_list(before: State, after: State, tx: Tx) -> Bool {
+  after.items.all_changes(before.items, ((hunt_id, _), _, _) => is_host(before, tx, hunt_id))
+}
+
+fn is_host(db: State, tx: Tx, hunt_id: Str) -> Bool { db.hunts.get(hunt_id)?.host_id == tx.user_id }

@@ -1,11 +1,13 @@
 // These tests break each rule on purpose. The mutations never do, so nothing else would notice if
 // a rule were weakened or removed.
-import ./state { Hunt }
+import server/private_rows { Private }
+import ./state { Hunt, Item, ItemDetails }
 
 // Hana hosts the hunt "park".
 fn park() -> State {
   var db = State {}
   db.hunts.insert("park", hosted_by("hana"))
+  put_leaf(edit db)
   db
 }
 
@@ -39,4 +41,15 @@ test "only its host changes a hunt" {
 
   expect broken_by("ann", db => db.hunts.put("park", hosted_by("ann"))) == rule
   expect broken_by("ann", db => db.hunts.put("beach", hosted_by("bo"))) == rule
+}
+
+fn put_leaf(edit db: State, details: ItemDetails = ItemDetails { name: "Leaf" }) {
+  db.items.put(("park", "leaf"), Private("park", Item { details, position: 0 }))
+}
+
+test "only the host changes the list" {
+  rule = "only the host changes the list"
+  expect broken_by("hana", db => put_leaf(edit db, details: ItemDetails { name: "Frond" })) is none
+  expect broken_by("ann", db => put_leaf(edit db, details: ItemDetails { name: "Frond" })) == rule
+  expect broken_by("ann", db => db.items.remove(("park", "leaf"))) == rule
 }

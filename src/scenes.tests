@@ -3,6 +3,10 @@ import server/scenarios { TestClient }
 import ./account { joined }
 import ./hunts { Overview }
 import ./invitations
+import ./items { ItemDetails, ListedItem }
+
+pub const leaf = ItemDetails { name: "Longest leaf", unit: "cm", points: 10 }
+pub const coin = ItemDetails { name: "Oldest coin", direction: :low, points: 25 }
 
 pub data TestHunt { id: Text, host: TestClient }
 
@@ -18,4 +22,14 @@ pub fn TestHunt.add_person(self, name: Str) -> TestClient {
   person = joined(name)
   _ = person.send(Server.invitations.accept(@overview().code))
   person
+}
+
+// Returns the new item's id.
+pub fn TestHunt.add_item(self, details: ItemDetails) -> Text {
+  @host.send(Server.items.add(@id, details))
+  copy (@host.send(Server.items.list(@id)).last() else panic("it was just added")).id
+}
+
+pub fn TestHunt.item(self, id: Str) -> ListedItem {
+  @host.send(Server.items.list(@id)).first_where(item => item.id == id) else panic("not listed")
 }

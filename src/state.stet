@@ -1,7 +1,9 @@
 // What the server saves. rules.stet says how it may change, and access.stet who may see it.
 import server/members
+import server/private_rows { Private }
 import server/saved_state
 import server/store
+import ../share/terms { Direction }
 import ./roles { Role }
 import ./rules
 
@@ -11,6 +13,13 @@ pub type UserName = Text
 
 pub type HuntName = Text
   where not it.is_blank() and it.char_count() <= 60, "Name the hunt, in up to 60 characters."
+
+pub type ItemName = Text
+  where not it.is_blank() and it.char_count() <= 60, "Say what to find, in up to 60 characters."
+
+pub type Unit = Text where it.char_count() <= 12, "Keep the unit to 12 characters."
+pub type Note = Text where it.char_count() <= 200, "Keep this to 200 characters."
+pub type Points = Int where 1 <= it <= 100, "Give it 1 to 100 points."
 
 pub data Hunt { host_id: Text, name: HuntName, code: Text, created: Moment }
 
@@ -29,6 +38,18 @@ pub ParticipantIndexes is store.Indexes<(Text, Text), Participant> {
   fn add_keys(edit self, key: (Text, Text), _participant: Participant) { @user.add(key.1) }
 }
 
+// What the host says about a thing to find. A year or a count needs no unit.
+pub data ItemDetails {
+  name: ItemName,
+  hint: Note = "",
+  unit: Unit = "",
+  direction: Direction = :high,
+  points: Points = 10,
+}
+
+pub data Item { details: ItemDetails, position: Int }
+
+// The owner of each private row is its hunt.
 pub type State {
   // By user id. Show these to others, and not email addresses.
   pub names: store.Table<Text, UserName> = store.Table(),
@@ -37,6 +58,8 @@ pub type State {
   // By hunt and user.
   pub participants: store.Table<(Text, Text), Participant, store.InMemory, ParticipantIndexes> =
     store.Table(),
+
+  pub items: store.Table<(Text, Text), Private<Item>> = store.Table(),  // by hunt and id
 }
 
 pub State is store.Tables
@@ -62,11 +85,15 @@ pub State is saved_state.Stored {
   // rule.
   fn rules(before: State, after: State, edit tx: saved_state.Tx) {
     // A new table won't compile until it's listed here, as a reminder to give it rules.
-    State { names: _, hunts: _, participants: _ } = after
+    State { names: _, hunts: _, participants: _, items: _ } = after
 
     tx.guard_rule("only staff can set someone else's name", rules.names_are_own(before, after, tx))
 
     host = tx.keeps_rule("only its host changes a hunt", rules.host_changes_hunt(before, after, tx))
     proved require host
+
+    list =
+      tx.keeps_rule("only the host changes the list", rules.host_changes_list(before, after, tx))
+    proved require list
   }
 }

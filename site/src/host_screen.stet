@@ -2,16 +2,22 @@
 import editing { Draft }
 import widgets/toasts
 import ../../src/hunts { Overview }
+import ../../src/items
 import ./hunt_layout { HuntLayout }
 import ./invitation { InvitationCard }
 import ./layout { Field }
+import ./list_editor { ListEditor }
 
 view HostScreen(hunt_id: Text) at "/hunts/{hunt_id}/host" in HuntLayout {
   live hunt = await Server.hunts.overview(hunt_id)
+  live list = await Server.items.list(hunt_id)
 
   <title>"Host · {@hunt.name}"</title>
   if @hunt.is_host {
     <div class="with-aside">
+      <div class="stack">
+        <ListEditor hunt_id={hunt_id} list={@list}/>
+      </div>
       <aside class="stack">
         <InvitationCard hunt={@hunt}/>
         <NameForm hunt={@hunt}/>

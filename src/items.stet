@@ -1,0 +1,72 @@
+// The list of things to find, which the host writes.
+import calls { Edit, Seen }
+import unicode
+import server/backend { Tx, User }
+import server/private_rows { Private }
+import ./access { Viewer }
+import ./state { Item, State }
+
+const max_items = 60
+
+pub type ItemDetails = state.ItemDetails
+
+pub data ListedItem { key id: Text, details: ItemDetails }
+
+export query list(user: User, db: State, hunt_id: Text) -> List<ListedItem> {
+  viewer = access.viewer(db, user, hunt_id)
+  viewer.items(db).map(((id, item)) => ListedItem { id, details: item.details })
+}
+
+export mutation add(user: User, edit db: State, edit tx: Tx, hunt_id: Text, details: ItemDetails) {
+  host = access.host(db, user, hunt_id)
+  others = host.items(db)
+  if others.size >= max_items {
+    fail calls.invalid("A hunt can have up to {max_items} items.")
+  }
+
+  id = tx.new_id()
+  check_name_is_free(db, host, id, details.name)
+  position = if others.last() is some((_, last)) { last.position + 1 } else { 0 }
+  db.items.insert((hunt_id, id), Private(hunt_id, Item { details, position }))
+}
+
+export mutation update(
+  user: User,
+  edit db: State,
+  hunt_id: Text,
+  id: Text,
+  change: Edit<ItemDetails>,
+) -> ItemDetails {
+  host = access.host(db, user, hunt_id)
+  saved = host.item(db, id)
+  details = change.over(saved.details)
+  check_name_is_free(db, host, id, details.name)
+  db.items.put((hunt_id, id), Private(hunt_id, Item { ..saved, details }))
+  details
+}
+
+export mutation remove(user: User, edit db: State, hunt_id: Text, seen: Seen<ListedItem>) {
+  host = access.host(db, user, hunt_id)
+  id = seen.value.id
+  seen.check_unchanged(ListedItem { id, details: host.item(db, id).details })
+  db.items.remove((hunt_id, id))
+}
+
+// Puts an item just before another, or else last.
+export mutation move(user: User, edit db: State, hunt_id: Text, id: Text, before: Text?) {
+  host = access.host(db, user, hunt_id)
+  var order = host.items(db).filter(entry => entry.0 != id)
+  place = order.find_where(entry => entry.0 == before) else order.size
+  order.insert(place, (id, host.item(db, id)))
+  for position, (item_id, item) in order {
+    db.items.put((hunt_id, item_id), Private(hunt_id, Item { ..item, position }))
+  }
+}
+
+fn check_name_is_free(db: State, host: Viewer, id: Str, name: Str) {
+  for (other_id, other) in host.items(db) {
+    if other_id != id and unicode.name_key(other.details.name) == unicode.name_key(name) {
+      fail calls.invalid("That's already on the list.", field: "name")
+    }
+  }
+}

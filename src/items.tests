@@ -1,0 +1,63 @@
+import test_tabs { css }
+import server/scenarios { wait }
+import ./main { play }
+import ./scenes { coin, leaf, new_hunt }
+
+with scenarios
+
+test "the host adds, edits and removes items" with test_tabs {
+  play(() => {
+    hunt = new_hunt()
+    tab = hunt.host.open_tab("/hunts/{hunt.id}/host")
+    tab.click("Add Longest leaf")
+    tab.click("Add an item")
+    tab.type("What to find", "longest LEAF")
+    tab.type("Winner", "Lowest wins")
+    tab.type("Points", "0")
+    tab.click("Add to the list")
+    expect tab.is_visible("Give it 1 to 100 points.")
+    tab.type("Points", "25")
+    tab.click("Add to the list")
+    expect tab.is_visible("That's already on the list.")
+    tab.type("What to find", "Oldest stamp")
+    tab.click("Add to the list")
+    expect tab.texts(css(".item-list small"))
+      == ["Highest wins · cm · 10 points", "Lowest wins · 25 points"]
+
+    tab.click("Edit Longest leaf")
+    tab.type("Points", "1")
+    tab.click("Save")
+    expect tab.is_visible("2 items, worth 26 points")
+    tab.click("Remove Oldest stamp")
+    tab.click("Remove it")
+    expect tab.is_visible("1 item, worth 1 point")
+  })
+}
+
+test "the list keeps the order that the host gives it" with test_tabs {
+  play(() => {
+    hunt = new_hunt()
+    for item in [leaf, coin, ItemDetails { name: "Twig" }] { _ = hunt.add_item(item) }
+    tab = hunt.host.open_tab("/hunts/{hunt.id}/host")
+    tab.press_in("Move Longest leaf", "space")
+    tab.press("arrowdown")
+    tab.press("space")
+    wait(1s)
+    tab.reload()
+    expect tab.texts(css(".item-list strong")) == ["Oldest coin", "Longest leaf", "Twig"]
+  })
+}
+
+test "only the host changes the list" {
+  play(() => {
+    hunt = new_hunt()
+    (ann, id) = (hunt.add_person("ann"), hunt.add_item(leaf))
+    refusal = "Only the host can do that."
+    expect ann.send(Server.items.add(hunt.id, coin)) fails e and e.message == refusal
+    expect ann.send(Server.items.update(hunt.id, id, Edit.of(leaf, coin))) fails e
+      and e.message == refusal
+    expect ann.send(Server.items.move(hunt.id, id, none)) fails e and e.message == refusal
+    expect ann.send(Server.items.remove(hunt.id, Seen.of(hunt.item(id)))) fails e
+      and e.message == refusal
+  })
+}
