@@ -44,7 +44,9 @@ const only_for_admins = """
 // prints a line to add here, and a release waits for that.
 fn set_up_users(name: Str) -> Customer {
   hunt = new_hunt(host_name: name)
-  _ = hunt.add_item(ItemDetails { name: "{name}'s item" })
+  details = ItemDetails { name: "{name}'s item" }
+  item_id = hunt.add_item(details)
+  _ = hunt.host.send(Server.items.update(hunt.id, item_id, calls.Edit.of(details, details)))
 
   (signed_out, admin) = (joined("old-{name}"), signed_in("admin"))
   expect signed_out.post("/_calls/sign_out", "").status() == 204

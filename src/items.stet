@@ -59,6 +59,10 @@ export mutation move(user: User, edit db: State, hunt_id: Text, id: Text, before
   place = order.find_where(entry => entry.0 == before) else order.size
   order.insert(place, (id, host.item(db, id)))
   for position, (item_id, item) in order {
+    invariant every key: (Text, Text) {
+      key.0 == hunt_id or identical(db.items.row(key), (old db.items).row(key))
+    }
+
     db.items.put((hunt_id, item_id), Private(hunt_id, Item { ..item, position }))
   }
 }
