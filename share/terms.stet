@@ -5,3 +5,11 @@ pub table Direction | label: Str {
   high              | "Highest wins"
   low               | "Lowest wins"
 }
+
+// Claims are entered while hunting, and can still be ruled on while judging.
+pub table Stage | label: Str       | tone: Literal {
+  planning      | "Getting ready"  | "hue-2"
+  hunting       | "The hunt is on" | "success"
+  judging       | "Time's up"      | "warning"
+  finished      | "Final results"  | "primary"
+}

@@ -40,9 +40,19 @@ h1, h2, h3 { overflow-wrap: anywhere }
 .grow { flex: 1; min-width: 0; overflow-wrap: anywhere }
 .grow > small { display: block; color: var(--muted-foreground) }
 
+.bottoms { align-items: end }
 .short-fields { --column-width: 7.5rem; --gap: 0.75rem }
 .ideas { --gap: 0.4rem }
 .ideas button { border-radius: 2rem }
+
+.countdown {
+  display: inline-flex;
+  align-items: center;
+  gap: 0.3rem;
+  font-size: 1.4rem;
+  font-weight: 700;
+  font-variant-numeric: tabular-nums;
+}
 
 .join-code {
   padding: 0.5rem;

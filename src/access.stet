@@ -36,6 +36,12 @@ pub fn Viewer.is_host(self) -> Bool { @hunt.host_id == @id }
 
 // ## Hunts
 
+pub fn Viewer.has_started(self) -> Bool { @hunt.timing.stage is not :planning }
+
+pub fn Viewer.check_not_final(self) {
+  if @hunt.timing.stage is :finished { fail calls.invalid("The results are final.") }
+}
+
 // The hunts that the user is in, newest first.
 pub fn own_hunts(db: State, user: User) -> List<Text> {
   db.participants.all_with_key(it => it.user, user.id).reversed().map(row => copy row.key().0)
@@ -50,7 +56,7 @@ pub fn hunt_with_code(db: State, code: Str) -> (Text, Hunt) {
 // ## Items
 
 // Seeing the list early would be a head start.
-fn Viewer.sees_list(self) -> Bool { @is_host() }
+fn Viewer.sees_list(self) -> Bool { @is_host() or @has_started() }
 
 // The items and their ids, in the host's order.
 pub fn Viewer.items(self, db: State) -> List<(Text, Item)> {

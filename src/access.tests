@@ -5,7 +5,7 @@ import ./account { joined, signed_in }
 import ./items { ItemDetails }
 import ./main { play }
 import ./people { invited }
-import ./scenes { new_hunt }
+import ./scenes { coin, leaf, new_hunt }
 
 // This fails if a user can see or change what's another's, or use what's only for staff. It finds
 // each export by itself. What the app is meant to share is listed here.
@@ -18,9 +18,21 @@ test "each route keeps users apart" with scenarios {
   ])
 }
 
-// The test above lets a `:shared` route send anything. This one plays a scene twice, changing only
-// a secret, and fails if any route then sends an outsider something different. Copy it for each
-// thing that your app hides, such as a private title or a bid.
+// Each of these plays a scene twice, changing only a secret, and fails if any route then sends an
+// outsider something different.
+test "a player can't tell what's on the list before the hunt starts" with scenarios {
+  set_time_limit(5m)
+  two_worlds.run(play, worlds => {
+    hunt = new_hunt()
+    (ann, _) = (hunt.add_person("ann"), hunt.add_item(leaf))
+    _ = worlds.secretly(
+      owner: hunt.host,
+      outsiders: [ann],
+      () => hunt.host.post_call(Server.items.add(hunt.id, coin)),
+    )
+  })
+}
+
 test "only staff can tell what a member's email address is" with scenarios {
   set_time_limit(5m)
   two_worlds.run(play, worlds => {

@@ -1,11 +1,12 @@
 // Hosting a hunt, finding your own, and what every screen of one shows.
 import calls { Edit }
-import server/backend { Tx, User }
+import server/backend { Now, Tx, User }
+import ../share/terms { Stage }
 import ./access
 import ./account
 import ./invitations
 import ./join_codes
-import ./state { Hunt, HuntName, Participant, State }
+import ./state { Hunt, HuntName, Participant, State, Timing }
 
 pub data Overview {
   key id: Text,
@@ -13,10 +14,12 @@ pub data Overview {
   host: Text,
   created: Moment,
   code: Text,
+  timing: Timing,
+  stage: Stage,  // Unlike the one in `timing`, this moves on when time runs out.
   is_host: Bool,
 }
 
-export query overview(user: User, db: State, hunt_id: Text) -> Overview {
+export query overview(user: User, db: State, now: Now, hunt_id: Text) -> Overview {
   viewer = access.viewer(db, user, hunt_id)
   hunt = viewer.hunt
   Overview {
@@ -25,12 +28,14 @@ export query overview(user: User, db: State, hunt_id: Text) -> Overview {
     host: account.name_of(db, hunt.host_id),
     created: hunt.created,
     code: join_codes.show(hunt.code),
+    timing: hunt.timing,
+    stage: hunt.timing.stage_at(now),
     is_host: viewer.is_host(),
   }
 }
 
-export query mine(user: User, db: State) -> List<Overview> {
-  access.own_hunts(db, user).map(id => overview(user, db, id))
+export query mine(user: User, db: State, now: Now) -> List<Overview> {
+  access.own_hunts(db, user).map(id => overview(user, db, now, id))
 }
 
 export mutation create(user: User, edit db: State, edit tx: Tx, name: HuntName) -> Text {

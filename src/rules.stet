@@ -22,4 +22,25 @@ pub fn host_changes_list(before: State, after: State, tx: Tx) -> Bool {
   after.items.all_changes(before.items, ((hunt_id, _), _, _) => is_host(before, tx, hunt_id))
 }
 
+pub fn start_is_kept(before: State, after: State) -> Bool {
+  after.hunts.all_changes(
+    before.hunts,
+    (id, _, _) => not has_started(before, id) or has_started(after, id),
+  )
+}
+
+pub fn results_are_kept(before: State, after: State) -> Bool {
+  after.items.all_changes(before.items, ((hunt_id, _), _, _) => not is_final(before, hunt_id))
+}
+
+// ## Facts about a hunt
+
+fn has_started(db: State, hunt_id: Str) -> Bool {
+  db.hunts.get(hunt_id) is some(hunt) and hunt.timing.stage is not :planning
+}
+
+fn is_final(db: State, hunt_id: Str) -> Bool {
+  db.hunts.get(hunt_id) is some(hunt) and hunt.timing.stage is :finished
+}
+
 fn is_host(db: State, tx: Tx, hunt_id: Str) -> Bool { db.hunts.get(hunt_id)?.host_id == tx.user_id }

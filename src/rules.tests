@@ -1,6 +1,7 @@
 // These tests break each rule on purpose. The mutations never do, so nothing else would notice if
 // a rule were weakened or removed.
 import server/private_rows { Private }
+import ../share/terms { Stage }
 import ./state { Hunt, Item, ItemDetails }
 
 // Hana hosts the hunt "park".
@@ -52,4 +53,28 @@ test "only the host changes the list" {
   expect broken_by("hana", db => put_leaf(edit db, details: ItemDetails { name: "Frond" })) is none
   expect broken_by("ann", db => put_leaf(edit db, details: ItemDetails { name: "Frond" })) == rule
   expect broken_by("ann", db => db.items.remove(("park", "leaf"))) == rule
+}
+
+fn set_stage(edit db: State, stage: Stage) {
+  _ = db.hunts.update("park", hunt => { hunt.timing.stage = stage })
+}
+
+fn park_at(stage: Stage) -> State {
+  var db = park()
+  set_stage(edit db, stage)
+  db
+}
+
+test "a hunt that has started stays started" {
+  (rule, started) = ("a hunt that has started stays started", park_at(:hunting))
+  expect broken_by("hana", before: started, db => set_stage(edit db, :judging)) is none
+  expect broken_by("hana", before: started, db => set_stage(edit db, :planning)) == rule
+  expect broken_by("hana", before: started, db => db.hunts.remove("park")) == rule
+}
+
+test "final results don't change" {
+  (rule, over) = ("final results don't change", park_at(:finished))
+  expect broken_by("hana", before: over, db => put_leaf(edit db, details: ItemDetails {
+    name: "Frond",
+  })) == rule
 }

@@ -1,9 +1,11 @@
 // Sets up hunts for the other files' scenes.
+import calls { Seen }
 import server/scenarios { TestClient }
 import ./account { joined }
 import ./hunts { Overview }
 import ./invitations
 import ./items { ItemDetails, ListedItem }
+import ./stages { Minutes }
 
 pub const leaf = ItemDetails { name: "Longest leaf", unit: "cm", points: 10 }
 pub const coin = ItemDetails { name: "Oldest coin", direction: :low, points: 25 }
@@ -32,4 +34,16 @@ pub fn TestHunt.add_item(self, details: ItemDetails) -> Text {
 
 pub fn TestHunt.item(self, id: Str) -> ListedItem {
   @host.send(Server.items.list(@id)).first_where(item => item.id == id) else panic("not listed")
+}
+
+pub fn TestHunt.start(self, minutes: Minutes? = none) {
+  @host.send(Server.stages.open(@id, Seen.of(@overview().timing), minutes))
+}
+
+pub fn TestHunt.stop(self) {
+  @host.send(Server.stages.close(@id, Seen.of(@overview().timing)))
+}
+
+pub fn TestHunt.finish(self) {
+  @host.send(Server.stages.finish(@id, Seen.of(@overview().timing)))
 }

@@ -3,7 +3,7 @@ import server/members
 import server/private_rows { Private }
 import server/saved_state
 import server/store
-import ../share/terms { Direction }
+import ../share/terms { Direction, Stage }
 import ./roles { Role }
 import ./rules
 
@@ -21,7 +21,21 @@ pub type Unit = Text where it.char_count() <= 12, "Keep the unit to 12 character
 pub type Note = Text where it.char_count() <= 200, "Keep this to 200 characters."
 pub type Points = Int where 1 <= it <= 100, "Give it 1 to 100 points."
 
-pub data Hunt { host_id: Text, name: HuntName, code: Text, created: Moment }
+// The clock as the host last set it. `revision` goes up each time that they do.
+pub data Timing { stage: Stage = :planning, ends_at: Moment? = none, revision: Int = 0 }
+
+// Nothing is saved when time runs out, so a hunt ends on time even if the server is down.
+pub fn Timing.stage_at(self, now: Moment) -> Stage {
+  if @stage is :hunting and @ends_at is some(end) and end <= now { :judging } else { @stage }
+}
+
+pub data Hunt {
+  host_id: Text,
+  name: HuntName,
+  code: Text,
+  created: Moment,
+  timing: Timing = Timing {},
+}
 
 pub data HuntIndexes { code: store.Index<Text> }
 
@@ -95,5 +109,12 @@ pub State is saved_state.Stored {
     list =
       tx.keeps_rule("only the host changes the list", rules.host_changes_list(before, after, tx))
     proved require list
+
+    started =
+      tx.keeps_rule("a hunt that has started stays started", rules.start_is_kept(before, after))
+    proved require started
+
+    final = tx.keeps_rule("final results don't change", rules.results_are_kept(before, after))
+    proved require final
   }
 }

@@ -3,6 +3,7 @@ import icons { Icon }
 import locale
 import router
 import ../../src/hunts { Overview }
+import ./clock { StageBadge }
 import ./invitation { CodeForm }
 import ./layout { Field, MemberLayout }
 
@@ -27,6 +28,7 @@ view HuntTile(hunt: Overview) {
   <li class="card stack">
     <h3><a class="covers" href="/hunts/{hunt.id}">{hunt.name}</a></h3>
     <small class="muted">"Hosted by {hunt.host} · {locale.moment_date(hunt.created)}"</small>
+    <div class="row"><StageBadge hunt={hunt}/></div>
   </li>
 }
 

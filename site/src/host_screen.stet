@@ -7,6 +7,7 @@ import ./hunt_layout { HuntLayout }
 import ./invitation { InvitationCard }
 import ./layout { Field }
 import ./list_editor { ListEditor }
+import ./stage_controls { StageControls }
 
 view HostScreen(hunt_id: Text) at "/hunts/{hunt_id}/host" in HuntLayout {
   live hunt = await Server.hunts.overview(hunt_id)
@@ -16,7 +17,8 @@ view HostScreen(hunt_id: Text) at "/hunts/{hunt_id}/host" in HuntLayout {
   if @hunt.is_host {
     <div class="with-aside">
       <div class="stack">
-        <ListEditor hunt_id={hunt_id} list={@list}/>
+        <StageControls hunt={@hunt}/>
+        if @hunt.stage is not :finished { <ListEditor hunt_id={hunt_id} list={@list}/> }
       </div>
       <aside class="stack">
         <InvitationCard hunt={@hunt}/>

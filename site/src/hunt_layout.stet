@@ -3,6 +3,7 @@ import icons { Icon }
 import router
 import ../../src/account
 import ../../src/hunts { Overview }
+import ./clock { Countdown, StageBadge }
 import ./layout { AccountMenu, Brand, Layout }
 
 pub view HuntLayout(hunt_id: Text, children: view()) at "/hunts/{hunt_id}" in Layout {
@@ -25,6 +26,12 @@ pub view HuntLayout(hunt_id: Text, children: view()) at "/hunts/{hunt_id}" in La
           <h1>{@hunt.name}</h1>
           <p>"Hosted by {@hunt.host}"</p>
         </hgroup>
+        <div class="row">
+          <StageBadge hunt={@hunt}/>
+          if @hunt.stage is :hunting and @hunt.timing.ends_at is some(end) {
+            <Countdown ends_at={end}/>
+          }
+        </div>
       </header>
       children()
     </main>

@@ -1,0 +1,70 @@
+// The host's buttons that start a hunt, stop it and declare its results.
+import calls
+import icons { Icon }
+import widgets/dialog
+import ../../share/terms { Stage }
+import ../../src/hunts { Overview }
+import ../../src/stages
+import ./layout { Field }
+
+table advice(stage: Stage) -> Str {
+  :planning => "Nobody else can see the list until you start."
+  :hunting  => "Teams can enter claims until time's up. The judging can go on after that."
+  :judging  => "No more claims can be entered. Once they've all been judged, declare the results."
+  :finished => "The results are final. If a ruling was wrong, you can reopen the judging."
+}
+
+pub view StageControls(hunt: Overview) {
+  live decision = calls.deciding_on(hunt.timing)
+
+  fn stop() {
+    detail = "Teams won't be able to enter any more claims."
+    if await dialog.confirm("Stop the hunt?", detail: detail, accept: "Stop it") {
+      await Server.stages.close(hunt.id, @decision.seen)
+    }
+  }
+
+  <div class="card stack">
+    <hgroup>
+      <h2>"The clock"</h2>
+      <p>{advice(hunt.stage)}</p>
+    </hgroup>
+    <div class="row bottoms">
+      if hunt.stage is not :finished {
+        <form
+          class="row bottoms"
+          on.submit={
+            await Server.stages.open(hunt.id, @decision.seen, form)
+            form.reset()
+          }
+        >
+          <Field
+            label="Minutes from now"
+            name="minutes"
+            inputmode="numeric"
+            placeholder="No limit"
+            size="10"
+          />
+          match hunt.stage {
+            :planning => <button class="primary"><Icon name={icons.play}/>"Start the hunt"</button>
+            :hunting => <button>"Set the time left"</button>
+            else => <button>"Restart the hunt"</button>
+          }
+        </form>
+      }
+      if hunt.stage is :hunting {
+        <button class="end" on.click={await stop()}>
+          <Icon name={icons.square}/>"Stop the hunt"
+        </button>
+      } else if hunt.stage is :judging {
+        <button class="primary end" on.click={await Server.stages.finish(hunt.id, @decision.seen)}>
+          <Icon name={icons.trophy}/>"Declare the results"
+        </button>
+      } else if hunt.stage is :finished {
+        <button on.click={await Server.stages.close(hunt.id, @decision.seen)}>
+          "Reopen the judging"
+        </button>
+      }
+    </div>
+  </div>
+}

@@ -1,0 +1,52 @@
+// The host's clock, which takes a hunt from planning to its final results.
+import calls { Seen }
+import server/backend { Now, User }
+import ../share/terms { Stage }
+import ./access { Viewer }
+import ./state { Hunt, State, Timing }
+
+pub type Minutes = Int where 1 <= it <= 20_160, "Enter a number of minutes, up to two weeks."
+
+// Starts the hunt, restarts it, or changes the time that's left. With no `minutes`, it runs until
+// the host stops it.
+export mutation open(
+  user: User,
+  edit db: State,
+  now: Now,
+  hunt_id: Text,
+  seen: Seen<Timing>,
+  minutes: Minutes?,
+) {
+  host = host_who_saw(db, user, hunt_id, seen)
+  if host.items(db).is_empty() { fail calls.invalid("Put something on the list first.") }
+  ends_at = minutes.map(count => now + 1m * count)
+  enter_stage(edit db, host, :hunting, ends_at: ends_at)
+}
+
+// Stops the hunt, or takes back its final results. Either way, only the judging goes on.
+export mutation close(user: User, edit db: State, hunt_id: Text, seen: Seen<Timing>) {
+  host = host_who_saw(db, user, hunt_id, seen)
+  if host.hunt.timing.stage is :planning { fail calls.invalid("The hunt hasn't started.") }
+  enter_stage(edit db, host, :judging)
+}
+
+export mutation finish(user: User, edit db: State, now: Now, hunt_id: Text, seen: Seen<Timing>) {
+  host = host_who_saw(db, user, hunt_id, seen)
+  if host.hunt.timing.stage_at(now) is not :judging {
+    fail calls.invalid("The results can only be declared once time's up.")
+  }
+
+  enter_stage(edit db, host, :finished)
+}
+
+// A press that arrives late mustn't undo a newer one.
+fn host_who_saw(db: State, user: User, hunt_id: Str, seen: Seen<Timing>) -> Viewer {
+  host = access.host(db, user, hunt_id)
+  seen.check_unchanged(host.hunt.timing)
+  host
+}
+
+fn enter_stage(edit db: State, host: Viewer, stage: Stage, ends_at: Moment? = none) {
+  timing = Timing { stage, ends_at, revision: host.hunt.timing.revision + 1 }
+  db.hunts.put(host.hunt_id, Hunt { ..host.hunt, timing })
+}

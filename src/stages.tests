@@ -1,0 +1,59 @@
+import test_tabs { css }
+import server/scenarios { wait }
+import ./items
+import ./main { play }
+import ./scenes { coin, leaf, new_hunt }
+
+with scenarios
+
+test "a timed hunt runs from its start to its results" with test_tabs {
+  play(() => {
+    hunt = new_hunt()
+    tab = hunt.host.open_tab("/hunts/{hunt.id}/host")
+    tab.type("Minutes from now", "2")
+    tab.click("Start the hunt")
+    expect tab.is_visible("Put something on the list first.")
+    tab.click("Add Longest leaf")
+    tab.click("Start the hunt")
+    expect tab.texts(css(".stage")) == ["The hunt is on"]
+    wait(30s)
+    expect tab.texts(css(".countdown")) == ["1:30"]
+    wait(95s)
+    expect tab.texts(css(".stage")) == ["Time's up"] and tab.count(css(".countdown")) == 0
+
+    tab.click("Declare the results")
+    expect tab.texts(css(".stage")) == ["Final results"] and not tab.is_visible("Add an item")
+    expect hunt.add_item(coin) fails e and e.message == "The results are final."
+    tab.click("Reopen the judging")
+    expect hunt.overview().stage is :judging
+  })
+}
+
+test "players get the list when the hunt starts" {
+  play(() => {
+    hunt = new_hunt()
+    (ann, _) = (hunt.add_person("ann"), hunt.add_item(leaf))
+    expect ann.send(Server.items.list(hunt.id)).is_empty()
+    expect hunt.stop() fails e and e.message == "The hunt hasn't started."
+    hunt.start()
+    expect ann.send(Server.items.list(hunt.id)).size == 1
+  })
+}
+
+test "only the host runs the clock, and a late Stop doesn't undo a restart" {
+  play(() => {
+    hunt = new_hunt()
+    (ann, _) = (hunt.add_person("ann"), hunt.add_item(leaf))
+    hunt.start()
+    seen = Seen.of(hunt.overview().timing)
+    expect ann.send(Server.stages.open(hunt.id, seen, 5)) fails e and e.kind is :forbidden
+    expect ann.send(Server.stages.close(hunt.id, seen)) fails e and e.kind is :forbidden
+    expect ann.send(Server.stages.finish(hunt.id, seen)) fails e and e.kind is :forbidden
+    expect hunt.finish() fails e and e.message.contains("once time's up")
+
+    hunt.stop()
+    hunt.start()
+    expect hunt.host.send(Server.stages.close(hunt.id, seen)) fails e
+      and e.code == "changed_elsewhere"
+  })
+}
