@@ -54,6 +54,29 @@ h1, h2, h3 { overflow-wrap: anywhere }
   font-variant-numeric: tabular-nums;
 }
 
+/* A team's colors are worked out from its mascot's --hue. */
+.mascot, .team-colored {
+  --team: light-dark(oklch(0.66 0.16 var(--hue)), oklch(0.72 0.14 var(--hue)));
+  --team-soft: light-dark(oklch(0.94 0.05 var(--hue)), oklch(0.32 0.05 var(--hue)));
+}
+.card.team-colored { border-top: 4px solid var(--team) }
+.mascot {
+  display: inline-grid;
+  flex: none;
+  place-items: center;
+  width: 1.8em;
+  height: 1.8em;
+  border-radius: 50%;
+  background: var(--team-soft);
+  font-size: 1.2em;
+  line-height: 1;
+}
+.mascot::before { content: attr(data-emoji) }
+.mascot-picker { display: flex; flex-flow: row wrap; gap: 0.5rem }
+.mascot-picker label { position: relative; font-size: 1.3rem; cursor: pointer }
+.mascot-picker :checked + .mascot { box-shadow: 0 0 0 3px var(--team) }
+.mascot-picker :focus-visible + .mascot { outline: 2px solid var(--foreground); outline-offset: 4px }
+
 .join-code {
   padding: 0.5rem;
   border: 2px dashed var(--border);

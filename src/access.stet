@@ -4,13 +4,14 @@ import calls
 import server/backend { User }
 import server/private_rows { Reader }
 import ./join_codes
-import ./state { Hunt, Item, Participant, State }
+import ./state { Hunt, Item, Participant, State, TeamDetails }
 
 // Someone who is in a hunt. Only `viewer` makes one, so an export can't skip that check.
 pub check Viewer {
   pub readonly id: Text,
   pub readonly hunt_id: Text,
   pub readonly hunt: Hunt,
+  pub readonly participant: Participant,
   reader: Reader,
 }
 
@@ -21,8 +22,8 @@ pub fn viewer(db: State, user: User, hunt_id: Str) -> Viewer {
   // A stranger is told the same whether or not the hunt exists.
   refusal = calls.not_found("You aren't in this hunt. To join it, ask its host for the code.")
   hunt = db.hunts.get(hunt_id) else fail refusal
-  if not db.participants.has((hunt_id, user.id)) { fail refusal }
-  Viewer { id: user.id, hunt_id, hunt, reader: private_rows.read_as(hunt_id) }
+  participant = db.participants.get((hunt_id, user.id)) else fail refusal
+  Viewer { id: user.id, hunt_id, hunt, participant, reader: private_rows.read_as(hunt_id) }
 }
 
 // Like `viewer`, for what only the host may do.
@@ -34,13 +35,20 @@ pub fn host(db: State, user: User, hunt_id: Str) -> Viewer {
 
 pub fn Viewer.is_host(self) -> Bool { @hunt.host_id == @id }
 
+// Each function that's named for a refusal returns why the viewer may not do something, or none if
+// they may. A mutation passes that to this, and a query tells the page, which therefore offers only
+// what the server would allow.
+pub fn permit(refusal: Str?) {
+  if refusal is some(reason) { fail calls.forbidden(reason) }
+}
+
 // ## Hunts
 
 pub fn Viewer.has_started(self) -> Bool { @hunt.timing.stage is not :planning }
 
-pub fn Viewer.check_not_final(self) {
-  if @hunt.timing.stage is :finished { fail calls.invalid("The results are final.") }
-}
+fn Viewer.is_final(self) -> Bool { @hunt.timing.stage is :finished }
+
+const results_are_final: Str = "The results are final."
 
 // The hunts that the user is in, newest first.
 pub fn own_hunts(db: State, user: User) -> List<Text> {
@@ -53,7 +61,50 @@ pub fn hunt_with_code(db: State, code: Str) -> (Text, Hunt) {
     else fail calls.not_found("No hunt has that code. Check it with your host.")
 }
 
+// ## Teams and people
+
+// The teams and their ids, oldest first.
+pub fn Viewer.teams(self, db: State) -> List<(Text, TeamDetails)> {
+  db.teams.all().under(@hunt_id).map(row => (copy row.key().1, row.value().details))
+}
+
+pub fn Viewer.team(self, db: State, id: Str) -> TeamDetails {
+  db.teams.get((@hunt_id, id))?.details else fail calls.not_found("That team isn't in this hunt.")
+}
+
+pub fn Viewer.people(self, db: State) -> List<(Text, Participant)> {
+  db.participants.all().under(@hunt_id).map(row => (copy row.key().1, row.value()))
+}
+
+pub fn Viewer.person(self, db: State, id: Str) -> Participant {
+  db.participants.get((@hunt_id, id)) else fail calls.not_found("They aren't in this hunt.")
+}
+
+pub fn Viewer.is_on(self, team_id: Str) -> Bool { @participant.team_id == team_id }
+
+pub fn Viewer.team_editing_refusal(self, team_id: Str) -> Str? {
+  if @is_final() { return results_are_final }
+  if @is_host() or @is_on(team_id) { none } else { "That isn't your team." }
+}
+
+pub fn Viewer.moving_refusal(self, person_id: Str) -> Str? {
+  if @is_final() { return results_are_final }
+  if @is_host() { return none }
+  if person_id != @id { return "Only the host can move someone else." }
+  if @has_started() and @participant.team_id is not none {
+    return "The hunt has started, so only the host can change your team."
+  }
+
+  none
+}
+
 // ## Items
+
+pub fn list_editor(db: State, user: User, hunt_id: Str) -> Viewer {
+  caller = host(db, user, hunt_id)
+  if caller.is_final() { fail calls.forbidden(results_are_final) }
+  caller
+}
 
 // Seeing the list early would be a head start.
 fn Viewer.sees_list(self) -> Bool { @is_host() or @has_started() }

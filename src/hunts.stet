@@ -7,6 +7,7 @@ import ./account
 import ./invitations
 import ./join_codes
 import ./state { Hunt, HuntName, Participant, State, Timing }
+import ./teams { TeamTag }
 
 pub data Overview {
   key id: Text,
@@ -17,6 +18,7 @@ pub data Overview {
   timing: Timing,
   stage: Stage,  // Unlike the one in `timing`, this moves on when time runs out.
   is_host: Bool,
+  team: TeamTag?,
 }
 
 export query overview(user: User, db: State, now: Now, hunt_id: Text) -> Overview {
@@ -31,6 +33,7 @@ export query overview(user: User, db: State, now: Now, hunt_id: Text) -> Overvie
     timing: hunt.timing,
     stage: hunt.timing.stage_at(now),
     is_host: viewer.is_host(),
+    team: viewer.participant.team_id.map(id => teams.tag(db, viewer, id)),
   }
 }
 

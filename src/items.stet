@@ -18,7 +18,7 @@ export query list(user: User, db: State, hunt_id: Text) -> List<ListedItem> {
 }
 
 export mutation add(user: User, edit db: State, edit tx: Tx, hunt_id: Text, details: ItemDetails) {
-  host = editor(db, user, hunt_id)
+  host = access.list_editor(db, user, hunt_id)
   others = host.items(db)
   if others.size >= max_items {
     fail calls.invalid("A hunt can have up to {max_items} items.")
@@ -37,7 +37,7 @@ export mutation update(
   id: Text,
   change: Edit<ItemDetails>,
 ) -> ItemDetails {
-  host = editor(db, user, hunt_id)
+  host = access.list_editor(db, user, hunt_id)
   saved = host.item(db, id)
   details = change.over(saved.details)
   check_name_is_free(db, host, id, details.name)
@@ -46,7 +46,7 @@ export mutation update(
 }
 
 export mutation remove(user: User, edit db: State, hunt_id: Text, seen: Seen<ListedItem>) {
-  host = editor(db, user, hunt_id)
+  host = access.list_editor(db, user, hunt_id)
   id = seen.value.id
   seen.check_unchanged(ListedItem { id, details: host.item(db, id).details })
   db.items.remove((hunt_id, id))
@@ -54,7 +54,7 @@ export mutation remove(user: User, edit db: State, hunt_id: Text, seen: Seen<Lis
 
 // Puts an item just before another, or else last.
 export mutation move(user: User, edit db: State, hunt_id: Text, id: Text, before: Text?) {
-  host = editor(db, user, hunt_id)
+  host = access.list_editor(db, user, hunt_id)
   var order = host.items(db).filter(entry => entry.0 != id)
   place = order.find_where(entry => entry.0 == before) else order.size
   order.insert(place, (id, host.item(db, id)))
@@ -65,12 +65,6 @@ export mutation move(user: User, edit db: State, hunt_id: Text, id: Text, before
 
     db.items.put((hunt_id, item_id), Private(hunt_id, Item { ..item, position }))
   }
-}
-
-fn editor(db: State, user: User, hunt_id: Str) -> Viewer {
-  host = access.host(db, user, hunt_id)
-  host.check_not_final()
-  host
 }
 
 fn check_name_is_free(db: State, host: Viewer, id: Str, name: Str) {

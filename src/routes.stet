@@ -8,8 +8,10 @@ import ./invitations
 import ./items
 import ./people
 import ./reset
+import ./roster
 import ./stages
 import ./state { database }
+import ./teams
 
 // To keep one user from filling the server, add `calls_per_tenant` (`stet doc OVERLOAD`).
 pub fn config() -> http.Config {
@@ -26,7 +28,9 @@ pub fn add(edit router: backend.Router) {
   items.add_routes(edit router)
   people.add_routes(edit router)
   reset.add_routes(edit router)
+  roster.add_routes(edit router)
   stages.add_routes(edit router)
+  teams.add_routes(edit router)
   backend.add_sign_out(edit router, database)
   router.background(() => account_mail.send_codes(database))
   router.background(() => account_mail.send_links(database))

@@ -1,11 +1,14 @@
 // Sets up hunts for the other files' scenes.
-import calls { Seen }
+import calls { ExportCall, Seen }
 import server/scenarios { TestClient }
+import ../share/mascots { Mascot }
 import ./account { joined }
 import ./hunts { Overview }
 import ./invitations
 import ./items { ItemDetails, ListedItem }
+import ./roster
 import ./stages { Minutes }
+import ./teams { TeamDetails }
 
 pub const leaf = ItemDetails { name: "Longest leaf", unit: "cm", points: 10 }
 pub const coin = ItemDetails { name: "Oldest coin", direction: :low, points: 25 }
@@ -24,6 +27,25 @@ pub fn TestHunt.add_person(self, name: Str) -> TestClient {
   person = joined(name)
   _ = person.send(Server.invitations.accept(@overview().code))
   person
+}
+
+// Adds someone who starts a team of their own.
+pub fn TestHunt.add_player(self, name: Str, team: Str, mascot: Mascot) -> TestClient {
+  player = @add_person(name)
+  _ = player.send(Server.teams.create(@id, TeamDetails { name: team, mascot }))
+  player
+}
+
+pub fn TestHunt.id_of(self, person: TestClient) -> Text {
+  person.send(Server.roster.list(@id)).my_id
+}
+
+pub fn TestHunt.team_of(self, person: TestClient) -> Text {
+  person.send(Server.hunts.overview(@id)).team?.id else panic("they aren't on a team")
+}
+
+pub fn TestHunt.assigning(self, person: TestClient, team_id: Text?) -> ExportCall<()> {
+  Server.teams.assign(@id, @id_of(person), team_id)
 }
 
 // Returns the new item's id.

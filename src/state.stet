@@ -3,6 +3,7 @@ import server/members
 import server/private_rows { Private }
 import server/saved_state
 import server/store
+import ../share/mascots { Mascot }
 import ../share/terms { Direction, Stage }
 import ./roles { Role }
 import ./rules
@@ -13,6 +14,9 @@ pub type UserName = Text
 
 pub type HuntName = Text
   where not it.is_blank() and it.char_count() <= 60, "Name the hunt, in up to 60 characters."
+
+pub type TeamName = Text
+  where not it.is_blank() and it.char_count() <= 30, "Name the team, in up to 30 characters."
 
 pub type ItemName = Text
   where not it.is_blank() and it.char_count() <= 60, "Say what to find, in up to 60 characters."
@@ -43,8 +47,11 @@ pub HuntIndexes is store.Indexes<Text, Hunt> {
   fn add_keys(edit self, _id: Text, hunt: Hunt) { @code.add_unique(hunt.code) }
 }
 
+pub data TeamDetails { name: TeamName, mascot: Mascot }
+pub data Team { details: TeamDetails }
+
 // Someone's part in one hunt.
-pub data Participant { is_judge: Bool = false }
+pub data Participant { team_id: Text? = none, is_judge: Bool = false }
 
 pub data ParticipantIndexes { user: store.Index<Text> }
 
@@ -73,6 +80,7 @@ pub type State {
   pub participants: store.Table<(Text, Text), Participant, store.InMemory, ParticipantIndexes> =
     store.Table(),
 
+  pub teams: store.Table<(Text, Text), Team> = store.Table(),           // by hunt and id
   pub items: store.Table<(Text, Text), Private<Item>> = store.Table(),  // by hunt and id
 }
 
@@ -99,7 +107,7 @@ pub State is saved_state.Stored {
   // rule.
   fn rules(before: State, after: State, edit tx: saved_state.Tx) {
     // A new table won't compile until it's listed here, as a reminder to give it rules.
-    State { names: _, hunts: _, participants: _, items: _ } = after
+    State { names: _, hunts: _, participants: _, teams: _, items: _ } = after
 
     tx.guard_rule("only staff can set someone else's name", rules.names_are_own(before, after, tx))
 

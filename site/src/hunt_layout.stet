@@ -39,16 +39,22 @@ pub view HuntLayout(hunt_id: Text, children: view()) at "/hunts/{hunt_id}" in La
 }
 
 view HuntNav(hunt: Overview) {
-  live section: Text = router.segments().get(2) else ""
-
   <nav>
-    <a href="/hunts/{hunt.id}" aria-current={if @section == "" { "page" }}>
-      <Icon name={icons.trophy}/>"Board"
-    </a>
+    <NavLink section="" href="/hunts/{hunt.id}"><Icon name={icons.trophy}/>"Board"</NavLink>
+    <NavLink section="teams" href="/hunts/{hunt.id}/teams">
+      <Icon name={icons.users}/>"Teams"
+    </NavLink>
     if hunt.is_host {
-      <a href="/hunts/{hunt.id}/host" aria-current={if @section == "host" { "page" }}>
-        <Icon name={icons.flag}/>"Host"
-      </a>
+      <NavLink section="host" href="/hunts/{hunt.id}/host"><Icon name={icons.flag}/>"Host"</NavLink>
     }
   </nav>
+}
+
+// `section` is the part of the address after the hunt's id.
+view NavLink(section: Str, children: view(), ...a) {
+  live is_current = (router.segments().get(2) else "") == section
+
+  <a aria-current={if @is_current { "page" }} ...>
+    children()
+  </a>
 }

@@ -1,0 +1,81 @@
+// Everyone in a hunt, by team.
+import icons { Icon }
+import widgets/dialog
+import ../../share/mascots { Mascot }
+import ../../src/hunts { Overview }
+import ../../src/roster { Roster, RosterTeam }
+import ../../src/teams
+import ./hunt_layout { HuntLayout }
+import ./people_list { PeopleList }
+import ./team_dialogs { EditTeamDialog, NewTeamDialog }
+import ./team_parts { MascotIcon }
+
+view TeamsScreen(hunt_id: Text) at "/hunts/{hunt_id}/teams" in HuntLayout {
+  live hunt = await Server.hunts.overview(hunt_id)
+  live everyone = await Server.roster.list(hunt_id)
+  live free_mascots =
+    Mascot.all.filter(it => not @everyone.teams.any(listed => listed.details.mascot == it))
+  var is_adding = false
+  var edited_id: Text? = none
+
+  <title>"Teams · {@hunt.name}"</title>
+  <div class="row">
+    <h2>"Teams"</h2>
+    if @everyone.may_pick_team and not @free_mascots.is_empty() {
+      <button class="primary end" on.click={@is_adding = true}>
+        <Icon name={icons.plus}/>"Start a team"
+      </button>
+    }
+  </div>
+  if @everyone.teams.is_empty() { <p class="empty">"There are no teams yet."</p> }
+  <ul class="tiles">
+    for listed in @everyone.teams {
+      <TeamTile hunt={@hunt} everyone={@everyone} listed={listed} on.open={@edited_id = listed.id}/>
+    }
+    if @everyone.people.any(person => person.team_id is none) {
+      <li class="card stack">
+        <h3>"Not on a team"</h3>
+        <PeopleList everyone={@everyone} team_id={none}/>
+      </li>
+    }
+  </ul>
+  if @is_adding {
+    <NewTeamDialog hunt_id={hunt_id} free_mascots={@free_mascots} on.close={@is_adding = false}/>
+  }
+  if @everyone.teams.first_where(it => it.id == @edited_id) is some(listed) {
+    <EditTeamDialog
+      hunt_id={hunt_id}
+      listed={listed}
+      free_mascots={@free_mascots}
+      on.close={@edited_id = none}
+    />
+  }
+}
+
+view TeamTile(hunt: Overview, everyone: Roster, listed: RosterTeam, on.open) {
+  live name = listed.details.name
+
+  fn join() {
+    detail = "The hunt has started, so only the host can move you after this."
+    if hunt.stage is :planning
+        or await dialog.confirm("Join {@name}?", detail: detail, accept: "Join them") {
+      await Server.teams.assign(hunt.id, everyone.my_id, listed.id)
+    }
+  }
+
+  <li class="card stack team-colored" style.--hue={listed.details.mascot.hue}>
+    <div class="row">
+      <MascotIcon mascot={listed.details.mascot}/>
+      <h3 class="grow">{@name}</h3>
+      if listed.may_edit {
+        <button class="ghost icon" aria-label="Edit {@name}" data-tip="Edit" on.click={on.open()}>
+          <Icon name={icons.pencil}/>
+        </button>
+      }
+      if everyone.may_pick_team and hunt.team?.id != listed.id {
+        <button class="small" aria-label="Join {@name}" on.click={await join()}>"Join"</button>
+      }
+    </div>
+    <PeopleList everyone={everyone} team_id={listed.id}/>
+  </li>
+}

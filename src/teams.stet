@@ -1,0 +1,73 @@
+// Starting teams, and getting onto them.
+import calls { Edit }
+import unicode
+import server/backend { Tx, User }
+import ../share/mascots { Mascot }
+import ./access { Viewer }
+import ./state { Participant, State, Team }
+
+pub type TeamDetails = state.TeamDetails
+
+// A team as the screens name it.
+pub data TeamTag { key id: Text, name: Text, mascot: Mascot }
+
+pub fn tag(db: State, viewer: Viewer, id: Str) -> TeamTag {
+  team = viewer.team(db, id)
+  TeamTag { id, name: team.name, mascot: team.mascot }
+}
+
+// Whoever starts a team is on it, except the host, who may be setting them up for others.
+export mutation create(
+  user: User,
+  edit db: State,
+  edit tx: Tx,
+  hunt_id: Text,
+  team: TeamDetails,
+) -> Text {
+  viewer = access.viewer(db, user, hunt_id)
+  access.permit(viewer.moving_refusal(viewer.id))
+  id = tx.new_id()
+  check_is_distinct(db, viewer, id, team)
+  db.teams.insert((hunt_id, id), Team { details: team })
+  if not viewer.is_host() { move(edit db, viewer, viewer.id, id) }
+  id
+}
+
+export mutation update(
+  user: User,
+  edit db: State,
+  hunt_id: Text,
+  id: Text,
+  change: Edit<TeamDetails>,
+) -> TeamDetails {
+  viewer = access.viewer(db, user, hunt_id)
+  access.permit(viewer.team_editing_refusal(id))
+  team = change.over(viewer.team(db, id))
+  check_is_distinct(db, viewer, id, team)
+  db.teams.put((hunt_id, id), Team { details: team })
+  team
+}
+
+// Puts someone on a team, or on none.
+export mutation assign(user: User, edit db: State, hunt_id: Text, person_id: Text, team_id: Text?) {
+  viewer = access.viewer(db, user, hunt_id)
+  access.permit(viewer.moving_refusal(person_id))
+  if team_id is some(id) { _ = viewer.team(db, id) }
+  move(edit db, viewer, person_id, team_id)
+}
+
+fn move(edit db: State, viewer: Viewer, person_id: Str, team_id: Text?) {
+  person = viewer.person(db, person_id)
+  db.participants.put((viewer.hunt_id, person_id), Participant { ..person, team_id })
+}
+
+fn check_is_distinct(db: State, viewer: Viewer, id: Str, team: TeamDetails) {
+  for (other_id, other) in viewer.teams(db) {
+    if other_id == id { continue }
+    if unicode.name_key(other.name) == unicode.name_key(team.name) {
+      fail calls.invalid("Another team has that name.", field: "name")
+    }
+
+    if other.mascot == team.mascot { fail calls.invalid("Another team has that mascot.") }
+  }
+}

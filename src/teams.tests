@@ -1,0 +1,69 @@
+import test_tabs { css }
+import server/scenarios
+import ./main { play }
+import ./scenes { leaf, new_hunt }
+
+with scenarios
+
+test "a player starts a team, renames it, and then joins another" with test_tabs {
+  play(() => {
+    hunt = new_hunt()
+    _ = hunt.add_player("bo", "Frogs", :frog)
+    tab = hunt.add_person("ann").open_tab("/hunts/{hunt.id}/teams")
+    tab.click("Start a team")
+    tab.type("Team name", "frogs")
+    expect tab.count("frog") == 0
+    tab.click("whale")
+    tab.click("Create the team")
+    expect tab.is_visible("Another team has that name.")
+    tab.type("Team name", "Wales")
+    tab.click("Create the team")
+    tab.click("Edit Wales")
+    tab.type("Team name", "Whales")
+    tab.click("Save")
+
+    names = css(".tiles h3, .people .grow")
+    expect tab.texts(names) == ["Frogs", "bo", "Whales", "ann (you)", "Not on a team", "hana"]
+    expect not tab.is_visible("Edit Frogs")
+    tab.click("Join Frogs")
+    expect tab.texts(names) == ["Frogs", "bo", "ann (you)", "Whales", "Not on a team", "hana"]
+  })
+}
+
+test "once the hunt starts, a latecomer may pick a team, but only the host moves anyone" {
+  play(() => {
+    hunt = new_hunt()
+    (ann, bo) = (hunt.add_player("ann", "Foxes", :fox), hunt.add_player("bo", "Frogs", :frog))
+    _ = hunt.add_item(leaf)
+    hunt.start()
+    (cy, frogs) = (hunt.add_person("cy"), hunt.team_of(bo))
+    cy.send(hunt.assigning(cy, frogs))
+    expect ann.send(hunt.assigning(ann, frogs)) fails e and e.message.contains("only the host")
+    expect ann.send(hunt.assigning(ann, none)) fails e and e.kind is :forbidden
+    expect ann.send(Server.teams.create(hunt.id, TeamDetails {
+      name: "Bees",
+      mascot: :bee,
+    })) fails e and e.kind is :forbidden
+
+    hunt.host.send(hunt.assigning(ann, frogs))
+    expect hunt.team_of(ann) == frogs
+  })
+}
+
+test "a player can't move someone else, edit their team, or join one in another hunt" {
+  play(() => {
+    (hunt, other) = (new_hunt(), new_hunt(host_name: "otto"))
+    (ann, bo) = (hunt.add_person("ann"), hunt.add_player("bo", "Frogs", :frog))
+    expect ann.send(hunt.assigning(bo, none)) fails e and e.kind is :forbidden
+
+    toads = TeamDetails { name: "Toads", mascot: :frog }
+    change = Edit.of(TeamDetails { name: "Frogs", mascot: :frog }, toads)
+    expect ann.send(Server.teams.update(hunt.id, hunt.team_of(bo), change)) fails e
+      and e.kind is :forbidden
+    expect ann.send(Server.teams.create(hunt.id, toads)) fails e
+      and e.message == "Another team has that mascot."
+
+    bees = other.team_of(other.add_player("cy", "Bees", :bee))
+    expect ann.send(hunt.assigning(ann, bees)) fails e and e.kind is :not_found
+  })
+}
