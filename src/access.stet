@@ -4,7 +4,7 @@ import calls
 import server/backend { User }
 import server/private_rows { Reader }
 import ./join_codes
-import ./state { Hunt, Item, Participant, State, TeamDetails }
+import ./state { Hunt, Item, Participant, Presence, State, TeamDetails }
 
 // Someone who is in a hunt. Only `viewer` makes one, so an export can't skip that check.
 pub check Viewer {
@@ -17,12 +17,15 @@ pub check Viewer {
 
 pub fn viewer(db: State, user: User, hunt_id: Str) -> Viewer {
   // Only someone who is in a hunt can look inside its private rows.
-  claim if succeeds { db.participants.has((result.reader.owner, user.id)) }
+  claim if succeeds {
+    db.participants.get((result.reader.owner, user.id))?.presence == :present
+  }
 
   // A stranger is told the same whether or not the hunt exists.
   refusal = calls.not_found("You aren't in this hunt. To join it, ask its host for the code.")
   hunt = db.hunts.get(hunt_id) else fail refusal
   participant = db.participants.get((hunt_id, user.id)) else fail refusal
+  if participant.presence is not :present { fail refusal }
   Viewer { id: user.id, hunt_id, hunt, participant, reader: private_rows.read_as(hunt_id) }
 }
 
@@ -61,6 +64,16 @@ pub fn hunt_with_code(db: State, code: Str) -> (Text, Hunt) {
     else fail calls.not_found("No hunt has that code. Check it with your host.")
 }
 
+// The part that someone who has the code would have in the hunt.
+pub fn joiner(db: State, user: User, hunt_id: Str) -> Participant {
+  person = db.participants.get((hunt_id, user.id)) else Participant {}
+  if person.presence is :removed {
+    fail calls.forbidden("The host has removed you from this hunt.")
+  }
+
+  person
+}
+
 // ## Teams and people
 
 // The teams and their ids, oldest first.
@@ -72,12 +85,19 @@ pub fn Viewer.team(self, db: State, id: Str) -> TeamDetails {
   db.teams.get((@hunt_id, id))?.details else fail calls.not_found("That team isn't in this hunt.")
 }
 
-pub fn Viewer.people(self, db: State) -> List<(Text, Participant)> {
-  db.participants.all().under(@hunt_id).map(row => (copy row.key().1, row.value()))
+// Only the host sees who has gone.
+pub fn Viewer.people(self, db: State, presence: Presence = :present) -> List<(Text, Participant)> {
+  if presence is not :present and not @is_host() { return [] }
+  everyone = db.participants.all().under(@hunt_id).map(row => (copy row.key().1, row.value()))
+  everyone.filter(((_, person)) => person.presence == presence)
 }
 
 pub fn Viewer.person(self, db: State, id: Str) -> Participant {
-  db.participants.get((@hunt_id, id)) else fail calls.not_found("They aren't in this hunt.")
+  if db.participants.get((@hunt_id, id)) is some(person) and person.presence is :present {
+    return person
+  }
+
+  fail calls.not_found("They aren't in this hunt.")
 }
 
 pub fn Viewer.is_on(self, team_id: Str) -> Bool { @participant.team_id == team_id }

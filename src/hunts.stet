@@ -18,6 +18,7 @@ pub data Overview {
   timing: Timing,
   stage: Stage,  // Unlike the one in `timing`, this moves on when time runs out.
   is_host: Bool,
+  is_judge: Bool,
   team: TeamTag?,
 }
 
@@ -33,6 +34,7 @@ export query overview(user: User, db: State, now: Now, hunt_id: Text) -> Overvie
     timing: hunt.timing,
     stage: hunt.timing.stage_at(now),
     is_host: viewer.is_host(),
+    is_judge: viewer.participant.is_judge,
     team: viewer.participant.team_id.map(id => teams.tag(db, viewer, id)),
   }
 }

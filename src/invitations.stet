@@ -15,10 +15,8 @@ export query preview(_user: User, db: State, code: Text) -> Invitation {
 // Returns the hunt's id. Joining twice does no harm.
 export mutation accept(user: User, edit db: State, code: Text) -> Text {
   (hunt_id, _) = access.hunt_with_code(db, code)
-  if not db.participants.has((hunt_id, user.id)) {
-    db.participants.insert((hunt_id, user.id), Participant {})
-  }
-
+  person = access.joiner(db, user, hunt_id)
+  db.participants.put((hunt_id, user.id), Participant { ..person, presence: :present })
   hunt_id
 }
 

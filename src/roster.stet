@@ -1,8 +1,10 @@
 // Who is in a hunt, and in what part.
+import calls
+import unicode
 import server/backend { User }
-import ./access
+import ./access { Viewer }
 import ./account
-import ./state { State, TeamDetails }
+import ./state { Participant, Presence, State, TeamDetails }
 
 pub data RosterTeam { key id: Text, details: TeamDetails, may_edit: Bool }
 
@@ -11,6 +13,7 @@ pub data RosterPerson { key id: Text, name: Text, team_id: Text?, is_host: Bool,
 pub data Roster {
   teams: List<RosterTeam>,
   people: List<RosterPerson>,
+  removed: List<RosterPerson>,
   my_id: Text,
   may_pick_team: Bool,
 }
@@ -23,7 +26,17 @@ export query list(user: User, db: State, hunt_id: Text) -> Roster {
     may_edit: viewer.team_editing_refusal(id) is none,
   })
 
-  people = viewer.people(db).map(((id, person)) => RosterPerson {
+  Roster {
+    teams,
+    people: people(db, viewer, :present),
+    removed: people(db, viewer, :removed),
+    my_id: viewer.id,
+    may_pick_team: viewer.moving_refusal(viewer.id) is none,
+  }
+}
+
+fn people(db: State, viewer: Viewer, presence: Presence) -> List<RosterPerson> {
+  found = viewer.people(db, presence: presence).map(((id, person)) => RosterPerson {
     id,
     name: account.name_of(db, id),
     team_id: person.team_id,
@@ -31,10 +44,42 @@ export query list(user: User, db: State, hunt_id: Text) -> Roster {
     is_judge: person.is_judge,
   })
 
-  Roster {
-    teams,
-    people,
-    my_id: viewer.id,
-    may_pick_team: viewer.moving_refusal(viewer.id) is none,
-  }
+  found.sorted_by(person => unicode.name_key(person.name))
+}
+
+export mutation set_judge(
+  user: User,
+  edit db: State,
+  hunt_id: Text,
+  person_id: Text,
+  is_judge: Bool,
+) {
+  person = access.host(db, user, hunt_id).person(db, person_id)
+  db.participants.put((hunt_id, person_id), Participant { ..person, is_judge })
+}
+
+export mutation leave(user: User, edit db: State, hunt_id: Text) {
+  take_out(edit db, access.viewer(db, user, hunt_id), user.id, :left)
+}
+
+// The code won't let them back in until the host readmits them.
+export mutation remove(user: User, edit db: State, hunt_id: Text, person_id: Text) {
+  take_out(edit db, access.host(db, user, hunt_id), person_id, :removed)
+}
+
+export mutation readmit(user: User, edit db: State, hunt_id: Text, person_id: Text) {
+  host = access.host(db, user, hunt_id)
+  _ = db.participants.update((host.hunt_id, person_id), person => {
+    if person.presence is :removed { person.presence = :present }
+  })
+}
+
+fn take_out(edit db: State, viewer: Viewer, person_id: Str, presence: Presence) {
+  if person_id == viewer.hunt.host_id { fail calls.invalid("The host has to stay in the hunt.") }
+  person = viewer.person(db, person_id)
+  db.participants.put((viewer.hunt_id, person_id), Participant {
+    ..person,
+    presence,
+    is_judge: false,
+  })
 }

@@ -22,6 +22,14 @@ pub fn host_changes_list(before: State, after: State, tx: Tx) -> Bool {
   after.items.all_changes(before.items, ((hunt_id, _), _, _) => is_host(before, tx, hunt_id))
 }
 
+pub fn host_manages_people(before: State, after: State, tx: Tx) -> Bool {
+  after.participants.all_changes(before.participants, ((hunt_id, user_id), was, now) => {
+    if is_host(before, tx, hunt_id) or is_host(after, tx, hunt_id) { return true }
+    is_appointed = now?.is_judge == true and was?.is_judge != true
+    user_id == tx.user_id and was?.presence != :removed and not is_appointed
+  })
+}
+
 pub fn start_is_kept(before: State, after: State) -> Bool {
   after.hunts.all_changes(
     before.hunts,

@@ -2,13 +2,16 @@
 // a rule were weakened or removed.
 import server/private_rows { Private }
 import ../share/terms { Stage }
-import ./state { Hunt, Item, ItemDetails }
+import ./state { Hunt, Item, ItemDetails, Participant }
 
-// Hana hosts the hunt "park".
+// Hana hosts the hunt "park". Ann plays for the foxes, Jo judges, and Fay does both.
 fn park() -> State {
   var db = State {}
   db.hunts.insert("park", hosted_by("hana"))
   put_leaf(edit db)
+  put_person(edit db, "ann", Participant { team_id: "foxes" })
+  put_person(edit db, "jo", Participant { is_judge: true })
+  put_person(edit db, "fay", Participant { team_id: "foxes", is_judge: true })
   db
 }
 
@@ -53,6 +56,24 @@ test "only the host changes the list" {
   expect broken_by("hana", db => put_leaf(edit db, details: ItemDetails { name: "Frond" })) is none
   expect broken_by("ann", db => put_leaf(edit db, details: ItemDetails { name: "Frond" })) == rule
   expect broken_by("ann", db => db.items.remove(("park", "leaf"))) == rule
+}
+
+fn put_person(edit db: State, id: Str, person: Participant) {
+  db.participants.put(("park", id), person)
+}
+
+test "only the host appoints judges and manages people" {
+  (rule, judge) =
+    ("only the host appoints judges and manages people", Participant { is_judge: true })
+  expect broken_by("hana", db => put_person(edit db, "bo", judge)) is none
+  expect broken_by("bo", db => put_person(edit db, "bo", Participant {})) is none
+  expect broken_by("bo", db => put_person(edit db, "bo", judge)) == rule
+  expect broken_by("ann", db => put_person(edit db, "jo", Participant {})) == rule
+
+  var without_bo = park()
+  put_person(edit without_bo, "bo", Participant { presence: :removed })
+  expect broken_by("bo", before: without_bo, db => put_person(edit db, "bo", Participant {}))
+    == rule
 }
 
 fn set_stage(edit db: State, stage: Stage) {

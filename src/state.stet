@@ -50,13 +50,22 @@ pub HuntIndexes is store.Indexes<Text, Hunt> {
 pub data TeamDetails { name: TeamName, mascot: Mascot }
 pub data Team { details: TeamDetails }
 
-// Someone's part in one hunt.
-pub data Participant { team_id: Text? = none, is_judge: Bool = false }
+pub type Presence = present | left | removed
+
+// Someone's part in one hunt. It's kept when they go, so that going and coming back isn't a way to
+// change teams.
+pub data Participant {
+  presence: Presence = :present,
+  team_id: Text? = none,
+  is_judge: Bool = false,
+}
 
 pub data ParticipantIndexes { user: store.Index<Text> }
 
 pub ParticipantIndexes is store.Indexes<(Text, Text), Participant> {
-  fn add_keys(edit self, key: (Text, Text), _participant: Participant) { @user.add(key.1) }
+  fn add_keys(edit self, key: (Text, Text), participant: Participant) {
+    if participant.presence is :present { @user.add(key.1) }
+  }
 }
 
 // What the host says about a thing to find. A year or a count needs no unit.
@@ -117,6 +126,12 @@ pub State is saved_state.Stored {
     list =
       tx.keeps_rule("only the host changes the list", rules.host_changes_list(before, after, tx))
     proved require list
+
+    people = tx.keeps_rule(
+      "only the host appoints judges and manages people",
+      rules.host_manages_people(before, after, tx),
+    )
+    proved require people
 
     started =
       tx.keeps_rule("a hunt that has started stays started", rules.start_is_kept(before, after))

@@ -26,7 +26,7 @@ test "a player starts a team, renames it, and then joins another" with test_tabs
     expect tab.texts(names) == ["Frogs", "bo", "Whales", "ann (you)", "Not on a team", "hana"]
     expect not tab.is_visible("Edit Frogs")
     tab.click("Join Frogs")
-    expect tab.texts(names) == ["Frogs", "bo", "ann (you)", "Whales", "Not on a team", "hana"]
+    expect tab.texts(names) == ["Frogs", "ann (you)", "bo", "Whales", "Not on a team", "hana"]
   })
 }
 

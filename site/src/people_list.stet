@@ -1,8 +1,15 @@
-// The people on one team, or on none.
+// Lists of the people in a hunt, with what can be done about each.
 import avatar { Avatar }
-import ../../src/roster { Roster }
+import icons { Icon }
+import router
+import widgets/dialog
+import widgets/menus { Menu, MenuItem }
+import ../../src/hunts { Overview }
+import ../../src/roster { Roster, RosterPerson }
+import ../../src/teams
 
-pub view PeopleList(everyone: Roster, team_id: Text?) {
+// The people on one team, or on none.
+pub view PeopleList(hunt: Overview, everyone: Roster, team_id: Text?) {
   live people = everyone.people.filter(person => person.team_id == team_id)
 
   if @people.is_empty() { <p class="muted">"Nobody is on this team."</p> }
@@ -16,7 +23,79 @@ pub view PeopleList(everyone: Roster, team_id: Text?) {
         </span>
         if person.is_host { <span class="badge">"Host"</span> }
         if person.is_judge { <span class="badge primary">"Judge"</span> }
+        if hunt.is_host {
+          <PersonMenu hunt={hunt} everyone={everyone} person={person}/>
+        }
       </li>
     }
   </ul>
+}
+
+view PersonMenu(hunt: Overview, everyone: Roster, person: RosterPerson) {
+  fn remove() {
+    detail = "Their claims stay. They can't come back unless you let them."
+    if await dialog.confirm(
+      "Remove {person.name}?",
+      detail: detail,
+      accept: "Remove them",
+      is_destructive: true,
+    ) {
+      await Server.roster.remove(hunt.id, person.id)
+    }
+  }
+
+  <Menu class="ghost icon" aria-label="Manage {person.name}">
+    view label() { <Icon name={icons.ellipsis}/> }
+    <MenuItem on.click={await Server.roster.set_judge(hunt.id, person.id, not person.is_judge)}>
+      if person.is_judge { "Take off judging" } else { "Make a judge" }
+    </MenuItem>
+    if everyone.may_pick_team {
+      for listed in everyone.teams if listed.id != person.team_id {
+        <MenuItem on.click={await Server.teams.assign(hunt.id, person.id, listed.id)}>
+          "Move to {listed.details.name}"
+        </MenuItem>
+      }
+      if person.team_id is not none {
+        <MenuItem on.click={await Server.teams.assign(hunt.id, person.id, none)}>
+          "Take off the team"
+        </MenuItem>
+      }
+    }
+    if not person.is_host {
+      <MenuItem on.click={await remove()}>"Remove from the hunt"</MenuItem>
+    }
+  </Menu>
+}
+
+pub view RemovedList(hunt_id: Text, removed: List<RosterPerson>) {
+  <ul class="list">
+    for person in removed {
+      <li>
+        <span class="grow">{person.name}</span>
+        <button
+          class="small"
+          aria-label="Let {person.name} back in"
+          on.click={await Server.roster.readmit(hunt_id, person.id)}
+        >
+          "Let back in"
+        </button>
+      </li>
+    }
+  </ul>
+}
+
+// This isn't a view's handler, since leaving takes the hunt's views away before it has finished.
+pub action leave_hunt(hunt_id: Text) {
+  skip if running
+
+  detail = "Your claims stay with your team. You can come back with the code."
+  if await dialog.confirm(
+    "Leave this hunt?",
+    detail: detail,
+    accept: "Leave",
+    is_destructive: true,
+  ) {
+    await Server.roster.leave(hunt_id)
+    router.replace("/")
+  }
 }

@@ -6,7 +6,7 @@ import ../../src/hunts { Overview }
 import ../../src/roster { Roster, RosterTeam }
 import ../../src/teams
 import ./hunt_layout { HuntLayout }
-import ./people_list { PeopleList }
+import ./people_list { PeopleList, RemovedList }
 import ./team_dialogs { EditTeamDialog, NewTeamDialog }
 import ./team_parts { MascotIcon }
 
@@ -35,10 +35,21 @@ view TeamsScreen(hunt_id: Text) at "/hunts/{hunt_id}/teams" in HuntLayout {
     if @everyone.people.any(person => person.team_id is none) {
       <li class="card stack">
         <h3>"Not on a team"</h3>
-        <PeopleList everyone={@everyone} team_id={none}/>
+        <PeopleList hunt={@hunt} everyone={@everyone} team_id={none}/>
+      </li>
+    }
+    if not @everyone.removed.is_empty() {
+      <li class="card stack">
+        <h3>"Removed"</h3>
+        <RemovedList hunt_id={hunt_id} removed={@everyone.removed}/>
       </li>
     }
   </ul>
+  if not @hunt.is_host {
+    <p>
+      <button class="link" on.click={people_list.leave_hunt(hunt_id)}>"Leave this hunt"</button>
+    </p>
+  }
   if @is_adding {
     <NewTeamDialog hunt_id={hunt_id} free_mascots={@free_mascots} on.close={@is_adding = false}/>
   }
@@ -76,6 +87,6 @@ view TeamTile(hunt: Overview, everyone: Roster, listed: RosterTeam, on.open) {
         <button class="small" aria-label="Join {@name}" on.click={await join()}>"Join"</button>
       }
     </div>
-    <PeopleList everyone={everyone} team_id={listed.id}/>
+    <PeopleList hunt={hunt} everyone={everyone} team_id={listed.id}/>
   </li>
 }

@@ -1,0 +1,63 @@
+import test_tabs { css }
+import server/scenarios { becomes_true }
+import ./hunts
+import ./invitations
+import ./main { play }
+import ./scenes { new_hunt }
+
+with scenarios
+
+test "the host appoints, moves, removes and readmits someone" with test_tabs {
+  play(() => {
+    hunt = new_hunt()
+    (_, jo) = (hunt.add_player("ann", "Foxes", :fox), hunt.add_person("jo"))
+    (desk, phone) =
+      (hunt.host.open_tab("/hunts/{hunt.id}/teams"), jo.open_tab("/hunts/{hunt.id}/teams"))
+    expect not phone.is_visible("Manage ann")
+    for choice in ["Make a judge", "Move to Foxes"] {
+      desk.click("Manage jo")
+      desk.click(choice)
+    }
+
+    expect desk.texts(css(".team-colored .people :is(.grow, .badge)")) == ["ann", "jo", "Judge"]
+
+    desk.click("Manage jo")
+    desk.click("Remove from the hunt")
+    desk.click("Remove them")
+    expect becomes_true(5s, () => phone.has_text(css("body"), "You aren't in this hunt."))
+    expect jo.send(Server.hunts.mine()).is_empty()
+    expect jo.send(Server.invitations.accept(hunt.overview().code)) fails e
+      and e.message == "The host has removed you from this hunt."
+
+    desk.click("Let jo back in")
+    expect not jo.send(Server.hunts.overview(hunt.id)).is_judge
+  })
+}
+
+test "someone who leaves and comes back is on the same team" with test_tabs {
+  play(() => {
+    hunt = new_hunt()
+    ann = hunt.add_player("ann", "Foxes", :fox)
+    (foxes, tab) = (hunt.team_of(ann), ann.open_tab("/hunts/{hunt.id}/teams"))
+    tab.click("Leave this hunt")
+    tab.click("Leave")
+    expect tab.address() == "/" and tab.count(css(".hunts li")) == 0
+    _ = ann.send(Server.invitations.accept(hunt.overview().code))
+    expect hunt.team_of(ann) == foxes
+  })
+}
+
+test "only the host manages people, and the host can't leave" {
+  play(() => {
+    hunt = new_hunt()
+    (ann, bo_id) = (hunt.add_person("ann"), hunt.id_of(hunt.add_person("bo")))
+    expect ann.send(Server.roster.set_judge(hunt.id, hunt.id_of(ann), true)) fails e
+      and e.kind is :forbidden
+    expect ann.send(Server.roster.remove(hunt.id, bo_id)) fails e and e.kind is :forbidden
+    hunt.host.send(Server.roster.remove(hunt.id, bo_id))
+    expect ann.send(Server.roster.list(hunt.id)).removed.is_empty()
+    expect ann.send(Server.roster.readmit(hunt.id, bo_id)) fails e and e.kind is :forbidden
+    expect hunt.host.send(Server.roster.leave(hunt.id)) fails e
+      and e.message == "The host has to stay in the hunt."
+  })
+}
