@@ -13,3 +13,12 @@ pub table Stage | label: Str       | tone: Literal {
   judging       | "Time's up"      | "warning"
   finished      | "Final results"  | "primary"
 }
+
+// Where a claim stands. Only an accepted one counts.
+pub table Status | label: Str  | tone: Literal {
+  waiting        | "Waiting"   | "warning"
+  accepted       | "Accepted"  | "success"
+  rejected       | "Rejected"  | "danger"
+  struck         | "Struck"    | "danger"
+  withdrawn      | "Withdrawn" | "muted"
+}

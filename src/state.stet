@@ -3,8 +3,9 @@ import server/members
 import server/private_rows { Private }
 import server/saved_state
 import server/store
+import ../share/figures { Figure }
 import ../share/mascots { Mascot }
-import ../share/terms { Direction, Stage }
+import ../share/terms { Direction, Stage, Status }
 import ./roles { Role }
 import ./rules
 
@@ -20,6 +21,9 @@ pub type TeamName = Text
 
 pub type ItemName = Text
   where not it.is_blank() and it.char_count() <= 60, "Say what to find, in up to 60 characters."
+
+pub type Description = Text
+  where not it.is_blank() and it.char_count() <= 140, "Describe it, in up to 140 characters."
 
 pub type Unit = Text where it.char_count() <= 12, "Keep the unit to 12 characters."
 pub type Note = Text where it.char_count() <= 200, "Keep this to 200 characters."
@@ -78,6 +82,20 @@ pub data ItemDetails {
 }
 
 pub data Item { details: ItemDetails, position: Int }
+
+// A team's claim to an item. The code says "find", since `claim` is a word of Stet's. A hunt's
+// finds are numbered as they're entered, and ties go by that, so a clock that's set back can't
+// break one.
+pub data Find {
+  number: Int,
+  item_id: Text,
+  team_id: Text,
+  author_id: Text,
+  description: Description,
+  figure: Figure,
+  entered: Moment,
+  status: Status = :waiting,
+}
 
 // The owner of each private row is its hunt.
 pub type State {

@@ -1,0 +1,102 @@
+// Who holds each item, whose lead is in danger, and what that adds up to. None of this is saved.
+// It's worked out from the finds each time, so the order of the rulings can't matter.
+import ../share/figures { Figure }
+import ../share/terms { Direction }
+import ./state { Find, ItemDetails }
+
+// One item, and every find that has been entered for it.
+pub data Contest { item_id: Text, item: ItemDetails, finds: List<Find> }
+
+// The brief's rule, in its own words. The claims below are written with this, and the code isn't.
+spec fn beats(direction: Direction, find: Find, other: Find) -> Bool {
+  if find.figure == other.figure { return find.number < other.number }
+  match direction {
+    :high => find.figure > other.figure
+    :low => find.figure < other.figure
+  }
+}
+
+// The best find has the least rank.
+fn Contest.rank(self, find: Find) -> (Int, Int) {
+  (if @item.direction is :high { -find.figure.units } else { find.figure.units }, find.number)
+}
+
+// Every find, best first, whatever its status.
+pub fn Contest.ranked(self) -> List<Find> { @finds.sorted_by(find => @rank(find)) }
+
+pub fn Contest.holder(self) -> Find? {
+  // An item is held if any of its finds is accepted, and then by one that no accepted find beats.
+  claim (result is none) == every find in @finds { find.status is not :accepted }
+  claim if result is some(best) { @finds.has(best) and best.status is :accepted }
+  claim if result is some(best) {
+    every find in @finds {
+      not (find.status is :accepted and beats(@item.direction, find, best))
+    }
+  }
+
+  @finds.filter(find => find.status is :accepted).min_by(find => @rank(find))
+}
+
+// The waiting finds that would win the item for a team that doesn't hold it.
+pub fn Contest.challengers(self) -> List<Find> {
+  claim every find: Find {
+    result.has(find)
+      == (@finds.has(find)
+        and find.status is :waiting
+        and if @holder() is some(best) {
+          find.team_id != best.team_id and beats(@item.direction, find, best)
+        })
+  }
+
+  waiting = @finds.filter(find => find.status is :waiting)
+  held = @holder() else return waiting
+  waiting.filter(find => find.team_id != held.team_id and @rank(find) < @rank(held))
+}
+
+pub fn Contest.is_held_by(self, team_id: Str) -> Bool { @holder()?.team_id == team_id }
+
+pub fn total(contests: [Contest], team_id: Str) -> Int {
+  claim result == contests.sum(contest => {
+    if contest.holder() is some(best) and best.team_id == team_id {
+      Int(contest.item.points)
+    } else {
+      0
+    }
+  })
+
+  contests.filter(contest => contest.is_held_by(team_id)).sum(contest => Int(contest.item.points))
+}
+
+// ## What must never happen to a team
+
+// No ruling on one find takes an item from another, unless it accepts a better one.
+pub proof fn only_a_better_find_takes_an_item(before: Contest, after: Contest, at: Int) {
+  require 0 <= at < before.finds.size and differ_in_one_status(before, after, at)
+  require has_distinct_numbers(before)
+  claim if before.holder() is some(held) and held != before.finds[at] and after.holder() != held {
+    after.finds[at].status is :accepted and beats(before.item.direction, after.finds[at], held)
+  }
+}
+
+// No team loses an item to a waiting find that the board didn't warn of, and no warning is empty.
+pub proof fn challengers_are_what_would_overturn(before: Contest, after: Contest, at: Int) {
+  require 0 <= at < before.finds.size and differ_in_one_status(before, after, at)
+  require has_distinct_numbers(before)
+  require before.finds[at].status is :waiting and after.finds[at].status is :accepted
+  claim before.challengers().has(before.finds[at])
+    == (after.holder()?.team_id != before.holder()?.team_id)
+}
+
+spec fn differ_in_one_status(before: Contest, after: Contest, at: Int) -> Bool {
+  after.item == before.item
+    and after.finds.size == before.finds.size
+    and every i, find in before.finds {
+      after.finds[i] == if i == at { Find { ..find, status: after.finds[i].status } } else { find }
+    }
+}
+
+spec fn has_distinct_numbers(contest: Contest) -> Bool {
+  every i, find in contest.finds {
+    every j, other in contest.finds { i == j or find.number != other.number }
+  }
+}
