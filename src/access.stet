@@ -4,7 +4,8 @@ import calls
 import server/backend { User }
 import server/private_rows { Reader }
 import ./join_codes
-import ./state { Hunt, Item, Participant, Presence, State, TeamDetails }
+import ./scoring { Contest }
+import ./state { Find, Hunt, Item, Participant, Presence, State, TeamDetails }
 
 // Someone who is in a hunt. Only `viewer` makes one, so an export can't skip that check.
 pub check Viewer {
@@ -145,4 +146,34 @@ pub fn Viewer.item(self, db: State, id: Str) -> Item {
   }
 
   fail calls.not_found("That item isn't on the list.")
+}
+
+// ## Finds
+// Everyone in a hunt may read all of its finds.
+
+pub fn Viewer.contest(self, db: State, item_id: Str) -> Contest {
+  item = @item(db, item_id).details
+  stored = db.finds.all().under((@hunt_id, item_id)).values()
+  Contest { item_id, item, finds: stored.filter_map(row => some(copy try row.read(@reader))) }
+}
+
+pub fn Viewer.find(self, db: State, item_id: Str, number: Int) -> Find {
+  if db.finds.get((@hunt_id, item_id, number)) is some(row) and row.read(@reader) is some(find) {
+    return copy find
+  }
+
+  fail calls.not_found("That claim isn't in this hunt.")
+}
+
+pub fn Viewer.entering_refusal(self, now: Moment) -> Str? {
+  match @hunt.timing.stage_at(now) {
+    :planning => "The hunt hasn't started."
+    :hunting => if @participant.team_id is none { "Join a team first." } else { none }
+    :judging | :finished => "Time's up, so no more claims can be entered."
+  }
+}
+
+pub fn Viewer.withdrawing_refusal(self, find: Find) -> Str? {
+  if not @is_on(find.team_id) { return "That isn't your team's claim." }
+  if find.status is :waiting { none } else { "That claim is no longer waiting." }
 }

@@ -40,6 +40,12 @@ export mutation update(
   host = access.list_editor(db, user, hunt_id)
   saved = host.item(db, id)
   details = change.over(saved.details)
+  is_only_reworded = details
+    == ItemDetails { ..saved.details, name: details.name, hint: details.hint }
+  if has_finds(db, hunt_id, id) and not is_only_reworded {
+    fail calls.invalid("This item has claims, so its winner, unit and points can't change.")
+  }
+
   check_name_is_free(db, host, id, details.name)
   db.items.put((hunt_id, id), Private(hunt_id, Item { ..saved, details }))
   details
@@ -49,6 +55,10 @@ export mutation remove(user: User, edit db: State, hunt_id: Text, seen: Seen<Lis
   host = access.list_editor(db, user, hunt_id)
   id = seen.value.id
   seen.check_unchanged(ListedItem { id, details: host.item(db, id).details })
+  if has_finds(db, hunt_id, id) {
+    fail calls.invalid("This item has claims, so it has to stay.")
+  }
+
   db.items.remove((hunt_id, id))
 }
 
@@ -66,6 +76,8 @@ export mutation move(user: User, edit db: State, hunt_id: Text, id: Text, before
     db.items.put((hunt_id, item_id), Private(hunt_id, Item { ..item, position }))
   }
 }
+
+fn has_finds(db: State, hunt_id: Str, id: Str) -> Bool { db.finds.count_under((hunt_id, id)) > 0 }
 
 fn check_name_is_free(db: State, host: Viewer, id: Str, name: Str) {
   for (other_id, other) in host.items(db) {

@@ -17,8 +17,8 @@ import ./people
 import ./routes
 import ./state { database }
 
-// Only a Viewer can look inside a hunt's private rows.
-claim never uses private_rows.read_as except [access.viewer]
+// Apart from the rules, only a Viewer can look inside a hunt's private rows.
+claim never uses private_rows.read_as except [access.viewer, state.State.rules]
 
 fn main() {
   system.private_file_modes()  // so that this machine's other users can't read what it saves

@@ -3,6 +3,7 @@ import server/backend
 import server/http
 import ./account
 import ./account_mail
+import ./finds
 import ./hunts
 import ./invitations
 import ./items
@@ -23,6 +24,7 @@ pub fn config() -> http.Config {
 // A file's add_routes serves its queries and mutations.
 pub fn add(edit router: backend.Router) {
   account.add_routes(edit router)
+  finds.add_routes(edit router)
   hunts.add_routes(edit router)
   invitations.add_routes(edit router)
   items.add_routes(edit router)

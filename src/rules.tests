@@ -20,7 +20,7 @@ fn hosted_by(host_id: Str) -> Hunt {
 }
 
 // Returns the name of the rule that stops `user_id` from making this edit, if any does.
-fn broken_by(user_id: Str, before: State = park(), make_edit: fn(edit State)) -> Text? {
+pub fn broken_by(user_id: Str, before: State = park(), make_edit: fn(edit State)) -> Text? {
   var after = copy before, tx = saved_state.fake_tx(user_id, Moment.epoch())
   make_edit(edit after)
   saved_state.run_rules(before, after, edit tx)
@@ -47,7 +47,7 @@ test "only its host changes a hunt" {
   expect broken_by("ann", db => db.hunts.put("beach", hosted_by("bo"))) == rule
 }
 
-fn put_leaf(edit db: State, details: ItemDetails = ItemDetails { name: "Leaf" }) {
+pub fn put_leaf(edit db: State, details: ItemDetails = ItemDetails { name: "Leaf" }) {
   db.items.put(("park", "leaf"), Private("park", Item { details, position: 0 }))
 }
 
@@ -58,7 +58,7 @@ test "only the host changes the list" {
   expect broken_by("ann", db => db.items.remove(("park", "leaf"))) == rule
 }
 
-fn put_person(edit db: State, id: Str, person: Participant) {
+pub fn put_person(edit db: State, id: Str, person: Participant) {
   db.participants.put(("park", id), person)
 }
 
@@ -76,11 +76,11 @@ test "only the host appoints judges and manages people" {
     == rule
 }
 
-fn set_stage(edit db: State, stage: Stage) {
+pub fn set_stage(edit db: State, stage: Stage) {
   _ = db.hunts.update("park", hunt => { hunt.timing.stage = stage })
 }
 
-fn park_at(stage: Stage) -> State {
+pub fn park_at(stage: Stage) -> State {
   var db = park()
   set_stage(edit db, stage)
   db

@@ -1,12 +1,16 @@
 // Sets up hunts for the other files' scenes.
 import calls { ExportCall, Seen }
 import server/scenarios { TestClient }
+import ../share/figures { Figure }
 import ../share/mascots { Mascot }
 import ./account { joined }
+import ./finds
 import ./hunts { Overview }
 import ./invitations
 import ./items { ItemDetails, ListedItem }
 import ./roster
+import ./shown_finds { FindState }
+import ./state { Description }
 import ./stages { Minutes }
 import ./teams { TeamDetails }
 
@@ -68,4 +72,31 @@ pub fn TestHunt.stop(self) {
 
 pub fn TestHunt.finish(self) {
   @host.send(Server.stages.finish(@id, Seen.of(@overview().timing)))
+}
+
+// A hunt that's under way. Ann is a fox, Bo is a frog, and Hana hosts and judges.
+pub data Game { hunt: TestHunt, fox: TestClient, frog: TestClient, leaf: Text, coin: Text }
+
+pub fn new_game() -> Game {
+  hunt = new_hunt()
+  game = Game {
+    fox: hunt.add_player("ann", "Foxes", :fox),
+    frog: hunt.add_player("bo", "Frogs", :frog),
+    leaf: hunt.add_item(leaf),
+    coin: hunt.add_item(coin),
+    hunt,
+  }
+
+  game.hunt.start()
+  game
+}
+
+pub fn Game.enter(
+  self,
+  player: TestClient,
+  item_id: Str,
+  figure: Figure,
+  description: Description = "A find",
+) -> FindState {
+  player.send(Server.finds.enter(@hunt.id, Seen.of(@hunt.item(item_id)), description, figure))
 }

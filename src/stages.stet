@@ -36,6 +36,11 @@ export mutation finish(user: User, edit db: State, now: Now, hunt_id: Text, seen
     fail calls.invalid("The results can only be declared once time's up.")
   }
 
+  waiting = db.finds.count_by(it => it.waiting_in_hunt, hunt_id)
+  if waiting > 0 {
+    fail calls.invalid("The judges still have {waiting.with_noun("claim", "claims")} to rule on.")
+  }
+
   enter_stage(edit db, host, :finished)
 }
 

@@ -6,6 +6,7 @@ import server/store
 import ../share/figures { Figure }
 import ../share/mascots { Mascot }
 import ../share/terms { Direction, Stage, Status }
+import ./find_rules
 import ./roles { Role }
 import ./rules
 
@@ -97,6 +98,18 @@ pub data Find {
   status: Status = :waiting,
 }
 
+pub type FindKey = (Text, Text, Int)  // its hunt, its item and its number
+
+pub data FindIndexes { team: store.Index<Text>, waiting_in_hunt: store.Index<Text> }
+
+pub FindIndexes is store.Indexes<FindKey, Private<Find>> {
+  fn add_keys(edit self, key: FindKey, row: Private<Find>) {
+    find = row.read_for_index(@team)
+    @team.add(find.team_id)
+    if find.status is :waiting { @waiting_in_hunt.add(key.0) }
+  }
+}
+
 // The owner of each private row is its hunt.
 pub type State {
   // By user id. Show these to others, and not email addresses.
@@ -109,6 +122,7 @@ pub type State {
 
   pub teams: store.Table<(Text, Text), Team> = store.Table(),           // by hunt and id
   pub items: store.Table<(Text, Text), Private<Item>> = store.Table(),  // by hunt and id
+  pub finds: store.Table<FindKey, Private<Find>, store.InMemory, FindIndexes> = store.Table(),
 }
 
 pub State is store.Tables
@@ -134,7 +148,7 @@ pub State is saved_state.Stored {
   // rule.
   fn rules(before: State, after: State, edit tx: saved_state.Tx) {
     // A new table won't compile until it's listed here, as a reminder to give it rules.
-    State { names: _, hunts: _, participants: _, teams: _, items: _ } = after
+    State { names: _, hunts: _, participants: _, teams: _, items: _, finds: _ } = after
 
     tx.guard_rule("only staff can set someone else's name", rules.names_are_own(before, after, tx))
 
@@ -157,5 +171,35 @@ pub State is saved_state.Stored {
 
     final = tx.keeps_rule("final results don't change", rules.results_are_kept(before, after))
     proved require final
+
+    entering = tx.keeps_rule(
+      "a find is entered in one's own name, for one's own team, while the hunt is on",
+      find_rules.entered_fairly(before, after, tx),
+    )
+    proved require entering
+
+    altering = tx.keeps_rule(
+      "a find is never altered, removed or numbered out of turn",
+      find_rules.never_altered(before, after),
+    )
+    proved require altering
+
+    withdrawing = tx.keeps_rule(
+      "only its own team withdraws a waiting find, and that's for good",
+      find_rules.withdrawn_by_own_team(before, after, tx),
+    )
+    proved require withdrawing
+
+    rescoring = tx.keeps_rule(
+      "an item that has finds keeps its unit, direction and points",
+      find_rules.claimed_items_are_kept(before, after),
+    )
+    proved require rescoring
+
+    declaring = tx.keeps_rule(
+      "results aren't declared while a find is waiting",
+      find_rules.nothing_waits_when_final(before, after),
+    )
+    proved require declaring
   }
 }

@@ -1,0 +1,70 @@
+// What the rules about finds in `State.rules` mean. Like those in rules.stet, they share no code
+// with access.stet.
+import server/private_rows { Private }
+import server/saved_state { Tx }
+import ./state { Find, Participant, State }
+
+pub fn entered_fairly(before: State, after: State, tx: Tx) -> Bool {
+  after.finds.all_changes(before.finds, ((hunt_id, item_id, number), was, now) => {
+    if was is not none { return true }
+    find = opened(now) else return true
+    find.author_id == tx.user_id
+      and caller(before, tx, hunt_id)?.team_id == find.team_id
+      and is_on(before, tx, hunt_id)
+      and before.items.has((hunt_id, item_id))
+      and find.status is :waiting
+      and (find.item_id, find.number) == (item_id, number)
+  })
+}
+
+pub fn never_altered(before: State, after: State) -> Bool {
+  after.finds.all_changes(before.finds, ((hunt_id, _, _), was, now) => {
+    find = opened(now) else return false
+    match opened(was) {
+      some(earlier) => find == Find { ..earlier, status: find.status }
+      none => find.number == before.finds.count_under(hunt_id) + 1
+    }
+  })
+}
+
+pub fn withdrawn_by_own_team(before: State, after: State, tx: Tx) -> Bool {
+  after.finds.all_changes(before.finds, ((hunt_id, _, _), was, now) => {
+    (some(earlier), some(find)) = (opened(was), opened(now)) else return true
+    if earlier.status is :withdrawn { return false }
+    find.status is not :withdrawn
+      or (earlier.status is :waiting and caller(before, tx, hunt_id)?.team_id == find.team_id)
+  })
+}
+
+pub fn claimed_items_are_kept(before: State, after: State) -> Bool {
+  after.items.all_changes(before.items, (key, was, now) => {
+    earlier = opened(was)?.details else return true
+    if before.finds.count_under(key) == 0 { return true }
+    opened(now)?.details is some(item)
+      and (item.unit, item.direction, item.points)
+        == (earlier.unit, earlier.direction, earlier.points)
+  })
+}
+
+pub fn nothing_waits_when_final(before: State, after: State) -> Bool {
+  after.hunts.all_changes(before.hunts, (id, was, now) => {
+    is_declared = now?.timing.stage == :finished and was?.timing.stage != :finished
+    not is_declared or after.finds.count_by(it => it.waiting_in_hunt, id) == 0
+  })
+}
+
+fn is_on(db: State, tx: Tx, hunt_id: Str) -> Bool {
+  timing = db.hunts.get(hunt_id)?.timing else return false
+  timing.stage is :hunting and not (timing.ends_at is some(end) and tx.now >= end)
+}
+
+// Whoever made the change, if they're in the hunt.
+fn caller(db: State, tx: Tx, hunt_id: Str) -> Participant? {
+  person = try db.participants.get((hunt_id, tx.user_id))
+  if person.presence is :present { person } else { none }
+}
+
+fn opened<T: Copy + Owned>(stored: Private<T>?) -> T? {
+  row = try stored
+  copy try row.read(private_rows.read_as(row.owner))
+}

@@ -1,0 +1,105 @@
+// As in rules.tests, each of these breaks a rule on purpose.
+import ../share/terms { Status }
+import ./rules { broken_by, park_at, put_leaf, put_person, set_stage }
+import ./state { ItemDetails }
+
+const anns_leaf = Find {
+  number: 1,
+  item_id: "leaf",
+  team_id: "foxes",
+  author_id: "ann",
+  description: "Oak",
+  figure: 12,
+  entered: Moment.epoch(),
+}
+
+fn put_find(edit db: State, find: Find) {
+  db.finds.put(("park", find.item_id, find.number), Private("park", find))
+}
+
+fn set_status(edit db: State, status: Status) { put_find(edit db, Find { ..anns_leaf, status }) }
+
+fn park_with_find(status: Status = :waiting) -> State {
+  var db = park_at(:hunting)
+  set_status(edit db, status)
+  db
+}
+
+test "a find is entered in one's own name, for one's own team, while the hunt is on" {
+  rule = "a find is entered in one's own name, for one's own team, while the hunt is on"
+  var park = park_at(:hunting)
+  expect broken_by("ann", before: park, db => put_find(edit db, anns_leaf)) is none
+  expect broken_by("fay", before: park, db => put_find(edit db, anns_leaf)) == rule
+  expect broken_by("ann", before: park, db => put_find(edit db, Find {
+    ..anns_leaf,
+    team_id: "owls",
+  })) == rule
+
+  expect broken_by("ann", before: park, db => put_find(edit db, Find {
+    ..anns_leaf,
+    item_id: "coin",
+  })) == rule
+
+  expect broken_by("ann", before: park, db => set_status(edit db, :accepted)) == rule
+  expect broken_by(
+    "ann",
+    before: park_at(each(:planning, :judging)),
+    db => put_find(edit db, anns_leaf),
+  ) == rule
+
+  _ = park.hunts.update("park", hunt => { hunt.timing.ends_at = Moment.epoch() })
+  expect broken_by("ann", before: park, db => put_find(edit db, anns_leaf)) == rule
+}
+
+test "a find is never altered, removed or numbered out of turn" {
+  (rule, park) = ("a find is never altered, removed or numbered out of turn", park_with_find())
+  expect broken_by("ann", before: park, db => put_find(edit db, Find { ..anns_leaf, number: 2 }))
+    is none
+  expect broken_by("ann", before: park, db => put_find(edit db, Find { ..anns_leaf, number: 0 }))
+    == rule
+  expect broken_by("ann", before: park, db => put_find(edit db, Find { ..anns_leaf, figure: 99 }))
+    == rule
+  expect broken_by("hana", before: park, db => db.finds.remove(("park", "leaf", 1))) == rule
+}
+
+test "only its own team withdraws a waiting find, and that's for good" {
+  rule = "only its own team withdraws a waiting find, and that's for good"
+  expect broken_by("fay", before: park_with_find(), db => set_status(edit db, :withdrawn)) is none
+  expect broken_by("jo", before: park_with_find(), db => set_status(edit db, :withdrawn)) == rule
+  expect broken_by(
+    "ann",
+    before: park_with_find(status: :accepted),
+    db => set_status(edit db, :withdrawn),
+  ) == rule
+  expect broken_by(
+    "ann",
+    before: park_with_find(status: :withdrawn),
+    db => set_status(edit db, :waiting),
+  ) == rule
+}
+
+test "an item that has finds keeps its unit, direction and points" {
+  (rule, park) = ("an item that has finds keeps its unit, direction and points", park_with_find())
+  expect broken_by("hana", before: park, db => put_leaf(edit db, details: ItemDetails {
+    name: "Frond",
+  })) is none
+
+  expect broken_by("hana", before: park, db => db.items.remove(("park", "leaf"))) == rule
+
+  changed = each(
+    ItemDetails { name: "Leaf", unit: "m" },
+    ItemDetails { name: "Leaf", direction: :low },
+    ItemDetails { name: "Leaf", points: 99 },
+  )
+  expect broken_by("hana", before: park, db => put_leaf(edit db, details: changed)) == rule
+}
+
+test "results aren't declared while a find is waiting" {
+  rule = "results aren't declared while a find is waiting"
+  expect broken_by(
+    "hana",
+    before: park_with_find(status: :rejected),
+    db => set_stage(edit db, :finished),
+  ) is none
+  expect broken_by("hana", before: park_with_find(), db => set_stage(edit db, :finished)) == rule
+}

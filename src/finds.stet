@@ -1,0 +1,77 @@
+// What a team does: enter a find, and withdraw one.
+import calls { Seen }
+import server/backend { Tx, User }
+import server/private_rows { Private }
+import ../share/figures { Figure }
+import ./access { Viewer }
+import ./items { ListedItem }
+import ./shown_finds { FindState }
+import ./state { Description, Find, State }
+
+// Ties go to the earlier find, so without this a team could enter every likely figure in advance.
+const max_waiting_for_an_item = 3
+
+// This keeps the board quick, even if a team enters and withdraws all day.
+const max_finds_for_a_team = 300
+
+// `item` is as the team saw it, so that a figure in inches isn't saved as centimeters.
+export mutation enter(
+  user: User,
+  edit db: State,
+  edit tx: Tx,
+  hunt_id: Text,
+  item: Seen<ListedItem>,
+  description: Description,
+  figure: Figure,
+) -> FindState {
+  viewer = access.viewer(db, user, hunt_id)
+  access.permit(viewer.entering_refusal(tx.now))
+  item_id = item.value.id
+  item.check_unchanged(ListedItem { id: item_id, details: viewer.item(db, item_id).details })
+
+  find = Find {
+    number: db.finds.count_under(hunt_id) + 1,
+    item_id,
+    team_id: viewer.participant.team_id else panic("entering takes a team"),
+    author_id: user.id,
+    description,
+    figure,
+    entered: tx.now,
+  }
+
+  check_has_room(db, viewer, find)
+  db.finds.insert((hunt_id, item_id, find.number), Private(hunt_id, find))
+  FindState(find)
+}
+
+fn check_has_room(db: State, viewer: Viewer, new: Find) {
+  waiting = viewer.contest(db, new.item_id).finds
+    .filter(find => find.team_id == new.team_id and find.status is :waiting)
+
+  // Two teammates may each enter what they found together.
+  if waiting.any(find => find.figure == new.figure) {
+    fail calls.invalid(
+      "Your team already has a claim waiting with that measurement.",
+      field: "figure",
+    )
+  }
+
+  if waiting.size >= max_waiting_for_an_item {
+    fail calls.invalid(
+      "Your team has {waiting.size} claims waiting for this item. Withdraw one, or see a judge."
+    )
+  }
+
+  if db.finds.count_by(it => it.team, new.team_id) >= max_finds_for_a_team {
+    fail calls.invalid("Your team has entered {max_finds_for_a_team} claims, which is the limit.")
+  }
+}
+
+export mutation withdraw(user: User, edit db: State, hunt_id: Text, seen: Seen<FindState>) {
+  viewer = access.viewer(db, user, hunt_id)
+  FindState { item_id, number, .. } = seen.value
+  find = viewer.find(db, item_id, number)
+  access.permit(viewer.withdrawing_refusal(find))
+  seen.check_unchanged(FindState(find))
+  db.finds.put((hunt_id, item_id, number), Private(hunt_id, Find { ..find, status: :withdrawn }))
+}
