@@ -133,9 +133,7 @@ fn Viewer.sees_list(self) -> Bool { @is_host() or @has_started() }
 // The items and their ids, in the host's order.
 pub fn Viewer.items(self, db: State) -> List<(Text, Item)> {
   if not @sees_list() { return [] }
-  stored = db.items.all().under(@hunt_id).to_list()
-  items = stored.filter_map(((key, row)) => some((copy key.1, copy try row.read(@reader))))
-  items.sorted_by(((_, item)) => item.position)
+  (db.item_orders.get(@hunt_id) else []).map(id => (copy id, @item(db, id)))
 }
 
 pub fn Viewer.item(self, db: State, id: Str) -> Item {

@@ -19,15 +19,16 @@ export query list(user: User, db: State, hunt_id: Text) -> List<ListedItem> {
 
 export mutation add(user: User, edit db: State, edit tx: Tx, hunt_id: Text, details: ItemDetails) {
   host = access.list_editor(db, user, hunt_id)
-  others = host.items(db)
-  if others.size >= max_items {
+  var order = order_of(db, hunt_id)
+  if order.size >= max_items {
     fail calls.invalid("A hunt can have up to {max_items} items.")
   }
 
   id = tx.new_id()
   check_name_is_free(db, host, id, details.name)
-  position = if others.last() is some((_, last)) { last.position + 1 } else { 0 }
-  db.items.insert((hunt_id, id), Private(hunt_id, Item { details, position }))
+  db.items.insert((hunt_id, id), Private(hunt_id, Item { details }))
+  order.push(id)
+  db.item_orders.put(hunt_id, order)
 }
 
 export mutation update(
@@ -47,7 +48,7 @@ export mutation update(
   }
 
   check_name_is_free(db, host, id, details.name)
-  db.items.put((hunt_id, id), Private(hunt_id, Item { ..saved, details }))
+  db.items.put((hunt_id, id), Private(hunt_id, Item { details }))
   details
 }
 
@@ -60,22 +61,19 @@ export mutation remove(user: User, edit db: State, hunt_id: Text, seen: Seen<Lis
   }
 
   db.items.remove((hunt_id, id))
+  db.item_orders.put(hunt_id, order_of(db, hunt_id).filter(other => other != id))
 }
 
 // Puts an item just before another, or else last.
 export mutation move(user: User, edit db: State, hunt_id: Text, id: Text, before: Text?) {
-  host = access.list_editor(db, user, hunt_id)
-  var order = host.items(db).filter(entry => entry.0 != id)
-  place = order.find_where(entry => entry.0 == before) else order.size
-  order.insert(place, (id, host.item(db, id)))
-  for position, (item_id, item) in order {
-    invariant every key: (Text, Text) {
-      key.0 == hunt_id or identical(db.items.row(key), (old db.items).row(key))
-    }
-
-    db.items.put((hunt_id, item_id), Private(hunt_id, Item { ..item, position }))
-  }
+  _ = access.list_editor(db, user, hunt_id).item(db, id)
+  var order = order_of(db, hunt_id).filter(other => other != id)
+  place = order.find_where(other => other == before) else order.size
+  order.insert(place, id)
+  db.item_orders.put(hunt_id, order)
 }
+
+fn order_of(db: State, hunt_id: Str) -> List<Text> { db.item_orders.get(hunt_id) else [] }
 
 fn has_finds(db: State, hunt_id: Str, id: Str) -> Bool { db.finds.count_under((hunt_id, id)) > 0 }
 

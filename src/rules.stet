@@ -20,6 +20,7 @@ pub fn host_changes_hunt(before: State, after: State, tx: Tx) -> Bool {
 
 pub fn host_changes_list(before: State, after: State, tx: Tx) -> Bool {
   after.items.all_changes(before.items, ((hunt_id, _), _, _) => is_host(before, tx, hunt_id))
+    and after.item_orders.all_changes(before.item_orders, (id, _, _) => is_host(before, tx, id))
 }
 
 pub fn host_manages_people(before: State, after: State, tx: Tx) -> Bool {

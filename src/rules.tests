@@ -48,7 +48,7 @@ test "only its host changes a hunt" {
 }
 
 pub fn put_leaf(edit db: State, details: ItemDetails = ItemDetails { name: "Leaf" }) {
-  db.items.put(("park", "leaf"), Private("park", Item { details, position: 0 }))
+  db.items.put(("park", "leaf"), Private("park", Item { details }))
 }
 
 test "only the host changes the list" {
@@ -56,6 +56,7 @@ test "only the host changes the list" {
   expect broken_by("hana", db => put_leaf(edit db, details: ItemDetails { name: "Frond" })) is none
   expect broken_by("ann", db => put_leaf(edit db, details: ItemDetails { name: "Frond" })) == rule
   expect broken_by("ann", db => db.items.remove(("park", "leaf"))) == rule
+  expect broken_by("ann", db => db.item_orders.put("park", ["leaf"])) == rule
 }
 
 pub fn put_person(edit db: State, id: Str, person: Participant) {

@@ -82,7 +82,7 @@ pub data ItemDetails {
   points: Points = 10,
 }
 
-pub data Item { details: ItemDetails, position: Int }
+pub data Item { details: ItemDetails }
 
 // A team's claim to an item. The code says "find", since `claim` is a word of Stet's. A hunt's
 // finds are numbered as they're entered, and ties go by that, so a clock that's set back can't
@@ -122,6 +122,7 @@ pub type State {
 
   pub teams: store.Table<(Text, Text), Team> = store.Table(),           // by hunt and id
   pub items: store.Table<(Text, Text), Private<Item>> = store.Table(),  // by hunt and id
+  pub item_orders: store.Table<Text, List<Text>> = store.Table(),       // the items' ids, by hunt
   pub finds: store.Table<FindKey, Private<Find>, store.InMemory, FindIndexes> = store.Table(),
 }
 
@@ -148,7 +149,8 @@ pub State is saved_state.Stored {
   // rule.
   fn rules(before: State, after: State, edit tx: saved_state.Tx) {
     // A new table won't compile until it's listed here, as a reminder to give it rules.
-    State { names: _, hunts: _, participants: _, teams: _, items: _, finds: _ } = after
+    State { names: _, hunts: _, participants: _, teams: _, items: _, item_orders: _, finds: _ } =
+      after
 
     tx.guard_rule("only staff can set someone else's name", rules.names_are_own(before, after, tx))
 
