@@ -22,3 +22,18 @@ pub table Status | label: Str  | tone: Literal {
   struck         | "Struck"    | "danger"
   withdrawn      | "Withdrawn" | "muted"
 }
+
+// What a judge can do to a claim, and the status that it then has.
+pub table Verdict | label: Str  | status: Status {
+  accept          | "Accept"    | :accepted
+  reject          | "Reject"    | :rejected
+  strike          | "Strike"    | :struck
+  reinstate       | "Reinstate" | :accepted
+}
+
+pub table Verdict.applies_to(self, status: Status) -> Bool {
+  :accept or :reject | :waiting             => true
+  :strike            | :accepted            => true
+  :reinstate         | :rejected or :struck => true
+  _                  | _                    => false
+}

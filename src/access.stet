@@ -155,6 +155,10 @@ pub fn Viewer.contest(self, db: State, item_id: Str) -> Contest {
   Contest { item_id, item, finds: stored.filter_map(row => some(copy try row.read(@reader))) }
 }
 
+pub fn Viewer.contests(self, db: State) -> List<Contest> {
+  @items(db).map(((id, _)) => @contest(db, id))
+}
+
 pub fn Viewer.find(self, db: State, item_id: Str, number: Int) -> Find {
   if db.finds.get((@hunt_id, item_id, number)) is some(row) and row.read(@reader) is some(find) {
     return copy find
@@ -172,6 +176,14 @@ pub fn Viewer.entering_refusal(self, now: Moment) -> Str? {
 }
 
 pub fn Viewer.withdrawing_refusal(self, find: Find) -> Str? {
+  if @is_final() { return results_are_final }
   if not @is_on(find.team_id) { return "That isn't your team's claim." }
   if find.status is :waiting { none } else { "That claim is no longer waiting." }
+}
+
+pub fn Viewer.ruling_refusal(self, find: Find) -> Str? {
+  if not @participant.is_judge { return "Only a judge can rule on a claim." }
+  if @is_final() { return results_are_final }
+  if @is_on(find.team_id) { return "You can't rule on your own team's find." }
+  none
 }

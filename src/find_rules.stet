@@ -21,7 +21,7 @@ pub fn never_altered(before: State, after: State) -> Bool {
   after.finds.all_changes(before.finds, ((hunt_id, _, _), was, now) => {
     find = opened(now) else return false
     match opened(was) {
-      some(earlier) => find == Find { ..earlier, status: find.status }
+      some(earlier) => find == Find { ..earlier, status: find.status, ruling: find.ruling }
       none => find.number == before.finds.count_under(hunt_id) + 1
     }
   })
@@ -33,6 +33,16 @@ pub fn withdrawn_by_own_team(before: State, after: State, tx: Tx) -> Bool {
     if earlier.status is :withdrawn { return false }
     find.status is not :withdrawn
       or (earlier.status is :waiting and caller(before, tx, hunt_id)?.team_id == find.team_id)
+  })
+}
+
+// Any change to a find is a ruling, apart from its withdrawal.
+pub fn judged_fairly(before: State, after: State, tx: Tx) -> Bool {
+  after.finds.all_changes(before.finds, ((hunt_id, _, _), was, now) => {
+    (some(earlier), some(find)) = (opened(was), opened(now)) else return true
+    if find.status is :withdrawn { return find.ruling == earlier.ruling }
+    judge = caller(before, tx, hunt_id) else return false
+    judge.is_judge and judge.team_id != find.team_id and find.ruling?.judge_id == tx.user_id
   })
 }
 

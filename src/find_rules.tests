@@ -1,7 +1,7 @@
 // As in rules.tests, each of these breaks a rule on purpose.
 import ../share/terms { Status }
 import ./rules { broken_by, park_at, put_leaf, put_person, set_stage }
-import ./state { ItemDetails }
+import ./state { ItemDetails, Ruling }
 
 const anns_leaf = Find {
   number: 1,
@@ -76,6 +76,30 @@ test "only its own team withdraws a waiting find, and that's for good" {
     before: park_with_find(status: :withdrawn),
     db => set_status(edit db, :waiting),
   ) == rule
+}
+
+fn accept_as(edit db: State, judge_id: Str) {
+  ruling = Ruling { judge_id, reason: "", at: Moment.epoch() }
+  put_find(edit db, Find { ..anns_leaf, status: :accepted, ruling })
+}
+
+test "only a judge rules on a find, and never on their own team's" {
+  rule = "only a judge rules on a find, and never on their own team's"
+  var park = park_with_find()
+  put_person(edit park, "bo", Participant { team_id: "frogs" })
+  put_person(edit park, "rex", Participant { presence: :removed, is_judge: true })
+  expect broken_by("jo", before: park, db => accept_as(edit db, "jo")) is none
+  expect broken_by("jo", before: park, db => accept_as(edit db, "hana")) == rule
+
+  other = each("fay", "ann", "bo", "rex", "stranger")
+  expect broken_by(other, before: park, db => accept_as(edit db, other)) == rule
+}
+
+test "no find is ruled on while the results are final" {
+  var park = park_with_find(status: :rejected)
+  set_stage(edit park, :finished)
+  expect broken_by("jo", before: park, db => accept_as(edit db, "jo"))
+    == "final results don't change"
 }
 
 test "an item that has finds keeps its unit, direction and points" {

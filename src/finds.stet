@@ -1,11 +1,11 @@
-// What a team does: enter a find, and withdraw one.
+// Listing a hunt's finds, entering one and withdrawing one.
 import calls { Seen }
 import server/backend { Tx, User }
 import server/private_rows { Private }
 import ../share/figures { Figure }
 import ./access { Viewer }
 import ./items { ListedItem }
-import ./shown_finds { FindState }
+import ./shown_finds { FindState, ShownFind }
 import ./state { Description, Find, State }
 
 // Ties go to the earlier find, so without this a team could enter every likely figure in advance.
@@ -13,6 +13,16 @@ const max_waiting_for_an_item = 3
 
 // This keeps the board quick, even if a team enters and withdraws all day.
 const max_finds_for_a_team = 300
+
+// The newest comes first.
+export query list(user: User, db: State, hunt_id: Text) -> List<ShownFind> {
+  viewer = access.viewer(db, user, hunt_id)
+  shown = viewer.contests(db).flat_map(contest => {
+    contest.finds.map(find => shown_finds.show(db, viewer, contest, find))
+  })
+
+  shown.sorted_by(find => -find.number)
+}
 
 // `item` is as the team saw it, so that a figure in inches isn't saved as centimeters.
 export mutation enter(

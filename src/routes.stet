@@ -7,6 +7,7 @@ import ./finds
 import ./hunts
 import ./invitations
 import ./items
+import ./judging
 import ./people
 import ./reset
 import ./roster
@@ -28,6 +29,7 @@ pub fn add(edit router: backend.Router) {
   hunts.add_routes(edit router)
   invitations.add_routes(edit router)
   items.add_routes(edit router)
+  judging.add_routes(edit router)
   people.add_routes(edit router)
   reset.add_routes(edit router)
   roster.add_routes(edit router)

@@ -40,6 +40,7 @@ pub fn start_is_kept(before: State, after: State) -> Bool {
 
 pub fn results_are_kept(before: State, after: State) -> Bool {
   after.items.all_changes(before.items, ((hunt_id, _), _, _) => not is_final(before, hunt_id))
+    and after.finds.all_changes(before.finds, (key, _, _) => not is_final(before, key.0))
 }
 
 // ## Facts about a hunt

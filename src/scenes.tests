@@ -3,13 +3,15 @@ import calls { ExportCall, Seen }
 import server/scenarios { TestClient }
 import ../share/figures { Figure }
 import ../share/mascots { Mascot }
+import ../share/terms { Verdict }
 import ./account { joined }
 import ./finds
 import ./hunts { Overview }
 import ./invitations
 import ./items { ItemDetails, ListedItem }
+import ./judging
 import ./roster
-import ./shown_finds { FindState }
+import ./shown_finds { FindState, ShownFind }
 import ./state { Description }
 import ./stages { Minutes }
 import ./teams { TeamDetails }
@@ -38,6 +40,12 @@ pub fn TestHunt.add_player(self, name: Str, team: Str, mascot: Mascot) -> TestCl
   player = @add_person(name)
   _ = player.send(Server.teams.create(@id, TeamDetails { name: team, mascot }))
   player
+}
+
+pub fn TestHunt.add_judge(self, name: Str) -> TestClient {
+  judge = @add_person(name)
+  @host.send(Server.roster.set_judge(@id, @id_of(judge), true))
+  judge
 }
 
 pub fn TestHunt.id_of(self, person: TestClient) -> Text {
@@ -99,4 +107,19 @@ pub fn Game.enter(
   description: Description = "A find",
 ) -> FindState {
   player.send(Server.finds.enter(@hunt.id, Seen.of(@hunt.item(item_id)), description, figure))
+}
+
+// Returns a find as the host sees it now.
+pub fn Game.shown(self, find: FindState) -> ShownFind {
+  listed = @hunt.host.send(Server.finds.list(@hunt.id))
+  listed.first_where(it => it.number == find.number) else panic("not listed")
+}
+
+// The call that rules on a find as it is now.
+pub fn Game.ruling(self, find: FindState, verdict: Verdict) -> ExportCall<()> {
+  Server.judging.rule(@hunt.id, Seen.of(@shown(find).state), verdict, "")
+}
+
+pub fn Game.rule(self, find: FindState, verdict: Verdict) {
+  @hunt.host.send(@ruling(find, verdict))
 }

@@ -1,11 +1,59 @@
 // Finds as the page gets them.
-import ../share/terms { Status }
-import ./state { Find }
+import ../share/figures { Figure }
+import ../share/terms { Status, Verdict }
+import ./access { Viewer }
+import ./account
+import ./scoring { Contest }
+import ./state { Find, State }
+import ./teams { TeamTag }
 
 // Names a find, and has all that can change about it. A decision passes this back, and is refused
 // if someone else got there first.
-pub data FindState { item_id: Text, number: Int, status: Status }
+pub data FindState { item_id: Text, number: Int, status: Status, ruled_at: Moment? }
 
 pub fn FindState.new(find: Find) -> FindState {
-  FindState { item_id: find.item_id, number: find.number, status: find.status }
+  FindState {
+    item_id: find.item_id,
+    number: find.number,
+    status: find.status,
+    ruled_at: find.ruling?.at,
+  }
+}
+
+pub data ShownRuling { judge: Text, reason: Text }
+
+pub data ShownFind {
+  key number: Int,
+  state: FindState,
+  item: Text,
+  team: TeamTag,
+  author: Text,
+  description: Text,
+  figure: Figure,
+  measurement: Text,  // the figure with its unit
+  entered: Moment,
+  ruling: ShownRuling?,
+  may_withdraw: Bool,
+  verdicts: List<Verdict>,  // those that the viewer may give
+}
+
+pub fn show(db: State, viewer: Viewer, contest: Contest, find: Find) -> ShownFind {
+  may_rule = viewer.ruling_refusal(find) is none
+  ShownFind {
+    number: find.number,
+    state: FindState(find),
+    item: contest.item.name,
+    team: teams.tag(db, viewer, find.team_id),
+    author: account.name_of(db, find.author_id),
+    description: find.description,
+    figure: find.figure,
+    measurement: figures.measurement(find.figure, contest.item.unit),
+    entered: find.entered,
+    ruling: find.ruling.map(it => ShownRuling {
+      judge: account.name_of(db, it.judge_id),
+      reason: it.reason,
+    }),
+    may_withdraw: viewer.withdrawing_refusal(find) is none,
+    verdicts: Verdict.all.filter(verdict => may_rule and verdict.applies_to(find.status)),
+  }
 }

@@ -84,6 +84,8 @@ pub data ItemDetails {
 
 pub data Item { details: ItemDetails }
 
+pub data Ruling { judge_id: Text, reason: Note, at: Moment }
+
 // A team's claim to an item. The code says "find", since `claim` is a word of Stet's. A hunt's
 // finds are numbered as they're entered, and ties go by that, so a clock that's set back can't
 // break one.
@@ -96,6 +98,7 @@ pub data Find {
   figure: Figure,
   entered: Moment,
   status: Status = :waiting,
+  ruling: Ruling? = none,  // the latest
 }
 
 pub type FindKey = (Text, Text, Int)  // its hunt, its item and its number
@@ -191,6 +194,12 @@ pub State is saved_state.Stored {
       find_rules.withdrawn_by_own_team(before, after, tx),
     )
     proved require withdrawing
+
+    judging = tx.keeps_rule(
+      "only a judge rules on a find, and never on their own team's",
+      find_rules.judged_fairly(before, after, tx),
+    )
+    proved require judging
 
     rescoring = tx.keeps_rule(
       "an item that has finds keeps its unit, direction and points",
