@@ -181,9 +181,13 @@ pub fn Viewer.withdrawing_refusal(self, find: Find) -> Str? {
   if find.status is :waiting { none } else { "That claim is no longer waiting." }
 }
 
-pub fn Viewer.ruling_refusal(self, find: Find) -> Str? {
+pub fn Viewer.ruling_refusal(self, db: State, find: Find) -> Str? {
   if not @participant.is_judge { return "Only a judge can rule on a claim." }
   if @is_final() { return results_are_final }
   if @is_on(find.team_id) { return "You can't rule on your own team's find." }
+  if db.dealings.get((find.team_id, @id)) == :played_for {
+    return "You've played for that team, so you can't rule on its finds."
+  }
+
   none
 }

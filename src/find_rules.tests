@@ -81,6 +81,7 @@ test "only its own team withdraws a waiting find, and that's for good" {
 fn accept_as(edit db: State, judge_id: Str) {
   ruling = Ruling { judge_id, reason: "", at: Moment.epoch() }
   put_find(edit db, Find { ..anns_leaf, status: :accepted, ruling })
+  db.dealings.put(("foxes", judge_id), :ruled_on)
 }
 
 test "only a judge rules on a find, and never on their own team's" {
@@ -93,6 +94,25 @@ test "only a judge rules on a find, and never on their own team's" {
 
   other = each("fay", "ann", "bo", "rex", "stranger")
   expect broken_by(other, before: park, db => accept_as(edit db, other)) == rule
+}
+
+test "nobody both plays for a team and rules on its finds" {
+  rule = "nobody both plays for a team and rules on its finds"
+  (judge, fox) = (Participant { is_judge: true }, Participant { is_judge: true, team_id: "foxes" })
+  var park = park_with_find()
+  expect broken_by("hana", before: park, db => put_person(edit db, "jo", fox)) is none
+  expect broken_by("hana", before: park, db => put_person(edit db, "fay", judge)) == rule
+  expect rule == broken_by("jo", before: park, db => {
+    accept_as(edit db, "jo")
+    db.dealings.remove(("foxes", "jo"))
+  })
+
+  put_person(edit park, "fay", judge)
+  park.record_dealing("foxes", "fay", :played_for)
+  expect broken_by("fay", before: park, db => accept_as(edit db, "fay")) == rule
+
+  accept_as(edit park, "jo")
+  expect broken_by("hana", before: park, db => put_person(edit db, "jo", fox)) == rule
 }
 
 test "no find is ruled on while the results are final" {

@@ -19,7 +19,7 @@ export mutation rule(
   viewer = access.viewer(db, user, hunt_id)
   FindState { item_id, number, .. } = seen.value
   find = viewer.find(db, item_id, number)
-  access.permit(viewer.ruling_refusal(find))
+  access.permit(viewer.ruling_refusal(db, find))
 
   status = find.status.name
   seen.check_unchanged(
@@ -33,4 +33,5 @@ export mutation rule(
   ruling = Ruling { judge_id: user.id, reason, at: now }
   ruled = Find { ..find, status: verdict.status, ruling }
   db.finds.put((hunt_id, item_id, number), Private(hunt_id, ruled))
+  db.record_dealing(find.team_id, user.id, :ruled_on)
 }

@@ -27,6 +27,23 @@ test "only a judge rules, and not on a teammate's find" {
 
 const own_team = "You can't rule on your own team's find."
 
+test "a judge can't rule on a team that they've left, or join one that they've ruled on" {
+  play(() => {
+    game = new_game()
+    (hunt, hana) = (copy game.hunt, copy game.hunt.host)
+    hana.send(hunt.assigning(hana, hunt.team_of(game.fox)))
+    own_find = game.enter(hana, game.leaf, 12)
+    hana.send(hunt.assigning(hana, none))
+    expect game.shown(own_find).verdicts.is_empty()
+    expect game.rule(own_find, :accept) fails e
+      and e.message.starts_with("You've played for that team")
+
+    game.rule(game.enter(game.frog, game.leaf, 9), :accept)
+    expect hana.send(hunt.assigning(hana, hunt.team_of(game.frog))) fails e
+      and e.message == "A judge who has ruled on a team's finds can't join that team."
+  })
+}
+
 test "when two judges and the team act on a find at once, just one succeeds" {
   play(() => {
     game = new_game()

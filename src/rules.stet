@@ -45,7 +45,7 @@ pub fn results_are_kept(before: State, after: State) -> Bool {
 
 // ## Facts about a hunt
 
-fn has_started(db: State, hunt_id: Str) -> Bool {
+pub fn has_started(db: State, hunt_id: Str) -> Bool {
   db.hunts.get(hunt_id) is some(hunt) and hunt.timing.stage is not :planning
 }
 

@@ -38,7 +38,7 @@ pub data ShownFind {
 }
 
 pub fn show(db: State, viewer: Viewer, contest: Contest, find: Find) -> ShownFind {
-  may_rule = viewer.ruling_refusal(find) is none
+  may_rule = viewer.ruling_refusal(db, find) is none
   ShownFind {
     number: find.number,
     state: FindState(find),

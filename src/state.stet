@@ -73,6 +73,10 @@ pub ParticipantIndexes is store.Indexes<(Text, Text), Participant> {
   }
 }
 
+// What someone has had to do with a team that they aren't on. They get one of these for good, so
+// nobody can both play for a team and judge it, in either order.
+pub type Dealing = played_for | ruled_on
+
 // What the host says about a thing to find. A year or a count needs no unit.
 pub data ItemDetails {
   name: ItemName,
@@ -124,12 +128,19 @@ pub type State {
     store.Table(),
 
   pub teams: store.Table<(Text, Text), Team> = store.Table(),           // by hunt and id
+  pub dealings: store.Table<(Text, Text), Dealing> = store.Table(),     // by team and user
   pub items: store.Table<(Text, Text), Private<Item>> = store.Table(),  // by hunt and id
   pub item_orders: store.Table<Text, List<Text>> = store.Table(),       // the items' ids, by hunt
   pub finds: store.Table<FindKey, Private<Find>, store.InMemory, FindIndexes> = store.Table(),
 }
 
 pub State is store.Tables
+
+pub fn State.record_dealing(edit self, team_id: Str, user_id: Str, dealing: Dealing) {
+  earlier = @dealings.get((team_id, user_id)) else dealing
+  if earlier != dealing { panic("the caller should have refused this") }
+  @dealings.put((team_id, user_id), dealing)
+}
 
 pub const database = saved_state.Database<State>.new()
 
@@ -152,8 +163,16 @@ pub State is saved_state.Stored {
   // rule.
   fn rules(before: State, after: State, edit tx: saved_state.Tx) {
     // A new table won't compile until it's listed here, as a reminder to give it rules.
-    State { names: _, hunts: _, participants: _, teams: _, items: _, item_orders: _, finds: _ } =
-      after
+    State {
+      names: _,
+      hunts: _,
+      participants: _,
+      teams: _,
+      dealings: _,
+      items: _,
+      item_orders: _,
+      finds: _,
+    } = after
 
     tx.guard_rule("only staff can set someone else's name", rules.names_are_own(before, after, tx))
 
@@ -200,6 +219,12 @@ pub State is saved_state.Stored {
       find_rules.judged_fairly(before, after, tx),
     )
     proved require judging
+
+    switching = tx.keeps_rule(
+      "nobody both plays for a team and rules on its finds",
+      find_rules.sides_are_kept(before, after, tx),
+    )
+    proved require switching
 
     rescoring = tx.keeps_rule(
       "an item that has finds keeps its unit, direction and points",

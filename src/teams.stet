@@ -58,6 +58,15 @@ export mutation assign(user: User, edit db: State, hunt_id: Text, person_id: Tex
 
 fn move(edit db: State, viewer: Viewer, person_id: Str, team_id: Text?) {
   person = viewer.person(db, person_id)
+  if person.team_id == team_id { return }
+  if team_id is some(joined) and db.dealings.get((joined, person_id)) == :ruled_on {
+    fail calls.forbidden("A judge who has ruled on a team's finds can't join that team.")
+  }
+
+  if viewer.has_started() and person.team_id is some(left) {
+    db.record_dealing(left, person_id, :played_for)
+  }
+
   db.participants.put((viewer.hunt_id, person_id), Participant { ..person, team_id })
 }
 
