@@ -32,8 +32,12 @@ h1, h2, h3 { overflow-wrap: anywhere }
 .with-aside { display: grid; grid-template-columns: minmax(0, 1fr); gap: 1.5rem; align-items: start }
 @media (min-width: 60rem) {
   .with-aside { grid-template-columns: minmax(0, 1fr) 20rem }
+  .board { grid-template-rows: auto 1fr }
+  .board > .tiles { grid-area: 1 / 1 / span 2 }
 }
+.board > .tiles { grid-template-columns: repeat(auto-fill, minmax(min(14rem, 100%), 1fr)) }
 
+.figure { font: 700 1.5rem / 1.15 var(--font-heading); font-variant-numeric: lining-nums }
 .centered { align-items: center; justify-items: center; padding-block: 2.5rem; text-align: center }
 
 /* The part of a row that takes the spare room: a title, with small print under it. */
@@ -72,6 +76,8 @@ h1, h2, h3 { overflow-wrap: anywhere }
   line-height: 1;
 }
 .mascot::before { content: attr(data-emoji) }
+.team-name { display: inline-flex; align-items: center; gap: 0.4rem; font-weight: 600 }
+.team-name .mascot { font-size: 0.95em }
 .mascot-picker { display: flex; flex-flow: row wrap; gap: 0.5rem }
 .mascot-picker label { position: relative; font-size: 1.3rem; cursor: pointer }
 .mascot-picker :checked + .mascot { box-shadow: 0 0 0 3px var(--team) }

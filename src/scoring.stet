@@ -21,8 +21,9 @@ fn Contest.rank(self, find: Find) -> (Int, Int) {
   (if @item.direction is :high { -find.figure.units } else { find.figure.units }, find.number)
 }
 
-// Every find, best first, whatever its status.
-pub fn Contest.ranked(self) -> List<Find> { @finds.sorted_by(find => @rank(find)) }
+pub fn Contest.best_first(self, finds: [Find]) -> List<Find> {
+  finds.sorted_by(find => @rank(find))
+}
 
 pub fn Contest.holder(self) -> Find? {
   // An item is held if any of its finds is accepted, and then by one that no accepted find beats.

@@ -1,0 +1,37 @@
+.item-tile { --gap: 0.75rem; display: flex; flex-direction: column; padding: 1rem }
+.item-tile:not(.team-colored) { border-style: dashed; background: none; box-shadow: none }
+header { display: flex; align-items: start; gap: 0.5rem }
+h3 { font-size: 1.1rem }
+
+.points {
+  padding: 0.1rem 0.55rem;
+  border-radius: 1rem;
+  background: var(--muted);
+  font-size: 0.85rem;
+  font-weight: 700;
+  white-space: nowrap;
+}
+.team-colored .points { background: var(--team-soft) }
+
+/* A new holder is drawn afresh, so this plays whenever the item changes hands. */
+.holder { display: grid; flex: 1; align-content: start; gap: 0.35rem; overflow-wrap: anywhere }
+@media (prefers-reduced-motion: no-preference) {
+  .holder { animation: arrive 0.4s }
+}
+@keyframes arrive { from { opacity: 0; translate: 0 0.5rem } }
+
+.holder .muted { font-size: 0.9rem }
+.holder .figure { font-size: 2.1rem }
+.holder .unclaimed { color: var(--muted-foreground); font-size: 1.4rem; font-weight: 400 }
+
+.challenge {
+  display: flex;
+  gap: 0.5rem;
+  padding: 0.5rem 0.65rem;
+  border-radius: calc(var(--radius) - 0.2rem);
+  background: var(--muted);
+  font-size: 0.875rem;
+  overflow-wrap: anywhere;
+}
+.challenge :global(svg) { flex: none; margin-top: 0.15rem }
+.at-risk .challenge { background: var(--tape); color: var(--tape-ink) }

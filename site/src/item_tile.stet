@@ -1,0 +1,54 @@
+// One item on the board.
+import icons { Icon }
+import ../../src/board { BoardItem }
+import ../../src/shown_finds { ShownFind }
+import ./team_parts { TeamName }
+
+pub view ItemTile(item: BoardItem) {
+  live is_at_risk = item.holder is not none and not item.challengers.is_empty()
+
+  <li
+    class="card stack item-tile"
+    class.team-colored={item.holder is not none}
+    class.at-risk={@is_at_risk}
+    style.--hue={item.holder?.team.mascot.hue else 0}
+  >
+    <header>
+      <div class="grow">
+        <h3>{item.details.name}</h3>
+        <small>{item.details.direction.label}</small>
+      </div>
+      <span class="points">{item.details.points.with_noun("pt", "pts")}</span>
+    </header>
+    if item.holder is some(holder) {
+      <Holder find={holder} key={holder.number}/>
+    } else {
+      <div class="holder">
+        <p class="figure unclaimed">"Unclaimed"</p>
+        <p class="muted">{item.details.hint}</p>
+      </div>
+    }
+    if item.challengers.first() is some(best) {
+      <Challenge best={best} others={item.challengers.size - 1} is_at_risk={@is_at_risk}/>
+    }
+  </li>
+}
+
+view Holder(find: ShownFind) {
+  <div class="holder">
+    <p class="figure">{find.measurement}</p>
+    <TeamName team={find.team}/>
+    <p class="muted">{find.description}</p>
+  </div>
+}
+
+view Challenge(best: ShownFind, others: Int, is_at_risk: Bool) {
+  <div class="challenge">
+    <Icon name={if is_at_risk { icons.swords } else { icons.hourglass }}/>
+    <p>
+      if is_at_risk { <strong>"Lead at risk. "</strong> }
+      "{best.measurement} from {best.team.name} is waiting for a judge"
+      if others > 0 { ", with {others} more that would take it." } else { "." }
+    </p>
+  </div>
+}

@@ -1,0 +1,84 @@
+import test_tabs { BrowserTab, css }
+import server/scenarios { kill, start, wait }
+import ./main { play }
+import ./scenes { new_game }
+
+with scenarios
+
+// Each team's place, name, items and total.
+fn standings_on(tab: BrowserTab) -> List<Text> {
+  parts = tab.texts(css(".standings :is(.place, strong, small, .total)"))
+  parts.chunks(4).list().map(row => row.join(" | "))
+}
+
+// The figure to beat, its team and any challenge, for the first item.
+fn leaf_on(tab: BrowserTab) -> List<Text> {
+  wait(3s)
+  tab.texts(css(".item-tile:first-child :is(.figure, .team-name, .challenge)"))
+}
+
+test "the board follows a lead as it's taken, threatened, lost and struck" with test_tabs {
+  play(() => {
+    game = new_game()
+    tab = game.fox.open_tab("/hunts/{game.hunt.id}")
+    expect leaf_on(tab) == ["Unclaimed"]
+    oak = game.enter(game.fox, game.leaf, 12.5)
+    expect leaf_on(tab) == ["Unclaimed", "12.5 cm from Foxes is waiting for a judge."]
+    game.rule(oak, :accept)
+    game.rule(game.enter(game.frog, game.coin, 1999), :accept)
+    game.rule(game.enter(game.fox, game.coin, 1974), :accept)
+    _ = (game.enter(game.frog, game.leaf, 12), game.enter(game.fox, game.leaf, 40))
+    expect leaf_on(tab) == ["12.5 cm", "Foxes"]
+
+    (_, fern) = (game.enter(game.frog, game.leaf, 13), game.enter(game.frog, game.leaf, 30))
+    expect leaf_on(tab)[2]
+      == "Lead at risk. 30 cm from Frogs is waiting for a judge, with 1 more that would take it."
+    expect standings_on(tab) == ["1 | Foxes | 2 items · 10 at risk | 35", "2 | Frogs | 0 items | 0"]
+    expect tab.attribute(css(".own .safe"), "style") is some(safe) and safe.contains("71%")
+    expect tab.attribute(css(".own .at-risk"), "style") is some(risk) and risk.contains("28%")
+
+    game.rule(fern, :accept)
+    expect leaf_on(tab)
+      == ["30 cm", "Frogs", "Lead at risk. 40 cm from Foxes is waiting for a judge."]
+    expect standings_on(tab) == ["1 | Foxes | 1 item | 25", "2 | Frogs | 1 item · 10 at risk | 10"]
+    game.rule(fern, :strike)
+    expect leaf_on(tab)
+      == ["12.5 cm", "Foxes", "Lead at risk. 13 cm from Frogs is waiting for a judge."]
+  })
+}
+
+test "a tie goes to the find that was entered first, though it's judged last" with test_tabs {
+  play(() => {
+    game = new_game()
+    earlier = game.enter(game.frog, game.leaf, 20)
+    kill()
+    scenarios.move_clock(-1h)
+    start([])
+    game.rule(game.enter(game.fox, game.leaf, 20), :accept)
+    tab = game.fox.open_tab("/hunts/{game.hunt.id}")
+    expect leaf_on(tab)
+      == ["20 cm", "Foxes", "Lead at risk. 20 cm from Frogs is waiting for a judge."]
+    game.rule(earlier, :reject)
+    expect leaf_on(tab) == ["20 cm", "Foxes"]
+    game.rule(earlier, :reinstate)
+    expect leaf_on(tab) == ["20 cm", "Frogs"]
+    expect standings_on(tab) == ["1 | Frogs | 1 item | 10", "2 | Foxes | 0 items | 0"]
+  })
+}
+
+test "teams that are level share the win, and the next is third" with test_tabs {
+  play(() => {
+    game = new_game()
+    _ = game.hunt.add_player("cy", "Bees", :bee)
+    twig = game.hunt.add_item(ItemDetails { name: "Twig", points: 10 })
+    game.rule(game.enter(game.fox, game.leaf, 1), :accept)
+    game.rule(game.enter(game.frog, twig, 1), :accept)
+    game.hunt.stop()
+    game.hunt.finish()
+    tab = game.fox.open_tab("/hunts/{game.hunt.id}")
+    expect tab.texts(css(".winners :is(h2, p)"))
+      == ["Foxes and Frogs", "Joint winners, with 10 points"]
+    expect tab.texts(css(".place")) == ["1", "1", "3"]
+    expect tab.texts(css(".points")) == ["10 pts", "25 pts", "10 pts"]
+  })
+}
