@@ -1,4 +1,6 @@
+import calls { Edit }
 import tasks
+import test_tabs { BrowserTab, css }
 import server/scenarios { kill, start, wait }
 import ./items { ItemDetails }
 import ./main { play }
@@ -56,7 +58,7 @@ test "a find is refused if the item's unit has changed since the team saw it" {
   play(() => {
     game = new_game()
     seen = Seen.of(game.hunt.item(game.leaf))
-    change = calls.Edit.of(leaf, ItemDetails { ..leaf, unit: "mm" })
+    change = Edit.of(leaf, ItemDetails { ..leaf, unit: "mm" })
     _ = game.hunt.host.send(Server.items.update(game.hunt.id, game.leaf, change))
     expect game.fox.send(Server.finds.enter(game.hunt.id, seen, "Oak", 12)) fails e
       and e.code == "changed_elsewhere"
@@ -67,17 +69,75 @@ test "a waiting find fixes its item's scoring, and holds up the results" {
   play(() => {
     game = new_game()
     (hunt, _) = (copy game.hunt, game.enter(game.fox, game.leaf, 12))
-    rescoring = calls.Edit.of(leaf, ItemDetails { ..leaf, direction: :low })
+    rescoring = Edit.of(leaf, ItemDetails { ..leaf, direction: :low })
     expect hunt.host.send(Server.items.update(hunt.id, game.leaf, rescoring)) fails e
       and e.message.contains("has claims")
     expect hunt.host.send(Server.items.remove(hunt.id, Seen.of(hunt.item(game.leaf)))) fails e
       and e.message.contains("has claims")
-    _ = hunt.host.send(Server.items.update(hunt.id, game.leaf, calls.Edit.of(leaf, ItemDetails {
+    _ = hunt.host.send(Server.items.update(hunt.id, game.leaf, Edit.of(leaf, ItemDetails {
       ..leaf,
       hint: "No stalk",
     })))
 
     hunt.stop()
     expect hunt.finish() fails e and e.message == "The judges still have 1 claim to rule on."
+  })
+}
+
+// ## Through the page
+
+fn fill_in_claim(tab: BrowserTab, figure: Str) {
+  tab.click("Enter a claim for Longest leaf")
+  tab.type("What did you find?", "A fern")
+  tab.type("Measurement (cm)", figure)
+}
+
+test "the form compares a figure with the one to beat, and explains a mistake" with test_tabs {
+  play(() => {
+    game = new_game()
+    game.rule(game.enter(game.frog, game.coin, 1974), :accept)
+    tab = game.fox.open_tab("/hunts/{game.hunt.id}")
+    tab.click("Enter a claim for Oldest coin")
+    expect tab.is_visible("The figure to beat is 1974.")
+    for (typed, says) in [("1975", "doesn't beat"), ("1974", "ties"), ("1973", "beats 1974!")] {
+      tab.type("Measurement", typed)
+      expect tab.has_text(css(".prospect"), says)
+    }
+
+    tab.type("What did you find?", " ")
+    tab.click("Enter the claim")
+    expect tab.is_visible("Describe it, in up to 140 characters.")
+    tab.type("What did you find?", "A penny")
+    tab.click("Enter the claim")
+    expect tab.is_visible("Claim #2 is in. Now show your find to a judge.")
+    expect tab.has_text(css(".challenge"), "1973 from Foxes")
+  })
+}
+
+test "a find is entered once, whatever the network does" with test_tabs {
+  play(() => {
+    game = new_game()
+    tab = game.fox.open_tab("/hunts/{game.hunt.id}")
+    fill_in_claim(tab, "31.125")
+    tab.set_network(each(:lost_request(1), :lost_reply(1), :repeat(5s)))
+    tab.click("Enter the claim")
+    wait(45s)
+    expect game.fox.send(Server.finds.list(game.hunt.id)).map(it => copy it.measurement)
+      == ["31.125 cm"]
+    expect not tab.is_visible("Enter the claim")
+  })
+}
+
+test "a form that's still open when time runs out is told so" with test_tabs {
+  play(() => {
+    game = new_game()
+    game.hunt.start(minutes: 1)
+    tab = game.fox.open_tab("/hunts/{game.hunt.id}")
+    fill_in_claim(tab, "31")
+    wait(65s)
+    tab.click("Enter the claim")
+    expect tab.is_visible("Time's up, so no more claims can be entered.")
+    tab.click("Cancel")
+    expect not tab.is_visible("Enter a claim for Oldest coin")
   })
 }

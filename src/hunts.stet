@@ -20,6 +20,7 @@ pub data Overview {
   is_host: Bool,
   is_judge: Bool,
   team: TeamTag?,
+  may_enter: Bool,
 }
 
 export query overview(user: User, db: State, now: Now, hunt_id: Text) -> Overview {
@@ -36,6 +37,7 @@ export query overview(user: User, db: State, now: Now, hunt_id: Text) -> Overvie
     is_host: viewer.is_host(),
     is_judge: viewer.participant.is_judge,
     team: viewer.participant.team_id.map(id => teams.tag(db, viewer, id)),
+    may_enter: viewer.entering_refusal(now) is none,
   }
 }
 

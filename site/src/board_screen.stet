@@ -2,8 +2,8 @@
 import ../../src/board
 import ../../src/hunts
 import ./hunt_layout { HuntLayout }
-import ./invitation { InvitationCard }
 import ./item_tile { ItemTile }
+import ./lobby { Lobby }
 import ./standings { Standings, Winners }
 
 view BoardScreen(hunt_id: Text) at "/hunts/{hunt_id}" in HuntLayout {
@@ -11,13 +11,19 @@ view BoardScreen(hunt_id: Text) at "/hunts/{hunt_id}" in HuntLayout {
   live shown = await Server.board.show(hunt_id)
 
   if @hunt.stage is :planning {
-    <InvitationCard hunt={@hunt}/>
+    <Lobby hunt={@hunt}/>
   } else {
     if @hunt.stage is :finished { <Winners standings={@shown.standings}/> }
+    if @hunt.stage is :hunting and @hunt.team is none and not @hunt.is_judge {
+      <div class="card row">
+        <p class="grow">"You're only watching. To enter claims, you need a team."</p>
+        <a class="button primary" href="/hunts/{hunt_id}/teams">"Pick a team"</a>
+      </div>
+    }
     <div class="with-aside board">
       <Standings standings={@shown.standings} own_team_id={@hunt.team?.id}/>
       <ul class="tiles" aria-label="Things to find">
-        for item in @shown.items { <ItemTile item={item}/> }
+        for item in @shown.items { <ItemTile hunt={@hunt} item={item}/> }
       </ul>
     </div>
   }

@@ -24,7 +24,10 @@ pub view HuntLayout(hunt_id: Text, children: view()) at "/hunts/{hunt_id}" in La
       <header>
         <hgroup>
           <h1>{@hunt.name}</h1>
-          <p>"Hosted by {@hunt.host}"</p>
+          <p>
+            "Hosted by {@hunt.host}"
+            if @hunt.team is some(team) { " · You're with {team.name}" }
+          </p>
         </hgroup>
         <div class="row">
           <StageBadge hunt={@hunt}/>

@@ -1,10 +1,12 @@
 // One item on the board.
 import icons { Icon }
 import ../../src/board { BoardItem }
+import ../../src/hunts { Overview }
 import ../../src/shown_finds { ShownFind }
+import ./claim_dialog { ClaimButton }
 import ./team_parts { TeamName }
 
-pub view ItemTile(item: BoardItem) {
+pub view ItemTile(hunt: Overview, item: BoardItem) {
   live is_at_risk = item.holder is not none and not item.challengers.is_empty()
 
   <li
@@ -31,6 +33,7 @@ pub view ItemTile(item: BoardItem) {
     if item.challengers.first() is some(best) {
       <Challenge best={best} others={item.challengers.size - 1} is_at_risk={@is_at_risk}/>
     }
+    <ClaimButton hunt={hunt} item={item}/>
   </li>
 }
 

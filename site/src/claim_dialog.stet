@@ -1,0 +1,81 @@
+// The form in which a team enters a find.
+import calls
+import icons { Icon }
+import widgets/dialog { Dialog }
+import widgets/toasts
+import ../../share/figures { Thousandths }
+import ../../src/board { BoardItem }
+import ../../src/finds
+import ../../src/hunts { Overview }
+import ../../src/items { ListedItem }
+import ./layout { Field }
+import ./wording
+
+// An open form stays if time runs out, so that the server can say why it's too late.
+pub view ClaimButton(hunt: Overview, item: BoardItem, ...button) {
+  var is_open = false
+
+  if hunt.may_enter {
+    <button aria-label="Enter a claim for {item.details.name}" on.click={@is_open = true} ...>
+      <Icon name={icons.plus}/>"Enter a claim"
+    </button>
+  }
+  if @is_open {
+    <ClaimDialog hunt_id={hunt.id} item={item} on.close={@is_open = false}/>
+  }
+}
+
+view ClaimDialog(hunt_id: Text, item: BoardItem, on.close) {
+  live decision = calls.deciding_on(ListedItem { id: item.id, details: item.details })
+  live unit = item.details.unit
+  var typed = ""
+
+  <Dialog aria-label="Enter a claim" on.close={on.close()}>
+    <form
+      key={item.id}
+      on.submit={
+        find = await Server.finds.enter(hunt_id, @decision.seen, form)
+        toasts.show("Claim #{find.number} is in. Now show your find to a judge.", kind: :success)
+        on.close()
+      }
+    >
+      <hgroup>
+        <h2>{item.details.name}</h2>
+        <p>{wording.scoring(item.details)}</p>
+      </hgroup>
+      if not item.details.hint.is_blank() { <p>{item.details.hint}</p> }
+      <Field label="What did you find?" name="description" required autofocus autocomplete="off"/>
+      <Field
+        label={if @unit.is_blank() { "Measurement" } else { "Measurement ({@unit.trim()})" }}
+        name="figure"
+        inputmode="decimal"
+        required
+        autocomplete="off"
+        on.input={@typed = value}
+      />
+      <p class="muted prospect" role="status">{prospect(item, @typed)}</p>
+      <footer>
+        <button class="primary">"Enter the claim"</button>
+        <button type="button" on.click={on.close()}>"Cancel"</button>
+      </footer>
+    </form>
+  </Dialog>
+}
+
+// Says how what's been typed compares with the figure to beat.
+fn prospect(item: BoardItem, typed: Str) -> Text {
+  holder = item.holder else return "Nobody holds this yet."
+  figure = Thousandths.read(typed.trim()) else return "The figure to beat is {holder.measurement}."
+  if figure == holder.figure {
+    return "That ties with {holder.measurement}, and a tie goes to the earlier claim."
+  }
+
+  is_better = if item.details.direction is :high {
+    figure > holder.figure
+  } else {
+    figure < holder.figure
+  }
+
+  if is_better { return "That beats {holder.measurement}!" }
+  "That doesn't beat {holder.measurement}, but it could count if better claims are struck."
+}
