@@ -9,16 +9,31 @@
   --font-heading: "Iowan Old Style", "Palatino Linotype", Georgia, "DejaVu Serif", serif;
   --tape: #f6c744;
   --tape-ink: #33290a;
+  --tape-marks:
+    linear-gradient(90deg, var(--tape-ink) 1px, transparent 0) 0 100% / 50px 9px repeat-x,
+    linear-gradient(90deg, var(--tape-ink) 1px, transparent 0) 0 100% / 10px 4px repeat-x,
+    linear-gradient(var(--tape) 0 0) 0 100% / 100% 12px no-repeat;
   --paper: light-dark(#faf7ef, #161512);
 }
 
 body { background: var(--paper) }
+
+/* A tape measure runs under the top bar. */
+.shell > header {
+  padding-bottom: 14px;
+  border-bottom: 0;
+  background: var(--tape-marks), var(--background);
+}
+@media (min-width: 48rem) {
+  .shell > header { min-height: 4.25rem }
+}
+
 h1, h2, h3 { overflow-wrap: anywhere }
 
 /* A grid of cards. A link with the class `covers` makes its whole card clickable. */
 .tiles {
   display: grid;
-  grid-template-columns: repeat(auto-fill, minmax(min(17rem, 100%), 1fr));
+  grid-template-columns: repeat(auto-fill, minmax(min(21rem, 100%), 1fr));
   gap: 1rem;
   padding: 0;
   list-style: none;
@@ -44,7 +59,7 @@ h1, h2, h3 { overflow-wrap: anywhere }
 .grow { flex: 1; min-width: 0; overflow-wrap: anywhere }
 .grow > small { display: block; color: var(--muted-foreground) }
 
-.bottoms { align-items: end }
+.bottoms > * { align-self: end }
 .short-fields { --column-width: 7.5rem; --gap: 0.75rem }
 .ideas { --gap: 0.4rem }
 .ideas button { border-radius: 2rem }

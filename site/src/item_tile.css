@@ -1,7 +1,9 @@
-.item-tile { --gap: 0.75rem; display: flex; flex-direction: column; padding: 1rem }
-.item-tile:not(.team-colored) { border-style: dashed; background: none; box-shadow: none }
+.item-tile { gap: 0.75rem; display: flex; flex-direction: column; padding: 1rem }
+.item-tile:not(.team-colored) { border: 1px dashed var(--input); background: none; box-shadow: none }
 header { display: flex; align-items: start; gap: 0.5rem }
-h3 { font-size: 1.1rem }
+h3, p { margin: 0 }
+h3 { font-size: 1.05rem }
+.enter { position: relative; width: 100% }
 
 .points {
   padding: 0.1rem 0.55rem;
@@ -21,7 +23,9 @@ h3 { font-size: 1.1rem }
 @keyframes arrive { from { opacity: 0; translate: 0 0.5rem } }
 
 .holder .muted { font-size: 0.9rem }
-.holder .figure { font-size: 2.1rem }
+.holder .figure { font-size: 2rem }
+.caption { color: var(--muted-foreground); font-size: 0.7rem; font-weight: 700; letter-spacing: 0.08em; text-transform: uppercase }
+.caption + .figure { margin-top: -0.35rem }
 .holder .unclaimed { color: var(--muted-foreground); font-size: 1.4rem; font-weight: 400 }
 
 .challenge {

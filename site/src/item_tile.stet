@@ -23,7 +23,7 @@ pub view ItemTile(hunt: Overview, item: BoardItem) {
       <span class="points">{item.details.points.with_noun("pt", "pts")}</span>
     </header>
     if item.holder is some(holder) {
-      <Holder find={holder} key={holder.number}/>
+      <Holder find={holder} is_final={hunt.stage is :finished} key={holder.number}/>
     } else {
       <div class="holder">
         <p class="figure unclaimed">"Unclaimed"</p>
@@ -33,12 +33,15 @@ pub view ItemTile(hunt: Overview, item: BoardItem) {
     if item.challengers.first() is some(best) {
       <Challenge best={best} others={item.challengers.size - 1} is_at_risk={@is_at_risk}/>
     }
-    <ClaimButton hunt={hunt} item={item}/>
+    <ClaimButton class="enter" hunt={hunt} item={item}/>
   </li>
 }
 
-view Holder(find: ShownFind) {
+view Holder(find: ShownFind, is_final: Bool) {
   <div class="holder">
+    <p class="caption">
+      if is_final { "Winner" } else { "To beat" }
+    </p>
     <p class="figure">{find.measurement}</p>
     <TeamName team={find.team}/>
     <p class="muted">{find.description}</p>
