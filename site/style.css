@@ -64,6 +64,24 @@ h1, h2, h3 { overflow-wrap: anywhere }
 .ideas { --gap: 0.4rem }
 .ideas button { border-radius: 2rem }
 
+.callout {
+  display: flex;
+  gap: 0.5rem;
+  padding: 0.5rem 0.65rem;
+  border-radius: calc(var(--radius) - 0.2rem);
+  background: var(--muted);
+  font-size: 0.875rem;
+  overflow-wrap: anywhere;
+}
+.callout svg { flex: none; margin-top: 0.15rem }
+.callout.urgent, nav .count { background: var(--tape); color: var(--tape-ink) }
+
+nav a:has(.count) { position: relative }
+nav .count { min-width: 1.25rem; padding-inline: 0.3rem; border-radius: 1rem; font-size: 0.75rem; font-weight: 700; text-align: center }
+@media (max-width: 47.99rem) {
+  nav .count { position: absolute; top: 0.2rem; inset-inline-start: calc(50% + 0.6rem) }
+}
+
 .countdown {
   display: inline-flex;
   align-items: center;

@@ -159,6 +159,11 @@ pub fn Viewer.contests(self, db: State) -> List<Contest> {
   @items(db).map(((id, _)) => @contest(db, id))
 }
 
+pub fn Viewer.waiting_finds(self, db: State) -> List<Find> {
+  stored = db.finds.all_with_key(it => it.waiting_in_hunt, @hunt_id).values()
+  stored.filter_map(row => some(copy try row.read(@reader)))
+}
+
 pub fn Viewer.find(self, db: State, item_id: Str, number: Int) -> Find {
   if db.finds.get((@hunt_id, item_id, number)) is some(row) and row.read(@reader) is some(find) {
     return copy find
@@ -181,8 +186,12 @@ pub fn Viewer.withdrawing_refusal(self, find: Find) -> Str? {
   if find.status is :waiting { none } else { "That claim is no longer waiting." }
 }
 
+pub fn Viewer.judging_refusal(self) -> Str? {
+  if @participant.is_judge { none } else { "Only a judge can rule on a claim." }
+}
+
 pub fn Viewer.ruling_refusal(self, db: State, find: Find) -> Str? {
-  if not @participant.is_judge { return "Only a judge can rule on a claim." }
+  if @judging_refusal() is some(reason) { return reason }
   if @is_final() { return results_are_final }
   if @is_on(find.team_id) { return "You can't rule on your own team's find." }
   if db.dealings.get((find.team_id, @id)) == :played_for {

@@ -17,11 +17,7 @@ const max_finds_for_a_team = 300
 // The newest comes first.
 export query list(user: User, db: State, hunt_id: Text) -> List<ShownFind> {
   viewer = access.viewer(db, user, hunt_id)
-  shown = viewer.contests(db).flat_map(contest => {
-    contest.finds.map(find => shown_finds.show(db, viewer, contest, find))
-  })
-
-  shown.sorted_by(find => -find.number)
+  shown_finds.show_all(db, viewer, viewer.contests(db)).sorted_by(find => -find.number)
 }
 
 // `item` is as the team saw it, so that a figure in inches isn't saved as centimeters.

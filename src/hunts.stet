@@ -21,6 +21,7 @@ pub data Overview {
   is_judge: Bool,
   team: TeamTag?,
   may_enter: Bool,
+  to_judge: Int,  // how many waiting finds the viewer could rule on
 }
 
 export query overview(user: User, db: State, now: Now, hunt_id: Text) -> Overview {
@@ -38,6 +39,7 @@ export query overview(user: User, db: State, now: Now, hunt_id: Text) -> Overvie
     is_judge: viewer.participant.is_judge,
     team: viewer.participant.team_id.map(id => teams.tag(db, viewer, id)),
     may_enter: viewer.entering_refusal(now) is none,
+    to_judge: viewer.waiting_finds(db).count(find => viewer.ruling_refusal(db, find) is none),
   }
 }
 

@@ -3,9 +3,50 @@ import calls { Seen }
 import server/backend { Now, User }
 import server/private_rows { Private }
 import ../share/terms { Verdict }
-import ./access
-import ./shown_finds { FindState }
-import ./state { Find, Note, Ruling, State }
+import ./access { Viewer }
+import ./scoring { Contest }
+import ./shown_finds { FindState, ShownFind }
+import ./state { Find, Ruling, State }
+
+pub type Reason = state.Note
+
+const rulings_on_desk = 10
+
+pub data WaitingFind {
+  find: ShownFind,
+  hint: Text,
+  holder: ShownFind?,
+  is_challenger: Bool,
+  refusal: Text?,  // why this judge has to leave it to another
+}
+
+// The find that has waited longest comes first, and so does the latest ruling.
+pub data Desk { waiting: List<WaitingFind>, ruled: List<ShownFind> }
+
+export query desk(user: User, db: State, hunt_id: Text) -> Desk {
+  judge = access.viewer(db, user, hunt_id)
+  access.permit(judge.judging_refusal())
+  contests = judge.contests(db)
+  waiting = contests.flat_map(contest => waiting_in(db, judge, contest))
+
+  var ruled = shown_finds.show_all(db, judge, contests).filter(find => find.ruling is not none)
+  ruled.sort_by(find => find.state.ruled_at else find.entered)
+  ruled.reverse()
+  ruled.truncate(rulings_on_desk)
+  Desk { waiting: waiting.sorted_by(it => it.find.number), ruled }
+}
+
+fn waiting_in(db: State, judge: Viewer, contest: Contest) -> List<WaitingFind> {
+  holder = contest.holder().map(find => shown_finds.show(db, judge, contest, find))
+  challengers = contest.challengers()
+  contest.finds.filter(find => find.status is :waiting).map(find => WaitingFind {
+    find: shown_finds.show(db, judge, contest, find),
+    hint: contest.item.hint,
+    holder,
+    is_challenger: challengers.has(find),
+    refusal: judge.ruling_refusal(db, find),
+  })
+}
 
 export mutation rule(
   user: User,
@@ -14,7 +55,7 @@ export mutation rule(
   hunt_id: Text,
   seen: Seen<FindState>,
   verdict: Verdict,
-  reason: Note,
+  reason: Reason,
 ) {
   viewer = access.viewer(db, user, hunt_id)
   FindState { item_id, number, .. } = seen.value

@@ -1,9 +1,11 @@
 import tasks
+import test_tabs { css }
 import server/scenarios { wait }
 import ./account { joined }
 import ./finds
 import ./main { play }
 import ./scenes { new_game }
+import ./roster
 
 with scenarios
 
@@ -89,5 +91,63 @@ test "judging goes on after time's up, but not while the results are final" {
     expect game.rule(find, :strike) fails e and e.message == "The results are final."
     game.hunt.stop()
     game.rule(find, :strike)
+  })
+}
+
+// ## Through the page
+
+test "a judge works through the queue, and then takes back two rulings" with test_tabs {
+  play(() => {
+    game = new_game()
+    _ = (game.enter(game.fox, game.coin, 1980), game.enter(game.frog, game.leaf, 9))
+    _ = (game.enter(game.frog, game.coin, 1970), game.enter(game.frog, game.coin, 1990))
+    tab = game.hunt.host.open_tab("/hunts/{game.hunt.id}/judge")
+    expect tab.texts(css(".queue .figure")) == ["1980", "9 cm", "1970", "1990"]
+    tab.click("Accept #1")
+    expect tab.texts(css("nav .count")) == ["3"]
+    expect tab.texts(css(".queue .callout")) == [
+      "It would be the first to hold this item.",
+      "It would take the lead from Foxes (1980).",
+      "The lead would stay with Foxes (now 1980).",
+    ]
+
+    tab.type("Search", "leaf")
+    expect tab.texts(css(".queue .figure")) == ["9 cm"]
+    tab.click("Reject #2")
+    tab.type("Reason", "That's grass")
+    tab.click("Reject it")
+    expect tab.texts(css(".ruled-by")) == ["Rejected by hana: “That's grass”", "Accepted by hana"]
+
+    tab.click("Reinstate #2")
+    tab.click("Strike #1")
+    tab.click("Strike it")
+    expect tab.texts(css(".ruled-by")) == ["Struck by hana", "Accepted by hana"]
+  })
+}
+
+test "a judge who plays sees why they can't rule, and a player has no desk" with test_tabs {
+  play(() => {
+    game = new_game()
+    (hunt, _) = (copy game.hunt, game.enter(game.fox, game.leaf, 12))
+    hunt.host.send(Server.roster.set_judge(hunt.id, hunt.id_of(game.fox), true))
+    tab = game.fox.open_tab("/hunts/{hunt.id}/judge")
+    expect tab.is_visible(own_team) and not tab.is_visible("Accept #1")
+    expect tab.count(css("nav .count")) == 0
+    expect game.frog.open_tab("/hunts/{hunt.id}/judge")
+      .is_visible("Only a judge can rule on a claim.")
+  })
+}
+
+test "the slower of two judges is told what the other decided" with test_tabs {
+  play(() => {
+    game = new_game()
+    find = game.enter(game.fox, game.leaf, 12)
+    tab = game.hunt.add_judge("jo").open_tab("/hunts/{game.hunt.id}/judge")
+    tab.set_network(:late_request(1s))
+    tab.click("Accept #1")
+    game.rule(find, :reject)
+    wait(5s)
+    expect tab.has_text(css("body"), "Someone got there first. This claim is now rejected.")
+    expect game.shown(find).state.status is :rejected
   })
 }

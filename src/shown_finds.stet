@@ -57,3 +57,7 @@ pub fn show(db: State, viewer: Viewer, contest: Contest, find: Find) -> ShownFin
     verdicts: Verdict.all.filter(verdict => may_rule and verdict.applies_to(find.status)),
   }
 }
+
+pub fn show_all(db: State, viewer: Viewer, contests: [Contest]) -> List<ShownFind> {
+  contests.flat_map(contest => contest.finds.map(find => show(db, viewer, contest, find)))
+}

@@ -47,6 +47,12 @@ view HuntNav(hunt: Overview) {
     <NavLink section="teams" href="/hunts/{hunt.id}/teams">
       <Icon name={icons.users}/>"Teams"
     </NavLink>
+    if hunt.is_judge {
+      <NavLink section="judge" href="/hunts/{hunt.id}/judge">
+        <Icon name={icons.gavel}/>"Judge"
+        if hunt.to_judge > 0 { <span class="count">"{hunt.to_judge}"</span> }
+      </NavLink>
+    }
     if hunt.is_host {
       <NavLink section="host" href="/hunts/{hunt.id}/host"><Icon name={icons.flag}/>"Host"</NavLink>
     }

@@ -27,15 +27,3 @@ h3 { font-size: 1.05rem }
 .caption { color: var(--muted-foreground); font-size: 0.7rem; font-weight: 700; letter-spacing: 0.08em; text-transform: uppercase }
 .caption + .figure { margin-top: -0.35rem }
 .holder .unclaimed { color: var(--muted-foreground); font-size: 1.4rem; font-weight: 400 }
-
-.challenge {
-  display: flex;
-  gap: 0.5rem;
-  padding: 0.5rem 0.65rem;
-  border-radius: calc(var(--radius) - 0.2rem);
-  background: var(--muted);
-  font-size: 0.875rem;
-  overflow-wrap: anywhere;
-}
-.challenge :global(svg) { flex: none; margin-top: 0.15rem }
-.at-risk .challenge { background: var(--tape); color: var(--tape-ink) }

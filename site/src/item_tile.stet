@@ -12,7 +12,6 @@ pub view ItemTile(hunt: Overview, item: BoardItem) {
   <li
     class="card stack item-tile"
     class.team-colored={item.holder is not none}
-    class.at-risk={@is_at_risk}
     style.--hue={item.holder?.team.mascot.hue else 0}
   >
     <header>
@@ -49,7 +48,7 @@ view Holder(find: ShownFind, is_final: Bool) {
 }
 
 view Challenge(best: ShownFind, others: Int, is_at_risk: Bool) {
-  <div class="challenge">
+  <div class="callout challenge" class.urgent={is_at_risk}>
     <Icon name={if is_at_risk { icons.swords } else { icons.hourglass }}/>
     <p>
       if is_at_risk { <strong>"Lead at risk. "</strong> }

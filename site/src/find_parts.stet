@@ -1,0 +1,21 @@
+// How a claim is drawn in a list.
+import widgets/relative_time { RelativeTime }
+import ../../share/terms { Status }
+import ../../src/shown_finds { ShownFind }
+
+pub view StatusBadge(status: Status) { <span class="badge {status.tone}">{status.label}</span> }
+
+pub view EnteredBy(find: ShownFind) {
+  <small class="muted">
+    "#{find.number}, entered by {find.author} " <RelativeTime at={find.entered} is_past={true}/>
+  </small>
+}
+
+pub view RuledBy(find: ShownFind) {
+  ruling = find.ruling else return
+
+  <small class="muted ruled-by">
+    "{find.state.status.label} by {ruling.judge}"
+    if not ruling.reason.is_blank() { ": “{ruling.reason}”" }
+  </small>
+}

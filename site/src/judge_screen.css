@@ -1,0 +1,6 @@
+.search { width: 14rem }
+.queue > li { display: flex; flex-direction: column; gap: 0.75rem; overflow-wrap: anywhere }
+.queue h3 { margin: 0 }
+
+/* A judge has a tape measure in the other hand. */
+.queue :global(.find-buttons > button) { flex: 1; min-height: 2.75rem }
