@@ -28,6 +28,21 @@ export query show(user: User, db: State, hunt_id: Text) -> Board {
   }
 }
 
+// All of an item's finds, best first. Those in play are accepted or waiting.
+pub data Ladder { item: BoardItem, in_play: List<ShownFind>, out: List<ShownFind> }
+
+export query ladder(user: User, db: State, hunt_id: Text, item_id: Text) -> Ladder {
+  viewer = access.viewer(db, user, hunt_id)
+  contest = viewer.contest(db, item_id)
+  ranked =
+    contest.best_first(contest.finds).map(find => shown_finds.show(db, viewer, contest, find))
+  Ladder {
+    item: board_item(db, viewer, contest),
+    in_play: ranked.filter(find => find.state.status is :accepted | :waiting),
+    out: ranked.filter(find => find.state.status is :rejected | :struck | :withdrawn),
+  }
+}
+
 fn board_item(db: State, viewer: Viewer, contest: Contest) -> BoardItem {
   challengers = contest.best_first(contest.challengers())
   BoardItem {

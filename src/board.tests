@@ -82,3 +82,37 @@ test "teams that are level share the win, and the next is third" with test_tabs 
     expect tab.texts(css(".points")) == ["10 pts", "25 pts", "10 pts"]
   })
 }
+
+test "an item's screen ranks its finds, and striking the best passes it down" with test_tabs {
+  play(() => {
+    game = new_game()
+    game.rule(game.enter(game.fox, game.coin, 1990), :accept)
+    game.rule(game.enter(game.frog, game.coin, 1960), :accept)
+    game.rule(game.enter(game.frog, game.coin, 1066), :reject)
+    _ = (game.enter(game.fox, game.coin, 1950), game.enter(game.fox, game.coin, 2000))
+    tab = game.hunt.host.open_tab("/hunts/{game.hunt.id}")
+    tab.click("Oldest coin")
+
+    in_play = css(".in-play :is(.figure, .badge)")
+    expect tab.texts(in_play)
+      == ["1950", "Would take it", "1960", "Holds it", "1990", "Accepted", "2000", "Waiting"]
+    expect tab.texts(css(".out :is(.figure, .badge)")) == ["1066", "Rejected"]
+    for (year, left) in [(2000, " 0%"), (1990, "20%"), (1960, "80%"), (1950, "100%")] {
+      expect tab.attribute(css(".marker[data-tip^='{year}']"), "style") is some(style)
+        and style.contains(left)
+    }
+
+    tab.click("Strike #2")
+    tab.click("Strike it")
+
+    // The foxes now hold it, so their own 1950 is no threat.
+    expect tab.texts(in_play) == ["1950", "Waiting", "1990", "Holds it", "2000", "Waiting"]
+    tab.click("Strike #1")
+    tab.click("Strike it")
+    expect tab.texts(in_play) == ["1950", "Would take it", "2000", "Would take it"]
+
+    tab.click("Back to the board")
+    tab.click("Longest leaf")
+    expect tab.is_visible("No claim to this is in the running.")
+  })
+}

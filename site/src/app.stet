@@ -6,6 +6,7 @@ import ./account_screen
 import ./board_screen
 import ./home_screen
 import ./host_screen
+import ./item_screen
 import ./judge_screen
 import ./layout { Layout }
 import ./people_screen

@@ -16,7 +16,7 @@ pub view ItemTile(hunt: Overview, item: BoardItem) {
   >
     <header>
       <div class="grow">
-        <h3>{item.details.name}</h3>
+        <h3><a class="covers" href="/hunts/{hunt.id}/items/{item.id}">{item.details.name}</a></h3>
         <small>{item.details.direction.label}</small>
       </div>
       <span class="points">{item.details.points.with_noun("pt", "pts")}</span>

@@ -1,0 +1,11 @@
+.back { --gap: 0.3rem; width: fit-content }
+.title { font: 700 1.5rem var(--font-heading) }
+li { flex-wrap: wrap; gap: 0.5rem 1rem }
+.result { display: grid; flex: 0 0 9rem; justify-items: start; gap: 0.3rem; overflow-wrap: anywhere }
+.about { flex: 1 1 14rem }
+.holds { background: var(--tape); color: var(--tape-ink) }
+.out .figure { color: var(--muted-foreground); font-weight: 400; text-decoration: line-through }
+
+@media (max-width: 36rem) {
+  .result { display: flex; flex-basis: 100%; align-items: center; justify-content: space-between }
+}
