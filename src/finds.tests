@@ -141,3 +141,24 @@ test "a form that's still open when time runs out is told so" with test_tabs {
     expect not tab.is_visible("Enter a claim for Oldest coin")
   })
 }
+
+test "a player looks through the claims, and withdraws their own" with test_tabs {
+  play(() => {
+    game = new_game()
+    tab = game.fox.open_tab("/hunts/{game.hunt.id}/claims")
+    expect tab.is_visible("Nobody has entered a claim yet.")
+    game.rule(game.enter(game.fox, game.coin, 1974), :accept)
+    _ = (game.enter(game.fox, game.leaf, 9), game.enter(game.frog, game.coin, 1950))
+    wait(3s)
+    cells = css("tbody :is(.team-name, strong, .badge)")
+    expect tab.texts(cells)
+      == ["Frogs", "1950", "Waiting", "Foxes", "9 cm", "Waiting", "Foxes", "1974", "Accepted"]
+    expect tab.texts(css("tbody button")) == ["Withdraw"]
+
+    tab.click("Withdraw #2")
+    tab.click("Withdraw it")
+    tab.type(css("input[type=search]"), "leaf")
+    wait(1s)
+    expect tab.texts(cells) == ["Foxes", "9 cm", "Withdrawn"]
+  })
+}

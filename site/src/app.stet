@@ -4,6 +4,7 @@ import calls { CallError }
 import site
 import ./account_screen
 import ./board_screen
+import ./claims_screen
 import ./home_screen
 import ./host_screen
 import ./item_screen

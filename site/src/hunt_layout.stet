@@ -44,6 +44,9 @@ pub view HuntLayout(hunt_id: Text, children: view()) at "/hunts/{hunt_id}" in La
 view HuntNav(hunt: Overview) {
   <nav>
     <NavLink section="" href="/hunts/{hunt.id}"><Icon name={icons.trophy}/>"Board"</NavLink>
+    <NavLink section="claims" href="/hunts/{hunt.id}/claims">
+      <Icon name={icons.clipboard_list}/>"Claims"
+    </NavLink>
     <NavLink section="teams" href="/hunts/{hunt.id}/teams">
       <Icon name={icons.users}/>"Teams"
     </NavLink>

@@ -1,0 +1,88 @@
+// Every claim in a hunt, to search and filter.
+import fields
+import extra/data_table { DataTable }
+import widgets/relative_time { RelativeTime }
+import ../../src/finds
+import ../../src/hunts
+import ../../src/shown_finds { ShownFind }
+import ./find_buttons { FindButtons }
+import ./find_parts { RuledBy, StatusBadge }
+import ./hunt_layout { HuntLayout }
+import ./team_parts { TeamName }
+
+// What the table sorts, searches and filters a claim by.
+data ClaimRow {
+  number: Int,
+  item: Text,
+  description: Text,
+  team: Text,
+  measurement: Text,
+  status: Text,
+  author: Text,
+}
+
+ClaimRow is fields.Fields
+
+fn ClaimRow.new(find: ShownFind) -> ClaimRow {
+  ShownFind { number, item, description, measurement, author, .. } = find
+  ClaimRow {
+    number,
+    item,
+    description,
+    team: find.team.name,
+    measurement,
+    status: find.state.status.label,
+    author,
+  }
+}
+
+view ClaimsScreen(hunt_id: Text) at "/hunts/{hunt_id}/claims" in HuntLayout {
+  live hunt = await Server.hunts.overview(hunt_id)
+  live listed = await Server.finds.list(hunt_id)
+  live by_number = Map.of(@listed, find => (find.number, copy find))
+  live columns = [
+    data_table.column("item", "Item", filter: true, cell_class: "wrap", also_shows: [
+      "description",
+    ]),
+    data_table.column("team", "Team", filter: true, cell_class: "wrap"),
+    data_table.column("measurement", "Measurement", sortable: false, numeric: true),
+    data_table.column("status", "Status", filter: true, cell_class: "wrap"),
+    data_table.column("number", "Claim", also_shows: ["author"]),
+    data_table.actions_column("Actions", width: 200),
+  ]
+  live rows = @listed.map(find => ClaimRow(find))
+  live table = data_table.table(@rows, row => "{row.number}", @columns, default_sort: "-number")
+
+  <title>"Claims · {@hunt.name}"</title>
+  <div class="card stack">
+    <h2>"All claims"</h2>
+    <DataTable table={@table} label="Claims" empty="Nobody has entered a claim yet.">
+      view cell(row, field) {
+        if @by_number.get(row.number) is some(find) {
+          <Cell hunt_id={hunt_id} find={find} field={field}/>
+        }
+      }
+    </DataTable>
+  </div>
+}
+
+view Cell(hunt_id: Text, find: ShownFind, field: Text) {
+  <div class="grow">
+    match field {
+      "item" => {
+        <a href="/hunts/{hunt_id}/items/{find.state.item_id}">{find.item}</a>
+        <small>{find.description}</small>
+      }
+      "team" => <TeamName team={find.team}/>
+      "measurement" => <strong>{find.measurement}</strong>
+      "status" => {
+        <StatusBadge status={find.state.status}/> <RuledBy find={find}/>
+      }
+      "number" => {
+        "#{find.number} by {find.author}"
+        <small><RelativeTime at={find.entered} is_past={true}/></small>
+      }
+      else => <FindButtons hunt_id={hunt_id} find={find}/>
+    }
+  </div>
+}
