@@ -51,6 +51,7 @@ h1, h2, h3 { overflow-wrap: anywhere }
   .board > .tiles { grid-area: 1 / 1 / span 2 }
 }
 .board > .tiles { grid-template-columns: repeat(auto-fill, minmax(min(14rem, 100%), 1fr)) }
+.headlines li { align-items: start; font-size: 0.9rem }
 
 .figure { font: 700 1.5rem / 1.15 var(--font-heading); font-variant-numeric: lining-nums }
 .centered { align-items: center; justify-items: center; padding-block: 2.5rem; text-align: center }

@@ -5,7 +5,7 @@ import server/backend { User }
 import server/private_rows { Reader }
 import ./join_codes
 import ./scoring { Contest }
-import ./state { Find, Hunt, Item, Participant, Presence, State, TeamDetails }
+import ./state { Find, Hunt, Item, Outcome, Participant, Presence, State, TeamDetails }
 
 // Someone who is in a hunt. Only `viewer` makes one, so an export can't skip that check.
 pub check Viewer {
@@ -170,6 +170,10 @@ pub fn Viewer.find(self, db: State, item_id: Str, number: Int) -> Find {
   }
 
   fail calls.not_found("That claim isn't in this hunt.")
+}
+
+pub fn Viewer.latest_outcomes(self, db: State, count: Size) -> List<(Int, Outcome)> {
+  db.outcomes.all().under(@hunt_id).reversed().limit(count).map(row => (row.key().1, row.value()))
 }
 
 pub fn Viewer.entering_refusal(self, now: Moment) -> Str? {

@@ -1,7 +1,7 @@
 // As in rules.tests, each of these breaks a rule on purpose.
 import ../share/terms { Status }
 import ./rules { broken_by, park_at, put_leaf, put_person, set_stage }
-import ./state { ItemDetails, Ruling }
+import ./state { ItemDetails, Outcome, Ruling }
 
 const anns_leaf = Find {
   number: 1,
@@ -146,4 +146,20 @@ test "results aren't declared while a find is waiting" {
     db => set_stage(edit db, :finished),
   ) is none
   expect broken_by("hana", before: park_with_find(), db => set_stage(edit db, :finished)) == rule
+}
+
+test "the news is never rewritten" {
+  var park = park_with_find(status: :rejected)
+  park.outcomes.insert(("park", 1), Outcome {
+    item_id: "leaf",
+    find_number: 1,
+    status: :rejected,
+    judge_id: "jo",
+    at: Moment.epoch(),
+    was_held_by: none,
+    held_by: none,
+  })
+
+  expect broken_by("hana", before: park, db => db.outcomes.remove(("park", 1)))
+    == "the news is never rewritten"
 }

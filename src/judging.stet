@@ -6,7 +6,7 @@ import ../share/terms { Verdict }
 import ./access { Viewer }
 import ./scoring { Contest }
 import ./shown_finds { FindState, ShownFind }
-import ./state { Find, Ruling, State }
+import ./state { Find, Outcome, Ruling, State }
 
 pub type Reason = state.Note
 
@@ -71,8 +71,20 @@ export mutation rule(
     fail calls.invalid("You can't {verdict.name} a claim that's {status}.")
   }
 
+  was_held_by = viewer.contest(db, item_id).holder()?.team_id
   ruling = Ruling { judge_id: user.id, reason, at: now }
   ruled = Find { ..find, status: verdict.status, ruling }
   db.finds.put((hunt_id, item_id, number), Private(hunt_id, ruled))
   db.record_dealing(find.team_id, user.id, :ruled_on)
+
+  held_by = viewer.contest(db, item_id).holder()?.team_id
+  db.outcomes.insert((hunt_id, db.outcomes.count_under(hunt_id) + 1), Outcome {
+    item_id,
+    find_number: number,
+    status: verdict.status,
+    judge_id: user.id,
+    at: now,
+    was_held_by,
+    held_by,
+  })
 }

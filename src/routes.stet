@@ -9,6 +9,7 @@ import ./hunts
 import ./invitations
 import ./items
 import ./judging
+import ./news
 import ./people
 import ./reset
 import ./roster
@@ -32,6 +33,7 @@ pub fn add(edit router: backend.Router) {
   invitations.add_routes(edit router)
   items.add_routes(edit router)
   judging.add_routes(edit router)
+  news.add_routes(edit router)
   people.add_routes(edit router)
   reset.add_routes(edit router)
   roster.add_routes(edit router)

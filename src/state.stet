@@ -117,6 +117,17 @@ pub FindIndexes is store.Indexes<FindKey, Private<Find>> {
   }
 }
 
+// What one ruling did. This is only for the news, and the scores never depend on it.
+pub data Outcome {
+  item_id: Text,
+  find_number: Int,
+  status: Status,
+  judge_id: Text,
+  at: Moment,
+  was_held_by: Text?,  // the team that held the item just before
+  held_by: Text?,
+}
+
 // The owner of each private row is its hunt.
 pub type State {
   // By user id. Show these to others, and not email addresses.
@@ -132,6 +143,7 @@ pub type State {
   pub items: store.Table<(Text, Text), Private<Item>> = store.Table(),  // by hunt and id
   pub item_orders: store.Table<Text, List<Text>> = store.Table(),       // the items' ids, by hunt
   pub finds: store.Table<FindKey, Private<Find>, store.InMemory, FindIndexes> = store.Table(),
+  pub outcomes: store.Table<(Text, Int), Outcome> = store.Table(),  // by hunt, in order
 }
 
 pub State is store.Tables
@@ -172,9 +184,15 @@ pub State is saved_state.Stored {
       items: _,
       item_orders: _,
       finds: _,
+      outcomes: _,
     } = after
 
     tx.guard_rule("only staff can set someone else's name", rules.names_are_own(before, after, tx))
+
+    tx.guard_rule(
+      "the news is never rewritten",
+      after.outcomes.all_old_rows(before.outcomes, _ => false),
+    )
 
     host = tx.keeps_rule("only its host changes a hunt", rules.host_changes_hunt(before, after, tx))
     proved require host

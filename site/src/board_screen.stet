@@ -1,6 +1,8 @@
 // The screen that everyone in a hunt watches.
 import ../../src/board
 import ../../src/hunts
+import ../../src/news
+import ./headlines { Headlines }
 import ./hunt_layout { HuntLayout }
 import ./item_tile { ItemTile }
 import ./lobby { Lobby }
@@ -8,6 +10,7 @@ import ./standings { Standings, Winners }
 
 view BoardScreen(hunt_id: Text) at "/hunts/{hunt_id}" in HuntLayout {
   live hunt = await Server.hunts.overview(hunt_id)
+  live latest = await Server.news.latest(hunt_id)
   live shown = await Server.board.show(hunt_id)
 
   if @hunt.stage is :planning {
@@ -25,6 +28,7 @@ view BoardScreen(hunt_id: Text) at "/hunts/{hunt_id}" in HuntLayout {
       <ul class="tiles" aria-label="Things to find">
         for item in @shown.items { <ItemTile hunt={@hunt} item={item}/> }
       </ul>
+      <Headlines headlines={@latest}/>
     </div>
   }
 }

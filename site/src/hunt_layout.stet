@@ -3,17 +3,21 @@ import icons { Icon }
 import router
 import ../../src/account
 import ../../src/hunts { Overview }
+import ../../src/news
 import ./clock { Countdown, StageBadge }
+import ./headlines { LeadAlerts }
 import ./layout { AccountMenu, Brand, Layout }
 
 pub view HuntLayout(hunt_id: Text, children: view()) at "/hunts/{hunt_id}" in Layout {
   live name = await Server.account.my_name()
   live hunt = await Server.hunts.overview(hunt_id)
+  live latest = await Server.news.latest(hunt_id)
 
   // Leads change hands while people watch.
   task live { await Server.follow_changes() }
 
   <title>{@hunt.name}</title>
+  <LeadAlerts headlines={@latest} key={hunt_id}/>
   <div class="shell">
     <header>
       <Brand/>
