@@ -108,6 +108,19 @@ pub fn Viewer.team_editing_refusal(self, team_id: Str) -> Str? {
   if @is_host() or @is_on(team_id) { none } else { "That isn't your team." }
 }
 
+pub fn Viewer.team_removing_refusal(self, db: State, team_id: Str) -> Str? {
+  if not @is_host() { return "Only the host can remove a team." }
+  if @is_final() { return results_are_final }
+  if db.finds.count_by(it => it.team, team_id) > 0 {
+    return "That team has entered claims, so it has to stay."
+  }
+
+  // This includes anyone who has left the hunt, since they'd come back to that team.
+  has_people =
+    db.participants.all().under(@hunt_id).values().any(person => person.team_id == team_id)
+  if has_people { "Move everyone off that team first." } else { none }
+}
+
 pub fn Viewer.moving_refusal(self, person_id: Str) -> Str? {
   if @is_final() { return results_are_final }
   if @is_host() { return none }

@@ -66,3 +66,17 @@ export mutation rename(
   db.hunts.put(hunt_id, Hunt { ..host.hunt, name })
   name
 }
+
+// Once a hunt has started, it's the players' too, so it stays.
+export mutation delete(user: User, edit db: State, hunt_id: Text) {
+  host = access.host(db, user, hunt_id)
+  if host.has_started() or db.finds.count_under(hunt_id) > 0 {
+    fail calls.invalid("This hunt has started, so it can't be deleted.")
+  }
+
+  db.hunts.remove(hunt_id)
+  db.item_orders.remove(hunt_id)
+  _ = db.items.remove_range(:under(hunt_id))
+  _ = db.teams.remove_range(:under(hunt_id))
+  _ = db.participants.remove_range(:under(hunt_id))
+}

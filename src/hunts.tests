@@ -2,7 +2,7 @@ import test_tabs { css, open_tab }
 import server/scenarios { anonymous, kill, start }
 import ./account { join_by_form, joined }
 import ./main { play }
-import ./scenes { new_hunt }
+import ./scenes { leaf, new_game, new_hunt }
 
 with scenarios
 
@@ -48,5 +48,21 @@ test "the host renames a hunt, but not to a blank, and nobody else can" with tes
     renaming = Server.hunts.rename(hunt.id, Edit.of("Picnic", "Mine"))
     expect hunt.add_person("ann").send(renaming) fails e
       and e.message == "Only the host can do that."
+  })
+}
+
+test "the host deletes a hunt for everyone, unless it has started" with test_tabs {
+  play(() => {
+    hunt = new_hunt(host_name: "otto")
+    (cy, _) = (hunt.add_player("cy", "Bees", :bee), hunt.add_item(leaf))
+    expect cy.send(Server.hunts.delete(hunt.id)) fails e and e.kind is :forbidden
+    tab = hunt.host.open_tab("/hunts/{hunt.id}/host")
+    tab.click("Delete this hunt")
+    tab.click("Delete it")
+    expect tab.address() == "/" and cy.send(Server.hunts.mine()).is_empty()
+
+    started = new_game().hunt
+    expect started.host.send(Server.hunts.delete(started.id)) fails e
+      and e.message.contains("has started")
   })
 }

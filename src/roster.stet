@@ -5,8 +5,9 @@ import server/backend { User }
 import ./access { Viewer }
 import ./account
 import ./state { Participant, Presence, State, TeamDetails }
+import ./teams
 
-pub data RosterTeam { key id: Text, details: TeamDetails, may_edit: Bool }
+pub data RosterTeam { key id: Text, details: TeamDetails, may_edit: Bool, may_remove: Bool }
 
 pub data RosterPerson { key id: Text, name: Text, team_id: Text?, is_host: Bool, is_judge: Bool }
 
@@ -24,6 +25,7 @@ export query list(user: User, db: State, hunt_id: Text) -> Roster {
     id,
     details,
     may_edit: viewer.team_editing_refusal(id) is none,
+    may_remove: viewer.team_removing_refusal(db, id) is none,
   })
 
   Roster {
@@ -76,6 +78,12 @@ export mutation readmit(user: User, edit db: State, hunt_id: Text, person_id: Te
 
 fn take_out(edit db: State, viewer: Viewer, person_id: Str, presence: Presence) {
   if person_id == viewer.hunt.host_id { fail calls.invalid("The host has to stay in the hunt.") }
+
+  // Leaving a hunt that has started, and coming back, mustn't be a way to change teams.
+  if presence is :removed or not viewer.has_started() {
+    teams.move(edit db, viewer, person_id, none)
+  }
+
   person = viewer.person(db, person_id)
   db.participants.put((viewer.hunt_id, person_id), Participant {
     ..person,

@@ -3,7 +3,7 @@ import server/scenarios { becomes_true }
 import ./hunts
 import ./invitations
 import ./main { play }
-import ./scenes { new_hunt }
+import ./scenes { leaf, new_hunt }
 
 with scenarios
 
@@ -34,10 +34,12 @@ test "the host appoints, moves, removes and readmits someone" with test_tabs {
   })
 }
 
-test "someone who leaves and comes back is on the same team" with test_tabs {
+test "someone who leaves after the start and comes back is on the same team" with test_tabs {
   play(() => {
     hunt = new_hunt()
     ann = hunt.add_player("ann", "Foxes", :fox)
+    _ = hunt.add_item(leaf)
+    hunt.start()
     (foxes, tab) = (hunt.team_of(ann), ann.open_tab("/hunts/{hunt.id}/teams"))
     tab.click("Leave this hunt")
     tab.click("Leave")

@@ -48,6 +48,13 @@ export mutation update(
   team
 }
 
+export mutation remove(user: User, edit db: State, hunt_id: Text, id: Text) {
+  viewer = access.viewer(db, user, hunt_id)
+  _ = viewer.team(db, id)
+  access.permit(viewer.team_removing_refusal(db, id))
+  db.teams.remove((hunt_id, id))
+}
+
 // Puts someone on a team, or on none.
 export mutation assign(user: User, edit db: State, hunt_id: Text, person_id: Text, team_id: Text?) {
   viewer = access.viewer(db, user, hunt_id)
@@ -56,7 +63,7 @@ export mutation assign(user: User, edit db: State, hunt_id: Text, person_id: Tex
   move(edit db, viewer, person_id, team_id)
 }
 
-fn move(edit db: State, viewer: Viewer, person_id: Str, team_id: Text?) {
+pub fn move(edit db: State, viewer: Viewer, person_id: Str, team_id: Text?) {
   person = viewer.person(db, person_id)
   if person.team_id == team_id { return }
   if team_id is some(joined) and db.dealings.get((joined, person_id)) == :ruled_on {

@@ -1,7 +1,8 @@
 import test_tabs { css }
 import server/scenarios
 import ./main { play }
-import ./scenes { leaf, new_hunt }
+import ./scenes { leaf, new_game, new_hunt }
+import ./roster
 
 with scenarios
 
@@ -65,5 +66,26 @@ test "a player can't move someone else, edit their team, or join one in another 
 
     bees = other.team_of(other.add_player("cy", "Bees", :bee))
     expect ann.send(hunt.assigning(ann, bees)) fails e and e.kind is :not_found
+  })
+}
+
+test "the host removes a team only if it has no people and no finds" with test_tabs {
+  play(() => {
+    game = new_game()
+    (hunt, _) = (copy game.hunt, game.enter(game.fox, game.leaf, 12))
+    (foxes, frogs) = (hunt.team_of(game.fox), hunt.team_of(game.frog))
+    expect hunt.host.send(Server.teams.remove(hunt.id, frogs)) fails e
+      and e.message.starts_with("Move everyone")
+    hunt.host.send(hunt.assigning(game.fox, none))
+    hunt.host.send(Server.roster.remove(hunt.id, hunt.id_of(game.frog)))
+    expect hunt.host.send(Server.teams.remove(hunt.id, foxes)) fails e
+      and e.message.contains("has entered claims")
+    expect game.fox.send(Server.teams.remove(hunt.id, frogs)) fails e
+      and e.message.starts_with("Only the host")
+
+    tab = hunt.host.open_tab("/hunts/{hunt.id}/teams")
+    expect not tab.is_visible("Remove Foxes")
+    tab.click("Remove Frogs")
+    expect tab.texts(css(".team-colored h3")) == ["Foxes"]
   })
 }

@@ -1,5 +1,8 @@
 // Where the host sets up a hunt and runs it.
 import editing { Draft }
+import icons { Icon }
+import router
+import widgets/dialog
 import widgets/toasts
 import ../../src/hunts { Overview }
 import ../../src/items
@@ -23,6 +26,11 @@ view HostScreen(hunt_id: Text) at "/hunts/{hunt_id}/host" in HuntLayout {
       <aside class="stack">
         <InvitationCard hunt={@hunt}/>
         <NameForm hunt={@hunt}/>
+        if @hunt.stage is :planning {
+          <button class="ghost" on.click={delete_hunt(hunt_id)}>
+            <Icon name={icons.trash}/>"Delete this hunt"
+          </button>
+        }
       </aside>
     </div>
   } else {
@@ -43,6 +51,22 @@ view NameForm(hunt: Overview) {
     }
   >
     <Field label="Hunt name" value={edit @draft} required/>
-    <footer><button>"Rename"</button></footer>
+    <button>"Rename"</button>
   </form>
+}
+
+// This isn't a view's handler, since deleting takes the hunt's views away before it has finished.
+action delete_hunt(hunt_id: Text) {
+  skip if running
+
+  detail = "Its list and its teams will be gone for everyone."
+  if await dialog.confirm(
+    "Delete this hunt?",
+    detail: detail,
+    accept: "Delete it",
+    is_destructive: true,
+  ) {
+    await Server.hunts.delete(hunt_id)
+    router.replace("/")
+  }
 }

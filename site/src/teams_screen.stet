@@ -83,6 +83,16 @@ view TeamTile(hunt: Overview, everyone: Roster, listed: RosterTeam, on.open) {
           <Icon name={icons.pencil}/>
         </button>
       }
+      if listed.may_remove {
+        <button
+          class="ghost icon"
+          aria-label="Remove {@name}"
+          data-tip="Remove"
+          on.click={await Server.teams.remove(hunt.id, listed.id)}
+        >
+          <Icon name={icons.trash}/>
+        </button>
+      }
       if everyone.may_pick_team and hunt.team?.id != listed.id {
         <button class="small" aria-label="Join {@name}" on.click={await join()}>"Join"</button>
       }
