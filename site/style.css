@@ -74,6 +74,7 @@ h1, h2, h3 { overflow-wrap: anywhere }
   font-size: 0.875rem;
   overflow-wrap: anywhere;
 }
+.callout a { color: inherit; text-decoration: underline }
 .callout svg { flex: none; margin-top: 0.15rem }
 .callout.urgent, nav .count { background: var(--tape); color: var(--tape-ink) }
 

@@ -210,8 +210,19 @@ pub fn Viewer.judging_refusal(self) -> Str? {
 pub fn Viewer.ruling_refusal(self, db: State, find: Find) -> Str? {
   if @judging_refusal() is some(reason) { return reason }
   if @is_final() { return results_are_final }
-  if @is_on(find.team_id) { return "You can't rule on your own team's find." }
-  if db.dealings.get((find.team_id, @id)) == :played_for {
+  conflict_of_interest(db, @id, @participant, find.team_id)
+}
+
+// Whether anyone in the hunt may rule on a team's finds.
+pub fn Viewer.has_judge_for(self, db: State, team_id: Str) -> Bool {
+  @people(db).any(
+    ((id, person)) => person.is_judge and conflict_of_interest(db, id, person, team_id) is none
+  )
+}
+
+fn conflict_of_interest(db: State, judge_id: Str, judge: Participant, team_id: Str) -> Literal? {
+  if judge.team_id == team_id { return "You can't rule on your own team's find." }
+  if db.dealings.get((team_id, judge_id)) == :played_for {
     return "You've played for that team, so you can't rule on its finds."
   }
 

@@ -17,6 +17,12 @@ export query list(user: User, db: State, hunt_id: Text) -> List<ListedItem> {
   viewer.items(db).map(((id, item)) => ListedItem { id, details: item.details })
 }
 
+// The ids of the items whose scoring is fixed, because they have finds.
+export query claimed(user: User, db: State, hunt_id: Text) -> List<Text> {
+  ids = access.viewer(db, user, hunt_id).items(db).map(((id, _)) => copy id)
+  ids.filter(id => has_finds(db, hunt_id, id))
+}
+
 export mutation add(user: User, edit db: State, edit tx: Tx, hunt_id: Text, details: ItemDetails) {
   host = access.list_editor(db, user, hunt_id)
   var order = order_of(db, hunt_id)

@@ -1,7 +1,7 @@
 import test_tabs { css }
 import server/scenarios { wait }
 import ./main { play }
-import ./scenes { coin, leaf, new_hunt }
+import ./scenes { coin, leaf, new_game, new_hunt }
 
 with scenarios
 
@@ -59,5 +59,19 @@ test "only the host changes the list" {
     expect ann.send(Server.items.move(hunt.id, id, none)) fails e and e.message == refusal
     expect ann.send(Server.items.remove(hunt.id, Seen.of(hunt.item(id)))) fails e
       and e.message == refusal
+  })
+}
+
+test "the host can only reword an item that has finds" with test_tabs {
+  play(() => {
+    game = new_game()
+    _ = game.enter(game.fox, game.leaf, 12)
+    tab = game.hunt.host.open_tab("/hunts/{game.hunt.id}/host")
+    expect tab.is_disabled("Remove Longest leaf") and tab.is_enabled("Remove Oldest coin")
+    tab.click("Edit Longest leaf")
+    expect tab.is_disabled("Winner") and tab.is_disabled("Unit") and tab.is_disabled("Points")
+    tab.type("How to measure it", "No stalk")
+    tab.click("Save")
+    expect game.hunt.item(game.leaf).details == ItemDetails { ..leaf, hint: "No stalk" }
   })
 }

@@ -7,7 +7,13 @@ import ./account
 import ./state { Participant, Presence, State, TeamDetails }
 import ./teams
 
-pub data RosterTeam { key id: Text, details: TeamDetails, may_edit: Bool, may_remove: Bool }
+pub data RosterTeam {
+  key id: Text,
+  details: TeamDetails,
+  may_edit: Bool,
+  may_remove: Bool,
+  has_judge: Bool,
+}
 
 pub data RosterPerson { key id: Text, name: Text, team_id: Text?, is_host: Bool, is_judge: Bool }
 
@@ -26,6 +32,7 @@ export query list(user: User, db: State, hunt_id: Text) -> Roster {
     details,
     may_edit: viewer.team_editing_refusal(id) is none,
     may_remove: viewer.team_removing_refusal(db, id) is none,
+    has_judge: viewer.has_judge_for(db, id),
   })
 
   Roster {

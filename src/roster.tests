@@ -63,3 +63,15 @@ test "only the host manages people, and the host can't leave" {
       and e.message == "The host has to stay in the hunt."
   })
 }
+
+test "a host who plays is warned until someone can judge their team" with test_tabs {
+  play(() => {
+    hunt = new_hunt()
+    (ann, _) = (hunt.add_player("ann", "Foxes", :fox), hunt.add_player("bo", "Frogs", :frog))
+    hunt.host.send(hunt.assigning(hunt.host, hunt.team_of(ann)))
+    tab = hunt.host.open_tab("/hunts/{hunt.id}/host")
+    expect tab.has_text(css(".callout"), "Nobody can rule on claims from Foxes.")
+    _ = hunt.add_judge("jo")
+    expect becomes_true(5s, () => tab.count(css(".callout")) == 0)
+  })
+}

@@ -1,11 +1,13 @@
 // Where the host sets up a hunt and runs it.
 import editing { Draft }
 import icons { Icon }
+import locale
 import router
 import widgets/dialog
 import widgets/toasts
 import ../../src/hunts { Overview }
 import ../../src/items
+import ../../src/roster { RosterTeam }
 import ./hunt_layout { HuntLayout }
 import ./invitation { InvitationCard }
 import ./layout { Field }
@@ -15,13 +17,20 @@ import ./stage_controls { StageControls }
 view HostScreen(hunt_id: Text) at "/hunts/{hunt_id}/host" in HuntLayout {
   live hunt = await Server.hunts.overview(hunt_id)
   live list = await Server.items.list(hunt_id)
+  live claimed_ids = await Server.items.claimed(hunt_id)
+  live everyone = await Server.roster.list(hunt_id)
 
   <title>"Host · {@hunt.name}"</title>
   if @hunt.is_host {
     <div class="with-aside">
       <div class="stack">
+        if @hunt.stage is not :finished {
+          <JudgeWarning hunt_id={hunt_id} teams={@everyone.teams}/>
+        }
         <StageControls hunt={@hunt}/>
-        if @hunt.stage is not :finished { <ListEditor hunt_id={hunt_id} list={@list}/> }
+        if @hunt.stage is not :finished {
+          <ListEditor hunt_id={hunt_id} list={@list} claimed_ids={@claimed_ids}/>
+        }
       </div>
       <aside class="stack">
         <InvitationCard hunt={@hunt}/>
@@ -35,6 +44,21 @@ view HostScreen(hunt_id: Text) at "/hunts/{hunt_id}/host" in HuntLayout {
     </div>
   } else {
     <p class="empty">"This screen is for the host, {@hunt.host}."</p>
+  }
+}
+
+// A host who plays, and is the only judge, would otherwise find out when their claims got stuck.
+view JudgeWarning(hunt_id: Text, teams: List<RosterTeam>) {
+  live unjudged = teams.filter(team => not team.has_judge).map(team => copy team.details.name)
+
+  if not @unjudged.is_empty() {
+    <div class="callout urgent">
+      <Icon name={icons.gavel}/>
+      <p>
+        "Nobody can rule on claims from {locale.list(@unjudged)}. "
+        <a href="/hunts/{hunt_id}/teams">"Appoint another judge"</a>"."
+      </p>
+    </div>
   }
 }
 

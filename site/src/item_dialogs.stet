@@ -27,8 +27,11 @@ pub view NewItemDialog(hunt_id: Text, on.close) {
   </Dialog>
 }
 
-pub view EditItemDialog(hunt_id: Text, item: ListedItem, on.close) {
+pub view EditItemDialog(hunt_id: Text, item: ListedItem, is_claimed: Bool, on.close) {
   var draft = Draft.of(item.details)
+
+  // A claim that comes in meanwhile mustn't lock a field that the host then has to change back.
+  var was_claimed = is_claimed
 
   <Dialog aria-label="Edit item" on.close={on.close()}>
     <form
@@ -40,7 +43,7 @@ pub view EditItemDialog(hunt_id: Text, item: ListedItem, on.close) {
       }
     >
       <h2>"Edit item"</h2>
-      <ItemFields item={edit @draft}/>
+      <ItemFields item={edit @draft} is_claimed={@was_claimed}/>
       <footer>
         <button class="primary">"Save"</button>
         <button type="button" on.click={on.close()}>"Cancel"</button>
@@ -49,7 +52,7 @@ pub view EditItemDialog(hunt_id: Text, item: ListedItem, on.close) {
   </Dialog>
 }
 
-view ItemFields(edit item: Draft<ItemDetails>) {
+view ItemFields(edit item: Draft<ItemDetails>, is_claimed: Bool = false) {
   <Field
     label="What to find"
     value={edit @item.name}
@@ -60,15 +63,24 @@ view ItemFields(edit item: Draft<ItemDetails>) {
   <div class="columns short-fields">
     <label>
       "Winner"
-      <select value={edit @item.direction}>
+      <select value={edit @item.direction} disabled={is_claimed}>
         for direction in Direction.all {
           <option value={direction.name}>{direction.label}</option>
         }
       </select>
     </label>
-    <Field label="Unit" value={edit @item.unit} placeholder="cm, g or none"/>
-    <Field label="Points" value={edit @item.points} inputmode="numeric" required/>
+    <Field label="Unit" value={edit @item.unit} disabled={is_claimed} placeholder="cm, g or none"/>
+    <Field
+      label="Points"
+      value={edit @item.points}
+      disabled={is_claimed}
+      inputmode="numeric"
+      required
+    />
   </div>
+  if is_claimed {
+    <p class="muted">"Those three are fixed, since this item has claims."</p>
+  }
   <Field
     label="How to measure it"
     value={edit @item.hint}

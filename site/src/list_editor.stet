@@ -8,7 +8,7 @@ import ./ideas { Ideas }
 import ./item_dialogs { EditItemDialog, NewItemDialog }
 import ./wording
 
-pub view ListEditor(hunt_id: Text, list: List<ListedItem>) {
+pub view ListEditor(hunt_id: Text, list: List<ListedItem>, claimed_ids: List<Text>) {
   var is_adding = false
   var edited_id: Text? = none
 
@@ -43,7 +43,12 @@ pub view ListEditor(hunt_id: Text, list: List<ListedItem>) {
         on.move={Server.items.move(hunt_id, value.id, value.before)}
       >
         view row(item) {
-          <ItemRow hunt_id={hunt_id} item={item} on.open={@edited_id = item.id}/>
+          <ItemRow
+            hunt_id={hunt_id}
+            item={item}
+            is_claimed={claimed_ids.has(item.id)}
+            on.open={@edited_id = item.id}
+          />
         }
       </Sortable>
     }
@@ -53,7 +58,12 @@ pub view ListEditor(hunt_id: Text, list: List<ListedItem>) {
     <NewItemDialog hunt_id={hunt_id} on.close={@is_adding = false}/>
   }
   if list.first_where(item => item.id == @edited_id) is some(item) {
-    <EditItemDialog hunt_id={hunt_id} item={item} on.close={@edited_id = none}/>
+    <EditItemDialog
+      hunt_id={hunt_id}
+      item={item}
+      is_claimed={claimed_ids.has(item.id)}
+      on.close={@edited_id = none}
+    />
   }
 }
 
@@ -64,7 +74,7 @@ fn move_row(edit rows: List<ListedItem>, id: Str, before: Text?) {
   rows.insert(to, moved)
 }
 
-view ItemRow(hunt_id: Text, item: ListedItem, on.open) {
+view ItemRow(hunt_id: Text, item: ListedItem, is_claimed: Bool, on.open) {
   live name = item.details.name
   live decision = calls.deciding_on(item)
 
@@ -85,6 +95,7 @@ view ItemRow(hunt_id: Text, item: ListedItem, on.open) {
     class="ghost icon"
     aria-label="Remove {@name}"
     data-tip="Remove"
+    disabled={is_claimed}
     on.click={await remove()}
   >
     <Icon name={icons.trash}/>
