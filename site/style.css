@@ -61,6 +61,7 @@ h1, h2, h3 { overflow-wrap: anywhere }
 .grow > small { display: block; color: var(--muted-foreground) }
 
 .bottoms > * { align-self: end }
+.short-form { max-width: 30rem }
 .short-fields { --column-width: 7.5rem; --gap: 0.75rem }
 .ideas { --gap: 0.4rem }
 .ideas button { border-radius: 2rem }

@@ -1,9 +1,11 @@
 // A user's own account.
+import widgets/toasts
 import ../../src/account
 import ./layout { Field, MemberLayout }
 
 view AccountScreen() at "/account" in MemberLayout {
   live is_staff = await Server.account.is_staff()
+  live name = await Server.account.my_name()
   var is_changed = false
 
   <title>"Your account"</title>
@@ -12,8 +14,9 @@ view AccountScreen() at "/account" in MemberLayout {
     if @is_staff { <a href="/people">"People"</a> }
   </nav>
   <h1>"Your account"</h1>
+  <NameForm name={@name}/>
   <form
-    class="card"
+    class="card short-form"
     on.submit={
       @is_changed = false
       await Server.account.change_password(form)
@@ -39,5 +42,18 @@ view AccountScreen() at "/account" in MemberLayout {
     <p role="status">
       if @is_changed { "Your password has been changed." }
     </p>
+  </form>
+}
+
+view NameForm(name: Text) {
+  <form
+    class="card short-form"
+    on.submit={
+      await Server.account.rename(form)
+      toasts.show("Your name has been changed.", kind: :success)
+    }
+  >
+    <Field label="The name that others see" name="name" value={name} required autocomplete="name"/>
+    <button>"Change name"</button>
   </form>
 }
