@@ -16,7 +16,7 @@
   --paper: light-dark(#faf7ef, #161512);
 }
 
-body { background: var(--paper) }
+html, body { background: var(--paper) }
 
 /* A tape measure runs under the top bar. */
 .shell > header {
@@ -27,8 +27,11 @@ body { background: var(--paper) }
 @media (min-width: 48rem) {
   .shell > header { min-height: 4.25rem }
 }
+@media (max-width: 36rem) {
+  .shell h1 { font-size: 1.45rem }
+}
 
-h1, h2, h3 { overflow-wrap: anywhere }
+h1, h2, h3, p, .team-name { overflow-wrap: anywhere }
 
 /* A grid of cards. A link with the class `covers` makes its whole card clickable. */
 .tiles {
@@ -52,6 +55,7 @@ h1, h2, h3 { overflow-wrap: anywhere }
 }
 .board > .tiles { grid-template-columns: repeat(auto-fill, minmax(min(14rem, 100%), 1fr)) }
 .headlines li { align-items: start; font-size: 0.9rem }
+.hunts { margin-bottom: 2rem }
 
 .figure { font: 700 1.5rem / 1.15 var(--font-heading); font-variant-numeric: lining-nums }
 .centered { align-items: center; justify-items: center; padding-block: 2.5rem; text-align: center }
@@ -62,7 +66,9 @@ h1, h2, h3 { overflow-wrap: anywhere }
 
 .bottoms > * { align-self: end }
 .short-form { max-width: 30rem }
-.short-fields { --column-width: 7.5rem; --gap: 0.75rem }
+.short-fields { display: grid; grid-template-columns: 9rem minmax(0, 1fr) 4rem; align-items: start; gap: 0.5rem }
+.find-buttons { flex: none }
+.find-buttons:not(:has(button)) { display: none }
 .ideas { --gap: 0.4rem }
 .ideas button { border-radius: 2rem }
 
@@ -115,7 +121,7 @@ nav .count { min-width: 1.25rem; padding-inline: 0.3rem; border-radius: 1rem; fo
 .team-name { display: inline-flex; align-items: center; gap: 0.4rem; font-weight: 600 }
 .team-name .mascot { font-size: 0.95em }
 .mascot-picker { display: flex; flex-flow: row wrap; gap: 0.5rem }
-.mascot-picker label { position: relative; font-size: 1.3rem; cursor: pointer }
+.mascot-picker label { margin: 0; position: relative; font-size: 1.3rem; cursor: pointer }
 .mascot-picker :checked + .mascot { box-shadow: 0 0 0 3px var(--team) }
 .mascot-picker :focus-visible + .mascot { outline: 2px solid var(--foreground); outline-offset: 4px }
 

@@ -1,6 +1,9 @@
 // Scenes run the real main on a simulated network, disk and clock.
+import test_tabs { css }
 import server/scenarios
 import ./account { joined }  // so that stet eval has it
+import ./items { ItemDetails }
+import ./scenes { new_game }
 
 // Starts the server and runs a scene. Put any settings that the server needs here, as in "LIMIT=5".
 pub fn play(scene: fn()) {
@@ -13,4 +16,27 @@ pub fn play(scene: fn()) {
   ]
 
   scenarios.run(main, settings: settings, scene)
+}
+
+test "every screen fits a phone, even with the longest texts" with scenarios, test_tabs {
+  set_time_limit(3m)
+  play(() => {
+    game = new_game()
+    player = game.hunt.add_player("cy", "W".repeat(30), :whale)
+    item = game.hunt.add_item(ItemDetails {
+      name: "W".repeat(60),
+      hint: "W".repeat(200),
+      unit: "W".repeat(12),
+    })
+
+    game.rule(game.enter(player, item, 999_999_998.125, description: "W".repeat(140)), :accept)
+    _ = game.enter(game.fox, item, 999_999_999.125)
+
+    tab = game.hunt.host.open_tab("/")
+    tab.resize(360, 740)
+    for screen in ["", "/claims", "/teams", "/judge", "/host", "/items/{item}"] {
+      tab.visit("/hunts/{game.hunt.id}{screen}")
+      expect (screen, tab.overflows_horizontally(css("html"))) == (screen, false)
+    }
+  })
 }

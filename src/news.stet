@@ -6,7 +6,7 @@ import ./access { Viewer }
 import ./account
 import ./state { Outcome, State }
 
-const headlines_shown = 8
+const headlines_shown = 5
 
 // What a ruling did to the viewer's team.
 pub type Effect = won | lost | neither

@@ -6,6 +6,7 @@ import ../../src/hunts { Overview }
 import ./clock { StageBadge }
 import ./invitation { CodeForm }
 import ./layout { Field, MemberLayout }
+import ./team_parts { TeamName }
 
 view HomeScreen() at "/" in MemberLayout {
   live my_hunts = await Server.hunts.mine()
@@ -28,7 +29,10 @@ view HuntTile(hunt: Overview) {
   <li class="card stack">
     <h3><a class="covers" href="/hunts/{hunt.id}">{hunt.name}</a></h3>
     <small class="muted">"Hosted by {hunt.host} · {locale.moment_date(hunt.created)}"</small>
-    <div class="row"><StageBadge hunt={hunt}/></div>
+    <div class="row">
+      <StageBadge hunt={hunt}/>
+      if hunt.team is some(team) { <span class="end"><TeamName team={team}/></span> }
+    </div>
   </li>
 }
 
@@ -43,6 +47,6 @@ view HostForm() {
     <h2 class="row"><Icon name={icons.flag}/>"Host a hunt"</h2>
     <p class="muted">"You write the list, pick the judges and start the clock."</p>
     <Field label="Hunt name" name="name" placeholder="Saturday in the park" required/>
-    <footer><button>"Create the hunt"</button></footer>
+    <button>"Create the hunt"</button>
   </form>
 }

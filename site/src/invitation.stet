@@ -58,7 +58,7 @@ pub view CodeForm() {
       autocapitalize="characters"
       required
     />
-    <footer><button class="primary">"Join the hunt"</button></footer>
+    <button class="primary">"Join the hunt"</button>
   </form>
 }
 

@@ -60,7 +60,7 @@ view ItemFields(edit item: Draft<ItemDetails>, is_claimed: Bool = false) {
     required
     autofocus
   />
-  <div class="columns short-fields">
+  <div class="short-fields">
     <label>
       "Winner"
       <select value={edit @item.direction} disabled={is_claimed}>
@@ -69,7 +69,7 @@ view ItemFields(edit item: Draft<ItemDetails>, is_claimed: Bool = false) {
         }
       </select>
     </label>
-    <Field label="Unit" value={edit @item.unit} disabled={is_claimed} placeholder="cm, g or none"/>
+    <Field label="Unit" value={edit @item.unit} disabled={is_claimed} placeholder="cm, g, …"/>
     <Field
       label="Points"
       value={edit @item.points}

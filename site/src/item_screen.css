@@ -7,5 +7,6 @@ li { flex-wrap: wrap; gap: 0.5rem 1rem }
 .out .figure { color: var(--muted-foreground); font-weight: 400; text-decoration: line-through }
 
 @media (max-width: 36rem) {
+  .enter { width: 100% }
   .result { display: flex; flex-basis: 100%; align-items: center; justify-content: space-between }
 }

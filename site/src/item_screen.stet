@@ -24,7 +24,7 @@ view ItemScreen(hunt_id: Text, item_id: Text) at "/hunts/{hunt_id}/items/{item_i
         <h2 class="title">{@item.details.name}</h2>
         <p>{wording.scoring(@item.details)}</p>
       </hgroup>
-      <ClaimButton class="primary end" hunt={@hunt} item={@item}/>
+      <ClaimButton class="primary end enter" hunt={@hunt} item={@item}/>
     </div>
     if not @item.details.hint.is_blank() { <p>{@item.details.hint}</p> }
     if @ladder.in_play.is_empty() { <p class="empty">"No claim to this is in the running."</p> }

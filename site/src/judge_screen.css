@@ -1,4 +1,8 @@
 .search { width: 14rem }
+@media (max-width: 36rem) {
+  .search { width: 100% }
+}
+
 .queue > li { display: flex; flex-direction: column; gap: 0.75rem; overflow-wrap: anywhere }
 .queue h3 { margin: 0 }
 

@@ -1,6 +1,14 @@
 ol { display: grid; gap: 0.15rem; margin: 0 -0.5rem; padding: 0; list-style: none }
 li { display: flex; align-items: center; gap: 0.6rem; margin: 0; padding: 0.45rem 0.5rem; border-radius: var(--radius) }
 li.own { background: color-mix(in oklab, var(--team-soft) 55%, transparent) }
+.show-all { display: none }
+
+/* Where the standings are above the items, a long list would push those out of sight. */
+@media (max-width: 59.99rem) {
+  .folded li:nth-child(n + 4):not(.own) { display: none }
+  .show-all { display: inline-flex }
+}
+
 .place { min-width: 1ch; color: var(--muted-foreground); font-variant-numeric: tabular-nums }
 .total { min-width: 3ch; font: 700 1.5rem var(--font-heading); font-variant-numeric: lining-nums; text-align: end }
 
@@ -9,6 +17,6 @@ li.own { background: color-mix(in oklab, var(--team-soft) 55%, transparent) }
 .safe { background: var(--team) }
 .at-risk { background: repeating-linear-gradient(-45deg, var(--team) 0 2px, var(--team-soft) 2px 5px) }
 
-.winners { --gap: 0.5rem; border: 0; background: var(--tape); color: var(--tape-ink) }
+.winners { --gap: 0.5rem; border: 0; background: var(--tape-marks), var(--tape); color: var(--tape-ink); color-scheme: light }
 .winners .row { justify-content: center; font-size: 2rem }
-.winners h2 { font-size: 2.2rem }
+.winners h2 { font: 700 2.2rem var(--font-heading) }

@@ -6,10 +6,13 @@ import ./team_parts { MascotIcon }
 import ./wording
 
 pub view Standings(standings: List<Standing>, own_team_id: Text?) {
+  var is_unfolded = false
+  live is_folded = standings.size > 4 and not @is_unfolded
+
   <div class="card stack standings">
     <h2>"Standings"</h2>
     if standings.is_empty() { <p class="muted">"There are no teams yet."</p> }
-    <ol>
+    <ol class.folded={@is_folded}>
       for row in standings key row.team.id {
         <StandingRow
           row={row}
@@ -18,6 +21,11 @@ pub view Standings(standings: List<Standing>, own_team_id: Text?) {
         />
       }
     </ol>
+    if @is_folded {
+      <button class="link show-all" on.click={@is_unfolded = true}>
+        "Show all {standings.size} teams"
+      </button>
+    }
   </div>
 }
 
