@@ -145,11 +145,18 @@ fn Viewer.sees_list(self) -> Bool { @is_host() or @has_started() }
 
 // The items and their ids, in the host's order.
 pub fn Viewer.items(self, db: State) -> List<(Text, Item)> {
+  // Only the host sees the list before the hunt starts.
+  claim if succeeds and @hunt.timing.stage is :planning and @hunt.host_id != @id {
+    result.is_empty()
+  }
+
   if not @sees_list() { return [] }
   (db.item_orders.get(@hunt_id) else []).map(id => (copy id, @item(db, id)))
 }
 
 pub fn Viewer.item(self, db: State, id: Str) -> Item {
+  claim if @hunt.timing.stage is :planning and @hunt.host_id != @id { fails }
+
   if @sees_list()
       and db.items.get((@hunt_id, id)) is some(row)
       and row.read(@reader) is some(item) {

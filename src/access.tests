@@ -1,11 +1,18 @@
+import calls { Edit, Seen }
 import server/access_test { Customer }
-import server/scenarios { anonymous }
+import server/scenarios { TestClient, anonymous }
 import server/two_worlds
+import ../share/figures { Figure }
 import ./account { joined, signed_in }
+import ./finds
+import ./invitations
 import ./items { ItemDetails }
+import ./judging
 import ./main { play }
 import ./people { invited }
-import ./scenes { coin, leaf, new_hunt }
+import ./roster
+import ./scenes { TestHunt, coin, leaf, new_game, new_hunt }
+import ./teams
 
 // This fails if a user can see or change what's another's, or use what's only for staff. It finds
 // each export by itself. What the app is meant to share is listed here.
@@ -33,6 +40,19 @@ test "a player can't tell what's on the list before the hunt starts" with scenar
   })
 }
 
+test "nobody outside a hunt can tell what's been found, even an admin" with scenarios {
+  set_time_limit(5m)
+  two_worlds.run(play, worlds => {
+    game = new_game()
+    hunt = copy game.hunt
+    hunt.host.send(Server.roster.remove(hunt.id, hunt.id_of(game.frog)))
+    hunt.host.send(Server.invitations.replace_code(hunt.id))
+    entering = Server.finds.enter(hunt.id, Seen.of(hunt.item(game.leaf)), "A fern", 30)
+    outsiders = [copy game.frog, signed_in("admin"), anonymous()]
+    _ = worlds.secretly(owner: game.fox, outsiders: outsiders, () => game.fox.post_call(entering))
+  })
+}
+
 test "only staff can tell what a member's email address is" with scenarios {
   set_time_limit(5m)
   two_worlds.run(play, worlds => {
@@ -52,23 +72,62 @@ const only_for_admins = """
   /_calls/people/set_disabled
   """
 
-// This is called for each of two users, on one server. If the test can't make an export work, it
+const only_for_hosts_and_judges = """
+  /_calls/stages/* /_calls/items/* /_calls/roster/* /_calls/judging/* /_calls/hunts/rename
+  /_calls/hunts/delete /_calls/invitations/replace_code /_calls/teams/remove
+  except /_calls/items/list /_calls/items/claimed /_calls/roster/list /_calls/roster/leave
+  """
+
+// This is called for each of two groups, on one server. If the test can't make an export work, it
 // prints a line to add here, and a release waits for that.
 fn set_up_users(name: Str) -> Customer {
-  hunt = new_hunt(host_name: name)
-  details = ItemDetails { name: "{name}'s item" }
-  item_id = hunt.add_item(details)
-  _ = hunt.host.send(Server.items.update(hunt.id, item_id, calls.Edit.of(details, details)))
-
   (signed_out, admin) = (joined("old-{name}"), signed_in("admin"))
   expect signed_out.post("/_calls/sign_out", "").status() == 204
   ((clerk, _), (leaver, leaver_id)) =
     (invited("clerk-{name}", :staff), invited("left-{name}", :staff))
+
+  // Without an example to copy, the test tries this on the host, who then can't remove anyone.
+  admin.send(Server.people.set_disabled(invited("disabled-{name}").1, true))
+
+  hunt = new_hunt(host_name: name)
+  removed = hunt.add_judge("removed-{name}")
+  removal = hunt.host.new_call(Server.roster.remove(hunt.id, hunt.id_of(removed)))
+  player = hunt.add_player("player-{name}", "{name}'s team", :fox)
+  play_a_round(hunt, player, name)
   Customer {
-    people: [copy hunt.host],
-    staff: [copy admin, copy clerk],  // They may see every user's data.
+    people: [copy hunt.host, copy player],
+    staff: [copy admin, copy clerk],
     staff_only: ["/_calls/people/*"],
-    refused: [(signed_out, "/_calls/account/my_name"), (clerk, only_for_admins)],
-    leavers: [(leaver, admin.new_call(Server.people.set_disabled(leaver_id, true)))],
+    refused: [
+      (signed_out, "/_calls/account/my_name"),
+      (clerk, only_for_admins),
+      (player, only_for_hosts_and_judges),
+    ],
+    leavers: [
+      (leaver, admin.new_call(Server.people.set_disabled(leaver_id, true))),
+      (removed, removal),
+    ],
   }
+}
+
+// Makes the calls whose arguments have to agree, which the test couldn't make up.
+fn play_a_round(hunt: TestHunt, player: TestClient, name: Str) {
+  (item, team) =
+    (ItemDetails { name: "{name}'s item" }, TeamDetails { name: "{name}'s spare", mascot: :bee })
+  (item_id, team_id) = (hunt.add_item(item), hunt.host.send(Server.teams.create(hunt.id, team)))
+  _ = hunt.host.send(Server.items.update(hunt.id, item_id, Edit.of(item, item)))
+  _ = hunt.host.send(Server.teams.update(hunt.id, team_id, Edit.of(team, team)))
+  hunt.host.send(Server.items.remove(hunt.id, Seen.of(hunt.item(hunt.add_item(coin)))))
+  hunt.start()
+  hunt.stop()
+  hunt.finish()
+  hunt.start()
+
+  figures: List<Figure> = [1, 2, 3]
+  entered = figures.map(figure => {
+    player.send(Server.finds.enter(hunt.id, Seen.of(hunt.item(item_id)), "{name}'s find", figure))
+  })
+
+  player.send(Server.finds.withdraw(hunt.id, Seen.of(entered[0])))
+  hunt.host.send(Server.judging.rule(hunt.id, Seen.of(entered[1]), :accept, "{name}'s reason"))
 }
