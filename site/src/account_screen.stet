@@ -1,4 +1,5 @@
 // A user's own account.
+import editing { Draft }
 import widgets/toasts
 import ../../src/account
 import ./layout { Field, MemberLayout }
@@ -45,15 +46,19 @@ view AccountScreen() at "/account" in MemberLayout {
   </form>
 }
 
-view NameForm(name: Text) {
+view NameForm(name: account.UserName) {
+  var draft = Draft.of(name)
+
   <form
+    edits={edit @draft}
+    key={1}
     class="card short-form"
     on.submit={
       await Server.account.rename(form)
       toasts.show("Your name has been changed.", kind: :success)
     }
   >
-    <Field label="The name that others see" name="name" value={name} required autocomplete="name"/>
+    <Field label="The name that others see" value={edit @draft} required autocomplete="name"/>
     <button>"Change name"</button>
   </form>
 }
