@@ -1,7 +1,7 @@
 // As in rules.tests, each of these breaks a rule on purpose.
 import ../share/terms { Status }
 import ./rules { broken_by, park_at, put_leaf, put_person, set_stage }
-import ./state { ItemDetails, Outcome, Ruling }
+import ./state { ItemDetails, Outcome, Ruling, Team, TeamDetails }
 
 const anns_leaf = Find {
   number: 1,
@@ -162,4 +162,15 @@ test "the news is never rewritten" {
 
   expect broken_by("hana", before: park, db => db.outcomes.remove(("park", 1)))
     == "the news is never rewritten"
+}
+
+test "only its players and the host change a team, and one with finds stays" {
+  rule = "only its players and the host change a team, and one with finds stays"
+  foxes = Team { details: TeamDetails { name: "Foxes", mascot: :fox } }
+  expect broken_by(each("ann", "hana"), db => db.teams.put(("park", "foxes"), foxes)) is none
+  expect broken_by("jo", db => db.teams.put(("park", "foxes"), foxes)) == rule
+
+  var park = park_with_find()
+  park.teams.put(("park", "foxes"), foxes)
+  expect broken_by("hana", before: park, db => db.teams.remove(("park", "foxes"))) == rule
 }

@@ -27,7 +27,16 @@ pub fn host_manages_people(before: State, after: State, tx: Tx) -> Bool {
   after.participants.all_changes(before.participants, ((hunt_id, user_id), was, now) => {
     if is_host(before, tx, hunt_id) or is_host(after, tx, hunt_id) { return true }
     is_appointed = now?.is_judge == true and was?.is_judge != true
-    user_id == tx.user_id and was?.presence != :removed and not is_appointed
+    is_defecting = has_started(before, hunt_id) and was?.team_id is some(id) and now?.team_id != id
+    user_id == tx.user_id and was?.presence != :removed and not is_appointed and not is_defecting
+  })
+}
+
+pub fn teams_are_kept(before: State, after: State, tx: Tx) -> Bool {
+  after.teams.all_changes(before.teams, ((hunt_id, team_id), _, now) => {
+    if now is none and after.finds.count_by(it => it.team, team_id) > 0 { return false }
+    is_host(before, tx, hunt_id)
+      or after.participants.get((hunt_id, tx.user_id))?.team_id == team_id
   })
 }
 

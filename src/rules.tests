@@ -100,3 +100,10 @@ test "final results don't change" {
     name: "Frond",
   })) == rule
 }
+
+test "only the host changes someone's team once the hunt has started" {
+  frog = Participant { team_id: "frogs" }
+  expect broken_by("ann", db => put_person(edit db, "ann", frog)) is none
+  expect broken_by("ann", before: park_at(:hunting), db => put_person(edit db, "ann", frog))
+    == "only the host appoints judges and manages people"
+}

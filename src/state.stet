@@ -194,6 +194,11 @@ pub State is saved_state.Stored {
       after.outcomes.all_old_rows(before.outcomes, _ => false),
     )
 
+    tx.guard_rule(
+      "only its players and the host change a team, and one with finds stays",
+      rules.teams_are_kept(before, after, tx),
+    )
+
     host = tx.keeps_rule("only its host changes a hunt", rules.host_changes_hunt(before, after, tx))
     proved require host
 
