@@ -1,7 +1,7 @@
 import test_tabs { BrowserTab, css }
 import server/scenarios { kill, start, wait }
 import ./main { play }
-import ./scenes { new_game }
+import ./scenes { leaf, new_game, new_hunt }
 
 with scenarios
 
@@ -114,5 +114,29 @@ test "an item's screen ranks its finds, and striking the best passes it down" wi
     tab.click("Back to the board")
     tab.click("Longest leaf")
     expect tab.is_visible("No claim to this is in the running.")
+  })
+}
+
+test "a find is shown with its description, who entered it and who judged it" with test_tabs {
+  play(() => {
+    game = new_game()
+    game.rule(game.enter(game.frog, game.leaf, 30, description: "A fern"), :accept)
+    tab = game.fox.open_tab("/hunts/{game.hunt.id}")
+    expect tab.texts(css(".item-tile:first-child .muted")) == ["A fern"]
+    expect tab.has_text(css(".headlines small"), "Judged by hana")
+    tab.click("Longest leaf")
+    expect tab.texts(css(".in-play small")) == ["#1, entered by bo now", "Accepted by hana"]
+  })
+}
+
+test "the lobby gives way to the list when the host starts the clock" with test_tabs {
+  play(() => {
+    hunt = new_hunt()
+    _ = hunt.add_item(leaf)
+    tab = hunt.add_person("ann").open_tab("/hunts/{hunt.id}")
+    expect tab.is_visible("The hunt hasn't started") and not tab.is_visible("Longest leaf")
+    hunt.start()
+    expect leaf_on(tab) == ["Unclaimed"]
+    expect tab.is_visible("Pick a team") and not tab.is_visible("Enter a claim for Longest leaf")
   })
 }

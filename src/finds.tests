@@ -111,6 +111,11 @@ test "the form compares a figure with the one to beat, and explains a mistake" w
     tab.click("Enter the claim")
     expect tab.is_visible("Claim #2 is in. Now show your find to a judge.")
     expect tab.has_text(css(".challenge"), "1973 from Foxes")
+
+    game.rule(game.enter(game.frog, game.leaf, 12), :accept)
+    wait(3s)
+    fill_in_claim(tab, "12.5")
+    expect tab.is_visible("That beats 12 cm!")
   })
 }
 

@@ -89,3 +89,20 @@ test "the host removes a team only if it has no people and no finds" with test_t
     expect tab.texts(css(".team-colored h3")) == ["Foxes"]
   })
 }
+
+test "someone whose mascot is taken while they type is asked for another" with test_tabs {
+  play(() => {
+    hunt = new_hunt()
+    tab = hunt.add_person("ann").open_tab("/hunts/{hunt.id}/teams")
+    tab.click("Start a team")
+    tab.type("Team name", "Toads")
+    tab.click("frog")
+    _ = hunt.add_player("bo", "Frogs", :frog)
+    scenarios.wait(3s)
+    tab.click("Create the team")
+    expect tab.is_visible("Another team has that mascot.")
+    tab.click("turtle")
+    tab.click("Create the team")
+    expect tab.texts(css(".team-colored h3")) == ["Frogs", "Toads"]
+  })
+}
