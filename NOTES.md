@@ -39,3 +39,17 @@ Running a hunt
 Secrets
 - Nobody outside a hunt sees anything of it. Its code shows its name and its host, and lets them in.
 - Only the host sees the list before the hunt starts.
+
+## Other rules
+- A hunt has up to 60 items, each worth 1 to 100 points, and up to 16 teams. No two items share a name, and no two teams share a name or a mascot.
+- A measurement has up to three decimals, may be zero or negative, and is under a billion either way.
+- A team may have three claims waiting for an item, each with a different measurement, and may enter 300 in a hunt.
+- A claim needn't beat the holder. If it's accepted, it stands in line.
+- A withdrawn claim can't be brought back.
+- A time limit is optional, and is at most two weeks. The server's clock decides when it's up. Judging goes on after that.
+- The host can change the time left, restart a hunt, or reopen its judging. They can add items and reword them until the results are final.
+- A host who plays has seen the list first.
+- After the start, someone with no team may still pick or start one. Leaving and coming back doesn't change anyone's team.
+- Someone who leaves or is removed stops being a judge, and their claims stay. Someone who is removed also loses their team, and can't come back until the host lets them.
+- A new code stops the old one from working, and keeps everyone who has joined.
+- A team can only be removed while it has no people and no claims, and a hunt can only be deleted before it starts.
