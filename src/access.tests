@@ -31,12 +31,15 @@ test "a player can't tell what's on the list before the hunt starts" with scenar
   set_time_limit(5m)
   two_worlds.run(play, worlds => {
     hunt = new_hunt()
-    (ann, _) = (hunt.add_person("ann"), hunt.add_item(leaf))
+    (ann, leaf_id) = (hunt.add_person("ann"), hunt.add_item(leaf))
     _ = worlds.secretly(
       owner: hunt.host,
       outsiders: [ann],
       () => hunt.host.post_call(Server.items.add(hunt.id, coin)),
     )
+
+    // Being told that a name is taken would give it away.
+    _ = ann.post_call(Server.items.update(hunt.id, leaf_id, Edit.of(leaf, coin)))
   })
 }
 
@@ -92,7 +95,7 @@ fn set_up_users(name: Str) -> Customer {
   hunt = new_hunt(host_name: name)
   removed = hunt.add_judge("removed-{name}")
   removal = hunt.host.new_call(Server.roster.remove(hunt.id, hunt.id_of(removed)))
-  player = hunt.add_player("player-{name}", "{name}'s team", :fox)
+  player = with_new_password(hunt.add_player("player-{name}", "{name}'s team", :fox))
   play_a_round(hunt, player, name)
   Customer {
     people: [copy hunt.host, copy player],
@@ -108,6 +111,13 @@ fn set_up_users(name: Str) -> Customer {
       (removed, removal),
     ],
   }
+}
+
+// The test can't make up this call. It gives the person a new session.
+fn with_new_password(person: TestClient) -> TestClient {
+  person.with_login(
+    person.post_call(Server.account.change_password("a-password", "a-new-password"))
+  )
 }
 
 // Makes the calls whose arguments have to agree, which the test couldn't make up.
