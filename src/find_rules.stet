@@ -84,6 +84,13 @@ pub fn claimed_items_are_kept(before: State, after: State) -> Bool {
   })
 }
 
+// The board only counts the items that `item_orders` names.
+pub fn claimed_items_stay_listed(before: State, after: State) -> Bool {
+  after.item_orders.all_changes(before.item_orders, (hunt_id, was, now) => {
+    (was else []).all(id => (now else []).has(id) or after.finds.count_under((hunt_id, id)) == 0)
+  })
+}
+
 pub fn nothing_waits_when_final(before: State, after: State) -> Bool {
   after.hunts.all_changes(before.hunts, (id, was, now) => {
     is_declared = now?.timing.stage == :finished and was?.timing.stage != :finished

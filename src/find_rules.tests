@@ -1,6 +1,6 @@
 // As in rules.tests, each of these breaks a rule on purpose.
 import ../share/terms { Status }
-import ./rules { broken_by, park_at, put_leaf, put_person, set_stage }
+import ./rules { add_coin, broken_by, park_at, put_leaf, put_person, remove_item, set_stage }
 import ./state { ItemDetails, Outcome, Ruling, Team, TeamDetails }
 
 const anns_leaf = Find {
@@ -136,6 +136,16 @@ test "an item that has finds keeps its unit, direction and points" {
     ItemDetails { name: "Leaf", points: 99 },
   )
   expect broken_by("hana", before: park, db => put_leaf(edit db, details: changed)) == rule
+}
+
+test "an item that has finds stays on the list" {
+  rule = "an item that has finds stays on the list"
+  var park = park_with_find()
+  add_coin(edit park)
+  expect broken_by("hana", before: park, db => db.item_orders.put("park", ["coin", "leaf"])) is none
+  expect broken_by("hana", before: park, db => remove_item(edit db, "coin")) is none
+  expect broken_by("hana", before: park, db => db.item_orders.put("park", ["coin"])) == rule
+  expect broken_by("hana", before: park, db => db.item_orders.remove("park")) == rule
 }
 
 test "results aren't declared while a find is waiting" {

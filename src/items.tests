@@ -1,5 +1,6 @@
 import test_tabs { css }
 import server/scenarios { wait }
+import ./board
 import ./main { play }
 import ./scenes { coin, leaf, new_game, new_hunt }
 
@@ -73,5 +74,29 @@ test "the host can only reword an item that has finds" with test_tabs {
     tab.type("How to measure it", "No stalk")
     tab.click("Save")
     expect game.hunt.item(game.leaf).details == ItemDetails { ..leaf, hint: "No stalk" }
+  })
+}
+
+test "moving an item keeps its points, and nothing on the list changes once they're final" {
+  play(() => {
+    game = new_game()
+    hunt = copy game.hunt
+    game.rule(game.enter(game.fox, game.leaf, 12), :accept)
+    hunt.host.send(Server.items.move(hunt.id, game.leaf, none))
+    moved = game.fox.send(Server.board.show(hunt.id))
+    expect moved.items.map(item => copy item.id) == [game.coin, game.leaf]
+    expect moved.standings.map(row => row.points) == [10, 0]
+
+    hunt.stop()
+    hunt.finish()
+    refusal = "The results are final."
+    rewording = Edit.of(coin, ItemDetails { ..coin, hint: "Any country" })
+    expect hunt.host.send(Server.items.move(hunt.id, game.coin, none)) fails e
+      and e.message == refusal
+    expect hunt.host.send(Server.items.update(hunt.id, game.coin, rewording)) fails e
+      and e.message == refusal
+    expect hunt.host.send(Server.items.remove(hunt.id, Seen.of(hunt.item(game.coin)))) fails e
+      and e.message == refusal
+    expect game.fox.send(Server.board.show(hunt.id)) == moved
   })
 }

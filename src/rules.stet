@@ -47,8 +47,11 @@ pub fn start_is_kept(before: State, after: State) -> Bool {
   )
 }
 
+// These are all the tables that a score or a place is worked out from.
 pub fn results_are_kept(before: State, after: State) -> Bool {
   after.items.all_changes(before.items, ((hunt_id, _), _, _) => not is_final(before, hunt_id))
+    and after.item_orders.all_changes(before.item_orders, (id, _, _) => not is_final(before, id))
+    and after.teams.all_changes(before.teams, ((hunt_id, _), _, _) => not is_final(before, hunt_id))
     and after.finds.all_changes(before.finds, (key, _, _) => not is_final(before, key.0))
 }
 

@@ -2,13 +2,15 @@
 // a rule were weakened or removed.
 import server/private_rows { Private }
 import ../share/terms { Stage }
-import ./state { Hunt, Item, ItemDetails, Participant }
+import ./state { Hunt, Item, ItemDetails, Participant, Team, TeamDetails, TeamName }
 
 // Hana hosts the hunt "park". Ann plays for the foxes, Jo judges, and Fay does both.
 fn park() -> State {
   var db = State {}
   db.hunts.insert("park", hosted_by("hana"))
   put_leaf(edit db)
+  db.item_orders.put("park", ["leaf"])
+  for team_id in ["foxes", "frogs", "owls"] { put_team(edit db, team_id) }
   put_person(edit db, "ann", Participant { team_id: "foxes" })
   put_person(edit db, "jo", Participant { is_judge: true })
   put_person(edit db, "fay", Participant { team_id: "foxes", is_judge: true })
@@ -51,12 +53,26 @@ pub fn put_leaf(edit db: State, details: ItemDetails = ItemDetails { name: "Leaf
   db.items.put(("park", "leaf"), Private("park", Item { details }))
 }
 
+pub fn add_coin(edit db: State) {
+  db.items.put(("park", "coin"), Private("park", Item { details: ItemDetails { name: "Coin" } }))
+  db.item_orders.put("park", ["leaf", "coin"])
+}
+
+pub fn remove_item(edit db: State, id: Str) {
+  db.items.remove(("park", id))
+  _ = db.item_orders.update("park", ids => ids.retain(other => other != id))
+}
+
+pub fn put_team(edit db: State, id: Str, name: TeamName = "A team") {
+  db.teams.put(("park", id), Team { details: TeamDetails { name, mascot: :fox } })
+}
+
 test "only the host changes the list" {
   rule = "only the host changes the list"
   expect broken_by("hana", db => put_leaf(edit db, details: ItemDetails { name: "Frond" })) is none
   expect broken_by("ann", db => put_leaf(edit db, details: ItemDetails { name: "Frond" })) == rule
   expect broken_by("ann", db => db.items.remove(("park", "leaf"))) == rule
-  expect broken_by("ann", db => db.item_orders.put("park", ["leaf"])) == rule
+  expect broken_by("ann", db => db.item_orders.put("park", [])) == rule
 }
 
 pub fn put_person(edit db: State, id: Str, person: Participant) {
@@ -99,6 +115,19 @@ test "final results don't change" {
   expect broken_by("hana", before: over, db => put_leaf(edit db, details: ItemDetails {
     name: "Frond",
   })) == rule
+
+  expect broken_by("hana", before: over, db => put_team(edit db, "bees")) == rule
+  expect broken_by("hana", before: over, db => db.teams.remove(("park", "owls"))) == rule
+}
+
+test "the list is only reordered until the results are final" {
+  var hunt = park_at(:judging)
+  add_coin(edit hunt)
+  reordered: List<Text> = ["coin", "leaf"]
+  expect broken_by("hana", before: hunt, db => db.item_orders.put("park", reordered)) is none
+  set_stage(edit hunt, :finished)
+  expect broken_by("hana", before: hunt, db => db.item_orders.put("park", reordered))
+    == "final results don't change"
 }
 
 test "only the host changes someone's team once the hunt has started" {

@@ -255,6 +255,12 @@ pub State is saved_state.Stored {
     )
     proved require rescoring
 
+    dropping = tx.keeps_rule(
+      "an item that has finds stays on the list",
+      find_rules.claimed_items_stay_listed(before, after),
+    )
+    proved require dropping
+
     declaring = tx.keeps_rule(
       "results aren't declared while a find is waiting",
       find_rules.nothing_waits_when_final(before, after),
