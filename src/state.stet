@@ -7,6 +7,7 @@ import ../share/figures { Figure }
 import ../share/mascots { Mascot }
 import ../share/terms { Direction, Stage, Status }
 import ./find_rules
+import ./invariants
 import ./roles { Role }
 import ./rules
 
@@ -266,5 +267,20 @@ pub State is saved_state.Stored {
       find_rules.nothing_waits_when_final(before, after),
     )
     proved require declaring
+
+    // No mutation leans on the guards below to keep the rows valid.
+    if not tx.skips_proof {
+      proved require if invariants.is_valid(before) { invariants.is_valid(after) }
+    }
+  }
+
+  // This runs after every change too, and a new release runs it on all the rows that it starts
+  // with.
+  fn invariants(before: State, after: State, edit checks: saved_state.Checks) {
+    checks.guard_rule("the list has each item once", invariants.lists_match_items(before, after))
+
+    proved require if invariants.is_valid(before) and checks.have_passed() {
+      invariants.is_valid(after)
+    }
   }
 }
