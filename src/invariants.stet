@@ -6,6 +6,8 @@ pub spec fn is_valid(db: State) -> Bool { lists_each_item_once(db) }
 
 pub proof fn a_new_store_is_valid() { claim is_valid(State {}) }
 
+// ## The list
+
 // The board goes by `item_orders`. An item that wasn't there would score nothing, and one that was
 // there twice would score double.
 pub spec fn lists_each_item_once(db: State) -> Bool {
@@ -51,4 +53,18 @@ fn names_saved_items_once(db: State, hunt_id: Str, ids: [Text]) -> Bool {
   }
 
   true
+}
+
+// ## People
+
+// A row is kept for someone who goes, and whatever is left in it they get back if they return.
+pub fn leavers_keep_no_part(before: State, after: State) -> Bool {
+  after.participants.all_changes(before.participants, (_, _, now) => {
+    person = now else return true
+    match person.presence {
+      :present => true
+      :left => not person.is_judge
+      :removed => not person.is_judge and person.team_id is none
+    }
+  })
 }

@@ -3,7 +3,7 @@ import server/scenarios { becomes_true }
 import ./hunts
 import ./invitations
 import ./main { play }
-import ./scenes { leaf, new_hunt }
+import ./scenes { leaf, new_game, new_hunt }
 
 with scenarios
 
@@ -46,6 +46,20 @@ test "someone who leaves after the start and comes back is on the same team" wit
     expect tab.address() == "/" and tab.count(css(".hunts li")) == 0
     _ = ann.send(Server.invitations.accept(hunt.overview().code))
     expect hunt.team_of(ann) == foxes
+  })
+}
+
+test "a judge who leaves and comes back can't rule until they're appointed again" {
+  play(() => {
+    game = new_game()
+    (hunt, jo) = (copy game.hunt, game.hunt.add_judge("jo"))
+    accepting = game.ruling(game.enter(game.fox, game.leaf, 12), :accept)
+    jo.send(Server.roster.leave(hunt.id))
+    expect jo.send(accepting) fails e and e.kind is :not_found
+    _ = jo.send(Server.invitations.accept(hunt.overview().code))
+    expect jo.send(accepting) fails e and e.message == "Only a judge can rule on a claim."
+    hunt.host.send(Server.roster.set_judge(hunt.id, hunt.id_of(jo), true))
+    jo.send(accepting)
   })
 }
 

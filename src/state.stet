@@ -279,6 +279,12 @@ pub State is saved_state.Stored {
   fn invariants(before: State, after: State, edit checks: saved_state.Checks) {
     checks.guard_rule("the list has each item once", invariants.lists_match_items(before, after))
 
+    leavers = checks.keeps_rule(
+      "someone who has gone isn't a judge, and has no team if they were removed",
+      invariants.leavers_keep_no_part(before, after),
+    )
+    proved require leavers
+
     proved require if invariants.is_valid(before) and checks.have_passed() {
       invariants.is_valid(after)
     }
