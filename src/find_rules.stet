@@ -109,7 +109,7 @@ fn caller(db: State, tx: Tx, hunt_id: Str) -> Participant? {
   if person.presence is :present { person } else { none }
 }
 
-fn opened<T: Copy + Owned>(stored: Private<T>?) -> T? {
+pub fn opened<T: Copy + Owned>(stored: Private<T>?) -> T? {
   row = try stored
   copy try row.read(private_rows.read_as(row.owner))
 }

@@ -3,7 +3,7 @@ import ../share/terms { Status }
 import ./rules { add_coin, broken_by, park_at, put_leaf, put_person, remove_item, set_stage }
 import ./state { ItemDetails, Outcome, Ruling, Team, TeamDetails }
 
-const anns_leaf = Find {
+pub const anns_leaf = Find {
   number: 1,
   item_id: "leaf",
   team_id: "foxes",
@@ -19,7 +19,7 @@ fn put_find(edit db: State, find: Find) {
 
 fn set_status(edit db: State, status: Status) { put_find(edit db, Find { ..anns_leaf, status }) }
 
-fn park_with_find(status: Status = :waiting) -> State {
+pub fn park_with_find(status: Status = :waiting) -> State {
   var db = park_at(:hunting)
   set_status(edit db, status)
   db

@@ -1,6 +1,7 @@
 // As in rules.tests, each of these breaks an invariant on purpose.
-import ./rules { add_coin, broken_by, put_person, remove_item }
-import ./state { Participant }
+import ./find_rules { anns_leaf, park_with_find }
+import ./rules { add_coin, broken_by, park_at, put_person, remove_item }
+import ./state { Item, ItemDetails, Participant }
 
 test "the list has each item once" {
   rule = "the list has each item once"
@@ -24,4 +25,43 @@ test "someone who has gone isn't a judge, and has no team if they were removed" 
     Participant { presence: :removed, team_id: "foxes" },
   )
   expect broken_by("hana", db => put_person(edit db, "fay", unfair)) == rule
+}
+
+fn give_leaf_to_beach(edit db: State) {
+  db.items.put(("park", "leaf"), Private("beach", Item { details: ItemDetails { name: "Leaf" } }))
+}
+
+test "a private row belongs to its hunt" {
+  rule = "a private row belongs to its hunt, and a find is saved under its own item and number"
+  expect broken_by("hana", db => give_leaf_to_beach(edit db)) == rule
+  expect rule == broken_by("ann", before: park_at(:hunting), db => {
+    db.finds.put(("park", "leaf", 1), Private("ann", anns_leaf))
+  })
+}
+
+// A rule in `State.rules` would stop each of these changes first, so this asks the invariant
+// itself.
+test "a find's item exists" {
+  park = park_with_find()
+  var without_leaf = copy park, with_stray = copy park
+  remove_item(edit without_leaf, "leaf")
+  with_stray.finds.put(("park", "coin", 1), Private("park", anns_leaf))
+  expect not finds_have_items(park, without_leaf)
+  expect not finds_have_items(park, with_stray) and not rows_match_keys(park, with_stray)
+}
+
+test "a start accepts valid rows, and refuses any that the board would miscount" {
+  var db = park_with_find()
+  add_coin(edit db)
+  expect all_rows_are_valid(db)
+  match each(0..6) {
+    0 => give_leaf_to_beach(edit db)
+    1 => db.finds.put(("park", "leaf", 1), Private("beach", anns_leaf))
+    2 => db.finds.put(("park", "leaf", 2), Private("park", anns_leaf))
+    3 => remove_item(edit db, "leaf")
+    4 => db.item_orders.put("park", ["coin"])
+    else => db.item_orders.put("park", ["leaf", "coin", "leaf"])
+  }
+
+  expect not all_rows_are_valid(db)
 }

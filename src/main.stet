@@ -18,7 +18,11 @@ import ./routes
 import ./state { database }
 
 // Apart from the rules, only a Viewer can look inside a hunt's private rows.
-claim never uses private_rows.read_as except [access.viewer, state.State.rules]
+claim never uses private_rows.read_as except [
+  access.viewer,
+  state.State.rules,
+  state.State.invariants,
+]
 
 fn main() {
   system.private_file_modes()  // so that this machine's other users can't read what it saves

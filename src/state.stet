@@ -277,6 +277,15 @@ pub State is saved_state.Stored {
   // This runs after every change too, and a new release runs it on all the rows that it starts
   // with.
   fn invariants(before: State, after: State, edit checks: saved_state.Checks) {
+    filing = checks.keeps_rule(
+      "a private row belongs to its hunt, and a find is saved under its own item and number",
+      invariants.rows_match_keys(before, after),
+    )
+    proved require filing
+
+    items = checks.keeps_rule("a find's item exists", invariants.finds_have_items(before, after))
+    proved require items
+
     checks.guard_rule("the list has each item once", invariants.lists_match_items(before, after))
 
     leavers = checks.keeps_rule(
@@ -285,7 +294,10 @@ pub State is saved_state.Stored {
     )
     proved require leavers
 
-    proved require if invariants.is_valid(before) and checks.have_passed() {
+    // At a start, `before` is empty. It takes this walk to prove that the rows are valid then.
+    starts_valid = before.hunts.size() > 0 or invariants.all_rows_are_valid(after)
+    checks.guard_rule("the saved rows are valid", starts_valid)
+    proved require if invariants.is_valid(before) and checks.have_passed() and starts_valid {
       invariants.is_valid(after)
     }
   }
