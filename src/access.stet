@@ -2,8 +2,10 @@
 // test the user themselves.
 import calls
 import server/backend { User }
-import server/private_rows { Reader }
+import server/private_rows { Private, Reader }
+import ./invariants
 import ./join_codes
+import ./saved
 import ./scoring { Contest }
 import ./state { Find, Hunt, Item, Outcome, Participant, Presence, State, TeamDetails }
 
@@ -14,12 +16,22 @@ pub check Viewer {
   pub readonly hunt: Hunt,
   pub readonly participant: Participant,
   reader: Reader,
-}
+} where reader.owner == hunt_id
 
 pub fn viewer(db: State, user: User, hunt_id: Str) -> Viewer {
   // Only someone who is in a hunt can look inside its private rows.
   claim if succeeds {
     db.participants.get((result.reader.owner, user.id))?.presence == :present
+  }
+
+  // Everyone who is in it gets in, as themselves, and with the part that's saved for them.
+  claim succeeds
+    == (db.hunts.has(hunt_id) and db.participants.get((hunt_id, user.id))?.presence == :present)
+  claim if succeeds {
+    result.id == user.id
+      and result.hunt_id == hunt_id
+      and db.hunts.get(hunt_id) == result.hunt
+      and db.participants.get((hunt_id, user.id)) == result.participant
   }
 
   // A stranger is told the same whether or not the hunt exists.
@@ -170,18 +182,57 @@ pub fn Viewer.item(self, db: State, id: Str) -> Item {
 // Everyone in a hunt may read all of its finds.
 
 pub fn Viewer.contest(self, db: State, item_id: Str) -> Contest {
+  claim if succeeds { result.item_id == item_id }
+  claim if succeeds and invariants.is_valid(db) { saved.is_contest(db, @hunt_id, result) }
+
   item = @item(db, item_id).details
-  stored = db.finds.all().under((@hunt_id, item_id)).values()
-  Contest { item_id, item, finds: stored.filter_map(row => some(copy try row.read(@reader))) }
+  Contest { item_id, item, finds: @finds_for(db, item_id) }
+}
+
+fn Viewer.finds_for(self, db: State, item_id: Str) -> List<Find> {
+  claim if invariants.finds_are_filed_rightly(db) { result.all_distinct(find => find.number) }
+  claim if invariants.finds_are_filed_rightly(db) {
+    every find in result { saved.find(db, @hunt_id, item_id, find.number) == find }
+  }
+
+  claim if invariants.finds_are_filed_rightly(db) {
+    every number: Int {
+      if saved.find(db, @hunt_id, item_id, number) is some(find) { result.has(find) }
+    }
+  }
+
+  stored = db.finds.all().under((@hunt_id, item_id)).to_list()
+  prove every (key, row) in stored {
+    key.0 == @hunt_id and key.1 == item_id and identical(db.finds.row(key), some(row))
+  }
+
+  prove stored.map(row => row.0).all_distinct(key => key)
+  prove every i in 0..stored.size {
+    every j in 0..i { stored[i].0 != stored[j].0 }
+  }
+
+  stored.map(((_, row)) => @open(row))
 }
 
 pub fn Viewer.contests(self, db: State) -> List<Contest> {
+  claim if succeeds and (@hunt.timing.stage is not :planning or @hunt.host_id == @id) {
+    result.map(contest => contest.item_id) == (db.item_orders.row(@hunt_id) else [])
+  }
+
+  claim if invariants.is_valid(db) {
+    succeeds and every contest in result { saved.is_contest(db, @hunt_id, contest) }
+  }
+
   @items(db).map(((id, _)) => @contest(db, id))
 }
 
 pub fn Viewer.waiting_finds(self, db: State) -> List<Find> {
   stored = db.finds.all_with_key(it => it.waiting_in_hunt, @hunt_id).values()
-  stored.filter_map(row => some(copy try row.read(@reader)))
+  stored.map(row => @open(row))
+}
+
+fn Viewer.open(self, row: Private<Find>) -> Find {
+  copy row.read(@reader) else panic("a find's owner is its hunt")
 }
 
 pub fn Viewer.find(self, db: State, item_id: Str, number: Int) -> Find {

@@ -72,7 +72,7 @@ pub fn total(contests: [Contest], team_id: Str) -> Int {
 
 // No ruling on one find takes an item from another, unless it accepts a better one.
 pub proof fn only_a_better_find_takes_an_item(before: Contest, after: Contest, at: Int) {
-  require 0 <= at < before.finds.size and differ_in_one_status(before, after, at)
+  require 0 <= at < before.finds.size and differ_by_one_ruling(before, after, at)
   require has_distinct_numbers(before)
   claim if before.holder() is some(held) and held != before.finds[at] and after.holder() != held {
     after.finds[at].status is :accepted and beats(before.item.direction, after.finds[at], held)
@@ -81,22 +81,24 @@ pub proof fn only_a_better_find_takes_an_item(before: Contest, after: Contest, a
 
 // No team loses an item to a waiting find that the board didn't warn of, and no warning is empty.
 pub proof fn challengers_are_what_would_overturn(before: Contest, after: Contest, at: Int) {
-  require 0 <= at < before.finds.size and differ_in_one_status(before, after, at)
+  require 0 <= at < before.finds.size and differ_by_one_ruling(before, after, at)
   require has_distinct_numbers(before)
   require before.finds[at].status is :waiting and after.finds[at].status is :accepted
   claim before.challengers().has(before.finds[at])
     == (after.holder()?.team_id != before.holder()?.team_id)
 }
 
-spec fn differ_in_one_status(before: Contest, after: Contest, at: Int) -> Bool {
+spec fn differ_by_one_ruling(before: Contest, after: Contest, at: Int) -> Bool {
   after.item == before.item
     and after.finds.size == before.finds.size
     and every i, find in before.finds {
-      after.finds[i] == if i == at { Find { ..find, status: after.finds[i].status } } else { find }
+      now = after.finds[i]
+      now == if i == at { Find { ..find, status: now.status, ruling: now.ruling } } else { find }
     }
 }
 
-spec fn has_distinct_numbers(contest: Contest) -> Bool {
+// `Viewer.contest` claims this of what it gathers.
+pub spec fn has_distinct_numbers(contest: Contest) -> Bool {
   every i, find in contest.finds {
     every j, other in contest.finds { i == j or find.number != other.number }
   }
