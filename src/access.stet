@@ -91,7 +91,25 @@ pub fn joiner(db: State, user: User, hunt_id: Str) -> Participant {
 
 // The teams and their ids, oldest first.
 pub fn Viewer.teams(self, db: State) -> List<(Text, TeamDetails)> {
-  db.teams.all().under(@hunt_id).map(row => (copy row.key().1, row.value().details))
+  claim result.all_distinct(team => team.0)
+  claim every (id, _) in result { db.teams.row((@hunt_id, id)) is not none }
+  claim every id: Text {
+    if db.teams.row((@hunt_id, id)) is not none {
+      any team in result { team.0 == id }
+    }
+  }
+
+  stored = db.teams.all().under(@hunt_id).to_list()
+  prove every (key, row) in stored {
+    key.0 == @hunt_id and identical(db.teams.row(key), some(row))
+  }
+
+  prove stored.map(row => row.0).all_distinct(key => key)
+  prove every i in 0..stored.size {
+    every j in 0..i { stored[i].0 != stored[j].0 }
+  }
+
+  stored.map(((key, team)) => (copy key.1, copy team.details))
 }
 
 pub fn Viewer.team(self, db: State, id: Str) -> TeamDetails {

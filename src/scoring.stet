@@ -8,7 +8,7 @@ import ./state { Find, ItemDetails }
 pub data Contest { item_id: Text, item: ItemDetails, finds: List<Find> }
 
 // The brief's rule, in its own words. The claims below are written with this, and the code isn't.
-spec fn beats(direction: Direction, find: Find, other: Find) -> Bool {
+pub spec fn beats(direction: Direction, find: Find, other: Find) -> Bool {
   if find.figure == other.figure { return find.number < other.number }
   match direction {
     :high => find.figure > other.figure

@@ -37,7 +37,17 @@ pub data ShownFind {
   verdicts: List<Verdict>,  // those that the viewer may give
 }
 
+// Whether this has all that counts about a find.
+pub spec fn ShownFind.shows(self, find: Find) -> Bool {
+  @number == find.number
+    and @team.id == find.team_id
+    and @figure == find.figure
+    and @state.status == find.status
+}
+
 pub fn show(db: State, viewer: Viewer, contest: Contest, find: Find) -> ShownFind {
+  claim if succeeds { result.shows(find) }
+
   may_rule = viewer.ruling_refusal(db, find) is none
   ShownFind {
     number: find.number,
