@@ -47,6 +47,19 @@ pub fn judged_fairly(before: State, after: State, tx: Tx) -> Bool {
   })
 }
 
+pub fn verdicts_suit(before: State, after: State) -> Bool {
+  after.finds.all_changes(before.finds, (_, was, now) => {
+    (some(earlier), some(find)) = (opened(was), opened(now)) else return true
+    match find.status {
+      :waiting => false
+      :accepted => earlier.status is :waiting | :rejected | :struck
+      :rejected => earlier.status is :waiting
+      :struck => earlier.status is :accepted
+      :withdrawn => true  // That isn't a ruling.
+    }
+  })
+}
+
 // A ruling is recorded as a dealing, and so is leaving a team once the hunt has started. Neither
 // can replace the other, and whoever has ruled on a team can't join it.
 pub fn sides_are_kept(before: State, after: State, tx: Tx) -> Bool {

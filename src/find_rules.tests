@@ -78,9 +78,11 @@ test "only its own team withdraws a waiting find, and that's for good" {
   ) == rule
 }
 
-fn accept_as(edit db: State, judge_id: Str) {
+fn accept_as(edit db: State, judge_id: Str) { rule_as(edit db, judge_id, :accepted) }
+
+fn rule_as(edit db: State, judge_id: Str, status: Status) {
   ruling = Ruling { judge_id, reason: "", at: Moment.epoch() }
-  put_find(edit db, Find { ..anns_leaf, status: :accepted, ruling })
+  put_find(edit db, Find { ..anns_leaf, status, ruling })
   db.dealings.put(("foxes", judge_id), :ruled_on)
 }
 
@@ -94,6 +96,22 @@ test "only a judge rules on a find, and never on their own team's" {
 
   other = each("fay", "ann", "bo", "rex", "stranger")
   expect broken_by(other, before: park, db => accept_as(edit db, other)) == rule
+}
+
+test "a ruling accepts, rejects, strikes or reinstates a find, and nothing else" {
+  from: Status = each(:waiting, :accepted, :rejected, :struck)
+  to: Status = each(:waiting, :accepted, :rejected, :struck)
+  broken = broken_by("jo", before: park_with_find(status: from), db => rule_as(edit db, "jo", to))
+  fair: List<(Status, Status)> = [
+    (:waiting, :accepted), (:waiting, :rejected), (:accepted, :struck), (:rejected, :accepted),
+    (:struck, :accepted),
+  ]
+
+  if fair.has((from, to)) {
+    expect broken is none
+  } else {
+    expect broken == "a ruling accepts, rejects, strikes or reinstates a find, and nothing else"
+  }
 }
 
 test "nobody both plays for a team and rules on its finds" {

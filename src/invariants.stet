@@ -99,6 +99,25 @@ pub fn leavers_keep_no_part(before: State, after: State) -> Bool {
   })
 }
 
+// Someone whose team had gone could enter a find that no board could show.
+pub fn people_have_real_teams(before: State, after: State) -> Bool {
+  joined_teams_exist = after.participants.all_changes(
+    before.participants,
+    ((hunt_id, _), was, now) => {
+      team_id = now?.team_id else return true
+      was?.team_id == team_id or after.teams.has((hunt_id, team_id))
+    },
+  )
+
+  joined_teams_exist and after.teams.all_changes(before.teams, ((hunt_id, team_id), _, now) => {
+    now is not none
+      or not after.participants.all()
+        .under(hunt_id)
+        .values()
+        .any(person => person.team_id == team_id)
+  })
+}
+
 // ## Facts about a row
 
 fn belongs_at(row: Private<Find>, key: FindKey) -> Bool {

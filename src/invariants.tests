@@ -27,6 +27,13 @@ test "someone who has gone isn't a judge, and has no team if they were removed" 
   expect broken_by("hana", db => put_person(edit db, "fay", unfair)) == rule
 }
 
+test "everyone's team is in their hunt" {
+  rule = "everyone's team is in their hunt"
+  expect broken_by("hana", db => db.teams.remove(("park", "owls"))) is none
+  expect broken_by("hana", db => db.teams.remove(("park", "foxes"))) == rule
+  expect broken_by("ann", db => put_person(edit db, "ann", Participant { team_id: "bees" })) == rule
+}
+
 fn give_leaf_to_beach(edit db: State) {
   db.items.put(("park", "leaf"), Private("beach", Item { details: ItemDetails { name: "Leaf" } }))
 }

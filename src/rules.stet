@@ -34,7 +34,10 @@ pub fn host_manages_people(before: State, after: State, tx: Tx) -> Bool {
 
 pub fn teams_are_kept(before: State, after: State, tx: Tx) -> Bool {
   after.teams.all_changes(before.teams, ((hunt_id, team_id), _, now) => {
-    if now is none and after.finds.count_by(it => it.team, team_id) > 0 { return false }
+    // The index covers every hunt, and a proof doesn't know that no two of them share a team's id.
+    has_finds =
+      after.finds.count_under(hunt_id) > 0 and after.finds.count_by(it => it.team, team_id) > 0
+    if now is none and has_finds { return false }
     is_host(before, tx, hunt_id)
       or after.participants.get((hunt_id, tx.user_id))?.team_id == team_id
   })

@@ -188,17 +188,23 @@ pub State is saved_state.Stored {
       outcomes: _,
     } = after
 
-    tx.guard_rule("only staff can set someone else's name", rules.names_are_own(before, after, tx))
+    naming = tx.keeps_rule(
+      "only staff can set someone else's name",
+      rules.names_are_own(before, after, tx),
+    )
+    proved require naming
 
-    tx.guard_rule(
+    news = tx.keeps_rule(
       "the news is never rewritten",
       after.outcomes.all_old_rows(before.outcomes, _ => false),
     )
+    proved require news
 
-    tx.guard_rule(
+    teams = tx.keeps_rule(
       "only its players and the host change a team, and one with finds stays",
       rules.teams_are_kept(before, after, tx),
     )
+    proved require teams
 
     host = tx.keeps_rule("only its host changes a hunt", rules.host_changes_hunt(before, after, tx))
     proved require host
@@ -243,6 +249,12 @@ pub State is saved_state.Stored {
       find_rules.judged_fairly(before, after, tx),
     )
     proved require judging
+
+    verdicts = tx.keeps_rule(
+      "a ruling accepts, rejects, strikes or reinstates a find, and nothing else",
+      find_rules.verdicts_suit(before, after),
+    )
+    proved require verdicts
 
     switching = tx.keeps_rule(
       "nobody both plays for a team and rules on its finds",
@@ -293,6 +305,12 @@ pub State is saved_state.Stored {
       invariants.leavers_keep_no_part(before, after),
     )
     proved require leavers
+
+    players = checks.keeps_rule(
+      "everyone's team is in their hunt",
+      invariants.people_have_real_teams(before, after),
+    )
+    proved require players
 
     // At a start, `before` is empty. It takes this walk to prove that the rows are valid then.
     starts_valid = before.hunts.size() > 0 or invariants.all_rows_are_valid(after)
