@@ -5,6 +5,7 @@ import server/private_rows { Private }
 import ../share/figures { Figure }
 import ./access { Viewer }
 import ./items { ListedItem }
+import ./saved
 import ./shown_finds { FindState, ShownFind }
 import ./state { Description, Find, State }
 
@@ -30,6 +31,13 @@ export mutation enter(
   description: Description,
   figure: Figure,
 ) -> FindState {
+  // What's saved is what the team entered.
+  claim if succeeds {
+    saved.find(db, hunt_id, item.value.id, result.number) is some(entered)
+      and entered.figure == figure
+      and entered.description == description
+  }
+
   viewer = access.viewer(db, user, hunt_id)
   access.permit(viewer.entering_refusal(tx.now))
   item_id = item.value.id

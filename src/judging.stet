@@ -4,6 +4,8 @@ import server/backend { Now, User }
 import server/private_rows { Private }
 import ../share/terms { Verdict }
 import ./access { Viewer }
+import ./invariants
+import ./saved
 import ./scoring { Contest }
 import ./shown_finds { FindState, ShownFind }
 import ./state { Find, Outcome, Ruling, State }
@@ -57,6 +59,17 @@ export mutation rule(
   verdict: Verdict,
   reason: Reason,
 ) {
+  // The find that the judge saw gets their verdict, and no other changes.
+  claim if succeeds {
+    saved.find(db, hunt_id, seen.value.item_id, seen.value.number)?.status == verdict.status
+      and db.finds.differs_only_at(old db.finds, (hunt_id, seen.value.item_id, seen.value.number))
+  }
+
+  // A server that refused every ruling would keep `State.rules` too.
+  claim if invariants.is_valid(old db) and is_fair(old db, user.id, hunt_id, seen.value, verdict) {
+    succeeds
+  }
+
   viewer = access.viewer(db, user, hunt_id)
   FindState { item_id, number, .. } = seen.value
   find = viewer.find(db, item_id, number)
@@ -87,4 +100,18 @@ export mutation rule(
     was_held_by,
     held_by,
   })
+}
+
+// Whether the rules allow a ruling on a find, and that find is still as the judge saw it.
+spec fn is_fair(db: State, judge_id: Str, hunt_id: Str, seen: FindState, verdict: Verdict) -> Bool {
+  hunt = db.hunts.row(hunt_id) else return false
+  judge = db.participants.row((hunt_id, judge_id)) else return false
+  find = saved.find(db, hunt_id, seen.item_id, seen.number) else return false
+  hunt.timing.stage is :hunting | :judging
+    and judge.presence is :present
+    and judge.is_judge
+    and judge.team_id != find.team_id
+    and db.dealings.row((find.team_id, judge_id)) != :played_for
+    and seen == FindState(find)
+    and verdict.applies_to(find.status)
 }
