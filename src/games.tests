@@ -1,157 +1,170 @@
-// Plays whole games against the real server, and compares its board with a plain model's.
+// Plays whole games against the real server, and compares all that it says with a plain model.
 import calls { Seen }
-import server/scenarios { kill, start }
+import server/scenarios { TestClient, kill, start, wait }
 import ../share/figures { Figure }
-import ../share/terms { Status, Verdict }
 import ./board
 import ./finds
+import ./game_model { Action, Answer, Model, Side, Who }
+import ./invitations
+import ./items { ItemDetails }
 import ./main { play }
-import ./scenes { Game, new_game }
-import ./shown_finds { FindState }
 import ./news
+import ./random_games
+import ./roster
+import ./scenes { TestHunt, coin, leaf, new_game, new_hunt }
+import ./shown_finds { FindState }
+import ./judging
+import ./stages
+import ./teams
 
 with scenarios
 
-// There are few figures, so that ties are common.
-type SmallFigure = Int where -1 <= it <= 2
-
-type Step =
-  | enter(by_fox: Bool, is_leaf: Bool, figure: SmallFigure)
-  | rule(pick: u8, verdict: Verdict)
-  | withdraw(pick: u8)
-
-type Steps = List<Step> where it.size <= 25
-
-data ModelFind {
-  state: FindState,
-  by_fox: Bool,
-  is_leaf: Bool,
-  figure: Int,
-  status: Status = :waiting,
+// A hunt on the server, set up as a new Model is. Each list is in the order of the model's cases.
+data RealHunt {
+  hunt: TestHunt,
+  clients: List<TestClient>,
+  person_ids: List<Text>,
+  team_ids: List<Text>,
+  item_ids: List<Text>,
 }
 
-// Goes through the finds as they were entered. Only a strictly better one takes over.
-fn model_holder(model: [ModelFind], is_leaf: Bool) -> ModelFind? {
-  var holder: ModelFind? = none
-  for find in model {
-    if find.is_leaf != is_leaf or find.status is not :accepted { continue }
-    to_beat = holder?.figure else if is_leaf { -99 } else { 99 }
-    is_better = if is_leaf { find.figure > to_beat } else { find.figure < to_beat }
-    if is_better { holder = copy find }
+fn RealHunt.new() -> RealHunt {
+  hunt = new_hunt()
+  clients: List<TestClient> = [
+    copy hunt.host,
+    hunt.add_player("ann", "foxes", :fox),
+    hunt.add_player("bo", "frogs", :frog),
+    hunt.add_player("cy", "bees", :bee),
+    hunt.add_judge("jo"),
+  ]
+
+  person_ids = clients.map(client => hunt.id_of(client))
+  hunt.host.send(Server.roster.set_judge(hunt.id, person_ids[Int(Who.cy)], true))
+  team_ids = clients[1..4].map(player => hunt.team_of(player))
+  item_ids = [leaf, coin, ItemDetails { name: "Twig" }].map(item => hunt.add_item(item))
+  RealHunt { hunt, clients, person_ids, team_ids, item_ids }
+}
+
+// ## Taking a step
+
+fn RealHunt.act(self, who: Who, action: Action) -> Answer {
+  @send(@clients[Int(who)], action) catch e {
+    return Answer.from_name(e.kind.name) else panic("the server failed, and didn't just refuse")
   }
 
-  holder
+  :done
 }
 
-// Tries accepting each waiting find, and sees whether the item changes hands.
-fn model_challengers(model: [ModelFind], is_leaf: Bool) -> List<Int> {
-  var numbers = List<Int>()
-  for i, find in model {
-    if find.status is not :waiting { continue }
-    var tried: List<ModelFind> = model
-    tried[i].status = :accepted
-    if model_holder(tried, is_leaf)?.by_fox != model_holder(model, is_leaf)?.by_fox {
-      numbers.push(i + 1)
+fn RealHunt.send(self, client: TestClient, action: Action) {
+  id = @hunt.id
+  match action {
+    :enter(thing, figure) => {
+      item = Seen.of(@hunt.item(@item_ids[Int(thing)]))
+      _ = client.send(Server.finds.enter(id, item, "A find", Figure(figure)))
+    }
+    :rule(at, verdict) => client.send(Server.judging.rule(id, @seen_find(at), verdict, ""))
+    :withdraw(at) => client.send(Server.finds.withdraw(id, @seen_find(at)))
+    :assign(whom, side) =>
+      client.send(Server.teams.assign(id, @person_ids[Int(whom)], @team_id(side)))
+    :set_judge(whom, is_judge) =>
+      client.send(Server.roster.set_judge(id, @person_ids[Int(whom)], is_judge))
+    :leave => client.send(Server.roster.leave(id))
+    :come_back => _ = client.send(Server.invitations.accept(@hunt.overview().code))
+    :remove(whom) => client.send(Server.roster.remove(id, @person_ids[Int(whom)]))
+    :readmit(whom) => client.send(Server.roster.readmit(id, @person_ids[Int(whom)]))
+    :move_last(thing) => client.send(Server.items.move(id, @item_ids[Int(thing)], none))
+    :open(is_timed) => client.send(
+      Server.stages.open(id, Seen.of(@hunt.overview().timing), if is_timed { 2 } else { none })
+    )
+    :let_time_run_out => wait(2m)
+    :close => client.send(Server.stages.close(id, Seen.of(@hunt.overview().timing)))
+    :finish => client.send(Server.stages.finish(id, Seen.of(@hunt.overview().timing)))
+  }
+}
+
+fn RealHunt.team_id(self, side: Side?) -> Text? { side.map(it => copy @team_ids[Int(it)]) }
+
+// The oldest comes first.
+fn RealHunt.finds(self) -> List<FindState> {
+  @hunt.host.send(Server.finds.list(@hunt.id)).reversed().map(find => copy find.state)
+}
+
+fn RealHunt.seen_find(self, at: Int) -> Seen<FindState> { Seen.of(@finds()[at]) }
+
+// ## Comparing
+
+fn RealHunt.compare(self, model: Model) {
+  @compare_board(model)
+  expect @hunt.overview().stage == model.stage
+  expect @finds().map(find => find.status) == model.finds.map(find => find.status)
+
+  listed = @hunt.host.send(Server.roster.list(@hunt.id))
+  for i, person in model.people {
+    shown = listed.people.first_where(it => it.id == @person_ids[i])
+    expect (shown is not none) == (person.whereabouts is :here)
+    if shown is some(it) {
+      expect (it.team_id, it.is_judge) == (@team_id(person.side), person.is_judge)
     }
   }
-
-  numbers
 }
 
-fn model_total(model: [ModelFind], by_fox: Bool) -> Int {
-  leaf_points = if model_holder(model, true)?.by_fox == by_fox { 10 } else { 0 }
-  coin_points = if model_holder(model, false)?.by_fox == by_fox { 25 } else { 0 }
-  leaf_points + coin_points
-}
+fn RealHunt.compare_board(self, model: Model) {
+  shown = @hunt.host.send(Server.board.show(@hunt.id))
+  expect shown.items.map(item => copy item.id) == model.things.map(it => copy @item_ids[Int(it)])
+  for i, item in shown.items {
+    expect item.holder.map(find => find.number - 1) == model.holder(model.things[i])
+    expect item.challengers.map(find => find.number - 1).sorted()
+      == model.challengers(model.things[i])
+  }
 
-table model_ruling(status: Status, verdict: Verdict) -> Status? {
-  :waiting             | :accept    => :accepted
-  :waiting             | :reject    => :rejected
-  :accepted            | :strike    => :struck
-  :rejected or :struck | :reinstate => :accepted
-  _                    | _          => none
-}
-
-fn enter(
-  game: Game,
-  edit model: List<ModelFind>,
-  by_fox: Bool,
-  is_leaf: Bool,
-  figure: SmallFigure,
-) {
-  player = if by_fox { game.fox } else { game.frog }
-  item_id = if is_leaf { game.leaf } else { game.coin }
-  waiting =
-    model.filter(it => (it.by_fox, it.is_leaf) == (by_fox, is_leaf) and it.status is :waiting)
-  if waiting.size == 3 or waiting.any(it => it.figure == figure) {
-    expect game.enter(player, item_id, Figure(figure)) fails e and e.kind is :invalid
-  } else {
-    model.push(ModelFind {
-      state: game.enter(player, item_id, Figure(figure)),
-      by_fox,
-      is_leaf,
-      figure,
-    })
+  leaders_first = Side.all.sorted_by(side => -model.total(side))
+  expect shown.standings.map(row => copy row.team.name)
+    == leaders_first.map(side => Text(side.name))
+  for i, row in shown.standings {
+    side = leaders_first[i]
+    expect (row.place, row.points) == (model.place(side), model.total(side))
+    expect (row.items, row.at_risk) == (model.holdings(side).size, model.at_risk(side))
   }
 }
 
-fn rule(game: Game, edit find: ModelFind, verdict: Verdict) {
-  if model_ruling(find.status, verdict) is some(status) {
-    game.rule(find.state, verdict)
-    find.status = status
-  } else {
-    expect game.rule(find.state, verdict) fails e and e.kind is :invalid
-  }
-}
-
-// It's always a fox who tries this.
-fn withdraw(game: Game, edit find: ModelFind) {
-  call = Server.finds.withdraw(game.hunt.id, Seen.of(game.shown(find.state).state))
-  if find.by_fox and find.status is :waiting {
-    game.fox.send(call)
-    find.status = :withdrawn
-  } else {
-    expect game.fox.send(call) fails e and e.kind is :forbidden
-  }
-}
-
-fn compare(game: Game, model: [ModelFind]) {
-  shown = game.frog.send(Server.board.show(game.hunt.id))
-  for item in shown.items {
-    is_leaf = item.id == game.leaf
-    expect item.holder?.number == model_holder(model, is_leaf)?.state.number
-    expect item.challengers.map(it => it.number).sorted() == model_challengers(model, is_leaf)
-  }
-
-  for row in shown.standings {
-    expect row.points == model_total(model, row.team.name == "Foxes")
-  }
-}
-
-test "the board matches a plain model after every step, and after a restart" (steps: Steps) {
-  set_time_limit(5m)
+// Compares the two after every step, and after a restart.
+fn play_both(steps: [(Who, Action)]) {
   play(() => {
-    game = new_game()
-    var model = List<ModelFind>()
-    for is_leaf in [true, false] {
-      for by_fox in [true, false] { enter(game, edit model, by_fox, is_leaf, 0) }
-    }
-
-    for step in steps {
-      count = model.size
-      match step {
-        :enter(by_fox, is_leaf, figure) => enter(game, edit model, by_fox, is_leaf, figure)
-        :rule(pick, verdict) => rule(game, edit model[Int(pick) % count], verdict)
-        :withdraw(pick) => withdraw(game, edit model[Int(pick) % count])
-      }
-
-      compare(game, model)
+    real = RealHunt()
+    var model = Model {}
+    for (who, action) in steps {
+      expect (who, action, real.act(who, action)) == (who, action, model.act(who, action))
+      real.compare(model)
     }
 
     kill()
     start([])
-    compare(game, model)
+    real.compare(model)
   })
+}
+
+// ## Games
+
+test "an item passes up through three teams and back down, while its judges change teams" {
+  play_both([
+    (:hana, :open(true)),
+    (:ann, :enter(:leaf, 0)), (:bo, :enter(:leaf, 1)), (:cy, :enter(:leaf, 2)),
+    (:cy, :rule(0, :accept)), (:jo, :rule(1, :accept)),
+    (:cy, :rule(2, :accept)),  // It's Cy's own.
+    (:hana, :assign(:cy, :frogs)),
+    (:cy, :rule(2, :accept)),       // It was.
+    (:hana, :assign(:cy, :foxes)),  // Cy has ruled on them.
+    (:jo, :rule(2, :accept)),
+    (:hana, :let_time_run_out), (:hana, :finish),
+    (:jo, :rule(2, :strike)),  // The results are final.
+    (:hana, :close),
+    (:jo, :rule(2, :strike)), (:hana, :rule(1, :strike)), (:cy, :rule(0, :strike)),
+  ])
+}
+
+test "the server matches a plain model after every step, and after a restart" (seed: u32) {
+  set_time_limit(5m)
+  play_both(random_games.draw(seed))
 }
 
 test "a ruling is saved whole and once, even if the server crashes or its disk fails" {
