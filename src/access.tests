@@ -12,6 +12,7 @@ import ./main { play }
 import ./people { invited }
 import ./roster
 import ./scenes { TestHunt, coin, leaf, new_game, new_hunt }
+import ./stages
 import ./teams
 
 // This fails if a user can see or change what's another's, or use what's only for staff. It finds
@@ -27,20 +28,31 @@ test "each route keeps users apart" with scenarios {
 
 // Each of these plays a scene twice, changing only a secret, and fails if any route then sends an
 // outsider something different.
-test "a player can't tell what's on the list before the hunt starts" with scenarios {
+test "a player or a judge can't tell what's on the list before the hunt starts" with scenarios {
   set_time_limit(5m)
   two_worlds.run(play, worlds => {
     hunt = new_hunt()
-    (ann, leaf_id) = (hunt.add_person("ann"), hunt.add_item(leaf))
+    (ann, jo) = (hunt.add_person("ann"), hunt.add_judge("jo"))
+    leaf_id = hunt.add_item(leaf)
     _ = worlds.secretly(
       owner: hunt.host,
-      outsiders: [ann],
+      outsiders: [ann, jo],
       () => hunt.host.post_call(Server.items.add(hunt.id, coin)),
     )
 
     // Being told that a name is taken would give it away.
     _ = ann.post_call(Server.items.update(hunt.id, leaf_id, Edit.of(leaf, coin)))
+    try_the_clock(hunt, [ann, jo])
   })
+}
+
+// The tests can't make up these calls.
+fn try_the_clock(hunt: TestHunt, outsiders: [TestClient]) {
+  seen = Seen.of(hunt.overview().timing)
+  for outsider in outsiders {
+    _ = outsider.post_call(Server.stages.close(hunt.id, seen))
+    _ = outsider.post_call(Server.stages.finish(hunt.id, seen))
+  }
 }
 
 test "nobody outside a hunt can tell what's been found, even an admin" with scenarios {
@@ -53,6 +65,7 @@ test "nobody outside a hunt can tell what's been found, even an admin" with scen
     entering = Server.finds.enter(hunt.id, Seen.of(hunt.item(game.leaf)), "A fern", 30)
     outsiders = [copy game.frog, signed_in("admin"), anonymous()]
     _ = worlds.secretly(owner: game.fox, outsiders: outsiders, () => game.fox.post_call(entering))
+    try_the_clock(hunt, outsiders)
   })
 }
 

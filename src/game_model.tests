@@ -6,9 +6,9 @@ pub type Side = foxes | frogs | bees
 
 // Two are worth the same, so that teams are often level.
 pub table Thing | points: Int | high_wins: Bool {
-  leaf | 10 | true
-  coin | 25 | false
-  twig | 10 | true
+  leaf          | 10          | true
+  coin          | 25          | false
+  twig          | 10          | true
 }
 
 // There are few figures, so that ties are common.
@@ -90,7 +90,9 @@ pub fn Model.challengers(self, thing: Thing) -> List<Int> {
   found
 }
 
-pub fn Model.holdings(self, side: Side) -> List<Thing> { @things.filter(thing => @held_by(thing) == side) }
+pub fn Model.holdings(self, side: Side) -> List<Thing> {
+  @things.filter(thing => @held_by(thing) == side)
+}
 
 pub fn Model.total(self, side: Side) -> Int { @holdings(side).sum(thing => thing.points) }
 
@@ -116,11 +118,15 @@ pub fn Model.act(edit self, who: Who, action: Action) -> Answer {
 pub fn Model.answer_to(self, who: Who, action: Action) -> Answer {
   me = @people[Int(who)]
   if action is :let_time_run_out { return :done }
-  if action is :come_back { return if me.whereabouts is :removed { :forbidden } else { :done } }
+  if action is :come_back {
+    return if me.whereabouts is :removed { :forbidden } else { :done }
+  }
+
   if me.whereabouts is not :here { return :not_found }
   if not @may(who, action) { return :forbidden }
   match action {
-    :assign(whom, _) | :set_judge(whom, _) | :remove(whom) if @people[Int(whom)].whereabouts is not :here => :not_found
+    :assign(whom, _) | :set_judge(whom, _) | :remove(whom)
+      if @people[Int(whom)].whereabouts is not :here => :not_found
     :assign(whom, some(side)) if @people[Int(whom)].ruled_on.has(side) => :forbidden
     else => if @makes_sense(who, action) { :done } else { :invalid }
   }
@@ -133,7 +139,8 @@ fn Model.may(self, who: Who, action: Action) -> Bool {
     :enter(_, _) => @stage is :hunting and me.side is not none
     :rule(at, _) => me.is_judge and not is_final and not me.played_for.has(@finds[at].side)
     :withdraw(at) => me.side == @finds[at].side and @finds[at].status is :waiting
-    :assign(whom, _) => not is_final and (is_host or (whom == who and (@stage is :planning or me.side is none)))
+    :assign(whom, _) =>
+      not is_final and (is_host or (whom == who and (@stage is :planning or me.side is none)))
     :move_last(_) => is_host and not is_final
     :leave => true
     else => is_host
@@ -167,7 +174,8 @@ table after_ruling(status: Status, verdict: Verdict) -> Status? {
 fn Model.carry_out(edit self, who: Who, action: Action) {
   me = Int(who)
   match action {
-    :enter(thing, figure) => @finds.push(ModelFind { side: @people[me].side else panic("it was allowed"), thing, figure })
+    :enter(thing, figure) =>
+      @finds.push(ModelFind { side: @people[me].side else panic("it was allowed"), thing, figure })
     :rule(at, verdict) => {
       @finds[at].status = after_ruling(@finds[at].status, verdict) else panic("it was allowed")
       @people[me].ruled_on.push(@finds[at].side)
@@ -178,7 +186,9 @@ fn Model.carry_out(edit self, who: Who, action: Action) {
     :leave => @take_out(who, :left)
     :come_back => @people[me].whereabouts = :here
     :remove(whom) => @take_out(whom, :removed)
-    :readmit(whom) => if @people[Int(whom)].whereabouts is :removed { @people[Int(whom)].whereabouts = :here }
+    :readmit(whom) => if @people[Int(whom)].whereabouts is :removed {
+      @people[Int(whom)].whereabouts = :here
+    }
     :move_last(thing) => @things = @things.filter(other => other != thing) + [thing]
     :open(is_timed) => (@stage, @is_timed) = (:hunting, is_timed)
     :let_time_run_out => if @stage is :hunting and @is_timed { @stage = :judging }

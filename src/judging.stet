@@ -26,6 +26,13 @@ pub data WaitingFind {
 pub data Desk { waiting: List<WaitingFind>, ruled: List<ShownFind> }
 
 export query desk(user: User, db: State, hunt_id: Text) -> Desk {
+  // A judge who can't see the list yet gets an empty desk.
+  claim if access.viewer(db, user, hunt_id) returns viewer {
+    if viewer.participant.is_judge and not viewer.has_started() and not viewer.is_host() {
+      succeeds and result.waiting.is_empty() and result.ruled.is_empty()
+    }
+  }
+
   judge = access.viewer(db, user, hunt_id)
   access.permit(judge.judging_refusal())
   contests = judge.contests(db)

@@ -15,6 +15,7 @@ import server/saved_state
 import ./access
 import ./people
 import ./routes
+import ./secrets  // so that its claims are proved
 import ./state { database }
 
 // Apart from the rules, only a Viewer can look inside a hunt's private rows.
