@@ -41,7 +41,8 @@ test "a player or a judge can't tell what's on the list before the hunt starts" 
     )
 
     // Being told that a name is taken would give it away.
-    _ = ann.post_call(Server.items.update(hunt.id, leaf_id, Edit.of(leaf, coin)))
+    renaming = Server.items.update(hunt.id, leaf_id, Edit.of(leaf, coin))
+    _ = (ann.post_call(renaming), jo.post_call(renaming))
     try_the_clock(hunt, [ann, jo])
   })
 }

@@ -2,6 +2,7 @@ import calls { Edit }
 import tasks
 import test_tabs { BrowserTab, css }
 import server/scenarios { kill, start, wait }
+import ../share/figures { Thousandths }
 import ./items { ItemDetails }
 import ./main { play }
 import ./scenes { leaf, new_game }
@@ -82,6 +83,12 @@ test "a waiting find fixes its item's scoring, and holds up the results" {
     hunt.stop()
     expect hunt.finish() fails e and e.message == "The judges still have 1 claim to rule on."
   })
+}
+
+test "a measurement is under a billion either way" {
+  sign = each(1, -1)
+  expect Figure.of(Thousandths.units(sign * 999_999_999_999)) is not none
+  expect Figure.of(Thousandths.units(sign * 1_000_000_000_000)) is none
 }
 
 // ## Through the page

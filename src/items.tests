@@ -100,3 +100,21 @@ test "moving an item keeps its points, and nothing on the list changes once they
     expect game.fox.send(Server.board.show(hunt.id)) == moved
   })
 }
+
+test "an item can't take another's name, or be removed from a stale screen" {
+  play(() => {
+    hunt = new_hunt()
+    (id, _) = (hunt.add_item(leaf), hunt.add_item(coin))
+    stale = Seen.of(hunt.item(id))
+    clash = Edit.of(leaf, ItemDetails { ..leaf, name: "OLDEST coin" })
+    expect hunt.host.send(Server.items.update(hunt.id, id, clash)) fails e
+      and e.message == "That's already on the list."
+
+    _ = hunt.host.send(Server.items.update(hunt.id, id, Edit.of(leaf, ItemDetails {
+      name: "Twig",
+    })))
+
+    expect hunt.host.send(Server.items.remove(hunt.id, stale)) fails e
+      and e.code == "changed_elsewhere"
+  })
+}

@@ -57,3 +57,9 @@ test "only the host runs the clock, and a late Stop doesn't undo a restart" {
       and e.code == "changed_elsewhere"
   })
 }
+
+test "a time limit is from a minute to two weeks" {
+  two_weeks = 14 * 24 * 60
+  expect Minutes.of(each(1, two_weeks)) is not none
+  expect Minutes.of(each(0, two_weeks + 1)) is none
+}

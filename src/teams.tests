@@ -106,3 +106,16 @@ test "someone whose mascot is taken while they type is asked for another" with t
     expect tab.texts(css(".team-colored h3")) == ["Frogs", "Toads"]
   })
 }
+
+test "a team can't change to another's name or mascot" {
+  play(() => {
+    game = new_game()
+    (foxes, saved) = (game.hunt.team_of(game.fox), TeamDetails { name: "Foxes", mascot: :fox })
+    (wanted, clash) = each(
+      (TeamDetails { ..saved, name: "FROGS" }, "name"),
+      (TeamDetails { ..saved, mascot: :frog }, "mascot"),
+    )
+    expect game.fox.send(Server.teams.update(game.hunt.id, foxes, Edit.of(saved, wanted))) fails e
+      and e.message == "Another team has that {clash}."
+  })
+}
