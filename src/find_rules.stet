@@ -3,6 +3,7 @@
 import server/private_rows { Private }
 import server/saved_state { Tx }
 import ./rules
+import ./saved
 import ./state { Find, Participant, State }
 
 pub fn entered_fairly(before: State, after: State, tx: Tx) -> Bool {
@@ -109,6 +110,15 @@ pub fn nothing_waits_when_final(before: State, after: State) -> Bool {
     is_declared = now?.timing.stage == :finished and was?.timing.stage != :finished
     not is_declared or after.finds.count_by(it => it.waiting_in_hunt, id) == 0
   })
+}
+
+// The rules and the mutations both count finds by their indexes, so only this would notice one that
+// left a find out.
+pub proof fn indexes_miss_no_find(db: State, hunt_id: Text, item_id: Text, number: Int) {
+  claim if saved.find(db, hunt_id, item_id, number) is some(find) {
+    db.finds.count_by(it => it.team, find.team_id) > 0
+      and if find.status is :waiting { db.finds.count_by(it => it.waiting_in_hunt, hunt_id) > 0 }
+  }
 }
 
 fn is_on(db: State, tx: Tx, hunt_id: Str) -> Bool {
