@@ -104,11 +104,6 @@ pub fn Viewer.teams(self, db: State) -> List<(Text, TeamDetails)> {
     key.0 == @hunt_id and identical(db.teams.row(key), some(row))
   }
 
-  prove stored.map(row => row.0).all_distinct(key => key)
-  prove every i in 0..stored.size {
-    every j in 0..i { stored[i].0 != stored[j].0 }
-  }
-
   stored.map(((key, team)) => (copy key.1, copy team.details))
 }
 
@@ -207,6 +202,7 @@ pub fn Viewer.contest(self, db: State, item_id: Str) -> Contest {
   Contest { item_id, item, finds: @finds_for(db, item_id) }
 }
 
+// Each of an item's saved finds, once.
 fn Viewer.finds_for(self, db: State, item_id: Str) -> List<Find> {
   claim if invariants.finds_are_filed_rightly(db) { result.all_distinct(find => find.number) }
   claim if invariants.finds_are_filed_rightly(db) {
@@ -220,11 +216,12 @@ fn Viewer.finds_for(self, db: State, item_id: Str) -> List<Find> {
   }
 
   stored = db.finds.all().under((@hunt_id, item_id)).to_list()
+
+  // No two keys are the same, and they only differ in their numbers.
   prove every (key, row) in stored {
     key.0 == @hunt_id and key.1 == item_id and identical(db.finds.row(key), some(row))
   }
 
-  prove stored.map(row => row.0).all_distinct(key => key)
   prove every i in 0..stored.size {
     every j in 0..i { stored[i].0 != stored[j].0 }
   }

@@ -49,7 +49,6 @@ export query show(user: User, db: State, hunt_id: Text) -> Board {
   rows = standings(contests, tags)
   proof items_are_right(db, hunt_id, contests, items)
   proof rows_add_up(contests, items, rows)
-  proof teams_may_be_reordered(db, hunt_id, tags, rows.map(row => row.team))
   Board { items, standings: rows }
 }
 
@@ -102,9 +101,6 @@ fn standings(contests: [Contest], tags: [TeamTag]) -> List<Standing> {
   challenged = contests.filter(contest => not contest.challengers().is_empty())
   var rows = List<Standing>()
   for i, team in tags {
-    invariant rows.map(row => row.points) == totals[..i]
-    invariant every row in rows { row.scores(contests) }
-
     rows.push(Standing {
       team,
       place: 1 + totals.count(other => other > totals[i]),
@@ -114,6 +110,7 @@ fn standings(contests: [Contest], tags: [TeamTag]) -> List<Standing> {
     })
   }
 
+  // Counting the higher totals is the same as counting the rows that have them.
   prove every row in rows { row.place == 1 + totals.count(other => other > row.points) }
   prove every row in rows {
     row.place == 1 + rows.count(other => other.points > row.points)

@@ -108,22 +108,11 @@ proof fn item_is_right(db: State, hunt_id: Str, contest: Contest, item: BoardIte
   claim if saved.is_contest(db, hunt_id, contest) { item.is_right(db, hunt_id) }
 
   if saved.is_contest(db, hunt_id, contest) {
-    prove has_rightful_holder(db, hunt_id, item)
     prove every find in contest.challengers() {
       contest.challengers().has(find)
         and contest.finds.has(find)
         and is_threat(db, hunt_id, item, find)
     }
-
-    prove every find in contest.challengers() {
-      saved.find(db, hunt_id, item.id, find.number) == find
-    }
-
-    prove every find in contest.finds {
-      contest.challengers().has(find) == is_threat(db, hunt_id, item, find)
-    }
-
-    prove marks_each_threat(db, hunt_id, item)
   }
 }
 
@@ -154,9 +143,4 @@ proof fn row_adds_up(contests: [Contest], items: [BoardItem], row: Standing) {
   prove every i, item in items {
     item.challengers.is_empty() == contests[i].challengers().is_empty()
   }
-}
-
-proof fn teams_may_be_reordered(db: State, hunt_id: Str, tags: [TeamTag], reordered: [TeamTag]) {
-  require has_each_team_once(db, hunt_id, tags) and is_permutation(reordered, tags)
-  claim has_each_team_once(db, hunt_id, reordered)
 }
