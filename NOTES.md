@@ -33,7 +33,9 @@ Claims and judging
 
 Running a hunt
 - Only the host changes the hunt or its list, or appoints judges.
+- Each of a hunt's items is on its list, once.
 - Once an item has a claim, it stays on the list, with the same unit, direction and points.
+- Someone who leaves or is removed stops being a judge.
 - Results aren't final while a claim is waiting, and nothing that counts changes while they're final.
 
 Secrets
@@ -50,6 +52,8 @@ Secrets
 - The host can change the time left, restart a hunt, or reopen its judging. They can add items and reword them until the results are final.
 - A host who plays has seen the list first.
 - After the start, someone with no team may still pick or start one. Leaving and coming back doesn't change anyone's team.
-- Someone who leaves or is removed stops being a judge, and their claims stay. Someone who is removed also loses their team, and can't come back until the host lets them.
+- The host can't leave. Someone who leaves before the start gives up their team.
+- When someone leaves or is removed, their claims stay. Someone who is removed also loses their team, and can't come back until the host lets them.
 - A new code stops the old one from working, and keeps everyone who has joined.
-- A team can only be removed while it has no people and no claims, and a hunt can only be deleted before it starts.
+- A team can only be removed while it has no people and no claims. Someone who left after the start still counts, since they may come back.
+- A hunt can only be deleted before it starts.
