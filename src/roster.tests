@@ -63,6 +63,19 @@ test "a judge who leaves and comes back can't rule until they're appointed again
   })
 }
 
+test "someone who leaves first can still be removed, and then so can their team" {
+  play(() => {
+    game = new_game()
+    hunt = copy game.hunt
+    (ann_id, foxes) = (hunt.id_of(game.fox), hunt.team_of(game.fox))
+    game.fox.send(Server.roster.leave(hunt.id))
+    hunt.host.send(Server.roster.remove(hunt.id, ann_id))
+    expect game.fox.send(Server.invitations.accept(hunt.overview().code)) fails e
+      and e.message == "The host has removed you from this hunt."
+    hunt.host.send(Server.teams.remove(hunt.id, foxes))
+  })
+}
+
 test "only the host manages people, and the host can't leave" {
   play(() => {
     hunt = new_hunt()
