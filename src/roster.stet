@@ -73,7 +73,19 @@ export mutation leave(user: User, edit db: State, hunt_id: Text) {
 
 // The code won't let them back in until the host readmits them.
 export mutation remove(user: User, edit db: State, hunt_id: Text, person_id: Text) {
+  // The host can remove anyone else who has ever joined, whatever they've done since.
+  claim if hosts(old db, user.id, hunt_id)
+      and person_id != user.id
+      and (old db).participants.row((hunt_id, person_id)) is not none {
+    succeeds and db.participants.row((hunt_id, person_id)) == Participant { presence: :removed }
+  }
+
   take_out(edit db, access.host(db, user, hunt_id), person_id, :removed)
+}
+
+spec fn hosts(db: State, user_id: Str, hunt_id: Str) -> Bool {
+  db.hunts.row(hunt_id)?.host_id == user_id
+    and db.participants.row((hunt_id, user_id))?.presence == :present
 }
 
 export mutation readmit(user: User, edit db: State, hunt_id: Text, person_id: Text) {
