@@ -118,12 +118,16 @@ pub fn Viewer.people(self, db: State, presence: Presence = :present) -> List<(Te
   everyone.filter(((_, person)) => person.presence == presence)
 }
 
-pub fn Viewer.person(self, db: State, id: Str) -> Participant {
-  if db.participants.get((@hunt_id, id)) is some(person) and person.presence is :present {
-    return person
-  }
+const not_in_hunt: Str = "They aren't in this hunt."
 
-  fail calls.not_found("They aren't in this hunt.")
+pub fn Viewer.person(self, db: State, id: Str) -> Participant {
+  person = @person_even_if_gone(db, id)
+  if person.presence is not :present { fail calls.not_found(not_in_hunt) }
+  person
+}
+
+pub fn Viewer.person_even_if_gone(self, db: State, id: Str) -> Participant {
+  db.participants.get((@hunt_id, id)) else fail calls.not_found(not_in_hunt)
 }
 
 pub fn Viewer.is_on(self, team_id: Str) -> Bool { @participant.team_id == team_id }

@@ -125,8 +125,8 @@ pub fn Model.answer_to(self, who: Who, action: Action) -> Answer {
   if me.whereabouts is not :here { return :not_found }
   if not @may(who, action) { return :forbidden }
   match action {
-    :assign(whom, _) | :set_judge(whom, _) | :remove(whom)
-      if @people[Int(whom)].whereabouts is not :here => :not_found
+    :assign(whom, _) | :set_judge(whom, _) if @people[Int(whom)].whereabouts is not :here =>
+      :not_found
     :assign(whom, some(side)) if @people[Int(whom)].ruled_on.has(side) => :forbidden
     else => if @makes_sense(who, action) { :done } else { :invalid }
   }

@@ -4,7 +4,7 @@ import server/scenarios { TestClient, kill, start, wait }
 import ../share/figures { Figure }
 import ./board
 import ./finds
-import ./game_model { Action, Answer, Model, Side, Who }
+import ./game_model { Action, Answer, Model, Side, Whereabouts, Who }
 import ./invitations
 import ./items { ItemDetails }
 import ./main { play }
@@ -100,10 +100,18 @@ fn RealHunt.compare(self, model: Model) {
 
   listed = @hunt.host.send(Server.roster.list(@hunt.id))
   for i, person in model.people {
-    shown = listed.people.first_where(it => it.id == @person_ids[i])
-    expect (shown is not none) == (person.whereabouts is :here)
-    if shown is some(it) {
-      expect (it.team_id, it.is_judge) == (@team_id(person.side), person.is_judge)
+    for whereabouts in Whereabouts.all {
+      group = match whereabouts {
+        :here => listed.people
+        :left => listed.left
+        :removed => listed.removed
+      }
+
+      shown = group.first_where(it => it.id == @person_ids[i])
+      expect (shown is not none) == (person.whereabouts == whereabouts)
+      if shown is some(it) {
+        expect (it.team_id, it.is_judge) == (@team_id(person.side), person.is_judge)
+      }
     }
   }
 }

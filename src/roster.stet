@@ -20,6 +20,7 @@ pub data RosterPerson { key id: Text, name: Text, team_id: Text?, is_host: Bool,
 pub data Roster {
   teams: List<RosterTeam>,
   people: List<RosterPerson>,
+  left: List<RosterPerson>,
   removed: List<RosterPerson>,
   my_id: Text,
   may_pick_team: Bool,
@@ -38,6 +39,7 @@ export query list(user: User, db: State, hunt_id: Text) -> Roster {
   Roster {
     teams,
     people: people(db, viewer, :present),
+    left: people(db, viewer, :left),
     removed: people(db, viewer, :removed),
     my_id: viewer.id,
     may_pick_team: viewer.moving_refusal(viewer.id) is none,
@@ -103,7 +105,7 @@ fn take_out(edit db: State, viewer: Viewer, person_id: Str, presence: Presence) 
     teams.move(edit db, viewer, person_id, none)
   }
 
-  person = viewer.person(db, person_id)
+  person = viewer.person_even_if_gone(db, person_id)
   db.participants.put((viewer.hunt_id, person_id), Participant {
     ..person,
     presence,

@@ -63,16 +63,22 @@ test "a judge who leaves and comes back can't rule until they're appointed again
   })
 }
 
-test "someone who leaves first can still be removed, and then so can their team" {
+test "someone who leaves first can still be removed, and then so can their team" with test_tabs {
   play(() => {
     game = new_game()
     hunt = copy game.hunt
-    (ann_id, foxes) = (hunt.id_of(game.fox), hunt.team_of(game.fox))
     game.fox.send(Server.roster.leave(hunt.id))
-    hunt.host.send(Server.roster.remove(hunt.id, ann_id))
+    expect game.frog.send(Server.roster.list(hunt.id)).left.is_empty()
+
+    tab = hunt.host.open_tab("/hunts/{hunt.id}/teams")
+    expect tab.is_visible("Would come back to Foxes") and not tab.is_visible("Remove Foxes")
+    tab.click("Remove ann from the hunt")
+    tab.click("Remove them")
     expect game.fox.send(Server.invitations.accept(hunt.overview().code)) fails e
       and e.message == "The host has removed you from this hunt."
-    hunt.host.send(Server.teams.remove(hunt.id, foxes))
+
+    tab.click("Remove Foxes")
+    expect tab.texts(css(".team-colored h3")) == ["Frogs"]
   })
 }
 

@@ -60,11 +60,12 @@ export mutation assign(user: User, edit db: State, hunt_id: Text, person_id: Tex
   viewer = access.viewer(db, user, hunt_id)
   access.permit(viewer.moving_refusal(person_id))
   if team_id is some(id) { _ = viewer.team(db, id) }
+  _ = viewer.person(db, person_id)
   move(edit db, viewer, person_id, team_id)
 }
 
 pub fn move(edit db: State, viewer: Viewer, person_id: Str, team_id: Text?) {
-  person = viewer.person(db, person_id)
+  person = viewer.person_even_if_gone(db, person_id)
   if person.team_id == team_id { return }
   if team_id is some(joined) and db.dealings.get((joined, person_id)) == :ruled_on {
     fail calls.forbidden("A judge who has ruled on a team's finds can't join that team.")

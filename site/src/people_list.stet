@@ -31,19 +31,19 @@ pub view PeopleList(hunt: Overview, everyone: Roster, team_id: Text?) {
   </ul>
 }
 
-view PersonMenu(hunt: Overview, everyone: Roster, person: RosterPerson) {
-  fn remove() {
-    detail = "Their claims stay. They can't come back unless you let them."
-    if await dialog.confirm(
-      "Remove {person.name}?",
-      detail: detail,
-      accept: "Remove them",
-      is_destructive: true,
-    ) {
-      await Server.roster.remove(hunt.id, person.id)
-    }
+fn remove(hunt_id: Text, person: RosterPerson) {
+  detail = "Their claims stay. They can't come back unless you let them."
+  if await dialog.confirm(
+    "Remove {person.name}?",
+    detail: detail,
+    accept: "Remove them",
+    is_destructive: true,
+  ) {
+    await Server.roster.remove(hunt_id, person.id)
   }
+}
 
+view PersonMenu(hunt: Overview, everyone: Roster, person: RosterPerson) {
   <Menu class="ghost icon" aria-label="Manage {person.name}">
     view label() { <Icon name={icons.ellipsis}/> }
     <MenuItem on.click={await Server.roster.set_judge(hunt.id, person.id, not person.is_judge)}>
@@ -62,9 +62,31 @@ view PersonMenu(hunt: Overview, everyone: Roster, person: RosterPerson) {
       }
     }
     if not person.is_host {
-      <MenuItem on.click={await remove()}>"Remove from the hunt"</MenuItem>
+      <MenuItem on.click={await remove(hunt.id, person)}>"Remove from the hunt"</MenuItem>
     }
   </Menu>
+}
+
+pub view LeftList(hunt_id: Text, everyone: Roster) {
+  <ul class="list">
+    for person in everyone.left {
+      <li>
+        <span class="grow">
+          {person.name}
+          if everyone.teams.first_where(it => it.id == person.team_id) is some(team) {
+            <small>"Would come back to {team.details.name}"</small>
+          }
+        </span>
+        <button
+          class="small"
+          aria-label="Remove {person.name} from the hunt"
+          on.click={await remove(hunt_id, person)}
+        >
+          "Remove"
+        </button>
+      </li>
+    }
+  </ul>
 }
 
 pub view RemovedList(hunt_id: Text, removed: List<RosterPerson>) {

@@ -6,7 +6,7 @@ import ../../src/hunts { Overview }
 import ../../src/roster { Roster, RosterTeam }
 import ../../src/teams
 import ./hunt_layout { HuntLayout }
-import ./people_list { PeopleList, RemovedList }
+import ./people_list { LeftList, PeopleList, RemovedList }
 import ./team_dialogs { EditTeamDialog, NewTeamDialog }
 import ./team_parts { MascotIcon }
 
@@ -36,6 +36,13 @@ view TeamsScreen(hunt_id: Text) at "/hunts/{hunt_id}/teams" in HuntLayout {
       <li class="card stack">
         <h3>"Not on a team"</h3>
         <PeopleList hunt={@hunt} everyone={@everyone} team_id={none}/>
+      </li>
+    }
+    if not @everyone.left.is_empty() {
+      <li class="card stack">
+        <h3>"Away"</h3>
+        <p class="muted">"They can come back with the code."</p>
+        <LeftList hunt_id={hunt_id} everyone={@everyone}/>
       </li>
     }
     if not @everyone.removed.is_empty() {
