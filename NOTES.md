@@ -35,6 +35,7 @@ Running a hunt
 - Only the host changes the hunt or its list, or appoints judges.
 - Each of a hunt's items is on its list, once.
 - Once an item has a claim, it stays on the list, with the same unit, direction and points.
+- Nobody is put in a hunt by someone else.
 - The host can remove anyone else. Leaving first doesn't help.
 - Someone who leaves or is removed stops being a judge.
 - Results aren't final while a claim is waiting, and nothing that counts changes while they're final.
@@ -54,7 +55,7 @@ Secrets
 - A host who plays has seen the list first.
 - After the start, someone with no team may still pick or start one. Leaving and coming back doesn't change anyone's team.
 - The host can't leave. Someone who leaves before the start gives up their team.
-- When someone leaves or is removed, their claims stay. Someone who is removed also loses their team, and can't come back until the host lets them.
+- When someone leaves or is removed, their claims stay. Someone who is removed also loses their team, and the code won't let them back in until the host allows it.
 - A new code stops the old one from working, and keeps everyone who has joined.
 - A team can only be removed while it has no people and no claims. Someone who left after the start still counts until the host removes them, since they may come back.
 - A hunt can only be deleted before it starts.

@@ -187,7 +187,7 @@ fn Model.carry_out(edit self, who: Who, action: Action) {
     :come_back => @people[me].whereabouts = :here
     :remove(whom) => @take_out(whom, :removed)
     :readmit(whom) => if @people[Int(whom)].whereabouts is :removed {
-      @people[Int(whom)].whereabouts = :here
+      @people[Int(whom)].whereabouts = :left
     }
     :move_last(thing) => @things = @things.filter(other => other != thing) + [thing]
     :open(is_timed) => (@stage, @is_timed) = (:hunting, is_timed)

@@ -90,10 +90,11 @@ spec fn hosts(db: State, user_id: Str, hunt_id: Str) -> Bool {
     and db.participants.row((hunt_id, user_id))?.presence == :present
 }
 
+// It's then up to them to come back, since they may have left before they were removed.
 export mutation readmit(user: User, edit db: State, hunt_id: Text, person_id: Text) {
   host = access.host(db, user, hunt_id)
   _ = db.participants.update((host.hunt_id, person_id), person => {
-    if person.presence is :removed { person.presence = :present }
+    if person.presence is :removed { (person.presence, person.is_judge) = (:left, false) }
   })
 }
 

@@ -30,6 +30,9 @@ test "the host appoints, moves, removes and readmits someone" with test_tabs {
       and e.message == "The host has removed you from this hunt."
 
     desk.click("Let jo back in")
+    expect desk.is_visible("They can come back with the code.")
+    expect jo.send(Server.hunts.mine()).is_empty()
+    _ = jo.send(Server.invitations.accept(hunt.overview().code))
     expect not jo.send(Server.hunts.overview(hunt.id)).is_judge
   })
 }

@@ -32,6 +32,12 @@ pub fn host_manages_people(before: State, after: State, tx: Tx) -> Bool {
   })
 }
 
+pub fn people_join_by_themselves(before: State, after: State, tx: Tx) -> Bool {
+  after.participants.all_changes(before.participants, ((_, user_id), was, now) => {
+    now?.presence != :present or was?.presence == :present or user_id == tx.user_id
+  })
+}
+
 pub fn teams_are_kept(before: State, after: State, tx: Tx) -> Bool {
   after.teams.all_changes(before.teams, ((hunt_id, team_id), _, now) => {
     // The index covers every hunt, and a proof doesn't know that no two of them share a team's id.

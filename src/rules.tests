@@ -82,7 +82,8 @@ pub fn put_person(edit db: State, id: Str, person: Participant) {
 test "only the host appoints judges and manages people" {
   (rule, judge) =
     ("only the host appoints judges and manages people", Participant { is_judge: true })
-  expect broken_by("hana", db => put_person(edit db, "bo", judge)) is none
+  playing_judge = Participant { ..judge, team_id: "foxes" }
+  expect broken_by("hana", db => put_person(edit db, "ann", playing_judge)) is none
   expect broken_by("bo", db => put_person(edit db, "bo", Participant {})) is none
   expect broken_by("bo", db => put_person(edit db, "bo", judge)) == rule
   expect broken_by("ann", db => put_person(edit db, "jo", Participant {})) == rule
@@ -91,6 +92,15 @@ test "only the host appoints judges and manages people" {
   put_person(edit without_bo, "bo", Participant { presence: :removed })
   expect broken_by("bo", before: without_bo, db => put_person(edit db, "bo", Participant {}))
     == rule
+}
+
+test "nobody is put in a hunt by someone else" {
+  var without_bo = park()
+  put_person(edit without_bo, "bo", Participant { presence: :left })
+  id = each("bo", "stranger")
+  expect broken_by(id, before: without_bo, db => put_person(edit db, id, Participant {})) is none
+  expect broken_by("hana", before: without_bo, db => put_person(edit db, id, Participant {}))
+    == "nobody is put in a hunt by someone else"
 }
 
 pub fn set_stage(edit db: State, stage: Stage) {

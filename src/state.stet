@@ -219,6 +219,12 @@ pub State is saved_state.Stored {
     )
     proved require people
 
+    joining = tx.keeps_rule(
+      "nobody is put in a hunt by someone else",
+      rules.people_join_by_themselves(before, after, tx),
+    )
+    proved require joining
+
     started =
       tx.keeps_rule("a hunt that has started stays started", rules.start_is_kept(before, after))
     proved require started
