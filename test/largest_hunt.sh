@@ -1,3 +1,4 @@
 #!/bin/sh
 # Fills a hunt to all of its limits on the built server, and checks that its screens still load.
+# It then checks that one account can't go on to fill the server.
 exec python3 "$(dirname "$0")/support/largest_hunt.py" "$PROGRAM"

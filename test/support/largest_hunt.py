@@ -1,4 +1,5 @@
-"""Enters 300 finds for each of 16 teams, over 60 items, and then reads them back."""
+"""Enters 300 finds for each of 16 teams, over 60 items, and reads them back. The same account then
+tries to fill the server."""
 import http.client
 import json
 import os
@@ -79,6 +80,22 @@ def read_back(host, hunt_id):
     assert timed("hunts/overview")["to_judge"] == 0
 
 
+def try_to_fill_the_server(host):
+    # This sends no idempotency keys, since the server limits those by itself. It allows for two
+    # days' worth of additions, in case midnight passes.
+    for _ in range(2 * 10_000):
+        host.connection.request("POST", "/_calls/hunts/create", '{"name": "Another"}', {
+            "Content-Type": "application/json",
+            "Cookie": host.cookie,
+        })
+        reply = host.connection.getresponse()
+        body = reply.read()
+        if reply.status != 200:
+            assert reply.status == 400 and b"in a day" in body, (reply.status, body)
+            return
+    sys.exit("One account could add hunts without end.")
+
+
 def wait_until_listening(port):
     for _ in range(300):
         try:
@@ -100,6 +117,7 @@ def main():
             hunt_id = host.call("hunts/create", name="The largest hunt")
             fill(host, hunt_id)
             read_back(host, hunt_id)
+            try_to_fill_the_server(host)
         finally:
             server.kill()
             server.wait()
