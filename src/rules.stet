@@ -2,6 +2,7 @@
 // change, and returns whether its rule was kept.
 //
 // These share no code with access.stet, so that one slip can't get past both.
+import time
 import server/saved_state { Tx }
 import ./roles { Role }
 import ./state { State }
@@ -62,6 +63,39 @@ pub fn results_are_kept(before: State, after: State) -> Bool {
     and after.item_orders.all_changes(before.item_orders, (id, _, _) => not is_final(before, id))
     and after.teams.all_changes(before.teams, ((hunt_id, _), _, _) => not is_final(before, hunt_id))
     and after.finds.all_changes(before.finds, (key, _, _) => not is_final(before, key.0))
+}
+
+// ## Sharing the server
+
+pub fn additions_are_limited(before: State, after: State, tx: Tx) -> Bool {
+  State {
+    names: _,        // One for each account.
+    item_orders: _,  // One for each hunt.
+    dealings: _,     // One for each team and person.
+    hunts,
+    participants,
+    teams,
+    items,
+    finds,
+    outcomes,
+    additions,
+  } = after
+
+  adds_nothing = hunts.all_changes(before.hunts, (_, was, _) => was is not none)
+    and participants.all_changes(before.participants, (_, was, _) => was is not none)
+    and teams.all_changes(before.teams, (_, was, _) => was is not none)
+    and items.all_changes(before.items, (_, was, _) => was is not none)
+    and finds.all_changes(before.finds, (_, was, _) => was is not none)
+    and outcomes.all_changes(before.outcomes, (_, was, _) => was is not none)
+
+  is_counted = added_today(before, tx) < added_today(after, tx) <= state.max_additions_in_a_day
+  (adds_nothing or is_counted)
+    and additions.all_changes(before.additions, (id, _, _) => id == tx.user_id and is_counted)
+}
+
+fn added_today(db: State, tx: Tx) -> Int {
+  latest = db.additions.get(tx.user_id) else return 0
+  if latest.day == time.date(tx.now) { latest.count } else { 0 }
 }
 
 // ## Facts about a hunt

@@ -2,7 +2,7 @@
 // a rule were weakened or removed.
 import server/private_rows { Private }
 import ../share/terms { Stage }
-import ./state { Hunt, Item, ItemDetails, Participant, Team, TeamDetails, TeamName }
+import ./state { Additions, Hunt, Item, ItemDetails, Participant, Team, TeamDetails, TeamName }
 
 // Hana hosts the hunt "park". Ann plays for the foxes, Jo judges, and Fay does both.
 fn park() -> State {
@@ -21,9 +21,11 @@ fn hosted_by(host_id: Str) -> Hunt {
   Hunt { host_id, name: "Park", code: host_id, created: Moment.epoch() }
 }
 
-// Returns the name of the rule that stops `user_id` from making this edit, if any does.
+// Returns the name of the rule that stops `user_id` from making this edit, if any does. The edit is
+// counted as their first addition of the day.
 pub fn broken_by(user_id: Str, before: State = park(), make_edit: fn(edit State)) -> Text? {
   var after = copy before, tx = saved_state.fake_tx(user_id, Moment.epoch())
+  put_additions(edit after, user_id, 1)
   make_edit(edit after)
   saved_state.run_rules(before, after, edit tx)
   tx.broken_rule.map(rule => "{rule.text()}")
@@ -145,4 +147,23 @@ test "only the host changes someone's team once the hunt has started" {
   expect broken_by("ann", db => put_person(edit db, "ann", frog)) is none
   expect broken_by("ann", before: park_at(:hunting), db => put_person(edit db, "ann", frog))
     == "only the host appoints judges and manages people"
+}
+
+fn put_additions(edit db: State, user_id: Str, count: Int) {
+  db.additions.put(user_id, Additions { day: time.date(Moment.epoch()), count })
+}
+
+fn host_a_hunt(edit db: State, counted_as: Int) {
+  db.hunts.put("beach", hosted_by("bo"))
+  put_additions(edit db, "bo", counted_as)
+}
+
+test "an account only adds so much in a day" {
+  rule = "an account only adds so much in a day"
+  var busy = park()
+  put_additions(edit busy, "bo", 9_999)
+  expect broken_by("bo", before: busy, db => host_a_hunt(edit db, 10_000)) is none
+  expect broken_by("bo", before: busy, db => host_a_hunt(edit db, 9_999)) == rule
+  expect broken_by("bo", before: busy, db => host_a_hunt(edit db, 10_001)) == rule
+  expect broken_by(each("bo", "ann"), before: busy, db => db.additions.remove("bo")) == rule
 }

@@ -1,4 +1,5 @@
 // What the server saves. rules.stet says how it may change, and access.stet who may see it.
+import time
 import server/members
 import server/private_rows { Private }
 import server/saved_state
@@ -129,6 +130,13 @@ pub data Outcome {
   held_by: Text?,
 }
 
+// How many changes that add rows an account has made on one day, in UTC.
+pub data Additions { day: time.Date, count: Int }
+
+// Anyone may create an account, so one mustn't be able to fill the server. This is enough for a
+// lone judge to rule twice on every find of the largest hunt.
+pub const max_additions_in_a_day = 10_000
+
 // The owner of each private row is its hunt.
 pub type State {
   // By user id. Show these to others, and not email addresses.
@@ -145,6 +153,7 @@ pub type State {
   pub item_orders: store.Table<Text, List<Text>> = store.Table(),       // the items' ids, by hunt
   pub finds: store.Table<FindKey, Private<Find>, store.InMemory, FindIndexes> = store.Table(),
   pub outcomes: store.Table<(Text, Int), Outcome> = store.Table(),  // by hunt, in order
+  pub additions: store.Table<Text, Additions> = store.Table(),  // the latest, by user id
 }
 
 pub State is store.Tables
@@ -186,6 +195,7 @@ pub State is saved_state.Stored {
       item_orders: _,
       finds: _,
       outcomes: _,
+      additions: _,
     } = after
 
     naming = tx.keeps_rule(
@@ -285,6 +295,12 @@ pub State is saved_state.Stored {
       find_rules.nothing_waits_when_final(before, after),
     )
     proved require declaring
+
+    growing = tx.keeps_rule(
+      "an account only adds so much in a day",
+      rules.additions_are_limited(before, after, tx),
+    )
+    proved require growing
 
     // No mutation leans on the guards below to keep the rows valid.
     if not tx.skips_proof {
