@@ -63,29 +63,21 @@ pub fn verdicts_suit(before: State, after: State) -> Bool {
 
 // A ruling is recorded as a dealing, and so is leaving a team once the hunt has started. Neither
 // can replace the other, and whoever has ruled on a team can't join it.
-pub fn sides_are_kept(before: State, after: State, tx: Tx) -> Bool {
-  rulings_are_recorded = after.finds.all_changes(before.finds, (_, was, now) => {
+pub fn rulings_are_recorded(before: State, after: State, tx: Tx) -> Bool {
+  after.finds.all_changes(before.finds, (_, was, now) => {
     (some(_), some(find)) = (opened(was), opened(now)) else return true
     find.status is :withdrawn or after.dealings.get((find.team_id, tx.user_id)) == :ruled_on
   })
+}
 
-  moves_are_fair = after.participants.all_changes(
-    before.participants,
-    ((hunt_id, user_id), was, now) => {
-      (from, to) = (was?.team_id, now?.team_id)
-      if from == to { return true }
-      if to is some(team_id) and after.dealings.get((team_id, user_id)) == :ruled_on {
-        return false
-      }
-
-      left = from else return true
-      not rules.has_started(before, hunt_id) or after.dealings.get((left, user_id)) == :played_for
-    },
-  )
-
-  rulings_are_recorded
-    and moves_are_fair
-    and after.dealings.all_old_rows(before.dealings, _ => false)
+pub fn moves_keep_sides(before: State, after: State) -> Bool {
+  after.participants.all_changes(before.participants, ((hunt_id, user_id), was, now) => {
+    (from, to) = (was?.team_id, now?.team_id)
+    if from == to { return true }
+    if to is some(team_id) and after.dealings.get((team_id, user_id)) == :ruled_on { return false }
+    left = from else return true
+    not rules.has_started(before, hunt_id) or after.dealings.get((left, user_id)) == :played_for
+  })
 }
 
 pub fn claimed_items_are_kept(before: State, after: State) -> Bool {

@@ -4,6 +4,7 @@ import server/backend { Tx, User }
 import server/private_rows { Private }
 import ../share/figures { Figure }
 import ./access { Viewer }
+import ./allowance
 import ./items { ListedItem }
 import ./saved
 import ./shown_finds { FindState, ShownFind }
@@ -54,6 +55,7 @@ export mutation enter(
   }
 
   check_has_room(db, viewer, find)
+  allowance.spend(edit db, user, tx.now)
   db.finds.insert((hunt_id, item_id, find.number), Private(hunt_id, find))
   FindState(find)
 }

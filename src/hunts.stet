@@ -4,6 +4,7 @@ import server/backend { Now, Tx, User }
 import ../share/terms { Stage }
 import ./access
 import ./account
+import ./allowance
 import ./invitations
 import ./join_codes
 import ./state { Hunt, HuntName, Participant, State, Timing }
@@ -48,6 +49,7 @@ export query mine(user: User, db: State, now: Now) -> List<Overview> {
 }
 
 export mutation create(user: User, edit db: State, edit tx: Tx, name: HuntName) -> Text {
+  allowance.spend(edit db, user, tx.now)
   id = tx.new_id()
   code = invitations.unused_code(db)
   db.hunts.insert(id, Hunt { host_id: user.id, name, code, created: tx.now })

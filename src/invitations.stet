@@ -1,7 +1,8 @@
 // Joining a hunt by its code.
-import server/backend { User }
+import server/backend { Now, User }
 import ./access
 import ./account
+import ./allowance
 import ./join_codes
 import ./state { Hunt, Participant, State }
 
@@ -13,9 +14,10 @@ export query preview(_user: User, db: State, code: Text) -> Invitation {
 }
 
 // Returns the hunt's id. Joining twice does no harm.
-export mutation accept(user: User, edit db: State, code: Text) -> Text {
+export mutation accept(user: User, edit db: State, now: Now, code: Text) -> Text {
   (hunt_id, _) = access.hunt_with_code(db, code)
   person = access.joiner(db, user, hunt_id)
+  allowance.spend(edit db, user, now)
   db.participants.put((hunt_id, user.id), Participant { ..person, presence: :present })
   hunt_id
 }

@@ -4,6 +4,7 @@ import unicode
 import server/backend { Tx, User }
 import server/private_rows { Private }
 import ./access { Viewer }
+import ./allowance
 import ./state { Item, State }
 
 const max_items = 60
@@ -32,6 +33,7 @@ export mutation add(user: User, edit db: State, edit tx: Tx, hunt_id: Text, deta
 
   id = tx.new_id()
   check_name_is_free(db, host, id, details.name)
+  allowance.spend(edit db, user, tx.now)
   db.items.insert((hunt_id, id), Private(hunt_id, Item { details }))
   order.push(id)
   db.item_orders.put(hunt_id, order)

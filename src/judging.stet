@@ -1,9 +1,11 @@
 // What a judge does.
 import calls { Seen }
+import time
 import server/backend { Now, User }
 import server/private_rows { Private }
 import ../share/terms { Verdict }
 import ./access { Viewer }
+import ./allowance
 import ./invariants
 import ./saved
 import ./scoring { Contest }
@@ -74,7 +76,7 @@ export mutation rule(
 
   // A server that refused every ruling would keep `State.rules` too.
   claim if invariants.is_valid(old db) and is_fair(old db, user.id, hunt_id, seen.value, verdict) {
-    succeeds
+    succeeds or has_used_allowance(old db, user.id, now)
   }
 
   viewer = access.viewer(db, user, hunt_id)
@@ -98,6 +100,7 @@ export mutation rule(
   db.record_dealing(find.team_id, user.id, :ruled_on)
 
   held_by = viewer.contest(db, item_id).holder()?.team_id
+  allowance.spend(edit db, user, now)
   db.outcomes.insert((hunt_id, db.outcomes.count_under(hunt_id) + 1), Outcome {
     item_id,
     find_number: number,
@@ -121,4 +124,8 @@ spec fn is_fair(db: State, judge_id: Str, hunt_id: Str, seen: FindState, verdict
     and db.dealings.row((find.team_id, judge_id)) != :played_for
     and seen == FindState(find)
     and verdict.applies_to(find.status)
+}
+
+spec fn has_used_allowance(db: State, user_id: Str, now: Moment) -> Bool {
+  db.additions.row(user_id) is some(it) and it.day == time.date(now) and it.count >= 10_000
 }

@@ -153,7 +153,7 @@ pub type State {
   pub item_orders: store.Table<Text, List<Text>> = store.Table(),       // the items' ids, by hunt
   pub finds: store.Table<FindKey, Private<Find>, store.InMemory, FindIndexes> = store.Table(),
   pub outcomes: store.Table<(Text, Int), Outcome> = store.Table(),  // by hunt, in order
-  pub additions: store.Table<Text, Additions> = store.Table(),  // the latest, by user id
+  pub additions: store.Table<Text, Additions> = store.Table(),      // the latest, by user id
 }
 
 pub State is store.Tables
@@ -173,7 +173,12 @@ pub const store_options: saved_state.Options = saved_state.Options {
     names: :confirmed_emails,
     top_role: Role.admin.rank(),  // so that an admin who leaves can be removed by another
   },
+
+  // The reply to each of a page's mutations is kept for a day, so those could fill the server too.
+  max_idempotency_keys_per_caller: 2 * max_additions_in_a_day,
 }
+
+const one_side: Literal = "nobody both plays for a team and rules on its finds"
 
 pub State is saved_state.Stored {
   keeps_members = true
@@ -272,11 +277,13 @@ pub State is saved_state.Stored {
     )
     proved require verdicts
 
-    switching = tx.keeps_rule(
-      "nobody both plays for a team and rules on its finds",
-      find_rules.sides_are_kept(before, after, tx),
-    )
+    // This rule has three parts, which are easier to prove apart.
+    recording = tx.keeps_rule(one_side, find_rules.rulings_are_recorded(before, after, tx))
+    proved require recording
+    switching = tx.keeps_rule(one_side, find_rules.moves_keep_sides(before, after))
     proved require switching
+    forgetting = tx.keeps_rule(one_side, after.dealings.all_old_rows(before.dealings, _ => false))
+    proved require forgetting
 
     rescoring = tx.keeps_rule(
       "an item that has finds keeps its unit, direction and points",

@@ -4,6 +4,7 @@ import unicode
 import server/backend { Tx, User }
 import ../share/mascots { Mascot }
 import ./access { Viewer }
+import ./allowance
 import ./state { Participant, State, Team }
 
 pub type TeamDetails = state.TeamDetails
@@ -28,6 +29,7 @@ export mutation create(
   access.permit(viewer.moving_refusal(viewer.id))
   id = tx.new_id()
   check_is_distinct(db, viewer, id, team)
+  allowance.spend(edit db, user, tx.now)
   db.teams.insert((hunt_id, id), Team { details: team })
   if not viewer.is_host() { move(edit db, viewer, viewer.id, id) }
   id
