@@ -45,7 +45,7 @@ Secrets
 - Only the host sees the list before the hunt starts.
 
 ## Other rules
-- A hunt has up to 60 items, each worth 1 to 100 points, and up to 16 teams. No two items share a name, and no two teams share a name or a mascot.
+- A hunt has up to 60 items, each worth 1 to 100 points, and up to 16 teams. No two items share a name, and no two teams share a name or a mascot. Case, extra spaces and invisible characters don't make a name different.
 - An account may add 10,000 things in a day (UTC), counting each hunt that it hosts or joins, and each team, item, claim and ruling.
 - A measurement has up to three decimals, may be zero or negative, and is under a billion either way.
 - A team may have three claims waiting for an item, each with a different measurement, and may enter 300 in a hunt.

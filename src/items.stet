@@ -1,10 +1,10 @@
 // The list of things to find, which the host writes.
 import calls { Edit, Seen }
-import unicode
 import server/backend { Tx, User }
 import server/private_rows { Private }
 import ./access { Viewer }
 import ./allowance
+import ./names
 import ./state { Item, State }
 
 const max_items = 60
@@ -87,7 +87,7 @@ fn has_finds(db: State, hunt_id: Str, id: Str) -> Bool { db.finds.count_under((h
 
 fn check_name_is_free(db: State, host: Viewer, id: Str, name: Str) {
   for (other_id, other) in host.items(db) {
-    if other_id != id and unicode.name_key(other.details.name) == unicode.name_key(name) {
+    if other_id != id and names.read_alike(other.details.name, name) {
       fail calls.invalid("That's already on the list.", field: "name")
     }
   }

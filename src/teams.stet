@@ -1,10 +1,10 @@
 // Starting teams, and getting onto them.
 import calls { Edit }
-import unicode
 import server/backend { Tx, User }
 import ../share/mascots { Mascot }
 import ./access { Viewer }
 import ./allowance
+import ./names
 import ./state { Participant, State, Team }
 
 pub type TeamDetails = state.TeamDetails
@@ -83,7 +83,7 @@ pub fn move(edit db: State, viewer: Viewer, person_id: Str, team_id: Text?) {
 fn check_is_distinct(db: State, viewer: Viewer, id: Str, team: TeamDetails) {
   for (other_id, other) in viewer.teams(db) {
     if other_id == id { continue }
-    if unicode.name_key(other.name) == unicode.name_key(team.name) {
+    if names.read_alike(other.name, team.name) {
       fail calls.invalid("Another team has that name.", field: "name")
     }
 
