@@ -126,6 +126,27 @@ test "the form compares a figure with the one to beat, and explains a mistake" w
   })
 }
 
+test "the form compares the figure that it will send, however that's typed" with test_tabs {
+  play(() => {
+    game = new_game()
+    game.rule(game.enter(game.frog, game.leaf, 12.5), :accept)
+    (language, typed, says, sent) = each(
+      ("de", "12,5", "ties", "12.5 cm"),
+      ("en", "−5", "doesn't beat", "−5 cm"),
+      ("ar", "١٣", "That beats", "13 cm"),
+    )
+
+    game.fox.open_tab("/", browser: "phone").close()  // to sign that browser in
+    tab = test_tabs.open_blank_tab(browser: "phone")
+    tab.set_language(language)
+    tab.visit("/hunts/{game.hunt.id}")
+    fill_in_claim(tab, typed)
+    expect tab.has_text(css(".prospect"), says)
+    tab.click("Enter the claim")
+    expect game.fox.send(Server.finds.list(game.hunt.id))[0].measurement == sent
+  })
+}
+
 test "a find is entered once, whatever the network does" with test_tabs {
   play(() => {
     game = new_game()
