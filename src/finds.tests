@@ -111,6 +111,14 @@ test "the form compares a figure with the one to beat, and explains a mistake" w
       expect tab.has_text(css(".prospect"), says)
     }
 
+    tab.type("What did you find?", "A penny")
+    for (typed, says) in [("1,973", "could be two numbers"), ("-1000000000", "under a billion")] {
+      tab.type("Measurement", typed)
+      tab.click("Enter the claim")
+      expect tab.has_text(css("dialog"), says) and tab.is_visible("The figure to beat is 1974.")
+    }
+
+    tab.type("Measurement", "1973")
     tab.type("What did you find?", " ")
     tab.click("Enter the claim")
     expect tab.is_visible("Describe it, in up to 140 characters.")

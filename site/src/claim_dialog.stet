@@ -3,7 +3,7 @@ import calls
 import icons { Icon }
 import widgets/dialog { Dialog }
 import widgets/toasts
-import ../../share/figures { Thousandths }
+import ../../share/figures { Figure }
 import ../../src/board { BoardItem }
 import ../../src/finds
 import ../../src/hunts { Overview }
@@ -28,7 +28,7 @@ pub view ClaimButton(hunt: Overview, item: BoardItem, ...button) {
 view ClaimDialog(hunt_id: Text, item: BoardItem, on.close) {
   live decision = calls.deciding_on(ListedItem { id: item.id, details: item.details })
   live unit = item.details.unit
-  var typed = ""
+  var typed: Figure? = none
 
   <Dialog aria-label="Enter a claim" on.close={on.close()}>
     <form
@@ -51,7 +51,7 @@ view ClaimDialog(hunt_id: Text, item: BoardItem, on.close) {
         inputmode="decimal"
         required
         autocomplete="off"
-        on.input={@typed = value}
+        value={edit @typed}
       />
       <p class="muted prospect" role="status">{prospect(item, @typed)}</p>
       <footer>
@@ -63,9 +63,9 @@ view ClaimDialog(hunt_id: Text, item: BoardItem, on.close) {
 }
 
 // Says how what's been typed compares with the figure to beat.
-fn prospect(item: BoardItem, typed: Str) -> Text {
+fn prospect(item: BoardItem, typed: Figure?) -> Text {
   holder = item.holder else return "Nobody holds this yet."
-  figure = Thousandths.read(typed.trim()) else return "The figure to beat is {holder.measurement}."
+  figure = typed else return "The figure to beat is {holder.measurement}."
   if figure == holder.figure {
     return "That ties with {holder.measurement}, and a tie goes to the earlier claim."
   }
