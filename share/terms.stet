@@ -37,3 +37,14 @@ pub table Verdict.applies_to(self, status: Status) -> Bool {
   :reinstate         | :rejected or :struck => true
   _                  | _                    => false
 }
+
+// The claims about rulings go by those two tables, which therefore need claims of their own.
+// Reject and Strike never make a claim count, and the others always do.
+claim every verdict: Verdict { (verdict.status is :accepted) == (verdict is :accept | :reinstate) }
+
+// Unless its team has withdrawn a claim, a judge can always decide it either way.
+claim every status: Status {
+  outcomes = Verdict.all.filter(it => it.applies_to(status)).map(it => it.status) + [status]
+  status is :withdrawn
+    or (outcomes.has(:accepted) and (outcomes.has(:rejected) or outcomes.has(:struck)))
+}
