@@ -201,4 +201,7 @@ test "only its players and the host change a team, and one with finds stays" {
   var park = park_with_find()
   park.teams.put(("park", "foxes"), foxes)
   expect broken_by("hana", before: park, db => db.teams.remove(("park", "foxes"))) == rule
+
+  put_person(edit park, "ann", Participant { presence: :left, team_id: "foxes" })
+  expect broken_by("ann", before: park, db => rules.put_team(edit db, "foxes")) == rule
 }

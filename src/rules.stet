@@ -45,8 +45,9 @@ pub fn teams_are_kept(before: State, after: State, tx: Tx) -> Bool {
     has_finds =
       after.finds.count_under(hunt_id) > 0 and after.finds.count_by(it => it.team, team_id) > 0
     if now is none and has_finds { return false }
-    is_host(before, tx, hunt_id)
-      or after.participants.get((hunt_id, tx.user_id))?.team_id == team_id
+    if is_host(before, tx, hunt_id) { return true }
+    player = after.participants.get((hunt_id, tx.user_id)) else return false
+    player.presence is :present and player.team_id == team_id
   })
 }
 
