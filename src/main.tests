@@ -3,6 +3,7 @@ import test_tabs { css }
 import server/scenarios
 import ./account { joined }  // so that stet eval has it
 import ./items { ItemDetails }
+import ./roster
 import ./scenes { new_game }
 
 // Starts the server and runs a scene. Put any settings that the server needs here, as in "LIMIT=5".
@@ -31,6 +32,7 @@ test "every screen fits a phone, even with the longest texts" with scenarios, te
 
     game.rule(game.enter(player, item, 999_999_998.125, description: "W".repeat(140)), :accept)
     _ = game.enter(game.fox, item, 999_999_999.125)
+    player.send(Server.roster.leave(game.hunt.id))
 
     tab = game.hunt.host.open_tab("/")
     tab.resize(360, 740)
