@@ -1,10 +1,15 @@
 # Notes
 
 ## Open questions
-- **May a judge who plays rule on a rival's claim?** The brief only bars them from their own team's, so they may, even where striking it hands the item to their team. Everyone in the hunt sees who ruled, and why.
+The first three can change who wins, and every proof allows them, so settle those before a release.
+- **Should a latecomer need anyone's consent to join a team?** They don't, even after time's up. So a rival's friend or second account can join the leaders and withdraw their waiting claims, for good and with no name shown. During the hunt they could also use up the team's 300 claims. The alternative is that only the host puts people on an existing team after the start.
+- **May a judge who plays rule on a rival's claim?** The brief only bars them from their own team's, so they may, even where striking it hands the item to their team. Everyone in the hunt sees who gave a claim's latest ruling, and why. The alternative is to bar them from any item that their team has a claim to.
+- **May the host reword an item that has claims?** They may, to mend a typo. But that also lets them turn "Longest leaf" into "Widest stone", and the leaves still count. The alternative is to fix the name at the first claim, as the unit is.
 - **Can a ruling be taken back?** The brief doesn't say. A judge can reinstate a rejected or struck claim, and it keeps its first place in line for ties.
 - **Does a team overturn its own lead?** We say no. A lead is only marked when a rival's waiting claim would take the item.
 - **What breaks a tie in the totals?** Nothing does. The teams share the place.
+- **Should old hunts ever go?** One that has started is kept for good, and anyone may create an account. The daily limit below slows one account, but many accounts, or many days, can still fill the server. The alternatives are to let hunts expire, or to have staff invite everyone.
+- **Do negative measurements matter on phones?** The form asks for the decimal keypad, and an iPhone's has no minus sign. The alternative is the full keyboard for every measurement.
 
 ## Who may see and do what
 | Who | May |
@@ -50,12 +55,14 @@ Secrets
 - A measurement has up to three decimals, may be zero or negative, and is under a billion either way.
 - A team may have three claims waiting for an item, each with a different measurement, and may enter 300 in a hunt.
 - A claim needn't beat the holder. If it's accepted, it stands in line.
+- A team gets a notice when it wins or loses an item. A phone that was asleep only gets those from the last five rulings.
 - A withdrawn claim can't be brought back.
-- A time limit is optional, and is at most two weeks. The server's clock decides when it's up. Judging goes on after that.
+- A time limit is optional, and is at most two weeks. The server's clock decides when it's up, though the countdown goes by the device's. Judging goes on after that.
 - The host can change the time left, restart a hunt, or reopen its judging. They can add items and reword them until the results are final.
 - A host who plays has seen the list first.
 - After the start, someone with no team may still pick or start one. Leaving and coming back doesn't change anyone's team.
 - The host can't leave. Someone who leaves before the start gives up their team.
+- Only the host sees who has left or been removed.
 - When someone leaves or is removed, their claims stay. Someone who is removed also loses their team, and the code won't let them back in until the host allows it.
 - A new code stops the old one from working, and keeps everyone who has joined.
 - A team can only be removed while it has no people and no claims. Someone who left after the start still counts until the host removes them, since they may come back.
