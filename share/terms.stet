@@ -40,7 +40,9 @@ pub table Verdict.applies_to(self, status: Status) -> Bool {
 
 // The claims about rulings go by those two tables, which therefore need claims of their own.
 // Reject and Strike never make a claim count, and the others always do.
-claim every verdict: Verdict { (verdict.status is :accepted) == (verdict is :accept | :reinstate) }
+claim every verdict: Verdict {
+  (verdict.status is :accepted) == (verdict is :accept | :reinstate)
+}
 
 // Unless its team has withdrawn a claim, a judge can always decide it either way.
 claim every status: Status {

@@ -61,8 +61,7 @@ pub fn verdicts_suit(before: State, after: State) -> Bool {
   })
 }
 
-// A ruling is recorded as a dealing, and so is leaving a team once the hunt has started. Neither
-// can replace the other, and whoever has ruled on a team can't join it.
+// A ruling is recorded as a dealing, which `State.rules` never lets another replace.
 pub fn rulings_are_recorded(before: State, after: State, tx: Tx) -> Bool {
   after.finds.all_changes(before.finds, (_, was, now) => {
     (some(_), some(find)) = (opened(was), opened(now)) else return true
@@ -70,6 +69,8 @@ pub fn rulings_are_recorded(before: State, after: State, tx: Tx) -> Bool {
   })
 }
 
+// Leaving a team once the hunt has started is a dealing too, and whoever has ruled on a team can't
+// join it.
 pub fn moves_keep_sides(before: State, after: State) -> Bool {
   after.participants.all_changes(before.participants, ((hunt_id, user_id), was, now) => {
     (from, to) = (was?.team_id, now?.team_id)
