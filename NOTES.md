@@ -1,15 +1,7 @@
 # Notes
 
 ## Open questions
-The first three can change who wins, and every proof allows them, so settle those before a release.
-- **Should a latecomer need anyone's consent to join a team?** They don't, even after time's up. So a rival's friend or second account can join the leaders and withdraw their waiting claims, for good and with no name shown. During the hunt they could also use up the team's 300 claims. The alternative is that only the host puts people on an existing team after the start.
-- **May a judge who plays rule on a rival's claim?** The brief only bars them from their own team's, so they may, even where striking it hands the item to their team. Everyone in the hunt sees who gave a claim's latest ruling, and why. The alternative is to bar them from any item that their team has a claim to.
-- **May the host reword an item that has claims?** They may, to mend a typo. But that also lets them turn "Longest leaf" into "Widest stone", and the leaves still count. The alternative is to fix the name at the first claim, as the unit is.
-- **Can a ruling be taken back?** The brief doesn't say. A judge can reinstate a rejected or struck claim, and it keeps its first place in line for ties.
-- **Does a team overturn its own lead?** We say no. A lead is only marked when a rival's waiting claim would take the item.
-- **What breaks a tie in the totals?** Nothing does. The teams share the place.
-- **Should old hunts ever go?** One that has started is kept for good, and anyone may create an account. The daily limit below slows one account, but many accounts, or many days, can still fill the server. The alternatives are to let hunts expire, or to have staff invite everyone.
-- **Do negative measurements matter on phones?** The form asks for the decimal keypad, and an iPhone's has no minus sign. The alternative is the full keyboard for every measurement.
+There are none.
 
 ## Who may see and do what
 | Who | May |
@@ -52,13 +44,17 @@ Secrets
 ## Other rules
 - A hunt has up to 60 items, each worth 1 to 100 points, and up to 16 teams. No two items share a name, and no two teams share a name or a mascot. Case, extra spaces and invisible characters don't make a name different.
 - An account may add 10,000 things in a day (UTC), counting each hunt that it hosts or joins, and each team, item, claim and ruling.
-- A measurement has up to three decimals, may be zero or negative, and is under a billion either way.
+- A measurement has up to three decimals, may be zero or negative, and is under a billion either way. A phone shows its number pad for it, and it can be made negative without a minus key.
 - A team may have three claims waiting for an item, each with a different measurement, and may enter 300 in a hunt.
 - A claim needn't beat the holder. If it's accepted, it stands in line.
+- A judge who plays may rule on a rival's claim, even where that hands the item to their own team, since in a small hunt every judge plays. Everyone in the hunt sees who gave a claim's latest ruling, and why.
+- A ruling can be taken back. A rejected or struck claim that's reinstated keeps its first place in line for ties.
+- A team doesn't overturn its own lead, so only a rival's waiting claim marks one.
+- Teams with the same total share a place.
 - A team gets a notice when it wins or loses an item. A phone that was asleep only gets those from the last five rulings.
 - A withdrawn claim can't be brought back.
 - A time limit is optional, and is at most two weeks. The server's clock decides when it's up, though the countdown goes by the device's. Judging goes on after that.
-- The host can change the time left, restart a hunt, or reopen its judging. They can add items and reword them until the results are final.
+- The host can change the time left, restart a hunt, or reopen its judging. They can add items until the results are final, and are trusted to reword them until then, even one that has claims.
 - A host who plays has seen the list first.
 - After the start, someone with no team may still pick or start one. Leaving and coming back doesn't change anyone's team.
 - The host can't leave. Someone who leaves before the start gives up their team.
@@ -66,4 +62,6 @@ Secrets
 - When someone leaves or is removed, their claims stay. Someone who is removed also loses their team, and the code won't let them back in until the host allows it.
 - A new code stops the old one from working, and keeps everyone who has joined.
 - A team can only be removed while it has no people and no claims. Someone who left after the start still counts until the host removes them, since they may come back.
-- A hunt can only be deleted before it starts.
+- A hunt can only be deleted before it starts. After that it's kept for good.
+- While a player can enter claims, the board's first screen on a phone (390 by 800) has their team's place and points and the first item's button, however many teams there are. The full standings are on the board too.
+- An item's tile shows its hint, whether or not it's held.
