@@ -1,5 +1,8 @@
+import calls { Seen }
 import test_tabs { css }
 import server/scenarios
+import ./board
+import ./finds
 import ./main { play }
 import ./scenes { leaf, new_game, new_hunt }
 import ./roster
@@ -48,6 +51,25 @@ test "once the hunt starts, a latecomer may pick a team, but only the host moves
 
     hunt.host.send(hunt.assigning(ann, frogs))
     expect hunt.team_of(ann) == frogs
+  })
+}
+
+test "a latecomer can't get onto a team and throw away its win" {
+  play(() => {
+    game = new_game()
+    hunt = copy game.hunt
+    game.rule(game.enter(game.frog, game.leaf, 30), :accept)
+    waiting = game.enter(game.fox, game.leaf, 34)
+    hunt.stop()
+
+    cy = hunt.add_person("cy")
+    expect cy.send(hunt.assigning(cy, hunt.team_of(game.fox))) fails e and e.kind is :forbidden
+    expect cy.send(Server.finds.withdraw(hunt.id, Seen.of(waiting))) fails e
+      and e.kind is :forbidden
+
+    game.rule(waiting, :accept)
+    standings = cy.send(Server.board.show(hunt.id)).standings
+    expect standings.map(row => "{row.team.name} {row.points}") == ["Foxes 10", "Frogs 0"]
   })
 }
 
