@@ -8,7 +8,7 @@ There are none.
 |-|-|
 | A visitor | Create an account, and sign in |
 | Anyone with an account | Host a hunt, or join one with its code |
-| Anyone in a hunt | See its board, teams, claims and code, pick or start a team, and leave |
+| Anyone in a hunt | See its board, teams, claims and code, start a team, pick one before the start, and leave |
 | Someone on a team | Enter claims for it, withdraw its waiting claims, and rename it |
 | A judge | Accept, reject, strike and reinstate other teams' claims |
 | The host | Write the list, run the clock, appoint judges, and move or remove people and teams. They start as a judge, and may play too |
@@ -33,6 +33,7 @@ Running a hunt
 - Each of a hunt's items is on its list, once.
 - Once an item has a claim, it stays on the list, with the same unit, direction and points.
 - Nobody is put in a hunt by someone else.
+- After the start, nobody gets onto an existing team, even an empty one, unless the host puts them there.
 - The host can remove anyone else. Leaving first doesn't help.
 - Someone who leaves or is removed stops being a judge.
 - Results aren't final while a claim is waiting, and nothing that counts changes while they're final.
@@ -56,7 +57,7 @@ Secrets
 - A time limit is optional, and is at most two weeks. The server's clock decides when it's up, though the countdown goes by the device's. Judging goes on after that.
 - The host can change the time left, restart a hunt, or reopen its judging. They can add items until the results are final, and are trusted to reword them until then, even one that has claims.
 - A host who plays has seen the list first.
-- After the start, someone with no team may still pick or start one. Leaving and coming back doesn't change anyone's team.
+- After the start, someone with no team may still join the hunt, watch, and start a team of their own. The Teams screen offers them no Join button, and tells them to ask the host. Leaving and coming back doesn't change anyone's team.
 - The host can't leave. Someone who leaves before the start gives up their team.
 - Only the host sees who has left or been removed.
 - When someone leaves or is removed, their claims stay. Someone who is removed also loses their team, and the code won't let them back in until the host allows it.

@@ -139,8 +139,10 @@ fn Model.may(self, who: Who, action: Action) -> Bool {
     :enter(_, _) => @stage is :hunting and me.side is not none
     :rule(at, _) => me.is_judge and not is_final and not me.played_for.has(@finds[at].side)
     :withdraw(at) => me.side == @finds[at].side and @finds[at].status is :waiting
-    :assign(whom, _) =>
-      not is_final and (is_host or (whom == who and (@stage is :planning or me.side is none)))
+    :assign(whom, side) => {
+      stays_off_teams = me.side is none and side is none
+      not is_final and (is_host or (whom == who and (@stage is :planning or stays_off_teams)))
+    }
     :move_last(_) => is_host and not is_final
     :leave => true
     else => is_host

@@ -17,7 +17,16 @@ pub fn draw(seed: u32) -> List<(Who, Action)> {
   steps
 }
 
-type Topic = entering | judging | second_thoughts | withdrawing | teams | people | list | clock
+type Topic =
+  | entering
+  | judging
+  | second_thoughts
+  | withdrawing
+  | teams
+  | picking
+  | people
+  | list
+  | clock
 
 // The more often a topic is listed, the likelier it is.
 fn topics(model: Model) -> List<Topic> {
@@ -32,15 +41,18 @@ fn topics(model: Model) -> List<Topic> {
 
 fn draw_step(edit rng: Rng, model: Model) -> (Who, Action) {
   topic = one_of(edit rng, topics(model))
-  var tries_left = if rng.below(4) == 0 { 0 } else { 30 }
+
+  // After the start, drawing again would leave only the host to pick a team.
+  var tries_left = if topic is :picking or rng.below(4) == 0 { 0 } else { 30 }
   loop {
-    (who, action) = (one_of(edit rng, Who.all), draw_action(edit rng, model, topic))
+    who = one_of(edit rng, Who.all)
+    action = draw_action(edit rng, model, topic, who)
     if tries_left == 0 or model.answer_to(who, action) is :done { return (who, action) }
     tries_left -= 1
   }
 }
 
-fn draw_action(edit rng: Rng, model: Model, topic: Topic) -> Action {
+fn draw_action(edit rng: Rng, model: Model, topic: Topic, who: Who) -> Action {
   (whom, thing) = (one_of(edit rng, Who.all), one_of(edit rng, Thing.all))
   (side, verdict) = (one_of(edit rng, Side.all), one_of(edit rng, Verdict.all))
   entering = Action.enter(thing, SmallFigure(rng.below(4) - 1))
@@ -58,6 +70,7 @@ fn draw_action(edit rng: Rng, model: Model, topic: Topic) -> Action {
     :second_thoughts => [:rule(at, verdict)]
     :withdrawing => [:withdraw(at)]
     :teams => [:assign(whom, side), :assign(whom, side), :assign(whom, none)]
+    :picking => [:assign(who, side)]
     :people => [
       :set_judge(whom, rng.below(3) > 0),
       :leave,
@@ -82,6 +95,7 @@ type Event =
   | level_teams
   | former_player_refused
   | judge_kept_off_team
+  | latecomer_kept_off_team
   | ruling_after_final
 
 fn events_in(steps: [(Who, Action)]) -> Set<Event> {
@@ -98,6 +112,8 @@ fn events_in(steps: [(Who, Action)]) -> Set<Event> {
       (:rule(at, _), :forbidden) if me.is_judge and me.side != model.finds[at].side =>
         _ = events.add(:former_player_refused)
       (:assign(_, _), :forbidden) if who is :hana => _ = events.add(:judge_kept_off_team)
+      (:assign(whom, some(_)), :forbidden) if whom == who and me.side is none =>
+        _ = events.add(:latecomer_kept_off_team)
       else => {}
     }
 

@@ -39,6 +39,15 @@ pub fn people_join_by_themselves(before: State, after: State, tx: Tx) -> Bool {
   })
 }
 
+// Someone who leaves after the start keeps their team, so coming back doesn't change it.
+pub fn host_admits_to_teams(before: State, after: State, tx: Tx) -> Bool {
+  after.participants.all_changes(before.participants, ((hunt_id, _), was, now) => {
+    team_id = now?.team_id else return true
+    gets_onto_old_team = was?.team_id != team_id and before.teams.has((hunt_id, team_id))
+    not (gets_onto_old_team and has_started(before, hunt_id)) or is_host(before, tx, hunt_id)
+  })
+}
+
 pub fn teams_are_kept(before: State, after: State, tx: Tx) -> Bool {
   after.teams.all_changes(before.teams, ((hunt_id, team_id), _, now) => {
     // The index covers every hunt, and a proof doesn't know that no two of them share a team's id.

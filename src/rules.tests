@@ -149,6 +149,25 @@ test "only the host changes someone's team once the hunt has started" {
     == "only the host appoints judges and manages people"
 }
 
+test "after the start, only the host puts anyone on an existing team" {
+  rule = "after the start, only the host puts anyone on an existing team"
+  player = Participant { team_id: each("foxes", "owls") }  // The owls have nobody.
+  expect broken_by("bo", db => put_person(edit db, "bo", player)) is none
+
+  var started = park_at(each(:hunting, :judging))
+  expect broken_by("bo", before: started, db => put_person(edit db, "bo", player)) == rule
+  put_person(edit started, "bo", Participant {})
+  expect broken_by("bo", before: started, db => put_person(edit db, "bo", player)) == rule
+  expect broken_by("hana", before: started, db => put_person(edit db, "bo", player)) is none
+  expect broken_by("bo", before: started, db => {
+    put_team(edit db, "bees")
+    put_person(edit db, "bo", Participant { team_id: "bees" })
+  }) is none
+
+  put_person(edit started, "bo", Participant { ..player, presence: :left })
+  expect broken_by("bo", before: started, db => put_person(edit db, "bo", player)) is none
+}
+
 fn put_additions(edit db: State, user_id: Str, count: Int) {
   db.additions.put(user_id, Additions { day: time.date(Moment.epoch()), count })
 }

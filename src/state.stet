@@ -240,6 +240,12 @@ pub State is saved_state.Stored {
     )
     proved require joining
 
+    admitting = tx.keeps_rule(
+      "after the start, only the host puts anyone on an existing team",
+      rules.host_admits_to_teams(before, after, tx),
+    )
+    proved require admitting
+
     started =
       tx.keeps_rule("a hunt that has started stays started", rules.start_is_kept(before, after))
     proved require started
