@@ -161,6 +161,13 @@ pub fn Viewer.moving_refusal(self, person_id: Str) -> Str? {
   none
 }
 
+// Moving someone onto a team that already exists. They could then withdraw its finds.
+pub fn Viewer.team_joining_refusal(self, person_id: Str) -> Str? {
+  if @moving_refusal(person_id) is some(reason) { return reason }
+  if @is_host() or not @has_started() { return none }
+  "The hunt has started, so only the host can put you on that team."
+}
+
 // ## Items
 
 pub fn list_editor(db: State, user: User, hunt_id: Str) -> Viewer {

@@ -137,6 +137,6 @@ test "the lobby gives way to the list when the host starts the clock" with test_
     expect tab.is_visible("The hunt hasn't started") and not tab.is_visible("Longest leaf")
     hunt.start()
     expect leaf_on(tab) == ["Unclaimed"]
-    expect tab.is_visible("Pick a team") and not tab.is_visible("Enter a claim for Longest leaf")
+    expect tab.is_visible("See the teams") and not tab.is_visible("Enter a claim for Longest leaf")
   })
 }

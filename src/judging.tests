@@ -14,7 +14,7 @@ test "only a judge rules, and not on a teammate's find" {
     game = new_game()
     (hunt, find) = (copy game.hunt, game.enter(game.fox, game.leaf, 12))
     fay = hunt.add_judge("fay")
-    fay.send(hunt.assigning(fay, hunt.team_of(game.fox)))
+    hunt.host.send(hunt.assigning(fay, hunt.team_of(game.fox)))
 
     accepting = game.ruling(find, :accept)
     expect joined("mal").send(accepting) fails e and e.kind is :not_found

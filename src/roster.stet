@@ -23,6 +23,7 @@ pub data Roster {
   left: List<RosterPerson>,
   removed: List<RosterPerson>,
   my_id: Text,
+  may_start_team: Bool,
   may_pick_team: Bool,
 }
 
@@ -42,7 +43,8 @@ export query list(user: User, db: State, hunt_id: Text) -> Roster {
     left: people(db, viewer, :left),
     removed: people(db, viewer, :removed),
     my_id: viewer.id,
-    may_pick_team: viewer.moving_refusal(viewer.id) is none,
+    may_start_team: viewer.moving_refusal(viewer.id) is none,
+    may_pick_team: viewer.team_joining_refusal(viewer.id) is none,
   }
 }
 

@@ -52,6 +52,19 @@ test "someone who leaves after the start and comes back is on the same team" wit
   })
 }
 
+test "someone who is removed and let back in can't put themselves back on their team" {
+  play(() => {
+    game = new_game()
+    (hunt, ann) = (copy game.hunt, copy game.fox)
+    (ann_id, foxes) = (hunt.id_of(ann), hunt.team_of(ann))
+    hunt.host.send(Server.roster.remove(hunt.id, ann_id))
+    hunt.host.send(Server.roster.readmit(hunt.id, ann_id))
+    _ = ann.send(Server.invitations.accept(hunt.overview().code))
+    expect ann.send(hunt.assigning(ann, foxes)) fails e and e.kind is :forbidden
+    expect ann.send(Server.hunts.overview(hunt.id)).team is none
+  })
+}
+
 test "a judge who leaves and comes back can't rule until they're appointed again" {
   play(() => {
     game = new_game()

@@ -61,7 +61,11 @@ export mutation remove(user: User, edit db: State, hunt_id: Text, id: Text) {
 export mutation assign(user: User, edit db: State, hunt_id: Text, person_id: Text, team_id: Text?) {
   viewer = access.viewer(db, user, hunt_id)
   access.permit(viewer.moving_refusal(person_id))
-  if team_id is some(id) { _ = viewer.team(db, id) }
+  if team_id is some(id) {
+    _ = viewer.team(db, id)
+    access.permit(viewer.team_joining_refusal(person_id))
+  }
+
   _ = viewer.person(db, person_id)
   move(edit db, viewer, person_id, team_id)
 }

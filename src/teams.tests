@@ -34,14 +34,14 @@ test "a player starts a team, renames it, and then joins another" with test_tabs
   })
 }
 
-test "once the hunt starts, a latecomer may pick a team, but only the host moves anyone" {
+test "once the hunt starts, only the host moves anyone" {
   play(() => {
     hunt = new_hunt()
     (ann, bo) = (hunt.add_player("ann", "Foxes", :fox), hunt.add_player("bo", "Frogs", :frog))
     _ = hunt.add_item(leaf)
     hunt.start()
     (cy, frogs) = (hunt.add_person("cy"), hunt.team_of(bo))
-    cy.send(hunt.assigning(cy, frogs))
+    expect cy.send(hunt.assigning(cy, frogs)) fails e and e.message.contains("only the host")
     expect ann.send(hunt.assigning(ann, frogs)) fails e and e.message.contains("only the host")
     expect ann.send(hunt.assigning(ann, none)) fails e and e.kind is :forbidden
     expect ann.send(Server.teams.create(hunt.id, TeamDetails {
@@ -70,6 +70,42 @@ test "a latecomer can't get onto a team and throw away its win" {
     game.rule(waiting, :accept)
     standings = cy.send(Server.board.show(hunt.id)).standings
     expect standings.map(row => "{row.team.name} {row.points}") == ["Foxes 10", "Frogs 0"]
+  })
+}
+
+test "someone with no team at the start may start one, or ask the host" with test_tabs {
+  play(() => {
+    hunt = new_hunt()
+    (cy, di, leaf_id) = (hunt.add_person("cy"), hunt.add_person("di"), hunt.add_item(leaf))
+    owls = hunt.host.send(Server.teams.create(hunt.id, TeamDetails { name: "Owls", mascot: :owl }))
+    tabs = [cy.open_tab("/hunts/{hunt.id}/teams"), di.open_tab("/hunts/{hunt.id}/teams")]
+    (join, advice) =
+      (css("button", text: "Join"), "The hunt has started. To join a team, ask the host, hana.")
+    for tab in tabs { expect tab.count(join) == 1 and not tab.is_visible(advice) }
+    hunt.start()
+    scenarios.wait(3s)
+    for tab in tabs { expect tab.count(join) == 0 and tab.is_visible(advice) }
+
+    tabs[0].click("Start a team")
+    tabs[0].type("Team name", "Bees")
+    tabs[0].click("Create the team")
+    expect tabs[0].has_text(css("hgroup"), "You're with Bees") and not tabs[0].is_visible(advice)
+
+    bees = hunt.team_of(cy)
+    for team_id in [owls, bees] {
+      expect di.send(hunt.assigning(di, team_id)) fails e
+        and e.message == "The hunt has started, so only the host can put you on that team."
+    }
+
+    desk = hunt.host.open_tab("/hunts/{hunt.id}/teams")
+    desk.click("Manage di")
+    desk.click("Move to Bees")
+    _ = di.send(Server.finds.enter(hunt.id, Seen.of(hunt.item(leaf_id)), "A fern", 30))
+    expect di.send(Server.finds.list(hunt.id)).map(it => copy it.team.name) == ["Bees"]
+
+    desk.click("Join Owls")
+    desk.click("Join them")
+    expect hunt.team_of(hunt.host) == owls
   })
 }
 

@@ -19,8 +19,8 @@ view BoardScreen(hunt_id: Text) at "/hunts/{hunt_id}" in HuntLayout {
     if @hunt.stage is :finished { <Winners standings={@shown.standings}/> }
     if @hunt.stage is :hunting and @hunt.team is none and not @hunt.is_judge {
       <div class="card row">
-        <p class="grow">"You're only watching. To enter claims, you need a team."</p>
-        <a class="button primary" href="/hunts/{hunt_id}/teams">"Pick a team"</a>
+        <p class="grow">"You're only watching. Start a team, or ask the host to put you on one."</p>
+        <a class="button primary" href="/hunts/{hunt_id}/teams">"See the teams"</a>
       </div>
     }
     <div class="with-aside board">

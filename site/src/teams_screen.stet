@@ -21,12 +21,15 @@ view TeamsScreen(hunt_id: Text) at "/hunts/{hunt_id}/teams" in HuntLayout {
   <title>"Teams · {@hunt.name}"</title>
   <div class="row">
     <h2>"Teams"</h2>
-    if @everyone.may_pick_team and not @free_mascots.is_empty() {
+    if @everyone.may_start_team and not @free_mascots.is_empty() {
       <button class="primary end" on.click={@is_adding = true}>
         <Icon name={icons.plus}/>"Start a team"
       </button>
     }
   </div>
+  if @everyone.may_start_team and not @everyone.may_pick_team {
+    <p class="callout">"The hunt has started. To join a team, ask the host, {@hunt.host}."</p>
+  }
   if @everyone.teams.is_empty() { <p class="empty">"There are no teams yet."</p> }
   <ul class="tiles">
     for listed in @everyone.teams {
@@ -74,7 +77,7 @@ view TeamTile(hunt: Overview, everyone: Roster, listed: RosterTeam, on.open) {
   live name = listed.details.name
 
   fn join() {
-    detail = "The hunt has started, so only the host can move you after this."
+    detail = "The hunt has started, so after this you can never rule on their claims."
     if hunt.stage is :planning
         or await dialog.confirm("Join {@name}?", detail: detail, accept: "Join them") {
       await Server.teams.assign(hunt.id, everyone.my_id, listed.id)
