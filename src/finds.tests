@@ -5,6 +5,7 @@ import server/scenarios { kill, start, wait }
 import ../share/figures { Thousandths }
 import ./items { ItemDetails }
 import ./main { play }
+import ./roster
 import ./scenes { leaf, new_game }
 
 with scenarios
@@ -201,5 +202,24 @@ test "a player looks through the claims, and withdraws their own" with test_tabs
     tab.type(css("input[type=search]"), "leaf")
     wait(1s)
     expect tab.texts(cells) == ["Foxes", "9 cm", "Withdrawn"]
+  })
+}
+
+test "a withdrawn claim says who withdrew it, even after they've gone" with test_tabs {
+  play(() => {
+    game = new_game()
+    (hunt, cy) = (copy game.hunt, game.hunt.add_person("cy"))
+    hunt.host.send(hunt.assigning(cy, hunt.team_of(game.fox)))
+    cy.send(Server.finds.withdraw(hunt.id, Seen.of(game.enter(game.fox, game.leaf, 34))))
+    tab = game.frog.open_tab("/hunts/{hunt.id}/claims")
+    expect tab.has_text(css("tbody"), "#1 by ann") and tab.is_visible("Withdrawn by cy")
+
+    hunt.host.send(Server.roster.remove(hunt.id, hunt.id_of(cy)))
+    kill()
+    start([])
+    tab.reload()
+    expect tab.has_text(css("tbody"), "#1 by ann") and tab.is_visible("Withdrawn by cy")
+    tab.visit("/hunts/{hunt.id}/items/{game.leaf}")
+    expect tab.is_visible("Withdrawn by cy")
   })
 }
