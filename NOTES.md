@@ -26,6 +26,7 @@ Claims and judging
 - I can only enter a claim in my own name, for my own team, while the hunt is on.
 - Nobody can alter or remove a claim, or slip one in ahead of an earlier one.
 - Only a judge rules on a claim, and only its own team withdraws it.
+- Each new withdrawal names the person who made it, and that never changes.
 - A judge never rules on their own team's claim. Leaving the team first doesn't help, and nor does joining it afterward.
 
 Running a hunt
@@ -53,7 +54,7 @@ Secrets
 - A team doesn't overturn its own lead, so only a rival's waiting claim marks one.
 - Teams with the same total share a place.
 - A team gets a notice when it wins or loses an item. A phone that was asleep only gets those from the last five rulings.
-- A withdrawn claim can't be brought back.
+- A withdrawn claim can't be brought back. Wherever it's shown, it says who withdrew it, by their account's present name, as a ruling does. One that was withdrawn before that was recorded shows no name.
 - A time limit is optional, and is at most two weeks. The server's clock decides when it's up, though the countdown goes by the device's. Judging goes on after that.
 - The host can change the time left, restart a hunt, or reopen its judging. They can add items until the results are final, and are trusted to reword them until then, even one that has claims.
 - A host who plays has seen the list first.

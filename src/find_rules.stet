@@ -23,7 +23,12 @@ pub fn never_altered(before: State, after: State) -> Bool {
   after.finds.all_changes(before.finds, ((hunt_id, _, _), was, now) => {
     find = opened(now) else return false
     match opened(was) {
-      some(earlier) => find == Find { ..earlier, status: find.status, ruling: find.ruling }
+      some(earlier) => find == Find {
+        ..earlier,
+        status: find.status,
+        ruling: find.ruling,
+        withdrawn_by: find.withdrawn_by,
+      }
       none => find.number == before.finds.count_under(hunt_id) + 1
     }
   })
@@ -35,6 +40,16 @@ pub fn withdrawn_by_own_team(before: State, after: State, tx: Tx) -> Bool {
     if earlier.status is :withdrawn { return false }
     find.status is not :withdrawn
       or (earlier.status is :waiting and caller(before, tx, hunt_id)?.team_id == find.team_id)
+  })
+}
+
+// No other change gives a find that name, or alters it.
+pub fn withdrawals_are_signed(before: State, after: State, tx: Tx) -> Bool {
+  after.finds.all_changes(before.finds, (_, was, now) => {
+    (earlier, find) = (opened(was), opened(now))
+    is_withdrawal = find?.status == :withdrawn and earlier?.status != :withdrawn
+    if is_withdrawal { return find?.withdrawn_by == tx.user_id }
+    find?.withdrawn_by == earlier?.withdrawn_by
   })
 }
 

@@ -64,7 +64,7 @@ test "a find is never altered, removed or numbered out of turn" {
 
 test "only its own team withdraws a waiting find, and that's for good" {
   rule = "only its own team withdraws a waiting find, and that's for good"
-  expect broken_by("fay", before: park_with_find(), db => set_status(edit db, :withdrawn)) is none
+  expect broken_by("fay", before: park_with_find(), db => withdraw_as(edit db, "fay")) is none
   expect broken_by("jo", before: park_with_find(), db => set_status(edit db, :withdrawn)) == rule
   expect broken_by(
     "ann",
@@ -76,6 +76,27 @@ test "only its own team withdraws a waiting find, and that's for good" {
     before: park_with_find(status: :withdrawn),
     db => set_status(edit db, :waiting),
   ) == rule
+}
+
+fn withdraw_as(edit db: State, user_id: Text?) {
+  put_find(edit db, Find { ..anns_leaf, status: :withdrawn, withdrawn_by: user_id })
+}
+
+test "a withdrawal names the person who made it, and that never changes" {
+  rule = "a withdrawal names the person who made it, and that never changes"
+  other: Text? = each(some("ann"), none)
+  var park = park_with_find()
+  expect broken_by("fay", before: park, db => withdraw_as(edit db, other)) == rule
+  expect rule == broken_by("ann", before: park, db => {
+    put_find(edit db, Find { ..anns_leaf, number: 2, withdrawn_by: "fay" })
+  })
+
+  // The rule that a withdrawal is for good would stop these first, so this asks the rule itself.
+  var renamed = copy park
+  withdraw_as(edit park, "fay")
+  withdraw_as(edit renamed, other)
+  expect not withdrawals_are_signed(park, renamed, saved_state.fake_tx("ann", Moment.epoch()))
+  expect not withdrawals_are_signed(renamed, park, saved_state.fake_tx("fay", Moment.epoch()))
 }
 
 fn accept_as(edit db: State, judge_id: Str) { rule_as(edit db, judge_id, :accepted) }

@@ -105,6 +105,7 @@ pub data Find {
   entered: Moment,
   status: Status = :waiting,
   ruling: Ruling? = none,  // the latest
+  withdrawn_by: Text? = none,  // a user's id, which earlier releases didn't save
 }
 
 pub type FindKey = (Text, Text, Int)  // its hunt, its item and its number
@@ -270,6 +271,12 @@ pub State is saved_state.Stored {
       find_rules.withdrawn_by_own_team(before, after, tx),
     )
     proved require withdrawing
+
+    signing = tx.keeps_rule(
+      "a withdrawal names the person who made it, and that never changes",
+      find_rules.withdrawals_are_signed(before, after, tx),
+    )
+    proved require signing
 
     judging = tx.keeps_rule(
       "only a judge rules on a find, and never on their own team's",
