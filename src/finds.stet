@@ -89,5 +89,6 @@ export mutation withdraw(user: User, edit db: State, hunt_id: Text, seen: Seen<F
   find = viewer.find(db, item_id, number)
   access.permit(viewer.withdrawing_refusal(find))
   seen.check_unchanged(FindState(find))
-  db.finds.put((hunt_id, item_id, number), Private(hunt_id, Find { ..find, status: :withdrawn }))
+  withdrawn = Find { ..find, status: :withdrawn, withdrawn_by: user.id }
+  db.finds.put((hunt_id, item_id, number), Private(hunt_id, withdrawn))
 }

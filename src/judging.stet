@@ -93,14 +93,15 @@ export mutation rule(
     fail calls.invalid("You can't {verdict.name} a claim that's {status}.")
   }
 
+  allowance.spend(edit db, user, now)
+  db.record_dealing(find.team_id, user.id, :ruled_on)
+
   was_held_by = viewer.contest(db, item_id).holder()?.team_id
   ruling = Ruling { judge_id: user.id, reason, at: now }
   ruled = Find { ..find, status: verdict.status, ruling }
   db.finds.put((hunt_id, item_id, number), Private(hunt_id, ruled))
-  db.record_dealing(find.team_id, user.id, :ruled_on)
 
   held_by = viewer.contest(db, item_id).holder()?.team_id
-  allowance.spend(edit db, user, now)
   db.outcomes.insert((hunt_id, db.outcomes.count_under(hunt_id) + 1), Outcome {
     item_id,
     find_number: number,

@@ -33,6 +33,7 @@ pub data ShownFind {
   measurement: Text,  // the figure with its unit
   entered: Moment,
   ruling: ShownRuling?,
+  withdrawn_by: Text?,
   may_withdraw: Bool,
   verdicts: List<Verdict>,  // those that the viewer may give
 }
@@ -63,6 +64,7 @@ pub fn show(db: State, viewer: Viewer, contest: Contest, find: Find) -> ShownFin
       judge: account.name_of(db, it.judge_id),
       reason: it.reason,
     }),
+    withdrawn_by: find.withdrawn_by.map(id => account.name_of(db, id)),
     may_withdraw: viewer.withdrawing_refusal(find) is none,
     verdicts: Verdict.all.filter(verdict => may_rule and verdict.applies_to(find.status)),
   }

@@ -104,7 +104,7 @@ pub data Find {
   figure: Figure,
   entered: Moment,
   status: Status = :waiting,
-  ruling: Ruling? = none,  // the latest
+  ruling: Ruling? = none,      // the latest
   withdrawn_by: Text? = none,  // a user's id, which earlier releases didn't save
 }
 

@@ -6,7 +6,7 @@ import ../../src/finds
 import ../../src/hunts
 import ../../src/shown_finds { ShownFind }
 import ./find_buttons { FindButtons }
-import ./find_parts { RuledBy, StatusBadge }
+import ./find_parts { RuledBy, StatusBadge, WithdrawnBy }
 import ./hunt_layout { HuntLayout }
 import ./team_parts { TeamName }
 
@@ -76,7 +76,9 @@ view Cell(hunt_id: Text, find: ShownFind, field: Text) {
       "team" => <TeamName team={find.team}/>
       "measurement" => <strong>{find.measurement}</strong>
       "status" => {
-        <StatusBadge status={find.state.status}/> <RuledBy find={find}/>
+        <StatusBadge status={find.state.status}/>
+        <RuledBy find={find}/>
+        <WithdrawnBy find={find}/>
       }
       "number" => {
         "#{find.number} by {find.author}"

@@ -11,6 +11,10 @@ pub view EnteredBy(find: ShownFind) {
   </small>
 }
 
+pub view WithdrawnBy(find: ShownFind) {
+  if find.withdrawn_by is some(name) { <small class="muted">"Withdrawn by {name}"</small> }
+}
+
 pub view RuledBy(find: ShownFind) {
   ruling = find.ruling else return
 

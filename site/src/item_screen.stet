@@ -5,7 +5,7 @@ import ../../src/hunts
 import ../../src/shown_finds { ShownFind }
 import ./claim_dialog { ClaimButton }
 import ./find_buttons { FindButtons }
-import ./find_parts { EnteredBy, RuledBy, StatusBadge }
+import ./find_parts { EnteredBy, RuledBy, StatusBadge, WithdrawnBy }
 import ./hunt_layout { HuntLayout }
 import ./tape { Tape }
 import ./team_parts { TeamName }
@@ -67,6 +67,7 @@ view Rung(hunt_id: Text, find: ShownFind, children: view()) {
       <div>{find.description}</div>
       <EnteredBy find={find}/>
       <RuledBy find={find}/>
+      <WithdrawnBy find={find}/>
     </div>
     <FindButtons hunt_id={hunt_id} find={find}/>
   </li>
