@@ -1,0 +1,117 @@
+// Other people's changes move rows, and take them off the screen. A dialog that was opened from one
+// has to stay, and then act on what it was opened for.
+import calls { Seen }
+import test_tabs { css }
+import server/scenarios { wait }
+import ../share/terms { Verdict }
+import ./finds
+import ./main { play }
+import ./roster
+import ./scenes { Game, new_game }
+import ./shown_finds { FindState, ShownRuling }
+import ./invitations
+
+with scenarios, test_tabs
+
+type Screen = desk | claims | item
+
+// What can happen to a claim that has just been entered.
+type Fate = accepted | rejected | struck | withdrawn
+
+fn add_leaf(game: Game, fate: Fate) {
+  wait(1s)
+  find = game.enter(game.frog, game.leaf, 20)
+  match fate {
+    :accepted | :struck => game.rule(find, :accept)
+    :rejected => game.rule(find, :reject)
+    :withdrawn => game.frog.send(Server.finds.withdraw(game.hunt.id, Seen.of(find)))
+  }
+
+  if fate is :struck { game.rule(find, :strike) }
+}
+
+// The oldest comes first.
+fn states(game: Game) -> List<FindState> {
+  game.fox.send(Server.finds.list(game.hunt.id)).reversed().map(find => copy find.state)
+}
+
+type RulingCount = Int where 0 <= it <= 2
+type Fates = List<Fate> where it.size <= 30
+
+test "a reason form keeps its text, and rules on its own claim unless someone else has" (
+  screen: Screen,
+  is_strike: Bool,
+  others: Fates,
+  rival_rulings: RulingCount,
+) {
+  set_time_limit(3m)
+  play(() => {
+    game = new_game()
+    (find, jo) = (game.enter(game.fox, game.leaf, 12), game.hunt.add_judge("jo"))
+    verdict: Verdict = if is_strike { :strike } else { :reject }
+    if is_strike { game.rule(find, :accept) }
+    tab = jo.open_tab(match screen {
+      :desk => "/hunts/{game.hunt.id}/judge"
+      :claims => "/hunts/{game.hunt.id}/claims"
+      :item => "/hunts/{game.hunt.id}/items/{game.leaf}"
+    })
+
+    if screen is :claims { tab.type("Rows per page", "10") }
+    tab.click("{verdict.label} #1")
+    tab.type("Reason", "Taped")
+    for fate in others { add_leaf(game, fate) }
+    for _ in 0..rival_rulings {
+      wait(1s)
+      game.rule(find, game.shown(find).verdicts[0])
+    }
+
+    wait(5s)
+    expect tab.value("Reason") == "Taped"
+    before = states(game)
+    tab.click("{verdict.label} it")
+    if rival_rulings > 0 {
+      expect states(game) == before
+      expect tab.has_text(css("dialog"), "This claim is now {before[0].status.name}.")
+    } else {
+      expect states(game)[0].status == verdict.status and states(game)[1..] == before[1..]
+      expect game.shown(find).ruling == ShownRuling { judge: "jo", reason: "Taped" }
+      expect tab.count(css("dialog")) == 0
+    }
+  })
+}
+
+test "the question before a withdrawal outlasts its row in the table" {
+  play(() => {
+    game = new_game()
+    find = game.enter(game.fox, game.leaf, 12)
+    tab = game.fox.open_tab("/hunts/{game.hunt.id}/claims")
+    tab.type("Rows per page", "10")
+    tab.click("Withdraw #1")
+    for _ in 0..10 { add_leaf(game, :rejected) }
+    wait(5s)
+    tab.click("Withdraw it")
+    expect game.shown(find).withdrawn_by == "ann"
+  })
+}
+
+test "the question before a removal stays, even if that person goes or comes back" {
+  play(() => {
+    game = new_game()
+    hunt = copy game.hunt
+    tab = hunt.host.open_tab("/hunts/{hunt.id}/teams")
+    if each(false, true) {
+      tab.click("Manage ann")
+      tab.click("Remove from the hunt")
+      game.fox.send(Server.roster.leave(hunt.id))
+    } else {
+      game.fox.send(Server.roster.leave(hunt.id))
+      wait(5s)
+      tab.click("Remove ann from the hunt")
+      _ = game.fox.send(Server.invitations.accept(hunt.overview().code))
+    }
+
+    wait(5s)
+    tab.click("Remove them")
+    expect hunt.host.send(Server.roster.list(hunt.id)).removed.map(it => copy it.name) == ["ann"]
+  })
+}
