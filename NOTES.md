@@ -50,6 +50,7 @@ Secrets
 - A team may have three claims waiting for an item, each with a different measurement, and may enter 300 in a hunt.
 - A claim needn't beat the holder. If it's accepted, it stands in line.
 - A judge who plays may rule on a rival's claim, even where that hands the item to their own team, since in a small hunt every judge plays. Everyone in the hunt sees who gave a claim's latest ruling, and why.
+- A judge's reason form stays open, with its text, whatever happens to other claims, and rules on the claim that it was opened for. If that claim has changed meanwhile, nothing is saved, and the judge is told why. The questions before a withdrawal and a removal stay open too.
 - A ruling can be taken back. A rejected or struck claim that's reinstated keeps its first place in line for ties.
 - A team doesn't overturn its own lead, so only a rival's waiting claim marks one.
 - Teams with the same total share a place.

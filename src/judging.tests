@@ -126,6 +126,21 @@ test "a judge works through the queue, and then takes back two rulings" with tes
   })
 }
 
+test "a judge's own rulings never stop their next one" with test_tabs {
+  play(() => {
+    game = new_game()
+    find = game.enter(game.fox, game.leaf, 12)
+    screen: Text = each("judge", "claims", "items/{game.leaf}")
+    tab = game.hunt.host.open_tab("/hunts/{game.hunt.id}/{screen}")
+    for verdict in [Verdict.reject, :reinstate, :strike, :reinstate, :strike, :reinstate] {
+      wait(1s)
+      tab.click("{verdict.label} #1")
+      if verdict is not :reinstate { tab.click("{verdict.label} it") }
+      expect game.shown(find).state.status == verdict.status
+    }
+  })
+}
+
 test "a judge who plays sees why they can't rule, and a player has no desk" with test_tabs {
   play(() => {
     game = new_game()

@@ -5,7 +5,7 @@ import widgets/relative_time { RelativeTime }
 import ../../src/finds
 import ../../src/hunts
 import ../../src/shown_finds { ShownFind }
-import ./find_buttons { FindButtons }
+import ./find_buttons { DecisionDialog, FindButtons, PendingDecision }
 import ./find_parts { RuledBy, StatusBadge, WithdrawnBy }
 import ./hunt_layout { HuntLayout }
 import ./team_parts { TeamName }
@@ -52,6 +52,7 @@ view ClaimsScreen(hunt_id: Text) at "/hunts/{hunt_id}/claims" in HuntLayout {
   ]
   live rows = @listed.map(find => ClaimRow(find))
   live table = data_table.table(@rows, row => "{row.number}", @columns, default_sort: "-number")
+  var pending: PendingDecision? = none
 
   <title>"Claims · {@hunt.name}"</title>
   <div class="card stack">
@@ -59,14 +60,15 @@ view ClaimsScreen(hunt_id: Text) at "/hunts/{hunt_id}/claims" in HuntLayout {
     <DataTable table={@table} label="Claims" empty="Nobody has entered a claim yet.">
       view cell(row, field) {
         if @by_number.get(row.number) is some(find) {
-          <Cell hunt_id={hunt_id} find={find} field={field}/>
+          <Cell hunt_id={hunt_id} find={find} field={field} pending={edit @pending}/>
         }
       }
     </DataTable>
   </div>
+  <DecisionDialog hunt_id={hunt_id} pending={edit @pending}/>
 }
 
-view Cell(hunt_id: Text, find: ShownFind, field: Text) {
+view Cell(hunt_id: Text, find: ShownFind, field: Text, edit pending: PendingDecision?) {
   <div class="grow">
     match field {
       "item" => {
@@ -84,7 +86,7 @@ view Cell(hunt_id: Text, find: ShownFind, field: Text) {
         "#{find.number} by {find.author}"
         <small><RelativeTime at={find.entered} is_past={true}/></small>
       }
-      else => <FindButtons hunt_id={hunt_id} find={find}/>
+      else => <FindButtons hunt_id={hunt_id} find={find} pending={edit @pending}/>
     }
   </div>
 }

@@ -1,37 +1,28 @@
 // The buttons with which a judge rules on a claim, or its team withdraws it.
-import calls
+import calls { Seen }
 import icons { Icon }
-import widgets/dialog { Dialog }
+import widgets/dialog { AlertDialog, Dialog }
 import widgets/toasts
 import ../../share/terms { Verdict }
 import ../../src/finds
 import ../../src/judging { Reason }
-import ../../src/shown_finds { ShownFind }
+import ../../src/shown_finds { FindState, ShownFind }
 import ./layout { Field }
 
-pub view FindButtons(hunt_id: Text, find: ShownFind) {
-  live decision = calls.deciding_on(find.state)
-  var explaining: Verdict? = none
+// A decision that's waiting in a dialog. `find` is as it was when the button was pressed.
+pub type PendingDecision = ruling(find: ShownFind, verdict: Verdict) | withdrawal(find: ShownFind)
 
-  fn rule(verdict: Verdict, reason: Reason) {
-    await Server.judging.rule(hunt_id, @decision.seen, verdict, reason)
-    toasts.show("Claim #{find.number} is {verdict.status.name}.")
-    @explaining = none
-  }
+// Other people's changes can take these buttons' row away, along with any dialog that it has drawn
+// or asked for. So the screen keeps `pending`, and draws a DecisionDialog for it.
+pub view FindButtons(hunt_id: Text, find: ShownFind, edit pending: PendingDecision?) {
+  live decision = calls.deciding_on(find.state)
 
   // A team is owed a reason for bad news.
   fn choose(verdict: Verdict) {
-    if verdict.status is :accepted { await rule(verdict, "") } else { @explaining = verdict }
-  }
-
-  fn withdraw() {
-    detail = "If you enter it again, it will count as a later claim."
-    if await dialog.confirm(
-      "Withdraw claim #{find.number}?",
-      detail: detail,
-      accept: "Withdraw it",
-    ) {
-      await Server.finds.withdraw(hunt_id, @decision.seen)
+    if verdict.status is :accepted {
+      await rule(hunt_id, @decision.seen, verdict, "")
+    } else {
+      @pending = :ruling(find, verdict)
     }
   }
 
@@ -47,21 +38,37 @@ pub view FindButtons(hunt_id: Text, find: ShownFind) {
       </button>
     }
     if find.may_withdraw {
-      <button aria-label="Withdraw #{find.number}" on.click={await withdraw()}>"Withdraw"</button>
+      <button aria-label="Withdraw #{find.number}" on.click={@pending = :withdrawal(find)}>
+        "Withdraw"
+      </button>
     }
   </div>
-  if @explaining is some(verdict) {
-    <ReasonDialog
+}
+
+fn rule(hunt_id: Text, seen: Seen<FindState>, verdict: Verdict, reason: Reason) {
+  await Server.judging.rule(hunt_id, seen, verdict, reason)
+  toasts.show("Claim #{seen.value.number} is {verdict.status.name}.")
+}
+
+pub view DecisionDialog(hunt_id: Text, edit pending: PendingDecision?) {
+  decision = @pending else return
+
+  match decision {
+    :ruling(find, verdict) => <ReasonDialog
+      hunt_id={hunt_id}
       find={find}
       verdict={verdict}
-      on.give={await rule(verdict, value)}
-      on.close={@explaining = none}
+      on.close={@pending = none}
     />
+    :withdrawal(find) => <WithdrawDialog hunt_id={hunt_id} find={find} on.close={@pending = none}/>
   }
 }
 
-view ReasonDialog(find: ShownFind, verdict: Verdict, on.give: Reason, on.close) {
-  fn give(reason: Reason) { await on.give(reason) }
+view ReasonDialog(hunt_id: Text, find: ShownFind, verdict: Verdict, on.close) {
+  fn give(reason: Reason) {
+    await rule(hunt_id, Seen.of(find.state), verdict, reason)
+    on.close()
+  }
 
   <Dialog aria-label="{verdict.label} this claim" on.close={on.close()}>
     <form on.submit={await give(form)}>
@@ -79,4 +86,22 @@ view ReasonDialog(find: ShownFind, verdict: Verdict, on.give: Reason, on.close) 
       </footer>
     </form>
   </Dialog>
+}
+
+view WithdrawDialog(hunt_id: Text, find: ShownFind, on.close) {
+  <AlertDialog aria-label="Withdraw this claim" on.close={on.close()}>
+    <form
+      on.submit={
+        await Server.finds.withdraw(hunt_id, Seen.of(find.state))
+        on.close()
+      }
+    >
+      <h2>"Withdraw claim #{find.number}?"</h2>
+      <p>"If you enter it again, it will count as a later claim."</p>
+      <footer>
+        <button class="primary">"Withdraw it"</button>
+        <button type="button" autofocus on.click={on.close()}>"Cancel"</button>
+      </footer>
+    </form>
+  </AlertDialog>
 }

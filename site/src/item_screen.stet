@@ -4,7 +4,7 @@ import ../../src/board
 import ../../src/hunts
 import ../../src/shown_finds { ShownFind }
 import ./claim_dialog { ClaimButton }
-import ./find_buttons { FindButtons }
+import ./find_buttons { DecisionDialog, FindButtons, PendingDecision }
 import ./find_parts { EnteredBy, RuledBy, StatusBadge, WithdrawnBy }
 import ./hunt_layout { HuntLayout }
 import ./tape { Tape }
@@ -15,6 +15,7 @@ view ItemScreen(hunt_id: Text, item_id: Text) at "/hunts/{hunt_id}/items/{item_i
   live hunt = await Server.hunts.overview(hunt_id)
   live ladder = await Server.board.ladder(hunt_id, item_id)
   live item = @ladder.item
+  var pending: PendingDecision? = none
 
   <title>"{@item.details.name} · {@hunt.name}"</title>
   <a class="row back" href="/hunts/{hunt_id}"><Icon name={icons.arrow_left}/>"Back to the board"</a>
@@ -31,7 +32,7 @@ view ItemScreen(hunt_id: Text, item_id: Text) at "/hunts/{hunt_id}/items/{item_i
     <Tape finds={@ladder.in_play}/>
     <ol class="list in-play">
       for find in @ladder.in_play {
-        <Rung hunt_id={hunt_id} find={find}>
+        <Rung hunt_id={hunt_id} find={find} pending={edit @pending}>
           if find.number == @item.holder?.number {
             <span class="badge holds"><Icon name={icons.crown}/>"Holds it"</span>
           } else if @item.challengers.any(it => it.number == find.number) {
@@ -48,15 +49,18 @@ view ItemScreen(hunt_id: Text, item_id: Text) at "/hunts/{hunt_id}/items/{item_i
       <h2>"Out of the running"</h2>
       <ul class="list">
         for find in @ladder.out {
-          <Rung hunt_id={hunt_id} find={find}><StatusBadge status={find.state.status}/></Rung>
+          <Rung hunt_id={hunt_id} find={find} pending={edit @pending}>
+            <StatusBadge status={find.state.status}/>
+          </Rung>
         }
       </ul>
     </div>
   }
+  <DecisionDialog hunt_id={hunt_id} pending={edit @pending}/>
 }
 
 // `children` is its badge.
-view Rung(hunt_id: Text, find: ShownFind, children: view()) {
+view Rung(hunt_id: Text, find: ShownFind, edit pending: PendingDecision?, children: view()) {
   <li>
     <div class="result">
       <span class="figure">{find.measurement}</span>
@@ -69,6 +73,6 @@ view Rung(hunt_id: Text, find: ShownFind, children: view()) {
       <RuledBy find={find}/>
       <WithdrawnBy find={find}/>
     </div>
-    <FindButtons hunt_id={hunt_id} find={find}/>
+    <FindButtons hunt_id={hunt_id} find={find} pending={edit @pending}/>
   </li>
 }

@@ -3,7 +3,7 @@ import text_search
 import ../../src/hunts
 import ../../src/judging { WaitingFind }
 import ../../src/shown_finds { ShownFind }
-import ./find_buttons { FindButtons }
+import ./find_buttons { DecisionDialog, FindButtons, PendingDecision }
 import ./find_parts { EnteredBy, RuledBy }
 import ./hunt_layout { HuntLayout }
 import ./team_parts { MascotIcon, TeamName }
@@ -11,6 +11,7 @@ import ./team_parts { MascotIcon, TeamName }
 view JudgeScreen(hunt_id: Text) at "/hunts/{hunt_id}/judge" in HuntLayout {
   live hunt = await Server.hunts.overview(hunt_id)
   live desk = await Server.judging.desk(hunt_id)
+  var pending: PendingDecision? = none
   var search = ""
   live matching = @desk.waiting.filter(it => is_match(it.find, @search))
 
@@ -36,24 +37,27 @@ view JudgeScreen(hunt_id: Text) at "/hunts/{hunt_id}/judge" in HuntLayout {
   }
   <ul class="tiles queue">
     for waiting in @matching key waiting.find.number {
-      <WaitingTile hunt_id={hunt_id} waiting={waiting}/>
+      <WaitingTile hunt_id={hunt_id} waiting={waiting} pending={edit @pending}/>
     }
   </ul>
   if not @desk.ruled.is_empty() {
     <section>
       <h2>"Latest rulings"</h2>
       <ul class="list">
-        for find in @desk.ruled { <RuledRow hunt_id={hunt_id} find={find}/> }
+        for find in @desk.ruled {
+          <RuledRow hunt_id={hunt_id} find={find} pending={edit @pending}/>
+        }
       </ul>
     </section>
   }
+  <DecisionDialog hunt_id={hunt_id} pending={edit @pending}/>
 }
 
 fn is_match(find: ShownFind, search: Str) -> Bool {
   text_search.contains("#{find.number} {find.team.name} {find.item}", search.trim())
 }
 
-view WaitingTile(hunt_id: Text, waiting: WaitingFind) {
+view WaitingTile(hunt_id: Text, waiting: WaitingFind, edit pending: PendingDecision?) {
   live find = waiting.find
 
   <li class="card stack team-colored" style.--hue={@find.team.mascot.hue}>
@@ -68,7 +72,7 @@ view WaitingTile(hunt_id: Text, waiting: WaitingFind) {
     <div class="grow">{@find.description}<EnteredBy find={@find}/></div>
     <p class="callout" class.urgent={waiting.is_challenger}>{consequence(waiting)}</p>
     if waiting.refusal is some(reason) { <p class="muted">{reason}</p> }
-    <FindButtons hunt_id={hunt_id} find={@find}/>
+    <FindButtons hunt_id={hunt_id} find={@find} pending={edit @pending}/>
   </li>
 }
 
@@ -82,13 +86,13 @@ fn consequence(waiting: WaitingFind) -> Text {
   "The lead would stay with {holder.team.name} (now {holder.measurement})."
 }
 
-view RuledRow(hunt_id: Text, find: ShownFind) {
+view RuledRow(hunt_id: Text, find: ShownFind, edit pending: PendingDecision?) {
   <li>
     <MascotIcon mascot={find.team.mascot}/>
     <div class="grow">
       "#{find.number} {find.item}: {find.measurement} from {find.team.name}"
       <RuledBy find={find}/>
     </div>
-    <FindButtons hunt_id={hunt_id} find={find}/>
+    <FindButtons hunt_id={hunt_id} find={find} pending={edit @pending}/>
   </li>
 }

@@ -2,14 +2,19 @@
 import avatar { Avatar }
 import icons { Icon }
 import router
-import widgets/dialog
+import widgets/dialog { AlertDialog }
 import widgets/menus { Menu, MenuItem }
 import ../../src/hunts { Overview }
 import ../../src/roster { Roster, RosterPerson }
 import ../../src/teams
 
 // The people on one team, or on none.
-pub view PeopleList(hunt: Overview, everyone: Roster, team_id: Text?) {
+pub view PeopleList(
+  hunt: Overview,
+  everyone: Roster,
+  team_id: Text?,
+  edit removing: RosterPerson?,
+) {
   live people = everyone.people.filter(person => person.team_id == team_id)
 
   if @people.is_empty() { <p class="muted">"Nobody is on this team."</p> }
@@ -24,26 +29,38 @@ pub view PeopleList(hunt: Overview, everyone: Roster, team_id: Text?) {
         if person.is_host { <span class="badge">"Host"</span> }
         if person.is_judge { <span class="badge primary">"Judge"</span> }
         if hunt.is_host {
-          <PersonMenu hunt={hunt} everyone={everyone} person={person}/>
+          <PersonMenu
+            hunt={hunt}
+            everyone={everyone}
+            person={person}
+            on.remove={@removing = person}
+          />
         }
       </li>
     }
   </ul>
 }
 
-fn remove(hunt_id: Text, person: RosterPerson) {
-  detail = "Their claims stay. They can't come back unless you let them."
-  if await dialog.confirm(
-    "Remove {person.name}?",
-    detail: detail,
-    accept: "Remove them",
-    is_destructive: true,
-  ) {
-    await Server.roster.remove(hunt_id, person.id)
-  }
+// The screen draws this, since someone's row moves if they change teams, go or come back.
+pub view RemoveDialog(hunt_id: Text, person: RosterPerson, on.close) {
+  <AlertDialog aria-label="Remove this person" on.close={on.close()}>
+    <form
+      on.submit={
+        await Server.roster.remove(hunt_id, person.id)
+        on.close()
+      }
+    >
+      <h2>"Remove {person.name}?"</h2>
+      <p>"Their claims stay. They can't come back unless you let them."</p>
+      <footer>
+        <button class="danger">"Remove them"</button>
+        <button type="button" autofocus on.click={on.close()}>"Cancel"</button>
+      </footer>
+    </form>
+  </AlertDialog>
 }
 
-view PersonMenu(hunt: Overview, everyone: Roster, person: RosterPerson) {
+view PersonMenu(hunt: Overview, everyone: Roster, person: RosterPerson, on.remove) {
   <Menu class="ghost icon" aria-label="Manage {person.name}">
     view label() { <Icon name={icons.ellipsis}/> }
     <MenuItem on.click={await Server.roster.set_judge(hunt.id, person.id, not person.is_judge)}>
@@ -62,12 +79,12 @@ view PersonMenu(hunt: Overview, everyone: Roster, person: RosterPerson) {
       }
     }
     if not person.is_host {
-      <MenuItem on.click={await remove(hunt.id, person)}>"Remove from the hunt"</MenuItem>
+      <MenuItem on.click={on.remove()}>"Remove from the hunt"</MenuItem>
     }
   </Menu>
 }
 
-pub view LeftList(hunt_id: Text, everyone: Roster) {
+pub view LeftList(everyone: Roster, edit removing: RosterPerson?) {
   <ul class="list">
     for person in everyone.left {
       <li>
@@ -80,7 +97,7 @@ pub view LeftList(hunt_id: Text, everyone: Roster) {
         <button
           class="small"
           aria-label="Remove {person.name} from the hunt"
-          on.click={await remove(hunt_id, person)}
+          on.click={@removing = person}
         >
           "Remove"
         </button>

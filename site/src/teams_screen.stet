@@ -3,10 +3,10 @@ import icons { Icon }
 import widgets/dialog
 import ../../share/mascots { Mascot }
 import ../../src/hunts { Overview }
-import ../../src/roster { Roster, RosterTeam }
+import ../../src/roster { Roster, RosterPerson, RosterTeam }
 import ../../src/teams
 import ./hunt_layout { HuntLayout }
-import ./people_list { LeftList, PeopleList, RemovedList }
+import ./people_list { LeftList, PeopleList, RemoveDialog, RemovedList }
 import ./team_dialogs { EditTeamDialog, NewTeamDialog }
 import ./team_parts { MascotIcon }
 
@@ -17,6 +17,7 @@ view TeamsScreen(hunt_id: Text) at "/hunts/{hunt_id}/teams" in HuntLayout {
     Mascot.all.filter(it => not @everyone.teams.any(listed => listed.details.mascot == it))
   var is_adding = false
   var edited_id: Text? = none
+  var removing: RosterPerson? = none
 
   <title>"Teams · {@hunt.name}"</title>
   <div class="row">
@@ -33,19 +34,25 @@ view TeamsScreen(hunt_id: Text) at "/hunts/{hunt_id}/teams" in HuntLayout {
   if @everyone.teams.is_empty() { <p class="empty">"There are no teams yet."</p> }
   <ul class="tiles">
     for listed in @everyone.teams {
-      <TeamTile hunt={@hunt} everyone={@everyone} listed={listed} on.open={@edited_id = listed.id}/>
+      <TeamTile
+        hunt={@hunt}
+        everyone={@everyone}
+        listed={listed}
+        removing={edit @removing}
+        on.open={@edited_id = listed.id}
+      />
     }
     if @everyone.people.any(person => person.team_id is none) {
       <li class="card stack">
         <h3>"Not on a team"</h3>
-        <PeopleList hunt={@hunt} everyone={@everyone} team_id={none}/>
+        <PeopleList hunt={@hunt} everyone={@everyone} team_id={none} removing={edit @removing}/>
       </li>
     }
     if not @everyone.left.is_empty() {
       <li class="card stack">
         <h3>"Away"</h3>
         <p class="muted">"They can come back with the code."</p>
-        <LeftList hunt_id={hunt_id} everyone={@everyone}/>
+        <LeftList everyone={@everyone} removing={edit @removing}/>
       </li>
     }
     if not @everyone.removed.is_empty() {
@@ -71,9 +78,18 @@ view TeamsScreen(hunt_id: Text) at "/hunts/{hunt_id}/teams" in HuntLayout {
       on.close={@edited_id = none}
     />
   }
+  if @removing is some(person) {
+    <RemoveDialog hunt_id={hunt_id} person={person} on.close={@removing = none}/>
+  }
 }
 
-view TeamTile(hunt: Overview, everyone: Roster, listed: RosterTeam, on.open) {
+view TeamTile(
+  hunt: Overview,
+  everyone: Roster,
+  listed: RosterTeam,
+  edit removing: RosterPerson?,
+  on.open,
+) {
   live name = listed.details.name
 
   fn join() {
@@ -107,6 +123,6 @@ view TeamTile(hunt: Overview, everyone: Roster, listed: RosterTeam, on.open) {
         <button class="small" aria-label="Join {@name}" on.click={await join()}>"Join"</button>
       }
     </div>
-    <PeopleList hunt={hunt} everyone={everyone} team_id={listed.id}/>
+    <PeopleList hunt={hunt} everyone={everyone} team_id={listed.id} removing={edit @removing}/>
   </li>
 }
