@@ -38,3 +38,24 @@ test "a team is told when it loses or wins an item, but not of old news" with te
     expect tab.has_text(css(".toast[data-kind=success]"), "Foxes took Oldest coin from Frogs")
   })
 }
+
+test "a page that was offline tells what its team lost and won meanwhile" with test_tabs {
+  play(() => {
+    game = new_game()
+    game.rule(game.enter(game.fox, game.leaf, 30), :accept)
+    tab = game.fox.open_tab("/hunts/{game.hunt.id}/teams")
+    tab.set_network(:offline)
+    game.rule(game.enter(game.frog, game.leaf, 34), :accept)
+    game.rule(game.enter(game.fox, game.coin, 1974), :accept)
+    for _ in 0..20 { game.rule(game.enter(game.frog, game.leaf, 99), :reject) }
+    wait(each(1s, 10m))
+    tab.set_network(:ok)
+    wait(3s)
+    expect tab.has_text(css(".toast[data-kind=warning]"), "Frogs took Longest leaf from Foxes")
+    expect tab.has_text(css(".toast[data-kind=success]"), "Foxes took Oldest coin")
+
+    fresh = game.fox.open_tab("/hunts/{game.hunt.id}/teams")
+    wait(3s)
+    expect fresh.count(css(".toast")) == 0
+  })
+}
