@@ -1,7 +1,11 @@
+import random { Rng }
 import test_tabs { css }
 import server/scenarios { wait }
+import ../share/figures { Figure }
+import ./board
+import ./items { ItemDetails }
 import ./main { play }
-import ./scenes { new_game }
+import ./scenes { Game, new_game }
 
 with scenarios
 
@@ -58,4 +62,69 @@ test "a page that was offline tells what its team lost and won meanwhile" with t
     wait(3s)
     expect fresh.count(css(".toast")) == 0
   })
+}
+
+// There are more items than the page shows toasts at once.
+type ItemIndex = Int where 0 <= it < 6
+type Turn = foxes_take | frogs_take | holder_struck | claim_rejected
+
+// A test's own lists are mostly too short to push a ruling out of the headlines.
+fn draw_turns(edit rng: Rng, most: Size) -> List<(ItemIndex, Turn)> {
+  List.filled_by(rng.below(most + 1), _ => (ItemIndex(rng.below(6)), Turn.all[rng.below(4)]))
+}
+
+fn held_by_foxes(game: Game) -> List<Bool> {
+  game.fox.send(Server.board.show(game.hunt.id)).items.map(it => it.holder?.team.name == "Foxes")
+}
+
+fn take_turn(game: Game, at: ItemIndex, turn: Turn) {
+  item = copy game.fox.send(Server.board.show(game.hunt.id)).items[at]
+  step: Figure = if item.details.direction is :high { 1 } else { -1 }
+  better = Figure((item.holder?.figure else 0) + step)
+  match turn {
+    :foxes_take => game.rule(game.enter(game.fox, item.id, better), :accept)
+    :frogs_take => game.rule(game.enter(game.frog, item.id, better), :accept)
+    :holder_struck => if item.holder is some(find) { game.rule(find.state, :strike) }
+    :claim_rejected => game.rule(game.enter(game.frog, item.id, better), :reject)
+  }
+}
+
+// The board says which items the foxes won or lost, and the notices have to agree.
+fn check_notices(before_opening: [(ItemIndex, Turn)], while_offline: [(ItemIndex, Turn)]) {
+  play(() => {
+    game = new_game()
+    for n in 2..6 { _ = game.hunt.add_item(ItemDetails { name: "Item {n}" }) }
+    for (at, turn) in before_opening { take_turn(game, at, turn) }
+    tab = game.fox.open_tab("/hunts/{game.hunt.id}/teams")
+    tab.set_network(:offline)
+    var changed = Set<Int>()
+    for (at, turn) in while_offline {
+      was_held = held_by_foxes(game)[at]
+      take_turn(game, at, turn)
+      if held_by_foxes(game)[at] != was_held { _ = changed.add(at) }
+    }
+
+    wait(3s)
+    tab.set_network(:ok)
+    wait(3s)
+    (notices, wins) = (tab.texts(css(".toast")), tab.texts(css(".toast[data-kind=success]")))
+    for at, item in game.fox.send(Server.items.list(game.hunt.id)) {
+      // The newest notice comes first.
+      last_word = notices.first_where(notice => notice.contains(item.details.name))
+      expect (last_word is not none) == changed.has(at)
+      if last_word is some(notice) { expect wins.has(notice) == held_by_foxes(game)[at] }
+    }
+  })
+}
+
+test "a page that reconnects tells of just the items that were won or lost, and rightly" (seed: u32)
+    with test_tabs {
+  set_time_limit(3m)
+  var rng = random.new(seed)
+  before_opening = draw_turns(edit rng, 10)
+  check_notices(before_opening, draw_turns(edit rng, 30))
+}
+
+test "no win is crowded out by the others" with test_tabs {
+  check_notices([], List.filled_by(6, at => (ItemIndex(at), Turn.foxes_take)))
 }
