@@ -54,7 +54,7 @@ Secrets
 - A ruling can be taken back. A rejected or struck claim that's reinstated keeps its first place in line for ties.
 - A team doesn't overturn its own lead, so only a rival's waiting claim marks one.
 - Teams with the same total share a place.
-- A team gets a notice when it wins or loses an item. A phone that was asleep only gets those from the last five rulings.
+- A team gets a notice when it wins or loses an item. A page that reconnects tells of each item that was won or lost meanwhile, however many rulings there were. Several wins share a notice, as do several losses. An item that went back and forth is told of once, as it ended up. A page that's newly opened gives none.
 - A withdrawn claim can't be brought back. Wherever it's shown, it says who withdrew it, by their account's present name, as a ruling does. One that was withdrawn before that was recorded shows no name.
 - A time limit is optional, and is at most two weeks. The server's clock decides when it's up, though the countdown goes by the device's. Judging goes on after that.
 - The host can change the time left, restart a hunt, or reopen its judging. They can add items until the results are final, and are trusted to reword them until then, even one that has claims.

@@ -273,6 +273,13 @@ pub fn Viewer.latest_outcomes(self, db: State, count: Size) -> List<(Int, Outcom
   db.outcomes.all().under(@hunt_id).reversed().limit(count).map(row => (row.key().1, row.value()))
 }
 
+// The latest ruling that won or lost an item for the viewer's team.
+pub fn Viewer.last_lead_change(self, db: State, item_id: Str) -> (Int, Outcome)? {
+  team_id = try @participant.team_id
+  changes = db.outcomes.all_with_key(it => it.won_or_lost, (item_id, team_id))
+  changes.reversed().limit(1).map(row => (row.key().1, row.value())).first()
+}
+
 pub fn Viewer.entering_refusal(self, now: Moment) -> Str? {
   match @hunt.timing.stage_at(now) {
     :planning => "The hunt hasn't started."

@@ -8,17 +8,7 @@ import ./state { Outcome, State }
 
 const headlines_shown = 5
 
-// What a ruling did to the viewer's team.
-pub type Effect = won | lost | neither
-
-pub data Headline {
-  key number: Int,
-  text: Text,
-  mascot: Mascot,
-  judge: Text,
-  at: Moment,
-  effect: Effect,
-}
+pub data Headline { key number: Int, text: Text, mascot: Mascot, judge: Text, at: Moment }
 
 // The newest comes first.
 export query latest(user: User, db: State, hunt_id: Text) -> List<Headline> {
@@ -29,15 +19,30 @@ export query latest(user: User, db: State, hunt_id: Text) -> List<Headline> {
     mascot: viewer.team(db, viewer.find(db, outcome.item_id, outcome.find_number).team_id).mascot,
     judge: account.name_of(db, outcome.judge_id),
     at: outcome.at,
-    effect: effect_on(viewer, outcome),
   })
 }
 
-fn effect_on(viewer: Viewer, outcome: Outcome) -> Effect {
-  if outcome.held_by == outcome.was_held_by { return :neither }
-  if outcome.held_by is some(team_id) and viewer.is_on(team_id) { return :won }
-  if outcome.was_held_by is some(team_id) and viewer.is_on(team_id) { return :lost }
-  :neither
+// A ruling that won or lost an item for the viewer's team. It's numbered as its headline is.
+pub data LeadChange { number: Int, item: Text, is_win: Bool, text: Text }
+
+// `changes` has just the latest for each item, however long ago that was, so it doesn't grow with
+// the rulings. `newest` is the number of the hunt's latest ruling, or 0.
+pub data TeamNews { newest: Int, changes: List<LeadChange> }
+
+export query for_team(user: User, db: State, hunt_id: Text) -> TeamNews {
+  viewer = access.viewer(db, user, hunt_id)
+  if not viewer.has_started() { return TeamNews { newest: 0, changes: [] } }
+  changes = viewer.items(db).filter_map(((item_id, item)) => {
+    (number, outcome) = try viewer.last_lead_change(db, item_id)
+    some(LeadChange {
+      number,
+      item: item.details.name,
+      is_win: outcome.held_by is some(team_id) and viewer.is_on(team_id),
+      text: describe(db, viewer, outcome),
+    })
+  })
+
+  TeamNews { newest: viewer.latest_outcomes(db, 1).first()?.0 else 0, changes }
 }
 
 fn describe(db: State, viewer: Viewer, outcome: Outcome) -> Text {

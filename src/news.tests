@@ -128,3 +128,21 @@ test "a page that reconnects tells of just the items that were won or lost, and 
 test "no win is crowded out by the others" with test_tabs {
   check_notices([], List.filled_by(6, at => (ItemIndex(at), Turn.foxes_take)))
 }
+
+test "several wins share a notice, and a new team's old news isn't told" with test_tabs {
+  play(() => {
+    game = new_game()
+    (hunt, teams) = (copy game.hunt, "/hunts/{game.hunt.id}/teams")
+    (anns, bos) = (game.fox.open_tab(teams), game.frog.open_tab(teams))
+    anns.hide()
+    game.rule(game.enter(game.fox, game.leaf, 30), :accept)
+    game.rule(game.enter(game.fox, game.coin, 1974), :accept)
+    wait(1m)
+    hunt.host.send(hunt.assigning(game.frog, hunt.team_of(game.fox)))
+    game.rule(game.enter(game.fox, game.leaf, 99), :reject)
+    anns.show()
+    wait(3s)
+    expect anns.texts(css(".toast")) == ["Foxes won Longest leaf and Oldest coin. ×"]
+    expect bos.count(css(".toast")) == 0
+  })
+}

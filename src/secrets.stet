@@ -25,6 +25,7 @@ pub type Query =
   | finds
   | desk
   | news
+  | team_news
 
 type Reply =
   | overview(hunts.Overview)
@@ -36,6 +37,7 @@ type Reply =
   | finds(List<ShownFind>)
   | desk(judging.Desk)
   | news(List<news.Headline>)
+  | team_news(news.TeamNews)
   | refused(CallError)
   | failed(error.Error)
 
@@ -50,6 +52,7 @@ fn reply_to(query: Query, user: User, db: State, now: Now, hunt_id: Text) -> Rep
     :finds => :finds(finds.list(user, db, hunt_id))
     :desk => :desk(judging.desk(user, db, hunt_id))
     :news => :news(news.latest(user, db, hunt_id))
+    :team_news => :team_news(news.for_team(user, db, hunt_id))
   } catch refusal {
     match refusal {
       CallError(e) => :refused(e)

@@ -131,6 +131,17 @@ pub data Outcome {
   held_by: Text?,
 }
 
+// `won_or_lost` finds the rulings that gave an item to a team or took it away, by item and team.
+pub data OutcomeIndexes { won_or_lost: store.Index<(Text, Text)> }
+
+pub OutcomeIndexes is store.Indexes<(Text, Int), Outcome> {
+  fn add_keys(edit self, _key: (Text, Int), outcome: Outcome) {
+    if outcome.held_by == outcome.was_held_by { return }
+    if outcome.held_by is some(team_id) { @won_or_lost.add((outcome.item_id, team_id)) }
+    if outcome.was_held_by is some(team_id) { @won_or_lost.add((outcome.item_id, team_id)) }
+  }
+}
+
 // How many changes that add rows an account has made on one day, in UTC.
 pub data Additions { day: time.Date, count: Int }
 
@@ -153,8 +164,11 @@ pub type State {
   pub items: store.Table<(Text, Text), Private<Item>> = store.Table(),  // by hunt and id
   pub item_orders: store.Table<Text, List<Text>> = store.Table(),       // the items' ids, by hunt
   pub finds: store.Table<FindKey, Private<Find>, store.InMemory, FindIndexes> = store.Table(),
-  pub outcomes: store.Table<(Text, Int), Outcome> = store.Table(),  // by hunt, in order
-  pub additions: store.Table<Text, Additions> = store.Table(),      // the latest, by user id
+
+  // By hunt, in order.
+  pub outcomes: store.Table<(Text, Int), Outcome, store.InMemory, OutcomeIndexes> = store.Table(),
+
+  pub additions: store.Table<Text, Additions> = store.Table(),  // the latest, by user id
 }
 
 pub State is store.Tables

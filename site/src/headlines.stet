@@ -1,7 +1,9 @@
 // The latest rulings, as news.
+import locale
 import widgets/relative_time { RelativeTime }
 import widgets/toasts
-import ../../src/news { Headline }
+import ../../src/news { Headline, LeadChange, TeamNews }
+import ../../src/teams { TeamTag }
 import ./team_parts { MascotIcon }
 
 pub view Headlines(headlines: List<Headline>) {
@@ -25,22 +27,28 @@ pub view Headlines(headlines: List<Headline>) {
 }
 
 // Tells a team, on whichever screen they have open, that they've won or lost an item.
-pub view LeadAlerts(headlines: List<Headline>) {
-  live newest = headlines.first()?.number else 0
-  var announced = headlines.first()?.number else 0
+pub view LeadAlerts(team_news: TeamNews, team: TeamTag?) {
+  live newest = team_news.newest
+  var announced = team_news.newest
 
   task announce {
     restart on @newest
 
-    for headline in reverse headlines {
-      if headline.number <= @announced { continue }
-      match headline.effect {
-        :won => toasts.show(headline.text, kind: :success, duration: 8s)
-        :lost => toasts.show(headline.text, kind: :warning, duration: 8s)
-        :neither => {}
-      }
-    }
-
+    fresh = team_news.changes.filter(change => change.number > @announced)
     @announced = @newest
+    name = team?.name else return
+    tell("{name} lost", fresh.filter(change => not change.is_win), :warning)
+    tell("{name} won", fresh.filter(change => change.is_win), :success)
   }
+}
+
+// Changes that come together share a notice, since a fourth toast would replace the first.
+fn tell(opening: Str, changes: [LeadChange], kind: toasts.Kind) {
+  text: Text = match changes {
+    [] => return
+    [change] => change.text
+    else => "{opening} {locale.list(changes.map(change => copy change.item))}."
+  }
+
+  toasts.show(text, kind: kind, duration: 8s)
 }

@@ -11,13 +11,13 @@ import ./layout { AccountMenu, Brand, Layout }
 pub view HuntLayout(hunt_id: Text, children: view()) at "/hunts/{hunt_id}" in Layout {
   live name = await Server.account.my_name()
   live hunt = await Server.hunts.overview(hunt_id)
-  live latest = await Server.news.latest(hunt_id)
+  live team_news = await Server.news.for_team(hunt_id)
 
   // Leads change hands while people watch.
   task live { await Server.follow_changes() }
 
   <title>{@hunt.name}</title>
-  <LeadAlerts headlines={@latest} key={hunt_id}/>
+  <LeadAlerts team_news={@team_news} team={@hunt.team} key={hunt_id}/>
   <div class="shell">
     <header>
       <Brand/>
