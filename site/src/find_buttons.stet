@@ -66,6 +66,7 @@ pub view DecisionDialog(hunt_id: Text, edit pending: PendingDecision?) {
 
 view ReasonDialog(hunt_id: Text, find: ShownFind, verdict: Verdict, on.close) {
   fn give(reason: Reason) {
+    // allow(unchecked-edit): `find` was copied at the press, so no refresh changes it.
     await rule(hunt_id, Seen.of(find.state), verdict, reason)
     on.close()
   }
@@ -92,6 +93,7 @@ view WithdrawDialog(hunt_id: Text, find: ShownFind, on.close) {
   <AlertDialog aria-label="Withdraw this claim" on.close={on.close()}>
     <form
       on.submit={
+        // allow(unchecked-edit): `find` was copied at the press, so no refresh changes it.
         await Server.finds.withdraw(hunt_id, Seen.of(find.state))
         on.close()
       }
