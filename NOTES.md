@@ -46,7 +46,7 @@ Secrets
 ## Other rules
 - A hunt has up to 60 items, each worth 1 to 100 points, and up to 16 teams. No two items share a name, and no two teams share a name or a mascot. Case, extra spaces and invisible characters don't make a name different.
 - An account may add 10,000 things in a day (UTC), counting each hunt that it hosts or joins, and each team, item, claim and ruling.
-- A measurement has up to three decimals, may be zero or negative, and is under a billion either way. A phone shows its number pad for it, and it can be made negative without a minus key.
+- A measurement has up to three decimals, may be zero or negative, and is under a billion either way. A phone shows its number pad for it, and ticking "Below zero" makes it negative, whether or not a minus was typed.
 - A team may have three claims waiting for an item, each with a different measurement, and may enter 300 in a hunt.
 - A claim needn't beat the holder. If it's accepted, it stands in line.
 - A judge who plays may rule on a rival's claim, even where that hands the item to their own team, since in a small hunt every judge plays. Everyone in the hunt sees who gave a claim's latest ruling, and why.

@@ -8,7 +8,9 @@ import ./allowance
 import ./items { ListedItem }
 import ./saved
 import ./shown_finds { FindState, ShownFind }
-import ./state { Description, Find, State }
+import ./state { Find, State }
+
+pub type Description = state.Description
 
 // Ties go to the earlier find, so without this a team could enter every likely figure in advance.
 const max_waiting_for_an_item = 3

@@ -156,6 +156,39 @@ test "the form compares the figure that it will send, however that's typed" with
   })
 }
 
+test "a figure can be made negative without a minus key" with test_tabs {
+  play(() => {
+    game = new_game()
+    cold = game.hunt.add_item(ItemDetails { name: "Coldest thing", unit: "°C", direction: :low })
+    game.rule(game.enter(game.frog, cold, -2), :accept)
+    tab = game.fox.open_tab("/hunts/{game.hunt.id}")
+    (field, box) = ("Measurement (°C)", "Below zero (−)")
+    tab.click("Enter a claim for Coldest thing")
+    expect tab.attribute(field, "inputmode") == "decimal"
+    tab.type("What did you find?", "Ice")
+    tab.type(field, "3.5")
+    expect tab.has_text(css(".prospect"), "doesn't beat")
+    tab.click(box)
+    expect tab.is_visible("That beats −2 °C!")
+    tab.click("Enter the claim")
+    expect game.fox.send(Server.finds.list(game.hunt.id))[0].measurement == "−3.5 °C"
+
+    // It's the same figure if the box is ticked first, with or without a minus.
+    wait(1s)
+    tab.click("Enter a claim for Coldest thing")
+    tab.click(box)
+    tab.type("What did you find?", "More ice")
+    tab.type(field, each("3.5", "-3.5"))
+    tab.click("Enter the claim")
+    expect tab.has_text(css(".field-error"), "already has a claim waiting with that measurement")
+
+    tab.click(box)
+    tab.type(field, "3.5")
+    tab.click("Enter the claim")
+    expect game.fox.send(Server.finds.list(game.hunt.id))[0].measurement == "3.5 °C"
+  })
+}
+
 test "a find is entered once, whatever the network does" with test_tabs {
   play(() => {
     game = new_game()

@@ -5,7 +5,7 @@ import widgets/dialog { Dialog }
 import widgets/toasts
 import ../../share/figures { Figure }
 import ../../src/board { BoardItem }
-import ../../src/finds
+import ../../src/finds { Description }
 import ../../src/hunts { Overview }
 import ../../src/items { ListedItem }
 import ./layout { Field }
@@ -29,16 +29,19 @@ view ClaimDialog(hunt_id: Text, item: BoardItem, on.close) {
   live decision = calls.deciding_on(ListedItem { id: item.id, details: item.details })
   live unit = item.details.unit
   var typed: Figure? = none
+  var is_below_zero = false  // Some number pads have no minus key.
+
+  // A minus that was typed as well doesn't cancel out the box.
+  fn signed(figure: Figure) -> Figure { if @is_below_zero and figure > 0 { Figure(-figure) } else { figure } }
+
+  fn enter(description: Description, figure: Figure) {
+    find = await Server.finds.enter(hunt_id, @decision.seen, description, signed(figure))
+    toasts.show("Claim #{find.number} is in. Now show your find to a judge.", kind: :success)
+    on.close()
+  }
 
   <Dialog aria-label="Enter a claim" on.close={on.close()}>
-    <form
-      key={item.id}
-      on.submit={
-        find = await Server.finds.enter(hunt_id, @decision.seen, form)
-        toasts.show("Claim #{find.number} is in. Now show your find to a judge.", kind: :success)
-        on.close()
-      }
-    >
+    <form key={item.id} on.submit={await enter(form)}>
       <hgroup>
         <h2>{item.details.name}</h2>
         <p>{wording.scoring(item.details)}</p>
@@ -53,7 +56,8 @@ view ClaimDialog(hunt_id: Text, item: BoardItem, on.close) {
         autocomplete="off"
         value={edit @typed}
       />
-      <p class="muted prospect" role="status">{prospect(item, @typed)}</p>
+      <label><input type="checkbox" checked={edit @is_below_zero}/> "Below zero (−)"</label>
+      <p class="muted prospect" role="status">{prospect(item, @typed.map(it => signed(it)))}</p>
       <footer>
         <button class="primary">"Enter the claim"</button>
         <button type="button" on.click={on.close()}>"Cancel"</button>
