@@ -129,6 +129,19 @@ test "a find is shown with its description, who entered it and who judged it" wi
   })
 }
 
+test "an item's tile keeps its hint once it's held" with test_tabs {
+  play(() => {
+    game = new_game()
+    twig = game.hunt.add_item(ItemDetails { name: "Twig", hint: "Fallen ones only" })
+    tab = game.fox.open_tab("/hunts/{game.hunt.id}")
+    parts = css(".item-tile:last-child :is(.hint, .figure)")
+    expect tab.texts(parts) == ["Fallen ones only", "Unclaimed"]
+    game.rule(game.enter(game.frog, twig, 30), :accept)
+    wait(3s)
+    expect tab.texts(parts) == ["Fallen ones only", "30"]
+  })
+}
+
 test "the lobby gives way to the list when the host starts the clock" with test_tabs {
   play(() => {
     hunt = new_hunt()

@@ -22,7 +22,7 @@ h3 { font-size: 1.05rem }
 }
 @keyframes arrive { from { opacity: 0; translate: 0 0.5rem } }
 
-.holder .muted { font-size: 0.9rem }
+.hint, .holder .muted { font-size: 0.9rem }
 .holder .figure { font-size: 2rem }
 .caption { color: var(--muted-foreground); font-size: 0.7rem; font-weight: 700; letter-spacing: 0.08em; text-transform: uppercase }
 .caption + .figure { margin-top: -0.35rem }

@@ -21,13 +21,11 @@ pub view ItemTile(hunt: Overview, item: BoardItem) {
       </div>
       <span class="points">{item.details.points.with_noun("pt", "pts")}</span>
     </header>
+    if not item.details.hint.is_blank() { <p class="muted hint">{item.details.hint}</p> }
     if item.holder is some(holder) {
       <Holder find={holder} is_final={hunt.stage is :finished} key={holder.number}/>
     } else {
-      <div class="holder">
-        <p class="figure unclaimed">"Unclaimed"</p>
-        <p class="muted">{item.details.hint}</p>
-      </div>
+      <div class="holder"><p class="figure unclaimed">"Unclaimed"</p></div>
     }
     if item.challengers.first() is some(best) {
       <Challenge best={best} others={item.challengers.size - 1} is_at_risk={@is_at_risk}/>
