@@ -125,7 +125,7 @@ test "a find is shown with its description, who entered it and who judged it" wi
     expect tab.texts(css(".item-tile:first-child .muted")) == ["A fern"]
     expect tab.has_text(css(".headlines small"), "Judged by hana")
     tab.click("Longest leaf")
-    expect tab.texts(css(".in-play small")) == ["#1, entered by bo now", "Accepted by hana"]
+    expect tab.texts(css(".in-play small")) == ["Claim #1 by bo · now", "Accepted by hana"]
   })
 }
 

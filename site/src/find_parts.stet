@@ -7,7 +7,7 @@ pub view StatusBadge(status: Status) { <span class="badge {status.tone}">{status
 
 pub view EnteredBy(find: ShownFind) {
   <small class="muted">
-    "#{find.number}, entered by {find.author} " <RelativeTime at={find.entered} is_past={true}/>
+    "Claim #{find.number} by {find.author} · " <RelativeTime at={find.entered} is_past={true}/>
   </small>
 }
 
