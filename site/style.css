@@ -53,6 +53,11 @@ h1, h2, h3, p, .team-name { overflow-wrap: anywhere }
   .board { grid-template-rows: auto 1fr }
   .board > .tiles { grid-area: 1 / 1 / span 2 }
 }
+/* Someone who can enter claims needs the items first. */
+@media (max-width: 59.99rem) {
+  .board.playing { gap: 1rem }
+  .board.playing > :is(.standings, .headlines) { order: 1 }
+}
 .board > .tiles { grid-template-columns: repeat(auto-fill, minmax(min(14rem, 100%), 1fr)) }
 .headlines li { align-items: start; font-size: 0.9rem }
 .hunts { margin-bottom: 2rem }

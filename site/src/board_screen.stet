@@ -6,7 +6,7 @@ import ./headlines { Headlines }
 import ./hunt_layout { HuntLayout }
 import ./item_tile { ItemTile }
 import ./lobby { Lobby }
-import ./standings { Standings, Winners }
+import ./standings { OwnStanding, Standings, Winners }
 
 view BoardScreen(hunt_id: Text) at "/hunts/{hunt_id}" in HuntLayout {
   live hunt = await Server.hunts.overview(hunt_id)
@@ -23,8 +23,9 @@ view BoardScreen(hunt_id: Text) at "/hunts/{hunt_id}" in HuntLayout {
         <a class="button primary" href="/hunts/{hunt_id}/teams">"See the teams"</a>
       </div>
     }
-    <div class="with-aside board">
-      <Standings standings={@shown.standings} own_team_id={@hunt.team?.id}/>
+    <div class="with-aside board" class.playing={@hunt.may_enter}>
+      if @hunt.may_enter { <OwnStanding standings={@shown.standings} own_team_id={@hunt.team?.id}/> }
+      <Standings standings={@shown.standings} own_team_id={@hunt.team?.id} may_fold={not @hunt.may_enter}/>
       <ul class="tiles" aria-label="Things to find">
         for item in @shown.items { <ItemTile hunt={@hunt} item={item}/> }
       </ul>

@@ -1,9 +1,14 @@
 .item-tile { gap: 0.75rem; display: flex; flex-direction: column; padding: 1rem }
 .item-tile:not(.team-colored) { border: 1px dashed var(--input); background: none; box-shadow: none }
-header { display: flex; align-items: start; gap: 0.5rem }
+header { display: flex; align-items: start; gap: 0.5rem; margin: 0 }
 h3, p { margin: 0 }
 h3 { font-size: 1.05rem }
 .enter { position: relative; width: 100% }
+
+/* However tall the first tile is, its button shows above a phone's nav. */
+@media (max-width: 47.99rem) {
+  .item-tile:first-child .enter { position: sticky; bottom: 4rem }
+}
 
 .points {
   padding: 0.1rem 0.55rem;

@@ -2,11 +2,24 @@ ol { display: grid; gap: 0.15rem; margin: 0 -0.5rem; padding: 0; list-style: non
 li { display: flex; align-items: center; gap: 0.6rem; margin: 0; padding: 0.45rem 0.5rem; border-radius: var(--radius) }
 li.own { background: color-mix(in oklab, var(--team-soft) 55%, transparent) }
 .show-all { display: none }
+.standings { scroll-margin-top: 5rem }
 
 /* Where the standings are above the items, a long list would push those out of sight. */
 @media (max-width: 59.99rem) {
   .folded li:nth-child(n + 4):not(.own) { display: none }
   .show-all { display: inline-flex }
+}
+
+.own-standing {
+  display: flex;
+  align-items: center;
+  gap: 0.6rem;
+  padding: 0.45rem 0.75rem;
+  border-radius: var(--radius);
+  background: var(--team-soft);
+}
+@media (min-width: 60rem) {
+  .own-standing { display: none }
 }
 
 .place { min-width: 1ch; color: var(--muted-foreground); font-variant-numeric: tabular-nums }

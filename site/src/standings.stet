@@ -5,11 +5,11 @@ import ../../src/board { Standing }
 import ./team_parts { MascotIcon }
 import ./wording
 
-pub view Standings(standings: List<Standing>, own_team_id: Text?) {
+pub view Standings(standings: List<Standing>, own_team_id: Text?, may_fold: Bool) {
   var is_unfolded = false
-  live is_folded = standings.size > 4 and not @is_unfolded
+  live is_folded = may_fold and standings.size > 4 and not @is_unfolded
 
-  <div class="card stack standings">
+  <div class="card stack standings" id="standings">
     <h2>"Standings"</h2>
     if standings.is_empty() { <p class="muted">"There are no teams yet."</p> }
     <ol class.folded={@is_folded}>
@@ -48,6 +48,20 @@ view StandingRow(row: Standing, most_points: Int, is_own: Bool) {
     </div>
     <b class="total">"{row.points}"</b>
   </li>
+}
+
+// On a small screen, this stands in for the standings while they're below the items.
+pub view OwnStanding(standings: List<Standing>, own_team_id: Text?) {
+  row = standings.first_where(it => it.team.id == own_team_id) else return
+
+  <div class="own-standing team-colored" style.--hue={row.team.mascot.hue}>
+    <MascotIcon mascot={row.team.mascot}/>
+    <div class="grow">
+      <strong>{row.team.name}</strong>
+      <div>"Place {row.place} of {standings.size} · {wording.points(row.points)}"</div>
+    </div>
+    <a href="#standings">"Standings"</a>
+  </div>
 }
 
 pub view Winners(standings: List<Standing>) {
