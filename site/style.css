@@ -90,6 +90,9 @@ h1, h2, h3, p, .team-name { overflow-wrap: anywhere }
 .callout svg { flex: none; margin-top: 0.15rem }
 .callout.urgent, nav .count { background: var(--tape); color: var(--tape-ink) }
 
+/* A long list of wins mustn't push the losses off the screen. */
+.toast { max-height: 38dvh; overflow-y: auto; align-items: safe center }
+
 nav a:has(.count) { position: relative }
 nav .count { min-width: 1.25rem; padding-inline: 0.3rem; border-radius: 1rem; font-size: 0.75rem; font-weight: 700; text-align: center }
 @media (max-width: 47.99rem) {
