@@ -24,8 +24,14 @@ view BoardScreen(hunt_id: Text) at "/hunts/{hunt_id}" in HuntLayout {
       </div>
     }
     <div class="with-aside board" class.playing={@hunt.may_enter}>
-      if @hunt.may_enter { <OwnStanding standings={@shown.standings} own_team_id={@hunt.team?.id}/> }
-      <Standings standings={@shown.standings} own_team_id={@hunt.team?.id} may_fold={not @hunt.may_enter}/>
+      if @hunt.may_enter {
+        <OwnStanding standings={@shown.standings} own_team_id={@hunt.team?.id}/>
+      }
+      <Standings
+        standings={@shown.standings}
+        own_team_id={@hunt.team?.id}
+        may_fold={not @hunt.may_enter}
+      />
       <ul class="tiles" aria-label="Things to find">
         for item in @shown.items { <ItemTile hunt={@hunt} item={item}/> }
       </ul>

@@ -32,7 +32,9 @@ view ClaimDialog(hunt_id: Text, item: BoardItem, on.close) {
   var is_below_zero = false  // Some number pads have no minus key.
 
   // A minus that was typed as well doesn't cancel out the box.
-  fn signed(figure: Figure) -> Figure { if @is_below_zero and figure > 0 { Figure(-figure) } else { figure } }
+  fn signed(figure: Figure) -> Figure {
+    if @is_below_zero and figure > 0 { Figure(-figure) } else { figure }
+  }
 
   fn enter(description: Description, figure: Figure) {
     find = await Server.finds.enter(hunt_id, @decision.seen, description, signed(figure))
