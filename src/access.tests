@@ -14,6 +14,7 @@ import ./roster
 import ./scenes { TestHunt, coin, leaf, new_game, new_hunt }
 import ./stages
 import ./teams
+import ./news
 
 // This fails if a user can see or change what's another's, or use what's only for staff. It finds
 // each export by itself. What the app is meant to share is listed here.
@@ -147,6 +148,7 @@ fn play_a_round(hunt: TestHunt, player: TestClient, name: Str) {
   hunt.finish()
   hunt.start()
 
+  _ = player.send(Server.news.for_team(hunt.id))  // It has nothing for the host, who has no team.
   figures: List<Figure> = [1, 2, 3]
   entered = figures.map(figure => {
     player.send(Server.finds.enter(hunt.id, Seen.of(hunt.item(item_id)), "{name}'s find", figure))
