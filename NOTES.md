@@ -8,23 +8,26 @@ There are none.
 |-|-|
 | A visitor | Create an account, and sign in |
 | Anyone with an account | Host a hunt, or join one with its code |
-| Anyone in a hunt | See its board, teams, claims and code, start a team, pick one before the start, and leave |
+| Anyone in a hunt | See its board, teams, code, claims and their histories, start a team, pick one before the start, and leave |
 | Someone on a team | Enter claims for it, withdraw its waiting claims, and rename it |
-| A judge | Accept, reject, strike and reinstate other teams' claims |
+| A judge | Accept, reject, strike, reinstate and measure other teams' claims |
 | The host | Write the list, run the clock, appoint judges, and move or remove people and teams. They start as a judge, and may play too |
 | The site's staff and admins | Manage accounts. That gives them nothing inside a hunt |
 
 ## Rules that must always hold
 Scoring
-- Each item belongs to its best accepted claim.
-- A tie goes to the claim that was entered first, whenever it was judged.
+- A claim counts at its latest measurement by a judge, or as entered if it has none.
+- Each item belongs to its best accepted claim, by the figures that count.
+- A tie goes to the claim that was entered first, whenever it was judged or measured.
 - Striking a claim returns the item to the next best, or to nobody.
 - A team's total is the points of the items that it holds now.
-- A lead is marked exactly when accepting one waiting claim would give the item to another team.
+- A lead is marked exactly when accepting one waiting claim, as entered, would give the item to another team.
 
 Claims and judging
 - I can only enter a claim in my own name, for my own team, while the hunt is on.
-- Nobody can alter or remove a claim, or slip one in ahead of an earlier one.
+- Nobody can alter what a team entered, remove a claim, or slip one in ahead of an earlier one.
+- The figure that counts changes only when a judge who may rule on that claim measures it.
+- Every ruling is in its claim's history, and nothing there is ever altered or removed.
 - Only a judge rules on a claim, and only its own team withdraws it.
 - Each new withdrawal names the person who made it, and that never changes.
 - A judge never rules on their own team's claim. Leaving the team first doesn't help, and nor does joining it afterward.
@@ -49,9 +52,16 @@ Secrets
 - A measurement has up to three decimals, may be zero or negative, and is under a billion either way. A phone shows its number pad for it, and ticking "Below zero" makes it negative, whether or not a minus was typed.
 - A team may have three claims waiting for an item, each with a different measurement, and may enter 300 in a hunt.
 - A claim needn't beat the holder. If it's accepted, it stands in line.
-- A judge who plays may rule on a rival's claim, even where that hands the item to their own team, since in a small hunt every judge plays. Everyone in the hunt sees who gave a claim's latest ruling, and why.
-- A judge's reason form stays open, with its text, whatever happens to other claims, and rules on the claim that it was opened for. If that claim has changed meanwhile, nothing is saved, and the judge is told why. The questions before a withdrawal and a removal stay open too.
-- A ruling can be taken back. A rejected or struck claim that's reinstated keeps its first place in line for ties.
+- Measuring is a ruling, and every rule about rulings applies to it. The judge gives a figure and an optional reason, and the claim is then accepted at that figure, unless it was withdrawn. The figure has a team's limits and "Below zero" box, and may be better than what was entered, worse or the same. So a measurement can lose a holder its item, or overturn a lead that wasn't marked.
+- As a judge types a measurement, the form says who would hold the item afterward.
+- The figure that counts is also the figure to beat, and the one by which claims are sorted and drawn on the ruler. Where the team entered another, the tile, the item's screen, the desk and the table of claims add it, as in "33.2 cm, entered as 34 cm".
+- A measurement gets a line in the news, with its figure, and with who got the item if it changed hands. Each line keeps the figure that counted when it was written.
+- A claim's history opens from the item's screen and the table of claims, also once the results are final, and keeps up with new rulings. Oldest first, it has who entered the claim, when and at what figure, then each ruling with its judge, time, reason and any measurement, and then who withdrew it. People are shown by their accounts' present names.
+- Rulings from before histories were kept are in them too. Only each claim's last one has its reason, since the others weren't saved.
+- Long histories don't slow the board, the desk or the table of claims.
+- A judge who plays may rule on a rival's claim, even where that hands the item to their own team, since in a small hunt every judge plays. Everyone in the hunt sees who gave each ruling, and why.
+- A judge's form for a reason or a measurement stays open, with its text, whatever happens to other claims, and rules on the claim that it was opened for. If anyone has ruled on that claim or withdrawn it meanwhile, nothing is saved, and the judge is told why. The questions before a withdrawal and a removal stay open too.
+- A ruling can be taken back. A rejected or struck claim that's reinstated or measured keeps its first place in line for ties. Striking and reinstating keep the figure that counts.
 - A team doesn't overturn its own lead, so only a rival's waiting claim marks one.
 - Teams with the same total share a place.
 - A team gets a notice when it wins or loses an item. A page that reconnects tells of each item that was won or lost meanwhile, however many rulings there were. Several wins share a notice, as do several losses. An item that went back and forth is told of once, as it ended up. A page that's newly opened gives none.
