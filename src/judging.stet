@@ -97,12 +97,13 @@ export mutation rule(
   db.record_dealing(find.team_id, user.id, :ruled_on)
 
   was_held_by = viewer.contest(db, item_id).holder()?.team_id
-  ruling = Ruling { judge_id: user.id, reason, at: now }
+  ruling_number = db.outcomes.count_under(hunt_id) + 1
+  ruling = Ruling { judge_id: user.id, reason, at: now, number: ruling_number }
   ruled = Find { ..find, status: verdict.status, ruling }
   db.finds.put((hunt_id, item_id, number), Private(hunt_id, ruled))
 
   held_by = viewer.contest(db, item_id).holder()?.team_id
-  db.outcomes.insert((hunt_id, db.outcomes.count_under(hunt_id) + 1), Outcome {
+  db.outcomes.insert((hunt_id, ruling_number), Outcome {
     item_id,
     find_number: number,
     status: verdict.status,

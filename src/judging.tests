@@ -1,7 +1,9 @@
 import tasks
 import test_tabs { css }
+import server/backend { fake_user }
 import server/scenarios { wait }
 import ./account { joined }
+import ./find_rules { park_with_find }
 import ./finds
 import ./main { play }
 import ./scenes { Game, new_game }
@@ -79,6 +81,25 @@ test "a verdict has to suit the find, and a late strike doesn't undo a reinstate
     expect game.hunt.host.send(late_strike) fails e
       and e.message == "Someone got there first. This claim is now accepted."
   })
+}
+
+// A scene's clock never stands still, so this calls the exports itself.
+test "a late ruling is refused even if the clock shows no time between the others" {
+  var db = park_with_find()
+  rule_at_once(edit db, seen_leaf(db), :accept)
+  late = seen_leaf(db)
+  rule_at_once(edit db, seen_leaf(db), :strike)
+  rule_at_once(edit db, seen_leaf(db), :reinstate)
+  expect rule_at_once(edit db, late, :strike) fails calls.CallError(e)
+    and e.code == "changed_elsewhere"
+}
+
+fn seen_leaf(db: State) -> Seen<FindState> {
+  Seen.of(finds.list(fake_user("jo"), db, "park")[0].state)
+}
+
+fn rule_at_once(edit db: State, seen: Seen<FindState>, verdict: Verdict) {
+  rule(fake_user("jo"), edit db, Now(Moment.epoch()), "park", seen, verdict, "")
 }
 
 test "judging goes on after time's up, but not while the results are final" {

@@ -9,7 +9,13 @@ import ./teams { TeamTag }
 
 // Names a find, and has all that can change about it. A decision passes this back, and is refused
 // if someone else got there first.
-pub data FindState { item_id: Text, number: Int, status: Status, ruled_at: Moment? }
+pub data FindState {
+  item_id: Text,
+  number: Int,
+  status: Status,
+  ruled_at: Moment?,
+  ruling_number: Int?,  // Two rulings may have the same status and time, but never this.
+}
 
 pub fn FindState.new(find: Find) -> FindState {
   FindState {
@@ -17,6 +23,7 @@ pub fn FindState.new(find: Find) -> FindState {
     number: find.number,
     status: find.status,
     ruled_at: find.ruling?.at,
+    ruling_number: find.ruling?.number,
   }
 }
 

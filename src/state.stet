@@ -90,7 +90,12 @@ pub data ItemDetails {
 
 pub data Item { details: ItemDetails }
 
-pub data Ruling { judge_id: Text, reason: Note, at: Moment }
+pub data Ruling {
+  judge_id: Text,
+  reason: Note,
+  at: Moment,
+  number: Int? = none,  // that of its Outcome, which earlier releases didn't save
+}
 
 // A team's claim to an item. The code says "find", since `claim` is a word of Stet's. A hunt's
 // finds are numbered as they're entered, and ties go by that, so a clock that's set back can't
