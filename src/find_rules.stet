@@ -4,7 +4,7 @@ import server/private_rows { Private }
 import server/saved_state { Tx }
 import ./rules
 import ./saved
-import ./state { Find, Participant, State }
+import ./state { Find, Outcome, OutcomeDetails, Participant, State }
 
 pub fn entered_fairly(before: State, after: State, tx: Tx) -> Bool {
   after.finds.all_changes(before.finds, ((hunt_id, item_id, number), was, now) => {
@@ -74,6 +74,34 @@ pub fn verdicts_suit(before: State, after: State) -> Bool {
       :withdrawn => true  // That isn't a ruling.
     }
   })
+}
+
+// Each ruling gets the hunt's next Outcome.
+pub fn rulings_are_in_history(before: State, after: State, tx: Tx) -> Bool {
+  after.finds.all_changes(before.finds, ((hunt_id, _, _), was, now) => {
+    (some(_), some(find)) = (opened(was), opened(now)) else return true
+    if find.status is :withdrawn { return true }
+    next = before.outcomes.count_under(hunt_id) + 1
+    outcome = after.outcomes.get((hunt_id, next)) else return false
+    outcome.at == tx.now and tells_latest_ruling((hunt_id, next), outcome, find)
+  })
+}
+
+pub fn history_has_only_rulings(before: State, after: State) -> Bool {
+  after.outcomes.all_changes(before.outcomes, (key, _, now) => {
+    outcome = now else return true
+    find = opened(after.finds.get((key.0, outcome.item_id, outcome.find_number))) else return false
+    tells_latest_ruling(key, outcome, find)
+  })
+}
+
+fn tells_latest_ruling(key: (Text, Int), outcome: Outcome, find: Find) -> Bool {
+  ruling = find.ruling else return false
+  ruling.number == key.1
+    and (outcome.item_id, outcome.find_number) == (find.item_id, find.number)
+    and (outcome.status, outcome.judge_id, outcome.at) == (find.status, ruling.judge_id, ruling.at)
+    and outcome.details?.owner == key.0
+    and opened(outcome.details) == OutcomeDetails { reason: ruling.reason }
 }
 
 // A ruling is recorded as a dealing, which `State.rules` never lets another replace.

@@ -1,7 +1,7 @@
 // As in rules.tests, each of these breaks a rule on purpose.
 import ../share/terms { Status }
 import ./rules { add_coin, broken_by, park_at, put_leaf, put_person, remove_item, set_stage }
-import ./state { ItemDetails, Outcome, Ruling, Team, TeamDetails }
+import ./state { ItemDetails, Ruling, Team, TeamDetails }
 
 pub const anns_leaf = Find {
   number: 1,
@@ -59,6 +59,10 @@ test "a find is never altered, removed or numbered out of turn" {
     == rule
   expect broken_by("ann", before: park, db => put_find(edit db, Find { ..anns_leaf, figure: 99 }))
     == rule
+  expect rule == broken_by("jo", before: park, db => {
+    put_find(edit db, Find { ..anns_leaf, old_reason: "Made up" })
+  })
+
   expect broken_by("hana", before: park, db => db.finds.remove(("park", "leaf", 1))) == rule
 }
 
@@ -102,9 +106,20 @@ test "a withdrawal names the person who made it, and that never changes" {
 fn accept_as(edit db: State, judge_id: Str) { rule_as(edit db, judge_id, :accepted) }
 
 fn rule_as(edit db: State, judge_id: Str, status: Status) {
-  ruling = Ruling { judge_id, reason: "", at: Moment.epoch() }
+  number = db.outcomes.count_under("park") + 1
+  ruling = Ruling { judge_id, reason: "Why", at: Moment.epoch(), number }
   put_find(edit db, Find { ..anns_leaf, status, ruling })
   db.dealings.put(("foxes", judge_id), :ruled_on)
+  db.outcomes.insert(("park", number), Outcome {
+    item_id: "leaf",
+    find_number: 1,
+    status,
+    judge_id,
+    at: Moment.epoch(),
+    was_held_by: none,
+    held_by: none,
+    details: Private("park", OutcomeDetails { reason: "Why" }),
+  })
 }
 
 test "only a judge rules on a find, and never on their own team's" {
@@ -133,6 +148,30 @@ test "a ruling accepts, rejects, strikes or reinstates a find, and nothing else"
   } else {
     expect broken == "a ruling accepts, rejects, strikes or reinstates a find, and nothing else"
   }
+}
+
+test "a find's history has each of its rulings, and no others" {
+  fault = each(0..10)
+  broken = broken_by("jo", before: park_with_find(), db => {
+    accept_as(edit db, "jo")
+    var line = db.outcomes.get(("park", 1)) else panic("it was just added")
+    match fault {
+      0 => line.find_number = 2
+      1 => line.status = :rejected
+      2 => line.judge_id = "hana"
+      3 => line.at = Moment.epoch() + 1s
+      4 => line.details = none
+      5 => line.details = Private("park", OutcomeDetails { reason: "Another" })
+      6 => line.details = Private("beach", OutcomeDetails { reason: "Why" })
+      7 => db.outcomes.put(("park", 2), line)
+      8 => put_find(edit db, anns_leaf)  // A line, and no ruling.
+      else => {}
+    }
+
+    if fault < 9 { db.outcomes.put(("park", 1), line) } else { db.outcomes.remove(("park", 1)) }
+  })
+
+  expect broken == "a find's history has each of its rulings, and no others"
 }
 
 test "nobody both plays for a team and rules on its finds" {
@@ -198,19 +237,13 @@ test "results aren't declared while a find is waiting" {
 }
 
 test "the news is never rewritten" {
-  var park = park_with_find(status: :rejected)
-  park.outcomes.insert(("park", 1), Outcome {
-    item_id: "leaf",
-    find_number: 1,
-    status: :rejected,
-    judge_id: "jo",
-    at: Moment.epoch(),
-    was_held_by: none,
-    held_by: none,
+  rule = "the news is never rewritten"
+  var park = park_with_find()
+  rule_as(edit park, "jo", :rejected)
+  expect broken_by("hana", before: park, db => db.outcomes.remove(("park", 1))) == rule
+  expect rule == broken_by("jo", before: park, db => {
+    _ = db.outcomes.update(("park", 1), line => { line.details = none })
   })
-
-  expect broken_by("hana", before: park, db => db.outcomes.remove(("park", 1)))
-    == "the news is never rewritten"
 }
 
 test "only its players and the host change a team, and one with finds stays" {

@@ -10,7 +10,7 @@ import ./invariants
 import ./saved
 import ./scoring { Contest }
 import ./shown_finds { FindState, ShownFind }
-import ./state { Find, Outcome, Ruling, State }
+import ./state { Find, Outcome, OutcomeDetails, Ruling, State }
 
 pub type Reason = state.Note
 
@@ -111,6 +111,7 @@ export mutation rule(
     at: now,
     was_held_by,
     held_by,
+    details: Private(hunt_id, OutcomeDetails { reason }),
   })
 }
 

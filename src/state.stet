@@ -9,6 +9,7 @@ import ../share/mascots { Mascot }
 import ../share/terms { Direction, Stage, Status }
 import ./find_rules
 import ./invariants
+import ./old_finds { FindV1 }
 import ./roles { Role }
 import ./rules
 
@@ -111,6 +112,29 @@ pub data Find {
   status: Status = :waiting,
   ruling: Ruling? = none,      // the latest
   withdrawn_by: Text? = none,  // a user's id, which earlier releases didn't save
+
+  // Earlier releases kept just one reason for a find, which was that of the last ruling they saved.
+  old_reason: Note = "",
+}
+
+pub Find is store.Row {
+  version = 2
+
+  fn upgrade(take old: FindV1) -> Find {
+    Find {
+      number: old.number,
+      item_id: old.item_id,
+      team_id: old.team_id,
+      author_id: old.author_id,
+      description: old.description,
+      figure: old.figure,
+      entered: old.entered,
+      status: old.status,
+      ruling: old.ruling,
+      withdrawn_by: old.withdrawn_by,
+      old_reason: old.ruling?.reason else "",
+    }
+  }
 }
 
 pub type FindKey = (Text, Text, Int)  // its hunt, its item and its number
@@ -125,7 +149,11 @@ pub FindIndexes is store.Indexes<FindKey, Private<Find>> {
   }
 }
 
-// What one ruling did. This is only for the news, and the scores never depend on it.
+// The part of an Outcome that's as private as its find.
+pub data OutcomeDetails { reason: Note }
+
+// What one ruling did. This is for the news and its find's history, and the scores never depend on
+// it.
 pub data Outcome {
   item_id: Text,
   find_number: Int,
@@ -134,6 +162,7 @@ pub data Outcome {
   at: Moment,
   was_held_by: Text?,  // the team that held the item just before
   held_by: Text?,
+  details: Private<OutcomeDetails>? = none,  // which earlier releases didn't save
 }
 
 // `won_or_lost` finds the rulings that gave an item to a team or took it away, by item and team.
@@ -198,6 +227,7 @@ pub const store_options: saved_state.Options = saved_state.Options {
   max_idempotency_keys_per_caller: 2 * max_additions_in_a_day,
 }
 
+const full_history: Literal = "a find's history has each of its rulings, and no others"
 const one_side: Literal = "nobody both plays for a team and rules on its finds"
 
 pub State is saved_state.Stored {
@@ -308,6 +338,12 @@ pub State is saved_state.Stored {
       find_rules.verdicts_suit(before, after),
     )
     proved require verdicts
+
+    // With the rule that the news is never rewritten, these keep each history whole.
+    logging = tx.keeps_rule(full_history, find_rules.rulings_are_in_history(before, after, tx))
+    proved require logging
+    forging = tx.keeps_rule(full_history, find_rules.history_has_only_rulings(before, after))
+    proved require forging
 
     // This rule has three parts, which are easier to prove apart.
     recording = tx.keeps_rule(one_side, find_rules.rulings_are_recorded(before, after, tx))
