@@ -7,7 +7,7 @@ import ./invariants
 import ./join_codes
 import ./saved
 import ./scoring { Contest }
-import ./state { Find, Hunt, Item, Outcome, Participant, Presence, State, TeamDetails }
+import ./state { Find, Hunt, Item, Outcome, OutcomeDetails, Participant, Presence, State, TeamDetails }
 
 // Someone who is in a hunt. Only `viewer` makes one, so an export can't skip that check.
 pub check Viewer {
@@ -271,6 +271,17 @@ pub fn Viewer.find(self, db: State, item_id: Str, number: Int) -> Find {
 
 pub fn Viewer.latest_outcomes(self, db: State, count: Size) -> List<(Int, Outcome)> {
   db.outcomes.all().under(@hunt_id).reversed().limit(count).map(row => (row.key().1, row.value()))
+}
+
+// Each ruling on a find, oldest first.
+pub fn Viewer.outcomes_of(self, db: State, find_number: Int) -> List<(Int, Outcome)> {
+  stored = db.outcomes.all_with_key(it => it.find, (@hunt_id, find_number)).to_list()
+  stored.map(((key, outcome)) => (key.1, copy outcome))
+}
+
+pub fn Viewer.details_of(self, outcome: Outcome) -> OutcomeDetails? {
+  row = try outcome.details
+  copy row.read(@reader) else panic("a ruling's owner is its hunt")
 }
 
 // The latest ruling that won or lost an item for the viewer's team.

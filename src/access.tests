@@ -5,6 +5,7 @@ import server/two_worlds
 import ../share/figures { Figure }
 import ./account { joined, signed_in }
 import ./finds
+import ./history
 import ./invitations
 import ./items { ItemDetails }
 import ./judging
@@ -156,4 +157,5 @@ fn play_a_round(hunt: TestHunt, player: TestClient, name: Str) {
 
   player.send(Server.finds.withdraw(hunt.id, Seen.of(entered[0])))
   hunt.host.send(Server.judging.rule(hunt.id, Seen.of(entered[1]), :accept, "{name}'s reason"))
+  _ = player.send(Server.history.show(hunt.id, item_id, entered[1].number))
 }

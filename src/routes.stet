@@ -5,6 +5,7 @@ import ./account
 import ./account_mail
 import ./board
 import ./finds
+import ./history
 import ./hunts
 import ./invitations
 import ./items
@@ -29,6 +30,7 @@ pub fn add(edit router: backend.Router) {
   account.add_routes(edit router)
   board.add_routes(edit router)
   finds.add_routes(edit router)
+  history.add_routes(edit router)
   hunts.add_routes(edit router)
   invitations.add_routes(edit router)
   items.add_routes(edit router)

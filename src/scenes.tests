@@ -6,10 +6,11 @@ import ../share/mascots { Mascot }
 import ../share/terms { Verdict }
 import ./account { joined }
 import ./finds
+import ./history { History }
 import ./hunts { Overview }
 import ./invitations
 import ./items { ItemDetails, ListedItem }
-import ./judging
+import ./judging { Reason }
 import ./roster
 import ./shown_finds { FindState, ShownFind }
 import ./state { Description }
@@ -116,10 +117,14 @@ pub fn Game.shown(self, find: FindState) -> ShownFind {
 }
 
 // The call that rules on a find as it is now.
-pub fn Game.ruling(self, find: FindState, verdict: Verdict) -> ExportCall<()> {
-  Server.judging.rule(@hunt.id, Seen.of(@shown(find).state), verdict, "")
+pub fn Game.ruling(self, find: FindState, verdict: Verdict, reason: Reason = "") -> ExportCall<()> {
+  Server.judging.rule(@hunt.id, Seen.of(@shown(find).state), verdict, reason)
 }
 
-pub fn Game.rule(self, find: FindState, verdict: Verdict) {
-  @hunt.host.send(@ruling(find, verdict))
+pub fn Game.rule(self, find: FindState, verdict: Verdict, reason: Reason = "") {
+  @hunt.host.send(@ruling(find, verdict, reason: reason))
+}
+
+pub fn Game.history(self, find: FindState) -> History {
+  @hunt.host.send(Server.history.show(@hunt.id, find.item_id, find.number))
 }

@@ -6,6 +6,7 @@ import server/private_rows { Private }
 import server/store
 import ./board
 import ./finds
+import ./history
 import ./hunts
 import ./items
 import ./judging
@@ -23,6 +24,7 @@ pub type Query =
   | board
   | ladder(item_id: Text)
   | finds
+  | history(item_id: Text, number: Int)
   | desk
   | news
   | team_news
@@ -35,6 +37,7 @@ type Reply =
   | board(board.Board)
   | ladder(board.Ladder)
   | finds(List<ShownFind>)
+  | history(history.History)
   | desk(judging.Desk)
   | news(List<news.Headline>)
   | team_news(news.TeamNews)
@@ -50,6 +53,7 @@ fn reply_to(query: Query, user: User, db: State, now: Now, hunt_id: Text) -> Rep
     :board => :board(board.show(user, db, hunt_id))
     :ladder(item_id) => :ladder(board.ladder(user, db, hunt_id, item_id))
     :finds => :finds(finds.list(user, db, hunt_id))
+    :history(item_id, number) => :history(history.show(user, db, hunt_id, item_id, number))
     :desk => :desk(judging.desk(user, db, hunt_id))
     :news => :news(news.latest(user, db, hunt_id))
     :team_news => :team_news(news.for_team(user, db, hunt_id))

@@ -166,10 +166,12 @@ pub data Outcome {
 }
 
 // `won_or_lost` finds the rulings that gave an item to a team or took it away, by item and team.
-pub data OutcomeIndexes { won_or_lost: store.Index<(Text, Text)> }
+// `find` goes by hunt and find number.
+pub data OutcomeIndexes { won_or_lost: store.Index<(Text, Text)>, find: store.Index<(Text, Int)> }
 
 pub OutcomeIndexes is store.Indexes<(Text, Int), Outcome> {
-  fn add_keys(edit self, _key: (Text, Int), outcome: Outcome) {
+  fn add_keys(edit self, key: (Text, Int), outcome: Outcome) {
+    @find.add((key.0, outcome.find_number))
     if outcome.held_by == outcome.was_held_by { return }
     if outcome.held_by is some(team_id) { @won_or_lost.add((outcome.item_id, team_id)) }
     if outcome.was_held_by is some(team_id) { @won_or_lost.add((outcome.item_id, team_id)) }

@@ -1,0 +1,118 @@
+import calls { Seen }
+import server/backend { Now, fake_user }
+import server/private_rows { Private }
+import server/scenarios { kill, start, wait }
+import ./account { joined }
+import ./find_rules { park_with_find }
+import ./judging
+import ./main { play }
+import ./old_finds { FindV1 }
+import ./roster
+import ./scenes { new_game }
+import ./state { Find, Outcome, Ruling }
+
+with scenarios
+
+fn lines_of(history: History) -> List<Text> {
+  history.rulings.map(it => "{it.verdict.name} by {it.judge}: {it.reason}")
+}
+
+test "a history has each of its own claim's rulings, in order, even if the clock goes back" {
+  play(() => {
+    game = new_game()
+    jo = game.hunt.add_judge("jo")
+    (oak, fern) = (game.enter(game.fox, game.leaf, 34), game.enter(game.frog, game.leaf, 33))
+    expect game.history(oak).rulings == []
+    jo.send(game.ruling(oak, :reject, reason: "Not a leaf"))
+    game.rule(fern, :accept)
+    kill()
+    scenarios.move_clock(-1h)
+    start([])
+    game.rule(oak, :reinstate)
+    wait(1m)
+    game.rule(oak, :strike, reason: "Taped")
+    expect lines_of(game.history(oak))
+      == ["reject by jo: Not a leaf", "reinstate by hana: ", "strike by hana: Taped"]
+    expect lines_of(game.history(fern)) == ["accept by hana: "]
+
+    times = game.history(oak).rulings.map(it => it.at)
+    expect times[1] < times[0] - 59m and times[2] >= times[1] + 1m
+  })
+}
+
+test "only people in a hunt can open a history, and they can once the results are final" {
+  play(() => {
+    game = new_game()
+    (hunt, watcher) = (copy game.hunt, game.hunt.add_person("wes"))
+    find = game.enter(game.fox, game.leaf, 34)
+    game.rule(find, :accept)
+    hunt.stop()
+    hunt.finish()
+    opening = Server.history.show(hunt.id, game.leaf, find.number)
+    expect lines_of(watcher.send(opening)) == ["accept by hana: "]
+    expect watcher.send(Server.history.show(hunt.id, game.coin, find.number)) fails e
+      and e.message == "That claim isn't in this hunt."
+
+    watcher.send(Server.roster.leave(hunt.id))
+    for outsider in [watcher, joined("mal")] {
+      expect outsider.send(opening) fails e and e.message.starts_with("You aren't in this hunt.")
+    }
+  })
+}
+
+// ## Claims from before histories
+
+// These are the rows that an earlier release saved when Hana accepted the foxes' 34 cm, and Jo
+// struck it.
+fn old_park() -> State {
+  var db = park_with_find()
+  for name in ["ann", "hana", "jo"] { db.names.put(name, state.UserName(name)) }
+  db.participants.put(("park", "hana"), state.Participant { is_judge: true })
+  db.finds.put(("park", "leaf", 1), Private("park", Find.upgrade(FindV1 {
+    number: 1,
+    item_id: "leaf",
+    team_id: "foxes",
+    author_id: "ann",
+    description: "Oak",
+    figure: 34,
+    entered: Moment.epoch(),
+    status: :struck,
+    ruling: Ruling { judge_id: "jo", reason: "Two leaves taped", at: Moment.epoch() },
+  })))
+
+  accepted = Outcome {
+    item_id: "leaf",
+    find_number: 1,
+    status: :accepted,
+    judge_id: "hana",
+    at: Moment.epoch(),
+    was_held_by: none,
+    held_by: "foxes",
+  }
+
+  struck = Outcome {
+    ..accepted,
+    status: :struck,
+    judge_id: "jo",
+    was_held_by: "foxes",
+    held_by: none,
+  }
+
+  db.outcomes.insert(("park", 1), accepted)
+  db.outcomes.insert(("park", 2), struck)
+  db
+}
+
+fn old_leaf(db: State) -> History { show(fake_user("ann"), db, "park", "leaf", 1) }
+
+test "an old claim's history keeps its one reason, through later rulings" {
+  var db = old_park()
+  old_lines: List<Text> = ["accept by hana: ", "strike by jo: Two leaves taped"]
+  expect lines_of(old_leaf(db)) == old_lines
+  for verdict in [Verdict.reinstate, :strike] {
+    seen = Seen.of(old_leaf(db).find.state)
+    judging.rule(fake_user("hana"), edit db, Now(Moment.epoch()), "park", seen, verdict, "")
+  }
+
+  expect lines_of(old_leaf(db)) == old_lines + ["reinstate by hana: ", "strike by hana: "]
+}
