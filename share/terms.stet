@@ -24,11 +24,11 @@ pub table Status | label: Str  | tone: Literal {
 }
 
 // What a judge can do to a claim, and the status that it then has.
-pub table Verdict | label: Str  | status: Status {
-  accept          | "Accept"    | :accepted
-  reject          | "Reject"    | :rejected
-  strike          | "Strike"    | :struck
-  reinstate       | "Reinstate" | :accepted
+pub table Verdict | label: Str  | past: Str | status: Status {
+  accept          | "Accept"    | "Accepted" | :accepted
+  reject          | "Reject"    | "Rejected" | :rejected
+  strike          | "Strike"    | "Struck" | :struck
+  reinstate       | "Reinstate" | "Reinstated" | :accepted
 }
 
 pub table Verdict.applies_to(self, status: Status) -> Bool {

@@ -69,6 +69,8 @@ h1, h2, h3, p, .team-name { overflow-wrap: anywhere }
 .grow { flex: 1; min-width: 0; overflow-wrap: anywhere }
 .grow > small { display: block; color: var(--muted-foreground) }
 
+.back { --gap: 0.3rem; width: fit-content }
+.history-link { font-size: 0.875rem }
 .bottoms > * { align-self: end }
 .short-form { max-width: 30rem }
 .short-fields { display: grid; grid-template-columns: 9rem minmax(0, 1fr) 4rem; align-items: start; gap: 0.5rem }

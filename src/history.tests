@@ -1,9 +1,11 @@
 import calls { Seen }
+import test_tabs { BrowserTab, css }
 import server/backend { Now, fake_user }
 import server/private_rows { Private }
 import server/scenarios { kill, start, wait }
 import ./account { joined }
 import ./find_rules { park_with_find }
+import ./finds
 import ./judging
 import ./main { play }
 import ./old_finds { FindV1 }
@@ -57,6 +59,45 @@ test "only people in a hunt can open a history, and they can once the results ar
     for outsider in [watcher, joined("mal")] {
       expect outsider.send(opening) fails e and e.message.starts_with("You aren't in this hunt.")
     }
+  })
+}
+
+// ## Through the page
+
+fn steps_on(tab: BrowserTab) -> List<Text> {
+  wait(3s)
+  tab.texts(css(".history :is(strong, p)"))
+}
+
+test "a history opens from the item or the table, and keeps up with new rulings" with test_tabs {
+  play(() => {
+    game = new_game()
+    _ = game.enter(game.frog, game.leaf, 33)
+    find = game.enter(game.fox, game.leaf, 34)
+    screen: Text = each("claims", "items/{game.leaf}")
+    tab = game.frog.open_tab("/hunts/{game.hunt.id}/{screen}")
+    tab.click("History of #2")
+    expect steps_on(tab) == ["Entered as 34 cm by ann"]
+
+    wait(5m)
+    game.rule(find, :reject, reason: "That's grass")
+    game.rule(find, :reinstate)
+    expect steps_on(tab)
+      == ["Entered as 34 cm by ann", "Rejected by hana", "“That's grass”", "Reinstated by hana"]
+    times = tab.texts(css(".history small"))
+    expect times[0].starts_with("Mar 1, 2027, 9:00:") and times[1].starts_with("Mar 1, 2027, 9:05:")
+  })
+}
+
+test "a history ends with who withdrew the claim" with test_tabs {
+  play(() => {
+    game = new_game()
+    (hunt, cy) = (copy game.hunt, game.hunt.add_person("cy"))
+    hunt.host.send(hunt.assigning(cy, hunt.team_of(game.fox)))
+    cy.send(Server.finds.withdraw(hunt.id, Seen.of(game.enter(game.fox, game.leaf, 34))))
+    tab = game.frog.open_tab("/hunts/{hunt.id}/items/{game.leaf}")
+    tab.click("History of #1")
+    expect steps_on(tab) == ["Entered as 34 cm by ann", "Withdrawn by cy"]
   })
 }
 

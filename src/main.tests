@@ -30,13 +30,22 @@ test "every screen fits a phone, even with the longest texts" with scenarios, te
       unit: "W".repeat(12),
     })
 
-    game.rule(game.enter(player, item, 999_999_998.125, description: "W".repeat(140)), :accept)
+    find = game.enter(player, item, 999_999_998.125, description: "W".repeat(140))
+    game.rule(find, :accept, reason: "W".repeat(200))
     _ = game.enter(game.fox, item, 999_999_999.125)
     player.send(Server.roster.leave(game.hunt.id))
 
     tab = game.hunt.host.open_tab("/")
     tab.resize(360, 740)
-    for screen in ["", "/claims", "/teams", "/judge", "/host", "/items/{item}"] {
+    for screen in [
+      "",
+      "/claims",
+      "/teams",
+      "/judge",
+      "/host",
+      "/items/{item}",
+      "/claims/{item}/1",
+    ] {
       tab.visit("/hunts/{game.hunt.id}{screen}")
       expect (screen, tab.overflows_horizontally(css("html"))) == (screen, false)
     }

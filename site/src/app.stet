@@ -5,6 +5,7 @@ import site
 import ./account_screen
 import ./board_screen
 import ./claims_screen
+import ./history_screen
 import ./home_screen
 import ./host_screen
 import ./item_screen

@@ -6,7 +6,7 @@ import ../../src/finds
 import ../../src/hunts
 import ../../src/shown_finds { ShownFind }
 import ./find_buttons { DecisionDialog, FindButtons, PendingDecision }
-import ./find_parts { RuledBy, StatusBadge, WithdrawnBy }
+import ./find_parts { HistoryLink, RuledBy, StatusBadge, WithdrawnBy }
 import ./hunt_layout { HuntLayout }
 import ./team_parts { TeamName }
 
@@ -85,6 +85,7 @@ view Cell(hunt_id: Text, find: ShownFind, field: Text, edit pending: PendingDeci
       "number" => {
         "#{find.number} by {find.author}"
         <small><RelativeTime at={find.entered} is_past={true}/></small>
+        <HistoryLink hunt_id={hunt_id} find={find}/>
       }
       else => <FindButtons hunt_id={hunt_id} find={find} pending={edit @pending}/>
     }

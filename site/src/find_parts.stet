@@ -23,3 +23,13 @@ pub view RuledBy(find: ShownFind) {
     if not ruling.reason.is_blank() { ": “{ruling.reason}”" }
   </small>
 }
+
+pub view HistoryLink(hunt_id: Text, find: ShownFind) {
+  <a
+    class="history-link"
+    href="/hunts/{hunt_id}/claims/{find.state.item_id}/{find.number}"
+    aria-label="History of #{find.number}"
+  >
+    "History"
+  </a>
+}

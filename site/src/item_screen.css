@@ -1,4 +1,3 @@
-.back { --gap: 0.3rem; width: fit-content }
 .title { font: 700 1.5rem var(--font-heading) }
 li { flex-wrap: wrap; gap: 0.5rem 1rem }
 .result { display: grid; flex: 0 0 9rem; justify-items: start; gap: 0.3rem; overflow-wrap: anywhere }

@@ -5,7 +5,7 @@ import ../../src/hunts
 import ../../src/shown_finds { ShownFind }
 import ./claim_dialog { ClaimButton }
 import ./find_buttons { DecisionDialog, FindButtons, PendingDecision }
-import ./find_parts { EnteredBy, RuledBy, StatusBadge, WithdrawnBy }
+import ./find_parts { EnteredBy, HistoryLink, RuledBy, StatusBadge, WithdrawnBy }
 import ./hunt_layout { HuntLayout }
 import ./tape { Tape }
 import ./team_parts { TeamName }
@@ -72,6 +72,7 @@ view Rung(hunt_id: Text, find: ShownFind, edit pending: PendingDecision?, childr
       <EnteredBy find={find}/>
       <RuledBy find={find}/>
       <WithdrawnBy find={find}/>
+      <HistoryLink hunt_id={hunt_id} find={find}/>
     </div>
     <FindButtons hunt_id={hunt_id} find={find} pending={edit @pending}/>
   </li>

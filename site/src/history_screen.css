@@ -1,0 +1,1 @@
+.history p { margin: 0 }
