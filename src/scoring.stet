@@ -7,18 +7,27 @@ import ./state { Find, ItemDetails }
 // One item, and every find that has been entered for it.
 pub data Contest { item_id: Text, item: ItemDetails, finds: List<Find> }
 
-// The brief's rule, in its own words. The claims below are written with this, and the code isn't.
+// The game's rules, in their own words. The claims below are written with these, and the code
+// isn't.
+pub spec fn counts_at(find: Find) -> Figure {
+  match find.measured {
+    some(by_a_judge) => by_a_judge
+    none => find.figure
+  }
+}
+
 pub spec fn beats(direction: Direction, find: Find, other: Find) -> Bool {
-  if find.figure == other.figure { return find.number < other.number }
+  if counts_at(find) == counts_at(other) { return find.number < other.number }
   match direction {
-    :high => find.figure > other.figure
-    :low => find.figure < other.figure
+    :high => counts_at(find) > counts_at(other)
+    :low => counts_at(find) < counts_at(other)
   }
 }
 
 // The best find has the least rank.
 fn Contest.rank(self, find: Find) -> (Int, Int) {
-  (if @item.direction is :high { -find.figure.units } else { find.figure.units }, find.number)
+  figure = find.counted()
+  (if @item.direction is :high { -figure.units } else { figure.units }, find.number)
 }
 
 pub fn Contest.best_first(self, finds: [Find]) -> List<Find> {
@@ -70,7 +79,7 @@ pub fn total(contests: [Contest], team_id: Str) -> Int {
 
 // ## What must never happen to a team
 
-// No ruling on one find takes an item from another, unless it accepts a better one.
+// No ruling on one find takes an item from another, unless it leaves that one accepted and better.
 pub proof fn only_a_better_find_takes_an_item(before: Contest, after: Contest, at: Int) {
   require 0 <= at < before.finds.size and differ_by_one_ruling(before, after, at)
   require has_distinct_numbers(before)
@@ -79,11 +88,13 @@ pub proof fn only_a_better_find_takes_an_item(before: Contest, after: Contest, a
   }
 }
 
-// No team loses an item to a waiting find that the board didn't warn of, and no warning is empty.
+// No team loses an item to a waiting find that's accepted as it was entered, unless the board
+// warned of it. No warning is empty.
 pub proof fn challengers_are_what_would_overturn(before: Contest, after: Contest, at: Int) {
   require 0 <= at < before.finds.size and differ_by_one_ruling(before, after, at)
   require has_distinct_numbers(before)
   require before.finds[at].status is :waiting and after.finds[at].status is :accepted
+  require after.finds[at].measured == before.finds[at].measured
   claim before.challengers().has(before.finds[at])
     == (after.holder()?.team_id != before.holder()?.team_id)
 }
@@ -93,7 +104,8 @@ spec fn differ_by_one_ruling(before: Contest, after: Contest, at: Int) -> Bool {
     and after.finds.size == before.finds.size
     and every i, find in before.finds {
       now = after.finds[i]
-      now == if i == at { Find { ..find, status: now.status, ruling: now.ruling } } else { find }
+      ruled = Find { ..find, status: now.status, ruling: now.ruling, measured: now.measured }
+      now == if i == at { ruled } else { find }
     }
 }
 

@@ -38,6 +38,18 @@ test "a tie goes to the earlier find, in whatever order they're listed" {
   expect contest.holder()?.team_id == "a"
 }
 
+test "a judge's figure counts in place of the team's, and a tie still goes to the earlier find" {
+  var contest =
+    contest_of(:high, [("a", 34, :accepted), ("b", 33, :accepted), ("c", 33.5, :waiting)])
+  expect contest.challengers() == []
+  contest.finds[0].measured = 31
+  expect contest.holder()?.team_id == "b"
+  expect contest.challengers().map(find => copy find.team_id) == ["c"]
+  expect contest.best_first(contest.finds).map(find => copy find.team_id) == ["c", "b", "a"]
+  contest.finds[0].measured = 33
+  expect contest.holder()?.team_id == "a"
+}
+
 test "a rival challenges with a better find or an earlier tie, and the holder's team never does" {
   contest = contest_of(:high, [
     ("early tie", 5, :waiting), ("a", 5, :accepted), ("late tie", 5, :waiting), ("a", 9, :waiting),

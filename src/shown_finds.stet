@@ -36,8 +36,9 @@ pub data ShownFind {
   team: TeamTag,
   author: Text,
   description: Text,
-  figure: Figure,
-  measurement: Text,  // the figure with its unit
+  figure: Figure,  // the one that counts
+  measurement: Text,  // that figure with its unit
+  entered_as: Text?,  // the team's measurement, if it's not the one that counts
   entered: Moment,
   ruling: ShownRuling?,
   withdrawn_by: Text?,
@@ -49,13 +50,14 @@ pub data ShownFind {
 pub spec fn ShownFind.shows(self, find: Find) -> Bool {
   @number == find.number
     and @team.id == find.team_id
-    and @figure == find.figure
+    and @figure == scoring.counts_at(find)
     and @state.status == find.status
 }
 
 pub fn show(db: State, viewer: Viewer, contest: Contest, find: Find) -> ShownFind {
   claim if succeeds { result.shows(find) }
 
+  (figure, unit) = (find.counted(), contest.item.unit[..])
   may_rule = viewer.ruling_refusal(db, find) is none
   ShownFind {
     number: find.number,
@@ -64,8 +66,9 @@ pub fn show(db: State, viewer: Viewer, contest: Contest, find: Find) -> ShownFin
     team: teams.tag(db, viewer, find.team_id),
     author: account.name_of(db, find.author_id),
     description: find.description,
-    figure: find.figure,
-    measurement: figures.measurement(find.figure, contest.item.unit),
+    figure,
+    measurement: figures.measurement(figure, unit),
+    entered_as: if figure == find.figure { none } else { figures.measurement(find.figure, unit) },
     entered: find.entered,
     ruling: find.ruling.map(it => ShownRuling {
       judge: account.name_of(db, it.judge_id),

@@ -107,15 +107,18 @@ pub data Find {
   team_id: Text,
   author_id: Text,
   description: Description,
-  figure: Figure,
+  figure: Figure,  // as the team entered it
   entered: Moment,
   status: Status = :waiting,
   ruling: Ruling? = none,      // the latest
   withdrawn_by: Text? = none,  // a user's id, which earlier releases didn't save
+  measured: Figure? = none,  // the latest figure that a judge gave
 
   // Earlier releases kept just one reason for a find, which was that of the last ruling they saved.
   old_reason: Note = "",
 }
+
+pub fn Find.counted(self) -> Figure { @measured else @figure }
 
 pub Find is store.Row {
   version = 2

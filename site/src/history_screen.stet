@@ -28,7 +28,7 @@ view HistoryScreen(hunt_id: Text, item_id: Text, number: Int)
       <StatusBadge status={@find.state.status}/>
     </div>
     <ol class="list history">
-      <Step what="Entered as {@find.measurement} by {@find.author}" at={@find.entered}/>
+      <Step what="Entered as {@find.entered_as else @find.measurement} by {@find.author}" at={@find.entered}/>
       for ruling in @shown.rulings {
         <Step what="{ruling.verdict.past} by {ruling.judge}" at={ruling.at} reason={ruling.reason}/>
       }
