@@ -1,4 +1,5 @@
 // The game's terms, with the words that the page and the server use for them.
+import ./figures { Figure }
 
 // Which end of an item's measurements wins.
 pub table Direction | label: Str {
@@ -38,7 +39,17 @@ pub table Verdict.applies_to(self, status: Status) -> Bool {
   _                  | _                    => false
 }
 
-// The claims about rulings go by those two tables, which therefore need claims of their own.
+// A judge gives a verdict, or else accepts a claim at a figure of their own.
+pub type Judgment = verdict(Verdict) | measurement(Figure)
+
+pub fn Judgment.applies_to(self, status: Status) -> Bool {
+  match self {
+    :verdict(verdict) => verdict.applies_to(status)
+    :measurement(_) => status is not :withdrawn
+  }
+}
+
+// The claims about rulings go by Verdict's two tables, which therefore need claims of their own.
 // Reject and Strike never make a claim count, and the others always do.
 claim every verdict: Verdict {
   (verdict.status is :accepted) == (verdict is :accept | :reinstate)

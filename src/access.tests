@@ -157,5 +157,7 @@ fn play_a_round(hunt: TestHunt, player: TestClient, name: Str) {
 
   player.send(Server.finds.withdraw(hunt.id, Seen.of(entered[0])))
   hunt.host.send(Server.judging.rule(hunt.id, Seen.of(entered[1]), :accept, "{name}'s reason"))
+  fourth = player.send(Server.finds.enter(hunt.id, Seen.of(hunt.item(item_id)), "{name}'s find", 4))
+  hunt.host.send(Server.judging.measure(hunt.id, Seen.of(fourth), 5, "{name}'s tape"))
   _ = player.send(Server.history.show(hunt.id, item_id, entered[1].number))
 }

@@ -28,6 +28,7 @@ pub fn never_altered(before: State, after: State) -> Bool {
         status: find.status,
         ruling: find.ruling,
         withdrawn_by: find.withdrawn_by,
+        measured: find.measured,
       }
       none => find.number == before.finds.count_under(hunt_id) + 1
     }
@@ -66,6 +67,12 @@ pub fn judged_fairly(before: State, after: State, tx: Tx) -> Bool {
 pub fn verdicts_suit(before: State, after: State) -> Bool {
   after.finds.all_changes(before.finds, (_, was, now) => {
     (some(earlier), some(find)) = (opened(was), opened(now)) else return true
+    if is_newly_measured(find) {
+      return find.status is :accepted
+        and find.measured is not none
+        and earlier.status is not :withdrawn
+    }
+
     match find.status {
       :waiting => false
       :accepted => earlier.status is :waiting | :rejected | :struck
@@ -74,6 +81,20 @@ pub fn verdicts_suit(before: State, after: State) -> Bool {
       :withdrawn => true  // That isn't a ruling.
     }
   })
+}
+
+// A measurement is a ruling, so the other rules say who may make one, and when.
+pub fn only_measuring_changes_figure(before: State, after: State) -> Bool {
+  after.finds.all_changes(before.finds, (_, was, now) => {
+    find = opened(now) else return true
+    earlier = opened(was) else return find.measured is none
+    find.measured == earlier.measured or is_newly_measured(find)
+  })
+}
+
+// This is for a find that has just changed.
+fn is_newly_measured(find: Find) -> Bool {
+  find.status is not :withdrawn and find.ruling?.is_measurement == true
 }
 
 // Each ruling gets the hunt's next Outcome.
@@ -101,7 +122,11 @@ fn tells_latest_ruling(key: (Text, Int), outcome: Outcome, find: Find) -> Bool {
     and (outcome.item_id, outcome.find_number) == (find.item_id, find.number)
     and (outcome.status, outcome.judge_id, outcome.at) == (find.status, ruling.judge_id, ruling.at)
     and outcome.details?.owner == key.0
-    and opened(outcome.details) == OutcomeDetails { reason: ruling.reason }
+    and opened(outcome.details) == OutcomeDetails {
+      reason: ruling.reason,
+      figure: find.measured else find.figure,
+      is_measurement: ruling.is_measurement,
+    }
 }
 
 // A ruling is recorded as a dealing, which `State.rules` never lets another replace.

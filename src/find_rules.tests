@@ -1,4 +1,5 @@
 // As in rules.tests, each of these breaks a rule on purpose.
+import ../share/figures { Figure }
 import ../share/terms { Status }
 import ./rules { add_coin, broken_by, park_at, put_leaf, put_person, remove_item, set_stage }
 import ./state { ItemDetails, Ruling, Team, TeamDetails }
@@ -105,10 +106,22 @@ test "a withdrawal names the person who made it, and that never changes" {
 
 fn accept_as(edit db: State, judge_id: Str) { rule_as(edit db, judge_id, :accepted) }
 
-fn rule_as(edit db: State, judge_id: Str, status: Status) {
+fn measure_as(edit db: State, judge_id: Str, status: Status = :accepted) {
+  rule_as(edit db, judge_id, status, measured: 11, is_measurement: true)
+}
+
+const why = OutcomeDetails { reason: "Why", figure: 12, is_measurement: false }
+
+fn rule_as(
+  edit db: State,
+  judge_id: Str,
+  status: Status,
+  measured: Figure? = none,
+  is_measurement: Bool = false,
+) {
   number = db.outcomes.count_under("park") + 1
-  ruling = Ruling { judge_id, reason: "Why", at: Moment.epoch(), number }
-  put_find(edit db, Find { ..anns_leaf, status, ruling })
+  ruling = Ruling { judge_id, reason: why.reason, at: Moment.epoch(), number, is_measurement }
+  put_find(edit db, Find { ..anns_leaf, status, ruling, measured })
   db.dealings.put(("foxes", judge_id), :ruled_on)
   db.outcomes.insert(("park", number), Outcome {
     item_id: "leaf",
@@ -118,7 +131,7 @@ fn rule_as(edit db: State, judge_id: Str, status: Status) {
     at: Moment.epoch(),
     was_held_by: none,
     held_by: none,
-    details: Private("park", OutcomeDetails { reason: "Why" }),
+    details: Private("park", OutcomeDetails { ..why, figure: measured else 12, is_measurement }),
   })
 }
 
@@ -132,9 +145,10 @@ test "only a judge rules on a find, and never on their own team's" {
 
   other = each("fay", "ann", "bo", "rex", "stranger")
   expect broken_by(other, before: park, db => accept_as(edit db, other)) == rule
+  expect broken_by(other, before: park, db => measure_as(edit db, other)) == rule
 }
 
-test "a ruling accepts, rejects, strikes or reinstates a find, and nothing else" {
+test "a ruling accepts, rejects, strikes, reinstates or measures a find, and nothing else" {
   from: Status = each(:waiting, :accepted, :rejected, :struck)
   to: Status = each(:waiting, :accepted, :rejected, :struck)
   broken = broken_by("jo", before: park_with_find(status: from), db => rule_as(edit db, "jo", to))
@@ -143,15 +157,40 @@ test "a ruling accepts, rejects, strikes or reinstates a find, and nothing else"
     (:struck, :accepted),
   ]
 
-  if fair.has((from, to)) {
-    expect broken is none
-  } else {
-    expect broken == "a ruling accepts, rejects, strikes or reinstates a find, and nothing else"
-  }
+  rule = "a ruling accepts, rejects, strikes, reinstates or measures a find, and nothing else"
+  if fair.has((from, to)) { expect broken is none } else { expect broken == rule }
+
+  measuring = broken_by(
+    "jo",
+    before: park_with_find(status: from),
+    db => measure_as(edit db, "jo", status: to),
+  )
+  if to is :accepted { expect measuring is none } else { expect measuring == rule }
+  expect rule == broken_by("jo", before: park_with_find(status: from), db => {
+    rule_as(edit db, "jo", to, measured: none, is_measurement: true)
+  })
+}
+
+test "the figure that counts only changes when a judge measures the find" {
+  rule = "the figure that counts only changes when a judge measures the find"
+  var park = park_with_find()
+  expect broken_by("jo", before: park, db => rule_as(edit db, "jo", :accepted, measured: 11))
+    == rule
+  expect rule == broken_by("ann", before: park, db => {
+    put_find(edit db, Find { ..anns_leaf, number: 2, measured: 99 })
+  })
+
+  expect rule == broken_by("ann", before: park, db => {
+    put_find(edit db, Find { ..anns_leaf, status: :withdrawn, withdrawn_by: "ann", measured: 99 })
+  })
+
+  measure_as(edit park, "jo")
+  expect broken_by("jo", before: park, db => rule_as(edit db, "jo", :struck, measured: 11)) is none
+  expect broken_by("jo", before: park, db => rule_as(edit db, "jo", :struck)) == rule
 }
 
 test "a find's history has each of its rulings, and no others" {
-  fault = each(0..10)
+  fault = each(0..12)
   broken = broken_by("jo", before: park_with_find(), db => {
     accept_as(edit db, "jo")
     var line = db.outcomes.get(("park", 1)) else panic("it was just added")
@@ -161,14 +200,16 @@ test "a find's history has each of its rulings, and no others" {
       2 => line.judge_id = "hana"
       3 => line.at = Moment.epoch() + 1s
       4 => line.details = none
-      5 => line.details = Private("park", OutcomeDetails { reason: "Another" })
-      6 => line.details = Private("beach", OutcomeDetails { reason: "Why" })
-      7 => db.outcomes.put(("park", 2), line)
-      8 => put_find(edit db, anns_leaf)  // A line, and no ruling.
+      5 => line.details = Private("park", OutcomeDetails { ..why, reason: "Another" })
+      6 => line.details = Private("park", OutcomeDetails { ..why, figure: 13 })
+      7 => line.details = Private("park", OutcomeDetails { ..why, is_measurement: true })
+      8 => line.details = Private("beach", why)
+      9 => db.outcomes.put(("park", 2), line)
+      10 => put_find(edit db, anns_leaf)  // A line, and no ruling.
       else => {}
     }
 
-    if fault < 9 { db.outcomes.put(("park", 1), line) } else { db.outcomes.remove(("park", 1)) }
+    if fault < 11 { db.outcomes.put(("park", 1), line) } else { db.outcomes.remove(("park", 1)) }
   })
 
   expect broken == "a find's history has each of its rulings, and no others"

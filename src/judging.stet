@@ -3,7 +3,8 @@ import calls { Seen }
 import time
 import server/backend { Now, User }
 import server/private_rows { Private }
-import ../share/terms { Verdict }
+import ../share/figures { Figure }
+import ../share/terms { Judgment, Status, Verdict }
 import ./access { Viewer }
 import ./allowance
 import ./invariants
@@ -74,49 +75,103 @@ export mutation rule(
       and db.finds.differs_only_at(old db.finds, (hunt_id, seen.value.item_id, seen.value.number))
   }
 
-  // A server that refused every ruling would keep `State.rules` too.
-  claim if invariants.is_valid(old db) and is_fair(old db, user.id, hunt_id, seen.value, verdict) {
-    succeeds or has_used_allowance(old db, user.id, now)
+  // It keeps the figure that counted.
+  claim if succeeds {
+    saved.find(db, hunt_id, seen.value.item_id, seen.value.number)?.measured
+      == saved.find(old db, hunt_id, seen.value.item_id, seen.value.number)?.measured
   }
 
+  // A server that refused every ruling would keep `State.rules` too.
+  claim if invariants.is_valid(old db) and is_fair(old db, user.id, hunt_id, seen.value) {
+    succeeds
+      or not verdict.applies_to(seen.value.status)
+      or has_used_allowance(old db, user.id, now)
+  }
+
+  give(user, edit db, now, hunt_id, seen, :verdict(verdict), reason)
+}
+
+export mutation measure(
+  user: User,
+  edit db: State,
+  now: Now,
+  hunt_id: Text,
+  seen: Seen<FindState>,
+  figure: Figure,
+  reason: Reason,
+) {
+  // The find that the judge saw is accepted at their figure, and no other changes.
+  claim if succeeds {
+    saved.find(db, hunt_id, seen.value.item_id, seen.value.number) is some(find)
+      and find.status is :accepted
+      and scoring.counts_at(find) == figure
+      and db.finds.differs_only_at(old db.finds, (hunt_id, seen.value.item_id, seen.value.number))
+  }
+
+  claim if invariants.is_valid(old db) and is_fair(old db, user.id, hunt_id, seen.value) {
+    succeeds or seen.value.status is :withdrawn or has_used_allowance(old db, user.id, now)
+  }
+
+  give(user, edit db, now, hunt_id, seen, :measurement(figure), reason)
+}
+
+fn give(
+  user: User,
+  edit db: State,
+  now: Now,
+  hunt_id: Text,
+  seen: Seen<FindState>,
+  judgment: Judgment,
+  reason: Reason,
+) {
   viewer = access.viewer(db, user, hunt_id)
   FindState { item_id, number, .. } = seen.value
   find = viewer.find(db, item_id, number)
   access.permit(viewer.ruling_refusal(db, find))
 
-  status = find.status.name
-  seen.check_unchanged(
-    FindState(find),
-    message: "Someone got there first. This claim is now {status}.",
-  )
-  if not verdict.applies_to(find.status) {
-    fail calls.invalid("You can't {verdict.name} a claim that's {status}.")
+  contest = viewer.contest(db, item_id)
+  seen.check_unchanged(FindState(find), message: too_late(find, contest.item.unit))
+  (verb, status, measured) = match judgment {
+    :verdict(verdict) => (verdict.name, verdict.status, find.measured)
+    :measurement(figure) => ("measure", Status.accepted, some(figure))
+  }
+
+  if not judgment.applies_to(find.status) {
+    fail calls.invalid("You can't {verb} a claim that's {find.status.name}.")
   }
 
   allowance.spend(edit db, user, now)
   db.record_dealing(find.team_id, user.id, :ruled_on)
 
-  was_held_by = viewer.contest(db, item_id).holder()?.team_id
+  was_held_by = contest.holder()?.team_id
   ruling_number = db.outcomes.count_under(hunt_id) + 1
-  ruling = Ruling { judge_id: user.id, reason, at: now, number: ruling_number }
-  ruled = Find { ..find, status: verdict.status, ruling }
+  is_measurement = judgment is :measurement(_)
+  ruling = Ruling { judge_id: user.id, reason, at: now, number: ruling_number, is_measurement }
+  ruled = Find { ..find, status, ruling, measured }
   db.finds.put((hunt_id, item_id, number), Private(hunt_id, ruled))
 
   held_by = viewer.contest(db, item_id).holder()?.team_id
   db.outcomes.insert((hunt_id, ruling_number), Outcome {
     item_id,
     find_number: number,
-    status: verdict.status,
+    status,
     judge_id: user.id,
     at: now,
     was_held_by,
     held_by,
-    details: Private(hunt_id, OutcomeDetails { reason }),
+    details: Private(hunt_id, OutcomeDetails { reason, figure: ruled.counted(), is_measurement }),
   })
 }
 
-// Whether the rules allow a ruling on a find, and that find is still as the judge saw it.
-spec fn is_fair(db: State, judge_id: Str, hunt_id: Str, seen: FindState, verdict: Verdict) -> Bool {
+// What a judge is told if a find has changed since they saw it.
+fn too_late(find: Find, unit: Str) -> Text {
+  opening = "Someone got there first. This claim is now {find.status.name}"
+  figure = find.measured else return "{opening}."
+  "{opening}, and was measured at {figures.measurement(figure, unit)}."
+}
+
+// Whether the rules let a judge rule on a find, and that find is still as they saw it.
+spec fn is_fair(db: State, judge_id: Str, hunt_id: Str, seen: FindState) -> Bool {
   hunt = db.hunts.row(hunt_id) else return false
   judge = db.participants.row((hunt_id, judge_id)) else return false
   find = saved.find(db, hunt_id, seen.item_id, seen.number) else return false
@@ -126,7 +181,6 @@ spec fn is_fair(db: State, judge_id: Str, hunt_id: Str, seen: FindState, verdict
     and judge.team_id != find.team_id
     and db.dealings.row((find.team_id, judge_id)) != :played_for
     and seen == FindState(find)
-    and verdict.applies_to(find.status)
 }
 
 spec fn has_used_allowance(db: State, user_id: Str, now: Moment) -> Bool {

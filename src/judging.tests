@@ -94,6 +94,15 @@ test "a late ruling is refused even if the clock shows no time between the other
     and e.code == "changed_elsewhere"
 }
 
+test "a measurement counts toward the day's limit" {
+  var db = park_with_find()
+  (jo, now) = (fake_user("jo"), Now(Moment.epoch()))
+  db.additions.put("jo", state.Additions { day: time.date(now), count: 9_999 })
+  measure(jo, edit db, now, "park", seen_leaf(db), 11, "")
+  expect measure(jo, edit db, now, "park", seen_leaf(db), 10, "") fails calls.CallError(e)
+    and e.message.contains("in a day")
+}
+
 fn seen_leaf(db: State) -> Seen<FindState> {
   Seen.of(finds.list(fake_user("jo"), db, "park")[0].state)
 }

@@ -125,6 +125,15 @@ pub fn Game.rule(self, find: FindState, verdict: Verdict, reason: Reason = "") {
   @hunt.host.send(@ruling(find, verdict, reason: reason))
 }
 
+// The call that measures a find as it is now.
+pub fn Game.measuring(self, find: FindState, figure: Figure, reason: Reason = "") -> ExportCall<()> {
+  Server.judging.measure(@hunt.id, Seen.of(@shown(find).state), figure, reason)
+}
+
+pub fn Game.measure(self, find: FindState, figure: Figure) {
+  @hunt.host.send(@measuring(find, figure))
+}
+
 pub fn Game.history(self, find: FindState) -> History {
   @hunt.host.send(Server.history.show(@hunt.id, find.item_id, find.number))
 }

@@ -96,6 +96,7 @@ pub data Ruling {
   reason: Note,
   at: Moment,
   number: Int? = none,  // that of its Outcome, which earlier releases didn't save
+  is_measurement: Bool = false,
 }
 
 // A team's claim to an item. The code says "find", since `claim` is a word of Stet's. A hunt's
@@ -152,8 +153,8 @@ pub FindIndexes is store.Indexes<FindKey, Private<Find>> {
   }
 }
 
-// The part of an Outcome that's as private as its find.
-pub data OutcomeDetails { reason: Note }
+// The part of an Outcome that's as private as its find. `figure` is the one that counted afterward.
+pub data OutcomeDetails { reason: Note, figure: Figure, is_measurement: Bool }
 
 // What one ruling did. This is for the news and its find's history, and the scores never depend on
 // it.
@@ -339,10 +340,16 @@ pub State is saved_state.Stored {
     proved require judging
 
     verdicts = tx.keeps_rule(
-      "a ruling accepts, rejects, strikes or reinstates a find, and nothing else",
+      "a ruling accepts, rejects, strikes, reinstates or measures a find, and nothing else",
       find_rules.verdicts_suit(before, after),
     )
     proved require verdicts
+
+    measuring = tx.keeps_rule(
+      "the figure that counts only changes when a judge measures the find",
+      find_rules.only_measuring_changes_figure(before, after),
+    )
+    proved require measuring
 
     // With the rule that the news is never rewritten, these keep each history whole.
     logging = tx.keeps_rule(full_history, find_rules.rulings_are_in_history(before, after, tx))
