@@ -1,13 +1,13 @@
 // All that has happened to one find.
 import server/backend { User }
-import ../share/terms { Status, Verdict }
+import ../share/terms { Judgment, Status, Verdict }
 import ./access
 import ./account
 import ./shown_finds { ShownFind }
 import ./state { State }
 
 // It's numbered as its headline is.
-pub data PastRuling { key number: Int, verdict: Verdict, judge: Text, at: Moment, reason: Text }
+pub data PastRuling { key number: Int, judgment: Judgment, judge: Text, at: Moment, reason: Text }
 
 // The oldest ruling comes first.
 pub data History { find: ShownFind, rulings: List<PastRuling> }
@@ -20,15 +20,19 @@ export query show(user: User, db: State, hunt_id: Text, item_id: Text, number: I
   first = outcomes.first()?.0
   last_without_details = outcomes.last_where(((_, outcome)) => outcome.details is none)?.0
 
-  rulings = outcomes.map(((ruling_number, outcome)) => PastRuling {
-    number: ruling_number,
-    verdict: verdict_for(outcome.status, was_waiting: ruling_number == first),
-    judge: account.name_of(db, outcome.judge_id),
-    at: outcome.at,
-    reason: match viewer.details_of(outcome) {
-      some(details) => details.reason
-      none => if ruling_number == last_without_details { find.old_reason } else { "" }
-    },
+  rulings = outcomes.map(((ruling_number, outcome)) => {
+    details = viewer.details_of(outcome)
+    PastRuling {
+      number: ruling_number,
+      judgment: match details {
+        some(it) if it.is_measurement => :measurement(it.figure)
+        else => :verdict(verdict_for(outcome.status, was_waiting: ruling_number == first))
+      },
+      judge: account.name_of(db, outcome.judge_id),
+      at: outcome.at,
+      reason: details?.reason
+        else if ruling_number == last_without_details { find.old_reason } else { "" },
+    }
   })
 
   History { find: shown_finds.show(db, viewer, contest, find), rulings }

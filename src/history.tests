@@ -3,20 +3,27 @@ import test_tabs { BrowserTab, css }
 import server/backend { Now, fake_user }
 import server/private_rows { Private }
 import server/scenarios { kill, start, wait }
+import ../share/figures
 import ./account { joined }
+import ./board
 import ./find_rules { park_with_find }
 import ./finds
 import ./judging
 import ./main { play }
+import ./news
 import ./old_finds { FindV1 }
 import ./roster
+import ./rules { put_leaf, put_team }
 import ./scenes { new_game }
 import ./state { Find, Outcome, Ruling }
 
 with scenarios
 
 fn lines_of(history: History) -> List<Text> {
-  history.rulings.map(it => "{it.verdict.name} by {it.judge}: {it.reason}")
+  history.rulings.map(it => match it.judgment {
+    :verdict(verdict) => "{verdict.name} by {it.judge}: {it.reason}"
+    :measurement(figure) => "{figures.measurement(figure, "cm")} by {it.judge}: {it.reason}"
+  })
 }
 
 test "a history has each of its own claim's rulings, in order, even if the clock goes back" {
@@ -107,6 +114,8 @@ test "a history ends with who withdrew the claim" with test_tabs {
 // struck it.
 fn old_park() -> State {
   var db = park_with_find()
+  put_leaf(edit db, details: state.ItemDetails { name: "Leaf", unit: "cm" })
+  put_team(edit db, "foxes", name: "Foxes")
   for name in ["ann", "hana", "jo"] { db.names.put(name, state.UserName(name)) }
   db.participants.put(("park", "hana"), state.Participant { is_judge: true })
   db.finds.put(("park", "leaf", 1), Private("park", Find.upgrade(FindV1 {
@@ -156,4 +165,22 @@ test "an old claim's history keeps its one reason, through later rulings" {
   }
 
   expect lines_of(old_leaf(db)) == old_lines + ["reinstate by hana: ", "strike by hana: "]
+}
+
+test "an old claim that was struck can be measured, and its old news stays as it was" {
+  var db = old_park()
+  hana = fake_user("hana")
+  expect board.show(hana, db, "park").items[0].holder is none
+  seen = Seen.of(old_leaf(db).find.state)
+  judging.measure(hana, edit db, Now(Moment.epoch()), "park", seen, 17, "")
+  expect board.show(hana, db, "park").items[0].holder is some(held)
+    and (held.team.id, held.measurement, held.entered_as, held.author)
+      == ("foxes", "17 cm", some("34 cm"), "ann")
+  expect lines_of(old_leaf(db))
+    == ["accept by hana: ", "strike by jo: Two leaves taped", "17 cm by hana: "]
+  expect news.latest(hana, db, "park").map(it => copy it.text) == [
+    "A claim from Foxes was measured at 17 cm, so Leaf went to Foxes.",
+    "34 cm from Foxes was struck, which left Leaf unclaimed.",
+    "Foxes took Leaf with 34 cm.",
+  ]
 }

@@ -48,10 +48,22 @@ export query for_team(user: User, db: State, hunt_id: Text) -> TeamNews {
 fn describe(db: State, viewer: Viewer, outcome: Outcome) -> Text {
   item = viewer.item(db, outcome.item_id).details
   find = viewer.find(db, outcome.item_id, outcome.find_number)
-  figure = figures.measurement(find.figure, item.unit)
+  details = viewer.details_of(outcome)  // There are none from before judges could measure.
+  figure = figures.measurement(details?.figure else find.figure, item.unit)
   team = viewer.team(db, find.team_id).name
   from = outcome.was_held_by.map(id => viewer.team(db, id).name)
   to = outcome.held_by.map(id => viewer.team(db, id).name)
+
+  if details?.is_measurement == true {
+    opening = "A claim from {team} was measured at {figure}"
+    if outcome.held_by == outcome.was_held_by { return "{opening} for {item.name}." }
+    winner = to else panic("a measured find is accepted")
+    return match from {
+      some(loser) if outcome.held_by == find.team_id =>
+        "{opening}, so {winner} took {item.name} from {loser}."
+      else => "{opening}, so {item.name} went to {winner}."
+    }
+  }
 
   if outcome.held_by == outcome.was_held_by {
     return "{figure} from {team} was {outcome.status.name} for {item.name}."

@@ -28,6 +28,25 @@ test "the board tells what each ruling did, newest first" with test_tabs {
   })
 }
 
+test "a measurement gets a line, and each line keeps the figure that it had" {
+  play(() => {
+    game = new_game()
+    (oak, fern) = (game.enter(game.fox, game.leaf, 34), game.enter(game.frog, game.leaf, 33))
+    game.measure(fern, 30)
+    game.measure(oak, 29)
+    game.measure(oak, 31)
+    game.rule(oak, :strike)
+    game.measure(oak, 28)
+    expect game.fox.send(Server.news.latest(game.hunt.id)).map(it => copy it.text) == [
+      "A claim from Foxes was measured at 28 cm for Longest leaf.",
+      "31 cm from Foxes was struck, so Longest leaf went to Frogs.",
+      "A claim from Foxes was measured at 31 cm, so Foxes took Longest leaf from Frogs.",
+      "A claim from Foxes was measured at 29 cm for Longest leaf.",
+      "A claim from Frogs was measured at 30 cm, so Longest leaf went to Frogs.",
+    ]
+  })
+}
+
 test "a team is told when it loses or wins an item, but not of old news" with test_tabs {
   play(() => {
     game = new_game()

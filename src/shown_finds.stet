@@ -33,6 +33,7 @@ pub data ShownFind {
   key number: Int,
   state: FindState,
   item: Text,
+  unit: Text,
   team: TeamTag,
   author: Text,
   description: Text,
@@ -63,6 +64,7 @@ pub fn show(db: State, viewer: Viewer, contest: Contest, find: Find) -> ShownFin
     number: find.number,
     state: FindState(find),
     item: contest.item.name,
+    unit,
     team: teams.tag(db, viewer, find.team_id),
     author: account.name_of(db, find.author_id),
     description: find.description,

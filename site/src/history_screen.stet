@@ -1,6 +1,8 @@
 // One claim, with all that has happened to it.
 import icons { Icon }
 import locale
+import ../../share/figures
+import ../../share/terms { Judgment }
 import ../../src/history
 import ../../src/hunts
 import ./find_parts { StatusBadge }
@@ -30,13 +32,20 @@ view HistoryScreen(hunt_id: Text, item_id: Text, number: Int)
     <ol class="list history">
       <Step what="Entered as {@find.entered_as else @find.measurement} by {@find.author}" at={@find.entered}/>
       for ruling in @shown.rulings {
-        <Step what="{ruling.verdict.past} by {ruling.judge}" at={ruling.at} reason={ruling.reason}/>
+        <Step what="{describe(ruling.judgment, @find.unit)} by {ruling.judge}" at={ruling.at} reason={ruling.reason}/>
       }
       if @find.state.status is :withdrawn {
         <Step what={@find.withdrawn_by.map(name => "Withdrawn by {name}") else "Withdrawn"}/>
       }
     </ol>
   </div>
+}
+
+fn describe(judgment: Judgment, unit: Str) -> Text {
+  match judgment {
+    :verdict(verdict) => verdict.past
+    :measurement(figure) => "Measured at {figures.measurement(figure, unit)}"
+  }
 }
 
 // A dispute turns on exactly when, so this doesn't say "an hour ago".
