@@ -18,6 +18,7 @@ pub type SmallFigure = Int where -1 <= it <= 2
 pub type Action =
   | enter(thing: Thing, figure: SmallFigure)
   | rule(at: Int, verdict: Verdict)
+  | measure(at: Int, figure: SmallFigure)
   | withdraw(at: Int)
   | assign(whom: Who, side: Side?)
   | set_judge(whom: Who, is_judge: Bool)
@@ -43,7 +44,14 @@ pub data Person {
   ruled_on: List<Side> = [],
 }
 
-pub data ModelFind { side: Side, thing: Thing, figure: Int, status: Status = :waiting }
+pub data ModelFind {
+  side: Side,
+  thing: Thing,
+  entered_as: Int,
+  figure: Int,  // the one that counts
+  status: Status = :waiting,
+  history: List<Text> = [],  // such as "jo: strike", or "jo: 2" for a measurement
+}
 
 // Hana hosts. She and Jo judge, and so does Cy, who also plays.
 pub data Model {
@@ -137,7 +145,7 @@ fn Model.may(self, who: Who, action: Action) -> Bool {
   (is_host, is_final) = (who is :hana, @stage is :finished)
   match action {
     :enter(_, _) => @stage is :hunting and me.side is not none
-    :rule(at, _) => me.is_judge and not is_final and not me.played_for.has(@finds[at].side)
+    :rule(at, _) | :measure(at, _) => me.is_judge and not is_final and not me.played_for.has(@finds[at].side)
     :withdraw(at) => me.side == @finds[at].side and @finds[at].status is :waiting
     :assign(whom, side) => {
       stays_off_teams = me.side is none and side is none
@@ -157,6 +165,7 @@ fn Model.makes_sense(self, who: Who, action: Action) -> Bool {
       waiting.size < 3 and waiting.all(it => it.figure != figure)
     }
     :rule(at, verdict) => after_ruling(@finds[at].status, verdict) is not none
+    :measure(at, _) => @finds[at].status is not :withdrawn
     :leave => who is not :hana
     :remove(whom) => whom is not :hana
     :close => @stage is not :planning
@@ -176,11 +185,17 @@ table after_ruling(status: Status, verdict: Verdict) -> Status? {
 fn Model.carry_out(edit self, who: Who, action: Action) {
   me = Int(who)
   match action {
-    :enter(thing, figure) =>
-      @finds.push(ModelFind { side: @people[me].side else panic("it was allowed"), thing, figure })
+    :enter(thing, figure) => {
+      side = @people[me].side else panic("it was allowed")
+      @finds.push(ModelFind { side, thing, entered_as: figure, figure })
+    }
     :rule(at, verdict) => {
       @finds[at].status = after_ruling(@finds[at].status, verdict) else panic("it was allowed")
-      @people[me].ruled_on.push(@finds[at].side)
+      @note_ruling(who, at, verdict.name)
+    }
+    :measure(at, figure) => {
+      (@finds[at].status, @finds[at].figure) = (:accepted, figure)
+      @note_ruling(who, at, "{figure}")
     }
     :withdraw(at) => @finds[at].status = :withdrawn
     :assign(whom, side) => @people[Int(whom)].side = side
@@ -203,6 +218,11 @@ fn Model.carry_out(edit self, who: Who, action: Action) {
       person.played_for.push(side)
     }
   }
+}
+
+fn Model.note_ruling(edit self, who: Who, at: Int, what: Str) {
+  @people[Int(who)].ruled_on.push(@finds[at].side)
+  @finds[at].history.push("{who.name}: {what}")
 }
 
 fn Model.take_out(edit self, who: Who, whereabouts: Whereabouts) {

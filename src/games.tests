@@ -4,7 +4,8 @@ import server/scenarios { TestClient, kill, start, wait }
 import ../share/figures { Figure }
 import ./board
 import ./finds
-import ./game_model { Action, Answer, Model, Side, Whereabouts, Who }
+import ./game_model { Action, Answer, Model, ModelFind, Side, Whereabouts, Who }
+import ./history
 import ./invitations
 import ./items { ItemDetails }
 import ./main { play }
@@ -63,6 +64,8 @@ fn RealHunt.send(self, client: TestClient, action: Action) {
       _ = client.send(Server.finds.enter(id, item, "A find", Figure(figure)))
     }
     :rule(at, verdict) => client.send(Server.judging.rule(id, @seen_find(at), verdict, ""))
+    :measure(at, figure) =>
+      client.send(Server.judging.measure(id, @seen_find(at), Figure(figure), ""))
     :withdraw(at) => client.send(Server.finds.withdraw(id, @seen_find(at)))
     :assign(whom, side) =>
       client.send(Server.teams.assign(id, @person_ids[Int(whom)], @team_id(side)))
@@ -93,10 +96,18 @@ fn RealHunt.seen_find(self, at: Int) -> Seen<FindState> { Seen.of(@finds()[at]) 
 
 // ## Comparing
 
+fn entered_as(find: ModelFind) -> Text? {
+  if find.entered_as == find.figure { return none }
+  figures.measurement(Figure(find.entered_as), if find.thing is :leaf { "cm" } else { "" })
+}
+
 fn RealHunt.compare(self, model: Model) {
   @compare_board(model)
   expect @hunt.overview().stage == model.stage
-  expect @finds().map(find => find.status) == model.finds.map(find => find.status)
+  expect @hunt.host.send(Server.finds.list(@hunt.id))
+      .reversed()
+      .map(it => (it.state.status, it.figure, copy it.entered_as))
+    == model.finds.map(it => (it.status, Figure(it.figure), entered_as(it)))
 
   listed = @hunt.host.send(Server.roster.list(@hunt.id))
   for i, person in model.people {
@@ -135,7 +146,18 @@ fn RealHunt.compare_board(self, model: Model) {
   }
 }
 
-// Compares the two after every step, and after a restart.
+fn RealHunt.compare_histories(self, model: Model) {
+  for at, find in model.finds {
+    shown = @hunt.host.send(Server.history.show(@hunt.id, @item_ids[Int(find.thing)], at + 1))
+    expect find.history == shown.rulings.map(it => match it.judgment {
+      :verdict(verdict) => "{it.judge}: {verdict.name}"
+      :measurement(figure) => "{it.judge}: {figure.units / 1_000}"
+    })
+  }
+}
+
+// Compares the two after every step, and after a restart. Histories only grow, so those are left
+// until the end.
 fn play_both(steps: [(Who, Action)]) {
   play(() => {
     real = RealHunt()
@@ -148,6 +170,7 @@ fn play_both(steps: [(Who, Action)]) {
     kill()
     start([])
     real.compare(model)
+    real.compare_histories(model)
   })
 }
 

@@ -85,11 +85,14 @@ test "a page that was offline tells what its team lost and won meanwhile" with t
 
 // There are more items than the page shows toasts at once.
 type ItemIndex = Int where 0 <= it < 6
-type Turn = foxes_take | frogs_take | holder_struck | claim_rejected
+type Turn = foxes_take | frogs_take | holder_struck | holder_measured | claim_rejected
 
 // A test's own lists are mostly too short to push a ruling out of the headlines.
 fn draw_turns(edit rng: Rng, most: Size) -> List<(ItemIndex, Turn)> {
-  List.filled_by(rng.below(most + 1), _ => (ItemIndex(rng.below(6)), Turn.all[rng.below(4)]))
+  List.filled_by(
+    rng.below(most + 1),
+    _ => (ItemIndex(rng.below(6)), Turn.all[rng.below(Turn.all.size)]),
+  )
 }
 
 fn held_by_foxes(game: Game) -> List<Bool> {
@@ -104,6 +107,9 @@ fn take_turn(game: Game, at: ItemIndex, turn: Turn) {
     :foxes_take => game.rule(game.enter(game.fox, item.id, better), :accept)
     :frogs_take => game.rule(game.enter(game.frog, item.id, better), :accept)
     :holder_struck => if item.holder is some(find) { game.rule(find.state, :strike) }
+    :holder_measured => if item.holder is some(find) {
+      game.measure(find.state, Figure(find.figure - step * 2))
+    }
     :claim_rejected => game.rule(game.enter(game.frog, item.id, better), :reject)
   }
 }

@@ -21,6 +21,7 @@ type Topic =
   | entering
   | judging
   | second_thoughts
+  | measuring
   | withdrawing
   | teams
   | picking
@@ -55,8 +56,9 @@ fn draw_step(edit rng: Rng, model: Model) -> (Who, Action) {
 fn draw_action(edit rng: Rng, model: Model, topic: Topic, who: Who) -> Action {
   (whom, thing) = (one_of(edit rng, Who.all), one_of(edit rng, Thing.all))
   (side, verdict) = (one_of(edit rng, Side.all), one_of(edit rng, Verdict.all))
-  entering = Action.enter(thing, SmallFigure(rng.below(4) - 1))
-  if topic is :judging | :second_thoughts | :withdrawing and model.finds.is_empty() {
+  figure = SmallFigure(rng.below(4) - 1)
+  entering = Action.enter(thing, figure)
+  if topic is :judging | :second_thoughts | :measuring | :withdrawing and model.finds.is_empty() {
     return entering
   }
 
@@ -68,6 +70,7 @@ fn draw_action(edit rng: Rng, model: Model, topic: Topic, who: Who) -> Action {
       :rule(at, :accept),
     ]
     :second_thoughts => [:rule(at, verdict)]
+    :measuring => [:measure(at, figure)]
     :withdrawing => [:withdraw(at)]
     :teams => [:assign(whom, side), :assign(whom, side), :assign(whom, none)]
     :picking => [:assign(who, side)]
@@ -97,10 +100,15 @@ type Event =
   | judge_kept_off_team
   | latecomer_kept_off_team
   | ruling_after_final
+  | holder_measured_out
+  | measured_find_reinstated
+
+fn is_holder(model: Model, at: Int) -> Bool { model.holder(model.finds[at].thing) == at }
 
 fn events_in(steps: [(Who, Action)]) -> Set<Event> {
   var model = Model {}, holders = Set<(Thing, Side)>(), was_final = false, events = Set<Event>()
   for (who, action) in steps {
+    before = copy model
     (answer, me) = (model.act(who, action), copy model.people[Int(who)])
     if model.stage is :finished {
       was_final = true
@@ -108,6 +116,10 @@ fn events_in(steps: [(Who, Action)]) -> Set<Event> {
     }
 
     match (action, answer) {
+      (:measure(at, _), :done) if is_holder(before, at) and not is_holder(model, at) =>
+        _ = events.add(:holder_measured_out)
+      (:rule(at, :reinstate), :done) if model.finds[at].figure != model.finds[at].entered_as =>
+        _ = events.add(:measured_find_reinstated)
       (:rule(_, _), :done) if was_final => _ = events.add(:ruling_after_final)
       (:rule(at, _), :forbidden) if me.is_judge and me.side != model.finds[at].side =>
         _ = events.add(:former_player_refused)
