@@ -32,6 +32,7 @@ test "every screen fits a phone, even with the longest texts" with scenarios, te
 
     find = game.enter(player, item, 999_999_998.125, description: "W".repeat(140))
     game.rule(find, :accept, reason: "W".repeat(200))
+    game.hunt.host.send(game.measuring(find, -999_999_997.125, reason: "W".repeat(200)))
     _ = game.enter(game.fox, item, 999_999_999.125)
     player.send(Server.roster.leave(game.hunt.id))
 

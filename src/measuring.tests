@@ -1,7 +1,9 @@
 // A judge measures a claim. Hana hosts and judges, and Jo judges.
 import calls { Seen }
 import tasks
-import server/scenarios { TestClient }
+import test_tabs { BrowserTab, css }
+import server/scenarios { TestClient, kill, start, wait }
+import ./account { joined }
 import ./board
 import ./finds
 import ./main { play }
@@ -100,5 +102,111 @@ test "when three judges act on an accepted claim at once, just one succeeds" {
       expect worked == [shown.figure == 33.5, shown.figure == 33.2, shown.state.status is :struck]
       expect worked.count(it => it) == 1 and game.history(find).rulings.size == 2
     })
+  })
+}
+
+// ## What everyone then sees
+
+// The figure to beat, its team and any challenge.
+fn leaf_on(tab: BrowserTab) -> List<Text> {
+  wait(3s)
+  tab.texts(css(".item-tile:first-child :is(.caption + p, .team-name, .challenge)"))
+}
+
+test "a claim that's measured after time's up takes the item, or else stands in line"
+    with test_tabs {
+  play(() => {
+    game = new_game()
+    game.rule(game.enter(game.frog, game.leaf, 33), :accept)
+    (find, jo) = (game.enter(game.fox, game.leaf, 34), game.hunt.add_judge("jo"))
+    game.hunt.stop()
+    (anns, bos) =
+      (game.fox.open_tab("/hunts/{game.hunt.id}"), game.frog.open_tab("/hunts/{game.hunt.id}"))
+    if each(true, false) {
+      jo.send(game.measuring(find, 33.2))
+      expect leaf_on(anns) == ["33.2 cm, entered as 34 cm", "Foxes"]
+      expect totals(game) == ["Foxes 10", "Frogs 0"]
+    } else {
+      jo.send(game.measuring(find, 32.5))
+      expect leaf_on(anns) == ["33 cm", "Frogs"] and game.shown(find).state.status is :accepted
+      expect anns.count(css(".toast")) == 0 and bos.count(css(".toast")) == 0
+    }
+  })
+}
+
+test "a holder that's measured short loses the item, and every screen says so" with test_tabs {
+  play(() => {
+    game = new_game()
+    (hunt, board) = (copy game.hunt, "/hunts/{game.hunt.id}")
+    (cy, jo) = (hunt.add_player("cy", "Bees", :bee), hunt.add_judge("jo"))
+    find = game.enter(game.fox, game.leaf, 34)
+    game.rule(find, :accept)
+    game.rule(game.enter(game.frog, game.leaf, 33), :accept)
+    game.rule(game.enter(cy, game.leaf, 32), :accept)
+    _ = game.enter(cy, game.leaf, 33.5)
+    (anns, bos) = (game.fox.open_tab(board), game.frog.open_tab(board))
+    expect leaf_on(anns) == ["34 cm", "Foxes"]
+
+    jo.send(game.measuring(find, 31))
+    expect leaf_on(anns)
+      == ["33 cm", "Frogs", "Lead at risk. 33.5 cm from Bees is waiting for a judge."]
+    expect bos.has_text(css(".standings .own"), "10 at risk")
+    line = "A claim from Foxes was measured at 31 cm, so Longest leaf went to Frogs."
+    expect anns.has_text(css(".toast[data-kind=warning]"), line)
+    expect bos.has_text(css(".toast[data-kind=success]"), line)
+    headlines = anns.texts(css(".headline"))
+    expect headlines[0] == line and headlines[3] == "Foxes took Longest leaf with 34 cm."
+
+    anns.click("Longest leaf")
+    expect anns.texts(css(".result > div"))
+      == ["33.5 cm", "33 cm", "32 cm", "31 cm, entered as 34 cm"]
+    expect anns.texts(css(".ends span")) == ["31 cm", "33.5 cm"]
+    expect anns.attribute(css(".marker[data-tip^='32']"), "style") is some(style)
+      and style.contains("40%")
+    anns.click("Claims")
+    expect anns.has_text(css("tbody tr:last-child"), "31 cm, entered as 34 cm")
+    expect anns.is_visible("Measured by jo")
+
+    desk = jo.open_tab("{board}/judge")
+    expect desk.has_text(css("section li:first-child"), "31 cm, entered as 34 cm, from Foxes")
+    jo.send(game.measuring(find, 33.2))
+    wait(3s)
+    expect desk.is_visible("It would take the lead from Foxes (33.2 cm, entered as 34 cm).")
+  })
+}
+
+test "a measurement outlasts a strike, and the history tells it all" with test_tabs {
+  play(() => {
+    game = new_game()
+    (hunt, jo) = (copy game.hunt, game.hunt.add_judge("jo"))
+    game.rule(game.enter(game.frog, game.leaf, 33), :accept)
+    (find, tab) = (game.enter(game.fox, game.leaf, 34), game.frog.open_tab("/hunts/{hunt.id}"))
+    jo.send(game.measuring(find, 33.2, reason: "Stalk doesn't count"))
+    game.rule(find, :strike, reason: "Two leaves taped")
+    expect leaf_on(tab) == ["33 cm", "Frogs"]
+    jo.send(game.ruling(find, :reinstate))
+    expect leaf_on(tab) == ["33.2 cm, entered as 34 cm", "Foxes"]
+    game.measure(find, 34)
+    expect leaf_on(tab) == ["34 cm", "Foxes"]
+
+    tab.click("Longest leaf")
+    tab.click("History of #2")
+    for _ in 0..2 {
+      expect tab.texts(css(".history :is(strong, p)")) == [
+        "Entered as 34 cm by ann",
+        "Measured at 33.2 cm by jo", "“Stalk doesn't count”",
+        "Struck by hana", "“Two leaves taped”",
+        "Reinstated by jo",
+        "Measured at 34 cm by hana",
+      ]
+
+      kill()
+      start([])
+      tab.reload()
+    }
+
+    outside = joined("mal").open_tab(tab.address())
+    expect outside.has_text(css("h1"), "You aren't in this hunt.")
+      and not outside.screen().contains("cm")
   })
 }

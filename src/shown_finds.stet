@@ -27,7 +27,7 @@ pub fn FindState.new(find: Find) -> FindState {
   }
 }
 
-pub data ShownRuling { judge: Text, reason: Text }
+pub data ShownRuling { judge: Text, reason: Text, is_measurement: Bool = false }
 
 pub data ShownFind {
   key number: Int,
@@ -75,6 +75,7 @@ pub fn show(db: State, viewer: Viewer, contest: Contest, find: Find) -> ShownFin
     ruling: find.ruling.map(it => ShownRuling {
       judge: account.name_of(db, it.judge_id),
       reason: it.reason,
+      is_measurement: it.is_measurement,
     }),
     withdrawn_by: find.withdrawn_by.map(id => account.name_of(db, id)),
     may_withdraw: viewer.withdrawing_refusal(find) is none,

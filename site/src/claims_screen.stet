@@ -6,9 +6,10 @@ import ../../src/finds
 import ../../src/hunts
 import ../../src/shown_finds { ShownFind }
 import ./find_buttons { DecisionDialog, FindButtons, PendingDecision }
-import ./find_parts { HistoryLink, RuledBy, StatusBadge, WithdrawnBy }
+import ./find_parts { EnteredAs, HistoryLink, RuledBy, StatusBadge, WithdrawnBy }
 import ./hunt_layout { HuntLayout }
 import ./team_parts { TeamName }
+import ./wording
 
 // What the table sorts, searches and filters a claim by.
 data ClaimRow {
@@ -24,13 +25,13 @@ data ClaimRow {
 ClaimRow is fields.Fields
 
 fn ClaimRow.new(find: ShownFind) -> ClaimRow {
-  ShownFind { number, item, description, measurement, author, .. } = find
+  ShownFind { number, item, description, author, .. } = find
   ClaimRow {
     number,
     item,
     description,
     team: find.team.name,
-    measurement,
+    measurement: wording.figures(find),
     status: find.state.status.label,
     author,
   }
@@ -76,7 +77,10 @@ view Cell(hunt_id: Text, find: ShownFind, field: Text, edit pending: PendingDeci
         <small>{find.description}</small>
       }
       "team" => <TeamName team={find.team}/>
-      "measurement" => <strong>{find.measurement}</strong>
+      "measurement" => {
+        <strong>{find.measurement}</strong>
+        <EnteredAs find={find}/>
+      }
       "status" => {
         <StatusBadge status={find.state.status}/>
         <RuledBy find={find}/>

@@ -8,6 +8,7 @@ import ../../src/finds
 import ../../src/judging { Reason }
 import ../../src/shown_finds { FindState, ShownFind }
 import ./layout { Field }
+import ./wording
 
 // A decision that's waiting in a dialog. `find` is as it was when the button was pressed.
 pub type PendingDecision = ruling(find: ShownFind, verdict: Verdict) | withdrawal(find: ShownFind)
@@ -75,7 +76,7 @@ view ReasonDialog(hunt_id: Text, find: ShownFind, verdict: Verdict, on.close) {
     <form on.submit={await give(form)}>
       <hgroup>
         <h2>"{verdict.label} claim #{find.number}?"</h2>
-        <p>"{find.item}: {find.measurement} from {find.team.name}"</p>
+        <p>"{find.item}: {wording.figures_from_team(find)}"</p>
       </hgroup>
       if verdict is :strike {
         <p>"It will stop counting. If it holds the item, that goes to the next best."</p>

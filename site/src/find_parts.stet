@@ -5,6 +5,13 @@ import ../../src/shown_finds { ShownFind }
 
 pub view StatusBadge(status: Status) { <span class="badge {status.tone}">{status.label}</span> }
 
+// This is small print, to follow the figure that counts.
+pub view EnteredAs(find: ShownFind) {
+  if find.entered_as is some(entered) {
+    <span class="entered-as">", " <span>"entered as {entered}"</span></span>
+  }
+}
+
 pub view EnteredBy(find: ShownFind) {
   <small class="muted">
     "Claim #{find.number} by {find.author} · " <RelativeTime at={find.entered} is_past={true}/>
@@ -17,9 +24,10 @@ pub view WithdrawnBy(find: ShownFind) {
 
 pub view RuledBy(find: ShownFind) {
   ruling = find.ruling else return
+  what = if ruling.is_measurement { "Measured" } else { find.state.status.label }
 
   <small class="muted ruled-by">
-    "{find.state.status.label} by {ruling.judge}"
+    "{what} by {ruling.judge}"
     if not ruling.reason.is_blank() { ": “{ruling.reason}”" }
   </small>
 }

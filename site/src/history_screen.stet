@@ -5,7 +5,7 @@ import ../../share/figures
 import ../../share/terms { Judgment }
 import ../../src/history
 import ../../src/hunts
-import ./find_parts { StatusBadge }
+import ./find_parts { EnteredAs, StatusBadge }
 import ./hunt_layout { HuntLayout }
 import ./team_parts { TeamName }
 
@@ -25,7 +25,7 @@ view HistoryScreen(hunt_id: Text, item_id: Text, number: Int)
       <p>"{@find.item}: {@find.description}"</p>
     </hgroup>
     <div class="row">
-      <span class="figure">{@find.measurement}</span>
+      <div><span class="figure">{@find.measurement}</span><EnteredAs find={@find}/></div>
       <TeamName team={@find.team}/>
       <StatusBadge status={@find.state.status}/>
     </div>

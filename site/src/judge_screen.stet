@@ -7,6 +7,7 @@ import ./find_buttons { DecisionDialog, FindButtons, PendingDecision }
 import ./find_parts { EnteredBy, RuledBy }
 import ./hunt_layout { HuntLayout }
 import ./team_parts { MascotIcon, TeamName }
+import ./wording
 
 view JudgeScreen(hunt_id: Text) at "/hunts/{hunt_id}/judge" in HuntLayout {
   live hunt = await Server.hunts.overview(hunt_id)
@@ -80,17 +81,17 @@ view WaitingTile(hunt_id: Text, waiting: WaitingFind, edit pending: PendingDecis
 fn consequence(waiting: WaitingFind) -> Text {
   holder = waiting.holder else return "It would be the first to hold this item."
   if waiting.is_challenger {
-    return "It would take the lead from {holder.team.name} ({holder.measurement})."
+    return "It would take the lead from {holder.team.name} ({wording.figures(holder)})."
   }
 
-  "The lead would stay with {holder.team.name} (now {holder.measurement})."
+  "The lead would stay with {holder.team.name} (now {wording.figures(holder)})."
 }
 
 view RuledRow(hunt_id: Text, find: ShownFind, edit pending: PendingDecision?) {
   <li>
     <MascotIcon mascot={find.team.mascot}/>
     <div class="grow">
-      "#{find.number} {find.item}: {find.measurement} from {find.team.name}"
+      "#{find.number} {find.item}: {wording.figures_from_team(find)}"
       <RuledBy find={find}/>
     </div>
     <FindButtons hunt_id={hunt_id} find={find} pending={edit @pending}/>
