@@ -8,6 +8,7 @@ import ../../src/board { BoardItem }
 import ../../src/finds { Description }
 import ../../src/hunts { Overview }
 import ../../src/items { ListedItem }
+import ./figure_field { FigureField, signed }
 import ./layout { Field }
 import ./wording
 
@@ -27,17 +28,12 @@ pub view ClaimButton(hunt: Overview, item: BoardItem, ...button) {
 
 view ClaimDialog(hunt_id: Text, item: BoardItem, on.close) {
   live decision = calls.deciding_on(ListedItem { id: item.id, details: item.details })
-  live unit = item.details.unit
   var typed: Figure? = none
-  var is_below_zero = false  // Some number pads have no minus key.
-
-  // A minus that was typed as well doesn't cancel out the box.
-  fn signed(figure: Figure) -> Figure {
-    if @is_below_zero and figure > 0 { Figure(-figure) } else { figure }
-  }
+  var is_below_zero = false
+  live signed_figure = @typed.map(it => signed(it, @is_below_zero))
 
   fn enter(description: Description, figure: Figure) {
-    find = await Server.finds.enter(hunt_id, @decision.seen, description, signed(figure))
+    find = await Server.finds.enter(hunt_id, @decision.seen, description, signed(figure, @is_below_zero))
     toasts.show("Claim #{find.number} is in. Now show your find to a judge.", kind: :success)
     on.close()
   }
@@ -50,16 +46,8 @@ view ClaimDialog(hunt_id: Text, item: BoardItem, on.close) {
       </hgroup>
       if not item.details.hint.is_blank() { <p>{item.details.hint}</p> }
       <Field label="What did you find?" name="description" required autofocus autocomplete="off"/>
-      <Field
-        label={if @unit.is_blank() { "Measurement" } else { "Measurement ({@unit.trim()})" }}
-        name="figure"
-        inputmode="decimal"
-        required
-        autocomplete="off"
-        value={edit @typed}
-      />
-      <label><input type="checkbox" checked={edit @is_below_zero}/> "Below zero (−)"</label>
-      <p class="muted prospect" role="status">{prospect(item, @typed.map(it => signed(it)))}</p>
+      <FigureField unit={item.details.unit} typed={edit @typed} is_below_zero={edit @is_below_zero}/>
+      <p class="muted prospect" role="status">{prospect(item, @signed_figure)}</p>
       <footer>
         <button class="primary">"Enter the claim"</button>
         <button type="button" on.click={on.close()}>"Cancel"</button>
