@@ -7,6 +7,11 @@ pub table Direction | label: Str {
   low               | "Lowest wins"
 }
 
+// The best claim has the least rank. Claims are numbered as they're entered.
+pub fn Direction.rank(self, figure: Figure, number: Int) -> (Int, Int) {
+  (if self is :high { -figure.units } else { figure.units }, number)
+}
+
 // Claims are entered while hunting, and can still be ruled on while judging.
 pub table Stage | label: Str       | tone: Literal {
   planning      | "Getting ready"  | "hue-2"

@@ -65,6 +65,7 @@ h1, h2, h3, p, .team-name { overflow-wrap: anywhere }
 .figure { font: 700 1.5rem / 1.15 var(--font-heading); font-variant-numeric: lining-nums }
 .entered-as { color: var(--muted-foreground); font-size: 0.875rem }
 .entered-as > span { display: inline-block }
+td .entered-as { white-space: normal }
 .centered { align-items: center; justify-items: center; padding-block: 2.5rem; text-align: center }
 
 /* The part of a row that takes the spare room: a title, with small print under it. */

@@ -3,7 +3,7 @@
 import calls { Seen }
 import test_tabs { css }
 import server/scenarios { wait }
-import ../share/terms { Verdict }
+import ../share/terms { Status }
 import ./finds
 import ./main { play }
 import ./roster
@@ -14,6 +14,12 @@ import ./invitations
 with scenarios, test_tabs
 
 type Screen = desk | claims | item
+
+table Form | label: Str | status: Status {
+  reject   | "Reject"   | :rejected
+  strike   | "Strike"   | :struck
+  measure  | "Measure"  | :accepted
+}
 
 // What can happen to a claim that has just been entered.
 type Fate = accepted | rejected | struck | withdrawn
@@ -40,7 +46,7 @@ type Fates = List<Fate> where it.size <= 30
 
 test "a reason form keeps its text, and rules on its own claim unless someone else has" (
   screen: Screen,
-  is_strike: Bool,
+  form: Form,
   others: Fates,
   rival_rulings: RulingCount,
 ) {
@@ -48,8 +54,7 @@ test "a reason form keeps its text, and rules on its own claim unless someone el
   play(() => {
     game = new_game()
     (find, jo) = (game.enter(game.fox, game.leaf, 12), game.hunt.add_judge("jo"))
-    verdict: Verdict = if is_strike { :strike } else { :reject }
-    if is_strike { game.rule(find, :accept) }
+    if form is :strike { game.rule(find, :accept) }
     tab = jo.open_tab(match screen {
       :desk => "/hunts/{game.hunt.id}/judge"
       :claims => "/hunts/{game.hunt.id}/claims"
@@ -57,8 +62,9 @@ test "a reason form keeps its text, and rules on its own claim unless someone el
     })
 
     if screen is :claims { tab.type("Rows per page", "10") }
-    tab.click("{verdict.label} #1")
+    tab.click("{form.label} #1")
     tab.type("Reason", "Taped")
+    if form is :measure { tab.type("Measurement (cm)", "11") }
     for fate in others { add_leaf(game, fate) }
     for _ in 0..rival_rulings {
       wait(1s)
@@ -68,13 +74,15 @@ test "a reason form keeps its text, and rules on its own claim unless someone el
     wait(5s)
     expect tab.value("Reason") == "Taped"
     before = states(game)
-    tab.click("{verdict.label} it")
+    tab.click("{form.label} it")
     if rival_rulings > 0 {
       expect states(game) == before
       expect tab.has_text(css("dialog"), "This claim is now {before[0].status.name}.")
     } else {
-      expect states(game)[0].status == verdict.status and states(game)[1..] == before[1..]
-      expect game.shown(find).ruling == ShownRuling { judge: "jo", reason: "Taped" }
+      expect states(game)[0].status == form.status and states(game)[1..] == before[1..]
+      expect game.shown(find).ruling
+        == ShownRuling { judge: "jo", reason: "Taped", is_measurement: form is :measure }
+      expect game.shown(find).figure == if form is :measure { 11 } else { 12 }
       expect tab.count(css("dialog")) == 0
     }
   })

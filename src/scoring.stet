@@ -24,10 +24,8 @@ pub spec fn beats(direction: Direction, find: Find, other: Find) -> Bool {
   }
 }
 
-// The best find has the least rank.
 fn Contest.rank(self, find: Find) -> (Int, Int) {
-  figure = find.counted()
-  (if @item.direction is :high { -figure.units } else { figure.units }, find.number)
+  @item.direction.rank(find.counted(), find.number)
 }
 
 pub fn Contest.best_first(self, finds: [Find]) -> List<Find> {

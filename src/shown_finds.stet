@@ -1,6 +1,6 @@
 // Finds as the page gets them.
 import ../share/figures { Figure }
-import ../share/terms { Status, Verdict }
+import ../share/terms { Judgment, Status, Verdict }
 import ./access { Viewer }
 import ./account
 import ./scoring { Contest }
@@ -44,6 +44,7 @@ pub data ShownFind {
   ruling: ShownRuling?,
   withdrawn_by: Text?,
   may_withdraw: Bool,
+  may_measure: Bool,
   verdicts: List<Verdict>,  // those that the viewer may give
 }
 
@@ -79,6 +80,7 @@ pub fn show(db: State, viewer: Viewer, contest: Contest, find: Find) -> ShownFin
     }),
     withdrawn_by: find.withdrawn_by.map(id => account.name_of(db, id)),
     may_withdraw: viewer.withdrawing_refusal(find) is none,
+    may_measure: may_rule and Judgment.measurement(figure).applies_to(find.status),
     verdicts: Verdict.all.filter(verdict => may_rule and verdict.applies_to(find.status)),
   }
 }

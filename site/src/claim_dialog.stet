@@ -33,12 +33,14 @@ view ClaimDialog(hunt_id: Text, item: BoardItem, on.close) {
   live signed_figure = @typed.map(it => signed(it, @is_below_zero))
 
   fn enter(description: Description, figure: Figure) {
-    find = await Server.finds.enter(hunt_id, @decision.seen, description, signed(figure, @is_below_zero))
+    find =
+      await Server.finds.enter(hunt_id, @decision.seen, description, signed(figure, @is_below_zero))
     toasts.show("Claim #{find.number} is in. Now show your find to a judge.", kind: :success)
     on.close()
   }
 
   <Dialog aria-label="Enter a claim" on.close={on.close()}>
+    // allow(unchecked-edit): the fields start blank.
     <form key={item.id} on.submit={await enter(form)}>
       <hgroup>
         <h2>{item.details.name}</h2>
@@ -46,7 +48,11 @@ view ClaimDialog(hunt_id: Text, item: BoardItem, on.close) {
       </hgroup>
       if not item.details.hint.is_blank() { <p>{item.details.hint}</p> }
       <Field label="What did you find?" name="description" required autofocus autocomplete="off"/>
-      <FigureField unit={item.details.unit} typed={edit @typed} is_below_zero={edit @is_below_zero}/>
+      <FigureField
+        unit={item.details.unit}
+        typed={edit @typed}
+        is_below_zero={edit @is_below_zero}
+      />
       <p class="muted prospect" role="status">{prospect(item, @signed_figure)}</p>
       <footer>
         <button class="primary">"Enter the claim"</button>

@@ -49,7 +49,7 @@ view ClaimsScreen(hunt_id: Text) at "/hunts/{hunt_id}/claims" in HuntLayout {
     data_table.column("measurement", "Measurement", sortable: false, numeric: true),
     data_table.column("status", "Status", filter: true, cell_class: "wrap"),
     data_table.column("number", "Claim", also_shows: ["author"]),
-    data_table.actions_column("Actions", width: 200),
+    data_table.actions_column("Actions", width: 300),
   ]
   live rows = @listed.map(find => ClaimRow(find))
   live table = data_table.table(@rows, row => "{row.number}", @columns, default_sort: "-number")

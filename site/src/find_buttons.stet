@@ -8,10 +8,14 @@ import ../../src/finds
 import ../../src/judging { Reason }
 import ../../src/shown_finds { FindState, ShownFind }
 import ./layout { Field }
+import ./measure_dialog { MeasureDialog }
 import ./wording
 
 // A decision that's waiting in a dialog. `find` is as it was when the button was pressed.
-pub type PendingDecision = ruling(find: ShownFind, verdict: Verdict) | withdrawal(find: ShownFind)
+pub type PendingDecision =
+  | ruling(find: ShownFind, verdict: Verdict)
+  | measurement(find: ShownFind)
+  | withdrawal(find: ShownFind)
 
 // Other people's changes can take these buttons' row away, along with any dialog that it has drawn
 // or asked for. So the screen keeps `pending`, and draws a DecisionDialog for it.
@@ -38,6 +42,11 @@ pub view FindButtons(hunt_id: Text, find: ShownFind, edit pending: PendingDecisi
         {verdict.label}
       </button>
     }
+    if find.may_measure {
+      <button aria-label="Measure #{find.number}" on.click={@pending = :measurement(find)}>
+        "Measure"
+      </button>
+    }
     if find.may_withdraw {
       <button aria-label="Withdraw #{find.number}" on.click={@pending = :withdrawal(find)}>
         "Withdraw"
@@ -61,6 +70,7 @@ pub view DecisionDialog(hunt_id: Text, edit pending: PendingDecision?) {
       verdict={verdict}
       on.close={@pending = none}
     />
+    :measurement(find) => <MeasureDialog hunt_id={hunt_id} find={find} on.close={@pending = none}/>
     :withdrawal(find) => <WithdrawDialog hunt_id={hunt_id} find={find} on.close={@pending = none}/>
   }
 }

@@ -8,3 +8,7 @@
 
 /* A judge has a tape measure in the other hand. */
 .queue :global(.find-buttons > button) { flex: 1; min-height: 2.75rem }
+
+/* On a phone, a ruling's buttons go under it. */
+.ruled > li { flex-wrap: wrap }
+.ruled .grow { flex-basis: 14rem }

@@ -44,7 +44,7 @@ view JudgeScreen(hunt_id: Text) at "/hunts/{hunt_id}/judge" in HuntLayout {
   if not @desk.ruled.is_empty() {
     <section>
       <h2>"Latest rulings"</h2>
-      <ul class="list">
+      <ul class="list ruled">
         for find in @desk.ruled {
           <RuledRow hunt_id={hunt_id} find={find} pending={edit @pending}/>
         }
