@@ -30,10 +30,10 @@ pub table Status | label: Str  | tone: Literal {
 }
 
 // What a judge can do to a claim, and the status that it then has.
-pub table Verdict | label: Str  | past: Str | status: Status {
-  accept          | "Accept"    | "Accepted" | :accepted
-  reject          | "Reject"    | "Rejected" | :rejected
-  strike          | "Strike"    | "Struck" | :struck
+pub table Verdict | label: Str  | past: Str    | status: Status {
+  accept          | "Accept"    | "Accepted"   | :accepted
+  reject          | "Reject"    | "Rejected"   | :rejected
+  strike          | "Strike"    | "Struck"     | :struck
   reinstate       | "Reinstate" | "Reinstated" | :accepted
 }
 

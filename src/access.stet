@@ -7,7 +7,9 @@ import ./invariants
 import ./join_codes
 import ./saved
 import ./scoring { Contest }
-import ./state { Find, Hunt, Item, Outcome, OutcomeDetails, Participant, Presence, State, TeamDetails }
+import ./state {
+  Find, Hunt, Item, Outcome, OutcomeDetails, Participant, Presence, State, TeamDetails,
+}
 
 // Someone who is in a hunt. Only `viewer` makes one, so an export can't skip that check.
 pub check Viewer {

@@ -145,7 +145,8 @@ fn Model.may(self, who: Who, action: Action) -> Bool {
   (is_host, is_final) = (who is :hana, @stage is :finished)
   match action {
     :enter(_, _) => @stage is :hunting and me.side is not none
-    :rule(at, _) | :measure(at, _) => me.is_judge and not is_final and not me.played_for.has(@finds[at].side)
+    :rule(at, _) | :measure(at, _) =>
+      me.is_judge and not is_final and not me.played_for.has(@finds[at].side)
     :withdraw(at) => me.side == @finds[at].side and @finds[at].status is :waiting
     :assign(whom, side) => {
       stays_off_teams = me.side is none and side is none

@@ -126,7 +126,12 @@ pub fn Game.rule(self, find: FindState, verdict: Verdict, reason: Reason = "") {
 }
 
 // The call that measures a find as it is now.
-pub fn Game.measuring(self, find: FindState, figure: Figure, reason: Reason = "") -> ExportCall<()> {
+pub fn Game.measuring(
+  self,
+  find: FindState,
+  figure: Figure,
+  reason: Reason = "",
+) -> ExportCall<()> {
   Server.judging.measure(@hunt.id, Seen.of(@shown(find).state), figure, reason)
 }
 

@@ -37,7 +37,7 @@ pub data ShownFind {
   team: TeamTag,
   author: Text,
   description: Text,
-  figure: Figure,  // the one that counts
+  figure: Figure,     // the one that counts
   measurement: Text,  // that figure with its unit
   entered_as: Text?,  // the team's measurement, if it's not the one that counts
   entered: Moment,

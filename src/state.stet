@@ -113,7 +113,7 @@ pub data Find {
   status: Status = :waiting,
   ruling: Ruling? = none,      // the latest
   withdrawn_by: Text? = none,  // a user's id, which earlier releases didn't save
-  measured: Figure? = none,  // the latest figure that a judge gave
+  measured: Figure? = none,    // the latest figure that a judge gave
 
   // Earlier releases kept just one reason for a find, which was that of the last ruling they saved.
   old_reason: Note = "",

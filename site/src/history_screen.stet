@@ -9,8 +9,11 @@ import ./find_parts { EnteredAs, StatusBadge }
 import ./hunt_layout { HuntLayout }
 import ./team_parts { TeamName }
 
-view HistoryScreen(hunt_id: Text, item_id: Text, number: Int)
-    at "/hunts/{hunt_id}/claims/{item_id}/{number}" in HuntLayout {
+view HistoryScreen(
+  hunt_id: Text,
+  item_id: Text,
+  number: Int,
+) at "/hunts/{hunt_id}/claims/{item_id}/{number}" in HuntLayout {
   live hunt = await Server.hunts.overview(hunt_id)
   live shown = await Server.history.show(hunt_id, item_id, number)
   live find = @shown.find
@@ -30,9 +33,16 @@ view HistoryScreen(hunt_id: Text, item_id: Text, number: Int)
       <StatusBadge status={@find.state.status}/>
     </div>
     <ol class="list history">
-      <Step what="Entered as {@find.entered_as else @find.measurement} by {@find.author}" at={@find.entered}/>
+      <Step
+        what="Entered as {@find.entered_as else @find.measurement} by {@find.author}"
+        at={@find.entered}
+      />
       for ruling in @shown.rulings {
-        <Step what="{describe(ruling.judgment, @find.unit)} by {ruling.judge}" at={ruling.at} reason={ruling.reason}/>
+        <Step
+          what="{describe(ruling.judgment, @find.unit)} by {ruling.judge}"
+          at={ruling.at}
+          reason={ruling.reason}
+        />
       }
       if @find.state.status is :withdrawn {
         <Step what={@find.withdrawn_by.map(name => "Withdrawn by {name}") else "Withdrawn"}/>
@@ -54,7 +64,9 @@ view Step(what: Text, at: Moment? = none, reason: Text = "") {
     <div class="grow">
       <strong>{what}</strong>
       if not reason.is_blank() { <p>"“{reason}”"</p> }
-      if at is some(moment) { <small>{locale.date_time(moment, time_style: :medium)}</small> }
+      if at is some(moment) {
+        <small>{locale.date_time(moment, time_style: :medium)}</small>
+      }
     </div>
   </li>
 }
