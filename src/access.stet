@@ -277,7 +277,21 @@ pub fn Viewer.latest_outcomes(self, db: State, count: Size) -> List<(Int, Outcom
 
 // Each ruling on a find, oldest first.
 pub fn Viewer.outcomes_of(self, db: State, find_number: Int) -> List<(Int, Outcome)> {
+  claim every i in 1..result.size { result[i - 1].0 < result[i].0 }
+  claim every (number, outcome) in result {
+    identical(db.outcomes.row((@hunt_id, number)), some(outcome))
+      and outcome.find_number == find_number
+  }
+
+  claim every number: Int {
+    if db.outcomes.row((@hunt_id, number))?.find_number == find_number {
+      any found in result { found.0 == number }
+    }
+  }
+
   stored = db.outcomes.all_with_key(it => it.find, (@hunt_id, find_number)).to_list()
+  prove every (key, _) in stored { key.0 == @hunt_id }
+  prove every i in 1..stored.size { stored[i - 1].0 < stored[i].0 }
   stored.map(((key, outcome)) => (key.1, copy outcome))
 }
 

@@ -3,16 +3,48 @@ import server/backend { User }
 import ../share/terms { Judgment, Status, Verdict }
 import ./access
 import ./account
+import ./saved
 import ./shown_finds { ShownFind }
-import ./state { State }
+import ./state { Outcome, State }
 
 // It's numbered as its headline is.
 pub data PastRuling { key number: Int, judgment: Judgment, judge: Text, at: Moment, reason: Text }
 
-// The oldest ruling comes first.
+// Whether this has all that's saved of a ruling, apart from its judge, who is shown by name.
+spec fn PastRuling.tells(self, outcome: Outcome) -> Bool {
+  details = saved.details(outcome)
+  has_judgment = match @judgment {
+    :measurement(figure) => details?.is_measurement == true and details?.figure == figure
+    :verdict(verdict) => details?.is_measurement != true and verdict.status == outcome.status
+  }
+
+  has_judgment and @at == outcome.at and (details is none or details?.reason == @reason)
+}
+
 pub data History { find: ShownFind, rulings: List<PastRuling> }
 
 export query show(user: User, db: State, hunt_id: Text, item_id: Text, number: Int) -> History {
+  // It has each saved ruling on the find, and no others, in the order that they were given.
+  claim if succeeds {
+    every ruling_number: Int {
+      if db.outcomes.row((hunt_id, ruling_number))?.find_number == number {
+        any ruling in result.rulings { ruling.number == ruling_number }
+      }
+    }
+  }
+
+  claim if succeeds {
+    every ruling in result.rulings {
+      db.outcomes.row((hunt_id, ruling.number)) is some(outcome)
+        and outcome.find_number == number
+        and ruling.tells(outcome)
+    }
+  }
+
+  claim if succeeds {
+    every i in 1..result.rulings.size { result.rulings[i - 1].number < result.rulings[i].number }
+  }
+
   viewer = access.viewer(db, user, hunt_id)
   contest = viewer.contest(db, item_id)
   find = viewer.find(db, item_id, number)

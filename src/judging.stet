@@ -81,6 +81,10 @@ export mutation rule(
       == saved.find(old db, hunt_id, seen.value.item_id, seen.value.number)?.measured
   }
 
+  claim if succeeds {
+    follows_what_was_seen(old db, db, hunt_id, seen.value, reason)
+  }
+
   // A server that refused every ruling would keep `State.rules` too.
   claim if invariants.is_valid(old db) and is_fair(old db, user.id, hunt_id, seen.value) {
     succeeds
@@ -106,6 +110,10 @@ export mutation measure(
       and find.status is :accepted
       and scoring.counts_at(find) == figure
       and db.finds.differs_only_at(old db.finds, (hunt_id, seen.value.item_id, seen.value.number))
+  }
+
+  claim if succeeds {
+    follows_what_was_seen(old db, db, hunt_id, seen.value, reason)
   }
 
   claim if invariants.is_valid(old db) and is_fair(old db, user.id, hunt_id, seen.value) {
@@ -168,6 +176,18 @@ fn too_late(find: Find, unit: Str) -> Text {
   opening = "Someone got there first. This claim is now {find.status.name}"
   figure = find.measured else return "{opening}."
   "{opening}, and was measured at {figures.measurement(figure, unit)}."
+}
+
+// A ruling never replaces one that its judge hadn't seen, and it has the reason that they gave.
+spec fn follows_what_was_seen(
+  before: State,
+  after: State,
+  hunt_id: Str,
+  seen: FindState,
+  reason: Str,
+) -> Bool {
+  saved.find(before, hunt_id, seen.item_id, seen.number)?.ruling?.number == seen.ruling_number
+    and saved.find(after, hunt_id, seen.item_id, seen.number)?.ruling?.reason == reason
 }
 
 // Whether the rules let a judge rule on a find, and that find is still as they saw it.

@@ -1,7 +1,7 @@
 // What the store holds, in the words that claims use. No code calls these.
 import server/private_rows
 import ./scoring { Contest }
-import ./state { Find, ItemDetails, State }
+import ./state { Find, ItemDetails, Outcome, OutcomeDetails, State }
 
 pub spec fn item(db: State, hunt_id: Str, id: Str) -> ItemDetails? {
   row = try db.items.row((hunt_id, id))
@@ -10,6 +10,11 @@ pub spec fn item(db: State, hunt_id: Str, id: Str) -> ItemDetails? {
 
 pub spec fn find(db: State, hunt_id: Str, item_id: Str, number: Int) -> Find? {
   row = try db.finds.row((hunt_id, item_id, number))
+  row.read(private_rows.read_as(row.owner))
+}
+
+pub spec fn details(outcome: Outcome) -> OutcomeDetails? {
+  row = try outcome.details
   row.read(private_rows.read_as(row.owner))
 }
 
