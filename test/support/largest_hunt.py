@@ -1,8 +1,9 @@
-"""Enters 300 finds for each of 16 teams, over 60 items, and reads them back. The same account then
-tries to fill the server."""
+"""Enters 300 finds for each of 16 teams, over 60 items, and reads them back. A judge then measures
+one of them over and over, and the host's account tries to fill the server."""
 import http.client
 import json
 import os
+import re
 import socket
 import subprocess
 import sys
@@ -13,6 +14,7 @@ import uuid
 MASCOTS = """fox frog whale octopus bee ladybug peacock flamingo owl unicorn turtle butterfly
     hedgehog dolphin caterpillar rabbit""".split()
 EMAIL, PASSWORD = "host@example.com", "a-long-enough-password"
+RULINGS = int(sys.argv[2])
 
 
 class Client:
@@ -66,18 +68,56 @@ def enter_every_find(player, hunt_id, items):
     assert "300 claims" in enter(items[-1], 9, status=400)["message"]
 
 
-def read_back(host, hunt_id):
-    def timed(export):
-        start = time.monotonic()
-        result = host.call(export, hunt_id=hunt_id)
-        print(f"{export}: {(time.monotonic() - start) * 1000:.0f} ms")
-        return result
+def timed(client, export, **arguments):
+    start = time.monotonic()
+    result = client.call(export, **arguments)
+    print(f"{export}: {(time.monotonic() - start) * 1000:.0f} ms")
+    return result
 
-    waiting = 16 * (60 * 3 - 1)
-    assert len(timed("finds/list")) == 16 * 300
-    assert len(timed("judging/desk")["waiting"]) == waiting
-    assert sum(len(item["challengers"]) for item in timed("board/show")["items"]) == waiting
-    assert timed("hunts/overview")["to_judge"] == 0
+
+def read_back(host, hunt_id, waiting, challengers):
+    """Returns the size of the claims, the desk and the board together."""
+    finds, desk, board, overview = (
+        timed(host, export, hunt_id=hunt_id)
+        for export in ["finds/list", "judging/desk", "board/show", "hunts/overview"])
+
+    assert len(finds) == 16 * 300
+    assert len(desk["waiting"]) == waiting
+    assert sum(len(item["challengers"]) for item in board["items"]) == challengers
+    assert overview["to_judge"] == 0
+    return len(json.dumps([finds, desk, board]))
+
+
+def add_judge(host, hunt_id, port, log):
+    judge = Client(port)
+    account = {"name": "Jo", "email": "jo@example.com", "password": PASSWORD}
+    judge.call("account/join", **account)
+    judge.call("account/join", code=mailed_code(log), **account)
+    judge.call("invitations/accept", code=host.call("hunts/overview", hunt_id=hunt_id)["code"])
+    judge_id = judge.call("roster/list", hunt_id=hunt_id)["my_id"]
+    host.call("roster/set_judge", hunt_id=hunt_id, person_id=judge_id, is_judge=True)
+    return judge
+
+
+def mailed_code(log):
+    for _ in range(300):
+        with open(log) as lines:
+            if found := re.search(r"mail: +(\w{4}-\w{4}-\w{4})", lines.read()):
+                return found[1]
+        time.sleep(0.1)
+    sys.exit("No code was mailed.")
+
+
+def make_a_long_history(judge, hunt_id):
+    item_id = judge.call("items/list", hunt_id=hunt_id)[0]["id"]
+    seen = judge.call("board/ladder", hunt_id=hunt_id, item_id=item_id)["in_play"][0]["state"]
+    for count in range(1, RULINGS + 1):
+        judge.call("judging/measure", hunt_id=hunt_id, seen=seen, figure=-count, reason="x" * 200)
+        headline = judge.call("news/latest", hunt_id=hunt_id)[0]
+        seen |= {"status": "accepted", "ruled_at": headline["at"], "ruling_number": count}
+
+    history = timed(judge, "history/show", hunt_id=hunt_id, item_id=item_id, number=seen["number"])
+    assert [ruling["number"] for ruling in history["rulings"]] == list(range(1, RULINGS + 1))
 
 
 def try_to_fill_the_server(host):
@@ -107,16 +147,23 @@ def wait_until_listening(port):
 
 def main():
     port = int(os.environ["PORT"])
-    with tempfile.TemporaryDirectory() as data:
-        settings = {"DATA": data, "ADMIN_EMAIL": EMAIL, "ADMIN_PASSWORD": PASSWORD}
-        server = subprocess.Popen(sys.argv[1], env=os.environ | settings, stderr=subprocess.DEVNULL)
+    with tempfile.TemporaryDirectory() as data, tempfile.NamedTemporaryFile() as log:
+        settings = {"DATA": data, "ADMIN_EMAIL": EMAIL, "ADMIN_PASSWORD": PASSWORD, "SMTP": "log"}
+        server = subprocess.Popen(sys.argv[1], env=os.environ | settings, stderr=log)
         try:
             wait_until_listening(port)
             host = Client(port)
             host.call("account/sign_in", email=EMAIL, password=PASSWORD)
             hunt_id = host.call("hunts/create", name="The largest hunt")
+            judge = add_judge(host, hunt_id, port, log.name)
             fill(host, hunt_id)
-            read_back(host, hunt_id)
+            waiting = 16 * (60 * 3 - 1)
+            size = read_back(host, hunt_id, waiting, challengers=waiting)
+            make_a_long_history(judge, hunt_id)
+
+            # The holder's team has two more finds waiting for that item, which mark nothing.
+            new_size = read_back(host, hunt_id, waiting - 1, challengers=waiting - 3)
+            assert new_size < size * 1.01, "A history made the other replies grow."
             try_to_fill_the_server(host)
         finally:
             server.kill()
