@@ -68,6 +68,10 @@ test "nobody outside a hunt can tell what's been found, even an admin" with scen
     entering = Server.finds.enter(hunt.id, Seen.of(hunt.item(game.leaf)), "A fern", 30)
     outsiders = [copy game.frog, signed_in("admin"), anonymous()]
     _ = worlds.secretly(owner: game.fox, outsiders: outsiders, () => game.fox.post_call(entering))
+    for outsider in outsiders {
+      _ = outsider.post_call(Server.history.show(hunt.id, game.leaf, 1))
+    }
+
     try_the_clock(hunt, outsiders)
   })
 }
@@ -156,8 +160,10 @@ fn play_a_round(hunt: TestHunt, player: TestClient, name: Str) {
   })
 
   player.send(Server.finds.withdraw(hunt.id, Seen.of(entered[0])))
-  hunt.host.send(Server.judging.rule(hunt.id, Seen.of(entered[1]), :accept, "{name}'s reason"))
   fourth = player.send(Server.finds.enter(hunt.id, Seen.of(hunt.item(item_id)), "{name}'s find", 4))
+
+  // The test only tries these as the player if the player's own calls are over.
+  hunt.host.send(Server.judging.rule(hunt.id, Seen.of(entered[1]), :accept, "{name}'s reason"))
   hunt.host.send(Server.judging.measure(hunt.id, Seen.of(fourth), 5, "{name}'s tape"))
-  _ = player.send(Server.history.show(hunt.id, item_id, entered[1].number))
+  _ = hunt.host.send(Server.history.show(hunt.id, item_id, fourth.number))
 }
