@@ -1,14 +1,14 @@
 # Notes
 
 ## Open questions
-There are none.
+- Should a player or a judge be able to start from a hunt that hasn't started? The ticket offers every hunt that you're in, but only the host may see the list before the start, and a copy would show it. That rule is kept: until a hunt starts, only its host is offered it, is told how many items it has, or can copy it.
 
 ## Who may see and do what
 | Who | May |
 |-|-|
 | A visitor | Create an account, and sign in |
 | Anyone with an account | Host a hunt, or join one with its code |
-| Anyone in a hunt | See its board, teams, code, claims and their histories, start a team, pick one before the start, and leave |
+| Anyone in a hunt | See its board, teams, code, claims and their histories, start a team, pick one before the start, and leave. Once they can see its list, they may start a hunt of their own from it |
 | Someone on a team | Enter claims for it, withdraw its waiting claims, and rename it |
 | A judge | Accept, reject, strike, reinstate and measure other teams' claims |
 | The host | Write the list, run the clock, appoint judges, and move or remove people and teams. They start as a judge, and may play too |
@@ -35,6 +35,8 @@ Claims and judging
 Running a hunt
 - Only the host changes the hunt or its list, or appoints judges.
 - Each of a hunt's items is on its list, once.
+- A new hunt gets the whole list that was chosen, in order, or isn't created.
+- Copying a list changes nothing in the old hunt, and later changes to either hunt never reach the other.
 - Once an item has a claim, it stays on the list, with the same unit, direction and points.
 - Nobody is put in a hunt by someone else.
 - After the start, nobody gets onto an existing team, even an empty one, unless the host puts them there.
@@ -48,13 +50,16 @@ Secrets
 
 ## Other rules
 - A hunt has up to 60 items, each worth 1 to 100 points, and up to 16 teams. No two items share a name, and no two teams share a name or a mascot. Case, extra spaces and invisible characters don't make a name different.
-- An account may add 10,000 things in a day (UTC), counting each hunt that it hosts or joins, and each team, item, claim and ruling.
+- An account may add 10,000 things in a day (UTC), counting each hunt that it hosts or joins, and each team, item, claim and ruling. Each copied item counts too, and if a hunt and its items don't all fit, none of them is created or counted.
+- "Start from", on the form for hosting a hunt, offers "An empty list", which is the default, and then each of your hunts whose list you can see and has items. They're in the order of "Your hunts", as in "Spring walk (2 items)". With none to offer, the form has no such choice.
+- A copy has each item's name, hint, unit, direction and points as they stand when the form is sent, even if the list has been emptied by then. Nothing else comes along. It has its own code and hasn't started, and its creator is its host, its judge and its only person. They can edit or remove any item.
+- A hunt that has been picked in "Start from" stays picked, whatever happens to it. If it has been deleted, or you're no longer in it, nothing is created or counted, and the form says why and keeps the name.
 - A measurement has up to three decimals, may be zero or negative, and is under a billion either way. A phone shows its number pad for it, and ticking "Below zero" makes it negative, whether or not a minus was typed.
 - A team may have three claims waiting for an item, each with a different measurement, and may enter 300 in a hunt.
 - A claim needn't beat the holder. If it's accepted, it stands in line.
 - Measuring is a ruling, and every rule about rulings applies to it. The judge gives a figure and an optional reason, and the claim is then accepted at that figure, unless it was withdrawn. The figure has a team's limits and "Below zero" box, and may be better than what was entered, worse or the same. So a measurement can lose a holder its item, or overturn a lead that wasn't marked.
 - As a judge types a measurement, the form says who would hold the item afterward.
-- The figure that counts is also the figure to beat, and the one by which claims are sorted and drawn on the ruler. Where the team entered another, the tile, the item's screen, the desk and the table of claims add it, as in "33.2 cm, entered as 34 cm".
+- The figure that counts is also the figure to beat, and the one by which claims are sorted and drawn on the ruler. Where the team entered another, the tile, the item's screen, the desk and the table of claims add it, as in "33.2 cm, entered as 34 cm". Where "entered as" has a line of its own, there's no comma.
 - A measurement gets a line in the news, with its figure, and with who got the item if it changed hands. Each line keeps the figure that counted when it was written.
 - A claim's history opens from the item's screen and the table of claims, also once the results are final, and keeps up with new rulings. Oldest first, it has who entered the claim, when and at what figure, then each ruling with its judge, time, reason and any measurement, and then who withdrew it. People are shown by their accounts' present names.
 - Rulings from before histories were kept are in them too. Only each claim's last one has its reason, since the others weren't saved.
@@ -77,4 +82,5 @@ Secrets
 - A team can only be removed while it has no people and no claims. Someone who left after the start still counts until the host removes them, since they may come back.
 - A hunt can only be deleted before it starts. After that it's kept for good.
 - While a player can enter claims, the board's first screen on a phone (390 by 800) has their team's place and points and the first item's button, however many teams there are. The full standings are on the board too.
+- On a tablet (820 wide), nothing spills out of the top bar, and the table of claims shows a judge's buttons whole, with no sideways scrolling.
 - An item's tile shows its hint, whether or not it's held.
