@@ -192,6 +192,20 @@ pub fn Viewer.items(self, db: State) -> List<(Text, Item)> {
   (db.item_orders.get(@hunt_id) else []).map(id => (copy id, @item(db, id)))
 }
 
+// Whoever can see a list may start a hunt of their own from it.
+pub fn list_to_copy(db: State, user: User, hunt_id: Str) -> List<Item> {
+  // As ever, a stranger is told the same whether or not the hunt exists.
+  caller = viewer(db, user, hunt_id) catch _ {
+    fail calls.not_found("The hunt that you picked has been deleted, or you're no longer in it.")
+  }
+
+  if not caller.sees_list() {
+    fail calls.forbidden("That hunt hasn't started, so only its host can use its list.")
+  }
+
+  caller.items(db).map(((_, item)) => copy item)
+}
+
 pub fn Viewer.item(self, db: State, id: Str) -> Item {
   claim if @hunt.timing.stage is :planning and @hunt.host_id != @id { fails }
 

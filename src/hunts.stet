@@ -6,6 +6,7 @@ import ./access
 import ./account
 import ./allowance
 import ./invitations
+import ./items
 import ./join_codes
 import ./state { Hunt, HuntName, Participant, State, Timing }
 import ./teams { TeamTag }
@@ -48,12 +49,21 @@ export query mine(user: User, db: State, now: Now) -> List<Overview> {
   access.own_hunts(db, user).map(id => overview(user, db, now, id))
 }
 
-export mutation create(user: User, edit db: State, edit tx: Tx, name: HuntName) -> Text {
-  allowance.spend(edit db, user, tx.now)
+// `source_id` is the hunt whose list the new one starts from.
+export mutation create(
+  user: User,
+  edit db: State,
+  edit tx: Tx,
+  name: HuntName,
+  source_id: Text? = none,
+) -> Text {
+  list = if source_id is some(source) { access.list_to_copy(db, user, source) } else { [] }
+  allowance.spend(edit db, user, tx.now, things: 1 + list.size)
   id = tx.new_id()
   code = invitations.unused_code(db)
   db.hunts.insert(id, Hunt { host_id: user.id, name, code, created: tx.now })
   db.participants.insert((id, user.id), Participant { is_judge: true })
+  items.start_list(edit db, edit tx, id, list)
   id
 }
 

@@ -81,6 +81,19 @@ export mutation move(user: User, edit db: State, hunt_id: Text, id: Text, before
   db.item_orders.put(hunt_id, order)
 }
 
+// Gives a new hunt its list. The items get rows and ids of their own, so the hunt that they came
+// from shares nothing with this one.
+pub fn start_list(edit db: State, edit tx: Tx, hunt_id: Str, list: [Item]) {
+  var order = List<Text>()
+  for item in list {
+    id = tx.new_id()
+    db.items.insert((hunt_id, id), Private(hunt_id, item))
+    order.push(id)
+  }
+
+  db.item_orders.insert(hunt_id, order)
+}
+
 fn order_of(db: State, hunt_id: Str) -> List<Text> { db.item_orders.get(hunt_id) else [] }
 
 fn has_finds(db: State, hunt_id: Str, id: Str) -> Bool { db.finds.count_under((hunt_id, id)) > 0 }

@@ -20,8 +20,16 @@ pub fn host_changes_hunt(before: State, after: State, tx: Tx) -> Bool {
 }
 
 pub fn host_changes_list(before: State, after: State, tx: Tx) -> Bool {
-  after.items.all_changes(before.items, ((hunt_id, _), _, _) => is_host(before, tx, hunt_id))
-    and after.item_orders.all_changes(before.item_orders, (id, _, _) => is_host(before, tx, id))
+  after.items.all_changes(before.items, (key, _, _) => owns_list(before, after, tx, key.0))
+    and after.item_orders.all_changes(
+      before.item_orders,
+      (id, _, _) => owns_list(before, after, tx, id),
+    )
+}
+
+// A hunt may get its list in the change that creates it.
+fn owns_list(before: State, after: State, tx: Tx, hunt_id: Str) -> Bool {
+  if before.hunts.has(hunt_id) { is_host(before, tx, hunt_id) } else { is_host(after, tx, hunt_id) }
 }
 
 pub fn host_manages_people(before: State, after: State, tx: Tx) -> Bool {

@@ -77,6 +77,27 @@ test "only the host changes the list" {
   expect broken_by("ann", db => db.item_orders.put("park", [])) == rule
 }
 
+fn list_a_shell(edit db: State) {
+  db.items.put(("beach", "shell"), Private("beach", Item {
+    details: ItemDetails { name: "Shell" },
+  }))
+
+  db.item_orders.put("beach", ["shell"])
+}
+
+test "a hunt may come with a list, but only from its host" {
+  rule = "only the host changes the list"
+  expect broken_by("bo", db => {
+    db.hunts.put("beach", hosted_by("bo"))
+    list_a_shell(edit db)
+  }) is none
+
+  expect broken_by("bo", db => list_a_shell(edit db)) == rule
+  var with_beach = park()
+  with_beach.hunts.put("beach", hosted_by("bo"))
+  expect broken_by("hana", before: with_beach, db => list_a_shell(edit db)) == rule
+}
+
 pub fn put_person(edit db: State, id: Str, person: Participant) {
   db.participants.put(("park", id), person)
 }

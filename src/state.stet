@@ -182,7 +182,7 @@ pub OutcomeIndexes is store.Indexes<(Text, Int), Outcome> {
   }
 }
 
-// How many changes that add rows an account has made on one day, in UTC.
+// How many things an account has added on one day, in UTC.
 pub data Additions { day: time.Date, count: Int }
 
 // Anyone may create an account, so one mustn't be able to fill the server. This is enough for a
