@@ -206,6 +206,10 @@ pub fn list_to_copy(db: State, user: User, hunt_id: Str) -> List<Item> {
   caller.items(db).map(((_, item)) => copy item)
 }
 
+pub fn Viewer.item_count(self, db: State) -> Int {
+  if @sees_list() { db.items.count_under(@hunt_id) } else { 0 }
+}
+
 pub fn Viewer.item(self, db: State, id: Str) -> Item {
   claim if @hunt.timing.stage is :planning and @hunt.host_id != @id { fails }
 

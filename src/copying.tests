@@ -4,7 +4,7 @@ import server/scenarios { TestClient, kill, start }
 import ./account { joined, signed_in }
 import ./board
 import ./finds
-import ./hunts
+import ./hunts { HuntName }
 import ./invitations
 import ./items { ItemDetails }
 import ./main { play }
@@ -35,7 +35,7 @@ pub fn spring_walk() -> Game {
   game
 }
 
-pub fn host_a_hunt(host: TestClient, name: state.HuntName, source_id: Text? = none) -> TestHunt {
+pub fn host_a_hunt(host: TestClient, name: HuntName, source_id: Text? = none) -> TestHunt {
   TestHunt { id: host.send(Server.hunts.create(name, source_id)), host }
 }
 

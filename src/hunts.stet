@@ -8,8 +8,10 @@ import ./allowance
 import ./invitations
 import ./items
 import ./join_codes
-import ./state { Hunt, HuntName, Participant, State, Timing }
+import ./state { Hunt, Participant, State, Timing }
 import ./teams { TeamTag }
+
+pub type HuntName = state.HuntName
 
 pub data Overview {
   key id: Text,
@@ -23,7 +25,8 @@ pub data Overview {
   is_judge: Bool,
   team: TeamTag?,
   may_enter: Bool,
-  to_judge: Int,  // how many waiting finds the viewer could rule on
+  item_count: Int,  // how many items the viewer can see
+  to_judge: Int,    // how many waiting finds the viewer could rule on
 }
 
 export query overview(user: User, db: State, now: Now, hunt_id: Text) -> Overview {
@@ -41,6 +44,7 @@ export query overview(user: User, db: State, now: Now, hunt_id: Text) -> Overvie
     is_judge: viewer.participant.is_judge,
     team: viewer.participant.team_id.map(id => teams.tag(db, viewer, id)),
     may_enter: viewer.entering_refusal(now) is none,
+    item_count: viewer.item_count(db),
     to_judge: viewer.waiting_finds(db).count(find => viewer.ruling_refusal(db, find) is none),
   }
 }
