@@ -52,7 +52,7 @@ Secrets
 - A hunt has up to 60 items, each worth 1 to 100 points, and up to 16 teams. No two items share a name, and no two teams share a name or a mascot. Case, extra spaces and invisible characters don't make a name different.
 - An account may add 10,000 things in a day (UTC), counting each hunt that it hosts or joins, and each team, item, claim and ruling. Each copied item counts too, and if a hunt and its items don't all fit, none of them is created or counted.
 - "Start from", on the form for hosting a hunt, offers "An empty list", which is the default, and then each of your hunts whose list you can see and has items. They're in the order of "Your hunts", as in "Spring walk (2 items)". With none to offer, the form has no such choice.
-- A copy has each item's name, hint, unit, direction and points as they stand when the form is sent, even if the list has been emptied by then. Nothing else comes along. It has its own code and hasn't started, and its creator is its host, its judge and its only person. They can edit or remove any item.
+- A copy has each item's name, hint, unit, direction and points as they stand when the form is sent, even if the list has been emptied by then. Nothing else comes along. It has its own code and hasn't started, and its creator is its host, its judge and its only person. They can edit or remove any item, and they keep the copy if they leave the old hunt or are removed from it.
 - A hunt that has been picked in "Start from" stays picked, whatever happens to it. If it has been deleted, or you're no longer in it, nothing is created or counted, and the form says why and keeps the name.
 - A measurement has up to three decimals, may be zero or negative, and is under a billion either way. A phone shows its number pad for it, and ticking "Below zero" makes it negative, whether or not a minus was typed.
 - A team may have three claims waiting for an item, each with a different measurement, and may enter 300 in a hunt.

@@ -16,6 +16,7 @@ import ./scenes { TestHunt, coin, leaf, new_game, new_hunt }
 import ./stages
 import ./teams
 import ./news
+import ./hunts
 
 // This fails if a user can see or change what's another's, or use what's only for staff. It finds
 // each export by itself. What the app is meant to share is listed here.
@@ -45,6 +46,10 @@ test "a player or a judge can't tell what's on the list before the hunt starts" 
     // Being told that a name is taken would give it away.
     renaming = Server.items.update(hunt.id, leaf_id, Edit.of(leaf, coin))
     _ = (ann.post_call(renaming), jo.post_call(renaming))
+
+    // So would a copy.
+    copying = Server.hunts.create("A peek", hunt.id)
+    _ = (ann.post_call(copying), jo.post_call(copying))
     try_the_clock(hunt, [ann, jo])
   })
 }

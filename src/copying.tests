@@ -1,5 +1,6 @@
 // Starting a hunt from another hunt's list.
 import calls { Edit, Seen }
+import tasks
 import server/scenarios { TestClient, kill, start }
 import ./account { joined, signed_in }
 import ./board
@@ -130,6 +131,35 @@ test "nobody outside a hunt can copy it, or tell it from one that isn't there" {
 
       expect hunts_of(outsider).is_empty()
     }
+  })
+}
+
+test "someone who is removed keeps the copy that they made before" {
+  play(() => {
+    spring = spring_walk()
+    bos = host_a_hunt(spring.frog, "Rematch", spring.hunt.id)
+    spring.hunt.host.send(Server.roster.remove(spring.hunt.id, spring.hunt.id_of(spring.frog)))
+    expect hunts_of(spring.frog) == ["Rematch"] and list_of(bos) == [coin, hinted_leaf]
+  })
+}
+
+test "two people copy a list as its host adds to it, and each gets a whole one" {
+  play(() => {
+    spring = spring_walk()
+    (id, twig) = (copy spring.hunt.id, ItemDetails { name: "Twig" })
+    racers = [
+      spring.fox.new_call(Server.hunts.create("Ann's", id)),
+      spring.hunt.host.new_call(Server.items.add(id, twig)),
+      spring.frog.new_call(Server.hunts.create("Bo's", id)),
+    ]
+
+    simulate(only: [], () => {
+      expect tasks.map_index(3, i => racers[i].send().status()) == [200, 200, 200]
+      for host in [copy spring.fox, copy spring.frog] {
+        list = list_of(TestHunt { id: host.send(Server.hunts.mine())[0].id, host })
+        expect list == [coin, hinted_leaf] or list == [coin, hinted_leaf, twig]
+      }
+    })
   })
 }
 

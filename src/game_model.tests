@@ -27,6 +27,7 @@ pub type Action =
   | remove(whom: Who)
   | readmit(whom: Who)
   | move_last(thing: Thing)
+  | copy_list
   | open(is_timed: Bool)
   | let_time_run_out
   | close
@@ -64,6 +65,7 @@ pub data Model {
   ],
   things: List<Thing> = [:leaf, :coin, :twig],
   finds: List<ModelFind> = [],
+  copies: List<(Who, List<Thing>)> = [],  // the hunts that were started from this one
   stage: Stage = :planning,
   is_timed: Bool = false,
 }
@@ -153,6 +155,7 @@ fn Model.may(self, who: Who, action: Action) -> Bool {
       not is_final and (is_host or (whom == who and (@stage is :planning or stays_off_teams)))
     }
     :move_last(_) => is_host and not is_final
+    :copy_list => is_host or @stage is not :planning
     :leave => true
     else => is_host
   }
@@ -208,6 +211,7 @@ fn Model.carry_out(edit self, who: Who, action: Action) {
       @people[Int(whom)].whereabouts = :left
     }
     :move_last(thing) => @things = @things.filter(other => other != thing) + [thing]
+    :copy_list => @copies.push((who, copy @things))
     :open(is_timed) => (@stage, @is_timed) = (:hunting, is_timed)
     :let_time_run_out => if @stage is :hunting and @is_timed { @stage = :judging }
     :close => @stage = :judging

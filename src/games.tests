@@ -3,6 +3,7 @@ import calls { Seen }
 import server/scenarios { TestClient, kill, start, wait }
 import ../share/figures { Figure }
 import ./board
+import ./copying { list_of }
 import ./finds
 import ./game_model { Action, Answer, Model, ModelFind, Side, Whereabouts, Who }
 import ./history
@@ -17,8 +18,11 @@ import ./shown_finds { FindState }
 import ./judging
 import ./stages
 import ./teams
+import ./hunts
 
 with scenarios
+
+const details: List<ItemDetails> = [leaf, coin, ItemDetails { name: "Twig" }]
 
 // A hunt on the server, set up as a new Model is. Each list is in the order of the model's cases.
 data RealHunt {
@@ -42,7 +46,7 @@ fn RealHunt.new() -> RealHunt {
   person_ids = clients.map(client => hunt.id_of(client))
   hunt.host.send(Server.roster.set_judge(hunt.id, person_ids[Int(Who.cy)], true))
   team_ids = clients[1..4].map(player => hunt.team_of(player))
-  item_ids = [leaf, coin, ItemDetails { name: "Twig" }].map(item => hunt.add_item(item))
+  item_ids = details.map(item => hunt.add_item(item))
   RealHunt { hunt, clients, person_ids, team_ids, item_ids }
 }
 
@@ -76,6 +80,7 @@ fn RealHunt.send(self, client: TestClient, action: Action) {
     :remove(whom) => client.send(Server.roster.remove(id, @person_ids[Int(whom)]))
     :readmit(whom) => client.send(Server.roster.readmit(id, @person_ids[Int(whom)]))
     :move_last(thing) => client.send(Server.items.move(id, @item_ids[Int(thing)], none))
+    :copy_list => _ = client.send(Server.hunts.create("A copy", id))
     :open(is_timed) => client.send(
       Server.stages.open(id, Seen.of(@hunt.overview().timing), if is_timed { 2 } else { none })
     )
@@ -156,8 +161,19 @@ fn RealHunt.compare_histories(self, model: Model) {
   }
 }
 
-// Compares the two after every step, and after a restart. Histories only grow, so those are left
-// until the end.
+fn RealHunt.compare_copies(self, model: Model) {
+  for who in Who.all {
+    host = @clients[Int(who)]
+    copies = host.send(Server.hunts.mine()).reversed().filter(it => it.id != @hunt.id)
+    expect copies.map(it => list_of(TestHunt { id: it.id, host }))
+      == model.copies
+        .filter(it => it.0 == who)
+        .map(it => it.1.map(thing => copy details[Int(thing)]))
+  }
+}
+
+// Compares the two after every step, and after a restart. Histories only grow, and copies never
+// change, so those are left until the end.
 fn play_both(steps: [(Who, Action)]) {
   play(() => {
     real = RealHunt()
@@ -171,6 +187,7 @@ fn play_both(steps: [(Who, Action)]) {
     start([])
     real.compare(model)
     real.compare_histories(model)
+    real.compare_copies(model)
   })
 }
 

@@ -81,7 +81,7 @@ fn draw_action(edit rng: Rng, model: Model, topic: Topic, who: Who) -> Action {
       :remove(whom),
       :readmit(whom),
     ]
-    :list => [:move_last(thing)]
+    :list => [:move_last(thing), :copy_list]
     :clock => [:open(rng.below(2) == 0), :let_time_run_out, :close, :finish]
   }
 
