@@ -27,6 +27,15 @@ html, body { background: var(--paper) }
 @media (min-width: 48rem) {
   .shell > header { min-height: 4.25rem }
 }
+/* On a tablet, a judge's or a host's links only fit beside the site's name without their icons. */
+@media (48rem < width < 62rem) {
+  .shell > header:has(nav > :nth-child(4)) {
+    column-gap: 0.75rem;
+    .brand { font-size: 0.95rem; white-space: nowrap }
+    nav a { padding-inline: 0.55rem }
+    nav svg { display: none }
+  }
+}
 @media (max-width: 36rem) {
   .shell h1 { font-size: 1.45rem }
 }

@@ -1,0 +1,36 @@
+// How the screens are laid out, which takes a real browser to tell.
+import test_tabs { BoundingBox, BrowserTab, css }
+import server/scenarios
+import ./copying { spring_walk }
+import ./main { play }
+
+with scenarios, test_tabs
+
+fn is_inside(inner: BoundingBox, outer: BoundingBox) -> Bool {
+  outer.x <= inner.x
+    and inner.x + inner.width <= outer.x + outer.width
+    and outer.y <= inner.y
+    and inner.y + inner.height <= outer.y + outer.height
+}
+
+// The narrowest tablet, the ticket's, and each side of the widths at which the layout changes.
+const tablet_widths = [769, 820, 991, 992, 1119, 1120]
+
+test "on a tablet, the top bar has the site's name on one line, and nothing spills out" {
+  set_time_limit(3m)
+  play(() => {
+    spring = spring_walk()
+    _ = spring.enter(spring.frog, spring.leaf, 35)
+    for person in [copy spring.hunt.host, spring.hunt.add_judge("jo"), copy spring.fox] {
+      tab = person.open_tab("/hunts/{spring.hunt.id}/claims")
+      for width in tablet_widths {
+        tab.resize(width, 1000)
+        bar = tab.bounding_box(css(".shell > header"))
+        parts = tab.bounding_boxes(css(".brand, .shell nav a")) + [tab.bounding_box("Account menu")]
+        expect (width, parts.all(part => is_inside(part, bar))) == (width, true)
+        expect parts.all(part => parts.count(other => other.overlaps(part)) == 1)
+        expect parts[0].height < 40.0 and not tab.overflows_horizontally(css(".shell nav"))
+      }
+    }
+  })
+}
