@@ -2,6 +2,7 @@
 import test_tabs { BoundingBox, BrowserTab, css }
 import server/scenarios
 import ./copying { spring_walk }
+import ./items { ItemDetails }
 import ./main { play }
 
 with scenarios, test_tabs
@@ -31,6 +32,39 @@ test "on a tablet, the top bar has the site's name on one line, and nothing spil
         expect parts.all(part => parts.count(other => other.overlaps(part)) == 1)
         expect parts[0].height < 40.0 and not tab.overflows_horizontally(css(".shell nav"))
       }
+    }
+  })
+}
+
+fn expect_whole_buttons(tab: BrowserTab, width: Int, labels: [Str]) {
+  tab.resize(width, 1000)
+  table = tab.bounding_box(css(".claims"))
+  for label in labels {
+    expect (width, label, is_inside(tab.bounding_box(label), table)) == (width, label, true)
+  }
+
+  expect not tab.overflows_horizontally(css(".claims"))
+    and not tab.overflows_horizontally(css("html"))
+}
+
+test "on a tablet, the table of claims shows a judge's buttons whole, whatever its texts" {
+  set_time_limit(3m)
+  play(() => {
+    spring = spring_walk()
+    _ = spring.enter(spring.frog, spring.leaf, 35)
+    tab = spring.hunt.host.open_tab("/hunts/{spring.hunt.id}/claims")
+    for width in tablet_widths {
+      expect_whole_buttons(tab, width, ["Accept #2", "Reject #2", "Measure #2", "Strike #1"])
+    }
+
+    player = spring.hunt.add_player("w".repeat(60), "W".repeat(30), :whale)
+    item = spring.hunt.add_item(ItemDetails { name: "W".repeat(60), unit: "W".repeat(12) })
+    find = spring.enter(player, item, 999_999_998.125, description: "W".repeat(140))
+    spring.measure(find, -999_999_997.125)
+    spring.rule(find, :strike, reason: "W".repeat(200))
+    tab.reload()
+    for width in [769, 820] {
+      expect_whole_buttons(tab, width, ["Reinstate #3", "Accept #2"])
     }
   })
 }

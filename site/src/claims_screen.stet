@@ -58,7 +58,7 @@ view ClaimsScreen(hunt_id: Text) at "/hunts/{hunt_id}/claims" in HuntLayout {
   <title>"Claims · {@hunt.name}"</title>
   <div class="card stack">
     <h2>"All claims"</h2>
-    <DataTable table={@table} label="Claims" empty="Nobody has entered a claim yet.">
+    <DataTable table={@table} class="claims" label="Claims" empty="Nobody has entered a claim yet.">
       view cell(row, field) {
         if @by_number.get(row.number) is some(find) {
           <Cell hunt_id={hunt_id} find={find} field={field} pending={edit @pending}/>

@@ -1,0 +1,9 @@
+/* On a tablet, the columns share the room that there is, and a claim's buttons are stacked. */
+@media (48rem < width < 70rem) {
+  .claims :global(table) { table-layout: fixed; width: 100% }
+  .claims :global(:is(th, td)) { min-width: 0; padding-inline: 0.4rem; white-space: normal }
+  /* The table gives this column its width in a style attribute. */
+  .claims :global(th:last-child) { width: 7.5rem !important }
+  .claims :global(.team-name) { flex-wrap: wrap; row-gap: 0 }
+  .claims :global(.find-buttons) { flex-direction: column; align-items: stretch; padding-block: 0.5rem }
+}
