@@ -4,6 +4,7 @@ import server/scenarios
 import ./copying { spring_walk }
 import ./items { ItemDetails }
 import ./main { play }
+import ./finds
 
 with scenarios, test_tabs
 
@@ -66,5 +67,55 @@ test "on a tablet, the table of claims shows a judge's buttons whole, whatever i
     for width in [769, 820] {
       expect_whole_buttons(tab, width, ["Reinstate #3", "Accept #2"])
     }
+  })
+}
+
+test "the tile has no comma after its figure, and what was entered is below that" {
+  set_time_limit(3m)
+  play(() => {
+    spring = spring_walk()
+    tab = spring.hunt.host.open_tab("/hunts/{spring.hunt.id}")
+    for width in [1280, 390] {
+      tab.resize(width, 800)
+      expect tab.texts(css(".team-colored .holder > p"))[1..3] == ["33.2 cm", "entered as 34 cm"]
+      expect is_on_its_own_line(tab, ".team-colored .figure")
+    }
+  })
+}
+
+fn is_on_its_own_line(tab: BrowserTab, figure: Str) -> Bool {
+  (above, entered) = (tab.bounding_box(css(figure)), tab.bounding_box(css(".entered-as")))
+  entered.y > above.y + above.height * 0.75
+}
+
+// A comma that's outside its figures' box is clipped.
+fn shows_comma(tab: BrowserTab) -> Bool {
+  tab.is_visible(css(".comma"))
+    and is_inside(tab.bounding_box(css(".comma")), tab.bounding_box(css(".figures")))
+}
+
+test "elsewhere there's a comma just when both figures are on one line" {
+  set_time_limit(3m)
+  play(() => {
+    spring = spring_walk()
+    is_long = each(false, true)
+    if is_long {
+      find = spring.fox.send(Server.finds.list(spring.hunt.id))[0].state
+      spring.measure(find, -999_999_997.125)
+    }
+
+    tab = spring.fox.open_tab("/")
+    var seen = Set<Bool>()
+    for screen in ["items/{spring.leaf}", "claims", "claims/{spring.leaf}/1"] {
+      tab.visit("/hunts/{spring.hunt.id}/{screen}")
+      for width in [390, 820, 1280] {
+        tab.resize(width, 800)
+        is_below = is_on_its_own_line(tab, ".figures > :first-child")
+        expect (screen, width, shows_comma(tab)) == (screen, width, not is_below)
+        _ = seen.add(is_below)
+      }
+    }
+
+    expect seen.size == 2
   })
 }

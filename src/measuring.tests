@@ -110,7 +110,7 @@ test "when three judges act on an accepted claim at once, just one succeeds" {
 // The figure to beat, its team and any challenge.
 fn leaf_on(tab: BrowserTab) -> List<Text> {
   wait(3s)
-  tab.texts(css(".item-tile:first-child :is(.caption + p, .team-name, .challenge)"))
+  tab.texts(css(".item-tile:first-child :is(.caption + p, .entered-as, .team-name, .challenge)"))
 }
 
 test "a claim that's measured after time's up takes the item, or else stands in line"
@@ -124,7 +124,7 @@ test "a claim that's measured after time's up takes the item, or else stands in 
       (game.fox.open_tab("/hunts/{game.hunt.id}"), game.frog.open_tab("/hunts/{game.hunt.id}"))
     if each(true, false) {
       jo.send(game.measuring(find, 33.2))
-      expect leaf_on(anns) == ["33.2 cm, entered as 34 cm", "Foxes"]
+      expect leaf_on(anns) == ["33.2 cm", "entered as 34 cm", "Foxes"]
       expect totals(game) == ["Foxes 10", "Frogs 0"]
     } else {
       jo.send(game.measuring(find, 32.5))
@@ -159,7 +159,7 @@ test "a holder that's measured short loses the item, and every screen says so" w
 
     anns.click("Longest leaf")
     expect anns.texts(css(".result > div"))
-      == ["33.5 cm", "33 cm", "32 cm", "31 cm, entered as 34 cm"]
+      == ["33.5 cm", "33 cm", "32 cm", "31 cm entered as 34 cm"]
     expect anns.texts(css(".ends span")) == ["31 cm", "33.5 cm"]
     expect anns.attribute(css(".marker[data-tip^='32']"), "style") is some(style)
       and style.contains("40%")
@@ -185,7 +185,7 @@ test "a measurement outlasts a strike, and the history tells it all" with test_t
     game.rule(find, :strike, reason: "Two leaves taped")
     expect leaf_on(tab) == ["33 cm", "Frogs"]
     jo.send(game.ruling(find, :reinstate))
-    expect leaf_on(tab) == ["33.2 cm, entered as 34 cm", "Foxes"]
+    expect leaf_on(tab) == ["33.2 cm", "entered as 34 cm", "Foxes"]
     game.measure(find, 34)
     expect leaf_on(tab) == ["34 cm", "Foxes"]
 

@@ -6,4 +6,12 @@
   .claims :global(th:last-child) { width: 7.5rem !important }
   .claims :global(.team-name) { flex-wrap: wrap; row-gap: 0 }
   .claims :global(.find-buttons) { flex-direction: column; align-items: stretch; padding-block: 0.5rem }
+  .claims :global(.figures) { --comma-width: 0rem }
+  .claims :global(.entered-as) { display: block }
+  .claims :global(.comma) { display: none }
+}
+
+/* Only very long figures wrap here, and a comma is only clipped from a line that's flush left. */
+@media (width >= 70rem) {
+  .claims :global(.figures) { width: max-content; max-width: 14rem; margin-inline-start: auto; text-align: start }
 }

@@ -6,7 +6,7 @@ import ../../src/finds
 import ../../src/hunts
 import ../../src/shown_finds { ShownFind }
 import ./find_buttons { DecisionDialog, FindButtons, PendingDecision }
-import ./find_parts { EnteredAs, HistoryLink, RuledBy, StatusBadge, WithdrawnBy }
+import ./find_parts { Figures, HistoryLink, RuledBy, StatusBadge, WithdrawnBy }
 import ./hunt_layout { HuntLayout }
 import ./team_parts { TeamName }
 import ./wording
@@ -77,10 +77,7 @@ view Cell(hunt_id: Text, find: ShownFind, field: Text, edit pending: PendingDeci
         <small>{find.description}</small>
       }
       "team" => <TeamName team={find.team}/>
-      "measurement" => {
-        <strong>{find.measurement}</strong>
-        <EnteredAs find={find}/>
-      }
+      "measurement" => <Figures find={find}><strong>{find.measurement}</strong></Figures>
       "status" => {
         <StatusBadge status={find.state.status}/>
         <RuledBy find={find}/>

@@ -5,11 +5,14 @@ import ../../src/shown_finds { ShownFind }
 
 pub view StatusBadge(status: Status) { <span class="badge {status.tone}">{status.label}</span> }
 
-// This is small print, to follow the figure that counts.
-pub view EnteredAs(find: ShownFind) {
-  if find.entered_as is some(entered) {
-    <span class="entered-as">", " <span>"entered as {entered}"</span></span>
-  }
+// `children` is the figure that counts. What was entered follows it, in small print.
+pub view Figures(find: ShownFind, children: view()) {
+  <div class="figures">
+    children()
+    if find.entered_as is some(entered) {
+      <span class="entered-as"><span class="comma">", "</span>"entered as {entered}"</span>
+    }
+  </div>
 }
 
 pub view EnteredBy(find: ShownFind) {

@@ -5,7 +5,7 @@ import ../../share/figures
 import ../../share/terms { Judgment }
 import ../../src/history
 import ../../src/hunts
-import ./find_parts { EnteredAs, StatusBadge }
+import ./find_parts { Figures, StatusBadge }
 import ./hunt_layout { HuntLayout }
 import ./team_parts { TeamName }
 
@@ -28,7 +28,7 @@ view HistoryScreen(
       <p>"{@find.item}: {@find.description}"</p>
     </hgroup>
     <div class="row">
-      <div><span class="figure">{@find.measurement}</span><EnteredAs find={@find}/></div>
+      <Figures find={@find}><span class="figure">{@find.measurement}</span></Figures>
       <TeamName team={@find.team}/>
       <StatusBadge status={@find.state.status}/>
     </div>

@@ -5,6 +5,10 @@ li { flex-wrap: wrap; gap: 0.5rem 1rem }
 .holds { background: var(--tape); color: var(--tape-ink) }
 .out .figure { color: var(--muted-foreground); font-weight: 400; text-decoration: line-through }
 
+@media (width > 36rem) {
+  .result :global(.entered-as) { display: block; text-indent: 0 }
+  .result :global(.comma) { display: none }
+}
 @media (max-width: 36rem) {
   .enter { width: 100% }
   .result { display: flex; flex-basis: 100%; align-items: center; justify-content: space-between }

@@ -5,7 +5,7 @@ import ../../src/hunts
 import ../../src/shown_finds { ShownFind }
 import ./claim_dialog { ClaimButton }
 import ./find_buttons { DecisionDialog, FindButtons, PendingDecision }
-import ./find_parts { EnteredAs, EnteredBy, HistoryLink, RuledBy, StatusBadge, WithdrawnBy }
+import ./find_parts { EnteredBy, Figures, HistoryLink, RuledBy, StatusBadge, WithdrawnBy }
 import ./hunt_layout { HuntLayout }
 import ./tape { Tape }
 import ./team_parts { TeamName }
@@ -63,7 +63,7 @@ view ItemScreen(hunt_id: Text, item_id: Text) at "/hunts/{hunt_id}/items/{item_i
 view Rung(hunt_id: Text, find: ShownFind, edit pending: PendingDecision?, children: view()) {
   <li>
     <div class="result">
-      <div><span class="figure">{find.measurement}</span><EnteredAs find={find}/></div>
+      <Figures find={find}><span class="figure">{find.measurement}</span></Figures>
       children()
     </div>
     <div class="grow about">

@@ -30,5 +30,5 @@ h3 { font-size: 1.05rem }
 .hint, .holder .muted { font-size: 0.9rem }
 .holder .figure { font-size: 2rem }
 .caption { color: var(--muted-foreground); font-size: 0.7rem; font-weight: 700; letter-spacing: 0.08em; text-transform: uppercase }
-.caption + p { margin-top: -0.35rem }
+.caption + p, .entered-as { margin-top: -0.35rem }
 .holder .unclaimed { color: var(--muted-foreground); font-size: 1.4rem; font-weight: 400 }

@@ -4,7 +4,6 @@ import ../../src/board { BoardItem }
 import ../../src/hunts { Overview }
 import ../../src/shown_finds { ShownFind }
 import ./claim_dialog { ClaimButton }
-import ./find_parts { EnteredAs }
 import ./team_parts { TeamName }
 
 pub view ItemTile(hunt: Overview, item: BoardItem) {
@@ -40,7 +39,8 @@ view Holder(find: ShownFind, is_final: Bool) {
     <p class="caption">
       if is_final { "Winner" } else { "To beat" }
     </p>
-    <p><span class="figure">{find.measurement}</span><EnteredAs find={find}/></p>
+    <p class="figure">{find.measurement}</p>
+    if find.entered_as is some(entered) { <p class="entered-as">"entered as {entered}"</p> }
     <TeamName team={find.team}/>
     <p class="muted">{find.description}</p>
   </div>
