@@ -1,10 +1,14 @@
 // How the screens are laid out, which takes a real browser to tell.
+import calls { Edit }
 import test_tabs { BoundingBox, BrowserTab, css }
 import server/scenarios
 import ./copying { spring_walk }
 import ./items { ItemDetails }
 import ./main { play }
+import ./scenes { leaf, new_hunt }
 import ./finds
+import ./state
+import ./hunts
 
 with scenarios, test_tabs
 
@@ -117,5 +121,19 @@ test "elsewhere there's a comma just when both figures are on one line" {
     }
 
     expect seen.size == 2
+  })
+}
+
+test "the form for hosting fits a phone, even with the longest name to start from" {
+  play(() => {
+    (hunt, name) = (new_hunt(), state.HuntName("W".repeat(60)))
+    _ = hunt.host.send(Server.hunts.rename(hunt.id, Edit.of(hunt.overview().name, name)))
+    _ = hunt.add_item(leaf)
+    tab = hunt.host.open_tab("/")
+    expect tab.bounding_box("Hunt code").y == tab.bounding_box("Hunt name").y
+    tab.resize(360, 740)
+    tab.type("Start from", "{name} (1 item)")
+    expect is_inside(tab.bounding_box("Start from"), tab.bounding_box(css("form:has(select)")))
+    expect not tab.overflows_horizontally(css("html"))
   })
 }
