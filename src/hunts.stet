@@ -1,14 +1,17 @@
 // Hosting a hunt, finding your own, and what every screen of one shows.
 import calls { Edit }
+import time
 import server/backend { Now, Tx, User }
 import ../share/terms { Stage }
 import ./access
 import ./account
 import ./allowance
 import ./invitations
+import ./invariants
 import ./items
 import ./join_codes
-import ./state { Hunt, Participant, State, Timing }
+import ./saved
+import ./state { Hunt, ItemDetails, Participant, State, Timing }
 import ./teams { TeamTag }
 
 pub type HuntName = state.HuntName
@@ -61,14 +64,60 @@ export mutation create(
   name: HuntName,
   source_id: Text? = none,
 ) -> Text {
+  // It gets the whole list that was chosen, in order.
+  claim if succeeds and invariants.is_valid(old db) {
+    saved.list(db, result) == chosen_list(old db, source_id)
+  }
+
+  // Nothing else comes along, and its creator is its host and a judge.
+  claim if succeeds {
+    not (old db).hunts.has(result)
+      and db.hunts.row(result) is some(hunt)
+      and (hunt.host_id, hunt.name, hunt.timing) == (user.id, name, Timing {})
+      and db.participants.row((result, user.id)) == Participant { is_judge: true }
+      and db.participants.differs_only_at(old db.participants, (result, user.id))
+      and identical(db.teams, old db.teams)
+      and identical(db.finds, old db.finds)
+      and identical(db.outcomes, old db.outcomes)
+  }
+
+  // The hunt and each item count toward the day's limit.
+  spec new_total = added_on(old db, user.id, old tx.now) + 1 + chosen_list(old db, source_id).size
+  claim if succeeds { added_on(db, user.id, old tx.now) == new_total }
+
+  // Nobody gets a list that they can't see, and nobody else is refused unless it doesn't fit.
+  claim if invariants.is_valid(old db) {
+    succeeds == (may_copy(old db, user.id, source_id) and new_total <= 10_000)
+  }
+
   list = if source_id is some(source) { access.list_to_copy(db, user, source) } else { [] }
+  prove if invariants.is_valid(db) {
+    list.map(item => some(item.details)) == chosen_list(db, source_id)
+  }
+
   allowance.spend(edit db, user, tx.now, things: 1 + list.size)
   id = tx.new_id()
   code = invitations.unused_code(db)
   db.hunts.insert(id, Hunt { host_id: user.id, name, code, created: tx.now })
   db.participants.insert((id, user.id), Participant { is_judge: true })
   items.start_list(edit db, edit tx, id, list)
+  prove saved.list(db, id) == list.map(item => some(item.details))
   id
+}
+
+spec fn chosen_list(db: State, source_id: Text?) -> [ItemDetails?] {
+  if source_id is some(id) { saved.list(db, id) } else { [] }
+}
+
+spec fn may_copy(db: State, user_id: Str, source_id: Text?) -> Bool {
+  id = source_id else return true
+  db.participants.row((id, user_id))?.presence == :present
+    and db.hunts.row(id) is some(hunt)
+    and (hunt.host_id == user_id or hunt.timing.stage is not :planning)
+}
+
+spec fn added_on(db: State, user_id: Str, now: Moment) -> Int {
+  if db.additions.row(user_id) is some(it) and it.day == time.date(now) { it.count } else { 0 }
 }
 
 export mutation rename(

@@ -84,14 +84,36 @@ export mutation move(user: User, edit db: State, hunt_id: Text, id: Text, before
 // Gives a new hunt its list. The items get rows and ids of their own, so the hunt that they came
 // from shares nothing with this one.
 pub fn start_list(edit db: State, edit tx: Tx, hunt_id: Str, list: [Item]) {
+  claim identical(db, State { ..old db, items: db.items, item_orders: db.item_orders })
+  claim db.item_orders.differs_only_at(old db.item_orders, hunt_id)
+  claim (old db).item_orders.row(hunt_id) is none
+  claim db.item_orders.row(hunt_id) is some(ids) and adds_just(old db, db, hunt_id, ids, list)
+
   var order = List<Text>()
-  for item in list {
+  for done, item in list {
+    invariant identical(db, State { ..old db, items: db.items })
+    invariant adds_just(old db, db, hunt_id, order, list[..done])
+
     id = tx.new_id()
     db.items.insert((hunt_id, id), Private(hunt_id, item))
     order.push(id)
   }
 
   db.item_orders.insert(hunt_id, order)
+}
+
+// Whether each item has been saved under its new id, and no other item has changed.
+spec fn adds_just(before: State, after: State, hunt_id: Str, ids: [Text], list: [Item]) -> Bool {
+  ids.size == list.size
+    and ids.all_distinct(id => id)
+    and (every i in 0..ids.size {
+      before.items.row((hunt_id, ids[i])) is none
+        and identical(after.items.row((hunt_id, ids[i])), some(Private(hunt_id, list[i])))
+    })
+    and every key: (Text, Text) {
+      (key.0 == hunt_id and ids.has(key.1))
+        or identical(after.items.row(key), before.items.row(key))
+    }
 }
 
 fn order_of(db: State, hunt_id: Str) -> List<Text> { db.item_orders.get(hunt_id) else [] }

@@ -32,6 +32,26 @@ fn owns_list(before: State, after: State, tx: Tx, hunt_id: Str) -> Bool {
   if before.hunts.has(hunt_id) { is_host(before, tx, hunt_id) } else { is_host(after, tx, hunt_id) }
 }
 
+// A list is all that one hunt gets from another, so this keeps a copy and its source apart.
+pub fn lists_are_kept_apart(before: State, after: State) -> Bool {
+  after.hunts.all_changes(before.hunts, (id, _, _) => keeps_to_hunt(before, after, id))
+    and after.item_orders.all_changes(
+      before.item_orders,
+      (id, _, _) => keeps_to_hunt(before, after, id),
+    )
+    and after.items.all_changes(before.items, (key, _, _) => keeps_to_hunt(before, after, key.0))
+}
+
+fn keeps_to_hunt(before: State, after: State, hunt_id: Str) -> Bool {
+  after.hunts.all_changes(before.hunts, (id, _, _) => id == hunt_id)
+    and after.item_orders.all_changes(before.item_orders, (id, _, _) => id == hunt_id)
+    and after.items.all_changes(before.items, (key, _, _) => key.0 == hunt_id)
+    and after.participants.all_changes(before.participants, (key, _, _) => key.0 == hunt_id)
+    and after.teams.all_changes(before.teams, (key, _, _) => key.0 == hunt_id)
+    and after.finds.all_changes(before.finds, (key, _, _) => key.0 == hunt_id)
+    and after.outcomes.all_changes(before.outcomes, (key, _, _) => key.0 == hunt_id)
+}
+
 pub fn host_manages_people(before: State, after: State, tx: Tx) -> Bool {
   after.participants.all_changes(before.participants, ((hunt_id, user_id), was, now) => {
     if is_host(before, tx, hunt_id) or is_host(after, tx, hunt_id) { return true }

@@ -98,6 +98,32 @@ test "a hunt may come with a list, but only from its host" {
   expect broken_by("hana", before: with_beach, db => list_a_shell(edit db)) == rule
 }
 
+fn copy_to_beach(edit db: State) {
+  db.hunts.put("beach", Hunt { ..hosted_by("hana"), code: "beach" })
+  list_a_shell(edit db)
+}
+
+test "a change to one hunt or its list touches no other hunt" {
+  rule = "a change to one hunt or its list touches no other hunt"
+  expect broken_by("hana", db => copy_to_beach(edit db)) is none
+
+  // Neither making the copy nor changing its list later may reach the park.
+  var with_beach = park()
+  is_later = each(false, true)
+  if is_later { copy_to_beach(edit with_beach) }
+  slip = each(0..5)
+  expect broken_by("hana", before: with_beach, db => {
+    if is_later { db.item_orders.put("beach", []) } else { copy_to_beach(edit db) }
+    match slip {
+      0 => put_leaf(edit db, details: ItemDetails { name: "Frond" })
+      1 => db.item_orders.remove("park")
+      2 => set_stage(edit db, :hunting)
+      3 => db.teams.remove(("park", "owls"))
+      else => db.participants.remove(("park", "jo"))
+    }
+  }) == rule
+}
+
 pub fn put_person(edit db: State, id: Str, person: Participant) {
   db.participants.put(("park", id), person)
 }

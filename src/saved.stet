@@ -8,6 +8,11 @@ pub spec fn item(db: State, hunt_id: Str, id: Str) -> ItemDetails? {
   row.read(private_rows.read_as(row.owner))?.details
 }
 
+// A hunt's items, in the host's order.
+pub spec fn list(db: State, hunt_id: Str) -> [ItemDetails?] {
+  (db.item_orders.row(hunt_id) else []).map(id => item(db, hunt_id, id))
+}
+
 pub spec fn find(db: State, hunt_id: Str, item_id: Str, number: Int) -> Find? {
   row = try db.finds.row((hunt_id, item_id, number))
   row.read(private_rows.read_as(row.owner))

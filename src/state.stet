@@ -284,6 +284,12 @@ pub State is saved_state.Stored {
       tx.keeps_rule("only the host changes the list", rules.host_changes_list(before, after, tx))
     proved require list
 
+    apart = tx.keeps_rule(
+      "a change to one hunt or its list touches no other hunt",
+      rules.lists_are_kept_apart(before, after),
+    )
+    proved require apart
+
     people = tx.keeps_rule(
       "only the host appoints judges and manages people",
       rules.host_manages_people(before, after, tx),
