@@ -1,5 +1,5 @@
 """Enters 300 finds for each of 16 teams, over 60 items, and reads them back. A judge then measures
-one of them over and over, and the host's account tries to fill the server."""
+one of them over and over, the host copies the list, and their account tries to fill the server."""
 import http.client
 import json
 import os
@@ -120,6 +120,15 @@ def make_a_long_history(judge, hunt_id):
     assert [ruling["number"] for ruling in history["rulings"]] == list(range(1, RULINGS + 1))
 
 
+def copy_the_list(host, hunt_id):
+    copy_id = timed(host, "hunts/create", name="A copy", source_id=hunt_id)
+    old, new = (host.call("items/list", hunt_id=id) for id in [hunt_id, copy_id])
+    assert [item["details"] for item in new] == [item["details"] for item in old]
+    assert [hunt["item_count"] for hunt in timed(host, "hunts/mine")] == [60, 60]
+    assert host.call("finds/list", hunt_id=copy_id) == []
+    timed(host, "hunts/delete", hunt_id=copy_id)
+
+
 def try_to_fill_the_server(host):
     # This sends no idempotency keys, since the server limits those by itself. It allows for two
     # days' worth of additions, in case midnight passes.
@@ -164,6 +173,7 @@ def main():
             # The holder's team has two more finds waiting for that item, which mark nothing.
             new_size = read_back(host, hunt_id, waiting - 1, challengers=waiting - 3)
             assert new_size < size * 1.01, "A history made the other replies grow."
+            copy_the_list(host, hunt_id)
             try_to_fill_the_server(host)
         finally:
             server.kill()
