@@ -1,7 +1,7 @@
 # Notes
 
 ## Open questions
-- Should a player or a judge be able to start from a hunt that hasn't started? The ticket offers every hunt that you're in, but only the host may see the list before the start, and a copy would show it. That rule is kept: until a hunt starts, only its host is offered it, is told how many items it has, or can copy it.
+None.
 
 ## Who may see and do what
 | Who | May |
@@ -46,7 +46,7 @@ Running a hunt
 
 Secrets
 - Nobody outside a hunt sees anything of it. Its code shows its name and its host, and lets them in.
-- Only the host sees the list before the hunt starts.
+- Only the host sees the list before the hunt starts, and until then only they can start another hunt from it.
 
 ## Other rules
 - A hunt has up to 60 items, each worth 1 to 100 points, and up to 16 teams. No two items share a name, and no two teams share a name or a mascot. Case, extra spaces and invisible characters don't make a name different.
