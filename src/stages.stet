@@ -17,6 +17,11 @@ export mutation open(
   seen: Seen<Timing>,
   minutes: Minutes?,
 ) {
+  // It never takes away a limit that's running.
+  claim if succeeds and has_running_limit(old db, hunt_id, now) {
+    has_running_limit(db, hunt_id, now)
+  }
+
   host = host_who_saw(db, user, hunt_id, seen)
   if host.items(db).is_empty() { fail calls.invalid("Put something on the list first.") }
   ends_at = minutes.map(count => now + 1m * count)
@@ -54,4 +59,11 @@ fn host_who_saw(db: State, user: User, hunt_id: Str, seen: Seen<Timing>) -> View
 fn enter_stage(edit db: State, host: Viewer, stage: Stage, ends_at: Moment? = none) {
   timing = Timing { stage, ends_at, revision: host.hunt.timing.revision + 1 }
   db.hunts.put(host.hunt_id, Hunt { ..host.hunt, timing })
+}
+
+spec fn has_running_limit(db: State, hunt_id: Str, now: Moment) -> Bool {
+  db.hunts.row(hunt_id) is some(hunt)
+    and hunt.timing.stage is :hunting
+    and hunt.timing.ends_at is some(end)
+    and now < end
 }

@@ -46,3 +46,46 @@ test "a second press of Start or Restart keeps the time limit, and asks for a nu
     expect hunt.overview().stage is :hunting and seconds_left(hunt) == 5 * 60 - 1
   })
 }
+
+type Choice = Int where 0 <= it <= 5
+
+// `press` takes any of the buttons that the clock, or its question, has at the time.
+type Step = type_a_minute | enter | press(Choice) | pause | let_time_run_out | set_elsewhere
+type Steps = List<Step> where it.size <= 20
+
+test "whatever the host presses, a running limit only goes when they answer a question" (
+  steps: Steps,
+) {
+  set_time_limit(3m)
+  play(() => {
+    hunt = new_hunt()
+    _ = hunt.add_item(leaf)
+    hunt.start(minutes: 1)
+    tab = hunt.host.open_tab("/hunts/{hunt.id}/host")
+    for step in steps {
+      (before, is_asking) = (hunt.overview(), tab.count(css("dialog[open]")) > 0)
+      buttons = if is_asking { "dialog[open] button" } else { ".bottoms button" }
+      has_field = not is_asking and before.stage is not :finished
+      match step {
+        :type_a_minute => if has_field { tab.type(minutes_field, "1") }
+        :enter => if has_field { tab.press_in(minutes_field, "enter") }
+        :press(choice) => {
+          labels = tab.texts(css(buttons))
+          tab.click(css(buttons, text: labels[choice % labels.size]))
+        }
+        :pause => wait(1s)
+        :let_time_run_out => wait(2m)
+        :set_elsewhere => hunt.start(minutes: 1)
+      }
+
+      wait(2s)
+      after = hunt.overview()
+      is_unlimited = after.stage is :hunting and after.timing.ends_at is none
+      if is_asking and is_unlimited and after.timing != before.timing {
+        expect before.stage is :hunting  // An answer that comes too late restarts nothing.
+      } else if before.stage is :hunting and before.timing.ends_at is not none {
+        expect not is_unlimited
+      }
+    }
+  })
+}
