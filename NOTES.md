@@ -34,6 +34,7 @@ Claims and judging
 
 Running a hunt
 - Only the host changes the hunt or its list, or appoints judges.
+- The host is always asked before a running time limit is removed.
 - Each of a hunt's items is on its list, once.
 - A new hunt gets the whole list that was chosen, in order, or isn't created.
 - Copying a list changes nothing in the old hunt, and later changes to either hunt never reach the other.
@@ -72,6 +73,8 @@ Secrets
 - A team gets a notice when it wins or loses an item. A page that reconnects tells of each item that was won or lost meanwhile, however many rulings there were. Several wins share a notice, as do several losses. An item that went back and forth is told of once, as it ended up. A page that's newly opened gives none.
 - A withdrawn claim can't be brought back. Wherever it's shown, it says who withdrew it, by their account's present name, as a ruling does. One that was withdrawn before that was recorded shows no name.
 - A time limit is optional, and is at most two weeks. The server's clock decides when it's up, though the countdown goes by the device's. Judging goes on after that.
+- Starting or restarting with an empty field means no limit. While the hunt is on, an empty field changes nothing, and the host is asked for a number.
+- "Remove the time limit" is offered while one is running. If time runs out or the clock is changed while it's asking, nothing changes, and the host is told why.
 - The host can change the time left, restart a hunt, or reopen its judging. They can add items until the results are final, and are trusted to reword them until then, even one that has claims.
 - A host who plays has seen the list first.
 - After the start, someone with no team may still join the hunt, watch, and start a team of their own. The Teams screen offers them no Join button, and tells them to ask the host. Leaving and coming back doesn't change anyone's team.

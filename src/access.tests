@@ -58,6 +58,7 @@ test "a player or a judge can't tell what's on the list before the hunt starts" 
 fn try_the_clock(hunt: TestHunt, outsiders: [TestClient]) {
   seen = Seen.of(hunt.overview().timing)
   for outsider in outsiders {
+    _ = outsider.post_call(Server.stages.remove_limit(hunt.id, seen))
     _ = outsider.post_call(Server.stages.close(hunt.id, seen))
     _ = outsider.post_call(Server.stages.finish(hunt.id, seen))
   }
@@ -171,4 +172,6 @@ fn play_a_round(hunt: TestHunt, player: TestClient, name: Str) {
   hunt.host.send(Server.judging.rule(hunt.id, Seen.of(entered[1]), :accept, "{name}'s reason"))
   hunt.host.send(Server.judging.measure(hunt.id, Seen.of(fourth), 5, "{name}'s tape"))
   _ = hunt.host.send(Server.history.show(hunt.id, item_id, fourth.number))
+  hunt.start(minutes: 30)
+  hunt.host.send(Server.stages.remove_limit(hunt.id, Seen.of(hunt.overview().timing)))
 }

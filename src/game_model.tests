@@ -29,6 +29,7 @@ pub type Action =
   | move_last(thing: Thing)
   | copy_list
   | open(is_timed: Bool)
+  | remove_limit
   | let_time_run_out
   | close
   | finish
@@ -172,6 +173,8 @@ fn Model.makes_sense(self, who: Who, action: Action) -> Bool {
     :measure(at, _) => @finds[at].status is not :withdrawn
     :leave => who is not :hana
     :remove(whom) => whom is not :hana
+    :open(is_timed) => is_timed or @stage is not :hunting
+    :remove_limit => @stage is :hunting and @is_timed
     :close => @stage is not :planning
     :finish => @stage is :judging and @finds.all(it => it.status is not :waiting)
     else => true
@@ -213,6 +216,7 @@ fn Model.carry_out(edit self, who: Who, action: Action) {
     :move_last(thing) => @things = @things.filter(other => other != thing) + [thing]
     :copy_list => @copies.push((who, copy @things))
     :open(is_timed) => (@stage, @is_timed) = (:hunting, is_timed)
+    :remove_limit => @is_timed = false
     :let_time_run_out => if @stage is :hunting and @is_timed { @stage = :judging }
     :close => @stage = :judging
     :finish => @stage = :finished

@@ -84,6 +84,7 @@ fn RealHunt.send(self, client: TestClient, action: Action) {
     :open(is_timed) => client.send(
       Server.stages.open(id, Seen.of(@hunt.overview().timing), if is_timed { 2 } else { none })
     )
+    :remove_limit => client.send(Server.stages.remove_limit(id, Seen.of(@hunt.overview().timing)))
     :let_time_run_out => wait(2m)
     :close => client.send(Server.stages.close(id, Seen.of(@hunt.overview().timing)))
     :finish => client.send(Server.stages.finish(id, Seen.of(@hunt.overview().timing)))
@@ -108,7 +109,12 @@ fn entered_as(find: ModelFind) -> Text? {
 
 fn RealHunt.compare(self, model: Model) {
   @compare_board(model)
-  expect @hunt.overview().stage == model.stage
+  overview = @hunt.overview()
+  expect overview.stage == model.stage
+  if model.stage is :hunting {
+    expect (overview.timing.ends_at is not none) == model.is_timed
+  }
+
   expect @hunt.host.send(Server.finds.list(@hunt.id))
       .reversed()
       .map(it => (it.state.status, it.figure, copy it.entered_as))

@@ -82,7 +82,7 @@ fn draw_action(edit rng: Rng, model: Model, topic: Topic, who: Who) -> Action {
       :readmit(whom),
     ]
     :list => [:move_last(thing), :copy_list]
-    :clock => [:open(rng.below(2) == 0), :let_time_run_out, :close, :finish]
+    :clock => [:open(rng.below(2) == 0), :remove_limit, :let_time_run_out, :close, :finish]
   }
 
   one_of(edit rng, choices)

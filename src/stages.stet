@@ -3,12 +3,13 @@ import calls { Seen }
 import server/backend { Now, User }
 import ../share/terms { Stage }
 import ./access { Viewer }
-import ./state { Hunt, State, Timing }
+import ./state { Hunt, State }
 
+pub type Timing = state.Timing
 pub type Minutes = Int where 1 <= it <= 20_160, "Enter a number of minutes, up to two weeks."
 
-// Starts the hunt, restarts it, or changes the time that's left. With no `minutes`, it runs until
-// the host stops it.
+// Starts the hunt, restarts it, or changes the time that's left. One that's started or restarted
+// with no `minutes` runs until the host stops it.
 export mutation open(
   user: User,
   edit db: State,
@@ -24,8 +25,42 @@ export mutation open(
 
   host = host_who_saw(db, user, hunt_id, seen)
   if host.items(db).is_empty() { fail calls.invalid("Put something on the list first.") }
+  if minutes is none and host.hunt.timing.stage_at(now) is :hunting {
+    fail calls.invalid("The hunt is already on, so enter a number of minutes.", field: "minutes")
+  }
+
   ends_at = minutes.map(count => now + 1m * count)
   enter_stage(edit db, host, :hunting, ends_at: ends_at)
+}
+
+// The page asks first. `seen` is the clock as it was then.
+export mutation remove_limit(
+  user: User,
+  edit db: State,
+  now: Now,
+  hunt_id: Text,
+  seen: Seen<Timing>,
+) {
+  // It only takes away the limit that the host saw, and only while that's running.
+  claim if succeeds {
+    has_running_limit(old db, hunt_id, now) and (old db).hunts.row(hunt_id)?.timing == seen.value
+  }
+
+  claim if succeeds {
+    db.hunts.row(hunt_id) is some(hunt)
+      and hunt.timing.stage is :hunting
+      and hunt.timing.ends_at is none
+  }
+
+  host = access.host(db, user, hunt_id)
+  timing = host.hunt.timing
+  seen.check_unchanged(timing, message: "The clock was changed meanwhile, so this did nothing.")
+  if timing.ends_at is none { fail calls.invalid("There's no time limit to remove.") }
+  if timing.stage_at(now) is not :hunting {
+    fail calls.invalid("Time has run out, so this did nothing. You can restart the hunt instead.")
+  }
+
+  enter_stage(edit db, host, :hunting)
 }
 
 // Stops the hunt, or takes back its final results. Either way, only the judging goes on.

@@ -47,6 +47,7 @@ test "only the host runs the clock, and a late Stop doesn't undo a restart" {
     hunt.start()
     seen = Seen.of(hunt.overview().timing)
     expect ann.send(Server.stages.open(hunt.id, seen, 5)) fails e and e.kind is :forbidden
+    expect ann.send(Server.stages.remove_limit(hunt.id, seen)) fails e and e.kind is :forbidden
     expect ann.send(Server.stages.close(hunt.id, seen)) fails e and e.kind is :forbidden
     expect ann.send(Server.stages.finish(hunt.id, seen)) fails e and e.kind is :forbidden
     expect hunt.finish() fails e and e.message.contains("once time's up")

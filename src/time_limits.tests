@@ -2,7 +2,7 @@
 import test_tabs { BrowserTab, css }
 import server/scenarios { wait }
 import ./main { play }
-import ./scenes { TestHunt, leaf, new_hunt }
+import ./scenes { TestHunt, leaf, new_game, new_hunt }
 
 with scenarios, test_tabs
 
@@ -44,6 +44,72 @@ test "a second press of Start or Restart keeps the time limit, and asks for a nu
     wait(1s)
     tab.press("enter")
     expect hunt.overview().stage is :hunting and seconds_left(hunt) == 5 * 60 - 1
+  })
+}
+
+test "an empty field doesn't restart a hunt whose time ran out before the page knew" {
+  play(() => {
+    hunt = copy new_game().hunt
+    hunt.start(minutes: 1)
+    tab = hunt.host.open_tab("/hunts/{hunt.id}/host")
+    tab.set_network(:offline)
+    wait(61s)
+    tab.click("Set the time left")
+    tab.set_network(:ok)
+    wait(30s)
+    expect hunt.overview().stage is :judging
+  })
+}
+
+const remove = "Remove the time limit"
+
+test "removing the time limit asks first, and does nothing once time has run out" {
+  play(() => {
+    game = new_game()
+    hunt = copy game.hunt
+    (tab, anns) =
+      (hunt.host.open_tab("/hunts/{hunt.id}/host"), game.fox.open_tab("/hunts/{hunt.id}"))
+    expect not tab.is_visible(remove)
+    tab.type(minutes_field, "30")
+    tab.click("Set the time left")
+    tab.click(remove)
+    tab.click("Cancel")
+    wait(3s)
+    expect seconds_left(hunt) == 30 * 60 - 3 and anns.count(css(".countdown")) == 1
+
+    tab.click(remove)
+    tab.click("Remove it")
+    wait(3s)
+    expect anns.count(css(".countdown")) == 0 and not tab.is_visible(remove)
+    wait(31m)
+    _ = game.enter(game.fox, game.leaf, 30)
+
+    tab.type(minutes_field, "1")
+    tab.click("Set the time left")
+    tab.click(remove)
+    wait(2m)
+    tab.click("Remove it")
+    expect tab.has_text(css("dialog"), "Time has run out, so this did nothing.")
+    expect game.enter(game.fox, game.leaf, 31) fails e and e.message.starts_with("Time's up")
+    tab.click("Cancel")
+    expect tab.texts(css(".stage")) == ["Time's up"] and not tab.is_visible(remove)
+  })
+}
+
+test "a limit isn't removed if the clock was changed while the host was being asked" {
+  play(() => {
+    hunt = copy new_game().hunt
+    hunt.start(minutes: 30)
+    tab = hunt.host.open_tab("/hunts/{hunt.id}/host")
+    tab.click(remove)
+    if each(false, true) { hunt.stop() } else { hunt.start(minutes: 10) }
+    wait(each(0s, 5s))
+    changed = hunt.overview().timing
+    for _ in 0..2 {
+      tab.click("Remove it")
+      expect tab.has_text(css("dialog"), "The clock was changed meanwhile, so this did nothing.")
+      expect hunt.overview().timing == changed
+    }
   })
 }
 

@@ -1,10 +1,10 @@
 // The host's buttons that start a hunt, stop it and declare its results.
-import calls
+import calls { Seen }
 import icons { Icon }
-import widgets/dialog
+import widgets/dialog { AlertDialog }
 import ../../share/terms { Stage }
 import ../../src/hunts { Overview }
-import ../../src/stages
+import ../../src/stages { Minutes, Timing }
 import ./layout { Field }
 
 table advice(stage: Stage) -> Str {
@@ -16,6 +16,16 @@ table advice(stage: Stage) -> Str {
 
 pub view StageControls(hunt: Overview) {
   live decision = calls.deciding_on(hunt.timing)
+  var limit_to_remove: Timing? = none
+
+  // The server would take an empty field for a restart, if time had only just run out.
+  fn set_clock(minutes: Minutes?) {
+    if minutes is none and hunt.stage is :hunting {
+      fail calls.invalid("Enter a number of minutes, up to two weeks.", field: "minutes")
+    }
+
+    await Server.stages.open(hunt.id, @decision.seen, minutes)
+  }
 
   fn stop() {
     detail = "Teams won't be able to enter any more claims."
@@ -34,7 +44,7 @@ pub view StageControls(hunt: Overview) {
         <form
           class="row bottoms"
           on.submit={
-            await Server.stages.open(hunt.id, @decision.seen, form)
+            await set_clock(form)
             form.reset()
           }
         >
@@ -42,7 +52,7 @@ pub view StageControls(hunt: Overview) {
             label="Minutes from now"
             name="minutes"
             inputmode="numeric"
-            placeholder="No limit"
+            placeholder={if hunt.stage is not :hunting { "No limit" }}
             size="10"
           />
           match hunt.stage {
@@ -53,6 +63,9 @@ pub view StageControls(hunt: Overview) {
         </form>
       }
       if hunt.stage is :hunting {
+        if hunt.timing.ends_at is not none {
+          <button on.click={@limit_to_remove = hunt.timing}>"Remove the time limit"</button>
+        }
         <button class="end" on.click={await stop()}>
           <Icon name={icons.square}/>"Stop the hunt"
         </button>
@@ -67,4 +80,27 @@ pub view StageControls(hunt: Overview) {
       }
     </div>
   </div>
+  if @limit_to_remove is some(timing) {
+    <RemoveLimitDialog hunt_id={hunt.id} timing={timing} on.close={@limit_to_remove = none}/>
+  }
+}
+
+// It stays if time runs out or the clock is changed, so that the server can say why it's too late.
+view RemoveLimitDialog(hunt_id: Text, timing: Timing, on.close) {
+  <AlertDialog aria-label="Remove the limit" on.close={on.close()}>
+    <form
+      on.submit={
+        // allow(unchecked-edit): `timing` was copied at the press, so no refresh changes it.
+        await Server.stages.remove_limit(hunt_id, Seen.of(timing))
+        on.close()
+      }
+    >
+      <h2>"Remove the time limit?"</h2>
+      <p>"The countdown will go, and teams can enter claims until you stop the hunt."</p>
+      <footer>
+        <button class="danger">"Remove it"</button>
+        <button type="button" autofocus on.click={on.close()}>"Cancel"</button>
+      </footer>
+    </form>
+  </AlertDialog>
 }
