@@ -59,6 +59,15 @@ export mutation remove(user: User, edit db: State, hunt_id: Text, id: Text) {
 
 // Puts someone on a team, or on none.
 export mutation assign(user: User, edit db: State, hunt_id: Text, person_id: Text, team_id: Text?) {
+  // After the start, it never costs a judge a team whose finds they could rule on.
+  claim if succeeds and db.hunts.row(hunt_id)?.timing.stage != :planning {
+    every judge_id: Text {
+      every team: Text {
+        if may_judge(old db, hunt_id, judge_id, team) { may_judge(db, hunt_id, judge_id, team) }
+      }
+    }
+  }
+
   viewer = access.viewer(db, user, hunt_id)
   access.permit(viewer.moving_refusal(person_id))
   if team_id is some(id) {
@@ -68,6 +77,13 @@ export mutation assign(user: User, edit db: State, hunt_id: Text, person_id: Tex
 
   _ = viewer.person(db, person_id)
   move(edit db, viewer, person_id, team_id)
+}
+
+spec fn may_judge(db: State, hunt_id: Str, judge_id: Str, team_id: Str) -> Bool {
+  db.participants.row((hunt_id, judge_id)) is some(judge)
+    and judge.is_judge
+    and judge.team_id != team_id
+    and db.dealings.row((team_id, judge_id)) != :played_for
 }
 
 pub fn move(edit db: State, viewer: Viewer, person_id: Str, team_id: Text?) {
