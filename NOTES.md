@@ -34,7 +34,7 @@ Claims and judging
 
 Running a hunt
 - Only the host changes the hunt or its list, or appoints judges.
-- The host is always asked before a running time limit is removed.
+- The host is always asked before removing a running time limit, or making a move that bars a judge.
 - Each of a hunt's items is on its list, once.
 - A new hunt gets the whole list that was chosen, in order, or isn't created.
 - Copying a list changes nothing in the old hunt, and later changes to either hunt never reach the other.
@@ -78,6 +78,7 @@ Secrets
 - The host can change the time left, restart a hunt, or reopen its judging. They can add items until the results are final, and are trusted to reword them until then, even one that has claims.
 - A host who plays has seen the list first.
 - After the start, someone with no team may still join the hunt, watch, and start a team of their own. The Teams screen offers them no Join button, and tells them to ask the host. Leaving and coming back doesn't change anyone's team.
+- After the start, moving a judge onto a team asks first, naming both, and the question stays open if their row moves. Other moves happen at once. If the page hadn't yet heard of the start, or that they're a judge, the move is refused, and choosing it again asks.
 - The host can't leave. Someone who leaves before the start gives up their team.
 - Only the host sees who has left or been removed.
 - When someone leaves or is removed, their claims stay. Someone who is removed also loses their team, and the code won't let them back in until the host allows it.

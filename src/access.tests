@@ -104,6 +104,7 @@ const only_for_admins = """
 const only_for_hosts_and_judges = """
   /_calls/stages/* /_calls/items/* /_calls/roster/* /_calls/judging/* /_calls/hunts/rename
   /_calls/hunts/delete /_calls/invitations/replace_code /_calls/teams/remove
+  /_calls/teams/assign_after_asking
   except /_calls/items/list /_calls/items/claimed /_calls/roster/list /_calls/roster/leave
   """
 

@@ -21,6 +21,7 @@ pub type Action =
   | measure(at: Int, figure: SmallFigure)
   | withdraw(at: Int)
   | assign(whom: Who, side: Side?)
+  | assign_after_asking(whom: Who, side: Side)
   | set_judge(whom: Who, is_judge: Bool)
   | leave
   | come_back
@@ -136,11 +137,17 @@ pub fn Model.answer_to(self, who: Who, action: Action) -> Answer {
   if me.whereabouts is not :here { return :not_found }
   if not @may(who, action) { return :forbidden }
   match action {
-    :assign(whom, _) | :set_judge(whom, _) if @people[Int(whom)].whereabouts is not :here =>
-      :not_found
-    :assign(whom, some(side)) if @people[Int(whom)].ruled_on.has(side) => :forbidden
+    :assign(whom, _) | :assign_after_asking(whom, _) | :set_judge(whom, _)
+      if @people[Int(whom)].whereabouts is not :here => :not_found
+    :assign(whom, some(side)) if @has_to_ask(@people[Int(whom)], side) => :invalid
+    :assign(whom, some(side)) | :assign_after_asking(whom, side)
+      if @people[Int(whom)].ruled_on.has(side) => :forbidden
     else => if @makes_sense(who, action) { :done } else { :invalid }
   }
+}
+
+fn Model.has_to_ask(self, person: Person, side: Side) -> Bool {
+  @stage is not :planning and person.is_judge and person.side != side
 }
 
 fn Model.may(self, who: Who, action: Action) -> Bool {
@@ -155,7 +162,7 @@ fn Model.may(self, who: Who, action: Action) -> Bool {
       stays_off_teams = me.side is none and side is none
       not is_final and (is_host or (whom == who and (@stage is :planning or stays_off_teams)))
     }
-    :move_last(_) => is_host and not is_final
+    :assign_after_asking(_, _) | :move_last(_) => is_host and not is_final
     :copy_list => is_host or @stage is not :planning
     :leave => true
     else => is_host
@@ -206,6 +213,7 @@ fn Model.carry_out(edit self, who: Who, action: Action) {
     }
     :withdraw(at) => @finds[at].status = :withdrawn
     :assign(whom, side) => @people[Int(whom)].side = side
+    :assign_after_asking(whom, side) => @people[Int(whom)].side = side
     :set_judge(whom, is_judge) => @people[Int(whom)].is_judge = is_judge
     :leave => @take_out(who, :left)
     :come_back => @people[me].whereabouts = :here

@@ -73,6 +73,9 @@ fn RealHunt.send(self, client: TestClient, action: Action) {
     :withdraw(at) => client.send(Server.finds.withdraw(id, @seen_find(at)))
     :assign(whom, side) =>
       client.send(Server.teams.assign(id, @person_ids[Int(whom)], @team_id(side)))
+    :assign_after_asking(whom, side) => client.send(
+      Server.teams.assign_after_asking(id, @person_ids[Int(whom)], @team_ids[Int(side)])
+    )
     :set_judge(whom, is_judge) =>
       client.send(Server.roster.set_judge(id, @person_ids[Int(whom)], is_judge))
     :leave => client.send(Server.roster.leave(id))
@@ -202,17 +205,23 @@ fn play_both(steps: [(Who, Action)]) {
 test "an item passes up through three teams and back down, while its judges change teams" {
   play_both([
     (:hana, :open(true)),
-    (:ann, :enter(:leaf, 0)), (:bo, :enter(:leaf, 1)), (:cy, :enter(:leaf, 2)),
-    (:cy, :rule(0, :accept)), (:jo, :rule(1, :accept)),
+    (:ann, :enter(:leaf, 0)),
+    (:bo, :enter(:leaf, 1)),
+    (:cy, :enter(:leaf, 2)),
+    (:cy, :rule(0, :accept)),
+    (:jo, :rule(1, :accept)),
     (:cy, :rule(2, :accept)),  // It's Cy's own.
-    (:hana, :assign(:cy, :frogs)),
-    (:cy, :rule(2, :accept)),       // It was.
-    (:hana, :assign(:cy, :foxes)),  // Cy has ruled on them.
+    (:hana, :assign_after_asking(:cy, :frogs)),
+    (:cy, :rule(2, :accept)),                    // It was.
+    (:hana, :assign_after_asking(:cy, :foxes)),  // Cy has ruled on them.
     (:jo, :rule(2, :accept)),
-    (:hana, :let_time_run_out), (:hana, :finish),
+    (:hana, :let_time_run_out),
+    (:hana, :finish),
     (:jo, :rule(2, :strike)),  // The results are final.
     (:hana, :close),
-    (:jo, :rule(2, :strike)), (:hana, :rule(1, :strike)), (:cy, :rule(0, :strike)),
+    (:jo, :rule(2, :strike)),
+    (:hana, :rule(1, :strike)),
+    (:cy, :rule(0, :strike)),
   ])
 }
 

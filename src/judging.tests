@@ -17,7 +17,7 @@ test "only a judge rules, and not on a teammate's find" {
     game = new_game()
     (hunt, find) = (copy game.hunt, game.enter(game.fox, game.leaf, 12))
     fay = hunt.add_judge("fay")
-    hunt.host.send(hunt.assigning(fay, hunt.team_of(game.fox)))
+    hunt.host.send(hunt.assigning_judge(fay, hunt.team_of(game.fox)))
 
     accepting = game.ruling(find, :accept)
     expect joined("mal").send(accepting) fails e and e.kind is :not_found
@@ -36,7 +36,7 @@ test "a judge can't rule on a team that they've left, or join one that they've r
   play(() => {
     game = new_game()
     (hunt, hana) = (copy game.hunt, copy game.hunt.host)
-    hana.send(hunt.assigning(hana, hunt.team_of(game.fox)))
+    hana.send(hunt.assigning_judge(hana, hunt.team_of(game.fox)))
     own_find = game.enter(hana, game.leaf, 12)
     hana.send(hunt.assigning(hana, none))
     expect game.shown(own_find).verdicts.is_empty()
@@ -44,7 +44,7 @@ test "a judge can't rule on a team that they've left, or join one that they've r
       and e.message.starts_with("You've played for that team")
 
     game.rule(game.enter(game.frog, game.leaf, 9), :accept)
-    expect hana.send(hunt.assigning(hana, hunt.team_of(game.frog))) fails e
+    expect hana.send(hunt.assigning_judge(hana, hunt.team_of(game.frog))) fails e
       and e.message == "A judge who has ruled on a team's finds can't join that team."
   })
 }

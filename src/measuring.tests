@@ -63,7 +63,7 @@ test "a measurement is refused just as any ruling is, and then adds nothing to a
     measuring = game.measuring(find, 33.2)
     expect game.fox.send(measuring) fails e
       and e.message == "You can't rule on your own team's find."
-    hana.send(hunt.assigning(game.fox, hunt.team_of(game.frog)))
+    hana.send(hunt.assigning_judge(game.fox, hunt.team_of(game.frog)))
     expect game.fox.send(measuring) fails e and e.message.starts_with("You've played for that team")
     expect game.frog.send(measuring) fails e and e.message == "Only a judge can rule on a claim."
     expect jo.send(game.measuring(gone, 33.2)) fails e
@@ -75,7 +75,7 @@ test "a measurement is refused just as any ruling is, and then adds nothing to a
 
     expect [game.history(find), game.history(gone)] == before
     expect measure_by_hand(game, jo, find, "33.2") == 200
-    expect hana.send(hunt.assigning(jo, foxes)) fails e
+    expect hana.send(hunt.assigning_judge(jo, foxes)) fails e
       and e.message == "A judge who has ruled on a team's finds can't join that team."
 
     hunt.stop()

@@ -5,6 +5,7 @@ import ./hunts
 import ./main { play }
 import ./roster
 import ./scenes { TestHunt, leaf, new_game, new_hunt }
+import ./teams { TeamDetails }
 
 with scenarios, test_tabs
 
@@ -45,5 +46,55 @@ test "moving a judge onto a team asks first, and the question stays if they leav
     tab.click("Cancel")
     choose(tab, "bo", "Move to Foxes")
     expect not is_asking(tab) and team_name(hunt, game.frog) == "Foxes"
+  })
+}
+
+test "a judge who is moved stays barred, and taking them off again asks nothing" {
+  play(() => {
+    game = new_game()
+    (hunt, jo) = (copy game.hunt, game.hunt.add_judge("jo"))
+    tab = hunt.host.open_tab("/hunts/{hunt.id}/teams")
+    choose(tab, "jo", "Move to Frogs")
+    if each(false, true) {
+      _ = jo.send(Server.teams.create(hunt.id, TeamDetails { name: "Bees", mascot: :bee }))
+      wait(5s)
+    }
+
+    tab.click("Move them")
+    expect not is_asking(tab) and team_name(hunt, jo) == "Frogs"
+    choose(tab, "jo", "Take off the team")
+    expect not is_asking(tab) and team_name(hunt, jo) is none
+    expect jo.send(game.ruling(game.enter(game.frog, game.leaf, 30), :accept)) fails e
+      and e.message.starts_with("You've played for that team")
+  })
+}
+
+test "before the start, moving a judge asks nothing" {
+  play(() => {
+    hunt = new_hunt()
+    (_, jo) = (hunt.add_player("bo", "Frogs", :frog), hunt.add_judge("jo"))
+    tab = hunt.host.open_tab("/hunts/{hunt.id}/teams")
+    choose(tab, "jo", "Move to Frogs")
+    expect not is_asking(tab) and team_name(hunt, jo) == "Frogs"
+  })
+}
+
+test "a move that arrives after the start, or after an appointment, bars nobody" {
+  play(() => {
+    hunt = new_hunt()
+    (_, jo) = (hunt.add_player("bo", "Frogs", :frog), hunt.add_person("jo"))
+    _ = hunt.add_item(leaf)
+    (appointing, starts_first) =
+      (Server.roster.set_judge(hunt.id, hunt.id_of(jo), true), each(false, true))
+    if starts_first { hunt.start() } else { hunt.host.send(appointing) }
+
+    tab = hunt.host.open_tab("/hunts/{hunt.id}/teams")
+    tab.set_network(:late_request(5s))
+    choose(tab, "jo", "Move to Frogs")
+    if starts_first { hunt.host.send(appointing) } else { hunt.start() }
+    wait(8s)
+    expect team_name(hunt, jo) is none and tab.has_text(css("#notices"), "bar a judge")
+    choose(tab, "jo", "Move to Frogs")
+    expect is_asking(tab)
   })
 }

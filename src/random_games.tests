@@ -49,6 +49,9 @@ fn draw_step(edit rng: Rng, model: Model) -> (Who, Action) {
     who = one_of(edit rng, Who.all)
     action = draw_action(edit rng, model, topic, who)
     if tries_left == 0 or model.answer_to(who, action) is :done { return (who, action) }
+
+    // Otherwise a judge would seldom be refused a team that they've ruled on.
+    if who is :hana and action is :assign_after_asking(_, _) { return (who, action) }
     tries_left -= 1
   }
 }
@@ -72,7 +75,7 @@ fn draw_action(edit rng: Rng, model: Model, topic: Topic, who: Who) -> Action {
     :second_thoughts => [:rule(at, verdict)]
     :measuring => [:measure(at, figure)]
     :withdrawing => [:withdraw(at)]
-    :teams => [:assign(whom, side), :assign(whom, side), :assign(whom, none)]
+    :teams => [:assign(whom, side), :assign_after_asking(whom, side), :assign(whom, none)]
     :picking => [:assign(who, side)]
     :people => [
       :set_judge(whom, rng.below(3) > 0),
@@ -123,7 +126,8 @@ fn events_in(steps: [(Who, Action)]) -> Set<Event> {
       (:rule(_, _), :done) if was_final => _ = events.add(:ruling_after_final)
       (:rule(at, _), :forbidden) if me.is_judge and me.side != model.finds[at].side =>
         _ = events.add(:former_player_refused)
-      (:assign(_, _), :forbidden) if who is :hana => _ = events.add(:judge_kept_off_team)
+      (:assign_after_asking(_, _), :forbidden) if who is :hana =>
+        _ = events.add(:judge_kept_off_team)
       (:assign(whom, some(_)), :forbidden) if whom == who and me.side is none =>
         _ = events.add(:latecomer_kept_off_team)
       else => {}

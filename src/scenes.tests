@@ -61,6 +61,11 @@ pub fn TestHunt.assigning(self, person: TestClient, team_id: Text?) -> ExportCal
   Server.teams.assign(@id, @id_of(person), team_id)
 }
 
+// The call that follows the host's question, which a judge's move needs after the start.
+pub fn TestHunt.assigning_judge(self, judge: TestClient, team_id: Text) -> ExportCall<()> {
+  Server.teams.assign_after_asking(@id, @id_of(judge), team_id)
+}
+
 // Returns the new item's id.
 pub fn TestHunt.add_item(self, details: ItemDetails) -> Text {
   @host.send(Server.items.add(@id, details))

@@ -68,14 +68,36 @@ export mutation assign(user: User, edit db: State, hunt_id: Text, person_id: Tex
     }
   }
 
-  viewer = access.viewer(db, user, hunt_id)
+  place(edit db, access.viewer(db, user, hunt_id), person_id, team_id, was_asked: false)
+}
+
+// Like `assign`, once the host has agreed that this may bar a judge from the team's finds.
+export mutation assign_after_asking(
+  user: User,
+  edit db: State,
+  hunt_id: Text,
+  person_id: Text,
+  team_id: Text,
+) {
+  place(edit db, access.host(db, user, hunt_id), person_id, team_id, was_asked: true)
+}
+
+fn place(edit db: State, viewer: Viewer, person_id: Str, team_id: Text?, was_asked: Bool) {
   access.permit(viewer.moving_refusal(person_id))
   if team_id is some(id) {
     _ = viewer.team(db, id)
     access.permit(viewer.team_joining_refusal(person_id))
   }
 
-  _ = viewer.person(db, person_id)
+  // A page that hasn't yet heard of the start, or of a new judge, won't have asked.
+  person = viewer.person(db, person_id)
+  joins_team = team_id is not none and team_id != person.team_id
+  if joins_team and person.is_judge and viewer.has_started() and not was_asked {
+    fail calls.invalid(
+      "That would now bar a judge from the team's claims, so nothing changed. Choose it again."
+    )
+  }
+
   move(edit db, viewer, person_id, team_id)
 }
 

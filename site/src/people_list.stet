@@ -5,15 +5,18 @@ import router
 import widgets/dialog { AlertDialog }
 import widgets/menus { Menu, MenuItem }
 import ../../src/hunts { Overview }
-import ../../src/roster { Roster, RosterPerson }
+import ../../src/roster { Roster, RosterPerson, RosterTeam }
 import ../../src/teams
+
+// What the host is being asked about someone.
+pub type Question = removal(person: RosterPerson) | move(judge: RosterPerson, team: RosterTeam)
 
 // The people on one team, or on none.
 pub view PeopleList(
   hunt: Overview,
   everyone: Roster,
   team_id: Text?,
-  edit removing: RosterPerson?,
+  edit question: Question?,
 ) {
   live people = everyone.people.filter(person => person.team_id == team_id)
 
@@ -29,12 +32,7 @@ pub view PeopleList(
         if person.is_host { <span class="badge">"Host"</span> }
         if person.is_judge { <span class="badge primary">"Judge"</span> }
         if hunt.is_host {
-          <PersonMenu
-            hunt={hunt}
-            everyone={everyone}
-            person={person}
-            on.remove={@removing = person}
-          />
+          <PersonMenu hunt={hunt} everyone={everyone} person={person} question={edit @question}/>
         }
       </li>
     }
@@ -42,7 +40,35 @@ pub view PeopleList(
 }
 
 // The screen draws this, since someone's row moves if they change teams, go or come back.
-pub view RemoveDialog(hunt_id: Text, person: RosterPerson, on.close) {
+pub view QuestionDialog(hunt_id: Text, edit question: Question?) {
+  asked = @question else return
+
+  match asked {
+    :removal(person) => <RemoveDialog hunt_id={hunt_id} person={person} on.close={@question = none}/>
+    :move(judge, team) =>
+      <MoveDialog hunt_id={hunt_id} judge={judge} team={team} on.close={@question = none}/>
+  }
+}
+
+view MoveDialog(hunt_id: Text, judge: RosterPerson, team: RosterTeam, on.close) {
+  <AlertDialog aria-label="Move this judge" on.close={on.close()}>
+    <form
+      on.submit={
+        await Server.teams.assign_after_asking(hunt_id, judge.id, team.id)
+        on.close()
+      }
+    >
+      <h2>"Move {judge.name} to {team.details.name}?"</h2>
+      <p>"They're a judge, and the hunt has started, so they can then never rule on its claims."</p>
+      <footer>
+        <button class="danger">"Move them"</button>
+        <button type="button" autofocus on.click={on.close()}>"Cancel"</button>
+      </footer>
+    </form>
+  </AlertDialog>
+}
+
+view RemoveDialog(hunt_id: Text, person: RosterPerson, on.close) {
   <AlertDialog aria-label="Remove this person" on.close={on.close()}>
     <form
       on.submit={
@@ -60,7 +86,15 @@ pub view RemoveDialog(hunt_id: Text, person: RosterPerson, on.close) {
   </AlertDialog>
 }
 
-view PersonMenu(hunt: Overview, everyone: Roster, person: RosterPerson, on.remove) {
+view PersonMenu(hunt: Overview, everyone: Roster, person: RosterPerson, edit question: Question?) {
+  fn move_to(team: RosterTeam) {
+    if person.is_judge and hunt.stage is not :planning {
+      @question = :move(person, team)
+    } else {
+      await Server.teams.assign(hunt.id, person.id, team.id)
+    }
+  }
+
   <Menu class="ghost icon" aria-label="Manage {person.name}">
     view label() { <Icon name={icons.ellipsis}/> }
     <MenuItem on.click={await Server.roster.set_judge(hunt.id, person.id, not person.is_judge)}>
@@ -68,9 +102,7 @@ view PersonMenu(hunt: Overview, everyone: Roster, person: RosterPerson, on.remov
     </MenuItem>
     if everyone.may_pick_team {
       for listed in everyone.teams if listed.id != person.team_id {
-        <MenuItem on.click={await Server.teams.assign(hunt.id, person.id, listed.id)}>
-          "Move to {listed.details.name}"
-        </MenuItem>
+        <MenuItem on.click={await move_to(listed)}>"Move to {listed.details.name}"</MenuItem>
       }
       if person.team_id is not none {
         <MenuItem on.click={await Server.teams.assign(hunt.id, person.id, none)}>
@@ -79,12 +111,12 @@ view PersonMenu(hunt: Overview, everyone: Roster, person: RosterPerson, on.remov
       }
     }
     if not person.is_host {
-      <MenuItem on.click={on.remove()}>"Remove from the hunt"</MenuItem>
+      <MenuItem on.click={@question = :removal(person)}>"Remove from the hunt"</MenuItem>
     }
   </Menu>
 }
 
-pub view LeftList(everyone: Roster, edit removing: RosterPerson?) {
+pub view LeftList(everyone: Roster, edit question: Question?) {
   <ul class="list">
     for person in everyone.left {
       <li>
@@ -97,7 +129,7 @@ pub view LeftList(everyone: Roster, edit removing: RosterPerson?) {
         <button
           class="small"
           aria-label="Remove {person.name} from the hunt"
-          on.click={@removing = person}
+          on.click={@question = :removal(person)}
         >
           "Remove"
         </button>

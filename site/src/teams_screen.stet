@@ -3,10 +3,10 @@ import icons { Icon }
 import widgets/dialog
 import ../../share/mascots { Mascot }
 import ../../src/hunts { Overview }
-import ../../src/roster { Roster, RosterPerson, RosterTeam }
+import ../../src/roster { Roster, RosterTeam }
 import ../../src/teams
 import ./hunt_layout { HuntLayout }
-import ./people_list { LeftList, PeopleList, RemoveDialog, RemovedList }
+import ./people_list { LeftList, PeopleList, Question, QuestionDialog, RemovedList }
 import ./team_dialogs { EditTeamDialog, NewTeamDialog }
 import ./team_parts { MascotIcon }
 
@@ -17,7 +17,7 @@ view TeamsScreen(hunt_id: Text) at "/hunts/{hunt_id}/teams" in HuntLayout {
     Mascot.all.filter(it => not @everyone.teams.any(listed => listed.details.mascot == it))
   var is_adding = false
   var edited_id: Text? = none
-  var removing: RosterPerson? = none
+  var question: Question? = none
 
   <title>"Teams · {@hunt.name}"</title>
   <div class="row">
@@ -38,21 +38,21 @@ view TeamsScreen(hunt_id: Text) at "/hunts/{hunt_id}/teams" in HuntLayout {
         hunt={@hunt}
         everyone={@everyone}
         listed={listed}
-        removing={edit @removing}
+        question={edit @question}
         on.open={@edited_id = listed.id}
       />
     }
     if @everyone.people.any(person => person.team_id is none) {
       <li class="card stack">
         <h3>"Not on a team"</h3>
-        <PeopleList hunt={@hunt} everyone={@everyone} team_id={none} removing={edit @removing}/>
+        <PeopleList hunt={@hunt} everyone={@everyone} team_id={none} question={edit @question}/>
       </li>
     }
     if not @everyone.left.is_empty() {
       <li class="card stack">
         <h3>"Away"</h3>
         <p class="muted">"They can come back with the code."</p>
-        <LeftList everyone={@everyone} removing={edit @removing}/>
+        <LeftList everyone={@everyone} question={edit @question}/>
       </li>
     }
     if not @everyone.removed.is_empty() {
@@ -78,25 +78,24 @@ view TeamsScreen(hunt_id: Text) at "/hunts/{hunt_id}/teams" in HuntLayout {
       on.close={@edited_id = none}
     />
   }
-  if @removing is some(person) {
-    <RemoveDialog hunt_id={hunt_id} person={person} on.close={@removing = none}/>
-  }
+  <QuestionDialog hunt_id={hunt_id} question={edit @question}/>
 }
 
 view TeamTile(
   hunt: Overview,
   everyone: Roster,
   listed: RosterTeam,
-  edit removing: RosterPerson?,
+  edit question: Question?,
   on.open,
 ) {
   live name = listed.details.name
 
   fn join() {
     detail = "The hunt has started, so after this you can never rule on their claims."
-    if hunt.stage is :planning
-        or await dialog.confirm("Join {@name}?", detail: detail, accept: "Join them") {
+    if hunt.stage is :planning {
       await Server.teams.assign(hunt.id, everyone.my_id, listed.id)
+    } else if await dialog.confirm("Join {@name}?", detail: detail, accept: "Join them") {
+      await Server.teams.assign_after_asking(hunt.id, everyone.my_id, listed.id)
     }
   }
 
@@ -123,6 +122,6 @@ view TeamTile(
         <button class="small" aria-label="Join {@name}" on.click={await join()}>"Join"</button>
       }
     </div>
-    <PeopleList hunt={hunt} everyone={everyone} team_id={listed.id} removing={edit @removing}/>
+    <PeopleList hunt={hunt} everyone={everyone} team_id={listed.id} question={edit @question}/>
   </li>
 }

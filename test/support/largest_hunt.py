@@ -49,7 +49,7 @@ def fill(host, hunt_id):
     # The host plays for each team in turn, so that one account is enough.
     for mascot in MASCOTS:
         team_id = host.call("teams/create", hunt_id=hunt_id, team={"name": mascot, "mascot": mascot})
-        host.call("teams/assign", hunt_id=hunt_id, person_id=host_id, team_id=team_id)
+        host.call("teams/assign_after_asking", hunt_id=hunt_id, person_id=host_id, team_id=team_id)
         enter_every_find(host, hunt_id, items)
 
 
