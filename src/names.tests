@@ -1,13 +1,18 @@
 import calls { Edit }
 import test_tabs { css }
+import unicode
+import server/backend { fake_user }
+import server/private_rows { Private }
 import server/scenarios
 import ../share/mascots { Mascot }
+import ./find_rules { park_with_find }
 import ./hunts
 import ./items { ItemDetails }
 import ./main { play }
 import ./roster
+import ./rules { put_leaf, put_team }
 import ./scenes { leaf, new_game, new_hunt }
-import ./state { ItemName, TeamName }
+import ./state { ItemName, Participant, State, TeamName }
 import ./teams { TeamDetails }
 
 with scenarios
@@ -77,6 +82,8 @@ table Gap  | text: Str {
   newline  | "\n"
   no_break | "\u{a0}"
   thin     | "\u{2009}"
+  braille  | "\u{2800}"
+  filler   | "\u{3164}"
 }
 
 // It draws nothing for these.
@@ -86,6 +93,9 @@ table Unseen     | text: Str {
   direction_mark | "\u{200e}"
   word_joiner    | "\u{2060}"
   selector       | "\u{fe0f}"
+  half_filler    | "\u{ffa0}"
+  line_separator | "\u{2028}"
+  placeholder    | "\u{fffc}"
 }
 
 fn disguise(gap: Gap, more_gaps: [Gap], unseen: [(u8, Unseen)]) -> Text {
@@ -122,4 +132,74 @@ test "no team or item can be given a name that reads as another's" (
     expect host.send(Server.items.update(hunt.id, leaf_id, Edit.of(leaf, item))) fails e
       and e.field == "name"
   })
+}
+
+// ## Every blank character
+
+// A hunt that has a team and an item by each of these names. Hana hosts it.
+fn park_with(first: Str, second: Str) -> State {
+  var db = park_with_find()
+  db.participants.put(("park", "hana"), Participant {})
+  put_team(edit db, "foxes", name: TeamName(first))
+  db.teams.put(("park", "frogs"), state.Team { details: frogs(second) })
+  put_leaf(edit db, details: item_named(first))
+  db.items.put(("park", "coin"), Private("park", state.Item { details: item_named(second) }))
+  db.item_orders.put("park", ["leaf", "coin"])
+  db
+}
+
+fn frogs(name: Str) -> TeamDetails { TeamDetails { name: TeamName(name), mascot: :frog } }
+fn item_named(name: Str) -> ItemDetails { ItemDetails { name: ItemName(name) } }
+
+// Whether a team may be given this name while another has `other`. An item gets the same answer.
+fn is_allowed(name: Str, other: Str) -> Bool {
+  if TeamName.of(name) is none and ItemName.of(name) is none { return false }
+  var db = park_with(other, "Spare"), refusals = 0
+  (team, item) =
+    (Edit.of(frogs("Spare"), frogs(name)), Edit.of(item_named("Spare"), item_named(name)))
+  _ = teams.update(fake_user("hana"), edit db, "park", "frogs", team) catch _ { refusals += 1 }
+  _ = items.update(fake_user("hana"), edit db, "park", "coin", item) catch _ { refusals += 1 }
+  expect refusals != 1
+  refusals == 0
+}
+
+fn chars_with(property: Str) -> List<Char> {
+  ranges = unicode.property_ranges(property) else panic("Unicode has that property")
+  ranges.chunks(2)
+    .list()
+    .flat_map(range => List.filled_by(range[1] - range[0] + 1, i => Char(range[0] + i)))
+}
+
+// Unicode has no property for these. They draw nothing in Chromium, or by their definitions.
+const other_blanks = "\u{2800}\u{fff9}\u{fffa}\u{fffb}\u{fffc}\u{13441}\u{13442}\u{16fe4}\u{1d159}"
+
+test "no blank character makes a name, or makes one different at its ends or in its gaps" {
+  set_time_limit(2m)
+  blanks = ["White_Space", "Default_Ignorable_Code_Point", "Cc"].flat_map(it => chars_with(it))
+  for blank in blanks + other_blanks.chars.list() {
+    for name in ["{blank}Red Oak", "Red Oak{blank}", "Red{blank} Oak", "Red {blank}Oak"] {
+      expect (name, is_allowed(name, "Red Oak"), is_allowed("Red Oak", name))
+        == (name, false, false)
+    }
+
+    // Between two letters, it's drawn as a gap or as nothing.
+    expect not (is_allowed("Red{blank}Oak", "Red Oak") and is_allowed("Red{blank}Oak", "RedOak"))
+    expect (blank, is_allowed("{blank}\u{200b}", "Red Oak")) == (blank, false)
+  }
+}
+
+test "no name may override, embed or isolate the direction of text" {
+  for control in chars_with("Bidi_Control") {
+    is_only_a_mark = control is '\u{200e}' | '\u{200f}' | '\u{61c}'
+    expect (control, is_allowed("Be{control}es", "Red Oak")) == (control, is_only_a_mark)
+  }
+}
+
+test "a character that only some fonts give room to counts as a gap and as none" {
+  blank = each("\u{115f}", "\u{1160}", "\u{3164}", "\u{ffa0}", "\u{200a}", "\u{2029}")
+  for other in ["Big Red Oak", "Big RedOak", "BigRed Oak", "BigRedOak"] {
+    expect not is_allowed("Big{blank}Red{blank}Oak", other)
+  }
+
+  expect is_allowed("Big{blank}RedOak", "Big Red Oak") and is_allowed("Red Oak", "RedOak")
 }
