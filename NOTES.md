@@ -36,6 +36,7 @@ Running a hunt
 - Only the host changes the hunt or its list, or appoints judges.
 - The host is always asked before removing a running time limit, or making a move that bars a judge.
 - Each of a hunt's items is on its list, once.
+- Invisible characters never let a team or an item take another's name.
 - A new hunt gets the whole list that was chosen, in order, or isn't created.
 - Copying a list changes nothing in the old hunt, and later changes to either hunt never reach the other.
 - Once an item has a claim, it stays on the list, with the same unit, direction and points.
@@ -50,7 +51,8 @@ Secrets
 - Only the host sees the list before the hunt starts, and until then only they can start another hunt from it.
 
 ## Other rules
-- A hunt has up to 60 items, each worth 1 to 100 points, and up to 16 teams. No two items share a name, and no two teams share a name or a mascot. Case, extra spaces and invisible characters don't make a name different.
+- A hunt has up to 60 items, each worth 1 to 100 points, and up to 16 teams. No two items share a name, and no two teams share a name or a mascot. Case, extra spaces and blank characters don't make a name different, and README.md has the limits of that comparison.
+- A team's or an item's name is refused, with the reason, if it draws nothing, or has a character that overrides, embeds or isolates the direction of text. A name is only checked when it's given or changed, so one that an earlier release saved stays, through other edits and in a copy of its list.
 - An account may add 10,000 things in a day (UTC), counting each hunt that it hosts or joins, and each team, item, claim and ruling. Each copied item counts too, and if a hunt and its items don't all fit, none of them is created or counted.
 - "Start from", on the form for hosting a hunt, offers "An empty list", which is the default, and then each of your hunts whose list you can see and has items. They're in the order of "Your hunts", as in "Spring walk (2 items)". With none to offer, the form has no such choice.
 - A copy has each item's name, hint, unit, direction and points as they stand when the form is sent, even if the list has been emptied by then. Nothing else comes along. It has its own code and hasn't started, and its creator is its host, its judge and its only person. They can edit or remove any item, and they keep the copy if they leave the old hunt or are removed from it.

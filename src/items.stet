@@ -32,7 +32,7 @@ export mutation add(user: User, edit db: State, edit tx: Tx, hunt_id: Text, deta
   }
 
   id = tx.new_id()
-  check_name_is_free(db, host, id, details.name)
+  check_name(db, host, id, details.name)
   allowance.spend(edit db, user, tx.now)
   db.items.insert((hunt_id, id), Private(hunt_id, Item { details }))
   order.push(id)
@@ -55,7 +55,7 @@ export mutation update(
     fail calls.invalid("This item has claims, so its winner, unit and points can't change.")
   }
 
-  check_name_is_free(db, host, id, details.name)
+  if details.name != saved.details.name { check_name(db, host, id, details.name) }
   db.items.put((hunt_id, id), Private(hunt_id, Item { details }))
   details
 }
@@ -120,7 +120,8 @@ fn order_of(db: State, hunt_id: Str) -> List<Text> { db.item_orders.get(hunt_id)
 
 fn has_finds(db: State, hunt_id: Str, id: Str) -> Bool { db.finds.count_under((hunt_id, id)) > 0 }
 
-fn check_name_is_free(db: State, host: Viewer, id: Str, name: Str) {
+fn check_name(db: State, host: Viewer, id: Str, name: Str) {
+  names.check_is_legible(name)
   for (other_id, other) in host.items(db) {
     if other_id != id and names.read_alike(other.details.name, name) {
       fail calls.invalid("That's already on the list.", field: "name")

@@ -203,3 +203,22 @@ test "a character that only some fonts give room to counts as a gap and as none"
 
   expect is_allowed("Big{blank}RedOak", "Big Red Oak") and is_allowed("Red Oak", "RedOak")
 }
+
+test "a name that an earlier release saved stays through other edits, and can be changed" {
+  old_name = each("\u{202e}sexoF", "Foxes\u{2800}", "\u{3164}")
+  var db = park_with("Foxes", old_name)
+  (hana, team, item) = (fake_user("hana"), frogs(old_name), item_named(old_name))
+  (as_bees, with_hint) = (TeamDetails { ..team, mascot: :bee }, ItemDetails { ..item, hint: "Dry" })
+  expect teams.update(hana, edit db, "park", "frogs", Edit.of(team, as_bees)) == as_bees
+  expect items.update(hana, edit db, "park", "coin", Edit.of(item, with_hint)) == with_hint
+
+  renamed = TeamDetails { ..as_bees, name: "Bees" }
+  expect teams.update(hana, edit db, "park", "frogs", Edit.of(as_bees, renamed)) == renamed
+  expect teams.update(
+    hana,
+    edit db,
+    "park",
+    "frogs",
+    Edit.of(renamed, as_bees),
+  ) fails calls.CallError(e) and e.field == "name"
+}

@@ -28,7 +28,8 @@ export mutation create(
   viewer = access.viewer(db, user, hunt_id)
   access.permit(viewer.moving_refusal(viewer.id))
   id = tx.new_id()
-  check_is_distinct(db, viewer, id, team)
+  check_name(db, viewer, id, team.name)
+  check_mascot_is_free(db, viewer, id, team.mascot)
   allowance.spend(edit db, user, tx.now)
   db.teams.insert((hunt_id, id), Team { details: team })
   if not viewer.is_host() { move(edit db, viewer, viewer.id, id) }
@@ -44,8 +45,10 @@ export mutation update(
 ) -> TeamDetails {
   viewer = access.viewer(db, user, hunt_id)
   access.permit(viewer.team_editing_refusal(id))
-  team = change.over(viewer.team(db, id))
-  check_is_distinct(db, viewer, id, team)
+  saved = viewer.team(db, id)
+  team = change.over(saved)
+  if team.name != saved.name { check_name(db, viewer, id, team.name) }
+  check_mascot_is_free(db, viewer, id, team.mascot)
   db.teams.put((hunt_id, id), Team { details: team })
   team
 }
@@ -122,13 +125,19 @@ pub fn move(edit db: State, viewer: Viewer, person_id: Str, team_id: Text?) {
   db.participants.put((viewer.hunt_id, person_id), Participant { ..person, team_id })
 }
 
-fn check_is_distinct(db: State, viewer: Viewer, id: Str, team: TeamDetails) {
+fn check_name(db: State, viewer: Viewer, id: Str, name: Str) {
+  names.check_is_legible(name)
   for (other_id, other) in viewer.teams(db) {
-    if other_id == id { continue }
-    if names.read_alike(other.name, team.name) {
+    if other_id != id and names.read_alike(other.name, name) {
       fail calls.invalid("Another team has that name.", field: "name")
     }
+  }
+}
 
-    if other.mascot == team.mascot { fail calls.invalid("Another team has that mascot.") }
+fn check_mascot_is_free(db: State, viewer: Viewer, id: Str, mascot: Mascot) {
+  for (other_id, other) in viewer.teams(db) {
+    if other_id != id and other.mascot == mascot {
+      fail calls.invalid("Another team has that mascot.")
+    }
   }
 }
