@@ -1,38 +1,14 @@
 """Enters 300 finds for each of 16 teams, over 60 items, and reads them back. A judge then measures
 one of them over and over, the host copies the list, and their account tries to fill the server."""
-import http.client
 import json
-import os
-import re
-import socket
-import subprocess
 import sys
-import tempfile
 import time
-import uuid
+
+import server
 
 MASCOTS = """fox frog whale octopus bee ladybug peacock flamingo owl unicorn turtle butterfly
     hedgehog dolphin caterpillar rabbit""".split()
-EMAIL, PASSWORD = "host@example.com", "a-long-enough-password"
 RULINGS = int(sys.argv[2])
-
-
-class Client:
-    def __init__(self, port):
-        self.connection = http.client.HTTPConnection("127.0.0.1", port, timeout=60)
-        self.cookie = ""
-
-    def call(self, export, status=200, **arguments):
-        self.connection.request("POST", "/_calls/" + export, json.dumps(arguments), {
-            "Content-Type": "application/json",
-            "Idempotency-Key": uuid.uuid4().hex,
-            "Cookie": self.cookie,
-        })
-        reply = self.connection.getresponse()
-        body = reply.read()
-        assert reply.status == status, (export, reply.status, body[:300])
-        self.cookie = reply.getheader("Set-Cookie", self.cookie).split(";")[0]
-        return json.loads(body)
 
 
 def fill(host, hunt_id):
@@ -88,24 +64,12 @@ def read_back(host, hunt_id, waiting, challengers):
     return len(json.dumps([finds, desk, board]))
 
 
-def add_judge(host, hunt_id, port, log):
-    judge = Client(port)
-    account = {"name": "Jo", "email": "jo@example.com", "password": PASSWORD}
-    judge.call("account/join", **account)
-    judge.call("account/join", code=mailed_code(log), **account)
+def add_judge(host, hunt_id, log):
+    judge = server.new_account("Jo", log)
     judge.call("invitations/accept", code=host.call("hunts/overview", hunt_id=hunt_id)["code"])
     judge_id = judge.call("roster/list", hunt_id=hunt_id)["my_id"]
     host.call("roster/set_judge", hunt_id=hunt_id, person_id=judge_id, is_judge=True)
     return judge
-
-
-def mailed_code(log):
-    for _ in range(300):
-        with open(log) as lines:
-            if found := re.search(r"mail: +(\w{4}-\w{4}-\w{4})", lines.read()):
-                return found[1]
-        time.sleep(0.1)
-    sys.exit("No code was mailed.")
 
 
 def make_a_long_history(judge, hunt_id):
@@ -145,39 +109,22 @@ def try_to_fill_the_server(host):
     sys.exit("One account could add hunts without end.")
 
 
-def wait_until_listening(port):
-    for _ in range(300):
-        try:
-            return socket.create_connection(("127.0.0.1", port)).close()
-        except ConnectionRefusedError:
-            time.sleep(0.1)
-    sys.exit("The server didn't start.")
-
-
 def main():
-    port = int(os.environ["PORT"])
-    with tempfile.TemporaryDirectory() as data, tempfile.NamedTemporaryFile() as log:
-        settings = {"DATA": data, "ADMIN_EMAIL": EMAIL, "ADMIN_PASSWORD": PASSWORD, "SMTP": "log"}
-        server = subprocess.Popen(sys.argv[1], env=os.environ | settings, stderr=log)
-        try:
-            wait_until_listening(port)
-            host = Client(port)
-            host.call("account/sign_in", email=EMAIL, password=PASSWORD)
-            hunt_id = host.call("hunts/create", name="The largest hunt")
-            judge = add_judge(host, hunt_id, port, log.name)
-            fill(host, hunt_id)
-            waiting = 16 * (60 * 3 - 1)
-            size = read_back(host, hunt_id, waiting, challengers=waiting)
-            make_a_long_history(judge, hunt_id)
+    with server.running(sys.argv[1]) as log:
+        host = server.Client()
+        host.call("account/sign_in", email=server.EMAIL, password=server.PASSWORD)
+        hunt_id = host.call("hunts/create", name="The largest hunt")
+        judge = add_judge(host, hunt_id, log)
+        fill(host, hunt_id)
+        waiting = 16 * (60 * 3 - 1)
+        size = read_back(host, hunt_id, waiting, challengers=waiting)
+        make_a_long_history(judge, hunt_id)
 
-            # The holder's team has two more finds waiting for that item, which mark nothing.
-            new_size = read_back(host, hunt_id, waiting - 1, challengers=waiting - 3)
-            assert new_size < size * 1.01, "A history made the other replies grow."
-            copy_the_list(host, hunt_id)
-            try_to_fill_the_server(host)
-        finally:
-            server.kill()
-            server.wait()
+        # The holder's team has two more finds waiting for that item, which mark nothing.
+        new_size = read_back(host, hunt_id, waiting - 1, challengers=waiting - 3)
+        assert new_size < size * 1.01, "A history made the other replies grow."
+        copy_the_list(host, hunt_id)
+        try_to_fill_the_server(host)
 
 
 main()
