@@ -1,4 +1,5 @@
 """Checks that what people type leaves the words and figures around it in order."""
+import re
 import sys
 
 import chromium
@@ -6,7 +7,7 @@ import server
 
 
 class Hunt:
-    """A hunt that's on. Its host judges, and each of two players has a team."""
+    """A hunt whose host judges, and in which each of two players has a team."""
 
     def __init__(self, log, name="Park", people=("Hana", "Ann", "Bo"), teams=("Foxes", "Frogs")):
         self.host, self.fox, self.frog = (server.new_account(person, log) for person in people)
@@ -17,7 +18,6 @@ class Hunt:
             player.call("invitations/accept", code=self.code)
             self.call(player, "teams/create", team={"name": team, "mascot": mascot})
         self.leaf = self.add_item(name="Longest leaf", unit="cm")
-        self.set_clock("open")
 
     def call(self, client, export, **arguments):
         return client.call(export, hunt_id=self.id, **arguments)
@@ -43,6 +43,7 @@ def expect_drawn(tab, selector, line):
 
 def check_hebrew_and_arabic_items(tab, log):
     hunt, cold, longest = Hunt(log), "המקום הקר", "أطول ورقة"
+    hunt.set_clock("open")
     hunt.rule(hunt.enter(hunt.fox, hunt.add_item(name=cold, unit="°C", direction="low"), -5), "accept")
     hunt.rule(hunt.enter(hunt.fox, hunt.add_item(name=longest, unit="cm"), 34), "accept")
     for button in ["Strike", "Measure"]:
@@ -53,5 +54,121 @@ def check_hebrew_and_arabic_items(tab, log):
         expect_drawn(tab, "dialog[open]", f"{cold[::-1]}: −5 °C from Foxes")
 
 
+# ## Every screen
+
+HEBREW, ARABIC, CYRILLIC = "אבגדהוזחטיכלמנס", "بتثجحخدذرزسشصضط", "бгджзилпфцчшщэю"
+
+# Each pattern gives a text for each letter. It only repeats that letter, or else it's in Cyrillic,
+# so any line that has it should be drawn just as it's written.
+PATTERNS = [
+    (HEBREW, "{0}{0} {0}"),
+    (ARABIC, "{0}{0}{0}"),
+    (HEBREW, "{0}\u2029{0}\x1c{0}\n{0}"),  # A new paragraph ends any isolation.
+    (CYRILLIC, "\u200f{0}\u200fя\u061c"),
+    (CYRILLIC, "\u202e{0}я"),
+    (HEBREW, "{0}\u2069\u202c\u202b{0}\u2067"),
+]
+
+# The page doesn't lay these out itself.
+SHOW_OTHER_TEXTS = """
+  for (const text of [
+    document.title,
+    ...[...document.querySelectorAll("option")].map(it => it.textContent),
+    ...[...document.querySelectorAll("[data-tip]")].map(it => it.dataset.tip),
+  ]) document.body.appendChild(document.createElement("div")).textContent = text
+"""
+
+
+def each_screen(tab, log, letters, pattern):
+    """Plays a hunt in which all that's typed fits the pattern, and stops at each thing to look at."""
+    texts = (pattern.format(letter) for letter in letters)
+
+    def name():  # A team's or an item's can't have the characters that turn text.
+        return re.sub("[\u202a-\u202e\u2066-\u2069]", "", next(texts))
+
+    hunt = Hunt(log, next(texts), [next(texts) for _ in range(3)], [name(), name()])
+    host, fox, frog = hunt.host, hunt.fox, hunt.frog
+    item = hunt.add_item(name=name(), unit=next(texts), hint=next(texts))
+    other = hunt.add_item(name=name())
+    description, reason = next(texts), next(texts)
+
+    def look(client, path, *clicks):
+        tab.visit(client, path)
+        for selector in clicks:
+            tab.click(selector)
+        if clicks:
+            tab.wait_for("dialog[open], :popover-open:not(.toasts)")
+        return path, clicks
+
+    yield look(fox, hunt.path)
+    yield look(host, hunt.path + "/host", ".item-list li:last-child [data-tip=Remove]")
+    hunt.set_clock("open")
+    yield look(fox, hunt.path + "/teams")
+    hunt.rule(hunt.enter(frog, item, -7, description), "accept", reason)
+    hunt.call(host, "judging/measure", seen=hunt.enter(fox, item, -4, description), figure=-5, reason=reason)
+    tab.wait_for(".toast")
+    yield "a team's notice"
+
+    hunt.rule(hunt.enter(fox, other, 3, description), "reject", reason)
+    hunt.call(fox, "finds/withdraw", seen=hunt.enter(fox, item, -8, description))
+    hunt.enter(fox, item, -9, description)
+    waiting = hunt.enter(frog, item, -2, description)
+    for path in ["", "/claims", "/judge", "/host", f"/items/{item['id']}"]:
+        yield look(host, hunt.path + path)
+    for number in [2, 4]:
+        yield look(host, f"{hunt.path}/claims/{item['id']}/{number}")
+    for column in ["Item", "Team"]:
+        yield look(host, hunt.path + "/claims", f"button[aria-label='Filter by {column}']")
+    for path in ["/", f"/join/{hunt.code}", hunt.path]:
+        yield look(fox, path)
+
+    yield look(fox, f"{hunt.path}/items/{item['id']}", ".enter")
+    tab.type("[name=figure]", "3")
+    yield "a claim that's typed"
+    yield look(host, hunt.path + "/judge", "[aria-label='Strike #2']")
+    yield look(host, hunt.path + "/judge", "[aria-label='Measure #6']")
+    tab.type("[name=figure]", "3")
+    yield "a measurement that's typed"
+    hunt.call(host, "judging/measure", seen=waiting, figure=-6, reason=reason)
+    tab.click("dialog[open] .primary")
+    tab.wait_for(".form-error")
+    yield "a measurement that's too late"
+    yield look(host, hunt.path + "/judge", "[aria-label='Measure #5']")
+    tab.type("[name=figure]", "3")
+    tab.click("dialog[open] .primary")
+    tab.wait_for(".toast")
+    yield "a measurement's notice"
+
+    hunt.call(frog, "roster/leave")
+    own_menu = ".card:not(.team-colored) [aria-label^=Manage]"
+    yield look(host, hunt.path + "/teams", "[aria-label^=Join]")
+    yield look(host, hunt.path + "/teams", "[aria-label$='from the hunt']")
+    yield look(host, hunt.path + "/teams", own_menu)
+    yield look(host, hunt.path + "/teams", own_menu, ":popover-open [role=menuitem]:nth-child(2)")
+    host_id = hunt.call(host, "roster/list")["my_id"]
+    hunt.call(host, "roster/set_judge", person_id=host_id, is_judge=False)
+    yield look(host, hunt.path + "/host")
+    hunt.set_clock("close")
+    hunt.set_clock("finish")
+    yield look(fox, hunt.path)
+
+    admin = server.Client()
+    admin.call("account/sign_in", email=server.EMAIL, password=server.PASSWORD)
+    yield look(admin, "/people")
+
+
+def check_every_screen(tab, log):
+    scrambled = {}
+    for letters, pattern in PATTERNS:
+        for screen in each_screen(tab, log, letters, pattern):
+            tab.evaluate(SHOW_OTHER_TEXTS)
+            scrambled |= {written: (drawn, screen) for written, drawn in tab.lines() if written != drawn}
+
+    for written, (drawn, screen) in scrambled.items():
+        print(f"{screen}: {written!a} is drawn as {drawn!a}")
+    assert not scrambled, f"{len(scrambled)} lines are out of order."
+
+
 with server.running(sys.argv[1]) as log, chromium.open_tab() as tab:
     check_hebrew_and_arabic_items(tab, log)
+    check_every_screen(tab, log)
