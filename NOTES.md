@@ -46,6 +46,9 @@ Running a hunt
 - Someone who leaves or is removed stops being a judge.
 - Results aren't final while a claim is waiting, and nothing that counts changes while they're final.
 
+What's shown
+- Nothing that someone types changes how a figure reads.
+
 Secrets
 - Nobody outside a hunt sees anything of it. Its code shows its name and its host, and lets them in.
 - Only the host sees the list before the hunt starts, and until then only they can start another hunt from it.
@@ -89,4 +92,5 @@ Secrets
 - A hunt can only be deleted before it starts. After that it's kept for good.
 - While a player can enter claims, the board's first screen on a phone (390 by 800) has their team's place and points and the first item's button, however many teams there are. The full standings are on the board too.
 - On a tablet (820 wide), nothing spills out of the top bar, and the table of claims shows a judge's buttons whole, with no sideways scrolling.
+- On every screen, form and notice, what people have typed leaves the words and figures around it in order. Outside the fields that edit it, it's drawn without any characters that set the direction of text, so an old team that was saved as U+202E and "sexoF" reads "sexoF".
 - An item's tile shows its hint, whether or not it's held.

@@ -1,4 +1,5 @@
 // Measurements. They're exact decimals, so that two which look the same are a tie.
+import ./direction
 
 pub type Thousandths = Decimal(3)
 
@@ -15,7 +16,7 @@ pub fn measurement(figure: Figure, unit: Str) -> Text {
     while text.ends_with("0") { text.truncate(text.size - 1) }
   }
 
-  if unit.is_blank() { text } else { "{text} {unit.trim()}" }
+  if unit.is_blank() { text } else { "{text} {direction.isolated(unit.trim())}" }
 }
 
 expect measurement(31.5, " cm") == "31.5 cm" and measurement(1900, "") == "1900"

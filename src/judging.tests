@@ -7,6 +7,7 @@ import ./find_rules { park_with_find }
 import ./finds
 import ./main { play }
 import ./scenes { Game, new_game }
+import ./items { ItemDetails }
 import ./roster
 import ./shown_finds { ShownRuling }
 
@@ -232,5 +233,30 @@ test "a reason form outlasts its row in the latest rulings" with test_tabs {
 
     listed = game.fox.send(Server.finds.list(game.hunt.id))
     expect listed.filter(it => it.state.status is :struck).map(it => it.number) == [1]
+  })
+}
+
+test "the desk and the table find claims by Hebrew and Arabic names and units" with test_tabs {
+  play(() => {
+    game = new_game()
+    cold = game.hunt.add_item(ItemDetails { name: "המקום הקר", unit: "°C", direction: :low })
+    longest = game.hunt.add_item(ItemDetails { name: "أطول ورقة", unit: "سم" })
+    _ = (game.enter(game.fox, cold, -5), game.enter(game.fox, longest, 34))
+    _ = game.enter(game.frog, game.leaf, 35)
+    for (screen, search, found) in [
+      ("judge", "המקום הקר", 1),
+      ("judge", "#2 Foxes أطول", 2),
+      ("claims", "המקום הקר", 1),
+      ("claims", "−5 °C", 1),
+      ("claims", "أطول ورقة", 2),
+      ("claims", "34 سم", 2),
+      ("claims", "35 cm", 3),
+    ] {
+      tab = game.hunt.host.open_tab("/hunts/{game.hunt.id}/{screen}")
+      tab.type("Search", search)
+      scenarios.wait(1s)
+      expect (search, [1, 2, 3].filter(it => tab.is_visible("Accept #{it}"))) == (search, [found])
+      tab.close()
+    }
   })
 }

@@ -1,5 +1,6 @@
 // The story of a hunt, told one ruling at a time.
 import server/backend { User }
+import ../share/direction { isolated }
 import ../share/figures
 import ../share/mascots { Mascot }
 import ./access { Viewer }
@@ -50,29 +51,29 @@ fn describe(db: State, viewer: Viewer, outcome: Outcome) -> Text {
   find = viewer.find(db, outcome.item_id, outcome.find_number)
   details = viewer.details_of(outcome)  // There are none from before judges could measure.
   figure = figures.measurement(details?.figure else find.figure, item.unit)
-  team = viewer.team(db, find.team_id).name
-  from = outcome.was_held_by.map(id => viewer.team(db, id).name)
-  to = outcome.held_by.map(id => viewer.team(db, id).name)
+  (item_name, team) = (isolated(item.name), isolated(viewer.team(db, find.team_id).name))
+  from = outcome.was_held_by.map(id => isolated(viewer.team(db, id).name))
+  to = outcome.held_by.map(id => isolated(viewer.team(db, id).name))
 
   if details?.is_measurement == true {
     opening = "A claim from {team} was measured at {figure}"
-    if outcome.held_by == outcome.was_held_by { return "{opening} for {item.name}." }
+    if outcome.held_by == outcome.was_held_by { return "{opening} for {item_name}." }
     winner = to else panic("a measured find is accepted")
     return match from {
       some(loser) if outcome.held_by == find.team_id =>
-        "{opening}, so {winner} took {item.name} from {loser}."
-      else => "{opening}, so {item.name} went to {winner}."
+        "{opening}, so {winner} took {item_name} from {loser}."
+      else => "{opening}, so {item_name} went to {winner}."
     }
   }
 
   if outcome.held_by == outcome.was_held_by {
-    return "{figure} from {team} was {outcome.status.name} for {item.name}."
+    return "{figure} from {team} was {outcome.status.name} for {item_name}."
   }
 
   match (outcome.status, from, to) {
-    (:accepted, some(loser), _) => "{team} took {item.name} from {loser} with {figure}."
-    (:accepted, none, _) => "{team} took {item.name} with {figure}."
-    (_, _, some(next)) => "{figure} from {team} was struck, so {item.name} went to {next}."
-    (_, _, none) => "{figure} from {team} was struck, which left {item.name} unclaimed."
+    (:accepted, some(loser), _) => "{team} took {item_name} from {loser} with {figure}."
+    (:accepted, none, _) => "{team} took {item_name} with {figure}."
+    (_, _, some(next)) => "{figure} from {team} was struck, so {item_name} went to {next}."
+    (_, _, none) => "{figure} from {team} was struck, which left {item_name} unclaimed."
   }
 }

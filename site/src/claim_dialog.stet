@@ -10,6 +10,7 @@ import ../../src/hunts { Overview }
 import ../../src/items { ListedItem }
 import ./figure_field { FigureField, signed }
 import ./layout { Field }
+import ./typed_text { Typed }
 import ./wording
 
 // An open form stays if time runs out, so that the server can say why it's too late.
@@ -43,10 +44,10 @@ view ClaimDialog(hunt_id: Text, item: BoardItem, on.close) {
     // allow(unchecked-edit): the fields start blank.
     <form key={item.id} on.submit={await enter(form)}>
       <hgroup>
-        <h2>{item.details.name}</h2>
+        <h2><Typed text={item.details.name}/></h2>
         <p>{wording.scoring(item.details)}</p>
       </hgroup>
-      if not item.details.hint.is_blank() { <p>{item.details.hint}</p> }
+      if not item.details.hint.is_blank() { <p><Typed text={item.details.hint}/></p> }
       <Field label="What did you find?" name="description" required autofocus autocomplete="off"/>
       <FigureField
         unit={item.details.unit}

@@ -2,6 +2,7 @@
 import fields
 import extra/data_table { DataTable }
 import widgets/relative_time { RelativeTime }
+import ../../share/direction { isolated }
 import ../../src/finds
 import ../../src/hunts
 import ../../src/shown_finds { ShownFind }
@@ -9,6 +10,7 @@ import ./find_buttons { DecisionDialog, FindButtons, PendingDecision }
 import ./find_parts { Figures, HistoryLink, RuledBy, StatusBadge, WithdrawnBy }
 import ./hunt_layout { HuntLayout }
 import ./team_parts { TeamName }
+import ./typed_text { Typed }
 import ./wording
 
 // What the table sorts, searches and filters a claim by.
@@ -28,9 +30,9 @@ fn ClaimRow.new(find: ShownFind) -> ClaimRow {
   ShownFind { number, item, description, author, .. } = find
   ClaimRow {
     number,
-    item,
+    item: direction.plain(item),  // The filters draw this and the team.
     description,
-    team: find.team.name,
+    team: direction.plain(find.team.name),
     measurement: wording.figures(find),
     status: find.state.status.label,
     author,
@@ -55,7 +57,7 @@ view ClaimsScreen(hunt_id: Text) at "/hunts/{hunt_id}/claims" in HuntLayout {
   live table = data_table.table(@rows, row => "{row.number}", @columns, default_sort: "-number")
   var pending: PendingDecision? = none
 
-  <title>"Claims · {@hunt.name}"</title>
+  <title>"Claims · {isolated(@hunt.name)}"</title>
   <div class="card stack">
     <h2>"All claims"</h2>
     <DataTable table={@table} class="claims" label="Claims" empty="Nobody has entered a claim yet.">
@@ -73,8 +75,8 @@ view Cell(hunt_id: Text, find: ShownFind, field: Text, edit pending: PendingDeci
   <div class="grow">
     match field {
       "item" => {
-        <a href="/hunts/{hunt_id}/items/{find.state.item_id}">{find.item}</a>
-        <small>{find.description}</small>
+        <a href="/hunts/{hunt_id}/items/{find.state.item_id}"><Typed text={find.item}/></a>
+        <small><Typed text={find.description}/></small>
       }
       "team" => <TeamName team={find.team}/>
       "measurement" => <Figures find={find}><strong>{find.measurement}</strong></Figures>
@@ -84,7 +86,7 @@ view Cell(hunt_id: Text, find: ShownFind, field: Text, edit pending: PendingDeci
         <WithdrawnBy find={find}/>
       }
       "number" => {
-        "#{find.number} by {find.author}"
+        "#{find.number} by {isolated(find.author)}"
         <small><RelativeTime at={find.entered} is_past={true}/></small>
         <HistoryLink hunt_id={hunt_id} find={find}/>
       }

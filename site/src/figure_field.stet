@@ -1,11 +1,12 @@
 // The field in which a team or a judge types a measurement.
+import ../../share/direction { isolated }
 import ../../share/figures { Figure }
 import ./layout { Field }
 
 // It's named "figure". The box is there because some number pads have no minus key.
 pub view FigureField(unit: Text, edit typed: Figure?, edit is_below_zero: Bool) {
   <Field
-    label={if unit.is_blank() { "Measurement" } else { "Measurement ({unit.trim()})" }}
+    label={if unit.is_blank() { "Measurement" } else { "Measurement ({isolated(unit.trim())})" }}
     name="figure"
     inputmode="decimal"
     required

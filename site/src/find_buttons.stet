@@ -3,6 +3,7 @@ import calls { Seen }
 import icons { Icon }
 import widgets/dialog { AlertDialog, Dialog }
 import widgets/toasts
+import ../../share/direction { isolated }
 import ../../share/terms { Verdict }
 import ../../src/finds
 import ../../src/judging { Reason }
@@ -86,7 +87,7 @@ view ReasonDialog(hunt_id: Text, find: ShownFind, verdict: Verdict, on.close) {
     <form on.submit={await give(form)}>
       <hgroup>
         <h2>"{verdict.label} claim #{find.number}?"</h2>
-        <p>"{find.item}: {wording.figures_from_team(find)}"</p>
+        <p>"{isolated(find.item)}: {wording.figures_from_team(find)}"</p>
       </hgroup>
       if verdict is :strike {
         <p>"It will stop counting. If it holds the item, that goes to the next best."</p>

@@ -1,5 +1,6 @@
 // How a claim is drawn in a list.
 import widgets/relative_time { RelativeTime }
+import ../../share/direction { isolated }
 import ../../share/terms { Status }
 import ../../src/shown_finds { ShownFind }
 
@@ -17,12 +18,15 @@ pub view Figures(find: ShownFind, children: view()) {
 
 pub view EnteredBy(find: ShownFind) {
   <small class="muted">
-    "Claim #{find.number} by {find.author} · " <RelativeTime at={find.entered} is_past={true}/>
+    "Claim #{find.number} by {isolated(find.author)} · "
+    <RelativeTime at={find.entered} is_past={true}/>
   </small>
 }
 
 pub view WithdrawnBy(find: ShownFind) {
-  if find.withdrawn_by is some(name) { <small class="muted">"Withdrawn by {name}"</small> }
+  if find.withdrawn_by is some(name) {
+    <small class="muted">"Withdrawn by {isolated(name)}"</small>
+  }
 }
 
 pub view RuledBy(find: ShownFind) {
@@ -30,8 +34,8 @@ pub view RuledBy(find: ShownFind) {
   what = if ruling.is_measurement { "Measured" } else { find.state.status.label }
 
   <small class="muted ruled-by">
-    "{what} by {ruling.judge}"
-    if not ruling.reason.is_blank() { ": “{ruling.reason}”" }
+    "{what} by {isolated(ruling.judge)}"
+    if not ruling.reason.is_blank() { ": “{isolated(ruling.reason)}”" }
   </small>
 }
 

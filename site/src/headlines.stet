@@ -2,6 +2,7 @@
 import locale
 import widgets/relative_time { RelativeTime }
 import widgets/toasts
+import ../../share/direction { isolated }
 import ../../src/news { Headline, LeadChange, TeamNews }
 import ../../src/teams { TeamTag }
 import ./team_parts { MascotIcon }
@@ -17,7 +18,8 @@ pub view Headlines(headlines: List<Headline>) {
           <div class="grow">
             <span class="headline">{headline.text}</span>
             <small>
-              "Judged by {headline.judge} · " <RelativeTime at={headline.at} is_past={true}/>
+              "Judged by {isolated(headline.judge)} · "
+              <RelativeTime at={headline.at} is_past={true}/>
             </small>
           </div>
         </li>
@@ -36,7 +38,7 @@ pub view LeadAlerts(team_news: TeamNews, team: TeamTag?) {
 
     fresh = team_news.changes.filter(change => change.number > @announced)
     @announced = @newest
-    name = team?.name else return
+    name = isolated(team?.name else return)
     tell("{name} lost", fresh.filter(change => not change.is_win), :warning)
     tell("{name} won", fresh.filter(change => change.is_win), :success)
   }
@@ -47,7 +49,7 @@ fn tell(opening: Str, changes: [LeadChange], kind: toasts.Kind) {
   text: Text = match changes {
     [] => return
     [change] => change.text
-    else => "{opening} {locale.list(changes.map(change => copy change.item))}."
+    else => "{opening} {locale.list(changes.map(change => isolated(change.item)))}."
   }
 
   toasts.show(text, kind: kind, duration: 8s)

@@ -1,6 +1,7 @@
 // One claim, with all that has happened to it.
 import icons { Icon }
 import locale
+import ../../share/direction { isolated }
 import ../../share/figures
 import ../../share/terms { Judgment }
 import ../../src/history
@@ -18,14 +19,14 @@ view HistoryScreen(
   live shown = await Server.history.show(hunt_id, item_id, number)
   live find = @shown.find
 
-  <title>"Claim #{number} · {@hunt.name}"</title>
+  <title>"Claim #{number} · {isolated(@hunt.name)}"</title>
   <a class="row back" href="/hunts/{hunt_id}/items/{item_id}">
     <Icon name={icons.arrow_left}/>"All claims to this item"
   </a>
   <div class="card stack">
     <hgroup>
       <h2>"History of claim #{number}"</h2>
-      <p>"{@find.item}: {@find.description}"</p>
+      <p>"{isolated(@find.item)}: {isolated(@find.description)}"</p>
     </hgroup>
     <div class="row">
       <Figures find={@find}><span class="figure">{@find.measurement}</span></Figures>
@@ -34,18 +35,20 @@ view HistoryScreen(
     </div>
     <ol class="list history">
       <Step
-        what="Entered as {@find.entered_as else @find.measurement} by {@find.author}"
+        what="Entered as {@find.entered_as else @find.measurement} by {isolated(@find.author)}"
         at={@find.entered}
       />
       for ruling in @shown.rulings {
         <Step
-          what="{describe(ruling.judgment, @find.unit)} by {ruling.judge}"
+          what="{describe(ruling.judgment, @find.unit)} by {isolated(ruling.judge)}"
           at={ruling.at}
           reason={ruling.reason}
         />
       }
       if @find.state.status is :withdrawn {
-        <Step what={@find.withdrawn_by.map(name => "Withdrawn by {name}") else "Withdrawn"}/>
+        <Step
+          what={@find.withdrawn_by.map(name => "Withdrawn by {isolated(name)}") else "Withdrawn"}
+        />
       }
     </ol>
   </div>
@@ -63,7 +66,7 @@ view Step(what: Text, at: Moment? = none, reason: Text = "") {
   <li>
     <div class="grow">
       <strong>{what}</strong>
-      if not reason.is_blank() { <p>"“{reason}”"</p> }
+      if not reason.is_blank() { <p>"“{isolated(reason)}”"</p> }
       if at is some(moment) {
         <small>{locale.date_time(moment, time_style: :medium)}</small>
       }

@@ -2,11 +2,13 @@
 import icons { Icon }
 import locale
 import router
+import ../../share/direction { isolated }
 import ../../src/hunts { HuntName, Overview }
 import ./clock { StageBadge }
 import ./invitation { CodeForm }
 import ./layout { Field, MemberLayout }
 import ./team_parts { TeamName }
+import ./typed_text { Typed }
 
 view HomeScreen() at "/" in MemberLayout {
   live my_hunts = await Server.hunts.mine()
@@ -27,8 +29,10 @@ view HomeScreen() at "/" in MemberLayout {
 
 view HuntTile(hunt: Overview) {
   <li class="card stack">
-    <h3><a class="covers" href="/hunts/{hunt.id}">{hunt.name}</a></h3>
-    <small class="muted">"Hosted by {hunt.host} · {locale.moment_date(hunt.created)}"</small>
+    <h3><a class="covers" href="/hunts/{hunt.id}"><Typed text={hunt.name}/></a></h3>
+    <small class="muted">
+      "Hosted by {isolated(hunt.host)} · {locale.moment_date(hunt.created)}"
+    </small>
     <div class="row">
       <StageBadge hunt={hunt}/>
       if hunt.team is some(team) { <span class="end"><TeamName team={team}/></span> }
@@ -43,11 +47,14 @@ data Source { key id: Text, label: Text }
 // to an empty list, and create a hunt that nobody asked for.
 fn sources(my_hunts: [Overview], picked: Overview?) -> List<Source> {
   var found = my_hunts.filter(hunt => hunt.item_count > 0 or hunt.id == picked?.id).map(hunt => {
-    Source { id: hunt.id, label: "{hunt.name} ({hunt.item_count.with_noun("item", "items")})" }
+    Source {
+      id: hunt.id,
+      label: "{isolated(hunt.name)} ({hunt.item_count.with_noun("item", "items")})",
+    }
   })
 
   if picked is some(hunt) and not found.any(source => source.id == hunt.id) {
-    found.push(Source { id: hunt.id, label: "{hunt.name} (no longer available)" })
+    found.push(Source { id: hunt.id, label: "{isolated(hunt.name)} (no longer available)" })
   }
 
   found

@@ -5,6 +5,7 @@ import locale
 import router
 import widgets/dialog
 import widgets/toasts
+import ../../share/direction { isolated }
 import ../../src/hunts { Overview }
 import ../../src/items
 import ../../src/roster { RosterTeam }
@@ -20,7 +21,7 @@ view HostScreen(hunt_id: Text) at "/hunts/{hunt_id}/host" in HuntLayout {
   live claimed_ids = await Server.items.claimed(hunt_id)
   live everyone = await Server.roster.list(hunt_id)
 
-  <title>"Host · {@hunt.name}"</title>
+  <title>"Host · {isolated(@hunt.name)}"</title>
   if @hunt.is_host {
     <div class="with-aside">
       <div class="stack">
@@ -43,13 +44,13 @@ view HostScreen(hunt_id: Text) at "/hunts/{hunt_id}/host" in HuntLayout {
       </aside>
     </div>
   } else {
-    <p class="empty">"This screen is for the host, {@hunt.host}."</p>
+    <p class="empty">"This screen is for the host, {isolated(@hunt.host)}."</p>
   }
 }
 
 // A host who plays, and is the only judge, would otherwise find out when their claims got stuck.
 view JudgeWarning(hunt_id: Text, teams: List<RosterTeam>) {
-  live unjudged = teams.filter(team => not team.has_judge).map(team => copy team.details.name)
+  live unjudged = teams.filter(team => not team.has_judge).map(team => isolated(team.details.name))
 
   if not @unjudged.is_empty() {
     <div class="callout urgent">

@@ -1,12 +1,14 @@
 // The frame around every screen of a hunt.
 import icons { Icon }
 import router
+import ../../share/direction { isolated }
 import ../../src/account
 import ../../src/hunts { Overview }
 import ../../src/news
 import ./clock { Countdown, StageBadge }
 import ./headlines { LeadAlerts }
 import ./layout { AccountMenu, Brand, Layout }
+import ./typed_text { Typed }
 
 pub view HuntLayout(hunt_id: Text, children: view()) at "/hunts/{hunt_id}" in Layout {
   live name = await Server.account.my_name()
@@ -16,7 +18,7 @@ pub view HuntLayout(hunt_id: Text, children: view()) at "/hunts/{hunt_id}" in La
   // Leads change hands while people watch.
   task live { await Server.follow_changes() }
 
-  <title>{@hunt.name}</title>
+  <title>{isolated(@hunt.name)}</title>
   <LeadAlerts team_news={@team_news} team={@hunt.team} key={hunt_id}/>
   <div class="shell">
     <header>
@@ -27,10 +29,10 @@ pub view HuntLayout(hunt_id: Text, children: view()) at "/hunts/{hunt_id}" in La
     <main class="flow">
       <header>
         <hgroup>
-          <h1>{@hunt.name}</h1>
+          <h1><Typed text={@hunt.name}/></h1>
           <p>
-            "Hosted by {@hunt.host}"
-            if @hunt.team is some(team) { " · You're with {team.name}" }
+            "Hosted by {isolated(@hunt.host)}"
+            if @hunt.team is some(team) { " · You're with {isolated(team.name)}" }
           </p>
         </hgroup>
         <div class="row">

@@ -4,9 +4,11 @@ import icons { Icon }
 import router
 import widgets/dialog
 import widgets/toasts
+import ../../share/direction { isolated }
 import ../../src/hunts { Overview }
 import ../../src/invitations
 import ./layout { Field, MemberLayout }
+import ./typed_text { Typed }
 
 pub view InvitationCard(hunt: Overview) {
   fn replace_code() {
@@ -66,10 +68,10 @@ pub view CodeForm() {
 view InvitationScreen(code: Text) at "/join/{code}" in MemberLayout {
   live invitation = await Server.invitations.preview(code)
 
-  <title>"Join {@invitation.hunt}"</title>
+  <title>"Join {isolated(@invitation.hunt)}"</title>
   <div class="card stack centered">
-    <p class="muted">"{@invitation.host} invites you to"</p>
-    <h1>{@invitation.hunt}</h1>
+    <p class="muted">"{isolated(@invitation.host)} invites you to"</p>
+    <h1><Typed text={@invitation.hunt}/></h1>
     <button
       class="primary"
       on.click={

@@ -1,5 +1,6 @@
 // One item, with every claim to it.
 import icons { Icon }
+import ../../share/direction { isolated }
 import ../../src/board
 import ../../src/hunts
 import ../../src/shown_finds { ShownFind }
@@ -9,6 +10,7 @@ import ./find_parts { EnteredBy, Figures, HistoryLink, RuledBy, StatusBadge, Wit
 import ./hunt_layout { HuntLayout }
 import ./tape { Tape }
 import ./team_parts { TeamName }
+import ./typed_text { Typed }
 import ./wording
 
 view ItemScreen(hunt_id: Text, item_id: Text) at "/hunts/{hunt_id}/items/{item_id}" in HuntLayout {
@@ -17,17 +19,17 @@ view ItemScreen(hunt_id: Text, item_id: Text) at "/hunts/{hunt_id}/items/{item_i
   live item = @ladder.item
   var pending: PendingDecision? = none
 
-  <title>"{@item.details.name} · {@hunt.name}"</title>
+  <title>"{isolated(@item.details.name)} · {isolated(@hunt.name)}"</title>
   <a class="row back" href="/hunts/{hunt_id}"><Icon name={icons.arrow_left}/>"Back to the board"</a>
   <div class="card stack">
     <div class="row">
       <hgroup>
-        <h2 class="title">{@item.details.name}</h2>
+        <h2 class="title"><Typed text={@item.details.name}/></h2>
         <p>{wording.scoring(@item.details)}</p>
       </hgroup>
       <ClaimButton class="primary end enter" hunt={@hunt} item={@item}/>
     </div>
-    if not @item.details.hint.is_blank() { <p>{@item.details.hint}</p> }
+    if not @item.details.hint.is_blank() { <p><Typed text={@item.details.hint}/></p> }
     if @ladder.in_play.is_empty() { <p class="empty">"No claim to this is in the running."</p> }
     <Tape finds={@ladder.in_play}/>
     <ol class="list in-play">
@@ -68,7 +70,7 @@ view Rung(hunt_id: Text, find: ShownFind, edit pending: PendingDecision?, childr
     </div>
     <div class="grow about">
       <TeamName team={find.team}/>
-      <div>{find.description}</div>
+      <div><Typed text={find.description}/></div>
       <EnteredBy find={find}/>
       <RuledBy find={find}/>
       <WithdrawnBy find={find}/>

@@ -1,10 +1,12 @@
 // One item on the board.
 import icons { Icon }
+import ../../share/direction { isolated }
 import ../../src/board { BoardItem }
 import ../../src/hunts { Overview }
 import ../../src/shown_finds { ShownFind }
 import ./claim_dialog { ClaimButton }
 import ./team_parts { TeamName }
+import ./typed_text { Typed }
 
 pub view ItemTile(hunt: Overview, item: BoardItem) {
   live is_at_risk = item.holder is not none and not item.challengers.is_empty()
@@ -16,12 +18,18 @@ pub view ItemTile(hunt: Overview, item: BoardItem) {
   >
     <header>
       <div class="grow">
-        <h3><a class="covers" href="/hunts/{hunt.id}/items/{item.id}">{item.details.name}</a></h3>
+        <h3>
+          <a class="covers" href="/hunts/{hunt.id}/items/{item.id}">
+            <Typed text={item.details.name}/>
+          </a>
+        </h3>
         <small>{item.details.direction.label}</small>
       </div>
       <span class="points">{item.details.points.with_noun("pt", "pts")}</span>
     </header>
-    if not item.details.hint.is_blank() { <p class="muted hint">{item.details.hint}</p> }
+    if not item.details.hint.is_blank() {
+      <p class="muted hint"><Typed text={item.details.hint}/></p>
+    }
     if item.holder is some(holder) {
       <Holder find={holder} is_final={hunt.stage is :finished} key={holder.number}/>
     } else {
@@ -42,7 +50,7 @@ view Holder(find: ShownFind, is_final: Bool) {
     <p class="figure">{find.measurement}</p>
     if find.entered_as is some(entered) { <p class="entered-as">"entered as {entered}"</p> }
     <TeamName team={find.team}/>
-    <p class="muted">{find.description}</p>
+    <p class="muted"><Typed text={find.description}/></p>
   </div>
 }
 
@@ -51,7 +59,7 @@ view Challenge(best: ShownFind, others: Int, is_at_risk: Bool) {
     <Icon name={if is_at_risk { icons.swords } else { icons.hourglass }}/>
     <p>
       if is_at_risk { <strong>"Lead at risk. "</strong> }
-      "{best.measurement} from {best.team.name} is waiting for a judge"
+      "{best.measurement} from {isolated(best.team.name)} is waiting for a judge"
       if others > 0 { ", with {others} more that would take it." } else { "." }
     </p>
   </div>

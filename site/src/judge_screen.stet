@@ -1,5 +1,6 @@
 // A judge's desk, with the claims that are waiting and the latest rulings.
 import text_search
+import ../../share/direction { isolated }
 import ../../src/hunts
 import ../../src/judging { WaitingFind }
 import ../../src/shown_finds { ShownFind }
@@ -7,6 +8,7 @@ import ./find_buttons { DecisionDialog, FindButtons, PendingDecision }
 import ./find_parts { EnteredBy, RuledBy }
 import ./hunt_layout { HuntLayout }
 import ./team_parts { MascotIcon, TeamName }
+import ./typed_text { Typed }
 import ./wording
 
 view JudgeScreen(hunt_id: Text) at "/hunts/{hunt_id}/judge" in HuntLayout {
@@ -16,7 +18,7 @@ view JudgeScreen(hunt_id: Text) at "/hunts/{hunt_id}/judge" in HuntLayout {
   var search = ""
   live matching = @desk.waiting.filter(it => is_match(it.find, @search))
 
-  <title>"Judge · {@hunt.name}"</title>
+  <title>"Judge · {isolated(@hunt.name)}"</title>
   <div class="row">
     <h2>"Waiting for a ruling"</h2>
     <input
@@ -63,14 +65,14 @@ view WaitingTile(hunt_id: Text, waiting: WaitingFind, edit pending: PendingDecis
 
   <li class="card stack team-colored" style.--hue={@find.team.mascot.hue}>
     <div>
-      <h3>{@find.item}</h3>
-      <small class="muted">{waiting.hint}</small>
+      <h3><Typed text={@find.item}/></h3>
+      <small class="muted"><Typed text={waiting.hint}/></small>
     </div>
     <div class="row">
       <span class="figure">{@find.measurement}</span>
       <span class="end"><TeamName team={@find.team}/></span>
     </div>
-    <div class="grow">{@find.description}<EnteredBy find={@find}/></div>
+    <div class="grow"><Typed text={@find.description}/><EnteredBy find={@find}/></div>
     <p class="callout" class.urgent={waiting.is_challenger}>{consequence(waiting)}</p>
     if waiting.refusal is some(reason) { <p class="muted">{reason}</p> }
     <FindButtons hunt_id={hunt_id} find={@find} pending={edit @pending}/>
@@ -81,17 +83,17 @@ view WaitingTile(hunt_id: Text, waiting: WaitingFind, edit pending: PendingDecis
 fn consequence(waiting: WaitingFind) -> Text {
   holder = waiting.holder else return "It would be the first to hold this item."
   if waiting.is_challenger {
-    return "It would take the lead from {holder.team.name} ({wording.figures(holder)})."
+    return "It would take the lead from {isolated(holder.team.name)} ({wording.figures(holder)})."
   }
 
-  "The lead would stay with {holder.team.name} (now {wording.figures(holder)})."
+  "The lead would stay with {isolated(holder.team.name)} (now {wording.figures(holder)})."
 }
 
 view RuledRow(hunt_id: Text, find: ShownFind, edit pending: PendingDecision?) {
   <li>
     <MascotIcon mascot={find.team.mascot}/>
     <div class="grow">
-      "#{find.number} {find.item}: {wording.figures_from_team(find)}"
+      "#{find.number} {isolated(find.item)}: {wording.figures_from_team(find)}"
       <RuledBy find={find}/>
     </div>
     <FindButtons hunt_id={hunt_id} find={find} pending={edit @pending}/>

@@ -3,9 +3,11 @@ import calls
 import icons { Icon }
 import extra/sortable { Sortable }
 import widgets/dialog
+import ../../share/direction { isolated }
 import ../../src/items { ListedItem }
 import ./ideas { Ideas }
 import ./item_dialogs { EditItemDialog, NewItemDialog }
+import ./typed_text { Typed }
 import ./wording
 
 pub view ListEditor(hunt_id: Text, list: List<ListedItem>, claimed_ids: List<Text>) {
@@ -79,13 +81,17 @@ view ItemRow(hunt_id: Text, item: ListedItem, is_claimed: Bool, on.open) {
   live decision = calls.deciding_on(item)
 
   fn remove() {
-    if await dialog.confirm("Remove “{@name}”?", accept: "Remove it", is_destructive: true) {
+    if await dialog.confirm(
+      "Remove “{isolated(@name)}”?",
+      accept: "Remove it",
+      is_destructive: true,
+    ) {
       await Server.items.remove(hunt_id, @decision.seen)
     }
   }
 
   <div class="grow">
-    <strong>{@name}</strong>
+    <strong><Typed text={@name}/></strong>
     <small>{wording.scoring(item.details)}</small>
   </div>
   <button class="ghost icon" aria-label="Edit {@name}" data-tip="Edit" on.click={on.open()}>

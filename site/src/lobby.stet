@@ -1,4 +1,5 @@
 // What the board shows until the hunt starts.
+import ../../share/direction { isolated }
 import ../../src/hunts { Overview }
 import ./invitation { InvitationCard }
 import ./team_parts { TeamName }
@@ -12,7 +13,9 @@ pub view Lobby(hunt: Overview) {
           <p class="muted">"Everyone sees the list as soon as you start the clock."</p>
           <a class="button primary" href="/hunts/{hunt.id}/host">"Set up the hunt"</a>
         } else {
-          <p class="muted">"The list will appear here as soon as {hunt.host} starts the clock."</p>
+          <p class="muted">
+            "The list will appear here as soon as {isolated(hunt.host)} starts the clock."
+          </p>
           if hunt.team is some(team) {
             <p class="row">"You're playing for" <TeamName team={team}/></p>
           } else if hunt.is_judge {

@@ -2,6 +2,7 @@
 import calls { Seen }
 import widgets/dialog { Dialog }
 import widgets/toasts
+import ../../share/direction { isolated }
 import ../../share/figures { Figure }
 import ../../src/board { Ladder }
 import ../../src/judging { Reason }
@@ -30,7 +31,7 @@ pub view MeasureDialog(hunt_id: Text, find: ShownFind, on.close) {
     <form key={find.number} on.submit={await measure(form)}>
       <hgroup>
         <h2>"Measure claim #{find.number}"</h2>
-        <p>"{find.item}: {wording.figures_from_team(find)}"</p>
+        <p>"{isolated(find.item)}: {wording.figures_from_team(find)}"</p>
       </hgroup>
       <p>"It will be accepted at your figure."</p>
       <FigureField unit={find.unit} typed={edit @typed} is_below_zero={edit @is_below_zero}/>
@@ -50,7 +51,7 @@ pub view MeasureDialog(hunt_id: Text, find: ShownFind, on.close) {
 fn prospect(ladder: Ladder, find: ShownFind, typed: Figure?) -> Text {
   figure = typed else {
     holder = ladder.item.holder else return "Nobody holds this yet."
-    return "{holder.team.name} hold the item, with {holder.measurement}."
+    return "{isolated(holder.team.name)} hold the item, with {holder.measurement}."
   }
 
   direction = ladder.item.details.direction
@@ -63,5 +64,5 @@ fn prospect(ladder: Ladder, find: ShownFind, typed: Figure?) -> Text {
   }
 
   verb = if ladder.item.holder?.team.id == team.id { "would still hold" } else { "would hold" }
-  "{team.name} {verb} the item, with {figures.measurement(best, find.unit)}."
+  "{isolated(team.name)} {verb} the item, with {figures.measurement(best, find.unit)}."
 }

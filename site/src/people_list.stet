@@ -4,20 +4,17 @@ import icons { Icon }
 import router
 import widgets/dialog { AlertDialog }
 import widgets/menus { Menu, MenuItem }
+import ../../share/direction { isolated }
 import ../../src/hunts { Overview }
 import ../../src/roster { Roster, RosterPerson, RosterTeam }
 import ../../src/teams
+import ./typed_text { Typed }
 
 // What the host is being asked about someone.
 pub type Question = removal(person: RosterPerson) | move(judge: RosterPerson, team: RosterTeam)
 
 // The people on one team, or on none.
-pub view PeopleList(
-  hunt: Overview,
-  everyone: Roster,
-  team_id: Text?,
-  edit question: Question?,
-) {
+pub view PeopleList(hunt: Overview, everyone: Roster, team_id: Text?, edit question: Question?) {
   live people = everyone.people.filter(person => person.team_id == team_id)
 
   if @people.is_empty() { <p class="muted">"Nobody is on this team."</p> }
@@ -26,7 +23,7 @@ pub view PeopleList(
       <li>
         <Avatar name={person.name}/>
         <span class="grow">
-          {person.name}
+          <Typed text={person.name}/>
           if person.id == everyone.my_id { " (you)" }
         </span>
         if person.is_host { <span class="badge">"Host"</span> }
@@ -44,9 +41,17 @@ pub view QuestionDialog(hunt_id: Text, edit question: Question?) {
   asked = @question else return
 
   match asked {
-    :removal(person) => <RemoveDialog hunt_id={hunt_id} person={person} on.close={@question = none}/>
-    :move(judge, team) =>
-      <MoveDialog hunt_id={hunt_id} judge={judge} team={team} on.close={@question = none}/>
+    :removal(person) => <RemoveDialog
+      hunt_id={hunt_id}
+      person={person}
+      on.close={@question = none}
+    />
+    :move(judge, team) => <MoveDialog
+      hunt_id={hunt_id}
+      judge={judge}
+      team={team}
+      on.close={@question = none}
+    />
   }
 }
 
@@ -58,7 +63,7 @@ view MoveDialog(hunt_id: Text, judge: RosterPerson, team: RosterTeam, on.close) 
         on.close()
       }
     >
-      <h2>"Move {judge.name} to {team.details.name}?"</h2>
+      <h2>"Move {isolated(judge.name)} to {isolated(team.details.name)}?"</h2>
       <p>"They're a judge, and the hunt has started, so they can then never rule on its claims."</p>
       <footer>
         <button class="danger">"Move them"</button>
@@ -76,7 +81,7 @@ view RemoveDialog(hunt_id: Text, person: RosterPerson, on.close) {
         on.close()
       }
     >
-      <h2>"Remove {person.name}?"</h2>
+      <h2>"Remove {isolated(person.name)}?"</h2>
       <p>"Their claims stay. They can't come back unless you let them."</p>
       <footer>
         <button class="danger">"Remove them"</button>
@@ -102,7 +107,9 @@ view PersonMenu(hunt: Overview, everyone: Roster, person: RosterPerson, edit que
     </MenuItem>
     if everyone.may_pick_team {
       for listed in everyone.teams if listed.id != person.team_id {
-        <MenuItem on.click={await move_to(listed)}>"Move to {listed.details.name}"</MenuItem>
+        <MenuItem on.click={await move_to(listed)}>
+          "Move to {isolated(listed.details.name)}"
+        </MenuItem>
       }
       if person.team_id is not none {
         <MenuItem on.click={await Server.teams.assign(hunt.id, person.id, none)}>
@@ -121,9 +128,9 @@ pub view LeftList(everyone: Roster, edit question: Question?) {
     for person in everyone.left {
       <li>
         <span class="grow">
-          {person.name}
+          <Typed text={person.name}/>
           if everyone.teams.first_where(it => it.id == person.team_id) is some(team) {
-            <small>"Would come back to {team.details.name}"</small>
+            <small>"Would come back to {isolated(team.details.name)}"</small>
           }
         </span>
         <button
@@ -142,7 +149,7 @@ pub view RemovedList(hunt_id: Text, removed: List<RosterPerson>) {
   <ul class="list">
     for person in removed {
       <li>
-        <span class="grow">{person.name}</span>
+        <span class="grow"><Typed text={person.name}/></span>
         <button
           class="small"
           aria-label="Let {person.name} back in"

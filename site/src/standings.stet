@@ -1,8 +1,10 @@
 // The teams' totals, and who has won.
 import icons { Icon }
 import locale
+import ../../share/direction { isolated }
 import ../../src/board { Standing }
 import ./team_parts { MascotIcon }
+import ./typed_text { Typed }
 import ./wording
 
 pub view Standings(standings: List<Standing>, own_team_id: Text?, may_fold: Bool) {
@@ -36,7 +38,7 @@ view StandingRow(row: Standing, most_points: Int, is_own: Bool) {
     <span class="place">"{row.place}"</span>
     <MascotIcon mascot={row.team.mascot}/>
     <div class="grow">
-      <strong>{row.team.name}</strong>
+      <strong><Typed text={row.team.name}/></strong>
       <div class="bar" aria-hidden="true">
         <span class="safe" style.width="{percent(row.points - row.at_risk)}%"></span>
         <span class="at-risk" style.width="{percent(row.at_risk)}%"></span>
@@ -57,7 +59,7 @@ pub view OwnStanding(standings: List<Standing>, own_team_id: Text?) {
   <div class="own-standing team-colored" style.--hue={row.team.mascot.hue}>
     <MascotIcon mascot={row.team.mascot}/>
     <div class="grow">
-      <strong>{row.team.name}</strong>
+      <strong><Typed text={row.team.name}/></strong>
       <div>"Place {row.place} of {standings.size} · {wording.points(row.points)}"</div>
     </div>
     <a href="#standings">"Standings"</a>
@@ -73,7 +75,7 @@ pub view Winners(standings: List<Standing>) {
       for row in @winners key row.team.id { <MascotIcon mascot={row.team.mascot}/> }
     </div>
     if @winners.first() is some(first) {
-      <h2>{locale.list(@winners.map(row => copy row.team.name))}</h2>
+      <h2>{locale.list(@winners.map(row => isolated(row.team.name)))}</h2>
       <p>
         if @winners.size == 1 { "Winners" } else { "Joint winners" }
         ", with {wording.points(first.points)}"

@@ -1,4 +1,5 @@
 // Lays an item's claims along a tape measure, from the worst to the best.
+import ../../share/direction { isolated }
 import ../../src/shown_finds { ShownFind }
 import ./team_parts { MascotIcon }
 
@@ -22,7 +23,7 @@ pub view Tape(finds: List<ShownFind>) {
           class="marker"
           class.waiting={find.state.status is :waiting}
           style.left="{(find.figure.units - worst.figure.units) * 100 / span}%"
-          data-tip="{find.measurement} from {find.team.name}"
+          data-tip="{find.measurement} from {isolated(find.team.name)}"
         >
           <MascotIcon mascot={find.team.mascot}/>
         </span>

@@ -1,6 +1,7 @@
 // Everyone in a hunt, by team.
 import icons { Icon }
 import widgets/dialog
+import ../../share/direction { isolated }
 import ../../share/mascots { Mascot }
 import ../../src/hunts { Overview }
 import ../../src/roster { Roster, RosterTeam }
@@ -9,6 +10,7 @@ import ./hunt_layout { HuntLayout }
 import ./people_list { LeftList, PeopleList, Question, QuestionDialog, RemovedList }
 import ./team_dialogs { EditTeamDialog, NewTeamDialog }
 import ./team_parts { MascotIcon }
+import ./typed_text { Typed }
 
 view TeamsScreen(hunt_id: Text) at "/hunts/{hunt_id}/teams" in HuntLayout {
   live hunt = await Server.hunts.overview(hunt_id)
@@ -19,7 +21,7 @@ view TeamsScreen(hunt_id: Text) at "/hunts/{hunt_id}/teams" in HuntLayout {
   var edited_id: Text? = none
   var question: Question? = none
 
-  <title>"Teams · {@hunt.name}"</title>
+  <title>"Teams · {isolated(@hunt.name)}"</title>
   <div class="row">
     <h2>"Teams"</h2>
     if @everyone.may_start_team and not @free_mascots.is_empty() {
@@ -29,7 +31,9 @@ view TeamsScreen(hunt_id: Text) at "/hunts/{hunt_id}/teams" in HuntLayout {
     }
   </div>
   if @everyone.may_start_team and not @everyone.may_pick_team {
-    <p class="callout">"The hunt has started. To join a team, ask the host, {@hunt.host}."</p>
+    <p class="callout">
+      "The hunt has started. To join a team, ask the host, {isolated(@hunt.host)}."
+    </p>
   }
   if @everyone.teams.is_empty() { <p class="empty">"There are no teams yet."</p> }
   <ul class="tiles">
@@ -94,7 +98,7 @@ view TeamTile(
     detail = "The hunt has started, so after this you can never rule on their claims."
     if hunt.stage is :planning {
       await Server.teams.assign(hunt.id, everyone.my_id, listed.id)
-    } else if await dialog.confirm("Join {@name}?", detail: detail, accept: "Join them") {
+    } else if await dialog.confirm("Join {isolated(@name)}?", detail: detail, accept: "Join them") {
       await Server.teams.assign_after_asking(hunt.id, everyone.my_id, listed.id)
     }
   }
@@ -102,7 +106,7 @@ view TeamTile(
   <li class="card stack team-colored" style.--hue={listed.details.mascot.hue}>
     <div class="row">
       <MascotIcon mascot={listed.details.mascot}/>
-      <h3 class="grow">{@name}</h3>
+      <h3 class="grow"><Typed text={@name}/></h3>
       if listed.may_edit {
         <button class="ghost icon" aria-label="Edit {@name}" data-tip="Edit" on.click={on.open()}>
           <Icon name={icons.pencil}/>

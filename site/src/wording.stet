@@ -1,4 +1,5 @@
 // Phrases that several screens use.
+import ../../share/direction { isolated }
 import ../../src/items { ItemDetails }
 import ../../src/shown_finds { ShownFind }
 
@@ -6,7 +7,7 @@ pub fn points(count: Int) -> Text { count.with_noun("point", "points") }
 
 // Says how an item is won, as in "Highest wins · cm · 10 points".
 pub fn scoring(item: ItemDetails) -> Text {
-  unit: Text = if item.unit.is_blank() { "" } else { " · {item.unit.trim()}" }
+  unit: Text = if item.unit.is_blank() { "" } else { " · {isolated(item.unit.trim())}" }
   "{item.direction.label}{unit} · {points(item.points)}"
 }
 
@@ -18,5 +19,5 @@ pub fn figures(find: ShownFind) -> Text {
 
 pub fn figures_from_team(find: ShownFind) -> Text {
   comma = if find.entered_as is none { "" } else { "," }
-  "{figures(find)}{comma} from {find.team.name}"
+  "{figures(find)}{comma} from {isolated(find.team.name)}"
 }

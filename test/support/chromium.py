@@ -68,16 +68,23 @@ class Tab:
         name, _, value = client.cookie.partition("=")
         self.send("Network.setCookie", url=origin, name=name, value=value, secure=True)
         self.send("Page.navigate", url=origin + path)
-        self.wait_for("main h1")
+
+        # The server draws the first screen, which isn't ready until the page's script takes over.
+        self.wait_until('document.readyState == "complete"')
+        self.wait_for(":root:not([aria-busy]) body:not([aria-busy]) main h1")
+
+    def wait_until(self, condition):
+        for _ in range(1500):
+            if self.evaluate(f"Boolean({condition})"):
+                return
+            time.sleep(0.02)
+        sys.exit(f"{condition} was never true of:\n" + self.evaluate("document.body.innerText"))
 
     def wait_for(self, selector):
         """Returns a script's expression for the first match."""
         element = f"document.querySelector({json.dumps(selector)})"
-        for _ in range(600):
-            if self.evaluate(f"Boolean({element})"):
-                return element
-            time.sleep(0.05)
-        sys.exit(f"Nothing matches {selector} in:\n" + self.evaluate("document.body.innerText"))
+        self.wait_until(element)
+        return element
 
     def click(self, selector):
         self.evaluate(self.wait_for(selector) + ".click()")
