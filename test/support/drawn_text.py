@@ -54,6 +54,17 @@ def check_hebrew_and_arabic_items(tab, log):
         expect_drawn(tab, "dialog[open]", f"{cold[::-1]}: −5 °C from Foxes")
 
 
+def check_another_tabs_edit(tab, log):
+    hunt = Hunt(log)
+    tab.visit(hunt.host, hunt.path + "/host")
+    tab.type("aside form input", "s")
+    hunt.call(hunt.host, "hunts/rename", change={"was": "Park", "now": "\u202edooW"})
+    tab.wait_until("document.title.includes('dooW')")
+    tab.click("aside form button")
+    drawn = "".join(line for _, line in tab.lines("aside form:has(.form-error)"))
+    assert "Thischangedto“Wood”whileyouwereediting." in drawn, drawn
+
+
 # ## Every screen
 
 HEBREW, ARABIC, CYRILLIC = "אבגדהוזחטיכלמנס", "بتثجحخدذرزسشصضط", "бгджзилпфцчшщэю"
@@ -171,4 +182,5 @@ def check_every_screen(tab, log):
 
 with server.running(sys.argv[1]) as log, chromium.open_tab() as tab:
     check_hebrew_and_arabic_items(tab, log)
+    check_another_tabs_edit(tab, log)
     check_every_screen(tab, log)
