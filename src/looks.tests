@@ -137,3 +137,71 @@ test "the form for hosting fits a phone, even with the longest name to start fro
     expect not tab.overflows_horizontally(css("html"))
   })
 }
+
+// ## From 320 px up
+
+fn are_apart(boxes: [BoundingBox]) -> Bool {
+  boxes.all(box => boxes.count(other => other.overlaps(box)) == 1)
+}
+
+// Each label holds its own field, so no field covers another's label if the labels are apart.
+fn are_fields_clear(tab: BrowserTab, form: Str) -> Bool {
+  labels = tab.bounding_boxes(css("{form} label"))
+  fields = tab.bounding_boxes(css("{form} label :is(input, select):not(.sr-only)"))
+  are_apart(labels)
+    and fields.all(field => labels.any(label => is_inside(field, label)))
+    and not tab.overflows_horizontally(css("{form} label"))
+}
+
+fn top_bar_holds_its_contents(tab: BrowserTab) -> Bool {
+  bar = tab.bounding_box(css(".shell > header"))
+  (brand, menu) = (tab.bounding_box(css(".brand")), tab.bounding_box("Account menu"))
+  is_inside(brand, bar)
+    and is_inside(menu, bar)
+    and not brand.overlaps(menu)
+    and brand.height < 40.0
+    and not tab.overflows_horizontally(css(".brand"))
+}
+
+// A phone has these in a bar of their own.
+fn links_are_whole_and_level(tab: BrowserTab, width: Int) -> Bool {
+  bar = tab.bounding_box(css(if width <= 768 { ".shell > header nav" } else { ".shell > header" }))
+  (links, count) = (tab.bounding_boxes(css("header nav a")), tab.bounding_box(css("nav .count")))
+  icons = if tab.is_visible(css("header nav svg")) {
+    tab.bounding_boxes(css("header nav svg"))
+  } else {
+    []
+  }
+
+  (links + icons + [count]).all(part => is_inside(part, bar))
+    and are_apart(links + [tab.bounding_box(css(".brand")), tab.bounding_box("Account menu")])
+    and links.all(link => link.y == links[0].y and link.height == links[0].height)
+    and icons.all(icon => icon.y == icons[0].y)
+}
+
+test "on a narrow phone, the item form shows its unit, and the top bar holds the site's name" {
+  set_time_limit(3m)
+  play(() => {
+    hunt = new_hunt()
+    tab = hunt.host.open_tab("/hunts/{hunt.id}/host")
+    (width, height) = each((320, 700), (360, 740))
+    tab.resize(width, height)
+    tab.click("Add an item")
+    tab.type("Unit", "inches")
+    expect not tab.overflows_horizontally("Unit") and are_fields_clear(tab, "dialog")
+    expect top_bar_holds_its_contents(tab)
+  })
+}
+
+test "on each side of 768 px, the Judge link and its count are whole and level" {
+  set_time_limit(3m)
+  play(() => {
+    spring = spring_walk()
+    _ = spring.enter(spring.frog, spring.leaf, 35)
+    tab = spring.hunt.host.open_tab("/hunts/{spring.hunt.id}/claims")
+    for width in [767, 768, 769] {
+      tab.resize(width, 1000)
+      expect (width, links_are_whole_and_level(tab, width)) == (width, true)
+    }
+  })
+}

@@ -1,4 +1,5 @@
-"""Checks that what people type leaves the words and figures around it in order."""
+"""Checks that what people type leaves the words and figures around it in order, and that a figure
+stays on one line with its unit."""
 import re
 import sys
 
@@ -63,6 +64,18 @@ def check_another_tabs_edit(tab, log):
     tab.click("aside form button")
     drawn = "".join(line for _, line in tab.lines("aside form:has(.form-error)"))
     assert "Thischangedto“Wood”whileyouwereediting." in drawn, drawn
+
+
+def check_figures_on_a_tablet(tab, log):
+    hunt = Hunt(log)
+    hunt.set_clock("open")
+    hunt.call(hunt.host, "judging/measure", seen=hunt.enter(hunt.fox, hunt.leaf, 34), figure=33.2, reason="")
+    hunt.enter(hunt.frog, hunt.leaf, 35)
+    tab.resize(820)
+    tab.visit(hunt.host, hunt.path + "/claims")
+    lines = [line for line, _ in tab.lines(".claims")]
+    assert any(line.endswith("34cm") for line in lines), lines
+    tab.resize(1280)
 
 
 # ## Every screen
@@ -183,4 +196,5 @@ def check_every_screen(tab, log):
 with server.running(sys.argv[1]) as log, chromium.open_tab() as tab:
     check_hebrew_and_arabic_items(tab, log)
     check_another_tabs_edit(tab, log)
+    check_figures_on_a_tablet(tab, log)
     check_every_screen(tab, log)
