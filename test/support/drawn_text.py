@@ -193,8 +193,40 @@ def check_every_screen(tab, log):
     assert not scrambled, f"{len(scrambled)} lines are out of order."
 
 
+# ## Every width
+
+WIDTHS = [*range(320, 1300, 37), 577, 768, 769, 820, 960, 1120]
+
+
+def check_figures_at_every_width(tab, log):
+    hunt = Hunt(log)
+    hunt.set_clock("open")
+    figures, paths = [], ["", "/claims", "/judge"]
+    for unit, entered, measured, waiting in [
+        ("cm", 34, 33.2, 35),
+        ("inches", 1234.5, 1233.5, 1235.5),
+        ("fl oz", -12.5, -12.75, -11.125),
+    ]:
+        item = hunt.add_item(name=f"Most {unit}", unit=unit)
+        find = hunt.enter(hunt.fox, item, entered)
+        hunt.call(hunt.host, "judging/measure", seen=find, figure=measured, reason="")
+        hunt.enter(hunt.frog, item, waiting)
+        figures += [f"{it}{unit}".replace(" ", "").replace("-", "−") for it in [entered, measured, waiting]]
+        paths += [f"/items/{item['id']}", f"/claims/{item['id']}/{find['number']}"]
+
+    broken = []
+    for path in paths:
+        tab.visit(hunt.host, hunt.path + path)
+        for width in WIDTHS:
+            tab.resize(width)
+            lines = [line for line, _ in tab.lines("main")]
+            broken += [(path, width, it) for it in figures if "".join(lines).count(it) != "\n".join(lines).count(it)]
+    assert not broken, f"{len(broken)} figures are broken: {broken}"
+
+
 with server.running(sys.argv[1]) as log, chromium.open_tab() as tab:
     check_hebrew_and_arabic_items(tab, log)
     check_another_tabs_edit(tab, log)
     check_figures_on_a_tablet(tab, log)
     check_every_screen(tab, log)
+    check_figures_at_every_width(tab, log)
