@@ -91,6 +91,8 @@ Secrets
 - A team can only be removed while it has no people and no claims. Someone who left after the start still counts until the host removes them, since they may come back.
 - A hunt can only be deleted before it starts. After that it's kept for good.
 - While a player can enter claims, the board's first screen on a phone (390 by 800) has their team's place and points and the first item's button, however many teams there are. The full standings are on the board too.
-- On a tablet (820 wide), nothing spills out of the top bar, and the table of claims shows a judge's buttons whole, with no sideways scrolling.
+- From 320 px up, no field covers another or its label, the Unit field shows "inches" whole, and the bars hold their contents.
+- A figure and its unit stay on one line if they're ordinary, which is up to 16 characters, as in "33.2 centimeters". A board's tile draws a longer figure smaller.
+- On a tablet (820 wide), the table of claims shows a judge's buttons whole, with no sideways scrolling.
 - On every screen, form and notice, what people have typed leaves the words and figures around it in order. Outside the forms that edit it, it's drawn without any characters that set the direction of text, so an old team that was saved as U+202E and "sexoF" reads "sexoF".
 - An item's tile shows its hint, whether or not it's held.

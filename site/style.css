@@ -24,7 +24,7 @@ html, body { background: var(--paper) }
   border-bottom: 0;
   background: var(--tape-marks), var(--background);
 }
-@media (min-width: 48rem) {
+@media (width > 48rem) {
   .shell > header { min-height: 4.25rem }
 }
 /* On a tablet, a judge's or a host's links only fit beside the site's name without their icons. */
@@ -38,6 +38,10 @@ html, body { background: var(--paper) }
 }
 @media (max-width: 36rem) {
   .shell h1 { font-size: 1.45rem }
+}
+@media (width < 24rem) {
+  .shell > header { column-gap: 0.5rem }
+  .shell .brand { font-size: 0.95rem; white-space: nowrap }
 }
 
 h1, h2, h3, p, .team-name { overflow-wrap: anywhere }
@@ -91,7 +95,11 @@ h1, h2, h3, p, .team-name { overflow-wrap: anywhere }
 .bottoms > * { align-self: end }
 .short-form { max-width: 30rem }
 .short-fields { display: grid; grid-template-columns: 9rem minmax(0, 1fr) 4rem; align-items: start; gap: 0.5rem }
-.find-buttons { flex: none }
+@media (width < 28rem) {
+  .short-fields { grid-template-columns: repeat(2, minmax(0, 1fr)) }
+  .short-fields > :first-child { grid-column: span 2 }
+}
+.find-buttons { flex: none; max-width: 100% }
 .find-buttons:not(:has(button)) { display: none }
 .ideas { --gap: 0.4rem }
 .ideas button { border-radius: 2rem }
@@ -114,8 +122,8 @@ h1, h2, h3, p, .team-name { overflow-wrap: anywhere }
 
 nav a:has(.count) { position: relative }
 nav .count { min-width: 1.25rem; padding-inline: 0.3rem; border-radius: 1rem; font-size: 0.75rem; font-weight: 700; text-align: center }
-@media (max-width: 47.99rem) {
-  nav .count { position: absolute; top: 0.2rem; inset-inline-start: calc(50% + 0.6rem) }
+@media (width <= 48rem) {
+  nav .count { position: absolute; top: 0.2rem; inset-inline-start: calc(50% + 0.35rem) }
 }
 
 .countdown {

@@ -49,6 +49,7 @@ fn expect_whole_buttons(tab: BrowserTab, width: Int, labels: [Str]) {
   }
 
   expect not tab.overflows_horizontally(css(".claims"))
+    and not tab.overflows_horizontally(css(".claims td"))
     and not tab.overflows_horizontally(css("html"))
 }
 

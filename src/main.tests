@@ -37,7 +37,7 @@ test "every screen fits a phone, even with the longest texts" with scenarios, te
     player.send(Server.roster.leave(game.hunt.id))
 
     tab = game.hunt.host.open_tab("/")
-    tab.resize(360, 740)
+    tab.resize(each(320, 360), 740)
     for screen in [
       "",
       "/claims",

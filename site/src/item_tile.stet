@@ -47,7 +47,7 @@ view Holder(find: ShownFind, is_final: Bool) {
     <p class="caption">
       if is_final { "Winner" } else { "To beat" }
     </p>
-    <p class="figure">{find.measurement}</p>
+    <p class="figure" style.--length={find.measurement.char_count()}>{find.measurement}</p>
     if find.entered_as is some(entered) { <p class="entered-as">"entered as {entered}"</p> }
     <TeamName team={find.team}/>
     <p class="muted"><Typed text={find.description}/></p>

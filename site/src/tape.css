@@ -7,7 +7,8 @@
 
 .ends {
   display: flex;
-  justify-content: space-between;
+  flex-wrap: wrap;
+  column-gap: 0.5rem;
   padding: 0.7rem 0.5rem 0.2rem;
   border-radius: 0.25rem;
   background: var(--tape-marks), var(--tape);
@@ -15,4 +16,6 @@
   color: var(--tape-ink);
   font-size: 0.85rem;
   font-weight: 700;
+  overflow-wrap: anywhere;
 }
+.ends > :last-child { margin-inline-start: auto }

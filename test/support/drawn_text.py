@@ -205,6 +205,7 @@ def check_figures_at_every_width(tab, log):
     for unit, entered, measured, waiting in [
         ("cm", 34, 33.2, 35),
         ("inches", 1234.5, 1233.5, 1235.5),
+        ("centimeters", 34, 33.2, 35),
         ("fl oz", -12.5, -12.75, -11.125),
     ]:
         item = hunt.add_item(name=f"Most {unit}", unit=unit)
