@@ -2,6 +2,7 @@
 import contextlib
 import json
 import os
+import select
 import shutil
 import subprocess
 import sys
@@ -46,6 +47,7 @@ class Tab:
         self.commands.write(json.dumps(command).encode() + b"\0")
         while True:
             while b"\0" not in self.unread:
+                assert select.select([self.replies], [], [], 60)[0], f"No reply to {method}."
                 more = self.replies.read(1 << 16)
                 assert more, "Chromium has gone."
                 self.unread += more
