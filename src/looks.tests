@@ -207,56 +207,42 @@ test "on each side of 768 px, the Judge link and its count are whole and level" 
   })
 }
 
-type Width = Int where 320 <= it <= 1_400
-
-// The narrowest phones, and each width at which the layout changes, with those beside it.
-fn hard_widths() -> List<Int> {
-  [320, 344, 360] + [384, 448, 576, 768, 960, 992, 1120].flat_map(it => [it - 1, it, it + 1])
+// Every 24 px, and each width at which the layout changes, with those beside it.
+fn widths() -> List<Int> {
+  List.filled_by(45, i => 320 + 24 * i)
+    + [352, 384, 448, 576, 768, 960, 992, 1120].flat_map(it => [it - 1, it, it + 1])
 }
 
-test "at any width, the bars hold their contents, and no form's fields cover each other" (
-  drawn: Width,
-) {
+test "at every width, the bars hold their contents, and no form's fields cover each other" {
   set_time_limit(5m)
-  play(() => {
-    spring = spring_walk()
-    hunt = copy spring.hunt
-    _ = spring.enter(spring.frog, spring.leaf, 35)
-    tab = hunt.host.open_tab("/")
-    for (screen, button) in [
-      ("host", "Add an item"),
-      ("teams", "Start a team"),
-      ("judge", "Measure #2"),
-      ("judge", "Reject #2"),
-    ] {
-      tab.visit("/hunts/{hunt.id}/{screen}")
-      tab.resize(drawn, 800)
-      expect top_bar_holds_its_contents(tab) and links_are_whole_and_level(tab, drawn)
-      if screen == "host" { expect are_fields_clear(tab, "main") }
-      tab.click(button)
-      expect (button, are_fields_clear(tab, "dialog")) == (button, true)
-    }
-  })
-}
+  (screen, button) = each(
+    ("host", "Add an item"),
+    ("teams", "Start a team"),
+    ("judge", "Measure #2"),
+    ("judge", "Reject #2"),
+  )
 
-test "at each width where the layout changes, the bars and the item form hold their contents" {
-  set_time_limit(5m)
   play(() => {
     spring = spring_walk()
     _ = spring.enter(spring.frog, spring.leaf, 35)
-    tab = spring.hunt.host.open_tab("/hunts/{spring.hunt.id}/host")
-    for width in hard_widths() {
+    tab = spring.hunt.host.open_tab("/hunts/{spring.hunt.id}/{screen}")
+    for width in widths() {
       tab.resize(width, 800)
       expect (width, top_bar_holds_its_contents(tab), links_are_whole_and_level(tab, width))
         == (width, true, true)
+      if screen == "host" {
+        expect (width, are_fields_clear(tab, "main")) == (width, true)
+      }
     }
 
-    tab.click("Add an item")
-    tab.type("Unit", "inches")
-    for width in hard_widths() {
+    tab.click(button)
+    if screen == "host" { tab.type("Unit", "inches") }
+    for width in widths() {
       tab.resize(width, 800)
-      expect (width, are_fields_clear(tab, "dialog"), tab.overflows_horizontally("Unit"))
-        == (width, true, false)
+      expect (width, are_fields_clear(tab, "dialog")) == (width, true)
+      if screen == "host" {
+        expect (width, tab.overflows_horizontally("Unit")) == (width, false)
+      }
     }
   })
 }
