@@ -220,3 +220,16 @@ test "the first item's button is in sight even if its tile is too tall" with tes
     expect is_in_sight(tab, "Enter a claim for Longest leaf")
   })
 }
+
+test "someone who is only watching sees three teams, until they ask for all" with test_tabs {
+  set_time_limit(3m)
+  play(() => {
+    game = game_with(6, "")
+    tab = game.hunt.add_person("wes").open_tab("/hunts/{game.hunt.id}")
+    tab.resize(390, 800)
+    expect tab.is_visible("You're only watching. Start a team, or ask the host to put you on one.")
+    expect tab.bounding_boxes(css(".standings li")).size == 3
+    tab.click("Show all 6 teams")
+    expect tab.bounding_boxes(css(".standings li")).size == 6
+  })
+}

@@ -189,6 +189,31 @@ test "a figure can be made negative without a minus key" with test_tabs {
   })
 }
 
+test "the form compares a figure below zero exactly, and the next form starts afresh"
+    with test_tabs {
+  play(() => {
+    game = new_game()
+    game.rule(game.enter(game.fox, game.coin, -5), :accept)
+    tab = game.frog.open_tab("/hunts/{game.hunt.id}")
+    tab.click("Enter a claim for Oldest coin")
+    tab.click("Below zero (−)")
+    for (typed, says) in [
+      ("5.001", "That beats −5!"),
+      ("5.000", "That ties with −5, and a tie goes to the earlier claim."),
+      ("4.999", "That doesn't beat −5, but it could count if better claims are struck."),
+      ("0", "That doesn't beat −5, but it could count if better claims are struck."),
+    ] {
+      tab.type("Measurement", typed)
+      expect tab.texts(css(".prospect")) == [says]
+    }
+
+    tab.click("Cancel")
+    fill_in_claim(tab, "3")
+    expect tab.texts(css(".prospect")) == ["Nobody holds this yet."]
+    expect not tab.is_checked("Below zero (−)")
+  })
+}
+
 test "a find is entered once, whatever the network does" with test_tabs {
   play(() => {
     game = new_game()

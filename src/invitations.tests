@@ -3,7 +3,7 @@ import server/scenarios
 import ./account { join_by_form, joined }
 import ./hunts
 import ./main { play }
-import ./scenes { new_hunt }
+import ./scenes { new_game, new_hunt }
 
 with scenarios
 
@@ -44,5 +44,24 @@ test "only the host replaces the code, which ends the old one and keeps everyone
     hunt.host.send(Server.invitations.replace_code(hunt.id))
     expect joined("bo").send(Server.invitations.accept(old_code)) fails e and e.kind is :not_found
     expect ann.send(Server.hunts.mine()).size == 1
+  })
+}
+
+test "the host is asked before the code is replaced, and the old link then fails" with test_tabs {
+  play(() => {
+    hunt = copy new_game().hunt
+    (tab, old_code) = (hunt.host.open_tab("/hunts/{hunt.id}/host"), hunt.overview().code)
+    tab.click("New code")
+    expect tab.is_visible("Replace the code?")
+    tab.click("Cancel")
+    expect tab.texts(css(".join-code")) == [old_code] and hunt.overview().code == old_code
+
+    tab.click("New code")
+    tab.click("Replace it")
+    expect tab.texts(css(".join-code")) == [hunt.overview().code]
+    expect hunt.overview().code != old_code
+    expect joined("cy")
+      .open_tab("/join/{old_code}")
+      .is_visible("No hunt has that code. Check it with your host.")
   })
 }

@@ -77,6 +77,26 @@ test "the host can only reword an item that has finds" with test_tabs {
   })
 }
 
+test "a claim that comes in under the item's form leaves its points to be put back" with test_tabs {
+  play(() => {
+    game = new_game()
+    tab = game.hunt.host.open_tab("/hunts/{game.hunt.id}/host")
+    tab.click("Edit Longest leaf")
+    tab.type("Points", "20")
+    _ = game.enter(game.fox, game.leaf, 30)
+    wait(5s)
+    expect tab.is_enabled("Points")
+    tab.click("Save")
+    expect tab.is_visible("This item has claims, so its winner, unit and points can't change.")
+
+    tab.type("Points", "10")
+    tab.type("How to measure it", "No stalk")
+    tab.click("Save")
+    expect tab.count(css("dialog[open]")) == 0
+    expect game.hunt.item(game.leaf).details == ItemDetails { ..leaf, hint: "No stalk", points: 10 }
+  })
+}
+
 test "moving an item keeps its points, and nothing on the list changes once they're final" {
   play(() => {
     game = new_game()

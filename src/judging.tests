@@ -157,6 +157,23 @@ test "a judge works through the queue, and then takes back two rulings" with tes
   })
 }
 
+test "the desk finds a waiting claim by its number or its team" with test_tabs {
+  play(() => {
+    game = new_game()
+    _ = (game.enter(game.fox, game.leaf, 30), game.enter(game.frog, game.coin, 1974))
+    tab = game.hunt.host.open_tab("/hunts/{game.hunt.id}/judge")
+    items = css(".queue h3")
+    tab.type("Search", "#2")
+    expect tab.texts(items) == ["Oldest coin"]
+    tab.type("Search", "foxes")
+    expect tab.texts(items) == ["Longest leaf"]
+    tab.type("Search", "Owls")
+    expect tab.texts(items) == [] and tab.is_visible("No waiting claim matches that.")
+    tab.type("Search", "")
+    expect tab.texts(items) == ["Longest leaf", "Oldest coin"]
+  })
+}
+
 test "a judge's own rulings never stop their next one" with test_tabs {
   play(() => {
     game = new_game()

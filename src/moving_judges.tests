@@ -98,3 +98,38 @@ test "a move that arrives after the start, or after an appointment, bars nobody"
     expect is_asking(tab)
   })
 }
+
+test "the host's Join asks first, and is then refused if they've ruled on that team" {
+  play(() => {
+    game = new_game()
+    hunt = copy game.hunt
+    tab = hunt.host.open_tab("/hunts/{hunt.id}/teams")
+    tab.click("Join Foxes")
+    expect tab.texts(css("dialog h2, dialog p"))
+      == ["Join Foxes?", "The hunt has started, so after this you can never rule on their claims."]
+    tab.click("Cancel")
+    expect team_name(hunt, hunt.host) is none
+
+    game.rule(game.enter(game.fox, game.leaf, 30), :accept)
+    tab.click("Join Foxes")
+    tab.click("Join them")
+    expect tab.has_text(
+      css("#notices"),
+      "A judge who has ruled on a team's finds can't join that team.",
+    )
+    expect not is_asking(tab) and team_name(hunt, hunt.host) is none
+  })
+}
+
+test "a host who isn't a judge is asked by Join, and not by their own menu" {
+  play(() => {
+    hunt = copy new_game().hunt
+    hunt.host.send(Server.roster.set_judge(hunt.id, hunt.id_of(hunt.host), false))
+    tab = hunt.host.open_tab("/hunts/{hunt.id}/teams")
+    tab.click("Join Foxes")
+    expect is_asking(tab) and team_name(hunt, hunt.host) is none
+    tab.click("Cancel")
+    choose(tab, "hana", "Move to Foxes")
+    expect not is_asking(tab) and team_name(hunt, hunt.host) == "Foxes"
+  })
+}

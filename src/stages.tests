@@ -2,7 +2,7 @@ import test_tabs { css }
 import server/scenarios { wait }
 import ./items
 import ./main { play }
-import ./scenes { coin, leaf, new_hunt }
+import ./scenes { coin, leaf, new_game, new_hunt }
 
 with scenarios
 
@@ -26,6 +26,34 @@ test "a timed hunt runs from its start to its results" with test_tabs {
     expect hunt.add_item(coin) fails e and e.message == "The results are final."
     tab.click("Reopen the judging")
     expect hunt.overview().stage is :judging
+  })
+}
+
+test "the host stops a hunt, restarts it, and declares that nobody scored" with test_tabs {
+  play(() => {
+    game = new_game()
+    hunt = copy game.hunt
+    tab = hunt.host.open_tab("/hunts/{hunt.id}/host")
+    tab.click("Stop the hunt")
+    tab.click("Cancel")
+    expect hunt.overview().stage is :hunting
+    tab.click("Stop the hunt")
+    tab.click("Stop it")
+    expect tab.texts(css(".stage")) == ["Time's up"]
+
+    tab.click("Restart the hunt")
+    expect hunt.overview().stage is :hunting and hunt.overview().timing.ends_at is none
+    wait(1s)
+    tab.click("Stop the hunt")
+    tab.click("Stop it")
+    tab.click("Declare the results")
+
+    anns = game.fox.open_tab("/hunts/{hunt.id}")
+    expect anns.texts(css(".winners h2")) == ["Nobody scored"]
+    expect anns.texts(css(".place")) == ["1", "1"]
+    anns.visit("/hunts/{hunt.id}/host")
+    expect anns.is_visible("This screen is for the host, hana.")
+    expect anns.count(css("main button")) == 0
   })
 }
 
