@@ -5,7 +5,7 @@ import ../share/mascots { Mascot }
 import ./hunts
 import ./items
 import ./main { play }
-import ./scenes { Game, leaf, new_game, new_hunt }
+import ./scenes { Game, leaf, leaf_on, new_game, new_hunt }
 
 with scenarios
 
@@ -13,12 +13,6 @@ with scenarios
 fn standings_on(tab: BrowserTab) -> List<Text> {
   parts = tab.texts(css(".standings :is(.place, strong, small, .total)"))
   parts.chunks(4).list().map(row => row.join(" | "))
-}
-
-// The figure to beat, its team and any challenge, for the first item.
-fn leaf_on(tab: BrowserTab) -> List<Text> {
-  wait(3s)
-  tab.texts(css(".item-tile:first-child :is(.figure, .team-name, .challenge)"))
 }
 
 test "the board follows a lead as it's taken, threatened, lost and struck" with test_tabs {

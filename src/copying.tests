@@ -11,46 +11,13 @@ import ./items { ItemDetails }
 import ./main { play }
 import ./news
 import ./roster
-import ./scenes { Game, TestHunt, coin, leaf, new_hunt }
+import ./scenes {
+  Game, TestHunt, coin, hinted_leaf, host_a_hunt, hunts_of, leaf, new_hunt, spring_walk,
+}
 import ./teams { TeamDetails }
 import ./state
 
 with scenarios
-
-pub const hinted_leaf = ItemDetails { ..leaf, hint: "Stalk doesn't count" }
-
-// Its coin was moved above its leaf, which Foxes hold at 33.2 cm, entered as 34 cm.
-pub fn spring_walk() -> Game {
-  hunt = host_a_hunt(joined("hana"), "Spring walk")
-  game = Game {
-    fox: hunt.add_player("ann", "Foxes", :fox),
-    frog: hunt.add_player("bo", "Frogs", :frog),
-    leaf: hunt.add_item(hinted_leaf),
-    coin: hunt.add_item(coin),
-    hunt,
-  }
-
-  game.hunt.host.send(Server.items.move(game.hunt.id, game.coin, game.leaf))
-  game.hunt.start()
-  game.measure(game.enter(game.fox, game.leaf, 34), 33.2)
-  game
-}
-
-pub fn host_a_hunt(host: TestClient, name: HuntName, source_id: Text? = none) -> TestHunt {
-  TestHunt { id: host.send(Server.hunts.create(name, source_id)), host }
-}
-
-pub fn list_of(hunt: TestHunt) -> List<ItemDetails> {
-  hunt.host.send(Server.items.list(hunt.id)).map(item => copy item.details)
-}
-
-pub fn hunts_of(person: TestClient) -> List<Text> {
-  person.send(Server.hunts.mine()).map(hunt => Text(hunt.name))
-}
-
-pub fn totals(hunt: TestHunt) -> List<Text> {
-  hunt.host.send(Server.board.show(hunt.id)).standings.map(row => "{row.team.name} {row.points}")
-}
 
 test "a finished hunt's list comes along in order, and nothing else does" {
   play(() => {
@@ -61,7 +28,7 @@ test "a finished hunt's list comes along in order, and nothing else does" {
     hana = copy spring.hunt.host
     summer = host_a_hunt(hana, "Summer walk", spring.hunt.id)
     for _ in 0..2 {
-      expect list_of(summer) == [coin, hinted_leaf]
+      expect summer.list() == [coin, hinted_leaf]
       shown = summer.overview()
       expect shown.timing == state.Timing {} and shown.code != spring.hunt.overview().code
       expect shown.is_host and shown.is_judge
@@ -70,7 +37,7 @@ test "a finished hunt's list comes along in order, and nothing else does" {
       expect hana.send(Server.finds.list(summer.id)).is_empty()
       expect hana.send(Server.news.latest(summer.id)).is_empty()
       expect hunts_of(spring.fox) == ["Spring walk"] and hunts_of(jo) == ["Spring walk"]
-      expect totals(spring.hunt) == ["Foxes 10", "Frogs 0"]
+      expect spring.hunt.totals() == ["Foxes 10", "Frogs 0"]
       kill()
       start([])
     }
@@ -94,7 +61,7 @@ test "a copy is played by itself, from claim #1" {
     expect find.number == 1
     rematch.rule(find, :accept)
     expect ann.send(Server.board.show(hunt.id)).items[1].holder?.measurement == "20\u{a0}cm"
-    expect totals(hunt) == ["Owls 10"]
+    expect hunt.totals() == ["Owls 10"]
 
     expect old_board.items[1].holder?.measurement == "33.2\u{a0}cm"
     expect ann.send(Server.board.show(old_id)) == old_board
@@ -112,7 +79,7 @@ test "before the start, only the host can copy the list" {
       expect hunts_of(person) == ["hana's hunt"]
     }
 
-    expect list_of(host_a_hunt(hunt.host, "Another", hunt.id)) == [leaf]
+    expect host_a_hunt(hunt.host, "Another", hunt.id).list() == [leaf]
   })
 }
 
@@ -139,7 +106,7 @@ test "someone who is removed keeps the copy that they made before" {
     spring = spring_walk()
     bos = host_a_hunt(spring.frog, "Rematch", spring.hunt.id)
     spring.hunt.host.send(Server.roster.remove(spring.hunt.id, spring.hunt.id_of(spring.frog)))
-    expect hunts_of(spring.frog) == ["Rematch"] and list_of(bos) == [coin, hinted_leaf]
+    expect hunts_of(spring.frog) == ["Rematch"] and bos.list() == [coin, hinted_leaf]
   })
 }
 
@@ -156,7 +123,7 @@ test "two people copy a list as its host adds to it, and each gets a whole one" 
     simulate(only: [], () => {
       expect tasks.map_index(3, i => racers[i].send().status()) == [200, 200, 200]
       for host in [copy spring.fox, copy spring.frog] {
-        list = list_of(TestHunt { id: host.send(Server.hunts.mine())[0].id, host })
+        list = TestHunt { id: host.send(Server.hunts.mine())[0].id, host }.list()
         expect list == [coin, hinted_leaf] or list == [coin, hinted_leaf, twig]
       }
     })
@@ -171,7 +138,7 @@ test "a copy is saved whole and once, even if the server crashes or its disk fai
     copying = Server.hunts.create("Again", hunt.id)
     same_call = hunt.host.with_header("idempotency-key", "first-copy")
     _ = simulate(() => same_call.post_call(copying))
-    expect list_of(TestHunt { ..hunt, id: same_call.send(copying) }) == [coin, leaf]
+    expect TestHunt { ..hunt, id: same_call.send(copying) }.list() == [coin, leaf]
     expect hunts_of(hunt.host) == ["Again", "hana's hunt"]
   })
 }

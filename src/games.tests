@@ -3,7 +3,6 @@ import calls { Seen }
 import server/scenarios { TestClient, kill, start, wait }
 import ../share/figures { Figure }
 import ./board
-import ./copying { list_of }
 import ./finds
 import ./game_model { Action, Answer, Model, ModelFind, Side, Whereabouts, Who }
 import ./history
@@ -174,7 +173,7 @@ fn RealHunt.compare_copies(self, model: Model) {
   for who in Who.all {
     host = @clients[Int(who)]
     copies = host.send(Server.hunts.mine()).reversed().filter(it => it.id != @hunt.id)
-    expect copies.map(it => list_of(TestHunt { id: it.id, host }))
+    expect copies.map(it => TestHunt { id: it.id, host }.list())
       == model.copies
         .filter(it => it.0 == who)
         .map(it => it.1.map(thing => copy details[Int(thing)]))

@@ -3,12 +3,11 @@ import calls { Edit, Seen }
 import test_tabs { BrowserTab, css }
 import server/scenarios { TestClient, wait }
 import ./account { joined }
-import ./copying { hinted_leaf, host_a_hunt, hunts_of, list_of, spring_walk, totals }
 import ./hunts
 import ./invitations
 import ./items { ItemDetails }
 import ./main { play }
-import ./scenes { TestHunt, coin, leaf, new_hunt }
+import ./scenes { TestHunt, coin, hinted_leaf, hunts_of, leaf, new_hunt, spring_walk }
 
 with scenarios, test_tabs
 
@@ -52,9 +51,9 @@ test "a player on a phone copies a hunt, and changes even the item that had clai
     tab.click("Save")
     tab.click("Remove Oldest coin")
     tab.click("Remove it")
-    expect list_of(party) == [ItemDetails { ..hinted_leaf, direction: :low, points: 5 }]
-    expect list_of(spring.hunt) == [coin, hinted_leaf]
-    expect totals(spring.hunt) == ["Foxes 10", "Frogs 0"]
+    expect party.list() == [ItemDetails { ..hinted_leaf, direction: :low, points: 5 }]
+    expect spring.hunt.list() == [coin, hinted_leaf]
+    expect spring.hunt.totals() == ["Foxes 10", "Frogs 0"]
   })
 }
 
@@ -73,7 +72,7 @@ test "a copy has the list as it stands when the form is sent, and no later chang
     jos = send(tab, jo)
     rewording = Edit.of(hinted_leaf, ItemDetails { ..hinted_leaf, name: "Longest oak leaf" })
     _ = spring.hunt.host.send(Server.items.update(spring.hunt.id, spring.leaf, rewording))
-    expect list_of(jos) == [coin, hinted_leaf, pinecone]
+    expect jos.list() == [coin, hinted_leaf, pinecone]
   })
 }
 
@@ -88,7 +87,7 @@ test "copies are offered too, newest first, and one that's deleted meanwhile is 
     class_b = send(tab, hana)
     tab.visit("/")
     tab.type("Hunt name", "Blank")
-    expect list_of(send(tab, hana)).is_empty()
+    expect send(tab, hana).list().is_empty()
     tab.visit("/")
     expect choices_on(tab)
       == ["An empty list", "Class B (2 items)", "Class A (2 items)", "Spring walk (2 items)"]
@@ -106,9 +105,9 @@ test "copies are offered too, newest first, and one that's deleted meanwhile is 
       wait(1s)
     }
 
-    expect list_of(class_b) == [coin, hinted_leaf]
+    expect class_b.list() == [coin, hinted_leaf]
     tab.type("Start from", "Class B (2 items)")
-    expect list_of(send(tab, hana)) == [coin, hinted_leaf]
+    expect send(tab, hana).list() == [coin, hinted_leaf]
   })
 }
 
@@ -125,7 +124,7 @@ test "the only hunt on offer stays picked when it's deleted, until an empty list
     tab.click("Create the hunt")
     expect hunts_of(hunt.host).is_empty()
     tab.type("Start from", "An empty list")
-    expect list_of(send(tab, hunt.host)).is_empty()
+    expect send(tab, hunt.host).list().is_empty()
   })
 }
 
@@ -138,7 +137,7 @@ test "a list that's emptied after it's picked is copied as it stands" {
     hunt.host.send(Server.items.remove(hunt.id, Seen.of(item)))
     come_back_to(tab)
     expect choices_on(tab) == ["An empty list", "hana's hunt (0 items)"]
-    expect list_of(send(tab, hunt.host)).is_empty()
+    expect send(tab, hunt.host).list().is_empty()
   })
 }
 
@@ -149,7 +148,7 @@ test "with no list to offer, the form has no choice" {
     for name in ["Park", "Beach"] {
       expect not tab.screen().contains("Start from")
       tab.type("Hunt name", name)
-      expect list_of(send(tab, cy)).is_empty()
+      expect send(tab, cy).list().is_empty()
       tab.visit("/")
     }
   })
@@ -189,7 +188,7 @@ test "a hunt and its items have to fit in the day's limit together" {
 
     rematch = send(tab, bo)
     if added == 9_998 { _ = rematch.add_item(coin) }
-    expect list_of(rematch).size == 10_000 - added - 1
+    expect rematch.list().size == 10_000 - added - 1
     expect rematch.add_item(ItemDetails { name: "Twig" }) fails e and e.message.contains("in a day")
   })
 }

@@ -2,10 +2,9 @@
 import calls { Edit }
 import test_tabs { BoundingBox, BrowserTab, css }
 import server/scenarios
-import ./copying { spring_walk }
 import ./items { ItemDetails }
 import ./main { play }
-import ./scenes { leaf, new_hunt }
+import ./scenes { leaf, new_hunt, spring_walk }
 import ./finds
 import ./state
 import ./hunts

@@ -8,15 +8,10 @@ import ./board
 import ./finds
 import ./main { play }
 import ./roster
-import ./scenes { Game, new_game }
+import ./scenes { Game, leaf_on, new_game }
 import ./shown_finds { FindState }
 
 with scenarios
-
-// Each team and its points, with the leader first.
-fn totals(game: Game) -> List<Text> {
-  game.fox.send(Server.board.show(game.hunt.id)).standings.map(it => "{it.team.name} {it.points}")
-}
 
 test "a claim that's measured level with the holder wins if it was entered first" {
   play(() => {
@@ -31,7 +26,7 @@ test "a claim that's measured level with the holder wins if it was entered first
     game.rule(early_frogs else game.enter(game.frog, game.coin, 1968), :accept)
     expect game.fox.send(Server.board.show(game.hunt.id)).items[1].challengers == []
     game.hunt.add_judge("jo").send(game.measuring(foxes, 1968))
-    expect totals(game)
+    expect game.hunt.totals()
       == if early_frogs is none { ["Foxes 25", "Frogs 0"] } else { ["Frogs 25", "Foxes 0"] }
   })
 }
@@ -107,12 +102,6 @@ test "when three judges act on an accepted claim at once, just one succeeds" {
 
 // ## What everyone then sees
 
-// The figure to beat, its team and any challenge.
-fn leaf_on(tab: BrowserTab) -> List<Text> {
-  wait(3s)
-  tab.texts(css(".item-tile:first-child :is(.caption + p, .entered-as, .team-name, .challenge)"))
-}
-
 test "a claim that's measured after time's up takes the item, or else stands in line"
     with test_tabs {
   play(() => {
@@ -125,7 +114,7 @@ test "a claim that's measured after time's up takes the item, or else stands in 
     if each(true, false) {
       jo.send(game.measuring(find, 33.2))
       expect leaf_on(anns) == ["33.2 cm", "entered as 34 cm", "Foxes"]
-      expect totals(game) == ["Foxes 10", "Frogs 0"]
+      expect game.hunt.totals() == ["Foxes 10", "Frogs 0"]
     } else {
       jo.send(game.measuring(find, 32.5))
       expect leaf_on(anns) == ["33 cm", "Frogs"] and game.shown(find).state.status is :accepted

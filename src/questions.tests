@@ -1,7 +1,6 @@
 // The questions that come before a withdrawal, a judge's move, a removal and removing a time limit.
 import test_tabs { css }
 import server/scenarios { wait }
-import ./finds
 import ./main { play }
 import ./roster
 import ./scenes { new_game }

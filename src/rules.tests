@@ -219,7 +219,7 @@ fn put_additions(edit db: State, user_id: Str, count: Int) {
   db.additions.put(user_id, Additions { day: time.date(Moment.epoch()), count })
 }
 
-fn host_a_hunt(edit db: State, counted_as: Int) {
+fn add_bos_hunt(edit db: State, counted_as: Int) {
   db.hunts.put("beach", hosted_by("bo"))
   put_additions(edit db, "bo", counted_as)
 }
@@ -228,8 +228,8 @@ test "an account only adds so much in a day" {
   rule = "an account only adds so much in a day"
   var busy = park()
   put_additions(edit busy, "bo", 9_999)
-  expect broken_by("bo", before: busy, db => host_a_hunt(edit db, 10_000)) is none
-  expect broken_by("bo", before: busy, db => host_a_hunt(edit db, 9_999)) == rule
-  expect broken_by("bo", before: busy, db => host_a_hunt(edit db, 10_001)) == rule
+  expect broken_by("bo", before: busy, db => add_bos_hunt(edit db, 10_000)) is none
+  expect broken_by("bo", before: busy, db => add_bos_hunt(edit db, 9_999)) == rule
+  expect broken_by("bo", before: busy, db => add_bos_hunt(edit db, 10_001)) == rule
   expect broken_by(each("bo", "ann"), before: busy, db => db.additions.remove("bo")) == rule
 }

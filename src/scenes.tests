@@ -1,13 +1,15 @@
-// Sets up hunts for the other files' scenes.
+// Sets up hunts for the other files' scenes, and reads them back.
 import calls { ExportCall, Seen }
-import server/scenarios { TestClient }
+import test_tabs { BrowserTab, css }
+import server/scenarios { TestClient, wait }
 import ../share/figures { Figure }
 import ../share/mascots { Mascot }
 import ../share/terms { Verdict }
 import ./account { joined }
+import ./board
 import ./finds
 import ./history { History }
-import ./hunts { Overview }
+import ./hunts { HuntName, Overview }
 import ./invitations
 import ./items { ItemDetails, ListedItem }
 import ./judging { Reason }
@@ -18,13 +20,24 @@ import ./stages { Minutes }
 import ./teams { TeamDetails }
 
 pub const leaf = ItemDetails { name: "Longest leaf", unit: "cm", points: 10 }
+pub const hinted_leaf = ItemDetails { ..leaf, hint: "Stalk doesn't count" }
 pub const coin = ItemDetails { name: "Oldest coin", direction: :low, points: 25 }
+
+// ## Hunts
 
 pub data TestHunt { id: Text, host: TestClient }
 
 pub fn new_hunt(host_name: Str = "hana") -> TestHunt {
-  host = joined(host_name)
-  TestHunt { id: host.send(Server.hunts.create("{host_name}'s hunt")), host }
+  host_a_hunt(joined(host_name), "{host_name}'s hunt")
+}
+
+// With `source_id`, it starts from that hunt's list.
+pub fn host_a_hunt(host: TestClient, name: HuntName, source_id: Text? = none) -> TestHunt {
+  TestHunt { id: host.send(Server.hunts.create(name, source_id)), host }
+}
+
+pub fn hunts_of(person: TestClient) -> List<Text> {
+  person.send(Server.hunts.mine()).map(hunt => Text(hunt.name))
 }
 
 pub fn TestHunt.overview(self) -> Overview { @host.send(Server.hunts.overview(@id)) }
@@ -76,6 +89,15 @@ pub fn TestHunt.item(self, id: Str) -> ListedItem {
   @host.send(Server.items.list(@id)).first_where(item => item.id == id) else panic("not listed")
 }
 
+pub fn TestHunt.list(self) -> List<ItemDetails> {
+  @host.send(Server.items.list(@id)).map(item => copy item.details)
+}
+
+// Each team and its points, with the leader first.
+pub fn TestHunt.totals(self) -> List<Text> {
+  @host.send(Server.board.show(@id)).standings.map(row => "{row.team.name} {row.points}")
+}
+
 pub fn TestHunt.start(self, minutes: Minutes? = none) {
   @host.send(Server.stages.open(@id, Seen.of(@overview().timing), minutes))
 }
@@ -88,21 +110,34 @@ pub fn TestHunt.finish(self) {
   @host.send(Server.stages.finish(@id, Seen.of(@overview().timing)))
 }
 
+// ## Games
+
 // A hunt that's under way. Ann is a fox, Bo is a frog, and Hana hosts and judges.
 pub data Game { hunt: TestHunt, fox: TestClient, frog: TestClient, leaf: Text, coin: Text }
 
 pub fn new_game() -> Game {
-  hunt = new_hunt()
-  game = Game {
+  game = Game.planned(new_hunt(), leaf)
+  game.hunt.start()
+  game
+}
+
+// Its coin was moved above its leaf, which Foxes hold at 33.2 cm, entered as 34 cm.
+pub fn spring_walk() -> Game {
+  game = Game.planned(host_a_hunt(joined("hana"), "Spring walk"), hinted_leaf)
+  game.hunt.host.send(Server.items.move(game.hunt.id, game.coin, game.leaf))
+  game.hunt.start()
+  game.measure(game.enter(game.fox, game.leaf, 34), 33.2)
+  game
+}
+
+fn Game.planned(hunt: TestHunt, first_item: ItemDetails) -> Game {
+  Game {
     fox: hunt.add_player("ann", "Foxes", :fox),
     frog: hunt.add_player("bo", "Frogs", :frog),
-    leaf: hunt.add_item(leaf),
+    leaf: hunt.add_item(first_item),
     coin: hunt.add_item(coin),
     hunt,
   }
-
-  game.hunt.start()
-  game
 }
 
 pub fn Game.enter(
@@ -146,4 +181,14 @@ pub fn Game.measure(self, find: FindState, figure: Figure) {
 
 pub fn Game.history(self, find: FindState) -> History {
   @hunt.host.send(Server.history.show(@hunt.id, find.item_id, find.number))
+}
+
+// ## What's shown
+
+// Once the board has caught up, its first tile's figure, what that was entered as, its team and any
+// challenge.
+pub fn leaf_on(tab: BrowserTab) -> List<Text> {
+  wait(3s)
+  parts = ".unclaimed, .caption + .figure, .entered-as, .team-name, .challenge"
+  tab.texts(css(".item-tile:first-child :is({parts})"))
 }
