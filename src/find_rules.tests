@@ -1,30 +1,10 @@
 // As in rules.tests, each of these breaks a rule on purpose.
-import ../share/figures { Figure }
 import ../share/terms { Status }
-import ./rules { add_coin, broken_by, park_at, put_leaf, put_person, remove_item, set_stage }
-import ./state { ItemDetails, Ruling, Team, TeamDetails }
-
-pub const anns_leaf = Find {
-  number: 1,
-  item_id: "leaf",
-  team_id: "foxes",
-  author_id: "ann",
-  description: "Oak",
-  figure: 12,
-  entered: Moment.epoch(),
+import ./parks {
+  accept_as, add_coin, anns_leaf, broken_by, measure_as, park_at, park_with_find, put_find,
+  put_leaf, put_person, put_team, remove_item, rule_as, set_stage, set_status, why, withdraw_as,
 }
-
-fn put_find(edit db: State, find: Find) {
-  db.finds.put(("park", find.item_id, find.number), Private("park", find))
-}
-
-fn set_status(edit db: State, status: Status) { put_find(edit db, Find { ..anns_leaf, status }) }
-
-pub fn park_with_find(status: Status = :waiting) -> State {
-  var db = park_at(:hunting)
-  set_status(edit db, status)
-  db
-}
+import ./state { ItemDetails, Team, TeamDetails }
 
 test "a find is entered in one's own name, for one's own team, while the hunt is on" {
   rule = "a find is entered in one's own name, for one's own team, while the hunt is on"
@@ -83,10 +63,6 @@ test "only its own team withdraws a waiting find, and that's for good" {
   ) == rule
 }
 
-fn withdraw_as(edit db: State, user_id: Text?) {
-  put_find(edit db, Find { ..anns_leaf, status: :withdrawn, withdrawn_by: user_id })
-}
-
 test "a withdrawal names the person who made it, and that never changes" {
   rule = "a withdrawal names the person who made it, and that never changes"
   other: Text? = each(some("ann"), none)
@@ -102,37 +78,6 @@ test "a withdrawal names the person who made it, and that never changes" {
   withdraw_as(edit renamed, other)
   expect not withdrawals_are_signed(park, renamed, saved_state.fake_tx("ann", Moment.epoch()))
   expect not withdrawals_are_signed(renamed, park, saved_state.fake_tx("fay", Moment.epoch()))
-}
-
-fn accept_as(edit db: State, judge_id: Str) { rule_as(edit db, judge_id, :accepted) }
-
-fn measure_as(edit db: State, judge_id: Str, status: Status = :accepted) {
-  rule_as(edit db, judge_id, status, measured: 11, is_measurement: true)
-}
-
-const why = OutcomeDetails { reason: "Why", figure: 12, is_measurement: false }
-
-fn rule_as(
-  edit db: State,
-  judge_id: Str,
-  status: Status,
-  measured: Figure? = none,
-  is_measurement: Bool = false,
-) {
-  number = db.outcomes.count_under("park") + 1
-  ruling = Ruling { judge_id, reason: why.reason, at: Moment.epoch(), number, is_measurement }
-  put_find(edit db, Find { ..anns_leaf, status, ruling, measured })
-  db.dealings.put(("foxes", judge_id), :ruled_on)
-  db.outcomes.insert(("park", number), Outcome {
-    item_id: "leaf",
-    find_number: 1,
-    status,
-    judge_id,
-    at: Moment.epoch(),
-    was_held_by: none,
-    held_by: none,
-    details: Private("park", OutcomeDetails { ..why, figure: measured else 12, is_measurement }),
-  })
 }
 
 test "only a judge rules on a find, and never on their own team's" {
@@ -298,5 +243,5 @@ test "only its players and the host change a team, and one with finds stays" {
   expect broken_by("hana", before: park, db => db.teams.remove(("park", "foxes"))) == rule
 
   put_person(edit park, "ann", Participant { presence: :left, team_id: "foxes" })
-  expect broken_by("ann", before: park, db => rules.put_team(edit db, "foxes")) == rule
+  expect broken_by("ann", before: park, db => put_team(edit db, "foxes")) == rule
 }

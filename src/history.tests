@@ -1,21 +1,17 @@
 import calls { Seen }
 import test_tabs { BrowserTab, css }
 import server/backend { Now, fake_user }
-import server/private_rows { Private }
 import server/scenarios { kill, start, wait }
 import ../share/figures
 import ./account { joined }
 import ./board
-import ./find_rules { park_with_find }
 import ./finds
 import ./judging
 import ./main { play }
 import ./news
-import ./old_finds { FindV1 }
+import ./parks { old_park, put_team }
 import ./roster
-import ./rules { put_leaf, put_team }
 import ./scenes { new_game }
-import ./state { Find, Outcome, Ruling }
 
 with scenarios
 
@@ -109,49 +105,6 @@ test "a history ends with who withdrew the claim" with test_tabs {
 }
 
 // ## Claims from before histories
-
-// These are the rows that an earlier release saved when Hana accepted the foxes' 34 cm, and Jo
-// struck it.
-fn old_park() -> State {
-  var db = park_with_find()
-  put_leaf(edit db, details: state.ItemDetails { name: "Leaf", unit: "cm" })
-  put_team(edit db, "foxes", name: "Foxes")
-  for name in ["ann", "hana", "jo"] { db.names.put(name, state.UserName(name)) }
-  db.participants.put(("park", "hana"), state.Participant { is_judge: true })
-  db.finds.put(("park", "leaf", 1), Private("park", Find.upgrade(FindV1 {
-    number: 1,
-    item_id: "leaf",
-    team_id: "foxes",
-    author_id: "ann",
-    description: "Oak",
-    figure: 34,
-    entered: Moment.epoch(),
-    status: :struck,
-    ruling: Ruling { judge_id: "jo", reason: "Two leaves taped", at: Moment.epoch() },
-  })))
-
-  accepted = Outcome {
-    item_id: "leaf",
-    find_number: 1,
-    status: :accepted,
-    judge_id: "hana",
-    at: Moment.epoch(),
-    was_held_by: none,
-    held_by: "foxes",
-  }
-
-  struck = Outcome {
-    ..accepted,
-    status: :struck,
-    judge_id: "jo",
-    was_held_by: "foxes",
-    held_by: none,
-  }
-
-  db.outcomes.insert(("park", 1), accepted)
-  db.outcomes.insert(("park", 2), struck)
-  db
-}
 
 fn old_leaf(db: State) -> History { show(fake_user("ann"), db, "park", "leaf", 1) }
 

@@ -1,6 +1,5 @@
 // As in rules.tests, each of these breaks an invariant on purpose.
-import ./find_rules { anns_leaf, park_with_find }
-import ./rules { add_coin, broken_by, park_at, put_person, remove_item }
+import ./parks { add_coin, anns_leaf, broken_by, park_at, park_with_find, put_person, remove_item }
 import ./state { Item, ItemDetails, Participant }
 
 test "the list has each item once" {

@@ -3,9 +3,9 @@ import test_tabs { css }
 import server/backend { fake_user }
 import server/scenarios { wait }
 import ./account { joined }
-import ./find_rules { park_with_find }
 import ./finds
 import ./main { play }
+import ./parks { park_with_find }
 import ./scenes { Game, new_game }
 import ./items { ItemDetails }
 import ./roster

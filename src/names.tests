@@ -2,17 +2,15 @@ import calls { Edit }
 import test_tabs { css }
 import unicode
 import server/backend { fake_user }
-import server/private_rows { Private }
 import server/scenarios
 import ../share/mascots { Mascot }
-import ./find_rules { park_with_find }
 import ./hunts
 import ./items { ItemDetails }
 import ./main { play }
+import ./parks { frogs_named, item_named, park_named }
 import ./roster
-import ./rules { put_leaf, put_team }
 import ./scenes { leaf, new_game, new_hunt }
-import ./state { ItemName, Participant, State, TeamName }
+import ./state { ItemName, TeamName }
 import ./teams { TeamDetails }
 
 with scenarios
@@ -136,27 +134,14 @@ test "no team or item can be given a name that reads as another's" (
 
 // ## Every blank character
 
-// A hunt that has a team and an item by each of these names. Hana hosts it.
-fn park_with(first: Str, second: Str) -> State {
-  var db = park_with_find()
-  db.participants.put(("park", "hana"), Participant {})
-  put_team(edit db, "foxes", name: TeamName(first))
-  db.teams.put(("park", "frogs"), state.Team { details: frogs(second) })
-  put_leaf(edit db, details: item_named(first))
-  db.items.put(("park", "coin"), Private("park", state.Item { details: item_named(second) }))
-  db.item_orders.put("park", ["leaf", "coin"])
-  db
-}
-
-fn frogs(name: Str) -> TeamDetails { TeamDetails { name: TeamName(name), mascot: :frog } }
-fn item_named(name: Str) -> ItemDetails { ItemDetails { name: ItemName(name) } }
-
 // Whether a team may be given this name while another has `other`. An item gets the same answer.
 fn is_allowed(name: Str, other: Str) -> Bool {
   if TeamName.of(name) is none and ItemName.of(name) is none { return false }
-  var db = park_with(other, "Spare"), refusals = 0
-  (team, item) =
-    (Edit.of(frogs("Spare"), frogs(name)), Edit.of(item_named("Spare"), item_named(name)))
+  var db = park_named(other, "Spare"), refusals = 0
+  (team, item) = (
+    Edit.of(frogs_named("Spare"), frogs_named(name)),
+    Edit.of(item_named("Spare"), item_named(name)),
+  )
   _ = teams.update(fake_user("hana"), edit db, "park", "frogs", team) catch _ { refusals += 1 }
   _ = items.update(fake_user("hana"), edit db, "park", "coin", item) catch _ { refusals += 1 }
   expect refusals != 1
@@ -206,8 +191,8 @@ test "a character that only some fonts give room to counts as a gap and as none"
 
 test "a name that an earlier release saved stays through other edits, and can be changed" {
   old_name = each("\u{202e}sexoF", "Foxes\u{2800}", "\u{3164}")
-  var db = park_with("Foxes", old_name)
-  (hana, team, item) = (fake_user("hana"), frogs(old_name), item_named(old_name))
+  var db = park_named("Foxes", old_name)
+  (hana, team, item) = (fake_user("hana"), frogs_named(old_name), item_named(old_name))
   (as_bees, with_hint) = (TeamDetails { ..team, mascot: :bee }, ItemDetails { ..item, hint: "Dry" })
   expect teams.update(hana, edit db, "park", "frogs", Edit.of(team, as_bees)) == as_bees
   expect items.update(hana, edit db, "park", "coin", Edit.of(item, with_hint)) == with_hint

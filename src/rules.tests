@@ -1,35 +1,11 @@
 // These tests break each rule on purpose. The mutations never do, so nothing else would notice if
 // a rule were weakened or removed.
 import server/private_rows { Private }
-import ../share/terms { Stage }
-import ./state { Additions, Hunt, Item, ItemDetails, Participant, Team, TeamDetails, TeamName }
-
-// Hana hosts the hunt "park". Ann plays for the foxes, Jo judges, and Fay does both.
-fn park() -> State {
-  var db = State {}
-  db.hunts.insert("park", hosted_by("hana"))
-  put_leaf(edit db)
-  db.item_orders.put("park", ["leaf"])
-  for team_id in ["foxes", "frogs", "owls"] { put_team(edit db, team_id) }
-  put_person(edit db, "ann", Participant { team_id: "foxes" })
-  put_person(edit db, "jo", Participant { is_judge: true })
-  put_person(edit db, "fay", Participant { team_id: "foxes", is_judge: true })
-  db
+import ./parks {
+  add_coin, broken_by, hosted_by, park, park_at, put_additions, put_leaf, put_person, put_team,
+  set_stage,
 }
-
-fn hosted_by(host_id: Str) -> Hunt {
-  Hunt { host_id, name: "Park", code: host_id, created: Moment.epoch() }
-}
-
-// Returns the name of the rule that stops `user_id` from making this edit, if any does. The edit is
-// counted as their first addition of the day.
-pub fn broken_by(user_id: Str, before: State = park(), make_edit: fn(edit State)) -> Text? {
-  var after = copy before, tx = saved_state.fake_tx(user_id, Moment.epoch())
-  put_additions(edit after, user_id, 1)
-  make_edit(edit after)
-  saved_state.run_rules(before, after, edit tx)
-  tx.broken_rule.map(rule => "{rule.text()}")
-}
+import ./state { Hunt, Item, ItemDetails, Participant }
 
 test "only staff can set someone else's name" {
   expect broken_by("ann", db => db.names.put("ann", "Ann")) is none
@@ -49,24 +25,6 @@ test "only its host changes a hunt" {
 
   expect broken_by("ann", db => db.hunts.put("park", hosted_by("ann"))) == rule
   expect broken_by("ann", db => db.hunts.put("beach", hosted_by("bo"))) == rule
-}
-
-pub fn put_leaf(edit db: State, details: ItemDetails = ItemDetails { name: "Leaf" }) {
-  db.items.put(("park", "leaf"), Private("park", Item { details }))
-}
-
-pub fn add_coin(edit db: State) {
-  db.items.put(("park", "coin"), Private("park", Item { details: ItemDetails { name: "Coin" } }))
-  db.item_orders.put("park", ["leaf", "coin"])
-}
-
-pub fn remove_item(edit db: State, id: Str) {
-  db.items.remove(("park", id))
-  _ = db.item_orders.update("park", ids => ids.retain(other => other != id))
-}
-
-pub fn put_team(edit db: State, id: Str, name: TeamName = "A team") {
-  db.teams.put(("park", id), Team { details: TeamDetails { name, mascot: :fox } })
 }
 
 test "only the host changes the list" {
@@ -124,10 +82,6 @@ test "a change to one hunt or its list touches no other hunt" {
   }) == rule
 }
 
-pub fn put_person(edit db: State, id: Str, person: Participant) {
-  db.participants.put(("park", id), person)
-}
-
 test "only the host appoints judges and manages people" {
   (rule, judge) =
     ("only the host appoints judges and manages people", Participant { is_judge: true })
@@ -150,16 +104,6 @@ test "nobody is put in a hunt by someone else" {
   expect broken_by(id, before: without_bo, db => put_person(edit db, id, Participant {})) is none
   expect broken_by("hana", before: without_bo, db => put_person(edit db, id, Participant {}))
     == "nobody is put in a hunt by someone else"
-}
-
-pub fn set_stage(edit db: State, stage: Stage) {
-  _ = db.hunts.update("park", hunt => { hunt.timing.stage = stage })
-}
-
-pub fn park_at(stage: Stage) -> State {
-  var db = park()
-  set_stage(edit db, stage)
-  db
 }
 
 test "a hunt that has started stays started" {
@@ -213,10 +157,6 @@ test "after the start, only the host puts anyone on an existing team" {
 
   put_person(edit started, "bo", Participant { ..player, presence: :left })
   expect broken_by("bo", before: started, db => put_person(edit db, "bo", player)) is none
-}
-
-fn put_additions(edit db: State, user_id: Str, count: Int) {
-  db.additions.put(user_id, Additions { day: time.date(Moment.epoch()), count })
 }
 
 fn add_bos_hunt(edit db: State, counted_as: Int) {
