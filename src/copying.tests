@@ -12,7 +12,7 @@ import ./main { play }
 import ./news
 import ./roster
 import ./scenes {
-  Game, TestHunt, coin, hinted_leaf, host_a_hunt, hunts_of, leaf, new_hunt, spring_walk,
+  Game, TestHunt, coin, hinted_leaf, host_a_hunt, hunts_of, leaf, new_hunt, spring_walk, unbroken,
 }
 import ./teams { TeamDetails }
 import ./state
@@ -60,10 +60,10 @@ test "a copy is played by itself, from claim #1" {
     find = rematch.enter(ann, rematch.leaf, 20)
     expect find.number == 1
     rematch.rule(find, :accept)
-    expect ann.send(Server.board.show(hunt.id)).items[1].holder?.measurement == "20\u{a0}cm"
+    expect ann.send(Server.board.show(hunt.id)).items[1].holder?.measurement == unbroken("20 cm")
     expect hunt.totals() == ["Owls 10"]
 
-    expect old_board.items[1].holder?.measurement == "33.2\u{a0}cm"
+    expect old_board.items[1].holder?.measurement == unbroken("33.2 cm")
     expect ann.send(Server.board.show(old_id)) == old_board
     expect ann.send(Server.news.latest(old_id)) == old_news
   })

@@ -6,7 +6,7 @@ import ../share/figures { Thousandths }
 import ./items { ItemDetails }
 import ./main { play }
 import ./roster
-import ./scenes { leaf, new_game }
+import ./scenes { leaf, new_game, unbroken }
 
 with scenarios
 
@@ -131,7 +131,7 @@ test "the form compares a figure with the one to beat, and explains a mistake" w
     game.rule(game.enter(game.frog, game.leaf, 12), :accept)
     wait(3s)
     fill_in_claim(tab, "12.5")
-    expect tab.is_visible("That beats 12\u{a0}cm!")
+    expect tab.is_visible(unbroken("That beats 12 cm!"))
   })
 }
 
@@ -140,9 +140,9 @@ test "the form compares the figure that it will send, however that's typed" with
     game = new_game()
     game.rule(game.enter(game.frog, game.leaf, 12.5), :accept)
     (language, typed, says, sent) = each(
-      ("de", "12,5", "ties", "12.5\u{a0}cm"),
-      ("en", "−5", "doesn't beat", "−5\u{a0}cm"),
-      ("ar", "١٣", "That beats", "13\u{a0}cm"),
+      ("de", "12,5", "ties", "12.5 cm"),
+      ("en", "−5", "doesn't beat", "−5 cm"),
+      ("ar", "١٣", "That beats", "13 cm"),
     )
 
     game.fox.open_tab("/", browser: "phone").close()  // to sign that browser in
@@ -152,7 +152,7 @@ test "the form compares the figure that it will send, however that's typed" with
     fill_in_claim(tab, typed)
     expect tab.has_text(css(".prospect"), says)
     tab.click("Enter the claim")
-    expect game.fox.send(Server.finds.list(game.hunt.id))[0].measurement == sent
+    expect game.fox.send(Server.finds.list(game.hunt.id))[0].measurement == unbroken(sent)
   })
 }
 
@@ -169,9 +169,9 @@ test "a figure can be made negative without a minus key" with test_tabs {
     tab.type(field, "3.5")
     expect tab.has_text(css(".prospect"), "doesn't beat")
     tab.click(box)
-    expect tab.is_visible("That beats −2\u{a0}°C!")
+    expect tab.is_visible(unbroken("That beats −2 °C!"))
     tab.click("Enter the claim")
-    expect game.fox.send(Server.finds.list(game.hunt.id))[0].measurement == "−3.5\u{a0}°C"
+    expect game.fox.send(Server.finds.list(game.hunt.id))[0].measurement == unbroken("−3.5 °C")
 
     // It's the same figure if the box is ticked first, with or without a minus.
     wait(1s)
@@ -185,7 +185,7 @@ test "a figure can be made negative without a minus key" with test_tabs {
     tab.click(box)
     tab.type(field, "3.5")
     tab.click("Enter the claim")
-    expect game.fox.send(Server.finds.list(game.hunt.id))[0].measurement == "3.5\u{a0}°C"
+    expect game.fox.send(Server.finds.list(game.hunt.id))[0].measurement == unbroken("3.5 °C")
   })
 }
 
@@ -223,7 +223,7 @@ test "a find is entered once, whatever the network does" with test_tabs {
     tab.click("Enter the claim")
     wait(45s)
     expect game.fox.send(Server.finds.list(game.hunt.id)).map(it => copy it.measurement)
-      == ["31.125\u{a0}cm"]
+      == [unbroken("31.125 cm")]
     expect not tab.is_visible("Enter the claim")
   })
 }

@@ -11,7 +11,7 @@ import ./main { play }
 import ./news
 import ./parks { old_park, put_team }
 import ./roster
-import ./scenes { new_game }
+import ./scenes { new_game, unbroken }
 
 with scenarios
 
@@ -125,7 +125,7 @@ test "an old team's backward name stays, and doesn't turn the rest of its news a
   put_team(edit db, "foxes", name: "\u{202e}sexoF")
   hana = fake_user("hana")
   expect board.show(hana, db, "park").standings.any(row => row.team.name == "\u{202e}sexoF")
-  expect news.latest(hana, db, "park").last()?.text == "sexoF took Leaf with 34\u{a0}cm."
+  expect news.latest(hana, db, "park").last()?.text == unbroken("sexoF took Leaf with 34 cm.")
 }
 
 test "an old claim that was struck can be measured, and its old news stays as it was" {
@@ -136,12 +136,13 @@ test "an old claim that was struck can be measured, and its old news stays as it
   judging.measure(hana, edit db, Now(Moment.epoch()), "park", seen, 17, "")
   expect board.show(hana, db, "park").items[0].holder is some(held)
     and (held.team.id, held.measurement, held.entered_as, held.author)
-      == ("foxes", "17\u{a0}cm", some("34\u{a0}cm"), "ann")
+      == ("foxes", unbroken("17 cm"), some(unbroken("34 cm")), "ann")
   expect lines_of(old_leaf(db))
-    == ["accept by hana: ", "strike by jo: Two leaves taped", "17\u{a0}cm by hana: "]
-  expect news.latest(hana, db, "park").map(it => copy it.text) == [
-    "A claim from Foxes was measured at 17\u{a0}cm, so Leaf went to Foxes.",
-    "34\u{a0}cm from Foxes was struck, which left Leaf unclaimed.",
-    "Foxes took Leaf with 34\u{a0}cm.",
-  ]
+    == ["accept by hana: ", "strike by jo: Two leaves taped", unbroken("17 cm by hana: ")]
+  expect news.latest(hana, db, "park").map(it => copy it.text)
+    == [
+      "A claim from Foxes was measured at 17 cm, so Leaf went to Foxes.",
+      "34 cm from Foxes was struck, which left Leaf unclaimed.",
+      "Foxes took Leaf with 34 cm.",
+    ].map(unbroken)
 }

@@ -6,7 +6,7 @@ import ./board
 import ./finds
 import ./items { ItemDetails }
 import ./main { play }
-import ./scenes { Game, new_game }
+import ./scenes { Game, new_game, unbroken }
 import ./shown_finds { ShownFind, ShownRuling }
 
 with scenarios, test_tabs
@@ -27,7 +27,7 @@ test "a judge measures a claim on each screen, again and again, and can still ju
       tab.type("Measurement (cm)", figure)
       tab.type("Reason", "No stalk")
       tab.click("Measure it")
-      expect tab.is_visible("Claim #1 is accepted at {figure}\u{a0}cm.")
+      expect tab.is_visible(unbroken("Claim #1 is accepted at {figure} cm."))
         and tab.count(css("dialog")) == 0
       expect game.shown(find).ruling
         == ShownRuling { judge: "hana", reason: "No stalk", is_measurement: true }
@@ -48,7 +48,7 @@ test "a judge measures a claim on each screen, again and again, and can still ju
     tab.click("Cancel")
     tab.click("Accept #2")
     expect (game.shown(find).measurement, game.shown(other).state.status)
-      == ("35\u{a0}cm", :accepted)
+      == (unbroken("35 cm"), :accepted)
   })
 }
 
@@ -66,10 +66,10 @@ test "a form that was opened before another judge's measurement saves nothing" {
     tab.click("{verb} it")
     expect tab.has_text(
       css("dialog"),
-      "Someone got there first. This claim is now accepted, and was measured at 33.5\u{a0}cm.",
+      unbroken("Someone got there first. This claim is now accepted, and was measured at 33.5 cm."),
     )
     expect (game.shown(find).measurement, game.shown(find).state.status)
-      == ("33.5\u{a0}cm", :accepted)
+      == (unbroken("33.5 cm"), :accepted)
     expect game.history(find).rulings.size == 2
   })
 }
@@ -128,8 +128,7 @@ test "the form names the team that then holds the item, whatever happens while i
     tab.click("Measure it")
     after = holder(game, item_id) else panic("a measured claim is accepted")
     verb = if before?.team == after.team { "would still hold" } else { "would hold" }
-    figure = after.measurement.replace("\u{a0}", " ")  // as a tab gives it
-    expect said == "{after.team.name} {verb} the item, with {figure}."
+    expect unbroken(said) == "{after.team.name} {verb} the item, with {after.measurement}."
   })
 }
 

@@ -8,7 +8,7 @@ import ./board
 import ./finds
 import ./main { play }
 import ./roster
-import ./scenes { Game, leaf_on, new_game }
+import ./scenes { Game, leaf_on, new_game, unbroken }
 import ./shown_finds { FindState }
 
 with scenarios
@@ -76,7 +76,8 @@ test "a measurement is refused just as any ruling is, and then adds nothing to a
     hunt.stop()
     hunt.finish()
     expect jo.send(game.measuring(find, 33)) fails e and e.message == "The results are final."
-    expect game.shown(find).measurement == "33.2\u{a0}cm" and game.history(find).rulings.size == 2
+    expect game.shown(find).measurement == unbroken("33.2 cm")
+      and game.history(find).rulings.size == 2
   })
 }
 
@@ -140,12 +141,11 @@ test "a holder that's measured short loses the item, and every screen says so" w
     expect leaf_on(anns)
       == ["33 cm", "Frogs", "Lead at risk. 33.5 cm from Bees is waiting for a judge."]
     expect bos.has_text(css(".standings .own"), "10 at risk")
-    line = "A claim from Foxes was measured at 31\u{a0}cm, so Longest leaf went to Frogs."
-    expect anns.has_text(css(".toast[data-kind=warning]"), line)
-    expect bos.has_text(css(".toast[data-kind=success]"), line)
+    line = "A claim from Foxes was measured at 31 cm, so Longest leaf went to Frogs."
+    expect anns.has_text(css(".toast[data-kind=warning]"), unbroken(line))
+    expect bos.has_text(css(".toast[data-kind=success]"), unbroken(line))
     headlines = anns.texts(css(".headline"))
-    expect headlines[0] == line.replace("\u{a0}", " ")
-      and headlines[3] == "Foxes took Longest leaf with 34 cm."
+    expect headlines[0] == line and headlines[3] == "Foxes took Longest leaf with 34 cm."
 
     anns.click("Longest leaf")
     expect anns.texts(css(".result > div"))
@@ -154,18 +154,18 @@ test "a holder that's measured short loses the item, and every screen says so" w
     expect anns.attribute(css(".marker[data-tip^='32']"), "style") is some(style)
       and style.contains("40%")
     anns.click("Claims")
-    expect anns.has_text(css("tbody tr:last-child"), "31\u{a0}cm, entered as 34\u{a0}cm")
+    expect anns.has_text(css("tbody tr:last-child"), unbroken("31 cm, entered as 34 cm"))
     expect anns.is_visible("Measured by jo")
 
     desk = jo.open_tab("{board}/judge")
     expect desk.has_text(
       css("section li:first-child"),
-      "31\u{a0}cm, entered as 34\u{a0}cm, from Foxes",
+      unbroken("31 cm, entered as 34 cm, from Foxes"),
     )
     jo.send(game.measuring(find, 33.2))
     wait(3s)
     expect desk.is_visible(
-      "It would take the lead from Foxes (33.2\u{a0}cm, entered as 34\u{a0}cm)."
+      unbroken("It would take the lead from Foxes (33.2 cm, entered as 34 cm).")
     )
   })
 }

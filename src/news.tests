@@ -5,7 +5,7 @@ import ../share/figures { Figure }
 import ./board
 import ./items { ItemDetails }
 import ./main { play }
-import ./scenes { Game, new_game }
+import ./scenes { Game, new_game, unbroken }
 
 with scenarios
 
@@ -37,13 +37,14 @@ test "a measurement gets a line, and each line keeps the figure that it had" {
     game.measure(oak, 31)
     game.rule(oak, :strike)
     game.measure(oak, 28)
-    expect game.fox.send(Server.news.latest(game.hunt.id)).map(it => copy it.text) == [
-      "A claim from Foxes was measured at 28\u{a0}cm for Longest leaf.",
-      "31\u{a0}cm from Foxes was struck, so Longest leaf went to Frogs.",
-      "A claim from Foxes was measured at 31\u{a0}cm, so Foxes took Longest leaf from Frogs.",
-      "A claim from Foxes was measured at 29\u{a0}cm for Longest leaf.",
-      "A claim from Frogs was measured at 30\u{a0}cm, so Longest leaf went to Frogs.",
-    ]
+    expect game.fox.send(Server.news.latest(game.hunt.id)).map(it => copy it.text)
+      == [
+        "A claim from Foxes was measured at 28 cm for Longest leaf.",
+        "31 cm from Foxes was struck, so Longest leaf went to Frogs.",
+        "A claim from Foxes was measured at 31 cm, so Foxes took Longest leaf from Frogs.",
+        "A claim from Foxes was measured at 29 cm for Longest leaf.",
+        "A claim from Frogs was measured at 30 cm, so Longest leaf went to Frogs.",
+      ].map(unbroken)
   })
 }
 

@@ -192,3 +192,7 @@ pub fn leaf_on(tab: BrowserTab) -> List<Text> {
   parts = ".unclaimed, .caption + .figure, .entered-as, .team-name, .challenge"
   tab.texts(css(".item-tile:first-child :is({parts})"))
 }
+
+// Write each expected text with plain spaces, which is how `tab.texts` gives it. A reply,
+// `is_visible` and `has_text` keep the no-break space before a unit, so for those, pass it to this.
+pub fn unbroken(text: Str) -> Text { text.replace(" cm", "\u{a0}cm").replace(" °C", "\u{a0}°C") }
