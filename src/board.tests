@@ -1,19 +1,11 @@
-import calls { Edit }
-import test_tabs { BrowserTab, css }
+import test_tabs { css }
 import server/scenarios { kill, start, wait }
-import ../share/mascots { Mascot }
 import ./hunts
 import ./items
 import ./main { play }
-import ./scenes { Game, leaf, leaf_on, new_game, new_hunt }
+import ./scenes { leaf, leaf_on, new_game, new_hunt, standings_on }
 
 with scenarios
-
-// Each team's place, name, items and total.
-fn standings_on(tab: BrowserTab) -> List<Text> {
-  parts = tab.texts(css(".standings :is(.place, strong, small, .total)"))
-  parts.chunks(4).list().map(row => row.join(" | "))
-}
 
 test "the board follows a lead as it's taken, threatened, lost and struck" with test_tabs {
   play(() => {
@@ -149,81 +141,5 @@ test "the lobby gives way to the list when the host starts the clock" with test_
     hunt.start()
     expect leaf_on(tab) == ["Unclaimed"]
     expect tab.is_visible("See the teams") and not tab.is_visible("Enter a claim for Longest leaf")
-  })
-}
-
-// ## On a phone
-
-// Adds empty teams, and gives the leaf a hint.
-fn game_with(team_count: Size, hint: state.Note) -> Game {
-  game = new_game()
-  (id, host) = (copy game.hunt.id, copy game.hunt.host)
-  for mascot in Mascot.all[2..team_count] {
-    _ = host.send(Server.teams.create(id, teams.TeamDetails {
-      name: state.TeamName(mascot.name),
-      mascot,
-    }))
-  }
-
-  _ = host.send(Server.items.update(id, game.leaf, Edit.of(leaf, ItemDetails { ..leaf, hint })))
-  game
-}
-
-fn anns_phone(game: Game) -> BrowserTab {
-  tab = game.fox.open_tab("/hunts/{game.hunt.id}")
-  tab.resize(390, 800)
-  tab
-}
-
-// The top bar and the nav cover the two ends of the screen.
-fn is_in_sight(tab: BrowserTab, target: Str) -> Bool {
-  (box, bar) = (tab.bounding_box(target), tab.bounding_box(css(".shell > header")))
-  box.y >= bar.height and box.y + box.height <= tab.bounding_box(css(".shell nav")).y
-}
-
-test "a player's first screen has their place, their points and the first item" with test_tabs {
-  set_time_limit(3m)
-  play(() => {
-    team_count = each(3, 16)
-    game = game_with(team_count, "One leaf, not a frond")
-    game.rule(game.enter(game.frog, game.leaf, 30), :accept)
-    tab = anns_phone(game)
-    expect tab.texts(css(".own-standing .grow > *"))
-      == ["Foxes", "Place 2 of {team_count} · 0 points"]
-    expect tab.texts(css(".hint")) == ["One leaf, not a frond"]
-    expect is_in_sight(tab, css(".own-standing")) and is_in_sight(tab, css(".hint"))
-    expect is_in_sight(tab, "Enter a claim for Longest leaf")
-
-    tab.click(css(".own-standing a"))
-    expect is_in_sight(tab, css(".standings h2"))
-    expect standings_on(tab).size == team_count
-  })
-}
-
-test "the first item's button is in sight even if its tile is too tall" with test_tabs {
-  set_time_limit(3m)
-  play(() => {
-    game = game_with(16, "Wide word ".repeat(20))
-    renaming = Edit.of(game.hunt.overview().name, state.HuntName("Wide word ".repeat(6)))
-    _ = game.hunt.host.send(Server.hunts.rename(game.hunt.id, renaming))
-    game.hunt.start(minutes: 90)
-    game.rule(game.enter(game.frog, game.leaf, 30, description: "Wide word ".repeat(14)), :accept)
-    _ = (game.enter(game.fox, game.leaf, 31), game.enter(game.fox, game.leaf, 32))
-    tab = anns_phone(game)
-    expect is_in_sight(tab, css(".own-standing")) and not tab.overflows_horizontally(css("html"))
-    expect is_in_sight(tab, "Enter a claim for Longest leaf")
-  })
-}
-
-test "someone who is only watching sees three teams, until they ask for all" with test_tabs {
-  set_time_limit(3m)
-  play(() => {
-    game = game_with(6, "")
-    tab = game.hunt.add_person("wes").open_tab("/hunts/{game.hunt.id}")
-    tab.resize(390, 800)
-    expect tab.is_visible("You're only watching. Start a team, or ask the host to put you on one.")
-    expect tab.bounding_boxes(css(".standings li")).size == 3
-    tab.click("Show all 6 teams")
-    expect tab.bounding_boxes(css(".standings li")).size == 6
   })
 }

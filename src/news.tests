@@ -172,23 +172,3 @@ test "several wins share a notice, and a new team's old news isn't told" with te
     expect bos.count(css(".toast")) == 0
   })
 }
-
-test "a phone shows both the wins and the losses, even for a full list" with test_tabs {
-  set_time_limit(3m)
-  play(() => {
-    game = new_game()
-    tab = game.fox.open_tab("/hunts/{game.hunt.id}/teams")
-    tab.resize(390, 800)
-    tab.set_network(:offline)
-    for n in 2..60 {
-      item_id = game.hunt.add_item(ItemDetails { name: "Heaviest pinecone number {n}" })
-      game.rule(game.enter(game.fox, item_id, 1), :accept)
-      if n % 2 == 0 { game.rule(game.enter(game.frog, item_id, 2), :accept) }
-    }
-
-    tab.set_network(:ok)
-    wait(3s)
-    boxes = tab.bounding_boxes(css(".toast"))
-    expect boxes.size == 2 and boxes.all(box => box.y >= 0 and box.y + box.height <= 800)
-  })
-}

@@ -185,6 +185,12 @@ pub fn Game.history(self, find: FindState) -> History {
 
 // ## What's shown
 
+// Each team's place, name, items and total.
+pub fn standings_on(tab: BrowserTab) -> List<Text> {
+  parts = tab.texts(css(".standings :is(.place, strong, small, .total)"))
+  parts.chunks(4).list().map(row => row.join(" | "))
+}
+
 // Once the board has caught up, its first tile's figure, what that was entered as, its team and any
 // challenge.
 pub fn leaf_on(tab: BrowserTab) -> List<Text> {
