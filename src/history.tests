@@ -9,7 +9,7 @@ import ./finds
 import ./judging
 import ./main { play }
 import ./news
-import ./parks { old_park, put_team }
+import ./parks { old_park }
 import ./roster
 import ./scenes { new_game, unbroken }
 
@@ -118,14 +118,6 @@ test "an old claim's history keeps its one reason, through later rulings" {
   }
 
   expect lines_of(old_leaf(db)) == old_lines + ["reinstate by hana: ", "strike by hana: "]
-}
-
-test "an old team's backward name stays, and doesn't turn the rest of its news around" {
-  var db = old_park()
-  put_team(edit db, "foxes", name: "\u{202e}sexoF")
-  hana = fake_user("hana")
-  expect board.show(hana, db, "park").standings.any(row => row.team.name == "\u{202e}sexoF")
-  expect news.latest(hana, db, "park").last()?.text == unbroken("sexoF took Leaf with 34 cm.")
 }
 
 test "an old claim that was struck can be measured, and its old news stays as it was" {

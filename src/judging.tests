@@ -6,10 +6,9 @@ import ./account { joined }
 import ./finds
 import ./main { play }
 import ./parks { park_with_find }
-import ./scenes { Game, new_game }
+import ./scenes { new_game }
 import ./items { ItemDetails }
 import ./roster
-import ./shown_finds { ShownRuling }
 
 with scenarios
 
@@ -213,43 +212,6 @@ test "the slower of two judges is told what the other decided" with test_tabs {
     wait(5s)
     expect tab.has_text(css("body"), "Someone got there first. This claim is now rejected.")
     expect game.shown(find).state.status is :rejected
-  })
-}
-
-// Hana accepts this many more of the foxes' leaves.
-fn accept_leaves(game: Game, count: Size) -> List<FindState> {
-  List.filled_by(count, _ => {
-    find = game.enter(game.fox, game.leaf, 12)
-    game.rule(find, :accept)
-    wait(1s)
-    find
-  })
-}
-
-test "a reason form outlasts its row in the latest rulings" with test_tabs {
-  play(() => {
-    game = new_game()
-    first = accept_leaves(game, 10)[0]
-    tab = game.hunt.add_judge("jo").open_tab("/hunts/{game.hunt.id}/judge")
-    tab.click("Strike #1")
-    tab.type("Reason", "Two leaves taped")
-    _ = accept_leaves(game, 1)
-    wait(5s)
-    expect tab.is_visible("Strike claim #1?") and tab.value("Reason") == "Two leaves taped"
-
-    if each(false, true) {
-      game.rule(first, :strike)
-      wait(5s)
-      tab.click("Strike it")
-      expect tab.has_text(css("dialog"), "Someone got there first. This claim is now struck.")
-      expect game.shown(first).ruling == ShownRuling { judge: "hana", reason: "" }
-    } else {
-      tab.click("Strike it")
-      expect game.shown(first).ruling == ShownRuling { judge: "jo", reason: "Two leaves taped" }
-    }
-
-    listed = game.fox.send(Server.finds.list(game.hunt.id))
-    expect listed.filter(it => it.state.status is :struck).map(it => it.number) == [1]
   })
 }
 

@@ -1,15 +1,18 @@
+// Names that are blank, or disguised as another's.
 import calls { Edit }
 import test_tabs { css }
 import unicode
 import server/backend { fake_user }
 import server/scenarios
 import ../share/mascots { Mascot }
+import ./board
 import ./hunts
 import ./items { ItemDetails }
 import ./main { play }
-import ./parks { frogs_named, item_named, park_named }
+import ./news
+import ./parks { frogs_named, item_named, old_park, park_named, put_team }
 import ./roster
-import ./scenes { leaf, new_game, new_hunt }
+import ./scenes { leaf, new_game, new_hunt, unbroken }
 import ./state { ItemName, TeamName }
 import ./teams { TeamDetails }
 
@@ -41,6 +44,15 @@ test "a team can't hide behind a blank or backward name, and is told why" with t
     expect tab.has_text(css("dialog"), reason)
     expect hunt.host.send(Server.teams.create(hunt.id, TeamDetails { name, mascot: :bee })) fails e
       and e.message == reason
+  })
+}
+
+test "a team can't take a name that only looks like another's" {
+  play(() => {
+    hunt = new_hunt()
+    (_, bo) = (hunt.add_player("ann", "Red Foxes", :fox), hunt.add_person("bo"))
+    twin = TeamDetails { name: each("Red  Foxes", "Red Foxes\u{200b}"), mascot: :frog }
+    expect bo.send(Server.teams.create(hunt.id, twin)) fails e and e.message == taken
   })
 }
 
@@ -189,6 +201,8 @@ test "a character that only some fonts give room to counts as a gap and as none"
   expect is_allowed("Big{blank}RedOak", "Big Red Oak") and is_allowed("Red Oak", "RedOak")
 }
 
+// ## Names that an earlier release saved
+
 test "a name that an earlier release saved stays through other edits, and can be changed" {
   old_name = each("\u{202e}sexoF", "Foxes\u{2800}", "\u{3164}")
   var db = park_named("Foxes", old_name)
@@ -206,4 +220,12 @@ test "a name that an earlier release saved stays through other edits, and can be
     "frogs",
     Edit.of(renamed, as_bees),
   ) fails calls.CallError(e) and e.field == "name"
+}
+
+test "an old team's backward name stays, and doesn't turn the rest of its news around" {
+  var db = old_park()
+  put_team(edit db, "foxes", name: "\u{202e}sexoF")
+  hana = fake_user("hana")
+  expect board.show(hana, db, "park").standings.any(row => row.team.name == "\u{202e}sexoF")
+  expect news.latest(hana, db, "park").last()?.text == unbroken("sexoF took Leaf with 34 cm.")
 }

@@ -1,4 +1,5 @@
 // The questions that come before a withdrawal, a judge's move, a removal and removing a time limit.
+// open_dialogs.tests has what happens if their rows go.
 import test_tabs { css }
 import server/scenarios { wait }
 import ./main { play }

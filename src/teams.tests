@@ -177,13 +177,3 @@ test "a team can't change to another's name or mascot" {
       and e.message == "Another team has that {clash}."
   })
 }
-
-test "a team can't take a name that only looks like another's" {
-  play(() => {
-    hunt = new_hunt()
-    (_, bo) = (hunt.add_player("ann", "Red Foxes", :fox), hunt.add_person("bo"))
-    twin = TeamDetails { name: each("Red  Foxes", "Red Foxes\u{200b}"), mascot: :frog }
-    expect bo.send(Server.teams.create(hunt.id, twin)) fails e
-      and e.message == "Another team has that name."
-  })
-}

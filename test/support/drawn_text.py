@@ -66,18 +66,6 @@ def check_another_tabs_edit(tab, log):
     assert "Thischangedto“Wood”whileyouwereediting." in drawn, drawn
 
 
-def check_figures_on_a_tablet(tab, log):
-    hunt = Hunt(log)
-    hunt.set_clock("open")
-    hunt.call(hunt.host, "judging/measure", seen=hunt.enter(hunt.fox, hunt.leaf, 34), figure=33.2, reason="")
-    hunt.enter(hunt.frog, hunt.leaf, 35)
-    tab.resize(820)
-    tab.visit(hunt.host, hunt.path + "/claims")
-    lines = [line for line, _ in tab.lines(".claims")]
-    assert any(line.endswith("34cm") for line in lines), lines
-    tab.resize(1280)
-
-
 # ## Every screen
 
 HEBREW, ARABIC, CYRILLIC = "אבגדהוזחטיכלמנס", "بتثجحخدذرزسشصضط", "бгджзилпфцчшщэю"
@@ -208,7 +196,7 @@ def check_figures_at_every_width(tab, log):
         ("centimeters", 34, 33.2, 35),
         ("fl oz", -12.5, -12.75, -11.125),
     ]:
-        item = hunt.add_item(name=f"Most {unit}", unit=unit)
+        item = hunt.leaf if unit == "cm" else hunt.add_item(name=f"Most {unit}", unit=unit)
         find = hunt.enter(hunt.fox, item, entered)
         hunt.call(hunt.host, "judging/measure", seen=find, figure=measured, reason="")
         hunt.enter(hunt.frog, item, waiting)
@@ -222,12 +210,13 @@ def check_figures_at_every_width(tab, log):
             tab.resize(width)
             lines = [line for line, _ in tab.lines("main")]
             broken += [(path, width, it) for it in figures if "".join(lines).count(it) != "\n".join(lines).count(it)]
+            if path == "/claims":  # The table has every figure, and nothing follows one on its line.
+                broken += [(path, width, it) for it in figures if not any(line.endswith(it) for line in lines)]
     assert not broken, f"{len(broken)} figures are broken: {broken}"
 
 
 with server.running(sys.argv[1]) as log, chromium.open_tab() as tab:
     check_hebrew_and_arabic_items(tab, log)
     check_another_tabs_edit(tab, log)
-    check_figures_on_a_tablet(tab, log)
     check_every_screen(tab, log)
     check_figures_at_every_width(tab, log)
