@@ -108,6 +108,12 @@ const only_for_hosts_and_judges = """
   except /_calls/items/list /_calls/items/claimed /_calls/roster/list /_calls/roster/leave
   """
 
+// A call that only works once is only tried as those whose own calls are over by then. These come
+// before the player's finds, so they're added to what follows `except`, and a rival who enters none
+// tries them instead.
+const sent_before_the_finds =
+  "/_calls/items/remove /_calls/stages/open /_calls/stages/close /_calls/stages/finish"
+
 // This is called for each of two groups, on one server. If the test can't make an export work, it
 // prints a line to add here, and a release waits for that.
 fn set_up_users(name: Str) -> Customer {
@@ -123,6 +129,7 @@ fn set_up_users(name: Str) -> Customer {
   removed = hunt.add_judge("removed-{name}")
   removal = hunt.host.new_call(Server.roster.remove(hunt.id, hunt.id_of(removed)))
   player = with_new_password(hunt.add_player("player-{name}", "{name}'s team", :fox))
+  rival = hunt.add_player("rival-{name}", "{name}'s rivals", :owl)
   play_a_round(hunt, player, name)
   Customer {
     people: [copy hunt.host, copy player],
@@ -131,7 +138,8 @@ fn set_up_users(name: Str) -> Customer {
     refused: [
       (signed_out, "/_calls/account/my_name"),
       (clerk, only_for_admins),
-      (player, only_for_hosts_and_judges),
+      (rival, only_for_hosts_and_judges),
+      (player, "{only_for_hosts_and_judges} {sent_before_the_finds}"),
     ],
     leavers: [
       (leaver, admin.new_call(Server.people.set_disabled(leaver_id, true))),
