@@ -1,7 +1,5 @@
 import test_tabs { css }
 import server/scenarios { kill, start, wait }
-import ./hunts
-import ./items
 import ./main { play }
 import ./scenes { leaf, leaf_on, new_game, new_hunt, standings_on }
 

@@ -1,10 +1,12 @@
-// What the rules about finds in `State.rules` mean. Like those in rules.stet, they share no code
-// with access.stet.
+// What the rules about finds, judging and histories in `State.rules` mean. Like those in
+// rules.stet, they share no code with access.stet.
 import server/private_rows { Private }
 import server/saved_state { Tx }
 import ./rules
 import ./saved
 import ./state { Find, Outcome, OutcomeDetails, Participant, State }
+
+// ## Finds
 
 pub fn entered_fairly(before: State, after: State, tx: Tx) -> Bool {
   after.finds.all_changes(before.finds, ((hunt_id, item_id, number), was, now) => {
@@ -54,6 +56,8 @@ pub fn withdrawals_are_signed(before: State, after: State, tx: Tx) -> Bool {
   })
 }
 
+// ## Judging
+
 // Any change to a find is a ruling, apart from its withdrawal.
 pub fn judged_fairly(before: State, after: State, tx: Tx) -> Bool {
   after.finds.all_changes(before.finds, ((hunt_id, _, _), was, now) => {
@@ -61,6 +65,26 @@ pub fn judged_fairly(before: State, after: State, tx: Tx) -> Bool {
     if find.status is :withdrawn { return find.ruling == earlier.ruling }
     judge = caller(before, tx, hunt_id) else return false
     judge.is_judge and judge.team_id != find.team_id and find.ruling?.judge_id == tx.user_id
+  })
+}
+
+// A ruling is recorded as a dealing, which `State.rules` never lets another replace.
+pub fn rulings_are_recorded(before: State, after: State, tx: Tx) -> Bool {
+  after.finds.all_changes(before.finds, (_, was, now) => {
+    (some(_), some(find)) = (opened(was), opened(now)) else return true
+    find.status is :withdrawn or after.dealings.get((find.team_id, tx.user_id)) == :ruled_on
+  })
+}
+
+// Leaving a team once the hunt has started is a dealing too, and whoever has ruled on a team can't
+// join it.
+pub fn moves_keep_sides(before: State, after: State) -> Bool {
+  after.participants.all_changes(before.participants, ((hunt_id, user_id), was, now) => {
+    (from, to) = (was?.team_id, now?.team_id)
+    if from == to { return true }
+    if to is some(team_id) and after.dealings.get((team_id, user_id)) == :ruled_on { return false }
+    left = from else return true
+    not rules.has_started(before, hunt_id) or after.dealings.get((left, user_id)) == :played_for
   })
 }
 
@@ -97,6 +121,8 @@ fn is_newly_measured(find: Find) -> Bool {
   find.status is not :withdrawn and find.ruling?.is_measurement == true
 }
 
+// ## Histories
+
 // Each ruling gets the hunt's next Outcome.
 pub fn rulings_are_in_history(before: State, after: State, tx: Tx) -> Bool {
   after.finds.all_changes(before.finds, ((hunt_id, _, _), was, now) => {
@@ -129,49 +155,7 @@ fn tells_latest_ruling(key: (Text, Int), outcome: Outcome, find: Find) -> Bool {
     }
 }
 
-// A ruling is recorded as a dealing, which `State.rules` never lets another replace.
-pub fn rulings_are_recorded(before: State, after: State, tx: Tx) -> Bool {
-  after.finds.all_changes(before.finds, (_, was, now) => {
-    (some(_), some(find)) = (opened(was), opened(now)) else return true
-    find.status is :withdrawn or after.dealings.get((find.team_id, tx.user_id)) == :ruled_on
-  })
-}
-
-// Leaving a team once the hunt has started is a dealing too, and whoever has ruled on a team can't
-// join it.
-pub fn moves_keep_sides(before: State, after: State) -> Bool {
-  after.participants.all_changes(before.participants, ((hunt_id, user_id), was, now) => {
-    (from, to) = (was?.team_id, now?.team_id)
-    if from == to { return true }
-    if to is some(team_id) and after.dealings.get((team_id, user_id)) == :ruled_on { return false }
-    left = from else return true
-    not rules.has_started(before, hunt_id) or after.dealings.get((left, user_id)) == :played_for
-  })
-}
-
-pub fn claimed_items_are_kept(before: State, after: State) -> Bool {
-  after.items.all_changes(before.items, (key, was, now) => {
-    earlier = opened(was)?.details else return true
-    if before.finds.count_under(key) == 0 { return true }
-    opened(now)?.details is some(item)
-      and (item.unit, item.direction, item.points)
-        == (earlier.unit, earlier.direction, earlier.points)
-  })
-}
-
-// The board only counts the items that `item_orders` names.
-pub fn claimed_items_stay_listed(before: State, after: State) -> Bool {
-  after.item_orders.all_changes(before.item_orders, (hunt_id, was, now) => {
-    (was else []).all(id => (now else []).has(id) or after.finds.count_under((hunt_id, id)) == 0)
-  })
-}
-
-pub fn nothing_waits_when_final(before: State, after: State) -> Bool {
-  after.hunts.all_changes(before.hunts, (id, was, now) => {
-    is_declared = now?.timing.stage == :finished and was?.timing.stage != :finished
-    not is_declared or after.finds.count_by(it => it.waiting_in_hunt, id) == 0
-  })
-}
+// ## Facts about the rows
 
 // The rules and the mutations both count finds by their indexes, so only this would notice one that
 // left a find out.

@@ -1,10 +1,11 @@
 // As in rules.tests, each of these breaks a rule on purpose.
 import ../share/terms { Status }
 import ./parks {
-  accept_as, add_coin, anns_leaf, broken_by, measure_as, park_at, park_with_find, put_find,
-  put_leaf, put_person, put_team, remove_item, rule_as, set_stage, set_status, why, withdraw_as,
+  accept_as, anns_leaf, broken_by, measure_as, park_at, park_with_find, put_find, put_person,
+  rule_as, set_status, why, withdraw_as,
 }
-import ./state { ItemDetails, Team, TeamDetails }
+
+// ## Finds
 
 test "a find is entered in one's own name, for one's own team, while the hunt is on" {
   rule = "a find is entered in one's own name, for one's own team, while the hunt is on"
@@ -80,6 +81,8 @@ test "a withdrawal names the person who made it, and that never changes" {
   expect not withdrawals_are_signed(renamed, park, saved_state.fake_tx("fay", Moment.epoch()))
 }
 
+// ## Judging
+
 test "only a judge rules on a find, and never on their own team's" {
   rule = "only a judge rules on a find, and never on their own team's"
   var park = park_with_find()
@@ -91,6 +94,25 @@ test "only a judge rules on a find, and never on their own team's" {
   other = each("fay", "ann", "bo", "rex", "stranger")
   expect broken_by(other, before: park, db => accept_as(edit db, other)) == rule
   expect broken_by(other, before: park, db => measure_as(edit db, other)) == rule
+}
+
+test "nobody both plays for a team and rules on its finds" {
+  rule = "nobody both plays for a team and rules on its finds"
+  (judge, fox) = (Participant { is_judge: true }, Participant { is_judge: true, team_id: "foxes" })
+  var park = park_with_find()
+  expect broken_by("hana", before: park, db => put_person(edit db, "jo", fox)) is none
+  expect broken_by("hana", before: park, db => put_person(edit db, "fay", judge)) == rule
+  expect rule == broken_by("jo", before: park, db => {
+    accept_as(edit db, "jo")
+    db.dealings.remove(("foxes", "jo"))
+  })
+
+  put_person(edit park, "fay", judge)
+  park.record_dealing("foxes", "fay", :played_for)
+  expect broken_by("fay", before: park, db => accept_as(edit db, "fay")) == rule
+
+  accept_as(edit park, "jo")
+  expect broken_by("hana", before: park, db => put_person(edit db, "jo", fox)) == rule
 }
 
 test "a ruling accepts, rejects, strikes, reinstates or measures a find, and nothing else" {
@@ -134,6 +156,18 @@ test "the figure that counts only changes when a judge measures the find" {
   expect broken_by("jo", before: park, db => rule_as(edit db, "jo", :struck)) == rule
 }
 
+// ## Histories
+
+test "no ruling in a history or the news is ever altered or removed" {
+  rule = "no ruling in a history or the news is ever altered or removed"
+  var park = park_with_find()
+  rule_as(edit park, "jo", :rejected)
+  expect broken_by("hana", before: park, db => db.outcomes.remove(("park", 1))) == rule
+  expect rule == broken_by("jo", before: park, db => {
+    _ = db.outcomes.update(("park", 1), line => { line.details = none })
+  })
+}
+
 test "a find's history has each of its rulings, and no others" {
   fault = each(0..12)
   broken = broken_by("jo", before: park_with_find(), db => {
@@ -158,90 +192,4 @@ test "a find's history has each of its rulings, and no others" {
   })
 
   expect broken == "a find's history has each of its rulings, and no others"
-}
-
-test "nobody both plays for a team and rules on its finds" {
-  rule = "nobody both plays for a team and rules on its finds"
-  (judge, fox) = (Participant { is_judge: true }, Participant { is_judge: true, team_id: "foxes" })
-  var park = park_with_find()
-  expect broken_by("hana", before: park, db => put_person(edit db, "jo", fox)) is none
-  expect broken_by("hana", before: park, db => put_person(edit db, "fay", judge)) == rule
-  expect rule == broken_by("jo", before: park, db => {
-    accept_as(edit db, "jo")
-    db.dealings.remove(("foxes", "jo"))
-  })
-
-  put_person(edit park, "fay", judge)
-  park.record_dealing("foxes", "fay", :played_for)
-  expect broken_by("fay", before: park, db => accept_as(edit db, "fay")) == rule
-
-  accept_as(edit park, "jo")
-  expect broken_by("hana", before: park, db => put_person(edit db, "jo", fox)) == rule
-}
-
-test "no find is ruled on while the results are final" {
-  var park = park_with_find(status: :rejected)
-  set_stage(edit park, :finished)
-  expect broken_by("jo", before: park, db => accept_as(edit db, "jo"))
-    == "final results don't change"
-}
-
-test "an item that has finds keeps its unit, direction and points" {
-  (rule, park) = ("an item that has finds keeps its unit, direction and points", park_with_find())
-  expect broken_by("hana", before: park, db => put_leaf(edit db, details: ItemDetails {
-    name: "Frond",
-  })) is none
-
-  expect broken_by("hana", before: park, db => db.items.remove(("park", "leaf"))) == rule
-
-  changed = each(
-    ItemDetails { name: "Leaf", unit: "m" },
-    ItemDetails { name: "Leaf", direction: :low },
-    ItemDetails { name: "Leaf", points: 99 },
-  )
-  expect broken_by("hana", before: park, db => put_leaf(edit db, details: changed)) == rule
-}
-
-test "an item that has finds stays on the list" {
-  rule = "an item that has finds stays on the list"
-  var park = park_with_find()
-  add_coin(edit park)
-  expect broken_by("hana", before: park, db => db.item_orders.put("park", ["coin", "leaf"])) is none
-  expect broken_by("hana", before: park, db => remove_item(edit db, "coin")) is none
-  expect broken_by("hana", before: park, db => db.item_orders.put("park", ["coin"])) == rule
-  expect broken_by("hana", before: park, db => db.item_orders.remove("park")) == rule
-}
-
-test "results aren't declared while a find is waiting" {
-  rule = "results aren't declared while a find is waiting"
-  expect broken_by(
-    "hana",
-    before: park_with_find(status: :rejected),
-    db => set_stage(edit db, :finished),
-  ) is none
-  expect broken_by("hana", before: park_with_find(), db => set_stage(edit db, :finished)) == rule
-}
-
-test "the news is never rewritten" {
-  rule = "the news is never rewritten"
-  var park = park_with_find()
-  rule_as(edit park, "jo", :rejected)
-  expect broken_by("hana", before: park, db => db.outcomes.remove(("park", 1))) == rule
-  expect rule == broken_by("jo", before: park, db => {
-    _ = db.outcomes.update(("park", 1), line => { line.details = none })
-  })
-}
-
-test "only its players and the host change a team, and one with finds stays" {
-  rule = "only its players and the host change a team, and one with finds stays"
-  foxes = Team { details: TeamDetails { name: "Foxes", mascot: :fox } }
-  expect broken_by(each("ann", "hana"), db => db.teams.put(("park", "foxes"), foxes)) is none
-  expect broken_by("jo", db => db.teams.put(("park", "foxes"), foxes)) == rule
-
-  var park = park_with_find()
-  park.teams.put(("park", "foxes"), foxes)
-  expect broken_by("hana", before: park, db => db.teams.remove(("park", "foxes"))) == rule
-
-  put_person(edit park, "ann", Participant { presence: :left, team_id: "foxes" })
-  expect broken_by("ann", before: park, db => put_team(edit db, "foxes")) == rule
 }

@@ -1,23 +1,43 @@
-// What each rule in `State.rules` means. Each function compares the saved data before and after a
-// change, and returns whether its rule was kept.
+// What the rules in `State.rules` mean, apart from those in find_rules.stet. Each function compares
+// the saved data before and after a change, and returns whether its rule was kept.
 //
 // These share no code with access.stet, so that one slip can't get past both.
 import time
 import server/saved_state { Tx }
+import ./find_rules { opened }
 import ./roles { Role }
 import ./state { State }
 
-pub fn names_are_own(before: State, after: State, tx: Tx) -> Bool {
-  tx.role >= Role.staff.rank()
-    or after.names.all_changes(before.names, (user_id, _, _) => user_id == tx.user_id)
-}
-
-// ## Running a hunt
+// ## Hunts
 
 pub fn host_changes_hunt(before: State, after: State, tx: Tx) -> Bool {
   after.hunts.all_old_rows(before.hunts, hunt => hunt.host_id == tx.user_id)
     and after.hunts.all_new_values(before.hunts, hunt => hunt.host_id, id => id == tx.user_id)
 }
+
+pub fn start_is_kept(before: State, after: State) -> Bool {
+  after.hunts.all_changes(
+    before.hunts,
+    (id, _, _) => not has_started(before, id) or has_started(after, id),
+  )
+}
+
+pub fn nothing_waits_when_final(before: State, after: State) -> Bool {
+  after.hunts.all_changes(before.hunts, (id, was, now) => {
+    is_declared = now?.timing.stage == :finished and was?.timing.stage != :finished
+    not is_declared or after.finds.count_by(it => it.waiting_in_hunt, id) == 0
+  })
+}
+
+// These are all the tables that a score or a place is worked out from.
+pub fn results_are_kept(before: State, after: State) -> Bool {
+  after.items.all_changes(before.items, ((hunt_id, _), _, _) => not is_final(before, hunt_id))
+    and after.item_orders.all_changes(before.item_orders, (id, _, _) => not is_final(before, id))
+    and after.teams.all_changes(before.teams, ((hunt_id, _), _, _) => not is_final(before, hunt_id))
+    and after.finds.all_changes(before.finds, (key, _, _) => not is_final(before, key.0))
+}
+
+// ## Lists
 
 pub fn host_changes_list(before: State, after: State, tx: Tx) -> Bool {
   after.items.all_changes(before.items, (key, _, _) => owns_list(before, after, tx, key.0))
@@ -30,6 +50,23 @@ pub fn host_changes_list(before: State, after: State, tx: Tx) -> Bool {
 // A hunt may get its list in the change that creates it.
 fn owns_list(before: State, after: State, tx: Tx, hunt_id: Str) -> Bool {
   if before.hunts.has(hunt_id) { is_host(before, tx, hunt_id) } else { is_host(after, tx, hunt_id) }
+}
+
+pub fn claimed_items_are_kept(before: State, after: State) -> Bool {
+  after.items.all_changes(before.items, (key, was, now) => {
+    earlier = opened(was)?.details else return true
+    if before.finds.count_under(key) == 0 { return true }
+    opened(now)?.details is some(item)
+      and (item.unit, item.direction, item.points)
+        == (earlier.unit, earlier.direction, earlier.points)
+  })
+}
+
+// The board only counts the items that `item_orders` names.
+pub fn claimed_items_stay_listed(before: State, after: State) -> Bool {
+  after.item_orders.all_changes(before.item_orders, (hunt_id, was, now) => {
+    (was else []).all(id => (now else []).has(id) or after.finds.count_under((hunt_id, id)) == 0)
+  })
 }
 
 // A list is all that one hunt gets from another, so this keeps a copy and its source apart.
@@ -51,6 +88,8 @@ fn keeps_to_hunt(before: State, after: State, hunt_id: Str) -> Bool {
     and after.finds.all_changes(before.finds, (key, _, _) => key.0 == hunt_id)
     and after.outcomes.all_changes(before.outcomes, (key, _, _) => key.0 == hunt_id)
 }
+
+// ## People and teams
 
 pub fn host_manages_people(before: State, after: State, tx: Tx) -> Bool {
   after.participants.all_changes(before.participants, ((hunt_id, user_id), was, now) => {
@@ -88,22 +127,12 @@ pub fn teams_are_kept(before: State, after: State, tx: Tx) -> Bool {
   })
 }
 
-pub fn start_is_kept(before: State, after: State) -> Bool {
-  after.hunts.all_changes(
-    before.hunts,
-    (id, _, _) => not has_started(before, id) or has_started(after, id),
-  )
-}
+// ## Accounts
 
-// These are all the tables that a score or a place is worked out from.
-pub fn results_are_kept(before: State, after: State) -> Bool {
-  after.items.all_changes(before.items, ((hunt_id, _), _, _) => not is_final(before, hunt_id))
-    and after.item_orders.all_changes(before.item_orders, (id, _, _) => not is_final(before, id))
-    and after.teams.all_changes(before.teams, ((hunt_id, _), _, _) => not is_final(before, hunt_id))
-    and after.finds.all_changes(before.finds, (key, _, _) => not is_final(before, key.0))
+pub fn names_are_own(before: State, after: State, tx: Tx) -> Bool {
+  tx.role >= Role.staff.rank()
+    or after.names.all_changes(before.names, (user_id, _, _) => user_id == tx.user_id)
 }
-
-// ## Sharing the server
 
 pub fn additions_are_limited(before: State, after: State, tx: Tx) -> Bool {
   State {

@@ -2,16 +2,12 @@
 // a rule were weakened or removed.
 import server/private_rows { Private }
 import ./parks {
-  add_coin, broken_by, hosted_by, park, park_at, put_additions, put_leaf, put_person, put_team,
-  set_stage,
+  accept_as, add_coin, broken_by, hosted_by, park, park_at, park_with_find, put_additions, put_leaf,
+  put_person, put_team, remove_item, set_stage,
 }
-import ./state { Hunt, Item, ItemDetails, Participant }
+import ./state { Hunt, Item, ItemDetails, Participant, Team, TeamDetails }
 
-test "only staff can set someone else's name" {
-  expect broken_by("ann", db => db.names.put("ann", "Ann")) is none
-  expect broken_by("bo", db => db.names.put("ann", "Ann"))
-    == "only staff can set someone else's name"
-}
+// ## Hunts
 
 test "only its host changes a hunt" {
   rule = "only its host changes a hunt"
@@ -26,6 +22,52 @@ test "only its host changes a hunt" {
   expect broken_by("ann", db => db.hunts.put("park", hosted_by("ann"))) == rule
   expect broken_by("ann", db => db.hunts.put("beach", hosted_by("bo"))) == rule
 }
+
+test "a hunt that has started stays started" {
+  (rule, started) = ("a hunt that has started stays started", park_at(:hunting))
+  expect broken_by("hana", before: started, db => set_stage(edit db, :judging)) is none
+  expect broken_by("hana", before: started, db => set_stage(edit db, :planning)) == rule
+  expect broken_by("hana", before: started, db => db.hunts.remove("park")) == rule
+}
+
+test "results aren't declared while a find is waiting" {
+  rule = "results aren't declared while a find is waiting"
+  expect broken_by(
+    "hana",
+    before: park_with_find(status: :rejected),
+    db => set_stage(edit db, :finished),
+  ) is none
+  expect broken_by("hana", before: park_with_find(), db => set_stage(edit db, :finished)) == rule
+}
+
+test "final results don't change" {
+  (rule, over) = ("final results don't change", park_at(:finished))
+  expect broken_by("hana", before: over, db => put_leaf(edit db, details: ItemDetails {
+    name: "Frond",
+  })) == rule
+
+  expect broken_by("hana", before: over, db => put_team(edit db, "bees")) == rule
+  expect broken_by("hana", before: over, db => db.teams.remove(("park", "owls"))) == rule
+}
+
+test "the list is only reordered until the results are final" {
+  var hunt = park_at(:judging)
+  add_coin(edit hunt)
+  reordered: List<Text> = ["coin", "leaf"]
+  expect broken_by("hana", before: hunt, db => db.item_orders.put("park", reordered)) is none
+  set_stage(edit hunt, :finished)
+  expect broken_by("hana", before: hunt, db => db.item_orders.put("park", reordered))
+    == "final results don't change"
+}
+
+test "no find is ruled on while the results are final" {
+  var park = park_with_find(status: :rejected)
+  set_stage(edit park, :finished)
+  expect broken_by("jo", before: park, db => accept_as(edit db, "jo"))
+    == "final results don't change"
+}
+
+// ## Lists
 
 test "only the host changes the list" {
   rule = "only the host changes the list"
@@ -56,6 +98,32 @@ test "a hunt may come with a list, but only from its host" {
   expect broken_by("hana", before: with_beach, db => list_a_shell(edit db)) == rule
 }
 
+test "an item that has finds keeps its unit, direction and points" {
+  (rule, park) = ("an item that has finds keeps its unit, direction and points", park_with_find())
+  expect broken_by("hana", before: park, db => put_leaf(edit db, details: ItemDetails {
+    name: "Frond",
+  })) is none
+
+  expect broken_by("hana", before: park, db => db.items.remove(("park", "leaf"))) == rule
+
+  changed = each(
+    ItemDetails { name: "Leaf", unit: "m" },
+    ItemDetails { name: "Leaf", direction: :low },
+    ItemDetails { name: "Leaf", points: 99 },
+  )
+  expect broken_by("hana", before: park, db => put_leaf(edit db, details: changed)) == rule
+}
+
+test "an item that has finds stays on the list" {
+  rule = "an item that has finds stays on the list"
+  var park = park_with_find()
+  add_coin(edit park)
+  expect broken_by("hana", before: park, db => db.item_orders.put("park", ["coin", "leaf"])) is none
+  expect broken_by("hana", before: park, db => remove_item(edit db, "coin")) is none
+  expect broken_by("hana", before: park, db => db.item_orders.put("park", ["coin"])) == rule
+  expect broken_by("hana", before: park, db => db.item_orders.remove("park")) == rule
+}
+
 fn copy_to_beach(edit db: State) {
   db.hunts.put("beach", Hunt { ..hosted_by("hana"), code: "beach" })
   list_a_shell(edit db)
@@ -82,6 +150,8 @@ test "a change to one hunt or its list touches no other hunt" {
   }) == rule
 }
 
+// ## People and teams
+
 test "only the host appoints judges and manages people" {
   (rule, judge) =
     ("only the host appoints judges and manages people", Participant { is_judge: true })
@@ -97,6 +167,13 @@ test "only the host appoints judges and manages people" {
     == rule
 }
 
+test "only the host changes someone's team once the hunt has started" {
+  frog = Participant { team_id: "frogs" }
+  expect broken_by("ann", db => put_person(edit db, "ann", frog)) is none
+  expect broken_by("ann", before: park_at(:hunting), db => put_person(edit db, "ann", frog))
+    == "only the host appoints judges and manages people"
+}
+
 test "nobody is put in a hunt by someone else" {
   var without_bo = park()
   put_person(edit without_bo, "bo", Participant { presence: :left })
@@ -104,40 +181,6 @@ test "nobody is put in a hunt by someone else" {
   expect broken_by(id, before: without_bo, db => put_person(edit db, id, Participant {})) is none
   expect broken_by("hana", before: without_bo, db => put_person(edit db, id, Participant {}))
     == "nobody is put in a hunt by someone else"
-}
-
-test "a hunt that has started stays started" {
-  (rule, started) = ("a hunt that has started stays started", park_at(:hunting))
-  expect broken_by("hana", before: started, db => set_stage(edit db, :judging)) is none
-  expect broken_by("hana", before: started, db => set_stage(edit db, :planning)) == rule
-  expect broken_by("hana", before: started, db => db.hunts.remove("park")) == rule
-}
-
-test "final results don't change" {
-  (rule, over) = ("final results don't change", park_at(:finished))
-  expect broken_by("hana", before: over, db => put_leaf(edit db, details: ItemDetails {
-    name: "Frond",
-  })) == rule
-
-  expect broken_by("hana", before: over, db => put_team(edit db, "bees")) == rule
-  expect broken_by("hana", before: over, db => db.teams.remove(("park", "owls"))) == rule
-}
-
-test "the list is only reordered until the results are final" {
-  var hunt = park_at(:judging)
-  add_coin(edit hunt)
-  reordered: List<Text> = ["coin", "leaf"]
-  expect broken_by("hana", before: hunt, db => db.item_orders.put("park", reordered)) is none
-  set_stage(edit hunt, :finished)
-  expect broken_by("hana", before: hunt, db => db.item_orders.put("park", reordered))
-    == "final results don't change"
-}
-
-test "only the host changes someone's team once the hunt has started" {
-  frog = Participant { team_id: "frogs" }
-  expect broken_by("ann", db => put_person(edit db, "ann", frog)) is none
-  expect broken_by("ann", before: park_at(:hunting), db => put_person(edit db, "ann", frog))
-    == "only the host appoints judges and manages people"
 }
 
 test "after the start, only the host puts anyone on an existing team" {
@@ -157,6 +200,28 @@ test "after the start, only the host puts anyone on an existing team" {
 
   put_person(edit started, "bo", Participant { ..player, presence: :left })
   expect broken_by("bo", before: started, db => put_person(edit db, "bo", player)) is none
+}
+
+test "only its players and the host change a team, and one with finds stays" {
+  rule = "only its players and the host change a team, and one with finds stays"
+  foxes = Team { details: TeamDetails { name: "Foxes", mascot: :fox } }
+  expect broken_by(each("ann", "hana"), db => db.teams.put(("park", "foxes"), foxes)) is none
+  expect broken_by("jo", db => db.teams.put(("park", "foxes"), foxes)) == rule
+
+  var park = park_with_find()
+  park.teams.put(("park", "foxes"), foxes)
+  expect broken_by("hana", before: park, db => db.teams.remove(("park", "foxes"))) == rule
+
+  put_person(edit park, "ann", Participant { presence: :left, team_id: "foxes" })
+  expect broken_by("ann", before: park, db => put_team(edit db, "foxes")) == rule
+}
+
+// ## Accounts
+
+test "only staff can set someone else's name" {
+  expect broken_by("ann", db => db.names.put("ann", "Ann")) is none
+  expect broken_by("bo", db => db.names.put("ann", "Ann"))
+    == "only staff can set someone else's name"
 }
 
 fn add_bos_hunt(edit db: State, counted_as: Int) {
