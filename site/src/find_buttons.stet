@@ -1,13 +1,14 @@
 // The buttons with which a judge rules on a claim, or its team withdraws it.
 import calls { Seen }
 import icons { Icon }
-import widgets/dialog { AlertDialog, Dialog }
+import widgets/dialog { Dialog }
 import widgets/toasts
 import ../../share/direction { isolated }
 import ../../share/terms { Verdict }
 import ../../src/finds
 import ../../src/judging { Reason }
 import ../../src/shown_finds { FindState, ShownFind }
+import ./ask_first { AskFirst }
 import ./layout { Field }
 import ./measure_dialog { MeasureDialog }
 import ./wording
@@ -72,7 +73,19 @@ pub view DecisionDialog(hunt_id: Text, edit pending: PendingDecision?) {
       on.close={@pending = none}
     />
     :measurement(find) => <MeasureDialog hunt_id={hunt_id} find={find} on.close={@pending = none}/>
-    :withdrawal(find) => <WithdrawDialog hunt_id={hunt_id} find={find} on.close={@pending = none}/>
+    :withdrawal(find) => <AskFirst
+      label="Withdraw this claim"
+      accept="Withdraw it"
+      tone="primary"
+      on.accept={
+        // allow(unchecked-edit): `find` was copied at the press, so no refresh changes it.
+        await Server.finds.withdraw(hunt_id, Seen.of(find.state))
+      }
+      on.close={@pending = none}
+    >
+      <h2>"Withdraw claim #{find.number}?"</h2>
+      <p>"If you enter it again, it will count as a later claim."</p>
+    </AskFirst>
   }
 }
 
@@ -99,23 +112,4 @@ view ReasonDialog(hunt_id: Text, find: ShownFind, verdict: Verdict, on.close) {
       </footer>
     </form>
   </Dialog>
-}
-
-view WithdrawDialog(hunt_id: Text, find: ShownFind, on.close) {
-  <AlertDialog aria-label="Withdraw this claim" on.close={on.close()}>
-    <form
-      on.submit={
-        // allow(unchecked-edit): `find` was copied at the press, so no refresh changes it.
-        await Server.finds.withdraw(hunt_id, Seen.of(find.state))
-        on.close()
-      }
-    >
-      <h2>"Withdraw claim #{find.number}?"</h2>
-      <p>"If you enter it again, it will count as a later claim."</p>
-      <footer>
-        <button class="primary">"Withdraw it"</button>
-        <button type="button" autofocus on.click={on.close()}>"Cancel"</button>
-      </footer>
-    </form>
-  </AlertDialog>
 }

@@ -2,12 +2,13 @@
 import avatar { Avatar }
 import icons { Icon }
 import router
-import widgets/dialog { AlertDialog }
+import widgets/dialog
 import widgets/menus { Menu, MenuItem }
 import ../../share/direction { isolated }
 import ../../src/hunts { Overview }
 import ../../src/roster { Roster, RosterPerson, RosterTeam }
 import ../../src/teams
+import ./ask_first { AskFirst }
 import ./typed_text { Typed }
 
 // What the host is being asked about someone.
@@ -41,54 +42,25 @@ pub view QuestionDialog(hunt_id: Text, edit question: Question?) {
   asked = @question else return
 
   match asked {
-    :removal(person) => <RemoveDialog
-      hunt_id={hunt_id}
-      person={person}
+    :removal(person) => <AskFirst
+      label="Remove this person"
+      accept="Remove them"
+      on.accept={await Server.roster.remove(hunt_id, person.id)}
       on.close={@question = none}
-    />
-    :move(judge, team) => <MoveDialog
-      hunt_id={hunt_id}
-      judge={judge}
-      team={team}
-      on.close={@question = none}
-    />
-  }
-}
-
-view MoveDialog(hunt_id: Text, judge: RosterPerson, team: RosterTeam, on.close) {
-  <AlertDialog aria-label="Move this judge" on.close={on.close()}>
-    <form
-      on.submit={
-        await Server.teams.assign_after_asking(hunt_id, judge.id, team.id)
-        on.close()
-      }
-    >
-      <h2>"Move {isolated(judge.name)} to {isolated(team.details.name)}?"</h2>
-      <p>"They're a judge, and the hunt has started, so they can then never rule on its claims."</p>
-      <footer>
-        <button class="danger">"Move them"</button>
-        <button type="button" autofocus on.click={on.close()}>"Cancel"</button>
-      </footer>
-    </form>
-  </AlertDialog>
-}
-
-view RemoveDialog(hunt_id: Text, person: RosterPerson, on.close) {
-  <AlertDialog aria-label="Remove this person" on.close={on.close()}>
-    <form
-      on.submit={
-        await Server.roster.remove(hunt_id, person.id)
-        on.close()
-      }
     >
       <h2>"Remove {isolated(person.name)}?"</h2>
       <p>"Their claims stay. They can't come back unless you let them."</p>
-      <footer>
-        <button class="danger">"Remove them"</button>
-        <button type="button" autofocus on.click={on.close()}>"Cancel"</button>
-      </footer>
-    </form>
-  </AlertDialog>
+    </AskFirst>
+    :move(judge, team) => <AskFirst
+      label="Move this judge"
+      accept="Move them"
+      on.accept={await Server.teams.assign_after_asking(hunt_id, judge.id, team.id)}
+      on.close={@question = none}
+    >
+      <h2>"Move {isolated(judge.name)} to {isolated(team.details.name)}?"</h2>
+      <p>"They're a judge, and the hunt has started, so they can then never rule on its claims."</p>
+    </AskFirst>
+  }
 }
 
 view PersonMenu(hunt: Overview, everyone: Roster, person: RosterPerson, edit question: Question?) {

@@ -1,10 +1,11 @@
 // The host's buttons that start a hunt, stop it and declare its results.
 import calls { Seen }
 import icons { Icon }
-import widgets/dialog { AlertDialog }
+import widgets/dialog
 import ../../share/terms { Stage }
 import ../../src/hunts { Overview }
 import ../../src/stages { Minutes, Timing }
+import ./ask_first { AskFirst }
 import ./layout { Field }
 
 table advice(stage: Stage) -> Str {
@@ -80,27 +81,21 @@ pub view StageControls(hunt: Overview) {
       }
     </div>
   </div>
-  if @limit_to_remove is some(timing) {
-    <RemoveLimitDialog hunt_id={hunt.id} timing={timing} on.close={@limit_to_remove = none}/>
-  }
-}
 
-// It stays if time runs out or the clock is changed, so that the server can say why it's too late.
-view RemoveLimitDialog(hunt_id: Text, timing: Timing, on.close) {
-  <AlertDialog aria-label="Remove the limit" on.close={on.close()}>
-    <form
-      on.submit={
+  // It stays if time runs out or the clock is changed, so that the server can say why it's too
+  // late.
+  if @limit_to_remove is some(timing) {
+    <AskFirst
+      label="Remove the limit"
+      accept="Remove it"
+      on.accept={
         // allow(unchecked-edit): `timing` was copied at the press, so no refresh changes it.
-        await Server.stages.remove_limit(hunt_id, Seen.of(timing))
-        on.close()
+        await Server.stages.remove_limit(hunt.id, Seen.of(timing))
       }
+      on.close={@limit_to_remove = none}
     >
       <h2>"Remove the time limit?"</h2>
       <p>"The countdown will go, and teams can enter claims until you stop the hunt."</p>
-      <footer>
-        <button class="danger">"Remove it"</button>
-        <button type="button" autofocus on.click={on.close()}>"Cancel"</button>
-      </footer>
-    </form>
-  </AlertDialog>
+    </AskFirst>
+  }
 }
