@@ -20,6 +20,10 @@ pub table Stage | label: Str       | tone: Literal {
   finished      | "Final results"  | "primary"
 }
 
+// A judge who is put on a team after the start can never again rule on its claims. So the page asks
+// before such a move, and the server refuses one that wasn't asked about.
+pub fn Stage.asks_before_moving(self, is_judge: Bool) -> Bool { is_judge and self is not :planning }
+
 // Where a claim stands. Only an accepted one counts.
 pub table Status | label: Str  | tone: Literal {
   waiting        | "Waiting"   | "warning"

@@ -52,9 +52,9 @@ export mutation remove_limit(
       and hunt.timing.ends_at is none
   }
 
-  host = access.host(db, user, hunt_id)
+  too_late = "The clock was changed meanwhile, so this did nothing."
+  host = host_who_saw(db, user, hunt_id, seen, message: too_late)
   timing = host.hunt.timing
-  seen.check_unchanged(timing, message: "The clock was changed meanwhile, so this did nothing.")
   if timing.ends_at is none { fail calls.invalid("There's no time limit to remove.") }
   if timing.stage_at(now) is not :hunting {
     fail calls.invalid("Time has run out, so this did nothing. You can restart the hunt instead.")
@@ -85,9 +85,15 @@ export mutation finish(user: User, edit db: State, now: Now, hunt_id: Text, seen
 }
 
 // A press that arrives late mustn't undo a newer one.
-fn host_who_saw(db: State, user: User, hunt_id: Str, seen: Seen<Timing>) -> Viewer {
+fn host_who_saw(
+  db: State,
+  user: User,
+  hunt_id: Str,
+  seen: Seen<Timing>,
+  message: Str? = none,
+) -> Viewer {
   host = access.host(db, user, hunt_id)
-  seen.check_unchanged(host.hunt.timing)
+  seen.check_unchanged(host.hunt.timing, message: message)
   host
 }
 

@@ -95,7 +95,7 @@ fn place(edit db: State, viewer: Viewer, person_id: Str, team_id: Text?, was_ask
   // A page that hasn't yet heard of the start, or of a new judge, won't have asked.
   person = viewer.person(db, person_id)
   joins_team = team_id is not none and team_id != person.team_id
-  if joins_team and person.is_judge and viewer.has_started() and not was_asked {
+  if joins_team and viewer.hunt.timing.stage.asks_before_moving(person.is_judge) and not was_asked {
     fail calls.invalid(
       "That would now bar a judge from the team's claims, so nothing changed. Choose it again."
     )

@@ -65,7 +65,7 @@ pub view QuestionDialog(hunt_id: Text, edit question: Question?) {
 
 view PersonMenu(hunt: Overview, everyone: Roster, person: RosterPerson, edit question: Question?) {
   fn move_to(team: RosterTeam) {
-    if person.is_judge and hunt.stage is not :planning {
+    if hunt.stage.asks_before_moving(person.is_judge) {
       @question = :move(person, team)
     } else {
       await Server.teams.assign(hunt.id, person.id, team.id)

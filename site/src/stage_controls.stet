@@ -1,6 +1,7 @@
 // The host's buttons that start a hunt, stop it and declare its results.
 import calls { Seen }
 import icons { Icon }
+import json
 import widgets/dialog
 import ../../share/terms { Stage }
 import ../../src/hunts { Overview }
@@ -15,6 +16,15 @@ table advice(stage: Stage) -> Str {
   :finished => "The results are final. If a ruling was wrong, you can reopen the judging."
 }
 
+// An empty field gets the same message as a bad number. A `where` can't take that from a constant,
+// so this reads it from Minutes as the page is built.
+const minutes_wanted: Text = message_of_minutes()
+
+fn message_of_minutes() -> Text {
+  _ = json.decode<Minutes>("0") catch error { return error.reason }
+  panic("a limit is at least a minute")
+}
+
 pub view StageControls(hunt: Overview) {
   live decision = calls.deciding_on(hunt.timing)
   var limit_to_remove: Timing? = none
@@ -22,7 +32,7 @@ pub view StageControls(hunt: Overview) {
   // The server would take an empty field for a restart, if time had only just run out.
   fn set_clock(minutes: Minutes?) {
     if minutes is none and hunt.stage is :hunting {
-      fail calls.invalid("Enter a number of minutes, up to two weeks.", field: "minutes")
+      fail calls.invalid(minutes_wanted, field: "minutes")
     }
 
     await Server.stages.open(hunt.id, @decision.seen, minutes)

@@ -94,9 +94,13 @@ view TeamTile(
 ) {
   live name = listed.details.name
 
+  // After the start, only the host has this button. They count as a judge, since they can make
+  // themselves one at any time. A plain `confirm` will do, as a team's tile stays where it is when
+  // people move.
   fn join() {
     detail = "The hunt has started, so after this you can never rule on their claims."
-    if hunt.stage is :planning {
+    counts_as_judge = true
+    if not hunt.stage.asks_before_moving(counts_as_judge) {
       await Server.teams.assign(hunt.id, everyone.my_id, listed.id)
     } else if await dialog.confirm("Join {isolated(@name)}?", detail: detail, accept: "Join them") {
       await Server.teams.assign_after_asking(hunt.id, everyone.my_id, listed.id)
