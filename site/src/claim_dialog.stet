@@ -8,7 +8,7 @@ import ../../src/board { BoardItem }
 import ../../src/finds { Description }
 import ../../src/hunts { Overview }
 import ../../src/items { ListedItem }
-import ./figure_field { FigureField, signed }
+import ./figure_field { FigureField, TypedFigure }
 import ./layout { Field }
 import ./typed_text { Typed }
 import ./wording
@@ -29,13 +29,9 @@ pub view ClaimButton(hunt: Overview, item: BoardItem, ...button) {
 
 view ClaimDialog(hunt_id: Text, item: BoardItem, on.close) {
   live decision = calls.deciding_on(ListedItem { id: item.id, details: item.details })
-  var typed: Figure? = none
-  var is_below_zero = false
-  live signed_figure = @typed.map(it => signed(it, @is_below_zero))
 
-  fn enter(description: Description, figure: Figure) {
-    find =
-      await Server.finds.enter(hunt_id, @decision.seen, description, signed(figure, @is_below_zero))
+  fn enter(description: Description, typed: TypedFigure) {
+    find = await Server.finds.enter(hunt_id, @decision.seen, description, typed.signed())
     toasts.show("Claim #{find.number} is in. Now show your find to a judge.", kind: :success)
     on.close()
   }
@@ -49,12 +45,9 @@ view ClaimDialog(hunt_id: Text, item: BoardItem, on.close) {
       </hgroup>
       if not item.details.hint.is_blank() { <p><Typed text={item.details.hint}/></p> }
       <Field label="What did you find?" name="description" required autofocus autocomplete="off"/>
-      <FigureField
-        unit={item.details.unit}
-        typed={edit @typed}
-        is_below_zero={edit @is_below_zero}
-      />
-      <p class="muted prospect" role="status">{prospect(item, @signed_figure)}</p>
+      <FigureField unit={item.details.unit}>
+        view prospect(figure) { {compare_with_holder(item, figure)} }
+      </FigureField>
       <footer>
         <button class="primary">"Enter the claim"</button>
         <button type="button" on.click={on.close()}>"Cancel"</button>
@@ -64,19 +57,18 @@ view ClaimDialog(hunt_id: Text, item: BoardItem, on.close) {
 }
 
 // Says how what's been typed compares with the figure to beat.
-fn prospect(item: BoardItem, typed: Figure?) -> Text {
+fn compare_with_holder(item: BoardItem, typed: Figure?) -> Text {
   holder = item.holder else return "Nobody holds this yet."
   figure = typed else return "The figure to beat is {holder.measurement}."
   if figure == holder.figure {
     return "That ties with {holder.measurement}, and a tie goes to the earlier claim."
   }
 
-  is_better = if item.details.direction is :high {
-    figure > holder.figure
-  } else {
-    figure < holder.figure
+  // A new claim is numbered after the holder.
+  direction = item.details.direction
+  if direction.rank(figure, holder.number + 1) < direction.rank(holder.figure, holder.number) {
+    return "That beats {holder.measurement}!"
   }
 
-  if is_better { return "That beats {holder.measurement}!" }
   "That doesn't beat {holder.measurement}, but it could count if better claims are struck."
 }

@@ -7,18 +7,15 @@ import ../../share/figures { Figure }
 import ../../src/board { Ladder }
 import ../../src/judging { Reason }
 import ../../src/shown_finds { ShownFind }
-import ./figure_field { FigureField, signed }
+import ./figure_field { FigureField, TypedFigure }
 import ./layout { Field }
 import ./wording
 
 pub view MeasureDialog(hunt_id: Text, find: ShownFind, on.close) {
   live ladder = Server.board.ladder(hunt_id, find.state.item_id)
-  var typed: Figure? = none
-  var is_below_zero = false
-  live signed_figure = @typed.map(it => signed(it, @is_below_zero))
 
-  fn measure(figure: Figure, reason: Reason) {
-    measured = signed(figure, @is_below_zero)
+  fn measure(typed: TypedFigure, reason: Reason) {
+    measured = typed.signed()
 
     // allow(unchecked-edit): `find` was copied at the press, so no refresh changes it.
     await Server.judging.measure(hunt_id, Seen.of(find.state), measured, reason)
@@ -34,10 +31,11 @@ pub view MeasureDialog(hunt_id: Text, find: ShownFind, on.close) {
         <p>"{isolated(find.item)}: {wording.figures_from_team(find)}"</p>
       </hgroup>
       <p>"It will be accepted at your figure."</p>
-      <FigureField unit={find.unit} typed={edit @typed} is_below_zero={edit @is_below_zero}/>
-      <p class="muted prospect" role="status">
-        if @ladder is some(ladder) { {prospect(ladder, find, @signed_figure)} }
-      </p>
+      <FigureField unit={find.unit}>
+        view prospect(figure) {
+          if @ladder is some(ladder) { {who_would_hold(ladder, find, figure)} }
+        }
+      </FigureField>
       <Field label="Reason" name="reason" placeholder="Optional. Everyone can read it."/>
       <footer>
         <button class="primary">"Measure it"</button>
@@ -48,7 +46,7 @@ pub view MeasureDialog(hunt_id: Text, find: ShownFind, on.close) {
 }
 
 // Says who would hold the item if `find` were accepted at what's been typed.
-fn prospect(ladder: Ladder, find: ShownFind, typed: Figure?) -> Text {
+fn who_would_hold(ladder: Ladder, find: ShownFind, typed: Figure?) -> Text {
   figure = typed else {
     holder = ladder.item.holder else return "Nobody holds this yet."
     return "{isolated(holder.team.name)} hold the item, with {holder.measurement}."
