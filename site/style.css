@@ -78,12 +78,6 @@ h1, h2, h3, p, .team-name { overflow-wrap: anywhere }
 .figure { font: 700 1.5rem / 1.15 var(--font-heading); font-variant-numeric: lining-nums }
 .entered-as { color: var(--muted-foreground); font-size: 0.875rem }
 
-/* The comma hangs in the gap before "entered as". If that starts a line, the comma is clipped. */
-.figures { --comma-width: 0.5rem; overflow-x: clip; overflow-wrap: anywhere; white-space: normal }
-.figures > :has(+ .entered-as) { margin-inline-end: var(--comma-width) }
-.figures > .entered-as { display: inline-block; text-indent: calc(-1 * var(--comma-width)) }
-.figures .comma { display: inline-block; width: var(--comma-width); text-indent: 0; white-space: pre }
-
 .centered { align-items: center; justify-items: center; padding-block: 2.5rem; text-align: center }
 
 /* The part of a row that takes the spare room: a title, with small print under it. */

@@ -13,9 +13,8 @@
   .claims :global(th:nth-child(3):nth-last-child(4)) { width: 9rem }
   .claims :global(.team-name) { flex-wrap: wrap; row-gap: 0 }
   .claims :global(.find-buttons) { flex-direction: column; align-items: stretch; padding-block: 0.5rem }
-  .claims :global(.figures) { --comma-width: 0rem }
-  .claims :global(.entered-as) { display: block }
-  .claims :global(.comma) { display: none }
+  .claims :global(.figures) { --entered-as: block; --comma: none }
+  .claims :global(.figures > strong) { margin: 0 } /* so that it's flush right */
 }
 
 /* Only very long figures wrap here, and a comma is only clipped from a line that's flush left. */

@@ -3,6 +3,7 @@ import widgets/relative_time { RelativeTime }
 import ../../share/direction { isolated }
 import ../../share/terms { Status }
 import ../../src/shown_finds { ShownFind }
+import ./wording
 
 pub view StatusBadge(status: Status) { <span class="badge {status.tone}">{status.label}</span> }
 
@@ -10,8 +11,8 @@ pub view StatusBadge(status: Status) { <span class="badge {status.tone}">{status
 pub view Figures(find: ShownFind, children: view()) {
   <div class="figures">
     children()
-    if find.entered_as is some(entered) {
-      <span class="entered-as"><span class="comma">", "</span>"entered as {entered}"</span>
+    if wording.entered_as(find) is some(entered) {
+      <span class="entered-as"><span class="comma">", "</span>{entered}</span>
     }
   </div>
 }

@@ -6,8 +6,7 @@ li { flex-wrap: wrap; gap: 0.5rem 1rem }
 .out .figure { color: var(--muted-foreground); font-weight: 400; text-decoration: line-through }
 
 @media (width > 36rem) {
-  .result :global(.entered-as) { display: block; text-indent: 0 }
-  .result :global(.comma) { display: none }
+  .result { --entered-as: block; --comma: none }
 }
 @media (max-width: 36rem) {
   .enter { width: 100% }

@@ -7,6 +7,7 @@ import ../../src/shown_finds { ShownFind }
 import ./claim_dialog { ClaimButton }
 import ./team_parts { TeamName }
 import ./typed_text { Typed }
+import ./wording
 
 pub view ItemTile(hunt: Overview, item: BoardItem) {
   live is_at_risk = item.holder is not none and not item.challengers.is_empty()
@@ -48,7 +49,7 @@ view Holder(find: ShownFind, is_final: Bool) {
       if is_final { "Winner" } else { "To beat" }
     </p>
     <p class="figure" style.--length={find.measurement.char_count()}>{find.measurement}</p>
-    if find.entered_as is some(entered) { <p class="entered-as">"entered as {entered}"</p> }
+    if wording.entered_as(find) is some(entered) { <p class="entered-as">{entered}</p> }
     <TeamName team={find.team}/>
     <p class="muted"><Typed text={find.description}/></p>
   </div>

@@ -11,10 +11,13 @@ pub fn scoring(item: ItemDetails) -> Text {
   "{item.direction.label}{unit} · {points(item.points)}"
 }
 
+// Gives "entered as 34 cm", or none if the team entered the figure that counts.
+pub fn entered_as(find: ShownFind) -> Text? { "entered as {try find.entered_as}" }
+
 // Gives "33.2 cm, entered as 34 cm", or just the figure that counts if the team entered that.
 pub fn figures(find: ShownFind) -> Text {
-  entered = find.entered_as else return find.measurement
-  "{find.measurement}, entered as {entered}"
+  entered = entered_as(find) else return find.measurement
+  "{find.measurement}, {entered}"
 }
 
 pub fn figures_from_team(find: ShownFind) -> Text {
