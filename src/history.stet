@@ -3,6 +3,7 @@ import server/backend { User }
 import ../share/terms { Judgment, Status, Verdict }
 import ./access
 import ./account
+import ./old_finds
 import ./saved
 import ./shown_finds { ShownFind }
 import ./state { Outcome, State }
@@ -50,20 +51,22 @@ export query show(user: User, db: State, hunt_id: Text, item_id: Text, number: I
   find = viewer.find(db, item_id, number)
   outcomes = viewer.outcomes_of(db, number)
   first = outcomes.first()?.0
-  last_without_details = outcomes.last_where(((_, outcome)) => outcome.details is none)?.0
+  last_old = old_finds.number_of_last_old_ruling(outcomes)
 
   rulings = outcomes.map(((ruling_number, outcome)) => {
     details = viewer.details_of(outcome)
+      else old_finds.details_of_old_ruling(find, was_last: ruling_number == last_old)
+
     PastRuling {
       number: ruling_number,
-      judgment: match details {
-        some(it) if it.is_measurement => :measurement(it.figure)
-        else => :verdict(verdict_for(outcome.status, was_waiting: ruling_number == first))
+      judgment: if details.is_measurement {
+        :measurement(details.figure)
+      } else {
+        :verdict(verdict_for(outcome.status, was_waiting: ruling_number == first))
       },
       judge: account.name_of(db, outcome.judge_id),
       at: outcome.at,
-      reason: details?.reason
-        else if ruling_number == last_without_details { find.old_reason } else { "" },
+      reason: details.reason,
     }
   })
 

@@ -3,8 +3,10 @@ import server/backend { User }
 import ../share/direction { isolated }
 import ../share/figures
 import ../share/mascots { Mascot }
+import ../share/terms { Status }
 import ./access { Viewer }
 import ./account
+import ./old_finds
 import ./state { Outcome, State }
 
 const headlines_shown = 5
@@ -47,33 +49,51 @@ export query for_team(user: User, db: State, hunt_id: Text) -> TeamNews {
 }
 
 fn describe(db: State, viewer: Viewer, outcome: Outcome) -> Text {
-  item = viewer.item(db, outcome.item_id).details
+  listed = viewer.item(db, outcome.item_id).details
   find = viewer.find(db, outcome.item_id, outcome.find_number)
-  details = viewer.details_of(outcome)  // There are none from before judges could measure.
-  figure = figures.measurement(details?.figure else find.figure, item.unit)
-  (item_name, team) = (isolated(item.name), isolated(viewer.team(db, find.team_id).name))
-  from = outcome.was_held_by.map(id => isolated(viewer.team(db, id).name))
-  to = outcome.held_by.map(id => isolated(viewer.team(db, id).name))
-
-  if details?.is_measurement == true {
-    opening = "A claim from {team} was measured at {figure}"
-    if outcome.held_by == outcome.was_held_by { return "{opening} for {item_name}." }
-    winner = to else panic("a measured find is accepted")
-    return match from {
-      some(loser) if outcome.held_by == find.team_id =>
-        "{opening}, so {winner} took {item_name} from {loser}."
-      else => "{opening}, so {item_name} went to {winner}."
-    }
-  }
-
-  if outcome.held_by == outcome.was_held_by {
-    return "{figure} from {team} was {outcome.status.name} for {item_name}."
-  }
-
-  match (outcome.status, from, to) {
-    (:accepted, some(loser), _) => "{team} took {item_name} from {loser} with {figure}."
-    (:accepted, none, _) => "{team} took {item_name} with {figure}."
-    (_, _, some(next)) => "{figure} from {team} was struck, so {item_name} went to {next}."
-    (_, _, none) => "{figure} from {team} was struck, which left {item_name} unclaimed."
+  details = viewer.details_of(outcome) else old_finds.details_of_old_ruling(find)
+  figure = figures.measurement(details.figure, listed.unit)
+  (item, team) = (isolated(listed.name), team_name(db, viewer, find.team_id))
+  effect = effect_of(db, viewer, outcome, find.team_id)
+  if details.is_measurement {
+    tell_of_measurement(effect, item, team, figure)
+  } else {
+    tell_of_verdict(effect, item, team, figure, outcome.status)
   }
 }
+
+// What a ruling did for its find's team. The other team, if there is one, is given by name.
+type Effect = no_change | took(from: Text?) | lost(to: Text?)
+
+fn effect_of(db: State, viewer: Viewer, outcome: Outcome, team_id: Str) -> Effect {
+  if outcome.held_by == outcome.was_held_by {
+    :no_change
+  } else if outcome.held_by == team_id {
+    :took(outcome.was_held_by.map(id => team_name(db, viewer, id)))
+  } else {
+    :lost(outcome.held_by.map(id => team_name(db, viewer, id)))
+  }
+}
+
+fn tell_of_verdict(effect: Effect, item: Str, team: Str, figure: Str, status: Status) -> Text {
+  match effect {
+    :no_change => "{figure} from {team} was {status.name} for {item}."
+    :took(some(loser)) => "{team} took {item} from {loser} with {figure}."
+    :took(none) => "{team} took {item} with {figure}."
+    :lost(some(winner)) => "{figure} from {team} was struck, so {item} went to {winner}."
+    :lost(none) => "{figure} from {team} was struck, which left {item} unclaimed."
+  }
+}
+
+fn tell_of_measurement(effect: Effect, item: Str, team: Str, figure: Str) -> Text {
+  opening = "A claim from {team} was measured at {figure}"
+  match effect {
+    :no_change => "{opening} for {item}."
+    :took(some(loser)) => "{opening}, so {team} took {item} from {loser}."
+    :took(none) => "{opening}, so {item} went to {team}."
+    :lost(some(winner)) => "{opening}, so {item} went to {winner}."
+    :lost(none) => panic("a measured find is accepted")
+  }
+}
+
+fn team_name(db: State, viewer: Viewer, id: Str) -> Text { isolated(viewer.team(db, id).name) }
