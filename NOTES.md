@@ -59,12 +59,9 @@ Secrets
 - Only the host sees the list before the hunt starts, and until then only they can start another hunt from it.
 
 ## Other rules
-Who does what
-- Anyone with an account may host a hunt, or join one with its code. Everyone in a hunt sees its board, teams, code, claims and histories.
-- The host starts as a judge, may play too, and can't leave.
-
 Hunts
-- A time limit is optional, and is at most two weeks. The server's clock decides when it's up, though the countdown goes by the device's. Judging goes on after that.
+- Anyone with an account may host a hunt, or join one with its code. Everyone in a hunt sees its board, teams, code, claims and histories, and its host can't leave.
+- A time limit is optional, and is at most two weeks. Judging goes on after it's up.
 - Starting or restarting with an empty field means no limit. While the hunt is on, an empty field changes nothing, and the host is asked for a number.
 - "Remove the time limit" is offered while one is running. If time runs out or the clock is changed while it's asking, nothing changes, and the host is told why.
 - The host can change the time left, restart a hunt, or reopen its judging. They can delete it before it starts.
@@ -73,8 +70,8 @@ Hunts
 Lists
 - A hunt has up to 60 items, each worth 1 to 100 points. The host can add and reword them until the results are final.
 - "Start from", on the form for hosting a hunt, offers "An empty list", which is the default, and then each of your hunts whose list you can see and has items. They're in the order of "Your hunts", as in "Spring walk (2 items)". With none to offer, the form has no such choice.
-- A hunt that has been picked there stays picked, and its list is copied as it stands when the form is sent, even if it's empty by then. If that hunt has been deleted, or you're no longer in it, nothing is created or counted, and the form says why and keeps the name.
-- A copy is a new hunt with a code of its own. Its host can edit or remove any item, and keeps it if they leave the old hunt or are removed from it.
+- A hunt that has been picked there stays picked, and its list is copied as it stands when the form is sent, even if it's empty by then. If the copy is refused, the form says why and keeps the name.
+- The host of a copy can edit or remove any of its items, and keeps it if they leave the old hunt or are removed from it.
 
 People and teams
 - A hunt has up to 16 teams, each with a different mascot. Before the start, people pick a team or start one, and give it up if they leave.
@@ -88,7 +85,6 @@ Claims
 - A claim needn't beat the holder. If it's accepted, it stands in line.
 
 Judging
-- A judge who plays may rule on a rival's claim, even where that hands the item to their own team, since in a small hunt every judge plays.
 - A judge's measurement may be better than what was entered, worse or the same, so it can lose a holder its item, or overturn a lead that wasn't marked. As they type it, the form says who would hold the item afterward. A reason is optional.
 - A judge's form for a reason or a measurement stays open, with its text, whatever happens to other claims, and rules on the claim that it was opened for. If anyone has ruled on that claim or withdrawn it meanwhile, nothing is saved, and the judge is told why.
 
@@ -101,7 +97,7 @@ Histories and news
 - A team gets a notice when it wins or loses an item. A page that reconnects tells of each item that was won or lost meanwhile, however many rulings there were. Several wins share a notice, as do several losses. An item that went back and forth is told of once, as it ended up. A page that's newly opened gives none.
 
 Accounts
-- The day's limit goes by UTC, and counts each hunt that an account hosts or joins, and each team, item, claim and ruling. If a new hunt and its copied items don't all fit, none of them is created or counted.
+- The day's limit goes by UTC, and counts each hunt that an account hosts or joins, and each team, item, claim and ruling.
 
 What's shown
 - No two of a hunt's items share a name, and no two of its teams. Such a name is refused, with the reason, if it draws nothing, or has a character that overrides, embeds or isolates the direction of text. It's only checked when it's given or changed.
